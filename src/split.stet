@@ -1,0 +1,198 @@
+// Splits a member's deliveries across their contract lines, and prices each portion.
+import json { Json }
+import sql { Row }
+import time { Date }
+import ./units { Gallons, Price, Usd, Volume }
+
+pub type Kind = fixed | capped
+pub Kind is Json
+pub Kind is Row
+
+// `price` is the fixed price, or the cap. Both dates are included.
+pub data Line {
+  id: Int,
+  kind: Kind,
+  gallons: Gallons,
+  price: Price,
+  starts_on: Date,
+  ends_on: Date,
+}
+
+pub Line is Row
+
+pub data Delivery { day: Date, gallons: Gallons }
+
+// The part of a delivery that one line covers. With no line, it's bought on the open market.
+pub data Portion { line: Line?, gallons: Gallons }
+
+fn Line.covers(self, day: Date) -> Bool { @starts_on <= day and day <= @ends_on }
+
+// The line that ends soonest goes first, so that the fewest gallons lapse.
+fn in_order_of_use(lines: [Line]) -> List<Line> {
+  lines.sorted_by(line => (line.ends_on, Int(line.kind), line.price, line.id))
+}
+
+spec fn are_distinct(lines: [Line]) -> Bool {
+  every i in 0..lines.size {
+    every j in 0..i { lines[i].id != lines[j].id }
+  }
+}
+
+// These two count in tenths of a gallon.
+spec fn drawn(portions: [Portion], line: Line) -> Int {
+  portions.sum(portion => if portion.line == some(line) { portion.gallons.units } else { 0 })
+}
+
+spec fn drawn_in_all(splits: [List<Portion>], line: Line) -> Int {
+  splits.sum(portions => drawn(portions, line))
+}
+
+// Each gallon is in one portion, and each portion's line is one of these, in force on that day.
+spec fn is_split_of(portions: [Portion], delivery: Delivery, lines: [Line]) -> Bool {
+  portions.sum(portion => portion.gallons.units) == delivery.gallons.units
+    and every portion in portions {
+      if portion.line is some(line) {
+        lines.has(line) and line.starts_on <= delivery.day and delivery.day <= line.ends_on
+      }
+    }
+}
+
+spec fn reaches_market(portions: [Portion]) -> Bool {
+  any portion in portions { portion.line is none }
+}
+
+// Returns the portions of each delivery.
+pub fn split(lines: [Line], deliveries: [Delivery]) -> List<List<Portion>> {
+  require every i in 0..lines.size {
+    every j in 0..i { lines[i].id != lines[j].id }
+  }
+
+  require every i in 1..deliveries.size { deliveries[i - 1].day <= deliveries[i].day }
+
+  claim result.size == deliveries.size
+  claim every i in 0..result.size { is_split_of(result[i], deliveries[i], lines) }
+
+  // No line gives more than was bought.
+  claim every line in lines { drawn_in_all(result, line) <= line.gallons.units }
+
+  // A delivery reaches the market only if it and those before it have used up each eligible line.
+  claim every i in 0..result.size {
+    every line in lines {
+      if reaches_market(result[i])
+          and line.starts_on <= deliveries[i].day
+          and deliveries[i].day <= line.ends_on {
+        drawn_in_all(result[..i + 1], line) == line.gallons.units
+      }
+    }
+  }
+
+  ordered = in_order_of_use(lines)
+  var left: List<Volume> = ordered.map(line => Volume.units(line.gallons.units))
+  var splits = List<List<Portion>>()
+  for at, delivery in deliveries {
+    invariant splits.size == at and left.size == ordered.size
+    invariant every k in 0..ordered.size {
+      left[k] >= 0 and left[k].units == ordered[k].gallons.units - drawn_in_all(splits, ordered[k])
+    }
+
+    invariant every i in 0..at { is_split_of(splits[i], deliveries[i], ordered) }
+    invariant every i in 0..at {
+      every line in ordered {
+        if reaches_market(splits[i]) and line.covers(deliveries[i].day) {
+          drawn_in_all(splits[..i + 1], line) == line.gallons.units
+        }
+      }
+    }
+
+    splits.push(draw(ordered, edit left, delivery))
+  }
+
+  splits
+}
+
+// Takes one delivery from the lines in turn. `left` has the gallons that remain on each.
+fn draw(lines: [Line], edit left: [Volume], delivery: Delivery) -> List<Portion> {
+  proved require left.size == lines.size and are_distinct(lines)
+  proved require every gallons in left { gallons >= 0 }
+  claim is_split_of(result, delivery, lines)
+  claim every k in 0..lines.size {
+    left[k] >= 0 and left[k].units == (old left)[k].units - drawn(result, lines[k])
+  }
+
+  claim if reaches_market(result) {
+    every k in 0..lines.size {
+      if lines[k].covers(delivery.day) { left[k] == 0 }
+    }
+  }
+
+  var portions = List<Portion>(), rest: Volume = delivery.gallons
+  for at, line in lines {
+    invariant 0 <= rest <= delivery.gallons
+    invariant portions.sum(portion => portion.gallons.units) + rest.units == delivery.gallons.units
+    invariant every portion in portions {
+      portion.line is some(used) and lines.has(used) and used.covers(delivery.day)
+    }
+
+    invariant every k in 0..lines.size {
+      left[k] >= 0 and left[k].units == (old left)[k].units - drawn(portions, lines[k])
+    }
+
+    invariant every k in 0..at {
+      if rest > 0 and lines[k].covers(delivery.day) { left[k] == 0 }
+    }
+
+    gallons = min(rest, left[at])
+    if gallons == 0 or not line.covers(delivery.day) { continue }
+    portions.push(Portion { line, gallons })
+    left[at] -= gallons
+    rest -= gallons
+  }
+
+  if rest > 0 { portions.push(Portion { line: none, gallons: rest }) }
+  portions
+}
+
+// ## Prices
+
+pub type Basis = fixed | capped | market
+pub Basis is Json
+pub Basis is Row
+
+pub data Charge { basis: Basis, line_id: Int?, gallons: Gallons, price: Price, amount: Usd }
+pub Charge is Json { writes_null = true }
+pub Charge is Row
+
+pub fn Portion.charge(self, day_price: Price) -> Charge {
+  claim result.gallons == @gallons and result.amount == units.cost(@gallons, result.price)
+  claim result.line_id == @line?.id
+  claim if @line is none { result.basis == :market and result.price == day_price }
+  claim if @line is some(line) and line.kind == :fixed {
+    result.basis == :fixed and result.price == line.price
+  }
+
+  claim if @line is some(line) and line.kind == :capped {
+    result.basis == :capped
+      and result.price <= line.price
+      and result.price <= day_price
+      and (result.price == line.price or result.price == day_price)
+  }
+
+  // However high the market goes, a protected gallon costs no more than the member agreed to.
+  claim if @line is some(line) { result.amount <= units.cost(@gallons, line.price) }
+
+  (basis, price): (Basis, Price) = match @line {
+    none => (:market, day_price)
+    some(line) => match line.kind {
+      :fixed => (:fixed, line.price)
+      :capped => (:capped, min(line.price, day_price))
+    }
+  }
+
+  Charge {
+    basis,
+    line_id: @line?.id,
+    gallons: @gallons,
+    price,
+    amount: units.cost(@gallons, price),
+  }
+}
