@@ -7,6 +7,7 @@ import sql { Row }
 import server/auth
 import server/http { SignedIn, Staff }
 import server/tables
+import server/verbs { NoDatabase }
 
 // ## Callers
 
@@ -38,6 +39,31 @@ pub fn sign_in(request: http.SignInRequest, admin_token: keys.Key) -> auth.SignI
 
 pub type Coordinator = Staff<Text>
 
+// Anyone who is signed in. Their role decides which rows they see.
+pub check User { id: Int, role: Role }
+
+pub User is verbs.Caller<Text> {
+  checks = []
+  fn admit(take by: SignedIn<Text>, _: (), edit _tx: NoDatabase) -> User {
+    User { id: account_id(by.id), role: Role.all[by.role] }
+  }
+}
+
+pub fn as_user(by: Coordinator) -> User { User { id: account_id(by.id), role: :coordinator } }
+
+fn account_id(caller: Str) -> Int {
+  caller.to_int() else panic("sign_in names callers by number")
+}
+
+// For a table with a member_id and a dealer_id. Each of them sees the row, as coordinators do.
+fn User.is_party<T: sql.Named>(self) -> sql.Where<T> {
+  match @role {
+    :member => "member_id = {@id}"
+    :dealer => "dealer_id = {@id}"
+    :coordinator => "true"
+  }
+}
+
 // ## Tables
 
 pub type Accounts {}
@@ -48,3 +74,25 @@ Accounts is tables.Shared {
 }
 
 pub fn all_accounts(_: Coordinator) -> sql.Writable<Accounts, sql.Everyone> { Accounts.rows() }
+
+// Members and dealers see their own account, and those of whoever they have a contract line with.
+pub fn accounts(user: User) -> sql.Rows<Accounts> {
+  all = Accounts.rows().read_only()
+  if user.role == :coordinator { return all }
+  all.where("""
+    id = {user.id} or id in (select unnest(array[line.member_id, line.dealer_id]) from {lines(user)} line)
+    """)
+}
+
+pub type Lines {}
+
+Lines is tables.Shared {
+  name = "contract_line"
+  fixed = ["member_id", "dealer_id"]
+}
+
+pub fn lines(user: User) -> sql.Rows<Lines> {
+  Lines.rows().where(user.is_party<Lines>()).read_only()
+}
+
+pub fn all_lines(_: Coordinator) -> sql.Writable<Lines, sql.Everyone> { Lines.rows() }

@@ -2,14 +2,16 @@
 import json { Json }
 import sql { Row }
 import server/auth
-import server/db { Tx }
+import server/db { Page, Tx }
 import server/http { Created }
 import server/row
 import server/verbs { Verbs }
-import ./access { Coordinator, Role }
+import ./access { Coordinator, Role, User }
+import ./lists { Paging }
 
 pub fn add_routes(edit router: http.Router<Text>) {
   router.change("POST /accounts", add_account)
+  router.read("GET /accounts", list_accounts)
 
   // A token is never stored, so a retry can't be sent the same one. It gets a new one.
   router.change("POST /accounts/:id/token", replace_token, key: :ignored)
@@ -32,4 +34,14 @@ fn replace_token(by: Coordinator, edit tx: Tx, id: Int) -> http.Response {
   token = auth.new_token()
   tx.must_change("update {access.all_accounts(by)} set token_hash = {token.hash} where id = {id}")
   http.json_with_token(201, "token", token)
+}
+
+data Account is Json, Row { id: Int, name: Text, role: Role }
+
+fn list_accounts(user: User, paging: Paging) -> Page<Account> {
+  db.page<Account>(access.accounts(user), "id", paging.page())
+}
+
+pub fn has_role(edit tx: Tx, user: User, id: Int, role: Role) -> Bool {
+  tx.find<Account>(access.accounts(user), id)?.role == some(role)
 }

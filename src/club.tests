@@ -2,7 +2,8 @@
 // and a clock that starts on 2027-03-01.
 import json
 import keys { FakeKeys }
-import server/scenarios { TestClient, as_user }
+import server/scenarios { Reply, TestClient, as_user }
+import ./units { Rate, Volume }
 
 const admin_token: Str = "the admin's token for tests"
 
@@ -24,4 +25,42 @@ pub fn add_person(name: Str, role: Str) -> Person {
   id = coordinator().post("/accounts", body).int_at("id")
   token = coordinator().post("/accounts/{id}/token", "").text_at("token")
   Person { id, client: with_token(name, token) }
+}
+
+pub fn member(name: Str) -> Person { add_person(name, "member") }
+pub fn dealer(name: Str) -> Person { add_person(name, "dealer") }
+
+pub fn created(reply: Reply) -> Int {
+  expect reply.status() == 201
+  reply.int_at("id")
+}
+
+// Its status and its code, as in "400 bad_dates".
+pub fn refusal(reply: Reply) -> Text { "{reply.status()} {reply.text_at("code")}" }
+
+// The named fields of each item in a list, with spaces between them.
+pub fn listed(reply: Reply, list: Str, fields: [Str]) -> List<Text> {
+  List.filled_by(reply.int_at("{list}.size"), i => {
+    fields.map(field => reply.json_at("{list}.{i}.{field}").replace("\"", "")).join(" ")
+  })
+}
+
+pub fn add_line(
+  buyer: Person,
+  seller: Person,
+  kind: Str,
+  gallons: Volume,
+  price: Rate,
+  starts_on: Str = "2026-10-01",
+  ends_on: Str = "2027-04-30",
+) -> Reply {
+  body = json.object()
+    .put("member_id", buyer.id)
+    .put("dealer_id", seller.id)
+    .put("kind", kind)
+    .put("gallons", gallons)
+    .put("price", price)
+    .put("starts_on", starts_on)
+    .put("ends_on", ends_on)
+  coordinator().post("/contract-lines", body.finish())
 }

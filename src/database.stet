@@ -21,5 +21,21 @@ pub Migrations is db.Schema {
         insert into account (name, role) values ('admin', 'coordinator')
         """,
     ),
+    db.step(
+      "create_contract_line",
+      """
+        create table contract_line (
+          id bigserial primary key,
+          member_id bigint not null references account,
+          dealer_id bigint not null references account,
+          kind text not null check (kind in ('fixed', 'capped')),
+          gallons numeric(8, 1) not null check (gallons > 0),
+          price numeric(8, 4) not null check (price > 0),
+          starts_on date not null,
+          ends_on date not null check (ends_on >= starts_on));
+        create index line_by_member on contract_line (member_id, dealer_id);
+        create index line_by_dealer on contract_line (dealer_id, id)
+        """,
+    ),
   ]
 }
