@@ -1,6 +1,7 @@
 // Who is calling, and which rows they may reach. A statement can't name a table, and has to take
 // its rows from one of these functions.
 
+import error
 import json { Json }
 import keys
 import sql { Row }
@@ -46,6 +47,16 @@ pub User is verbs.Caller<Text> {
   checks = []
   fn admit(take by: SignedIn<Text>, _: (), edit _tx: NoDatabase) -> User {
     User { id: account_id(by.id), role: Role.all[by.role] }
+  }
+}
+
+pub check Dealer { pub readonly id: Int }
+
+pub Dealer is verbs.Caller<Text> {
+  checks = ["dealer"]
+  fn admit(take by: SignedIn<Text>, _: (), edit _tx: NoDatabase) -> Dealer {
+    if by.role != Int(Role.dealer) { fail error.forbidden("Only a dealer may do that.") }
+    Dealer { id: account_id(by.id) }
   }
 }
 
@@ -96,3 +107,19 @@ pub fn lines(user: User) -> sql.Rows<Lines> {
 }
 
 pub fn all_lines(_: Coordinator) -> sql.Writable<Lines, sql.Everyone> { Lines.rows() }
+
+pub type Prices {}
+
+Prices is tables.Shared {
+  name = "day_price"
+  fixed = ["dealer_id", "day"]
+}
+
+// A dealer sees its own prices, and a member those of their dealers.
+pub fn prices(user: User) -> sql.Rows<Prices> {
+  Prices.rows().where("dealer_id in (select known.id from {accounts(user)} known)").read_only()
+}
+
+pub fn own_prices(dealer: Dealer) -> sql.Writable<Prices, sql.Everyone> {
+  Prices.rows().restrict_to("dealer_id = {dealer.id}")
+}

@@ -64,3 +64,7 @@ pub fn add_line(
     .put("ends_on", ends_on)
   coordinator().post("/contract-lines", body.finish())
 }
+
+pub fn post_price(seller: Person, day: Str, price: Rate) -> Reply {
+  seller.client.post("/prices", json.object().put("day", day).put("price", price).finish())
+}

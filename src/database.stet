@@ -37,5 +37,15 @@ pub Migrations is db.Schema {
         create index line_by_dealer on contract_line (dealer_id, id)
         """,
     ),
+    db.step(
+      "create_day_price",
+      """
+        create table day_price (
+          dealer_id bigint not null references account,
+          day date not null,
+          price numeric(8, 4) not null check (price > 0),
+          primary key (dealer_id, day))
+        """,
+    ),
   ]
 }

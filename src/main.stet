@@ -13,10 +13,12 @@ import ./access { Role }
 import ./accounts
 import ./contracts
 import ./database
+import ./prices
 
 fn add_routes(edit router: http.Router<Text>) {
   accounts.add_routes(edit router)
   contracts.add_routes(edit router)
+  prices.add_routes(edit router)
   router.health("/healthz", () => true)
 }
 

@@ -1,7 +1,9 @@
 import server/db { Schema }
 import server/scenarios { anonymous }
 import server/test_db
-import ./club { add_line, add_person, coordinator, created, dealer, listed, member, refusal }
+import ./club {
+  add_line, add_person, coordinator, created, dealer, listed, member, post_price, refusal,
+}
 
 with scenarios
 with Keys, KeyChecks = club.fake_keys()
@@ -53,5 +55,25 @@ test "a line that makes no sense is refused" {
     expect add_line(ann, acme, "fixed", 0, 3).status() == 400
     expect add_line(ann, acme, "fixed", 1, 0).status() == 400
     expect add_line(ann, acme, "market", 1, 3).status() == 400
+  })
+}
+
+// ## Prices
+
+test "a dealer posts one price a day, which its members see and its rivals don't" {
+  with_server(() => {
+    (ann, bo, acme, bell) = (member("ann"), member("bo"), dealer("acme"), dealer("bell"))
+    _ = created(add_line(ann, acme, "capped", 300, 3.5))
+    expect post_price(acme, "2027-01-05", 3.899).status() == 201
+    expect refusal(post_price(acme, "2027-01-05", 4.5)) == "409 already_posted"
+    expect post_price(bell, "2027-01-05", 3.7).status() == 201
+    expect post_price(ann, "2027-01-06", 1).status() == 403
+
+    path = "/dealers/{acme.id}/prices"
+    for client in [ann.client, acme.client, coordinator()] {
+      expect listed(client.get(path), "items", ["day", "price"]) == ["2027-01-05 3.8990"]
+    }
+
+    for stranger in [bo, bell] { expect stranger.client.get(path).int_at("items.size") == 0 }
   })
 }
