@@ -7,6 +7,7 @@ import keys
 import sql { Row }
 import server/auth
 import server/http { SignedIn, Staff }
+import server/row_ids
 import server/tables
 import server/verbs { NoDatabase }
 
@@ -59,6 +60,8 @@ pub Dealer is verbs.Caller<Text> {
     Dealer { id: account_id(by.id) }
   }
 }
+
+pub fn Dealer.user(self) -> User { User { id: @id, role: :dealer } }
 
 pub fn as_user(by: Coordinator) -> User { User { id: account_id(by.id), role: :coordinator } }
 
@@ -122,4 +125,57 @@ pub fn prices(user: User) -> sql.Rows<Prices> {
 
 pub fn own_prices(dealer: Dealer) -> sql.Writable<Prices, sql.Everyone> {
   Prices.rows().restrict_to("dealer_id = {dealer.id}")
+}
+
+pub type Tickets {}
+
+Tickets is tables.Shared {
+  name = "ticket"
+  fixed = ["member_id", "dealer_id", "number", "delivered_on", "gallons"]
+}
+
+pub Tickets is row_ids.Table {
+  Key = Int
+  fn column() -> row_ids.Column { Tickets.whole().ids_in("id") }
+}
+
+pub fn tickets(user: User) -> sql.Rows<Tickets> {
+  Tickets.rows().where(user.is_party<Tickets>()).read_only()
+}
+
+pub fn own_tickets(dealer: Dealer) -> sql.Writable<Tickets, sql.Everyone> {
+  Tickets.rows().restrict_to("dealer_id = {dealer.id}")
+}
+
+pub type Portions {}
+Portions is tables.Shared { name = "portion" }
+
+pub fn portions(user: User) -> sql.Rows<Portions> {
+  Portions.rows().where(user.is_party<Portions>()).read_only()
+}
+
+// ## Billing
+
+// All of one member's business with one dealer. No book's split depends on another's.
+pub data Book is Row { member_id: Int, dealer_id: Int }
+
+pub data BookRows {
+  lines: sql.Rows<Lines>,
+  tickets: sql.Rows<Tickets>,
+  prices: sql.Rows<Prices>,
+  portions: sql.Writable<Portions, sql.Everyone>,
+}
+
+// This takes no caller, so package.stet lets only billing.stet use it.
+pub fn for_billing(book: Book) -> BookRows {
+  BookRows {
+    lines: Lines.rows().where(book.has<Lines>()).read_only(),
+    tickets: Tickets.rows().where(book.has<Tickets>()).read_only(),
+    prices: Prices.rows().where("dealer_id = {book.dealer_id}").read_only(),
+    portions: Portions.rows().restrict_to(book.has<Portions>()),
+  }
+}
+
+fn Book.has<T: sql.Named>(self) -> sql.Where<T> {
+  "member_id = {@member_id} and dealer_id = {@dealer_id}"
 }

@@ -68,3 +68,37 @@ pub fn add_line(
 pub fn post_price(seller: Person, day: Str, price: Rate) -> Reply {
   seller.client.post("/prices", json.object().put("day", day).put("price", price).finish())
 }
+
+pub fn submit(seller: Person, buyer: Person, number: Str, day: Str, gallons: Volume) -> Reply {
+  body = json.object()
+    .put("number", number)
+    .put("member_id", buyer.id)
+    .put("delivered_on", day)
+    .put("gallons", gallons)
+  seller.client.post("/tickets", body.finish())
+}
+
+// Posts the day's price, submits the ticket and returns its id.
+pub fn deliver(
+  seller: Person,
+  buyer: Person,
+  number: Str,
+  day: Str,
+  gallons: Volume,
+  price: Rate,
+) -> Int {
+  expect post_price(seller, day, price).status() == 201
+  created(submit(seller, buyer, number, day, gallons))
+}
+
+pub fn split_of(ticket: Int) -> List<Text> {
+  listed(coordinator().get("/tickets/{ticket}"), "split", ["basis", "gallons", "price", "amount"])
+}
+
+// Ann has 100 gallons from Acme at $3.00, and another 100 capped at $3.50.
+pub fn ann_and_acme() -> (Person, Person) {
+  (ann, acme) = (member("ann"), dealer("acme"))
+  _ = created(add_line(ann, acme, "fixed", 100, 3))
+  _ = created(add_line(ann, acme, "capped", 100, 3.5))
+  (ann, acme)
+}

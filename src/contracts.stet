@@ -7,8 +7,9 @@ import server/db { Page, Tx }
 import server/http { Created }
 import server/row
 import server/verbs { Verbs }
-import ./access { Coordinator, User }
+import ./access { Book, Coordinator, User }
 import ./accounts
+import ./billing
 import ./lists { OfMember, Paging }
 import ./split { Kind }
 import ./units { Gallons, Price }
@@ -53,12 +54,16 @@ fn add_line(by: Coordinator, edit tx: Tx, new: NewLine) -> Created<LineView> {
     code: "unknown_dealer",
   )
 
-  Created(row.required(tx.execute_one<LineView>("""
+  line = row.required(tx.execute_one<LineView>("""
     insert into {access.all_lines(by)} (member_id, dealer_id, kind, gallons, price, starts_on, ends_on)
     values ({new.member_id}, {new.dealer_id}, {new.kind}, {new.gallons}, {new.price},
       {new.starts_on}, {new.ends_on})
     returning *
-    """)))
+    """))
+
+  // Its dates may cover deliveries that have already been billed.
+  billing.rebill(edit tx, Book { member_id: new.member_id, dealer_id: new.dealer_id })
+  Created(line)
 }
 
 fn list_lines(user: User, filter: OfMember, paging: Paging) -> Page<LineView> {

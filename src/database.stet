@@ -47,5 +47,35 @@ pub Migrations is db.Schema {
           primary key (dealer_id, day))
         """,
     ),
+    db.step(
+      "create_ticket",
+      """
+        create table ticket (
+          id bigserial primary key,
+          member_id bigint not null references account,
+          dealer_id bigint not null,
+          number text collate "C" not null,
+          delivered_on date not null,
+          gallons numeric(8, 1) not null check (gallons > 0),
+          foreign key (dealer_id, delivered_on) references day_price);
+        create unique index ticket_number on ticket (dealer_id, number);
+        create index ticket_by_member on ticket (member_id, dealer_id);
+        create index ticket_by_day on ticket (dealer_id, delivered_on, id);
+        
+        create table portion (
+          ticket_id bigint not null references ticket,
+          position integer not null,
+          member_id bigint not null,
+          dealer_id bigint not null,
+          basis text not null check (basis in ('fixed', 'capped', 'market')),
+          line_id bigint references contract_line check ((line_id is null) = (basis = 'market')),
+          gallons numeric(8, 1) not null check (gallons > 0),
+          price numeric(8, 4) not null,
+          amount numeric(14, 2) not null check (amount = round(gallons * price, 2)),
+          primary key (ticket_id, position));
+        create index portion_by_member on portion (member_id, dealer_id);
+        create index portion_by_line on portion (line_id)
+        """,
+    ),
   ]
 }

@@ -14,11 +14,13 @@ import ./accounts
 import ./contracts
 import ./database
 import ./prices
+import ./tickets
 
 fn add_routes(edit router: http.Router<Text>) {
   accounts.add_routes(edit router)
   contracts.add_routes(edit router)
   prices.add_routes(edit router)
+  tickets.add_routes(edit router)
   router.health("/healthz", () => true)
 }
 

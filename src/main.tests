@@ -2,7 +2,8 @@ import server/db { Schema }
 import server/scenarios { anonymous }
 import server/test_db
 import ./club {
-  add_line, add_person, coordinator, created, dealer, listed, member, post_price, refusal,
+  add_line, add_person, ann_and_acme, coordinator, created, dealer, deliver, split_of, submit,
+  listed, member, post_price, refusal,
 }
 
 with scenarios
@@ -75,5 +76,61 @@ test "a dealer posts one price a day, which its members see and its rivals don't
     }
 
     for stranger in [bo, bell] { expect stranger.client.get(path).int_at("items.size") == 0 }
+  })
+}
+
+// ## Tickets
+
+test "tickets use the fixed gallons, then the capped, then the day's price" {
+  with_server(() => {
+    (ann, acme) = ann_and_acme()
+    expect split_of(deliver(acme, ann, "T1", "2027-01-05", 150, 3.2))
+      == ["fixed 100.0 3.0000 300.00", "capped 50.0 3.2000 160.00"]
+    expect split_of(deliver(acme, ann, "T2", "2027-02-05", 80.3, 4.099))
+      == ["capped 50.0 3.5000 175.00", "market 30.3 4.0990 124.20"]
+    expect listed(ann.client.get("/tickets"), "items", ["number", "amount"])
+      == ["T1 460.00", "T2 299.20"]
+  })
+}
+
+test "a line protects only its own member's deliveries from its own dealer" {
+  with_server(() => {
+    (ann, acme) = ann_and_acme()
+    (bo, bell) = (member("bo"), dealer("bell"))
+    _ = created(add_line(ann, bell, "fixed", 10, 2))
+    _ = created(add_line(bo, acme, "fixed", 10, 2))
+
+    expected: List<Text> = ["fixed 10.0 2.0000 20.00", "market 5.0 4.0000 20.00"]
+    from_bell = deliver(bell, ann, "T1", "2027-01-05", 15, 4)
+    expect split_of(from_bell) == expected
+    expect split_of(deliver(acme, bo, "T1", "2027-01-05", 15, 4)) == expected
+    for stranger in [bo, acme] {
+      expect stranger.client.get("/tickets/{from_bell}").status() == 404
+    }
+  })
+}
+
+test "tickets of one day go by their numbers, whichever came first" {
+  with_server(() => {
+    (ann, acme) = ann_and_acme()
+    second = deliver(acme, ann, "T2", "2027-01-05", 100, 4)
+    expect split_of(created(submit(acme, ann, "T1", "2027-01-05", 100)))
+      == ["fixed 100.0 3.0000 300.00"]
+    expect split_of(second) == ["capped 100.0 3.5000 350.00"]
+  })
+}
+
+test "a ticket that can't be billed is refused" {
+  with_server(() => {
+    (ann, acme) = ann_and_acme()
+    _ = deliver(acme, ann, "T1", "2027-03-01", 10, 4)
+    expect refusal(submit(acme, ann, "T1", "2027-03-01", 20)) == "409 duplicate_ticket"
+    expect refusal(submit(acme, ann, "T2", "2027-02-28", 20)) == "409 no_price"
+    expect refusal(submit(acme, ann, "T2", "2027-03-02", 20)) == "400 future_delivery"
+    expect refusal(submit(acme, member("bo"), "T2", "2027-03-01", 20)) == "400 unknown_member"
+    expect submit(acme, ann, "T1 ", "2027-03-01", 20).status() == 400
+    expect submit(acme, ann, "T2", "2027-03-01", -20).status() == 400
+    expect submit(ann, ann, "T2", "2027-03-01", 20).status() == 403
+    expect ann.client.get("/tickets").int_at("items.size") == 1
   })
 }

@@ -32,3 +32,7 @@ fn post_price(dealer: Dealer, edit tx: Tx, new: DayPrice) -> Created<DayPrice> {
 fn list_prices(user: User, dealer_id: Int, paging: Paging) -> Page<DayPrice> {
   db.page<DayPrice>(access.prices(user).where("dealer_id = {dealer_id}"), "day desc", paging.page())
 }
+
+pub fn is_posted(edit tx: Tx, dealer: Dealer, day: Date) -> Bool {
+  tx.one<DayPrice>("select * from {access.own_prices(dealer)} where day = {day}") is not none
+}

@@ -1,0 +1,115 @@
+// Dealers submit delivery tickets, and each party can see how they were split.
+import error
+import json { Json }
+import sql { Row }
+import time { Date }
+import server/db { Page, Tx }
+import server/http { Created }
+import server/row
+import server/row_ids { Id }
+import server/verbs { Verbs }
+import ./access { Book, Dealer, Tickets, User }
+import ./billing
+import ./lists { OfMember, Paging }
+import ./prices
+import ./split { Charge }
+import ./units { Gallons, Usd }
+
+pub fn add_routes(edit router: http.Router<Text>) {
+  router.change("POST /tickets", submit)
+  router.query("GET /tickets", list_tickets)
+  router.query("GET /tickets/:id", show)
+}
+
+// The dealer's own number for a ticket or an invoice. Stray spaces would hide a duplicate.
+pub type Number = Text
+  where 1 <= it.size <= 64 and it == it.trim(), "must have 1 to 64 bytes, and no spaces around them"
+
+// For one member and one dealer. It's a century of monthly deliveries, and more.
+const max_tickets = 2_000
+
+data NewTicket is Json { number: Number, member_id: Int, delivered_on: Date, gallons: Gallons }
+
+data Ticket is Row {
+  id: Id<Tickets>,
+  number: Text,
+  member_id: Int,
+  dealer_id: Int,
+  delivered_on: Date,
+  gallons: Gallons,
+}
+
+data TicketView is Json {
+  id: Id<Tickets>,
+  number: Text,
+  member_id: Int,
+  dealer_id: Int,
+  delivered_on: Date,
+  gallons: Gallons,
+  amount: Usd,
+  split: List<Charge>,
+}
+
+fn submit(dealer: Dealer, edit tx: Tx, new: NewTicket) -> Created<TicketView> {
+  check_ticket(edit tx, dealer, new)
+  ticket = tx.execute_one<Ticket>("""
+    insert into {access.own_tickets(dealer)} (dealer_id, member_id, number, delivered_on, gallons)
+    values ({dealer.id}, {new.member_id}, {new.number}, {new.delivered_on}, {new.gallons})
+    on conflict do nothing returning *
+    """)
+    else fail error.conflict("That ticket was already submitted.", code: "duplicate_ticket")
+
+  billing.rebill(edit tx, Book { member_id: new.member_id, dealer_id: dealer.id })
+  Created(show(dealer.user(), edit tx, ticket.id))
+}
+
+fn check_ticket(edit tx: Tx, dealer: Dealer, new: NewTicket) {
+  user = dealer.user()
+  error.check(
+    new.delivered_on <= time.date(Clock.now()),
+    "That day hasn't come yet.",
+    code: "future_delivery",
+  )
+
+  // Otherwise any dealer could bill any member.
+  line =
+    tx.one<Int>("select id from {access.lines(user)} where member_id = {new.member_id} limit 1")
+  error.check(line is not none, "That member has no contract with you.", code: "unknown_member")
+
+  if not prices.is_posted(edit tx, dealer, new.delivered_on) {
+    fail error.conflict("Post that day's price first.", code: "no_price")
+  }
+
+  count = row.required(
+    tx.one<Int>("select count(*) from {access.tickets(user)} where member_id = {new.member_id}")
+  )
+  if count >= max_tickets {
+    fail error.conflict("That member has too many tickets.", code: "quota")
+  }
+}
+
+fn list_tickets(user: User, edit tx: Tx, filter: OfMember, paging: Paging) -> Page<TicketView> {
+  page = tx.page<Ticket>(filter.narrow(access.tickets(user)), "delivered_on, id", paging.page())
+  Page { items: with_splits(edit tx, user, page.items), next: page.next }
+}
+
+fn show(user: User, edit tx: Tx, id: Id<Tickets>) -> TicketView {
+  ticket = error.found(tx.find<Ticket>(access.tickets(user), id))
+  with_splits(edit tx, user, [ticket])[0]
+}
+
+data TicketCharge is Row { ticket_id: Id<Tickets>, charge: Charge }
+
+fn with_splits(edit tx: Tx, user: User, tickets: [Ticket]) -> List<TicketView> {
+  ids = tickets.map(ticket => ticket.id.value)
+  rows = tx.all<TicketCharge>(
+    "select * from {access.portions(user)} where ticket_id = any({ids}) order by position"
+  )
+
+  tickets.map(ticket => {
+    Ticket { id, number, member_id, dealer_id, delivered_on, gallons } = ticket
+    charges = rows.filter(saved => saved.ticket_id == id).map(saved => saved.charge)
+    amount = charges.sum(charge => charge.amount)
+    TicketView { id, number, member_id, dealer_id, delivered_on, gallons, amount, split: charges }
+  })
+}
