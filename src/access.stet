@@ -154,6 +154,13 @@ pub fn portions(user: User) -> sql.Rows<Portions> {
   Portions.rows().where(user.is_party<Portions>()).read_only()
 }
 
+pub type Entries {}
+Entries is tables.Shared { name = "entry" }
+
+pub fn entries(user: User) -> sql.Rows<Entries> {
+  Entries.rows().where(user.is_party<Entries>()).read_only()
+}
+
 // ## Billing
 
 // All of one member's business with one dealer. No book's split depends on another's.
@@ -164,6 +171,7 @@ pub data BookRows {
   tickets: sql.Rows<Tickets>,
   prices: sql.Rows<Prices>,
   portions: sql.Writable<Portions, sql.Everyone>,
+  entries: sql.Writable<Entries, sql.Everyone>,
 }
 
 // This takes no caller, so package.stet lets only billing.stet use it.
@@ -173,6 +181,7 @@ pub fn for_billing(book: Book) -> BookRows {
     tickets: Tickets.rows().where(book.has<Tickets>()).read_only(),
     prices: Prices.rows().where("dealer_id = {book.dealer_id}").read_only(),
     portions: Portions.rows().restrict_to(book.has<Portions>()),
+    entries: Entries.rows().restrict_to(book.has<Entries>()),
   }
 }
 

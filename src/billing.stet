@@ -1,12 +1,15 @@
-// Keeps the saved split in step with the tickets, lines and prices that it follows from.
+// Keeps the saved split and the ledger in step with the tickets, lines and prices that they follow
+// from.
+import json { Json }
 import sql { Row }
 import time { Date }
 import server/db { Tx }
 import ./access { Book, BookRows }
 import ./split { Charge, Delivery, Line }
-import ./units { Gallons, Price }
+import ./units { Gallons, Price, Usd }
 
-data Ticket is Row { id: Int, delivered_on: Date, gallons: Gallons, day_price: Price }
+// `billed` is the total of its entries so far, or none if it's new.
+data Ticket is Row { id: Int, delivered_on: Date, gallons: Gallons, day_price: Price, billed: Usd? }
 
 data SavedCharge is Row {
   member_id: Int,
@@ -16,13 +19,37 @@ data SavedCharge is Row {
   charge: Charge,
 }
 
+pub type EntryKind = charge | credit
+pub EntryKind is Json
+pub EntryKind is Row
+
+pub type Reason = delivery | late_ticket | line_added
+pub Reason is Json
+pub Reason is Row
+
+// What changed in a book, and the id of that ticket or line.
+pub data Cause { reason: Reason, id: Int? }
+
+// A credit's amount is negative. `ticket_total` is what the ticket comes to after this entry.
+pub data Entry is Json, Row {
+  member_id: Int,
+  dealer_id: Int,
+  ticket_id: Int,
+  kind: EntryKind,
+  amount: Usd,
+  ticket_total: Usd,
+  reason: Reason,
+  cause_id: Int?,
+}
+
 // Splits all of a book's tickets afresh, so that the order in which they arrived can't matter. Call
 // it in the same transaction as any change to the book.
-pub fn rebill(edit tx: Tx, book: Book) {
-  BookRows { lines, tickets, prices, portions } = access.for_billing(book)
+pub fn rebill(edit tx: Tx, book: Book, cause: Cause) {
+  BookRows { lines, tickets, prices, portions, entries } = access.for_billing(book)
   in_order = tx.all<Ticket>("""
     select id, delivered_on, gallons,
-      (select price from {prices} where day = ticket.delivered_on) as day_price
+      (select price from {prices} where day = ticket.delivered_on) as day_price,
+      (select sum(amount) from {entries} where ticket_id = ticket.id) as billed
     from {tickets} order by delivered_on, number
     """)
   splits = split.split(
@@ -44,5 +71,33 @@ pub fn rebill(edit tx: Tx, book: Book) {
       position,
       charge: charges[position],
     }))
+
+    total = charges.sum(charge => charge.amount)
+    if entry_for(book, ticket, total, cause) is some(entry) { tx.insert(entries, entry) }
+  }
+}
+
+// Returns the entry that brings what's been billed for a ticket to `total`, if one is needed.
+fn entry_for(book: Book, ticket: Ticket, total: Usd, cause: Cause) -> Entry? {
+  claim (result is none) == (ticket.billed == some(total))
+  claim if result is some(entry) {
+    (ticket.billed else 0) + entry.amount == total
+      and entry.ticket_id == ticket.id
+      and entry.member_id == book.member_id
+      and (entry.kind == :credit) == (entry.amount < 0)
+  }
+
+  if ticket.billed == some(total) { return none }
+  amount = total - (ticket.billed else 0)
+  why = if ticket.billed is none { Cause { reason: :delivery, id: none } } else { cause }
+  Entry {
+    member_id: book.member_id,
+    dealer_id: book.dealer_id,
+    ticket_id: ticket.id,
+    kind: if amount < 0 { :credit } else { :charge },
+    amount,
+    ticket_total: total,
+    reason: why.reason,
+    cause_id: why.id,
   }
 }

@@ -102,3 +102,9 @@ pub fn ann_and_acme() -> (Person, Person) {
   _ = created(add_line(ann, acme, "capped", 100, 3.5))
   (ann, acme)
 }
+
+pub fn ledger_of(buyer: Person) -> List<Text> {
+  listed(buyer.client.get("/ledger"), "items", ["ticket_id", "reason", "kind", "amount"])
+}
+
+pub fn total_of(buyer: Person) -> Text { buyer.client.get("/ledger").json_at("total") }

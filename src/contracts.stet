@@ -9,7 +9,7 @@ import server/row
 import server/verbs { Verbs }
 import ./access { Book, Coordinator, User }
 import ./accounts
-import ./billing
+import ./billing { Cause }
 import ./lists { OfMember, Paging }
 import ./split { Kind }
 import ./units { Gallons, Price }
@@ -62,7 +62,8 @@ fn add_line(by: Coordinator, edit tx: Tx, new: NewLine) -> Created<LineView> {
     """))
 
   // Its dates may cover deliveries that have already been billed.
-  billing.rebill(edit tx, Book { member_id: new.member_id, dealer_id: new.dealer_id })
+  book = Book { member_id: new.member_id, dealer_id: new.dealer_id }
+  billing.rebill(edit tx, book, Cause { reason: :line_added, id: line.id })
   Created(line)
 }
 

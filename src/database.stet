@@ -77,5 +77,25 @@ pub Migrations is db.Schema {
         create index portion_by_line on portion (line_id)
         """,
     ),
+    db.step(
+      "create_entry",
+      """
+        create table entry (
+          id bigserial primary key,
+          member_id bigint not null,
+          dealer_id bigint not null,
+          ticket_id bigint not null references ticket,
+          kind text not null check ((kind = 'credit') = (amount < 0)),
+          amount numeric(14, 2) not null,
+          ticket_total numeric(14, 2) not null,
+          reason text not null,
+          cause_id bigint,
+          posted_at timestamptz not null default now());
+        create unique index billed_once on entry (ticket_id) where reason = 'delivery';
+        create index entry_by_ticket on entry (ticket_id);
+        create index entry_by_member on entry (member_id, id);
+        create index entry_by_dealer on entry (dealer_id, id)
+        """,
+    ),
   ]
 }

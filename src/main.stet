@@ -13,6 +13,7 @@ import ./access { Role }
 import ./accounts
 import ./contracts
 import ./database
+import ./ledger
 import ./prices
 import ./tickets
 
@@ -21,6 +22,7 @@ fn add_routes(edit router: http.Router<Text>) {
   contracts.add_routes(edit router)
   prices.add_routes(edit router)
   tickets.add_routes(edit router)
+  ledger.add_routes(edit router)
   router.health("/healthz", () => true)
 }
 

@@ -9,7 +9,7 @@ import server/row
 import server/row_ids { Id }
 import server/verbs { Verbs }
 import ./access { Book, Dealer, Tickets, User }
-import ./billing
+import ./billing { Cause }
 import ./lists { OfMember, Paging }
 import ./prices
 import ./split { Charge }
@@ -59,7 +59,9 @@ fn submit(dealer: Dealer, edit tx: Tx, new: NewTicket) -> Created<TicketView> {
     """)
     else fail error.conflict("That ticket was already submitted.", code: "duplicate_ticket")
 
-  billing.rebill(edit tx, Book { member_id: new.member_id, dealer_id: dealer.id })
+  // If it changes what another ticket costs, it was delivered before that one, so it's late.
+  book = Book { member_id: new.member_id, dealer_id: dealer.id }
+  billing.rebill(edit tx, book, Cause { reason: :late_ticket, id: ticket.id.value })
   Created(show(dealer.user(), edit tx, ticket.id))
 }
 
