@@ -123,6 +123,8 @@ pub fn prices(user: User) -> sql.Rows<Prices> {
   Prices.rows().where("dealer_id in (select known.id from {accounts(user)} known)").read_only()
 }
 
+pub fn all_prices(_: Coordinator) -> sql.Writable<Prices, sql.Everyone> { Prices.rows() }
+
 pub fn own_prices(dealer: Dealer) -> sql.Writable<Prices, sql.Everyone> {
   Prices.rows().restrict_to("dealer_id = {dealer.id}")
 }
@@ -145,6 +147,11 @@ pub fn tickets(user: User) -> sql.Rows<Tickets> {
 
 pub fn own_tickets(dealer: Dealer) -> sql.Writable<Tickets, sql.Everyone> {
   Tickets.rows().restrict_to("dealer_id = {dealer.id}")
+}
+
+pub fn tickets_to_void(user: User) -> sql.Writable<Tickets, sql.Everyone> {
+  if user.role == :member { fail error.forbidden("Ask the dealer or the coordinator.") }
+  Tickets.rows().where(user.is_party<Tickets>())
 }
 
 pub type Portions {}

@@ -9,7 +9,14 @@ import ./split { Charge, Delivery, Line }
 import ./units { Gallons, Price, Usd }
 
 // `billed` is the total of its entries so far, or none if it's new.
-data Ticket is Row { id: Int, delivered_on: Date, gallons: Gallons, day_price: Price, billed: Usd? }
+data Ticket is Row {
+  id: Int,
+  delivered_on: Date,
+  gallons: Gallons,
+  is_void: Bool,
+  day_price: Price,
+  billed: Usd?,
+}
 
 data SavedCharge is Row {
   member_id: Int,
@@ -23,7 +30,14 @@ pub type EntryKind = charge | credit
 pub EntryKind is Json
 pub EntryKind is Row
 
-pub type Reason = delivery | late_ticket | line_added
+pub type Reason =
+  | delivery
+  | late_ticket
+  | ticket_voided
+  | line_added
+  | line_canceled
+  | price_corrected
+
 pub Reason is Json
 pub Reason is Row
 
@@ -47,21 +61,20 @@ pub data Entry is Json, Row {
 pub fn rebill(edit tx: Tx, book: Book, cause: Cause) {
   BookRows { lines, tickets, prices, portions, entries } = access.for_billing(book)
   in_order = tx.all<Ticket>("""
-    select id, delivered_on, gallons,
+    select id, delivered_on, gallons, is_void,
       (select price from {prices} where day = ticket.delivered_on) as day_price,
       (select sum(amount) from {entries} where ticket_id = ticket.id) as billed
     from {tickets} order by delivered_on, number
     """)
-  splits = split.split(
-    tx.all<Line>("select * from {lines}"),
-    in_order.map(ticket => Delivery { day: ticket.delivered_on, gallons: ticket.gallons }),
-  )
+  standing = tx.all<Line>("select * from {lines} where not is_canceled")
+  due = charges_by_ticket(standing, in_order.filter(ticket => not ticket.is_void))
   saved =
     tx.all<SavedCharge>("select * from {portions} order by position").group_by(row => row.ticket_id)
 
-  for i, ticket in in_order {
-    charges = splits[i].map(portion => portion.charge(ticket.day_price))
-    if saved.get(ticket.id) is some(rows) and rows.map(row => row.charge) == charges { continue }
+  for ticket in in_order {
+    // A void ticket has no charges, and a new one has none saved.
+    charges = due.get(ticket.id) else []
+    if (saved.get(ticket.id) else []).map(row => row.charge) == charges { continue }
 
     tx.execute("delete from {portions} where ticket_id = {ticket.id}")
     _ = tx.insert_all(portions, List.filled_by(charges.size, position => SavedCharge {
@@ -75,6 +88,17 @@ pub fn rebill(edit tx: Tx, book: Book, cause: Cause) {
     total = charges.sum(charge => charge.amount)
     if entry_for(book, ticket, total, cause) is some(entry) { tx.insert(entries, entry) }
   }
+}
+
+fn charges_by_ticket(lines: [Line], in_order: [Ticket]) -> Map<Int, List<Charge>> {
+  deliveries =
+    in_order.map(ticket => Delivery { day: ticket.delivered_on, gallons: ticket.gallons })
+  var charges = Map<Int, List<Charge>>()
+  for i, portions in split.split(lines, deliveries) {
+    charges[in_order[i].id] = portions.map(portion => portion.charge(in_order[i].day_price))
+  }
+
+  charges
 }
 
 // Returns the entry that brings what's been billed for a ticket to `total`, if one is needed.

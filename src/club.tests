@@ -108,3 +108,7 @@ pub fn ledger_of(buyer: Person) -> List<Text> {
 }
 
 pub fn total_of(buyer: Person) -> Text { buyer.client.get("/ledger").json_at("total") }
+
+pub fn correct_price(by: TestClient, seller: Person, day: Str, price: Rate) -> Reply {
+  by.put("/dealers/{seller.id}/prices/{day}", json.object().put("price", price).finish())
+}

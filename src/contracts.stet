@@ -38,6 +38,7 @@ data LineView is Json, Row {
   price: Price,
   starts_on: Date,
   ends_on: Date,
+  is_canceled: Bool,
 }
 
 fn add_line(by: Coordinator, edit tx: Tx, new: NewLine) -> Created<LineView> {

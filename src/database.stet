@@ -97,5 +97,15 @@ pub Migrations is db.Schema {
         create index entry_by_dealer on entry (dealer_id, id)
         """,
     ),
+    db.step(
+      "add_corrections",
+      """
+        alter table contract_line add column is_canceled boolean not null default false;
+        alter table ticket add column is_void boolean not null default false;
+        create unique index live_ticket_number on ticket (dealer_id, number) where not is_void;
+        drop index ticket_number;
+        create index ticket_by_number on ticket (dealer_id, number)
+        """,
+    ),
   ]
 }

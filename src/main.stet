@@ -12,6 +12,7 @@ import server/http
 import ./access { Role }
 import ./accounts
 import ./contracts
+import ./corrections
 import ./database
 import ./ledger
 import ./prices
@@ -23,6 +24,7 @@ fn add_routes(edit router: http.Router<Text>) {
   prices.add_routes(edit router)
   tickets.add_routes(edit router)
   ledger.add_routes(edit router)
+  corrections.add_routes(edit router)
   router.health("/healthz", () => true)
 }
 

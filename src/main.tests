@@ -3,8 +3,8 @@ import server/db { Schema }
 import server/scenarios { anonymous }
 import server/test_db
 import ./club {
-  Person, add_line, add_person, ann_and_acme, coordinator, created, dealer, deliver, ledger_of,
-  listed, member, post_price, refusal, split_of, submit, total_of,
+  Person, add_line, add_person, ann_and_acme, coordinator, correct_price, created, dealer, deliver,
+  ledger_of, listed, member, post_price, refusal, split_of, submit, total_of,
 }
 import ./units
 
@@ -230,5 +230,81 @@ test "a late ticket that's retried after a fault is applied once" {
     _ = simulate(() => submit(keyed, ann, "B", days[0], 100))
     expect submit(keyed, ann, "B", days[0], 100).status() == 201
     expect listed(ann.client.get("/ledger"), "items", ["amount"]) == ["475.00", "300.00", "125.00"]
+  })
+}
+
+// ## Corrections
+
+test "a void ticket is credited, and its gallons and its number can be used again" {
+  with_server(() => {
+    (ann, acme) = ann_and_acme()
+    wrong = deliver(acme, ann, "A", "2027-01-05", 200, 4)
+    later = deliver(acme, ann, "B", "2027-02-05", 50, 4)
+    path = "/tickets/{wrong}/void"
+    expect ann.client.post(path, "").status() == 403
+    expect dealer("bell").client.post(path, "").status() == 404
+
+    // The second time changes nothing.
+    voider = if each(true, false) { acme.client } else { coordinator() }
+    for _ in 0..2 { expect voider.post(path, "").status() == 204 }
+    expect ledger_of(ann)[2..]
+      == ["{wrong} ticket_voided credit -650.00", "{later} ticket_voided credit -50.00"]
+    expect split_of(wrong).is_empty() and split_of(later) == ["fixed 50.0 3.0000 150.00"]
+
+    _ = created(submit(acme, ann, "A", "2027-01-05", 20))
+    expect total_of(ann) == "210.00"
+  })
+}
+
+test "a canceled line's gallons move to the next line, or to the market" {
+  with_server(() => {
+    (ann, acme) = ann_and_acme()
+    ticket = deliver(acme, ann, "A", "2027-01-05", 150, 4)
+    expect acme.client.post("/contract-lines/1/cancel", "").status() == 403
+    expect coordinator().post("/contract-lines/9/cancel", "").status() == 404
+    expect coordinator().post("/contract-lines/1/cancel", "").status() == 204
+    expect split_of(ticket) == ["capped 100.0 3.5000 350.00", "market 50.0 4.0000 200.00"]
+    expect ledger_of(ann)[1..] == ["{ticket} line_canceled charge 75.00"]
+
+    expect coordinator().post("/contract-lines/2/cancel", "").status() == 204
+    expect refusal(submit(acme, ann, "B", "2027-01-05", 20)) == "400 unknown_member"
+  })
+}
+
+test "a corrected price reaches each member who had a delivery that day" {
+  with_server(() => {
+    (ann, acme) = ann_and_acme()
+    bo = member("bo")
+    _ = created(add_line(bo, acme, "capped", 100, 3.5))
+    anns = deliver(acme, ann, "A", "2027-01-05", 210, 32)
+    bos = created(submit(acme, bo, "B", "2027-01-05", 10))
+
+    expect correct_price(acme.client, acme, "2027-01-05", 3.2).status() == 403
+    expect correct_price(coordinator(), acme, "2027-01-06", 3.2).status() == 404
+    expect correct_price(coordinator(), acme, "2027-01-05", 3.2).status() == 204
+    expect ledger_of(ann)[1..] == ["{anns} price_corrected credit -318.00"]
+    expect ledger_of(bo)[1..] == ["{bos} price_corrected credit -3.00"]
+  })
+}
+
+fn send_change(which: Int, ann: Person, acme: Person) -> Int {
+  match which {
+    0 => submit(acme, ann, "A", "2027-01-05", 400).status()
+    1 => add_line(ann, acme, "fixed", 100, 2).status()
+    else => correct_price(coordinator(), acme, "2027-01-05", 4).status()
+  }
+}
+
+test "a ticket, a new line and a corrected price that cross all take effect" {
+  set_time_limit(5m)
+  with_server(() => {
+    (ann, acme) = ann_and_acme()
+    expect post_price(acme, "2027-01-05", 9).status() == 201
+    first = simulate(only: [:slow], () => tasks.map_index(3, i => send_change(i, ann, acme)))
+
+    // A transaction that stalls is rolled back, and its 503 asks the client to send it again.
+    last =
+      List.filled_by(3, i => if first[i] == 503 { send_change(i, ann, acme) } else { first[i] })
+    expect last == [201, 201, 204] and total_of(ann) == "1250.00"
   })
 }

@@ -37,6 +37,7 @@ data Ticket is Row {
   dealer_id: Int,
   delivered_on: Date,
   gallons: Gallons,
+  is_void: Bool,
 }
 
 data TicketView is Json {
@@ -46,6 +47,7 @@ data TicketView is Json {
   dealer_id: Int,
   delivered_on: Date,
   gallons: Gallons,
+  is_void: Bool,
   amount: Usd,
   split: List<Charge>,
 }
@@ -74,8 +76,9 @@ fn check_ticket(edit tx: Tx, dealer: Dealer, new: NewTicket) {
   )
 
   // Otherwise any dealer could bill any member.
-  line =
-    tx.one<Int>("select id from {access.lines(user)} where member_id = {new.member_id} limit 1")
+  line = tx.one<Int>(
+    "select id from {access.lines(user)} where member_id = {new.member_id} and not is_canceled limit 1"
+  )
   error.check(line is not none, "That member has no contract with you.", code: "unknown_member")
 
   if not prices.is_posted(edit tx, dealer, new.delivered_on) {
@@ -109,9 +112,19 @@ fn with_splits(edit tx: Tx, user: User, tickets: [Ticket]) -> List<TicketView> {
   )
 
   tickets.map(ticket => {
-    Ticket { id, number, member_id, dealer_id, delivered_on, gallons } = ticket
+    Ticket { id, number, member_id, dealer_id, delivered_on, gallons, is_void } = ticket
     charges = rows.filter(saved => saved.ticket_id == id).map(saved => saved.charge)
     amount = charges.sum(charge => charge.amount)
-    TicketView { id, number, member_id, dealer_id, delivered_on, gallons, amount, split: charges }
+    TicketView {
+      id,
+      number,
+      member_id,
+      dealer_id,
+      delivered_on,
+      gallons,
+      is_void,
+      amount,
+      split: charges,
+    }
   })
 }
