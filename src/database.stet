@@ -1,5 +1,6 @@
 // The tables, and the rules that the database keeps for every route.
 import server/db
+import server/db_rules
 import server/idempotency_sql
 
 pub type Migrations {}
@@ -107,5 +108,62 @@ pub Migrations is db.Schema {
         create index ticket_by_number on ticket (dealer_id, number)
         """,
     ),
+
+    // These refuse a change that leaves a bill wrong, as a route that forgot to rebill would.
+    db_rules.always(
+      "gallons_are_billed_once",
+      "ticket",
+      """
+        case when is_void then 0 else gallons end
+          = (select coalesce(sum(gallons), 0) from portion where ticket_id = ticket.id)
+        """,
+    ),
+    db_rules.always(
+      "ledger_matches_split",
+      "ticket",
+      """
+        (select coalesce(sum(amount), 0) from entry where ticket_id = ticket.id)
+          = (select coalesce(sum(amount), 0) from portion where ticket_id = ticket.id)
+        """,
+    ),
+    db_rules.always(
+      "line_is_not_overdrawn",
+      "contract_line",
+      """
+        case when is_canceled then 0 else gallons end
+          >= (select coalesce(sum(gallons), 0) from portion where line_id = contract_line.id)
+        """,
+    ),
+    db_rules.always(
+      "market_comes_last",
+      "contract_line",
+      """
+        is_canceled
+          or gallons = (select coalesce(sum(gallons), 0) from portion where line_id = contract_line.id)
+          or not exists (
+            select 1 from ticket join portion on portion.ticket_id = ticket.id
+            where ticket.member_id = contract_line.member_id
+              and ticket.dealer_id = contract_line.dealer_id
+              and ticket.delivered_on between contract_line.starts_on and contract_line.ends_on
+              and portion.basis = 'market')
+        """,
+    ),
+    db_rules.always(
+      "portion_has_its_price",
+      "portion",
+      """
+        price = (
+          select case portion.basis
+            when 'fixed' then line.price
+            when 'capped' then least(line.price, posted.price)
+            else posted.price end
+          from ticket
+            join day_price posted on posted.dealer_id = ticket.dealer_id and posted.day = ticket.delivered_on
+            left join contract_line line on line.id = portion.line_id
+          where ticket.id = portion.ticket_id)
+        """,
+    ),
+    db_rules.on_update("entry_is_not_changed", "entry", "false"),
+    db_rules.on_delete("entry_is_not_deleted", "entry", "false"),
   ]
 }

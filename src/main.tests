@@ -1,5 +1,6 @@
+import sql
 import tasks
-import server/db { Schema }
+import server/db { Db, Schema }
 import server/scenarios { anonymous }
 import server/test_db
 import ./club {
@@ -306,5 +307,38 @@ test "a ticket, a new line and a corrected price that cross all take effect" {
     last =
       List.filled_by(3, i => if first[i] == 503 { send_change(i, ann, acme) } else { first[i] })
     expect last == [201, 201, 204] and total_of(ann) == "1250.00"
+  })
+}
+
+// ## The database's own rules
+
+fn refusal_of(statement: sql.Statement) -> Text {
+  with db.Pool = db.new_pool(), Db = test_db.of_scene() {
+    db.transaction(tx => tx.execute(statement)) catch e { return e.operator_message() }
+  }
+
+  "it was saved"
+}
+
+test "the database refuses a write that would leave a bill wrong" {
+  with_server(() => {
+    (ann, acme) = ann_and_acme()
+    _ = deliver(acme, ann, "A", "2027-01-05", 250, 4)
+    expect refusal_of("update ticket set is_void = true").contains("gallons_are_billed_once")
+    expect refusal_of("update contract_line set gallons = 99").contains("line_is_not_overdrawn")
+    expect refusal_of("update contract_line set gallons = 101").contains("market_comes_last")
+    expect refusal_of("update contract_line set price = 3.1").contains("portion_has_its_price")
+    expect refusal_of("update day_price set price = 4.1").contains("portion_has_its_price")
+    expect refusal_of("update entry set reason = 'other'").contains("entry_is_not_changed")
+    expect refusal_of("""
+      insert into entry (member_id, dealer_id, ticket_id, kind, amount, ticket_total, reason)
+      values (2, 3, 1, 'charge', 1, 851, 'late_ticket')
+      """)
+      .contains("ledger_matches_split")
+    expect total_of(ann) == "850.00"
+
+    // A void ticket's entries cancel out, so only one rule stands in the way of deleting them.
+    expect acme.client.post("/tickets/1/void", "").status() == 204
+    expect refusal_of("delete from entry").contains("entry_is_not_deleted")
   })
 }
