@@ -1,0 +1,124 @@
+// Compares an invoice with the split. A ticket's split can change after it's been invoiced, so an
+// invoice has to make up just the difference between the split and the earlier invoices.
+import json { Json }
+import sql { Row }
+import ./split { Basis }
+import ./units { Usd, Volume }
+
+// Gallons of one ticket on one basis. They're negative where an invoice takes some back.
+pub data Item { ticket: Text, basis: Basis, gallons: Volume, amount: Usd }
+pub Item is Json
+pub Item is Row
+
+pub data Difference {
+  ticket: Text,
+  basis: Basis,
+  split_gallons: Volume,
+  split_amount: Usd,
+  earlier_gallons: Volume,
+  earlier_amount: Usd,
+  billed_gallons: Volume,
+  billed_amount: Usd,
+}
+
+pub Difference is Json
+pub Difference is Row
+
+spec fn tenths(items: [Item], ticket: Str, basis: Basis) -> Int {
+  items.sum(item => if item.ticket == ticket and item.basis == basis {
+    item.gallons.units
+  } else {
+    0
+  })
+}
+
+spec fn cents(items: [Item], ticket: Str, basis: Basis) -> Int {
+  items.sum(item => if item.ticket == ticket and item.basis == basis {
+    item.amount.units
+  } else {
+    0
+  })
+}
+
+spec fn agrees(
+  billed: [Item],
+  earlier: [Item],
+  in_split: [Item],
+  ticket: Str,
+  basis: Basis,
+) -> Bool {
+  tenths(earlier, ticket, basis) + tenths(billed, ticket, basis) == tenths(in_split, ticket, basis)
+    and cents(earlier, ticket, basis) + cents(billed, ticket, basis)
+      == cents(in_split, ticket, basis)
+}
+
+fn total(items: [Item], ticket: Str, basis: Basis) -> (Volume, Usd) {
+  claim result.0.units == tenths(items, ticket, basis)
+    and result.1.units == cents(items, ticket, basis)
+
+  var gallons: Volume = 0, amount: Usd = 0
+  for item in items {
+    if item.ticket == ticket and item.basis == basis {
+      gallons += item.gallons
+      amount += item.amount
+    }
+  }
+
+  (gallons, amount)
+}
+
+fn compare(
+  billed: [Item],
+  earlier: [Item],
+  in_split: [Item],
+  ticket: Str,
+  basis: Basis,
+) -> Difference? {
+  claim (result is none) == agrees(billed, earlier, in_split, ticket, basis)
+
+  (billed_gallons, billed_amount) = total(billed, ticket, basis)
+  (earlier_gallons, earlier_amount) = total(earlier, ticket, basis)
+  (split_gallons, split_amount) = total(in_split, ticket, basis)
+  if earlier_gallons + billed_gallons == split_gallons
+      and earlier_amount + billed_amount == split_amount {
+    return none
+  }
+
+  Difference {
+    ticket,
+    basis,
+    split_gallons,
+    split_amount,
+    earlier_gallons,
+    earlier_amount,
+    billed_gallons,
+    billed_amount,
+  }
+}
+
+// Every basis of a ticket that's named is compared, so a dealer can't bill the market gallons of a
+// changed split and leave out the credit for the fixed ones.
+pub fn differences(billed: [Item], earlier: [Item], in_split: [Item]) -> List<Difference> {
+  claim result.is_empty() == every item in billed {
+    every basis: Basis { agrees(billed, earlier, in_split, item.ticket, basis) }
+  }
+
+  var found = List<Difference>()
+  for at, item in billed {
+    invariant found.is_empty() == every done in billed[..at] {
+      every basis: Basis { agrees(billed, earlier, in_split, done.ticket, basis) }
+    }
+
+    if billed[..at].any(done => done.ticket == item.ticket) { continue }
+    found += Basis.all.filter_map(basis => compare(billed, earlier, in_split, item.ticket, basis))
+  }
+
+  found
+}
+
+// The club never pays for the same gallons twice.
+pub proof fn repeat_is_disputed(billed: [Item], in_split: [Item], item: Item) {
+  require billed.has(item) and cents(billed, item.ticket, item.basis) != 0
+  require agrees(billed, [], in_split, item.ticket, item.basis)
+  claim not differences(billed, billed, in_split).is_empty()
+}
