@@ -168,6 +168,53 @@ pub fn entries(user: User) -> sql.Rows<Entries> {
   Entries.rows().where(user.is_party<Entries>()).read_only()
 }
 
+// ## Invoices
+
+pub type Invoices {}
+Invoices is tables.Shared { name = "invoice" }
+
+pub Invoices is row_ids.Table {
+  Key = Int
+  fn column() -> row_ids.Column { Invoices.whole().ids_in("id") }
+}
+
+pub type InvoiceLines {}
+InvoiceLines is tables.Shared { name = "invoice_line" }
+
+pub type InvoiceDifferences {}
+InvoiceDifferences is tables.Shared { name = "invoice_difference" }
+
+// An invoice covers many members, so none of them may see it.
+fn seen_by_dealer<T: tables.Shared>(user: User) -> sql.Rows<T> {
+  if user.role == :member {
+    fail error.forbidden("Invoices are for dealers and the coordinator.")
+  }
+
+  all = T.rows().read_only()
+  if user.role == :coordinator { all } else { all.where("dealer_id = {user.id}") }
+}
+
+pub fn invoices(user: User) -> sql.Rows<Invoices> { seen_by_dealer<Invoices>(user) }
+pub fn invoice_lines(user: User) -> sql.Rows<InvoiceLines> { seen_by_dealer<InvoiceLines>(user) }
+
+pub fn invoice_differences(user: User) -> sql.Rows<InvoiceDifferences> {
+  seen_by_dealer<InvoiceDifferences>(user)
+}
+
+pub data InvoiceRows {
+  invoices: sql.Writable<Invoices, sql.Everyone>,
+  lines: sql.Writable<InvoiceLines, sql.Everyone>,
+  differences: sql.Writable<InvoiceDifferences, sql.Everyone>,
+}
+
+pub fn own_invoices(dealer: Dealer) -> InvoiceRows {
+  InvoiceRows {
+    invoices: Invoices.rows().restrict_to("dealer_id = {dealer.id}"),
+    lines: InvoiceLines.rows().restrict_to("dealer_id = {dealer.id}"),
+    differences: InvoiceDifferences.rows().restrict_to("dealer_id = {dealer.id}"),
+  }
+}
+
 // ## Billing
 
 // All of one member's business with one dealer. No book's split depends on another's.

@@ -3,7 +3,9 @@
 import json
 import keys { FakeKeys }
 import server/scenarios { Reply, TestClient, as_user }
-import ./units { Rate, Volume }
+import ./reconcile { Item }
+import ./split { Basis }
+import ./units { Rate, Usd, Volume }
 
 const admin_token: Str = "the admin's token for tests"
 
@@ -111,4 +113,17 @@ pub fn total_of(buyer: Person) -> Text { buyer.client.get("/ledger").json_at("to
 
 pub fn correct_price(by: TestClient, seller: Person, day: Str, price: Rate) -> Reply {
   by.put("/dealers/{seller.id}/prices/{day}", json.object().put("price", price).finish())
+}
+
+pub fn invoice(seller: Person, number: Str, lines: [(Str, Basis, Volume, Usd)]) -> Reply {
+  items = lines.map(((ticket, basis, gallons, amount)) => Item { ticket, basis, gallons, amount })
+  total = items.sum(item => item.amount)
+  body = json.object().put("number", number).put("total", total).put("lines", items)
+  seller.client.post("/invoices", body.finish())
+}
+
+pub fn verdict(reply: Reply) -> Text { reply.text_at("invoice.status") }
+
+pub fn uninvoiced(client: TestClient) -> List<Text> {
+  listed(client.get("/uninvoiced"), "items", ["ticket", "basis", "gallons", "amount"])
 }

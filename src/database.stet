@@ -165,5 +165,44 @@ pub Migrations is db.Schema {
     ),
     db_rules.on_update("entry_is_not_changed", "entry", "false"),
     db_rules.on_delete("entry_is_not_deleted", "entry", "false"),
+    db.step(
+      "create_invoice",
+      """
+        create table invoice (
+          id bigserial primary key,
+          dealer_id bigint not null references account,
+          number text not null,
+          total numeric(14, 2) not null,
+          status text not null check (status in ('accepted', 'disputed')),
+          submitted_at timestamptz not null default now());
+        create unique index accepted_once on invoice (dealer_id, number) where status = 'accepted';
+        create index invoice_by_dealer on invoice (dealer_id, id);
+        
+        create table invoice_line (
+          id bigserial primary key,
+          invoice_id bigint not null references invoice,
+          dealer_id bigint not null,
+          ticket text collate "C" not null,
+          basis text not null,
+          gallons numeric(8, 1) not null,
+          amount numeric(14, 2) not null);
+        create index line_by_invoice on invoice_line (invoice_id);
+        create index line_by_ticket on invoice_line (dealer_id, ticket);
+        
+        create table invoice_difference (
+          id bigserial primary key,
+          invoice_id bigint not null references invoice,
+          dealer_id bigint not null,
+          ticket text not null,
+          basis text not null,
+          split_gallons numeric(14, 1) not null,
+          split_amount numeric(14, 2) not null,
+          earlier_gallons numeric(14, 1) not null,
+          earlier_amount numeric(14, 2) not null,
+          billed_gallons numeric(14, 1) not null,
+          billed_amount numeric(14, 2) not null);
+        create index difference_by_invoice on invoice_difference (invoice_id)
+        """,
+    ),
   ]
 }

@@ -14,6 +14,7 @@ import ./accounts
 import ./contracts
 import ./corrections
 import ./database
+import ./invoices
 import ./ledger
 import ./prices
 import ./tickets
@@ -25,6 +26,7 @@ fn add_routes(edit router: http.Router<Text>) {
   tickets.add_routes(edit router)
   ledger.add_routes(edit router)
   corrections.add_routes(edit router)
+  invoices.add_routes(edit router)
   router.health("/healthz", () => true)
 }
 
@@ -38,7 +40,7 @@ fn main() {
     fail config.invalid("ADMIN_TOKEN", "it's under 16 bytes, so it could be guessed")
   }
 
-  http_config = http.Config { max_body: 65_536, staff_role: Int(Role.coordinator) }
+  http_config = http.Config { max_body: 131_072, staff_role: Int(Role.coordinator) }
 
   // Check the settings first, since a migration can't be undone.
   http_config.validate(host)

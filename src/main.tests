@@ -5,7 +5,8 @@ import server/scenarios { anonymous }
 import server/test_db
 import ./club {
   Person, add_line, add_person, ann_and_acme, coordinator, correct_price, created, dealer, deliver,
-  ledger_of, listed, member, post_price, refusal, split_of, submit, total_of,
+  invoice, ledger_of, listed, member, post_price, refusal, split_of, submit, total_of, uninvoiced,
+  verdict,
 }
 import ./units
 
@@ -340,5 +341,81 @@ test "the database refuses a write that would leave a bill wrong" {
     // A void ticket's entries cancel out, so only one rule stands in the way of deleting them.
     expect acme.client.post("/tickets/1/void", "").status() == 204
     expect refusal_of("delete from entry").contains("entry_is_not_deleted")
+  })
+}
+
+// ## Invoices
+
+test "an invoice that ignores the cap is disputed, and its correction is accepted once" {
+  with_server(() => {
+    (ann, acme) = ann_and_acme()
+    _ = deliver(acme, ann, "A", "2027-01-05", 150, 4)
+    expect uninvoiced(acme.client) == ["A capped 50.0 175.00", "A fixed 100.0 300.00"]
+
+    wrong = invoice(acme, "I1", [("A", :fixed, 100, 300), ("A", :capped, 50, 200)])
+    expect verdict(wrong) == "disputed"
+    expect listed(wrong, "differences", ["basis", "split_amount", "billed_amount"])
+      == ["capped 175.00 200.00"]
+    expect coordinator().get("/invoices/{wrong.int_at("invoice.id")}").body == wrong.body
+
+    expect verdict(invoice(acme, "I1", [("A", :fixed, 100, 300), ("A", :capped, 50, 175)]))
+      == "accepted"
+    expect uninvoiced(acme.client).is_empty()
+    expect refusal(invoice(acme, "I1", [("A", :fixed, 100, 300)])) == "409 duplicate_invoice"
+    expect verdict(invoice(acme, "I2", [("A", :fixed, 100, 300), ("A", :capped, 50, 175)]))
+      == "disputed"
+    expect listed(coordinator().get("/invoices?status=disputed"), "items", ["number"])
+      == ["I1", "I2"]
+  })
+}
+
+test "an invoiced ticket that changes is put right on a later invoice" {
+  with_server(() => {
+    (ann, acme) = ann_and_acme()
+    later = deliver(acme, ann, "A", "2027-02-05", 100, 4)
+    expect verdict(invoice(acme, "I1", [("A", :fixed, 100, 300)])) == "accepted"
+
+    _ = deliver(acme, ann, "B", "2027-01-05", 40, 4)
+    expect uninvoiced(coordinator())
+      == ["A capped 40.0 140.00", "A fixed -40.0 -120.00", "B fixed 40.0 120.00"]
+    expect verdict(invoice(acme, "I2", [("A", :capped, 40, 140)])) == "disputed"
+    expect verdict(invoice(acme, "I2", [("A", :capped, 40, 140), ("A", :fixed, -40, -120)]))
+      == "accepted"
+
+    expect acme.client.post("/tickets/{later}/void", "").status() == 204
+    expect uninvoiced(acme.client)
+      == ["A capped -40.0 -140.00", "A fixed -60.0 -180.00", "B fixed 40.0 120.00"]
+  })
+}
+
+test "a dealer can't invoice another's ticket, and nobody else sees its invoices" {
+  with_server(() => {
+    (ann, acme) = ann_and_acme()
+    bell = dealer("bell")
+    _ = deliver(acme, ann, "A", "2027-01-05", 100, 4)
+    expect uninvoiced(bell.client).is_empty()
+    expect verdict(invoice(bell, "I1", [("A", :fixed, 100, 300)])) == "disputed"
+    expect acme.client.get("/invoices/1").status() == 404
+    for path in ["/invoices", "/invoices/1", "/uninvoiced"] {
+      expect ann.client.get(path).status() == 403
+    }
+  })
+}
+
+test "an invoice has to add up" {
+  with_server(() => {
+    body = `{"number":"I1","total":301,"lines":[{"ticket":"A","basis":"fixed","gallons":100,"amount":300}]}`
+    acme = dealer("acme")
+    expect refusal(acme.client.post("/invoices", body)) == "400 bad_total"
+    expect invoice(acme, "I1", []).status() == 400
+  })
+}
+
+test "of three invoices for one ticket that arrive at once, one is accepted" {
+  with_server(() => {
+    (ann, acme) = ann_and_acme()
+    _ = deliver(acme, ann, "A", "2027-01-05", 100, 4)
+    verdicts = tasks.map_index(3, i => verdict(invoice(acme, "I{i}", [("A", :fixed, 100, 300)])))
+    expect verdicts.sorted() == ["accepted", "disputed", "disputed"]
   })
 }
