@@ -168,6 +168,13 @@ pub fn entries(user: User) -> sql.Rows<Entries> {
   Entries.rows().where(user.is_party<Entries>()).read_only()
 }
 
+pub type Temperatures {}
+Temperatures is tables.Shared { name = "temperature" }
+
+pub fn temperatures(_: Coordinator) -> sql.Writable<Temperatures, sql.Everyone> {
+  Temperatures.rows()
+}
+
 // ## Invoices
 
 pub type Invoices {}

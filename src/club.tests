@@ -1,11 +1,14 @@
 // What the scenes share. They run the real server beside an empty database, on a simulated network
 // and a clock that starts on 2027-03-01.
+import error
 import json
 import keys { FakeKeys }
+import time { Date }
 import server/scenarios { Reply, TestClient, as_user }
 import ./reconcile { Item }
 import ./split { Basis }
 import ./units { Rate, Usd, Volume }
+import ./weather { Fahrenheit, Reading }
 
 const admin_token: Str = "the admin's token for tests"
 
@@ -126,4 +129,10 @@ pub fn verdict(reply: Reply) -> Text { reply.text_at("invoice.status") }
 
 pub fn uninvoiced(client: TestClient) -> List<Text> {
   listed(client.get("/uninvoiced"), "items", ["ticket", "basis", "gallons", "amount"])
+}
+
+pub fn enter_temperatures(first: Str, last: Str, mean_f: Fahrenheit) {
+  days = error.found(Date.parse(first)).through(error.found(Date.parse(last)))
+  body = json.object().put("readings", days.map(day => Reading { day, mean_f })).finish()
+  expect coordinator().post("/temperatures", body).status() == 204
 }

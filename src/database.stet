@@ -204,5 +204,11 @@ pub Migrations is db.Schema {
         create index difference_by_invoice on invoice_difference (invoice_id)
         """,
     ),
+    db.step(
+      "create_temperature",
+      """
+        create table temperature (day date primary key, mean_f numeric(4, 1) not null)
+        """,
+    ),
   ]
 }

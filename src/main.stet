@@ -17,6 +17,7 @@ import ./database
 import ./invoices
 import ./ledger
 import ./prices
+import ./temperatures
 import ./tickets
 
 fn add_routes(edit router: http.Router<Text>) {
@@ -27,6 +28,7 @@ fn add_routes(edit router: http.Router<Text>) {
   ledger.add_routes(edit router)
   corrections.add_routes(edit router)
   invoices.add_routes(edit router)
+  temperatures.add_routes(edit router)
   router.health("/healthz", () => true)
 }
 

@@ -5,8 +5,8 @@ import server/scenarios { anonymous }
 import server/test_db
 import ./club {
   Person, add_line, add_person, ann_and_acme, coordinator, correct_price, created, dealer, deliver,
-  invoice, ledger_of, listed, member, post_price, refusal, split_of, submit, total_of, uninvoiced,
-  verdict,
+  enter_temperatures, invoice, ledger_of, listed, member, post_price, refusal, split_of, submit,
+  total_of, uninvoiced, verdict,
 }
 import ./units
 
@@ -417,5 +417,24 @@ test "of three invoices for one ticket that arrive at once, one is accepted" {
     _ = deliver(acme, ann, "A", "2027-01-05", 100, 4)
     verdicts = tasks.map_index(3, i => verdict(invoice(acme, "I{i}", [("A", :fixed, 100, 300)])))
     expect verdicts.sorted() == ["accepted", "disputed", "disputed"]
+  })
+}
+
+// ## Temperatures
+
+test "the coordinator enters temperatures, and a later one replaces the first" {
+  with_server(() => {
+    enter_temperatures("2027-01-01", "2027-01-02", 30)
+    enter_temperatures("2027-01-02", "2027-01-03", -4.5)
+    expect listed(coordinator().get("/temperatures"), "items", ["day", "mean_f"])
+      == ["2027-01-03 -4.5", "2027-01-02 -4.5", "2027-01-01 30.0"]
+
+    twice = `{"readings":[{"day":"2027-01-01","mean_f":1},{"day":"2027-01-01","mean_f":2}]}`
+    expect refusal(coordinator().post("/temperatures", twice)) == "400 repeated_day"
+    expect coordinator()
+        .post("/temperatures", `{"readings":[{"day":"2027-01-01","mean_f":300}]}`)
+        .status()
+      == 400
+    expect dealer("acme").client.post("/temperatures", `{"readings":[]}`).status() == 403
   })
 }
