@@ -2,7 +2,8 @@
 
 // In gallons, to a tenth, as a truck's meter prints them. A difference may be negative.
 pub type Volume = Decimal(1)
-pub type Gallons = Volume where 0 < it <= 1_000_000
+pub const max_gallons: Volume = 1_000_000
+pub type Gallons = Volume where 0 < it <= max_gallons
 
 // In dollars a gallon.
 pub type Rate = Decimal(4)

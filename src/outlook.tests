@@ -1,0 +1,89 @@
+// Days are counted from January 1. The tests stand on day 30, and spring is day 78.
+fn date(at: Int) -> Date {
+  Date.of(2027, 1, 1)?.plus_days(at) else panic("that's a date")
+}
+
+fn winter(degree_days: Degrees, guessed: [Int] = []) -> List<Day> {
+  List.filled_by(79, at => Day { date: date(at), degree_days, is_guess: guessed.has(at) })
+}
+
+fn line_of(gallons: Gallons, from: Int = 0, to: Int = 120, id: Int = 1) -> Line {
+  Line { id, kind: :fixed, gallons, price: 3, starts_on: date(from), ends_on: date(to) }
+}
+
+// That's 5 gallons a day, so 100 more are due on days 40 and 60, and 90 on day 78.
+const steady: List<Fill> = [Fill { at: 0, gallons: 180 }, Fill { at: 20, gallons: 100 }]
+
+fn outlook_for(lines: [Line], fills: [Fill] = steady, days: [Day] = winter(30)) -> Outlook {
+  assess(lines, fills, days, date(30))
+}
+
+test "the oil burned since the last delivery counts, to the last tenth" {
+  expect outlook_for([line_of(290)])
+    == Outlook { status: :covered, gallons_left: 290, gallons_needed: 290, shortfall: 0 }
+  expect outlook_for([line_of(289.9)]).runs_out_on == date(78)
+  expect outlook_for([line_of(150)]) == Outlook {
+    status: :at_risk,
+    gallons_left: 150,
+    gallons_needed: 290,
+    shortfall: 140,
+    runs_out_on: date(60),
+  }
+}
+
+test "gallons only help on the days that their line covers" {
+  expect outlook_for([line_of(999, to: 59)]).shortfall == 190
+  expect outlook_for([line_of(999, from: 41)]).runs_out_on == date(40)
+  expect outlook_for([line_of(100, to: 59), line_of(190, from: 60, id: 2)]).status == :covered
+  expect outlook_for([line_of(999, to: 29), line_of(999, from: 79, id: 2)]).status == :out
+}
+
+test "a delivery that's overdue is expected today" {
+  fills = [Fill { at: 0, gallons: 100 }, Fill { at: 10, gallons: 100 }]
+  expect outlook_for([line_of(150)], fills).runs_out_on == date(30)
+}
+
+test "colder days ahead use more oil" {
+  var days = winter(30)
+  for edit day in days[21..] { day.degree_days = 60 }
+  expect outlook_for([line_of(290)], steady, days).gallons_needed == 580
+}
+
+test "too little to go on is unknown, unless the gallons are already gone" {
+  plenty = [line_of(999)]
+  expect outlook_for(plenty, steady[..each(0, 1)]).status == :unknown
+  expect outlook_for(plenty, steady, winter(each(Degrees(0), 4.9))).status == :unknown
+  expect outlook_for(plenty, steady, winter(30, [each(1, 20, 21, 78)])).status == :unknown
+  expect outlook_for([], []).status == :out
+}
+
+test "guessed weather still warns, and a guessed span doesn't skew the rate" {
+  expect outlook_for([line_of(150)], steady, winter(30, [70])).status == :at_risk
+
+  fills = [Fill { at: 0, gallons: 1 }, Fill { at: 10, gallons: 1 }, Fill { at: 20, gallons: 50 }]
+  expect outlook_for([line_of(999)], fills, winter(30, [5])).gallons_needed == 290
+}
+
+type Past = Int where 0 <= it <= 30
+type Cold = Degrees where 0 <= it <= 165
+
+test "nobody is covered who needs more than they have left" (
+  left: Gallons,
+  first: Past,
+  second: Past,
+  gallons: Gallons,
+  cold: Cold,
+) {
+  fills = Set.of([first, second]).keys().sorted().map(at => Fill { at, gallons })
+  found = outlook_for([line_of(left)], fills, winter(cold))
+  needed = found.gallons_needed else {
+    expect found.status == :unknown
+    return
+  }
+
+  // In steady weather, they go on burning the same each day.
+  span = (first - second).abs()
+  expect needed.units == (gallons.units * (78 - max(first, second))).ceil_div(span)
+  expect (found.status == :covered) == (needed <= left)
+  expect found.shortfall == max(needed - left, 0)
+}
