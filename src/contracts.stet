@@ -12,7 +12,7 @@ import ./accounts
 import ./billing { Cause }
 import ./lists { OfMember, Paging }
 import ./split { Kind }
-import ./units { Gallons, Price }
+import ./units { Gallons, Price, Volume }
 
 pub fn add_routes(edit router: http.Router<Text>) {
   router.change("POST /contract-lines", add_line)
@@ -29,7 +29,7 @@ data NewLine is Json, Row {
   ends_on: Date,
 }
 
-data LineView is Json, Row {
+pub data LineView is Json, Row {
   id: Int,
   member_id: Int,
   dealer_id: Int,
@@ -39,6 +39,7 @@ data LineView is Json, Row {
   starts_on: Date,
   ends_on: Date,
   is_canceled: Bool,
+  gallons_left: Volume,
 }
 
 fn add_line(by: Coordinator, edit tx: Tx, new: NewLine) -> Created<LineView> {
@@ -55,19 +56,28 @@ fn add_line(by: Coordinator, edit tx: Tx, new: NewLine) -> Created<LineView> {
     code: "unknown_dealer",
   )
 
-  line = row.required(tx.execute_one<LineView>("""
+  id = row.required(tx.execute_one<Int>("""
     insert into {access.all_lines(by)} (member_id, dealer_id, kind, gallons, price, starts_on, ends_on)
     values ({new.member_id}, {new.dealer_id}, {new.kind}, {new.gallons}, {new.price},
       {new.starts_on}, {new.ends_on})
-    returning *
+    returning id
     """))
 
   // Its dates may cover deliveries that have already been billed.
   book = Book { member_id: new.member_id, dealer_id: new.dealer_id }
-  billing.rebill(edit tx, book, Cause { reason: :line_added, id: line.id })
-  Created(line)
+  billing.rebill(edit tx, book, Cause { reason: :line_added, id })
+  Created(row.required(tx.find<LineView>(with_gallons_left(user), id)))
 }
 
 fn list_lines(user: User, filter: OfMember, paging: Paging) -> Page<LineView> {
-  db.page<LineView>(filter.narrow(access.lines(user)), "id", paging.page())
+  db.page<LineView>(filter.narrow(with_gallons_left(user)), "id", paging.page())
+}
+
+pub fn with_gallons_left(user: User) -> sql.Rows<LineView> {
+  """
+    select line.*, case when line.is_canceled then 0 else line.gallons end
+      - (select coalesce(sum(portion.gallons), 0) from {access.portions(user)} where portion.line_id = line.id)
+      as gallons_left
+    from {access.lines(user)} line
+    """
 }

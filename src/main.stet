@@ -14,6 +14,7 @@ import ./accounts
 import ./contracts
 import ./corrections
 import ./database
+import ./forecast
 import ./invoices
 import ./ledger
 import ./prices
@@ -29,6 +30,7 @@ fn add_routes(edit router: http.Router<Text>) {
   corrections.add_routes(edit router)
   invoices.add_routes(edit router)
   temperatures.add_routes(edit router)
+  forecast.add_routes(edit router)
   router.health("/healthz", () => true)
 }
 

@@ -438,3 +438,68 @@ test "the coordinator enters temperatures, and a later one replaces the first" {
     expect dealer("acme").client.post("/temperatures", `{"readings":[]}`).status() == 403
   })
 }
+
+// ## The forecast
+
+fn forecast(query: Str = "") -> List<Text> {
+  fields = ["name", "status", "gallons_left", "gallons_needed", "shortfall", "runs_out_on"]
+  listed(coordinator().get("/forecast{query}"), "members", fields)
+}
+
+// At 35 degrees, each of these members burns 5 gallons a day, and was last filled on February 10.
+fn add_household(name: Str, seller: Person, bought: units.Volume) -> Person {
+  buyer = member(name)
+  _ = created(add_line(buyer, seller, "fixed", bought, 3))
+  _ = created(submit(seller, buyer, "{name}1", "2027-01-11", 100))
+  _ = created(submit(seller, buyer, "{name}2", "2027-02-10", 150))
+  buyer
+}
+
+test "the coordinator sees who will run out, the most urgent first" {
+  with_server(() => {
+    acme = dealer("acme")
+    for day in ["2027-01-11", "2027-02-10"] { expect post_price(acme, day, 4).status() == 201 }
+    ann = add_household("ann", acme, 440)
+    _ = created(add_line(member("bo"), acme, "capped", 500, 3))
+    for (name, bought) in [("cy", units.Volume(420)), ("di", 300), ("ed", 250)] {
+      _ = add_household(name, acme, bought)
+    }
+
+    // With no temperatures, nobody is called covered.
+    expect listed(coordinator().get("/forecast"), "members", ["status"])
+      == ["out", "unknown", "unknown", "unknown", "unknown"]
+    expect coordinator().get("/forecast").int_at("guessed_days") == 20
+
+    // Last March stands in for this one.
+    enter_temperatures("2027-01-01", "2027-02-28", 35)
+    enter_temperatures("2026-03-01", "2026-03-31", 35)
+    expect forecast() == [
+      "ed out 0.0 190.0 190.0 2027-03-12",
+      "di at_risk 50.0 190.0 140.0 2027-03-12",
+      "cy at_risk 170.0 190.0 20.0 2027-03-20",
+      "bo unknown 500.0 null null null",
+      "ann covered 190.0 190.0 0.0 null",
+    ]
+    expect forecast("?until=2027-03-21").has("ann at_risk 190.0 195.0 5.0 2027-03-21")
+    expect listed(ann.client.get("/contract-lines"), "items", ["gallons_left"]) == ["190.0"]
+
+    for other in [ann, acme] { expect other.client.get("/forecast").status() == 403 }
+    expect refusal(coordinator().get("/forecast?until=2027-02-28")) == "400 bad_dates"
+    expect refusal(coordinator().get("/forecast?until=9999-01-01")) == "400 bad_dates"
+  })
+}
+
+test "the forecast leaves out void tickets and canceled lines" {
+  with_server(() => {
+    acme = dealer("acme")
+    for day in ["2027-01-11", "2027-02-10"] { expect post_price(acme, day, 4).status() == 201 }
+    ann = add_household("ann", acme, 300)
+    enter_temperatures("2027-01-01", "2027-03-20", 35)
+
+    line = created(add_line(ann, acme, "capped", 900, 3))
+    ticket = deliver(acme, ann, "wrong", "2027-02-25", 10, 4)
+    expect coordinator().post("/contract-lines/{line}/cancel", "").status() == 204
+    expect coordinator().post("/tickets/{ticket}/void", "").status() == 204
+    expect forecast() == ["ann at_risk 50.0 190.0 140.0 2027-03-12"]
+  })
+}

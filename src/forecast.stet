@@ -1,0 +1,88 @@
+// Shows the coordinator whose protected gallons are likely to run out, the most urgent first.
+import error
+import format { Flat }
+import json { Json }
+import sql { Row }
+import time { Date }
+import server/db { Tx }
+import server/http
+import server/verbs { Verbs }
+import ./access { Coordinator, User }
+import ./contracts
+import ./outlook { Fill, Outlook }
+import ./split { Line }
+import ./units { Volume }
+import ./weather { Reading }
+
+// It covers the whole club in one reply, since the order depends on every member.
+pub fn add_routes(edit router: http.Router<Text>) {
+  router.with(http.Options { cpu: 5s }, group => group.query("GET /forecast", show_forecast))
+}
+
+// Older deliveries may be from before a new furnace, or another household.
+const history_days = 730
+
+data Wanted is http.Query { until: Date? = none }
+data MemberOutlook is Json { member_id: Int, name: Text, outlook: Flat<Outlook> }
+
+// `guessed_days` counts the days from today on that have no temperature near their date.
+data Forecast is Json { today: Date, until: Date, guessed_days: Int, members: List<MemberOutlook> }
+
+data Member is Row { id: Int, name: Text }
+data MemberLine is Row { member_id: Int, line: Line }
+data MemberFill is Row { member_id: Int, delivered_on: Date, gallons: Volume }
+
+fn next_spring(today: Date) -> Date {
+  year = if (today.month, today.day) < (3, 20) { today.year } else { today.year + 1 }
+  Date.of(year, 3, 20) else panic("the clock is before the year 9999")
+}
+
+fn show_forecast(by: Coordinator, edit tx: Tx, wanted: Wanted) -> Forecast {
+  today = time.date(Clock.now())
+  until = wanted.until else next_spring(today)
+  error.check(
+    0 <= time.days_between(today, until) <= 366,
+    "`until` has to be within the coming year.",
+    code: "bad_dates",
+  )
+
+  user = access.as_user(by)
+  first = today.plus_days(-history_days) else panic("the clock is past the year 2")
+  days = weather.days(tx.all<Reading>("select * from {access.temperatures(by)}"), first, until)
+  lines = lines_left(edit tx, user, today).group_by(row => row.member_id)
+  fills = fills_between(edit tx, user, first, today).group_by(row => row.member_id)
+  members =
+    tx.all<Member>("select * from {access.accounts(user)} where role = 'member' order by id")
+
+  var outlooks = members.map(member => {
+    own_lines = (lines.get(member.id) else []).map(row => row.line)
+    own_fills = (fills.get(member.id) else []).map(row => Fill {
+      at: time.days_between(first, row.delivered_on),
+      gallons: row.gallons,
+    })
+
+    found = outlook.assess(own_lines, own_fills, days, today)
+    MemberOutlook { member_id: member.id, name: member.name, outlook: Flat(found) }
+  })
+
+  outlooks.sort_by(row => (Int(row.outlook.value.status), row.outlook.value.runs_out_on else until))
+
+  guessed_days = days.count(day => day.date >= today and day.is_guess)
+  Forecast { today, until, guessed_days, members: outlooks }
+}
+
+fn lines_left(edit tx: Tx, user: User, today: Date) -> List<MemberLine> {
+  tx.all<MemberLine>("""
+    select member_id, id, kind, gallons_left as gallons, price, starts_on, ends_on
+    from {contracts.with_gallons_left(user)} line where gallons_left > 0 and ends_on >= {today}
+    """)
+}
+
+// A member has one tank, so this takes their deliveries from all dealers together.
+fn fills_between(edit tx: Tx, user: User, first: Date, last: Date) -> List<MemberFill> {
+  tx.all<MemberFill>("""
+    select member_id, delivered_on, sum(gallons) as gallons from {access.tickets(user)}
+    where not is_void and delivered_on between {first} and {last}
+    group by member_id, delivered_on order by delivered_on
+    """)
+}
