@@ -1,6 +1,5 @@
 // What the scenes share. They run the real server beside an empty database, on a simulated network
 // and a clock that starts on 2027-03-01.
-import error
 import json
 import keys { FakeKeys }
 import time { Date }
@@ -131,8 +130,10 @@ pub fn uninvoiced(client: TestClient) -> List<Text> {
   listed(client.get("/uninvoiced"), "items", ["ticket", "basis", "gallons", "amount"])
 }
 
+fn date(text: Str) -> Date { Date.parse(text) else panic("that's a date") }
+
 pub fn enter_temperatures(first: Str, last: Str, mean_f: Fahrenheit) {
-  days = error.found(Date.parse(first)).through(error.found(Date.parse(last)))
+  days = date(first).through(date(last))
   body = json.object().put("readings", days.map(day => Reading { day, mean_f })).finish()
   expect coordinator().post("/temperatures", body).status() == 204
 }

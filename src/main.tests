@@ -1,6 +1,8 @@
 import sql
 import tasks
+import server/access_test { Customer }
 import server/db { Db, Schema }
+import server/request_search
 import server/scenarios { anonymous }
 import server/test_db
 import ./club {
@@ -502,4 +504,61 @@ test "the forecast leaves out void tickets and canceled lines" {
     expect coordinator().post("/tickets/{ticket}/void", "").status() == 204
     expect forecast() == ["ann at_risk 50.0 190.0 140.0 2027-03-12"]
   })
+}
+
+// ## Every route
+
+// A member and their own dealer. The lists have two pages, so that the test has a cursor to try.
+fn set_up_customer(name: Str) -> Customer {
+  (buyer, seller) = (member(name), dealer("{name} oil"))
+  for kind in ["fixed", "capped"] { _ = created(add_line(buyer, seller, kind, 100, 3)) }
+
+  // Each dealer has days of its own, or two price lists would have the same cursor, like a leak.
+  for i in 0..2 {
+    day = "2027-0{i + 1}-{seller.id.zero_pad(2)}"
+    _ = deliver(seller, buyer, "{name}{i}", day, 60, 4)
+    _ = invoice(seller, "{name}{i}", [("{name}{i}", :fixed, 60, 180)])
+  }
+
+  enter_temperatures("2027-01-01", "2027-01-02", 30)
+  lists = [
+    "/accounts",
+    "/contract-lines",
+    "/tickets",
+    "/ledger",
+    "/invoices",
+    "/uninvoiced",
+    "/dealers/{seller.id}/prices",
+  ]
+  for list in lists {
+    _ = seller.client.get("{list}?after={seller.client.get("{list}?limit=1").text_at("next")}")
+  }
+
+  Customer {
+    people: [seller.client, buyer.client],
+    staff: [coordinator()],
+    staff_only: [
+      "POST /accounts/*",
+      "POST /contract-lines/*",
+      "PUT /dealers/*",
+      "/temperatures",
+      "/forecast",
+    ],
+    refused: [
+      (buyer.client, "POST PUT /*"),
+      (buyer.client, "/invoices/*"),
+      (buyer.client, "/uninvoiced"),
+    ],
+  }
+}
+
+// This finds each route by itself, including any that's added later.
+test "each route keeps one member and dealer apart from another" {
+  set_time_limit(10m)
+  access_test.run(with_server, set_up_customer)
+}
+
+test "no request breaks a rule or gets a 500" (seed: request_search.Seed) {
+  set_time_limit(10m)
+  request_search.run(with_server, seed, set_up_customer)
 }
