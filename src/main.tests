@@ -513,6 +513,9 @@ fn set_up_customer(name: Str) -> Customer {
   (buyer, seller) = (member(name), dealer("{name} oil"))
   for kind in ["fixed", "capped"] { _ = created(add_line(buyer, seller, kind, 100, 3)) }
 
+  // A disputed invoice can be sent again, so the test can copy this one.
+  _ = invoice(seller, name, [(name, :fixed, 60, 180)])
+
   // Each dealer has days of its own, or two price lists would have the same cursor, like a leak.
   for i in 0..2 {
     day = "2027-0{i + 1}-{seller.id.zero_pad(2)}"
