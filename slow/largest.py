@@ -1,0 +1,90 @@
+#!/usr/bin/env python3
+"""Runs a large club, and the largest requests, through the built program. It needs PROGRAM, PORT
+and an empty database in DATABASE_URL."""
+import contextlib
+import os
+import sys
+import time
+from concurrent.futures import ThreadPoolExecutor
+from datetime import date, timedelta
+
+sys.path.insert(0, os.path.join(os.path.dirname(os.path.abspath(__file__)), "..", "test"))
+from service import ADMIN, add_person, all_pages, call, running
+
+MEMBERS = 2_000
+MAX_TICKETS = 2_000
+
+
+def day(days_ago):
+    return str(date.today() - timedelta(days=days_ago))
+
+
+@contextlib.contextmanager
+def timed(what):
+    start = time.monotonic()
+    yield
+    print(f"{time.monotonic() - start:7.2f} s  {what}", flush=True)
+
+
+def add_line(member, dealer, kind, gallons, price):
+    call(ADMIN, "POST", "/contract-lines", dict(
+        member_id=member.id, dealer_id=dealer.id, kind=kind, gallons=gallons, price=price,
+        starts_on=day(700), ends_on=day(-400)))
+
+
+def submit(dealer, member, number, days_ago, gallons, **options):
+    ticket = dict(number=number, member_id=member.id, delivered_on=day(days_ago), gallons=gallons)
+    return call(dealer.token, "POST", "/tickets", ticket, **options)
+
+
+def add_dealer(name):
+    dealer = add_person(name, "dealer")
+    for days_ago in range(1, 700):
+        call(dealer.token, "POST", "/prices", dict(day=day(days_ago), price=3 + days_ago % 8 / 8))
+    return dealer
+
+
+def add_household(i):
+    member = add_person(f"member {i}", "member")
+    add_line(member, acme, "fixed", 300, 3.2)
+    add_line(member, acme, "capped", 200 + i % 500, 3.6)
+    for days_ago in [600, 300, 10, 60, 120]:
+        submit(acme, member, f"{i}-{days_ago}", days_ago, 120)
+
+
+with running() as server:
+    acme, bell = add_dealer("acme"), add_dealer("bell")
+    with timed("thirty years of temperatures"):
+        for start in range(0, 11_000, 2_750):
+            readings = [dict(day=day(ago), mean_f=20 + ago % 40) for ago in range(start, start + 2_750)]
+            call(ADMIN, "POST", "/temperatures", dict(readings=readings))
+    with timed(f"{MEMBERS} members with five tickets each, eight at a time"), ThreadPoolExecutor(8) as pool:
+        list(pool.map(add_household, range(MEMBERS)))
+    with timed("a corrected price on a day when every member had a delivery"):
+        call(ADMIN, "PUT", f"/dealers/{acme.id}/prices/{day(10)}", dict(price=2.5))
+
+    big = add_person("the largest book", "member")
+    add_line(big, bell, "capped", 1, 1)
+    with timed(f"{MAX_TICKETS} tickets for one member"):
+        for i in range(MAX_TICKETS - 1):
+            submit(bell, big, f"{i:064}", 600 - i // 4, 100)
+    with timed("a line that changes every one of them"):
+        add_line(big, bell, "fixed", 1_000_000, 1_000)
+    with timed("a late ticket that changes every one of them"):
+        submit(bell, big, "late", 699, 1_000_000)
+    assert submit(bell, big, "one too many", 1, 1, expect=[409])["code"] == "quota"
+
+    with timed("all that's uninvoiced"):
+        lines = all_pages(bell.token, "/uninvoiced")[:500]
+    for line in lines:
+        del line["dealer_id"]
+    with timed("an invoice of 500 lines"):
+        invoice = dict(number="I1", total=sum(line["amount"] for line in lines), lines=lines)
+        assert call(bell.token, "POST", "/invoices", invoice)["invoice"]["status"] == "accepted"
+
+    with timed("the forecast, for a year"):
+        assert len(call(ADMIN, "GET", f"/forecast?until={day(-364)}")["members"]) == MEMBERS + 1
+    for path in ["/accounts", "/contract-lines", "/tickets", "/ledger", "/uninvoiced", f"/dealers/{acme.id}/prices"]:
+        for who, token in [("the coordinator", ADMIN), ("a dealer", acme.token)]:
+            with timed(f"a page of {path}, for {who}"):
+                call(token, "GET", path)
