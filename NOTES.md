@@ -17,3 +17,23 @@ SPEC.md is silent on these. Each says what the service does today.
 5. A dealer's invoice is accepted only if it agrees with the split, so nothing is invoiced twice.
 6. If my protected gallons are likely to run out before spring, the coordinator is told. I'm never shown as covered when there's too little to go on.
 7. Other members never see my records, and a dealer sees only its own business with me.
+
+## Other rules
+**Tickets and bills**
+- Gallons have one decimal place and go up to 1,000,000. Prices have up to four and go up to $1,000. Each portion of a ticket is rounded to the cent, with half a cent going up.
+- "Today" is the date in UTC. A ticket can't be dated after it, and is never too late.
+- Tickets of one day are applied in the order of their numbers, compared as text. Upper and lower case differ.
+- A dealer can submit a ticket only for a member who has a line with it that isn't canceled. An expired line will do. A member can have 2,000 tickets from one dealer, counting void ones.
+- Adding or canceling a line, voiding a ticket and correcting a price all apply by date, as a late ticket does. A canceled line counts as never having existed.
+- An adjustment's `cause_id` is the ticket or the line that brought it about. A new split that costs the same adds no entry.
+
+**Invoices**
+- An invoice has 1 to 500 lines, and is refused if its total isn't their sum. It's accepted or disputed as a whole, with no tolerance.
+- It may leave tickets for later, but has to settle each that it names in full, credits included.
+- A disputed invoice counts for nothing, and its number may be used again. An accepted one stays accepted. If a split changes afterward, the difference is uninvoiced, and nothing forces the dealer to invoice it.
+
+**The forecast**
+- A day's degree days are how far its mean is below 65 °F. A day with no temperature gets the average of those within a week of its date, in any year. Failing that, it's guessed from the latest 14.
+- A member's burn rate is gallons per degree day between their deliveries of the last 730 days, from all dealers. It assumes that each one filled the tank, and has no separate allowance for hot water. It leaves out a span with a guessed day, and needs 100 degree days in all.
+- A delivery is expected whenever the member has burned their usual amount, and one more on the last day. `runs_out_on` is the first that would have market gallons. They're assumed to order from whichever dealer has their protected gallons.
+- `out` means that no protected gallons are left between today and spring, which includes a member with no contract. There's no safety margin on `covered`.

@@ -1,3 +1,81 @@
 # Prebought Heating Oil
 
-A fuel buying club's HTTP service, on Postgres. SPEC.md describes it, and NOTES.md lists its rules.
+A fuel buying club's HTTP service, on Postgres. It splits each delivery ticket across the member's fixed and capped contract lines, and bills any excess at the day's price. It checks dealers' invoices against that split, and shows the coordinator who is likely to run out of protected gallons before spring. NOTES.md has the open questions and the finer rules.
+
+## Running it
+Postgres 14 or later has to be installed.
+
+    export ADMIN_TOKEN=$(openssl rand -hex 16)   # the first coordinator's token
+    stet run       # serves http://127.0.0.1:8080, on a development database
+    stet release   # writes a build to out/, which uses the Postgres in DATABASE_URL
+
+HOST and PORT say where it listens, and HOSTS lists the names that it answers to. Several copies can share a database.
+
+With that ADMIN_TOKEN in another shell, and an empty database:
+
+```sh
+as() { token=$1 path=$2; shift 2; curl -s "127.0.0.1:8080$path" -H "Authorization: Bearer $token" "$@"; echo; }
+
+as $ADMIN_TOKEN /accounts --json '{"name": "Ann", "role": "member"}'        # id 2
+as $ADMIN_TOKEN /accounts --json '{"name": "Acme Oil", "role": "dealer"}'   # id 3
+ACME=$(as $ADMIN_TOKEN /accounts/3/token -X POST | jq -r .token)
+as $ADMIN_TOKEN /contract-lines --json '{"member_id": 2, "dealer_id": 3, "kind": "capped",
+  "gallons": 200, "price": 3.50, "starts_on": "2026-10-01", "ends_on": "2027-04-30"}'
+
+as $ACME /prices --json '{"day": "2026-12-20", "price": 4.00}'
+as $ACME /tickets --json '{"number": "T2", "member_id": 2, "delivered_on": "2026-12-20", "gallons": 150}'
+
+# November's ticket comes late. It takes 100 capped gallons, so T2 is charged $25 more.
+as $ACME /prices --json '{"day": "2026-11-15", "price": 3.20}'
+as $ACME /tickets --json '{"number": "T1", "member_id": 2, "delivered_on": "2026-11-15", "gallons": 100}'
+as $ADMIN_TOKEN '/ledger?member_id=2'
+
+# This is disputed, since it bills the cap on a day when the price was lower.
+as $ACME /invoices --json '{"number": "I1", "total": 350,
+  "lines": [{"ticket": "T1", "basis": "capped", "gallons": 100, "amount": 350}]}'
+
+as $ADMIN_TOKEN /temperatures --json '{"readings": [{"day": "2026-12-20", "mean_f": 28.5}]}'
+as $ADMIN_TOKEN /forecast
+```
+
+## Routes
+A coordinator sees everything, and a member or a dealer only their own business. Lists take `limit`, and `after` with the last page's `next`. To retry a write safely, send it with an `Idempotency-Key` header.
+
+| Route | Who | What it does |
+|-|-|-|
+| `POST /accounts` | coordinator | Adds a `member`, `dealer` or `coordinator` |
+| `POST /accounts/:id/token` | coordinator | Issues a token, and ends the last one |
+| `GET /accounts` | all | Your own, and those that you have a contract line with |
+| `POST /contract-lines` | coordinator | Adds a `fixed` or `capped` line. Its `price` is the fixed price or the cap |
+| `POST /contract-lines/:id/cancel` | coordinator | Takes back a line that was entered wrongly |
+| `GET /contract-lines?member_id=` | all | Lines, with their `gallons_left` |
+| `POST /prices` | dealer | Posts a day's price, which that day's tickets need |
+| `PUT /dealers/:id/prices/:day` | coordinator | Corrects one, with `{"price": 3.25}` |
+| `GET /dealers/:id/prices` | all | A dealer's prices, the latest first |
+| `POST /tickets` | dealer | Submits a ticket, and returns its split |
+| `POST /tickets/:id/void` | dealer, coordinator | Takes a ticket back. A corrected one may have the same number |
+| `GET /tickets?member_id=`, `GET /tickets/:id` | all | Tickets, with their splits as they now stand |
+| `GET /ledger?member_id=` | all | Each charge and credit with its reason, and the `total` |
+| `POST /invoices` | dealer | Returns `accepted`, or `disputed` with the `differences` |
+| `GET /invoices?status=`, `GET /invoices/:id` | dealer, coordinator | Invoices, as they were judged |
+| `GET /uninvoiced` | dealer, coordinator | The lines still to be invoiced. Negative ones are credits that the dealer owes |
+| `POST /temperatures`, `GET /temperatures` | coordinator | Daily means in °F, for past or coming days |
+| `GET /forecast?until=` | coordinator | Every member as `out`, `at_risk`, `unknown` or `covered`, in that order |
+| `GET /healthz` | anyone | Says that the server is up |
+
+Enter a whole past year of temperatures at the start. They stand in for the days to come, and until those have an estimate, nobody is shown as `covered`.
+
+## What's proved, and what isn't
+**Proved,** of the calculations, for any lines, deliveries and invoices that they're given:
+- A delivery has market gallons only if it and the earlier ones have used up every line that's in force on its day.
+- A delivery's portions add up to its gallons, no line is used outside its dates, and none gives more than was bought.
+- Fixed gallons cost the fixed price, capped gallons the lower of the cap and the day's price, and the rest the day's price, to the nearest cent.
+- A ledger entry is exactly the difference between what a ticket was billed and what it now costs, and there's one whenever those differ.
+- An invoice has no differences exactly when it and the earlier ones add up to the split, in gallons and dollars, for each ticket that it names.
+- Nobody is `covered` without two deliveries and some gallons left, or if any day's weather from their last delivery on is marked as a guess.
+
+Loading the right rows for those calculations, and saving and showing their answers, isn't proved.
+
+**Checked on every write,** by the database: each ticket's portions add up to its gallons and to its ledger entries, each portion has the right price, no line is overdrawn, no market gallon stands beside an eligible line with gallons left, and no ledger entry is changed or deleted. That deliveries are split in date order is checked on every call.
+
+**Only tested:** which line is used first, that the order of arrival doesn't change a bill, retries and simultaneous requests, who may see and do what, and the forecast's figures and warnings. test/season.py compares two running copies with a plain model. slow/largest.py times a club of 2,000 members and the largest requests. The forecast hasn't been compared with a real winter.
