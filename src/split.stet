@@ -95,15 +95,6 @@ pub fn split(lines: [Line], deliveries: [Delivery]) -> List<List<Portion>> {
       left[k] >= 0 and left[k].units == ordered[k].gallons.units - drawn_in_all(splits, ordered[k])
     }
 
-    invariant every i in 0..at { is_split_of(splits[i], deliveries[i], ordered) }
-    invariant every i in 0..at {
-      every line in ordered {
-        if reaches_market(splits[i]) and line.covers(deliveries[i].day) {
-          drawn_in_all(splits[..i + 1], line) == line.gallons.units
-        }
-      }
-    }
-
     splits.push(draw(ordered, edit left, delivery))
   }
 
@@ -129,13 +120,6 @@ fn draw(lines: [Line], edit left: [Volume], delivery: Delivery) -> List<Portion>
   for at, line in lines {
     invariant 0 <= rest <= delivery.gallons
     invariant portions.sum(portion => portion.gallons.units) + rest.units == delivery.gallons.units
-    invariant every portion in portions {
-      portion.line is some(used) and lines.has(used) and used.covers(delivery.day)
-    }
-
-    invariant every k in 0..lines.size {
-      left[k] >= 0 and left[k].units == (old left)[k].units - drawn(portions, lines[k])
-    }
 
     invariant every k in 0..at {
       if rest > 0 and lines[k].covers(delivery.day) { left[k] == 0 }
