@@ -27,8 +27,21 @@ pub data Portion { line: Line?, gallons: Gallons }
 
 fn Line.covers(self, day: Date) -> Bool { @starts_on <= day and day <= @ends_on }
 
+// The order of NOTES.md: the soonest to end, fixed before capped, the lower price, the older line.
+spec fn goes_before(a: Line, b: Line) -> Bool {
+  if a.ends_on != b.ends_on { return a.ends_on < b.ends_on }
+  if a.kind != b.kind { return a.kind == :fixed }
+  if a.price != b.price { return a.price < b.price }
+  a.id < b.id
+}
+
 // The line that ends soonest goes first, so that the fewest gallons lapse.
 fn in_order_of_use(lines: [Line]) -> List<Line> {
+  claim is_permutation(result, lines)
+  claim every i in 0..result.size {
+    every j in 0..i { not goes_before(result[i], result[j]) }
+  }
+
   lines.sorted_by(line => (line.ends_on, Int(line.kind), line.price, line.id))
 }
 
@@ -61,6 +74,10 @@ spec fn reaches_market(portions: [Portion]) -> Bool {
   any portion in portions { portion.line is none }
 }
 
+spec fn passes_over(portions: [Portion], line: Line) -> Bool {
+  any portion in portions { portion.line is some(used) and goes_before(line, used) }
+}
+
 // Returns the portions of each delivery.
 pub fn split(lines: [Line], deliveries: [Delivery]) -> List<List<Portion>> {
   require every i in 0..lines.size {
@@ -79,6 +96,17 @@ pub fn split(lines: [Line], deliveries: [Delivery]) -> List<List<Portion>> {
   claim every i in 0..result.size {
     every line in lines {
       if reaches_market(result[i])
+          and line.starts_on <= deliveries[i].day
+          and deliveries[i].day <= line.ends_on {
+        drawn_in_all(result[..i + 1], line) == line.gallons.units
+      }
+    }
+  }
+
+  // Nor does it use a line before each eligible one that goes ahead of it is used up.
+  claim every i in 0..result.size {
+    every line in lines {
+      if passes_over(result[i], line)
           and line.starts_on <= deliveries[i].day
           and deliveries[i].day <= line.ends_on {
         drawn_in_all(result[..i + 1], line) == line.gallons.units
@@ -105,6 +133,10 @@ pub fn split(lines: [Line], deliveries: [Delivery]) -> List<List<Portion>> {
 fn draw(lines: [Line], edit left: [Volume], delivery: Delivery) -> List<Portion> {
   proved require left.size == lines.size and are_distinct(lines)
   proved require every gallons in left { gallons >= 0 }
+  proved require every i in 0..lines.size {
+    every j in 0..i { not goes_before(lines[i], lines[j]) }
+  }
+
   claim is_split_of(result, delivery, lines)
   claim every k in 0..lines.size {
     left[k] >= 0 and left[k].units == (old left)[k].units - drawn(result, lines[k])
@@ -116,6 +148,10 @@ fn draw(lines: [Line], edit left: [Volume], delivery: Delivery) -> List<Portion>
     }
   }
 
+  claim every k in 0..lines.size {
+    if passes_over(result, lines[k]) and lines[k].covers(delivery.day) { left[k] == 0 }
+  }
+
   var portions = List<Portion>(), rest: Volume = delivery.gallons
   for at, line in lines {
     invariant 0 <= rest <= delivery.gallons
@@ -123,6 +159,10 @@ fn draw(lines: [Line], edit left: [Volume], delivery: Delivery) -> List<Portion>
 
     invariant every k in 0..at {
       if rest > 0 and lines[k].covers(delivery.day) { left[k] == 0 }
+    }
+
+    invariant every k in 0..lines.size {
+      if passes_over(portions, lines[k]) and lines[k].covers(delivery.day) { left[k] == 0 }
     }
 
     gallons = min(rest, left[at])

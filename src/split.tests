@@ -53,6 +53,17 @@ test "a capped gallon follows the market down, and a fixed one doesn't" {
 type Few = Int where 1 <= it <= 6
 data SmallLine { kind: Kind, gallons: Few, price: Few, from: Few, days: Few }
 
+fn lines_of(small: [SmallLine]) -> List<Line> {
+  List.filled_by(small.size, i => {
+    it = small[i]
+    line_of(i, it.kind, Volume(it.gallons), units.Rate(it.price), it.from, it.from + it.days - 1)
+  })
+}
+
+fn deliveries_of(by_day: [(Few, Few)]) -> List<Delivery> {
+  by_day.map(((day, gallons)) => Delivery { day: january(day), gallons: Volume(gallons) })
+}
+
 fn is_used_before(a: Line, b: Line) -> Bool {
   if a.ends_on != b.ends_on { return a.ends_on < b.ends_on }
   if a.kind != b.kind { return a.kind == :fixed }
@@ -64,17 +75,8 @@ test "the split agrees with handing out one gallon at a time" (
   small: List<SmallLine>,
   drops: List<(Few, Few)>,
 ) {
-  lines = List.filled_by(small.size, i => {
-    it = small[i]
-    line_of(i, it.kind, Volume(it.gallons), units.Rate(it.price), it.from, it.from + it.days - 1)
-  })
-
-  by_day = drops.sorted()
-  splits = split(lines, by_day.map(((day, gallons)) => Delivery {
-    day: january(day),
-    gallons: Volume(gallons),
-  }))
-
+  (lines, by_day) = (lines_of(small), drops.sorted())
+  splits = split(lines, deliveries_of(by_day))
   var used = List.filled(lines.size, 0)
   for i, (day, gallons) in by_day {
     var expected = List<Int?>()
@@ -97,4 +99,29 @@ test "the split agrees with handing out one gallon at a time" (
       portion => List.filled(portion.gallons.to_int(:down), portion.line?.id)
     ) == expected
   }
+}
+
+type FewDrops = List<(Few, Few)> where it.size <= 8
+
+// This knows nothing of the order. If some deliveries come to more than all the lines that could
+// serve them, then that excess has to be bought at market, however the lines are used.
+test "no other use of the lines would leave fewer gallons to buy at market" (
+  small: List<SmallLine>,
+  drops: FewDrops,
+) {
+  (lines, deliveries) = (lines_of(small), deliveries_of(drops.sorted()))
+  var unavoidable: Volume = 0
+  for subset in 0..(1 << deliveries.size) {
+    var chosen = List<Delivery>()
+    for i, delivery in deliveries {
+      if ((subset >> i) & 1) == 1 { chosen.push(delivery) }
+    }
+
+    serving = lines.filter(line => chosen.any(it => line.starts_on <= it.day <= line.ends_on))
+    excess = chosen.sum(it => Volume(it.gallons)) - serving.sum(line => Volume(line.gallons))
+    unavoidable = max(unavoidable, excess)
+  }
+
+  at_market = split(lines, deliveries).flat_map(portions => portions.filter(it => it.line is none))
+  expect at_market.sum(portion => Volume(portion.gallons)) == unavoidable
 }
