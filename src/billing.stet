@@ -5,17 +5,23 @@ import sql { Row }
 import time { Date }
 import server/db { Tx }
 import ./access { Book, BookRows }
-import ./split { Charge, Delivery, Line }
+import ./charges { Delivered }
+import ./split { Charge, Line }
 import ./units { Gallons, Price, Usd }
 
 // `billed` is the total of its entries so far, or none if it's new.
 data Ticket is Row {
   id: Int,
+  number: Text,
   delivered_on: Date,
   gallons: Gallons,
   is_void: Bool,
   day_price: Price,
   billed: Usd?,
+}
+
+fn Ticket.delivered(self) -> Delivered {
+  Delivered { number: @number, day: @delivered_on, gallons: @gallons, day_price: @day_price }
 }
 
 data SavedCharge is Row {
@@ -61,44 +67,34 @@ pub data Entry is Json, Row {
 pub fn rebill(edit tx: Tx, book: Book, cause: Cause) {
   BookRows { lines, tickets, prices, portions, entries } = access.for_billing(book)
   in_order = tx.all<Ticket>("""
-    select id, delivered_on, gallons, is_void,
+    select id, number, delivered_on, gallons, is_void,
       (select price from {prices} where day = ticket.delivered_on) as day_price,
       (select sum(amount) from {entries} where ticket_id = ticket.id) as billed
     from {tickets} order by delivered_on, number
     """)
   standing = tx.all<Line>("select * from {lines} where not is_canceled")
-  due = charges_by_ticket(standing, in_order.filter(ticket => not ticket.is_void))
+  live = in_order.filter(ticket => not ticket.is_void)
+  due = charges.by_number(standing, live.map(ticket => ticket.delivered()))
   saved =
     tx.all<SavedCharge>("select * from {portions} order by position").group_by(row => row.ticket_id)
 
   for ticket in in_order {
-    // A void ticket has no charges, and a new one has none saved.
-    charges = due.get(ticket.id) else []
-    if (saved.get(ticket.id) else []).map(row => row.charge) == charges { continue }
+    // A void ticket has no charges, though another may have its number. A new one has none saved.
+    owed = if ticket.is_void { [] } else { due.get(ticket.number) else panic("it was just priced") }
+    if (saved.get(ticket.id) else []).map(row => row.charge) == owed { continue }
 
     tx.execute("delete from {portions} where ticket_id = {ticket.id}")
-    _ = tx.insert_all(portions, List.filled_by(charges.size, position => SavedCharge {
+    _ = tx.insert_all(portions, List.filled_by(owed.size, position => SavedCharge {
       member_id: book.member_id,
       dealer_id: book.dealer_id,
       ticket_id: ticket.id,
       position,
-      charge: charges[position],
+      charge: owed[position],
     }))
 
-    total = charges.sum(charge => charge.amount)
+    total = owed.sum(charge => charge.amount)
     if entry_for(book, ticket, total, cause) is some(entry) { tx.insert(entries, entry) }
   }
-}
-
-fn charges_by_ticket(lines: [Line], in_order: [Ticket]) -> Map<Int, List<Charge>> {
-  deliveries =
-    in_order.map(ticket => Delivery { day: ticket.delivered_on, gallons: ticket.gallons })
-  var charges = Map<Int, List<Charge>>()
-  for i, portions in split.split(lines, deliveries) {
-    charges[in_order[i].id] = portions.map(portion => portion.charge(in_order[i].day_price))
-  }
-
-  charges
 }
 
 // Returns the entry that brings what's been billed for a ticket to `total`, if one is needed.

@@ -36,13 +36,23 @@ spec fn goes_before(a: Line, b: Line) -> Bool {
 }
 
 // The line that ends soonest goes first, so that the fewest gallons lapse.
-fn in_order_of_use(lines: [Line]) -> List<Line> {
+pub fn in_order_of_use(lines: [Line]) -> List<Line> {
   claim is_permutation(result, lines)
   claim every i in 0..result.size {
     every j in 0..i { not goes_before(result[i], result[j]) }
   }
 
   lines.sorted_by(line => (line.ends_on, Int(line.kind), line.price, line.id))
+}
+
+// So it doesn't matter in what order the database returns them.
+pub proof fn has_one_order(lines: [Line], reread: [Line]) {
+  require is_permutation(lines, reread), lines.all_distinct(line => line.id)
+  claim in_order_of_use(reread) == in_order_of_use(lines)
+
+  (a, b) = (in_order_of_use(reread), in_order_of_use(lines))
+  permutation_distinct(b, lines, line => line.id)
+  permutation_sorted(a, b, (x, y) => goes_before(x, y))
 }
 
 spec fn are_distinct(lines: [Line]) -> Bool {
@@ -78,6 +88,43 @@ spec fn passes_over(portions: [Portion], line: Line) -> Bool {
   any portion in portions { portion.line is some(used) and goes_before(line, used) }
 }
 
+// What one delivery takes from each of these lines in turn, after the `earlier` ones.
+spec fn protected_part(ordered: [Line], earlier: [List<Portion>], delivery: Delivery) -> [Portion] {
+  line = ordered.last() else return []
+  so_far = protected_part(ordered[..ordered.size - 1], earlier, delivery)
+  tenths = min(unmet(delivery, so_far), line.gallons.units - drawn_in_all(earlier, line))
+  if tenths <= 0 or not line.covers(delivery.day) { return so_far }
+  so_far + [Portion { line, gallons: Volume.units(tenths) }]
+}
+
+spec fn unmet(delivery: Delivery, portions: [Portion]) -> Int {
+  delivery.gallons.units - portions.sum(portion => portion.gallons.units)
+}
+
+spec fn next_split(ordered: [Line], earlier: [List<Portion>], delivery: Delivery) -> [Portion] {
+  protected = protected_part(ordered, earlier, delivery)
+  rest = unmet(delivery, protected)
+  if rest <= 0 {
+    protected
+  } else {
+    protected + [Portion { line: none, gallons: Volume.units(rest) }]
+  }
+}
+
+// The splits if each ticket came on the day of its delivery, and was never looked at again.
+pub spec fn on_time(ordered: [Line], deliveries: [Delivery]) -> [List<Portion>] {
+  claim result.size == deliveries.size
+
+  last = deliveries.last() else return []
+  earlier = on_time(ordered, deliveries[..deliveries.size - 1])
+  earlier + [next_split(ordered, earlier, last)]
+}
+
+pub proof fn later_deliveries_change_nothing(ordered: [Line], deliveries: [Delivery], count: Int) {
+  require 0 <= count <= deliveries.size
+  claim on_time(ordered, deliveries[..count]) == on_time(ordered, deliveries)[..count]
+}
+
 // Returns the portions of each delivery.
 pub fn split(lines: [Line], deliveries: [Delivery]) -> List<List<Portion>> {
   require every i in 0..lines.size {
@@ -87,6 +134,7 @@ pub fn split(lines: [Line], deliveries: [Delivery]) -> List<List<Portion>> {
   require every i in 1..deliveries.size { deliveries[i - 1].day <= deliveries[i].day }
 
   claim result.size == deliveries.size
+  claim result == on_time(in_order_of_use(lines), deliveries)
   claim every i in 0..result.size { is_split_of(result[i], deliveries[i], lines) }
 
   // No line gives more than was bought.
@@ -123,20 +171,32 @@ pub fn split(lines: [Line], deliveries: [Delivery]) -> List<List<Portion>> {
       left[k] >= 0 and left[k].units == ordered[k].gallons.units - drawn_in_all(splits, ordered[k])
     }
 
-    splits.push(draw(ordered, edit left, delivery))
+    invariant splits == on_time(ordered, deliveries[..at])
+
+    splits.push(draw(ordered, edit left, delivery, proof_only(splits)))
   }
 
   splits
 }
 
 // Takes one delivery from the lines in turn. `left` has the gallons that remain on each.
-fn draw(lines: [Line], edit left: [Volume], delivery: Delivery) -> List<Portion> {
+fn draw(
+  lines: [Line],
+  edit left: [Volume],
+  delivery: Delivery,
+  earlier: ProofOnly<List<List<Portion>>>,
+) -> List<Portion> {
   proved require left.size == lines.size and are_distinct(lines)
   proved require every gallons in left { gallons >= 0 }
   proved require every i in 0..lines.size {
     every j in 0..i { not goes_before(lines[i], lines[j]) }
   }
 
+  proved require every k in 0..lines.size {
+    left[k].units == lines[k].gallons.units - drawn_in_all(earlier, lines[k])
+  }
+
+  claim result == next_split(lines, earlier, delivery)
   claim is_split_of(result, delivery, lines)
   claim every k in 0..lines.size {
     left[k] >= 0 and left[k].units == (old left)[k].units - drawn(result, lines[k])
@@ -155,6 +215,8 @@ fn draw(lines: [Line], edit left: [Volume], delivery: Delivery) -> List<Portion>
   var portions = List<Portion>(), rest: Volume = delivery.gallons
   for at, line in lines {
     invariant 0 <= rest <= delivery.gallons
+    invariant portions == protected_part(lines[..at], earlier, delivery)
+    invariant every k in at..lines.size { left[k] == (old left)[k] }
     invariant portions.sum(portion => portion.gallons.units) + rest.units == delivery.gallons.units
 
     invariant every k in 0..at {
