@@ -72,12 +72,12 @@ Enter a whole past year of temperatures at the start. They stand in for the days
 - A delivery's portions add up to its gallons, no line is used outside its dates, and none gives more than was bought.
 - Fixed gallons cost the fixed price, capped gallons the lower of the cap and the day's price, and the rest the day's price, to the nearest cent.
 - A ticket gets the same split and the same cost as it would have on time, whichever later deliveries arrived before it and in whatever order. Tickets of one day go by their numbers.
-- A ledger entry is exactly the difference between what a ticket was billed and what it now costs, and there's one whenever those differ.
+- A ledger entry is exactly the difference between what a ticket was billed and what it now costs, and there's one whenever those differ. It has that ticket's member, dealer and new total. A ticket's first entry is for its `delivery`, and each later one has the reason that it was given.
 - An invoice has no differences exactly when it and the earlier ones add up to the split, in gallons and dollars, for each ticket that it names.
 - Nobody is `covered` without two deliveries and some gallons left, or if any day's weather from their last delivery on is marked as a guess.
 
 Loading the right rows for those calculations, and saving and showing their answers, isn't proved.
 
-**Checked on every write,** by the database: each ticket's portions add up to its gallons and to its ledger entries, each portion has the right price, no line is overdrawn, no market gallon stands beside an eligible line with gallons left, and no ledger entry is changed or deleted. That deliveries are split in date order is checked on every call.
+**Checked on every write,** by the database: each ticket's portions add up to its gallons and to its ledger entries, each portion has the right price, no line is overdrawn, no market gallon stands beside an eligible line with gallons left, each new ledger entry has its ticket's running total, and no entry is changed or deleted. That deliveries are split in date order is checked on every call.
 
 **Only tested:** that the order of lines leaves the fewest gallons to buy at market, retries and simultaneous requests, who may see and do what, and the forecast's figures and warnings. test/season.py compares two running copies with a plain model. slow/largest.py times a club of 2,000 members and the largest requests. The forecast hasn't been compared with a real winter.

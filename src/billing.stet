@@ -102,9 +102,20 @@ fn entry_for(book: Book, ticket: Ticket, total: Usd, cause: Cause) -> Entry? {
   claim (result is none) == (ticket.billed == some(total))
   claim if result is some(entry) {
     (ticket.billed else 0) + entry.amount == total
+      and entry.ticket_total == total
       and entry.ticket_id == ticket.id
       and entry.member_id == book.member_id
+      and entry.dealer_id == book.dealer_id
       and (entry.kind == :credit) == (entry.amount < 0)
+  }
+
+  // A ticket's first entry is for its delivery. A later one says what changed, and is never for $0.
+  claim if result is some(entry) {
+    if ticket.billed is none {
+      entry.reason == :delivery and entry.cause_id is none
+    } else {
+      entry.reason == cause.reason and entry.cause_id == cause.id and entry.amount != 0
+    }
   }
 
   if ticket.billed == some(total) { return none }

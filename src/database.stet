@@ -210,5 +210,16 @@ pub Migrations is db.Schema {
         create table temperature (day date primary key, mean_f numeric(4, 1) not null)
         """,
     ),
+
+    // An entry shows what its ticket has come to, and only the first is for the delivery.
+    db_rules.on_insert(
+      "entry_follows_the_last",
+      "entry",
+      """
+        (select new.ticket_total = coalesce(sum(amount), 0) + new.amount
+            and (new.reason = 'delivery') = (count(*) = 0)
+          from entry earlier where earlier.ticket_id = new.ticket_id and earlier.id < new.id)
+        """,
+    ),
   ]
 }

@@ -1,3 +1,4 @@
+import json
 import sql
 import tasks
 import server/access_test { Customer }
@@ -291,6 +292,32 @@ test "a corrected price reaches each member who had a delivery that day" {
   })
 }
 
+test "each entry says what brought it about, and what its ticket then came to" {
+  with_server(() => {
+    (ann, acme) = ann_and_acme()
+    later = deliver(acme, ann, "A", "2027-02-05", 150, 4)
+    late = deliver(acme, ann, "B", "2027-01-05", 100, 4)
+    line = created(add_line(ann, acme, "capped", 100, 3.75))
+    expect coordinator().post("/contract-lines/{line}/cancel", "").status() == 204
+    expect correct_price(coordinator(), acme, "2027-02-05", 5).status() == 204
+    expect acme.client.post("/tickets/{late}/void", "").status() == 204
+
+    ledger = ann.client.get("/ledger")
+    expect listed(ledger, "items", ["ticket_id", "reason", "amount", "ticket_total"]) == [
+      "{later} delivery 475.00 475.00",
+      "{late} delivery 300.00 300.00",
+      "{later} late_ticket 75.00 550.00",
+      "{later} line_added -12.50 537.50",
+      "{later} line_canceled 12.50 550.00",
+      "{later} price_corrected 50.00 600.00",
+      "{late} ticket_voided -300.00 0.00",
+      "{later} ticket_voided -125.00 475.00",
+    ]
+    expect json.parse(ledger.body).at("items").items().map(item => item.at("cause_id").opt_int())
+      == [none, none, late, line, line, none, late, late]
+  })
+}
+
 fn send_change(which: Int, ann: Person, acme: Person) -> Int {
   match which {
     0 => submit(acme, ann, "A", "2027-01-05", 400).status()
@@ -343,6 +370,29 @@ test "the database refuses a write that would leave a bill wrong" {
     // A void ticket's entries cancel out, so only one rule stands in the way of deleting them.
     expect acme.client.post("/tickets/1/void", "").status() == 204
     expect refusal_of("delete from entry").contains("entry_is_not_deleted")
+  })
+}
+
+// These entries add up to nothing, so the ledger still matches the split.
+test "the database refuses an entry that doesn't follow from the last" {
+  with_server(() => {
+    (ann, acme) = ann_and_acme()
+    _ = deliver(acme, ann, "A", "2027-01-05", 250, 4)
+    expect refusal_of("""
+      insert into entry (member_id, dealer_id, ticket_id, kind, amount, ticket_total, reason)
+      values (2, 3, 1, 'charge', 1, 850, 'late_ticket'), (2, 3, 1, 'credit', -1, 850, 'late_ticket')
+      """)
+      .contains("entry_follows_the_last")
+
+    // A ticket's first entry can't be an adjustment.
+    expect refusal_of("""
+      with added as (
+        insert into ticket (member_id, dealer_id, number, delivered_on, gallons, is_void)
+        values (2, 3, 'B', '2027-01-05', 1, true) returning id)
+      insert into entry (member_id, dealer_id, ticket_id, kind, amount, ticket_total, reason)
+      select 2, 3, id, 'charge', 0, 0, 'late_ticket' from added
+      """)
+      .contains("entry_follows_the_last")
   })
 }
 
