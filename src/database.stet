@@ -221,5 +221,27 @@ pub Migrations is db.Schema {
           from entry earlier where earlier.ticket_id = new.ticket_id and earlier.id < new.id)
         """,
     ),
+
+    // These columns decide who sees a row, so they have to be those of its ticket.
+    db.step(
+      "key_ticket_by_party",
+      "create unique index ticket_parties on ticket (id, member_id, dealer_id)",
+    ),
+    db.step(
+      "tie_portion_to_parties",
+      """
+        alter table portion drop constraint portion_ticket_id_fkey,
+          add constraint portion_ticket_id_fkey foreign key (ticket_id, member_id, dealer_id)
+            references ticket (id, member_id, dealer_id)
+        """,
+    ),
+    db.step(
+      "tie_entry_to_parties",
+      """
+        alter table entry drop constraint entry_ticket_id_fkey,
+          add constraint entry_ticket_id_fkey foreign key (ticket_id, member_id, dealer_id)
+            references ticket (id, member_id, dealer_id)
+        """,
+    ),
   ]
 }

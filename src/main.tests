@@ -396,6 +396,22 @@ test "the database refuses an entry that doesn't follow from the last" {
   })
 }
 
+test "the database refuses a portion or an entry that the wrong party would see" {
+  with_server(() => {
+    (ann, acme) = ann_and_acme()
+    _ = deliver(acme, ann, "A", "2027-01-05", 250, 4)
+    expect refusal_of("update portion set member_id = 1").contains("portion_ticket_id_fkey")
+    expect refusal_of("update portion set dealer_id = 1").contains("portion_ticket_id_fkey")
+    for (member_id, dealer_id) in [(1, acme.id), (ann.id, 1)] {
+      expect refusal_of("""
+        insert into entry (member_id, dealer_id, ticket_id, kind, amount, ticket_total, reason)
+        values ({member_id}, {dealer_id}, 1, 'charge', 0, 850, 'late_ticket')
+        """)
+        .contains("entry_ticket_id_fkey")
+    }
+  })
+}
+
 // ## Invoices
 
 test "an invoice that ignores the cap is disputed, and its correction is accepted once" {
