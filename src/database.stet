@@ -243,5 +243,53 @@ pub Migrations is db.Schema {
             references ticket (id, member_id, dealer_id)
         """,
     ),
+
+    // With the rules above, these two leave only one way to split a member's tickets: as if each
+    // had come on time.
+    db_rules.always(
+      "line_covers_its_portions",
+      "contract_line",
+      """
+        not exists (
+          select 1 from portion join ticket on ticket.id = portion.ticket_id
+          where portion.line_id = contract_line.id
+            and not (ticket.member_id = contract_line.member_id
+              and ticket.dealer_id = contract_line.dealer_id
+              and ticket.delivered_on between contract_line.starts_on and contract_line.ends_on
+              and portion.basis = contract_line.kind))
+        """,
+    ),
+
+    // A ticket passes over a line if it uses a later one, or the market. Then the line has to be
+    // used up, and by no later ticket. The order of the tables matters: if `ticket` came before
+    // `portion`, a commit would read all of the member's tickets again for each one that it
+    // changed.
+    db_rules.always(
+      "lines_are_used_in_order",
+      "contract_line",
+      """
+        is_canceled or (
+          select count(*) filter (where eligible.passes_over) = 0
+            or (sum(eligible.gallons) filter (where eligible.draws) = contract_line.gallons
+              and max(eligible.turn) filter (where eligible.draws)
+                <= min(eligible.turn) filter (where eligible.passes_over))
+          from (
+            select portion.gallons, portion.line_id = contract_line.id as draws,
+              portion.line_id is null or portion.line_id = any(later_lines.ids) as passes_over,
+              to_char(ticket.delivered_on, 'YYYYMMDD') || ticket.number as turn
+            from (
+              select array_agg(later.id) as ids from contract_line later
+              where later.member_id = contract_line.member_id and later.dealer_id = contract_line.dealer_id
+                and (later.ends_on, later.kind = 'capped', later.price, later.id)
+                  > (contract_line.ends_on, contract_line.kind = 'capped', contract_line.price, contract_line.id)
+            ) later_lines, portion join ticket on ticket.id = portion.ticket_id
+            where portion.member_id = contract_line.member_id and portion.dealer_id = contract_line.dealer_id
+              and ticket.delivered_on between contract_line.starts_on and contract_line.ends_on
+          ) eligible)
+        """,
+    ),
+
+    // The last rule refuses all that this one did.
+    db_rules.drop("market_comes_last"),
   ]
 }

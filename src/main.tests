@@ -356,7 +356,7 @@ test "the database refuses a write that would leave a bill wrong" {
     _ = deliver(acme, ann, "A", "2027-01-05", 250, 4)
     expect refusal_of("update ticket set is_void = true").contains("gallons_are_billed_once")
     expect refusal_of("update contract_line set gallons = 99").contains("line_is_not_overdrawn")
-    expect refusal_of("update contract_line set gallons = 101").contains("market_comes_last")
+    expect refusal_of("update contract_line set gallons = 101").contains("lines_are_used_in_order")
     expect refusal_of("update contract_line set price = 3.1").contains("portion_has_its_price")
     expect refusal_of("update day_price set price = 4.1").contains("portion_has_its_price")
     expect refusal_of("update entry set reason = 'other'").contains("entry_is_not_changed")
@@ -370,6 +370,46 @@ test "the database refuses a write that would leave a bill wrong" {
     // A void ticket's entries cancel out, so only one rule stands in the way of deleting them.
     expect acme.client.post("/tickets/1/void", "").status() == 204
     expect refusal_of("delete from entry").contains("entry_is_not_deleted")
+  })
+}
+
+// The day's price is $3, like both lines, so that a wrong split costs the same as the right one.
+test "the database refuses a split that isn't in the order of dates, numbers and lines" {
+  with_server(() => {
+    (ann, acme) = (member("ann"), dealer("acme"))
+    _ = created(add_line(ann, acme, "fixed", 100, 3))
+    has_second_line = each(false, true)
+    if has_second_line { _ = created(add_line(ann, acme, "fixed", 200, 3)) }
+    for day in days { expect post_price(acme, day, 3).status() == 201 }
+    for number in ["B", "C"] { _ = created(submit(acme, ann, number, days[1], 100)) }
+
+    expect refusal_of("update ticket set delivered_on = '2027-01-05' where number = 'C'")
+      .contains("lines_are_used_in_order")
+    expect refusal_of("update ticket set number = 'A' where number = 'C'")
+      .contains("lines_are_used_in_order")
+    if has_second_line {
+      expect refusal_of("update contract_line set ends_on = '2027-04-29' where id = 2")
+        .contains("lines_are_used_in_order")
+      expect refusal_of("update contract_line set gallons = 101 where id = 1")
+        .contains("lines_are_used_in_order")
+    }
+
+    expect refusal_of("update ticket set delivered_on = '2027-02-05' where number = 'C'")
+      == "it was saved"
+  })
+}
+
+test "the database refuses a portion from a line that doesn't cover it" {
+  with_server(() => {
+    (ann, acme) = (member("ann"), dealer("acme"))
+    _ = created(add_line(ann, acme, "fixed", 100, 3))
+    _ = deliver(acme, ann, "A", "2027-01-05", 100, 4)
+    rule = "line_covers_its_portions"
+    expect refusal_of("update contract_line set starts_on = '2027-01-06'").contains(rule)
+    expect refusal_of("update contract_line set ends_on = '2027-01-04'").contains(rule)
+    expect refusal_of("update contract_line set kind = 'capped'").contains(rule)
+    expect refusal_of("update contract_line set member_id = 1").contains(rule)
+    expect refusal_of("update contract_line set dealer_id = 1").contains(rule)
   })
 }
 
