@@ -291,5 +291,30 @@ pub Migrations is db.Schema {
 
     // The last rule refuses all that this one did.
     db_rules.drop("market_comes_last"),
+
+    // An invoice stays as it was judged. Its rows are all saved in one transaction, whose start is
+    // `now()`.
+    db_rules.on_update("invoice_is_not_changed", "invoice", "false"),
+    db_rules.on_delete("invoice_is_not_deleted", "invoice", "false"),
+    db_rules.on_update("invoice_line_is_not_changed", "invoice_line", "false"),
+    db_rules.on_delete("invoice_line_is_not_deleted", "invoice_line", "false"),
+    db_rules.on_update("difference_is_not_changed", "invoice_difference", "false"),
+    db_rules.on_delete("difference_is_not_deleted", "invoice_difference", "false"),
+    db_rules.on_insert(
+      "line_comes_with_its_invoice",
+      "invoice_line",
+      """
+        exists (select 1 from invoice
+          where invoice.id = new.invoice_id and invoice.dealer_id = new.dealer_id and invoice.submitted_at = now())
+        """,
+    ),
+    db_rules.on_insert(
+      "difference_comes_with_its_invoice",
+      "invoice_difference",
+      """
+        exists (select 1 from invoice
+          where invoice.id = new.invoice_id and invoice.dealer_id = new.dealer_id and invoice.submitted_at = now())
+        """,
+    ),
   ]
 }

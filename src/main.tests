@@ -4,7 +4,7 @@ import tasks
 import server/access_test { Customer }
 import server/db { Db, Schema }
 import server/request_search
-import server/scenarios { anonymous }
+import server/scenarios { anonymous, wait }
 import server/test_db
 import ./club {
   Person, add_line, add_person, ann_and_acme, coordinator, correct_price, created, dealer, deliver,
@@ -525,6 +525,41 @@ test "of three invoices for one ticket that arrive at once, one is accepted" {
     _ = deliver(acme, ann, "A", "2027-01-05", 100, 4)
     verdicts = tasks.map_index(3, i => verdict(invoice(acme, "I{i}", [("A", :fixed, 100, 300)])))
     expect verdicts.sorted() == ["accepted", "disputed", "disputed"]
+  })
+}
+
+test "the database keeps an invoice as it was judged" {
+  with_server(() => {
+    (ann, acme) = ann_and_acme()
+    _ = deliver(acme, ann, "A", "2027-01-05", 100, 4)
+    expect verdict(invoice(acme, "I1", [("A", :fixed, 100, 301)])) == "disputed"
+    expect verdict(invoice(acme, "I1", [("A", :fixed, 100, 300)])) == "accepted"
+    wait(1s)
+
+    expect refusal_of("update invoice set status = 'disputed' where id = 2")
+      .contains("invoice_is_not_changed")
+    expect refusal_of("update invoice set status = 'accepted', number = 'I2' where id = 1")
+      .contains("invoice_is_not_changed")
+    expect refusal_of("""
+      with lines as (delete from invoice_line where invoice_id = 2) delete from invoice where id = 2
+      """)
+      .contains("invoice_is_not_deleted")
+    expect refusal_of("update invoice_line set ticket = 'B'")
+      .contains("invoice_line_is_not_changed")
+    expect refusal_of("delete from invoice_line").contains("invoice_line_is_not_deleted")
+    expect refusal_of("update invoice_difference set billed_amount = 300")
+      .contains("difference_is_not_changed")
+    expect refusal_of("delete from invoice_difference").contains("difference_is_not_deleted")
+
+    // This would let the same gallons be invoiced again.
+    expect refusal_of("""
+      insert into invoice_line (invoice_id, dealer_id, ticket, basis, gallons, amount)
+      values (2, 3, 'A', 'fixed', -100, -300), (2, 3, 'B', 'fixed', 100, 300)
+      """)
+      .contains("line_comes_with_its_invoice")
+    expect refusal_of(
+      "insert into invoice_difference values (9, 2, 3, 'A', 'fixed', 0, 0, 0, 0, 1, 1)"
+    ).contains("difference_comes_with_its_invoice")
   })
 }
 
