@@ -78,6 +78,6 @@ Enter a whole past year of temperatures at the start. They stand in for the days
 
 Loading the right rows for those calculations, and saving and showing their answers, isn't proved.
 
-**Checked on every write,** by the database: each ticket's portions add up to its gallons and to its ledger entries, each portion has the right price, no line is overdrawn, each line is used only for its own member, dealer and dates, no ticket uses the market or a later line while an eligible one had gallons left at its turn, each portion and entry has its ticket's member and dealer, each new ledger entry has its ticket's running total, no entry is changed or deleted, and no invoice is changed, added to or deleted.
+**Checked on every write,** by the database: each ticket's portions add up to its gallons and to its ledger entries, each portion has the right price, no line is overdrawn, each line is used only for its own member, dealer and dates, no ticket uses the market or a later line while an eligible one had gallons left at its turn, each portion and entry has its ticket's member and dealer, each new ledger entry has its ticket's running total, no entry is changed or deleted, an invoice is saved as `accepted` just when it agrees with the split, its total is the sum of its lines, and no invoice is changed, added to or deleted.
 
 **Only tested:** that the order of lines leaves the fewest gallons to buy at market, retries and simultaneous requests, who may see and do what, and the forecast's figures and warnings. test/season.py compares two running copies with a plain model. slow/largest.py times a club of 2,000 members and the largest requests. The forecast hasn't been compared with a real winter.

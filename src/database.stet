@@ -316,5 +316,36 @@ pub Migrations is db.Schema {
           where invoice.id = new.invoice_id and invoice.dealer_id = new.dealer_id and invoice.submitted_at = now())
         """,
     ),
+
+    // For each ticket that it names, the split less this invoice and the accepted ones is nothing.
+    // A split may change afterward, so this is only asked of a new invoice. Each table is tied to
+    // the dealer, so that other dealers' writes don't have to take turns with it.
+    db_rules.on_insert(
+      "accepted_just_if_it_agrees",
+      "invoice",
+      """
+        (new.status = 'accepted') = not exists (
+          select 1 from (
+            select distinct ticket from invoice_line where invoice_id = new.id and dealer_id = new.dealer_id
+          ) named
+          where exists (
+            select 1 from (
+              select portion.basis, portion.gallons, portion.amount
+              from ticket join portion on portion.ticket_id = ticket.id and portion.dealer_id = new.dealer_id
+              where ticket.dealer_id = new.dealer_id and ticket.number = named.ticket
+              union all
+              select line.basis, -line.gallons, -line.amount
+              from invoice_line line join invoice sent on sent.id = line.invoice_id and sent.dealer_id = new.dealer_id
+              where line.dealer_id = new.dealer_id and line.ticket = named.ticket
+                and (sent.id = new.id or sent.status = 'accepted')
+            ) item
+            group by item.basis having sum(item.gallons) <> 0 or sum(item.amount) <> 0))
+        """,
+    ),
+    db_rules.always(
+      "invoice_adds_up",
+      "invoice",
+      "total = (select sum(amount) from invoice_line where invoice_id = invoice.id)",
+    ),
   ]
 }

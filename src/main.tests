@@ -4,14 +4,14 @@ import tasks
 import server/access_test { Customer }
 import server/db { Db, Schema }
 import server/request_search
-import server/scenarios { anonymous, wait }
+import server/scenarios { Reply, anonymous, wait }
 import server/test_db
 import ./club {
   Person, add_line, add_person, ann_and_acme, coordinator, correct_price, created, dealer, deliver,
   enter_temperatures, invoice, ledger_of, listed, member, post_price, refusal, split_of, submit,
   total_of, uninvoiced, verdict,
 }
-import ./units
+import ./units { Usd, Volume }
 
 with scenarios
 with Keys, KeyChecks = club.fake_keys()
@@ -510,6 +510,32 @@ test "a dealer can't invoice another's ticket, and nobody else sees its invoices
   })
 }
 
+test "a ticket that's voided and sent again isn't invoiced twice" {
+  with_server(() => {
+    (ann, acme) = ann_and_acme()
+    first = deliver(acme, ann, "A", "2027-01-05", 100, 4)
+    expect verdict(invoice(acme, "I1", [("A", :fixed, 100, 300)])) == "accepted"
+    expect acme.client.post("/tickets/{first}/void", "").status() == 204
+    _ = created(submit(acme, ann, "A", "2027-01-05", 90))
+    expect verdict(invoice(acme, "I2", [("A", :fixed, 90, 270)])) == "disputed"
+    expect verdict(invoice(acme, "I2", [("A", :fixed, -10, -30)])) == "accepted"
+  })
+}
+
+test "two dealers may use the same numbers for one member's tickets and invoices" {
+  with_server(() => {
+    (ann, acme) = ann_and_acme()
+    bell = dealer("bell")
+    _ = created(add_line(ann, bell, "fixed", 100, 3))
+    for seller in [acme, bell] { _ = deliver(seller, ann, "A", "2027-01-05", 100, 4) }
+    for seller in [acme, bell] {
+      expect verdict(invoice(seller, "I1", [("A", :fixed, 100, 300)])) == "accepted"
+    }
+
+    expect uninvoiced(coordinator()).is_empty()
+  })
+}
+
 test "an invoice has to add up" {
   with_server(() => {
     body = `{"number":"I1","total":301,"lines":[{"ticket":"A","basis":"fixed","gallons":100,"amount":300}]}`
@@ -525,6 +551,73 @@ test "of three invoices for one ticket that arrive at once, one is accepted" {
     _ = deliver(acme, ann, "A", "2027-01-05", 100, 4)
     verdicts = tasks.map_index(3, i => verdict(invoice(acme, "I{i}", [("A", :fixed, 100, 300)])))
     expect verdicts.sorted() == ["accepted", "disputed", "disputed"]
+  })
+}
+
+fn send_crossing(which: Int, ann: Person, acme: Person) -> Reply {
+  if which == 0 {
+    invoice(acme, "I1", [("A", :fixed, 100, 300)])
+  } else {
+    submit(acme, ann, "B", days[0], 40)
+  }
+}
+
+test "an invoice that crosses a late ticket is judged by the split before it or after it" {
+  set_time_limit(5m)
+  with_server(() => {
+    (ann, acme) = ann_and_acme()
+    post_three_prices(acme)
+    _ = created(submit(acme, ann, "A", days[2], 100))
+    first = simulate(only: [:slow], () => tasks.map_index(2, i => send_crossing(i, ann, acme)))
+    replies = List.filled_by(2, i => if first[i].status() == 503 {
+      send_crossing(i, ann, acme)
+    } else {
+      first[i]
+    })
+
+    expect replies.map(reply => reply.status()) == [201, 201]
+
+    still_due = if verdict(replies[0]) == "accepted" { "-40.0 -120.00" } else { "60.0 180.00" }
+    expect uninvoiced(acme.client)
+      == ["A capped 40.0 140.00", "A fixed {still_due}", "B fixed 40.0 120.00"]
+  })
+}
+
+// Saves an invoice of one line for ticket A, as a route that didn't compare it would.
+fn forged(
+  seller: Person,
+  status: Str,
+  basis: Str,
+  gallons: Volume,
+  amount: Usd,
+  total: Usd,
+) -> Text {
+  refusal_of("""
+    with added as (
+      insert into invoice (dealer_id, number, total, status)
+      values ({seller.id}, (select count(*) from invoice)::text, {total}, {status}) returning id)
+    insert into invoice_line (invoice_id, dealer_id, ticket, basis, gallons, amount)
+    select id, {seller.id}, 'A', {basis}, {gallons}, {amount} from added
+    """)
+}
+
+test "the database refuses an invoice with the wrong verdict or total" {
+  with_server(() => {
+    (ann, acme) = ann_and_acme()
+    _ = deliver(acme, ann, "A", "2027-01-05", 100, 4)
+    rule = "accepted_just_if_it_agrees"
+    expect forged(acme, "accepted", "fixed", 100, 300.01, 300.01).contains(rule)
+    expect forged(acme, "accepted", "fixed", 100.1, 300, 300).contains(rule)
+    expect forged(acme, "accepted", "market", 100, 300, 300).contains(rule)
+    expect forged(acme, "accepted", "market", 0, 0, 0).contains(rule)
+    expect forged(dealer("bell"), "accepted", "fixed", 100, 300, 300).contains(rule)
+    expect forged(acme, "disputed", "fixed", 100, 300, 300).contains(rule)
+    expect forged(acme, "accepted", "fixed", 100, 300, 301).contains("invoice_adds_up")
+
+    // A disputed invoice counts for nothing, and an accepted one can't be repeated.
+    expect forged(acme, "disputed", "fixed", 1, 3, 3) == "it was saved"
+    expect forged(acme, "accepted", "fixed", 100, 300, 300) == "it was saved"
+    expect forged(acme, "accepted", "fixed", 100, 300, 300).contains(rule)
   })
 }
 
