@@ -73,7 +73,7 @@ Enter a whole past year of temperatures at the start. They stand in for the days
 - Fixed gallons cost the fixed price, capped gallons the lower of the cap and the day's price, and the rest the day's price, to the nearest cent.
 - A ticket gets the same split and the same cost as it would have on time, whichever later deliveries arrived before it and in whatever order. Tickets of one day go by their numbers.
 - A ledger entry is exactly the difference between what a ticket was billed and what it now costs, and there's one whenever those differ. It has that ticket's member, dealer and new total. A ticket's first entry is for its `delivery`, and each later one has the reason that it was given.
-- An invoice has no differences exactly when it and the earlier ones add up to the split, in gallons and dollars, for each ticket that it names.
+- An invoice has no differences exactly when it and the earlier ones add up to the split, in gallons and dollars, for each ticket that it names. Each difference that's reported is a real one, with the right figures.
 - Nobody is `covered` without two deliveries and some gallons left, or if any day's weather from their last delivery on is marked as a guess.
 
 Loading the right rows for those calculations, and saving and showing their answers, isn't proved.

@@ -52,6 +52,18 @@ spec fn agrees(
       == cents(in_split, ticket, basis)
 }
 
+// It's a real disagreement, and its figures are those of its ticket and basis.
+spec fn is_true(found: Difference, billed: [Item], earlier: [Item], in_split: [Item]) -> Bool {
+  (ticket, basis) = (found.ticket, found.basis)
+  not agrees(billed, earlier, in_split, ticket, basis)
+    and found.billed_gallons.units == tenths(billed, ticket, basis)
+    and found.billed_amount.units == cents(billed, ticket, basis)
+    and found.earlier_gallons.units == tenths(earlier, ticket, basis)
+    and found.earlier_amount.units == cents(earlier, ticket, basis)
+    and found.split_gallons.units == tenths(in_split, ticket, basis)
+    and found.split_amount.units == cents(in_split, ticket, basis)
+}
+
 fn total(items: [Item], ticket: Str, basis: Basis) -> (Volume, Usd) {
   claim result.0.units == tenths(items, ticket, basis)
     and result.1.units == cents(items, ticket, basis)
@@ -75,6 +87,7 @@ fn compare(
   basis: Basis,
 ) -> Difference? {
   claim (result is none) == agrees(billed, earlier, in_split, ticket, basis)
+  claim if result is some(found) { is_true(found, billed, earlier, in_split) }
 
   (billed_gallons, billed_amount) = total(billed, ticket, basis)
   (earlier_gallons, earlier_amount) = total(earlier, ticket, basis)
@@ -103,6 +116,8 @@ pub fn differences(billed: [Item], earlier: [Item], in_split: [Item]) -> List<Di
     every basis: Basis { agrees(billed, earlier, in_split, item.ticket, basis) }
   }
 
+  claim every each in result { is_true(each, billed, earlier, in_split) }
+
   var found = List<Difference>()
   for at, item in billed {
     invariant found.is_empty() == every done in billed[..at] {
@@ -116,9 +131,18 @@ pub fn differences(billed: [Item], earlier: [Item], in_split: [Item]) -> List<Di
   found
 }
 
-// The club never pays for the same gallons twice.
-pub proof fn repeat_is_disputed(billed: [Item], in_split: [Item], item: Item) {
-  require billed.has(item) and cents(billed, item.ticket, item.basis) != 0
-  require agrees(billed, [], in_split, item.ticket, item.basis)
-  claim not differences(billed, billed, in_split).is_empty()
+// The club never pays for the same gallons twice. `since` has the lines of the invoices before it,
+// and its own.
+pub proof fn repeat_is_disputed(
+  billed: [Item],
+  earlier: [Item],
+  since: [Item],
+  in_split: [Item],
+  item: Item,
+) {
+  require billed.has(item) and since == earlier + billed
+  require tenths(billed, item.ticket, item.basis) != 0
+    or cents(billed, item.ticket, item.basis) != 0
+  require agrees(billed, earlier, in_split, item.ticket, item.basis)
+  claim if differences(billed, since, in_split) returns found { not found.is_empty() }
 }
