@@ -50,10 +50,7 @@ pub fn assess(lines: [Line], fills: [Fill], days: [Day], today: Date) -> Outlook
 
   since_last_fill = days[fills[fills.size - 1].at + 1..]
   expected = expected_deliveries(usage, since_last_fill, today)
-  at_market = split.split(usable, expected).map(portions => {
-    portions.filter(portion => portion.line is none).sum(portion => Volume(portion.gallons))
-  })
-
+  at_market = split.at_market(usable, expected)
   runs_out_on = at_market.find_where(gallons => gallons > 0).map(at => expected[at].day)
 
   Outlook {

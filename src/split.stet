@@ -1,4 +1,6 @@
 // Splits a member's deliveries across their contract lines, and prices each portion.
+part proofs/split
+
 import json { Json }
 import sql { Row }
 import time { Date }
@@ -236,6 +238,84 @@ fn draw(
 
   if rest > 0 { portions.push(Portion { line: none, gallons: rest }) }
   portions
+}
+
+// ## Gallons at market
+
+// These three count in tenths of a gallon, and include both dates.
+pub spec fn delivered(deliveries: [Delivery], from: Date, to: Date) -> Int {
+  deliveries.sum(it => if from <= it.day and it.day <= to { it.gallons.units } else { 0 })
+}
+
+pub spec fn protected(lines: [Line], from: Date, to: Date) -> Int {
+  lines.sum(line => if from <= line.ends_on and line.starts_on <= to {
+    line.gallons.units
+  } else {
+    0
+  })
+}
+
+spec fn unprotected(portions: [Portion]) -> Int {
+  portions.sum(portion => if portion.line is none { portion.gallons.units } else { 0 })
+}
+
+// Returns how much of each delivery would be bought on the open market.
+pub fn at_market(lines: [Line], deliveries: [Delivery]) -> List<Volume> {
+  claim result.size == deliveries.size
+  claim every i in 0..result.size { 0 <= result[i].units <= deliveries[i].gallons.units }
+
+  // What's delivered between two dates comes from the lines that are in force then, or the market.
+  claim every from: Date {
+    every to: Date {
+      delivered(deliveries, from, to) <= protected(lines, from, to) + result.sum(it => it.units)
+    }
+  }
+
+  // If their dates don't get in the way, only the excess is bought there.
+  claim if every line in lines {
+    every it in deliveries { line.starts_on <= it.day and it.day <= line.ends_on }
+  } {
+    result.sum(it => it.units)
+      == max(deliveries.sum(it => it.gallons.units) - lines.sum(line => line.gallons.units), 0)
+  }
+
+  splits = split(lines, deliveries)
+  gallons = splits.map(portions => market_part(portions))
+  prove gallons.sum(it => it.units) == splits.sum(portions => unprotected(portions))
+  prove every from: Date {
+    every to: Date {
+      delivered(deliveries, from, to)
+        <= protected(lines, from, to) + splits.sum(portions => unprotected(portions))
+    }
+  } by {
+    window_is_bounded(lines, deliveries, splits, from, to)
+  }
+
+  proof totals_agree(lines, deliveries, splits)
+  spec first = splits.find_where(portions => reaches_market(portions))
+  prove if first is none { splits.sum(portions => unprotected(portions)) == 0 } by {
+    prove every portions in splits { unprotected(portions) == 0 }
+  }
+
+  prove if first is some(i) {
+    every line in lines {
+      drawn_in_all(splits[..i + 1], line) <= drawn_in_all(splits, line)
+    }
+  }
+
+  prove if first is some(i) {
+    every line in lines {
+      if line.covers(deliveries[i].day) { drawn_in_all(splits, line) == line.gallons.units }
+    }
+  }
+
+  gallons
+}
+
+fn market_part(portions: [Portion]) -> Volume {
+  claim result.units == unprotected(portions)
+
+  portions.filter(portion => portion.line is none).sum(portion => Volume(portion.gallons))
 }
 
 // ## Prices

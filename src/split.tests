@@ -122,6 +122,5 @@ test "no other use of the lines would leave fewer gallons to buy at market" (
     unavoidable = max(unavoidable, excess)
   }
 
-  at_market = split(lines, deliveries).flat_map(portions => portions.filter(it => it.line is none))
-  expect at_market.sum(portion => Volume(portion.gallons)) == unavoidable
+  expect at_market(lines, deliveries).sum() == unavoidable
 }
