@@ -74,7 +74,9 @@ Enter a whole past year of temperatures at the start. They stand in for the days
 - A ticket gets the same split and the same cost as it would have on time, whichever later deliveries arrived before it and in whatever order. Tickets of one day go by their numbers.
 - A ledger entry is exactly the difference between what a ticket was billed and what it now costs, and there's one whenever those differ. It has that ticket's member, dealer and new total. A ticket's first entry is for its `delivery`, and each later one has the reason that it was given.
 - An invoice has no differences exactly when it and the earlier ones add up to the split, in gallons and dollars, for each ticket that it names. Each difference that's reported is a real one, with the right figures.
-- Nobody is `covered` without two deliveries and some gallons left, or if any day's weather from their last delivery on is marked as a guess.
+- A member's `gallons_needed` is their burn rate times the degree days from their last delivery to spring, rounded up. There is one just when 100 degree days were measured between their deliveries.
+- Their `shortfall` is at least what they need beyond their protected gallons, and exactly that if their lines last from today to spring. A line doesn't count toward oil that's burned after it ends, or, beyond one usual delivery, before it begins.
+- A member is `out` just when no line has gallons between today and spring. Any other is `at_risk` just when there's a shortfall, and `covered` just when the shortfall is zero and no day since their last delivery is marked as a guess. The rest are `unknown`.
 
 Loading the right rows for those calculations, and saving and showing their answers, isn't proved.
 

@@ -4,6 +4,7 @@ import sql { Row }
 import time { Date }
 
 pub type Degrees = Decimal(1)
+pub type DegreeDays = Degrees where it >= 0
 pub type Fahrenheit = Degrees where -100 <= it <= 140
 
 pub data Reading { day: Date, mean_f: Fahrenheit }
@@ -11,7 +12,7 @@ pub Reading is Json
 pub Reading is Row
 
 // A day is a guess if nothing was entered near its date in any year.
-pub data Day { date: Date, degree_days: Degrees, is_guess: Bool }
+pub data Day { date: Date, degree_days: DegreeDays, is_guess: Bool }
 
 // Below this, a house needs heat.
 const base_f: Degrees = 65
@@ -32,6 +33,11 @@ fn is_same_time_of_year(a: Date, b: Date) -> Bool {
 
 // Returns each day from `first` to `last`.
 pub fn days(readings: [Reading], first: Date, last: Date) -> List<Day> {
+  claim result.map(day => day.date) == first.through(last)
+  claim every i in 0..result.size {
+    every j in 0..i { result[j].date < result[i].date }
+  }
+
   entered = Map.of(readings, reading => (reading.day, reading.degree_days()))
 
   // With no readings at all, every day is a guess, and so no burn rate is taken from them.
