@@ -33,7 +33,7 @@ SPEC.md is silent on these. Each says what the service does today.
 - A disputed invoice counts for nothing, and its number may be used again. An accepted one stays accepted. If a split changes afterward, the difference is uninvoiced, and nothing forces the dealer to invoice it.
 
 **The forecast**
-- A day's degree days are how far its mean is below 65 °F. A day with no temperature gets the average of those within a week of its date, in any year. Failing that, it's guessed from the latest 14.
+- A day's degree days are how far its mean is below 65 °F. A day with no temperature gets the average of those within a week of its date, in any year, counting February 29 as the 28th. Failing that, it's guessed from the latest 14.
 - A member's burn rate is gallons per degree day between their deliveries of the last 730 days, from all dealers. It assumes that each one filled the tank, and has no separate allowance for hot water. It leaves out a span with a guessed day, and needs 100 degree days in all.
 - A delivery is expected whenever the member has burned their usual amount, and one more on the last day. `runs_out_on` is the first that would have market gallons. They're assumed to order from whichever dealer has their protected gallons.
 - `out` means that no protected gallons are left between today and spring, which includes a member with no contract. There's no safety margin on `covered`.

@@ -77,6 +77,7 @@ Enter a whole past year of temperatures at the start. They stand in for the days
 - A member's `gallons_needed` is their burn rate times the degree days from their last delivery to spring, rounded up. There is one just when 100 degree days were measured between their deliveries.
 - Their `shortfall` is at least what they need beyond their protected gallons, and exactly that if their lines last from today to spring. A line doesn't count toward oil that's burned after it ends, or, beyond one usual delivery, before it begins.
 - A member is `out` just when no line has gallons between today and spring. Any other is `at_risk` just when there's a shortfall, and `covered` just when the shortfall is zero and no day since their last delivery is marked as a guess. The rest are `unknown`.
+- A day is marked as a guess just when no temperature was entered within a week of its date, in any year. A day with its own temperature counts by how far that's below 65 °F.
 
 Loading the right rows for those calculations, and saving and showing their answers, isn't proved.
 

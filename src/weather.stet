@@ -26,8 +26,28 @@ fn average(readings: [Reading]) -> Degrees? {
   readings.sum(reading => reading.degree_days()).div(readings.size, :half_up)
 }
 
+// February 29 counts as the 28th, so that a date has the same place in every year.
+fn place_in_year(date: Date) -> Int {
+  claim result == place_by_calendar(date)
+
+  is_past_leap_day = (date.month, date.day) > (2, 28) and time.days_in_month(date.year, 2) == 29
+  date.day_of_year() - if is_past_leap_day { 1 } else { 0 }
+}
+
+spec fn place_by_calendar(date: Date) -> Int {
+  before_month = [0, 31, 59, 90, 120, 151, 181, 212, 243, 273, 304, 334]
+  before_month[date.month - 1] + if date.month == 2 { min(date.day, 28) } else { date.day }
+}
+
+spec fn is_within_a_week(a: Date, b: Date) -> Bool {
+  apart = place_by_calendar(a) - place_by_calendar(b)
+  -7 <= apart <= 7 or apart >= 358 or apart <= -358
+}
+
 fn is_same_time_of_year(a: Date, b: Date) -> Bool {
-  apart = (a.day_of_year() - b.day_of_year()).abs()
+  claim result == is_within_a_week(a, b)
+
+  apart = (place_in_year(a) - place_in_year(b)).abs()
   min(apart, 365 - apart) <= nearby_days
 }
 
@@ -36,6 +56,19 @@ pub fn days(readings: [Reading], first: Date, last: Date) -> List<Day> {
   claim result.map(day => day.date) == first.through(last)
   claim every i in 0..result.size {
     every j in 0..i { result[j].date < result[i].date }
+  }
+
+  claim every day in result {
+    day.is_guess == every reading in readings { not is_within_a_week(reading.day, day.date) }
+  }
+
+  // A day that has a temperature counts by how far that's below 65 degrees.
+  claim every day in result {
+    if any reading in readings { reading.day == day.date } {
+      any reading in readings {
+        reading.day == day.date and day.degree_days.units == max(650 - reading.mean_f.units, 0)
+      }
+    }
   }
 
   entered = Map.of(readings, reading => (reading.day, reading.degree_days()))

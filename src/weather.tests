@@ -17,6 +17,14 @@ test "a missing day is like those within a week of its date, in any year" {
   expect on("2027-01-02", [("2025-12-29", 25)]) == "40.0"
 }
 
+test "a week is a week in a leap year too" {
+  expect on("2029-03-20", [("2028-03-27", 25)]) == "40.0"
+  expect on("2029-03-20", [("2028-03-12", 25)]) == "guess 40.0"
+  expect on("2029-01-07", [("2028-12-31", 25)]) == "40.0"
+  expect on("2029-01-08", [("2028-12-31", 25)]) == "guess 40.0"
+  expect on("2028-02-29", [(each("2027-02-22", "2027-03-07"), 25)]) == "40.0"
+}
+
 test "any other day is a guess from the latest fourteen readings" {
   october = date("2026-10-01")
     .through(date("2026-10-15"))
