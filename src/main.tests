@@ -740,6 +740,77 @@ test "the forecast leaves out void tickets and canceled lines" {
   })
 }
 
+test "a member with two dealers has one tank, and the gallons of both" {
+  with_server(() => {
+    (ann, acme, bell) = (member("ann"), dealer("acme"), dealer("bell"))
+    (from_bell, expected) = each(
+      (Volume(240), "ann covered 190.0 190.0 0.0 null"),
+      (239.9, "ann at_risk 189.9 190.0 0.1 2027-03-20"),
+    )
+    _ = created(add_line(ann, acme, "fixed", 200, 3))
+    _ = created(add_line(ann, bell, "capped", from_bell, 3))
+    _ = deliver(bell, ann, "A", "2027-02-10", 150, 4)
+    _ = deliver(acme, ann, "A", "2027-01-11", 100, 4)
+    enter_temperatures("2027-01-01", "2027-03-20", 35)
+    expect forecast() == [expected]
+  })
+}
+
+test "two deliveries on one day are one fill, from one dealer or two" {
+  with_server(() => {
+    (ann, acme, bell) = (member("ann"), dealer("acme"), dealer("bell"))
+    for seller in [acme, bell] {
+      _ = created(add_line(ann, seller, "fixed", 200, 3))
+      for day in ["2027-01-11", "2027-02-10"] { expect post_price(seller, day, 4).status() == 201 }
+    }
+
+    enter_temperatures("2027-01-01", "2027-03-20", 35)
+    second = if each(true, false) { acme } else { bell }
+    _ = created(submit(acme, ann, "C", "2027-02-10", 100))
+    _ = created(submit(second, ann, "D", "2027-02-10", 50))
+    expect forecast() == ["ann unknown 250.0 null null null"]
+
+    // Her usual delivery is then 150 gallons, which is more than she has left.
+    _ = created(submit(bell, ann, "A", "2027-01-11", 110))
+    expect forecast() == ["ann at_risk 140.0 190.0 50.0 2027-03-12"]
+  })
+}
+
+test "the forecast counts deliveries from 730 days ago to today" {
+  with_server(() => {
+    (ann, bo, acme) = (member("ann"), member("bo"), dealer("acme"))
+    for buyer in [ann, bo] { _ = created(add_line(buyer, acme, "fixed", 3745, 3)) }
+    _ = deliver(acme, ann, "A", "2025-03-01", 100, 4)
+    _ = deliver(acme, bo, "B", "2025-02-28", 100, 4)
+    _ = deliver(acme, ann, "C", "2027-03-01", 3650, 4)
+    _ = created(submit(acme, bo, "D", "2027-03-01", 3650))
+    enter_temperatures("2025-02-01", "2027-03-20", 35)
+
+    expect forecast() == ["bo unknown 95.0 null null null", "ann covered 95.0 95.0 0.0 null"]
+    expect forecast("?until=2027-03-01").has("ann covered 95.0 0.0 0.0 null")
+    wait(24h)
+    expect forecast() == ["ann unknown 95.0 null null null", "bo unknown 95.0 null null null"]
+  })
+}
+
+test "a line counts from its last day being today to its first being spring" {
+  with_server(() => {
+    acme = dealer("acme")
+    _ = member("ann")
+    for (name, starts_on, ends_on) in [
+      ("bo", "2026-10-01", "2027-02-28"),
+      ("cy", "2026-10-01", "2027-03-01"),
+      ("di", "2027-03-20", "2027-04-30"),
+      ("ed", "2027-03-21", "2027-04-30"),
+    ] {
+      _ = created(add_line(member(name), acme, "fixed", 100, 3, starts_on, ends_on))
+    }
+
+    expect listed(coordinator().get("/forecast"), "members", ["name", "status"])
+      == ["ann out", "bo out", "ed out", "cy unknown", "di unknown"]
+  })
+}
+
 // ## Every route
 
 // A member and their own dealer. The lists have two pages, so that the test has a cursor to try.

@@ -87,3 +87,58 @@ test "nobody is covered who needs more than they have left" (
   expect (found.status == :covered) == (needed <= left)
   expect found.shortfall == max(needed - left, 0)
 }
+
+type Tenths = Int where 1 <= it <= 2_000
+type AnyDay = Int where 0 <= it <= 90
+type SpellOfCold = Int where 0 <= it <= 60
+data SmallLine { tenths: Tenths, from: AnyDay, to: AnyDay }
+
+// The weather repeats `pattern`. The model keeps a tank's account day by day, in whole numbers.
+test "the outlook agrees with living through the days" (
+  small: List<SmallLine>,
+  past: List<(Past, Tenths)>,
+  pattern: [SpellOfCold; 7],
+) {
+  cold = List.filled_by(79, at => pattern[at % 7])
+  fill_days = Set.of(past.map(fill => fill.0)).keys().sorted()
+  filled = fill_days.map(at => past.filter(fill => fill.0 == at).sum(fill => fill.1))
+  spans = small.map(it => (min(it.from, it.to), max(it.from, it.to)))
+  found = outlook_for(
+    List.filled_by(
+      small.size,
+      i => line_of(Volume.units(small[i].tenths), spans[i].0, spans[i].1, i),
+    ),
+    List.filled_by(filled.size, i => Fill { at: fill_days[i], gallons: Volume.units(filled[i]) }),
+    List.filled_by(79, at => Day {
+      date: date(at),
+      degree_days: Degrees(cold[at]),
+      is_guess: false,
+    }),
+  )
+
+  measured = if fill_days is [first, .., last] { cold[first + 1..last + 1].sum() } else { 0 }
+  if measured < 100 {
+    expect found.gallons_needed is none and found.status is :unknown | :out
+    return
+  }
+
+  (used, last_fill) = (filled[1..].sum(), fill_days[fill_days.size - 1])
+  var left = small.map(it => Int(it.tenths)), bought = 0, at_market = 0, runs_out_on: Date? = none
+  for at in max(30, last_fill + 1)..=78 {
+    var order = (used * cold[last_fill + 1..at + 1].sum()).ceil_div(measured) - bought
+    if order * (filled.size - 1) < used and at < 78 { continue }
+
+    bought += order
+    for i in List.filled_by(left.size, i => i).sorted_by(i => spans[i].1) {
+      taken = if spans[i].0 <= at <= spans[i].1 { min(order, left[i]) } else { 0 }
+      left[i] -= taken
+      order -= taken
+    }
+
+    at_market += order
+    if order > 0 and runs_out_on is none { runs_out_on = date(at) }
+  }
+
+  expect found.gallons_needed == Volume.units(bought) and found.shortfall == Volume.units(at_market)
+  expect found.runs_out_on == runs_out_on
+}
