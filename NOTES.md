@@ -8,6 +8,7 @@ SPEC.md is silent on these. Each says what the service does today.
 3. **Who sets the day's price?** Each dealer posts one price a day for the whole club, and only the coordinator can change it afterward. It isn't compared with a published index.
 4. **Are fixed gallons paid for in advance?** The service records what each delivery costs, and no payments. A club that collects in advance has to set that against the ledger itself.
 5. **When is spring?** The next March 20, unless the coordinator asks about another day.
+6. **May ids show how busy the club is?** Accounts, lines, tickets, ledger entries and invoices are each numbered across the whole club. So the gaps between a member's or a dealer's own ids show how many others there were in between, though not whose or for how much.
 
 ## Rules that must always hold
 1. I never pay the open market price for a gallon while an eligible contract line of mine has gallons left.
@@ -24,7 +25,7 @@ SPEC.md is silent on these. Each says what the service does today.
 - "Today" is the date in UTC. A ticket can't be dated after it, and is never too late.
 - Tickets of one day are applied in the order of their numbers, compared as text. Upper and lower case differ.
 - A dealer can submit a ticket only for a member who has a line with it that isn't canceled. An expired line will do. A member can have 2,000 tickets from one dealer, counting void ones.
-- Adding or canceling a line, voiding a ticket and correcting a price all apply by date, as a late ticket does. A canceled line counts as never having existed.
+- Adding or canceling a line, voiding a ticket and correcting a price all apply by date, as a late ticket does. A canceled line counts as never having existed, but its member and dealer still see it, and each other's names, and the member still sees that dealer's prices.
 - An adjustment's `cause_id` is the ticket or the line that brought it about. A new split that costs the same adds no entry.
 
 **Invoices**

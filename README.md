@@ -83,4 +83,4 @@ Loading the right rows for those calculations, and saving and showing their answ
 
 **Checked on every write,** by the database: each ticket's portions add up to its gallons and to its ledger entries, each portion has the right price, no line is overdrawn, each line is used only for its own member, dealer and dates, no ticket uses the market or a later line while an eligible one had gallons left at its turn, each portion and entry has its ticket's member and dealer, each new ledger entry has its ticket's running total, no entry is changed or deleted, an invoice is saved as `accepted` just when it agrees with the split, its total is the sum of its lines, and no invoice is changed, added to or deleted.
 
-**Only tested:** that the order of lines leaves the fewest gallons to buy at market, retries and simultaneous requests, who may see and do what, and the forecast's figures and warnings. test/season.py compares two running copies with a plain model. slow/largest.py times a club of 2,000 members and the largest requests. The forecast hasn't been compared with a real winter.
+**Only tested:** that the order of lines leaves the fewest gallons to buy at market, retries and simultaneous requests, who may see and do what, and the forecast's figures and warnings. Where members share a dealer and dealers share a member, every route is tried with and without one member's purchase, and the others' replies have to be the same, apart from the gaps in new ids. test/season.py compares two running copies with a plain model. slow/largest.py times a club of 2,000 members and the largest requests. The forecast hasn't been compared with a real winter.

@@ -6,6 +6,7 @@ import server/db { Db, Schema }
 import server/request_search
 import server/scenarios { Reply, anonymous, wait }
 import server/test_db
+import server/two_worlds
 import ./club {
   Person, add_line, add_person, ann_and_acme, coordinator, correct_price, created, dealer, deliver,
   enter_temperatures, invoice, ledger_of, listed, member, post_price, refusal, split_of, submit,
@@ -808,6 +809,131 @@ test "a line counts from its last day being today to its first being spring" {
 
     expect listed(coordinator().get("/forecast"), "members", ["name", "status"])
       == ["ann out", "bo out", "ed out", "cy unknown", "di unknown"]
+  })
+}
+
+// ## Members who share dealers
+
+data Club { ann: Person, bo: Person, acme: Person, bell: Person }
+
+// Ann buys from both dealers. Bo buys from Acme, and Cy from Bell. Each pair has its own size of
+// line and of ticket, and both dealers use the same numbers.
+fn shared_club() -> Club {
+  (ann, bo, cy) = (member("ann"), member("bo"), member("cy"))
+  (acme, bell) = (dealer("acme"), dealer("bell"))
+  for seller in [acme, bell] { post_three_prices(seller) }
+  pairs: List<(Person, Person, Str, Volume)> = [
+    (ann, acme, "A", 10),
+    (ann, bell, "A", 20),
+    (bo, acme, "B", 40),
+    (cy, bell, "B", 80),
+  ]
+  for (buyer, seller, number, gallons) in pairs {
+    _ = created(add_line(buyer, seller, "fixed", gallons * 2, 1))
+    _ = created(submit(seller, buyer, number, days[1], gallons))
+  }
+
+  Club { ann, bo, acme, bell }
+}
+
+// The gallons left on each line, and the amounts of the tickets, of the entries and of the ledger.
+fn business_seen(by: Person, query: Str = "") -> Text {
+  ledger = by.client.get("/ledger{query}")
+  [
+    listed(by.client.get("/contract-lines{query}"), "items", ["gallons_left"]).join(" "),
+    listed(by.client.get("/tickets{query}"), "items", ["amount"]).join(" "),
+    listed(ledger, "items", ["amount"]).join(" "),
+    ledger.json_at("total"),
+  ].join("; ")
+}
+
+fn names_seen(by: Person) -> List<Text> { listed(by.client.get("/accounts"), "items", ["name"]) }
+
+test "members who share a dealer, and dealers who share a member, see just their own business" {
+  with_server(() => {
+    Club { ann, bo, acme, bell } = shared_club()
+    expect names_seen(ann) == ["ann", "acme", "bell"] and names_seen(bo) == ["bo", "acme"]
+    expect names_seen(acme) == ["ann", "bo", "acme"] and names_seen(bell) == ["ann", "cy", "bell"]
+
+    expect business_seen(ann) == "10.0 20.0; 10.00 20.00; 10.00 20.00; 30.00"
+    expect business_seen(bo) == "40.0; 40.00; 40.00; 40.00"
+    expect business_seen(acme) == "10.0 40.0; 10.00 40.00; 10.00 40.00; 50.00"
+    expect business_seen(bell) == "20.0 80.0; 20.00 80.00; 20.00 80.00; 100.00"
+
+    of_ann = "?member_id={ann.id}"
+    expect business_seen(bo, of_ann) == "; ; ; 0.00"
+    expect business_seen(acme, of_ann) == "10.0; 10.00; 10.00; 10.00"
+    expect business_seen(bell, of_ann) == "20.0; 20.00; 20.00; 20.00"
+
+    expect uninvoiced(acme.client) == ["A fixed 10.0 10.00", "B fixed 40.0 40.00"]
+    for (other, seller) in [(bo, bell), (acme, bell), (bell, acme)] {
+      expect other.client.get("/dealers/{seller.id}/prices").int_at("items.size") == 0
+    }
+
+    // Ticket 1 is Ann's from Acme.
+    for other in [bo, bell] { expect other.client.get("/tickets/1").status() == 404 }
+    expect bell.client.post("/tickets/1/void", "").status() == 404
+  })
+}
+
+// A new line, a late ticket that overdraws it, and an invoice. Returns the ticket.
+fn trade(buyer: Person, seller: Person, number: Str, gallons: Volume, price: units.Rate) -> Reply {
+  _ = created(add_line(buyer, seller, "capped", 5, price))
+  ticket = submit(seller, buyer, number, days[0], gallons)
+  expect verdict(invoice(seller, number, [("B", :fixed, 40, 40)])) == "accepted"
+  ticket
+}
+
+fn lists_about(buyer: Person) -> List<Text> {
+  var paths: List<Text> = ["/accounts?limit=1", "/uninvoiced?limit=1", "/invoices?status=accepted"]
+  for list in ["/contract-lines", "/tickets", "/ledger"] {
+    paths += [
+      "{list}?limit=1",
+      "{list}?member_id={buyer.id}",
+      "{list}?member_id={buyer.id}&limit=1",
+    ]
+  }
+
+  paths
+}
+
+// Ids are counted across the club, so a dealer's next ticket, entry or invoice shows how many there
+// have been (NOTES.md). The next test tries the routes that add those.
+test "neither a neighbor nor her other dealer can tell that Ann has bought more from Acme" {
+  set_time_limit(10m)
+  two_worlds.run(
+    with_server,
+    worlds => {
+      Club { ann, bo, acme, bell } = shared_club()
+      _ = worlds.secretly(
+        owner: ann.client,
+        outsiders: [bo.client, bell.client, anonymous()],
+        () => trade(ann, acme, "C", 100, 2),
+      )
+      worlds.also_get(lists_about(ann))
+    },
+    except: ["POST /tickets", "POST /tickets/:id/void", "POST /invoices"],
+  )
+}
+
+test "by no route can they tell who bought, or what" {
+  set_time_limit(10m)
+  two_worlds.run(with_server, worlds => {
+    Club { ann, bo, acme, bell } = shared_club()
+    di = member("di")
+    _ = created(add_line(di, acme, "fixed", 30, 1))
+    _ = created(submit(acme, di, "E", days[1], 15))
+    _ = worlds.secretly_either(
+      owner: ann.client,
+      outsiders: [bo.client, bell.client, anonymous()],
+      () => trade(ann, acme, "C", 100, 2),
+      () => trade(di, acme, "D", 200, 3),
+    )
+
+    // Bell tries one of the secret numbers, for a ticket and for an invoice.
+    _ = created(submit(bell, ann, "C", days[0], 30))
+    expect verdict(invoice(bell, "C", [("C", :fixed, 30, 30)])) == "accepted"
+    worlds.also_get(lists_about(ann))
   })
 }
 
