@@ -81,6 +81,8 @@ pub proof fn late_costs_the_same(
   at = all.find(ticket) else 0
   prove all[at] == ticket
   same_members_sorted(early, all[..at + 1], (a, b) => is_before(a, b))
+
+  // Once both are sorted, the tickets that were known on the day are the first of today's.
   prove early == all[..at + 1]
   split.later_deliveries_change_nothing(ordered, all.map(it => it.delivery()), at + 1)
   prove early.map(it => it.delivery()) == all.map(it => it.delivery())[..at + 1]

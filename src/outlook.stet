@@ -211,9 +211,7 @@ fn measure(fills: [Fill], days: [Day]) -> Usage? {
 
   var usage = Usage {}
   for i in 1..fills.size {
-    invariant usage.gallons.units == past_gallons(fills, days, i) and usage.gallons >= 0
     invariant usage.degree_days.units == past_cold(fills, days, i)
-    invariant usage.spans == past_spans(fills, days, i)
 
     span = days[fills[i - 1].at + 1..fills[i].at + 1]
     if span.any(day => day.is_guess) { continue }

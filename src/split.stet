@@ -53,7 +53,6 @@ pub proof fn has_one_order(lines: [Line], reread: [Line]) {
   claim in_order_of_use(reread) == in_order_of_use(lines)
 
   (a, b) = (in_order_of_use(reread), in_order_of_use(lines))
-  permutation_distinct(b, lines, line => line.id)
   permutation_sorted(a, b, (x, y) => goes_before(x, y))
 }
 

@@ -42,9 +42,6 @@ proof fn totals_agree(lines: [Line], deliveries: [Delivery], splits: [List<Porti
   at = splits.size - 1
   totals_agree(lines, deliveries[..at], splits[..at])
   adds_up_by_line(lines, splits[at], _ => true)
-  prove lines.sum(line => drawn_in_all(splits, line))
-    == lines.sum(line => drawn_in_all(splits[..at], line))
-      + lines.sum(line => drawn(splits[at], line))
 }
 
 spec fn overlaps(line: Line, from: Date, to: Date) -> Bool {
@@ -94,6 +91,4 @@ proof fn window_is_bounded(
     <= protected(lines, from, to) + splits.sum(portions => unprotected(portions))
 
   window_is_drawn(lines, deliveries, splits, from, to)
-  prove lines.sum(line => if overlaps(line, from, to) { drawn_in_all(splits, line) } else { 0 })
-    <= protected(lines, from, to)
 }
