@@ -12,6 +12,7 @@ sys.path.insert(0, os.path.join(os.path.dirname(os.path.abspath(__file__)), ".."
 from service import ADMIN, add_person, all_pages, call, running
 
 MEMBERS = 2_000
+INVOICED = 200
 MAX_TICKETS = 2_000
 
 
@@ -52,6 +53,13 @@ def add_household(i):
         submit(acme, member, f"{i}-{days_ago}", days_ago, 120)
 
 
+def add_and_invoice(i):
+    add_household(i)
+    line = dict(ticket=f"{i}-600", basis="fixed", gallons=120, amount=384)
+    reply = call(acme.token, "POST", "/invoices", dict(number=f"I{i}", total=384, lines=[line]))
+    assert reply["invoice"]["status"] == "accepted"
+
+
 with running() as server:
     acme, bell = add_dealer("acme"), add_dealer("bell")
     with timed("thirty years of temperatures"):
@@ -60,6 +68,8 @@ with running() as server:
             call(ADMIN, "POST", "/temperatures", dict(readings=readings))
     with timed(f"{MEMBERS} members with five tickets each, eight at a time"), ThreadPoolExecutor(8) as pool:
         list(pool.map(add_household, range(MEMBERS)))
+    with timed(f"{INVOICED} more, with invoices among the tickets"), ThreadPoolExecutor(8) as pool:
+        list(pool.map(add_and_invoice, range(MEMBERS, MEMBERS + INVOICED)))
     with timed("a corrected price on a day when every member had a delivery"):
         call(ADMIN, "PUT", f"/dealers/{acme.id}/prices/{day(10)}", dict(price=2.5))
 
@@ -83,7 +93,7 @@ with running() as server:
         assert call(bell.token, "POST", "/invoices", invoice)["invoice"]["status"] == "accepted"
 
     with timed("the forecast, for a year"):
-        assert len(call(ADMIN, "GET", f"/forecast?until={day(-364)}")["members"]) == MEMBERS + 1
+        assert len(call(ADMIN, "GET", f"/forecast?until={day(-364)}")["members"]) == MEMBERS + INVOICED + 1
     for path in ["/accounts", "/contract-lines", "/tickets", "/ledger", "/uninvoiced", f"/dealers/{acme.id}/prices"]:
         for who, token in [("the coordinator", ADMIN), ("a dealer", acme.token)]:
             with timed(f"a page of {path}, for {who}"):
