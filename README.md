@@ -66,21 +66,33 @@ A coordinator sees everything, and a member or a dealer only their own business.
 Enter a whole past year of temperatures at the start. They stand in for the days to come, and until those have an estimate, nobody is shown as `covered`.
 
 ## What's proved, and what isn't
-**Proved,** of the calculations, for any lines, deliveries and invoices that they're given:
-- A delivery has market gallons only if it and the earlier ones have used up every line that's in force on its day.
-- A delivery uses a line only once every eligible line that goes ahead of it is used up: the soonest to end, then fixed before capped, then the lower price, then the older.
-- A delivery's portions add up to its gallons, no line is used outside its dates, and none gives more than was bought.
-- Fixed gallons cost the fixed price, capped gallons the lower of the cap and the day's price, and the rest the day's price, to the nearest cent.
-- A ticket gets the same split and the same cost as it would have on time, whichever later deliveries arrived before it and in whatever order. Tickets of one day go by their numbers.
-- A ledger entry is exactly the difference between what a ticket was billed and what it now costs, and there's one whenever those differ. It has that ticket's member, dealer and new total. A ticket's first entry is for its `delivery`, and each later one has the reason that it was given.
-- An invoice has no differences exactly when it and the earlier ones add up to the split, in gallons and dollars, for each ticket that it names. Each difference that's reported is a real one, with the right figures.
-- A member's `gallons_needed` is their burn rate times the degree days from their last delivery to spring, rounded up. There is one just when 100 degree days were measured between their deliveries.
-- Their `shortfall` is at least what they need beyond their protected gallons, and exactly that if their lines last from today to spring. A line doesn't count toward oil that's burned after it ends, or, beyond one usual delivery, before it begins.
-- A member is `out` just when no line has gallons between today and spring. Any other is `at_risk` just when there's a shortfall, and `covered` just when the shortfall is zero and no day since their last delivery is marked as a guess. The rest are `unknown`.
-- A day is marked as a guess just when no temperature was entered within a week of its date, in any year. A day with its own temperature counts by how far that's below 65 °F.
+### Proved
+These hold of the calculations, for any lines, deliveries, invoices and temperatures that they're given, whenever they return an answer. The numbers are those of the rules in NOTES.md.
+- **1.** A delivery has market gallons only if it and the earlier ones have used up every line that's in force on its day. It uses a line only once they've used up each such line that goes ahead of it: the soonest to end, then fixed before capped, then the lower price, then the older.
+- **2.** Fixed gallons cost the fixed price, capped gallons the lower of the cap and the day's price, and the rest the day's price, to the nearest cent.
+- **3.** A delivery's portions add up to its gallons, no line is used outside its dates, and none gives more than was bought.
+- **4.** With the same lines and prices, a ticket gets the same split and cost as it would have on time, whichever later deliveries arrived before it and in whatever order. Tickets of one day go by their numbers.
+- **4.** A ledger entry is exactly the difference between what a ticket was billed and what it now costs, and there's one whenever those differ. It has that ticket's member, dealer and new total. A ticket's first entry is for its `delivery`, and each later one has the reason and the cause that the route gave.
+- **5.** An invoice has no differences exactly when it and the earlier ones add up to the split, in gallons and dollars, for each ticket that it names. Each difference that's reported is a real one, with the right figures.
+- **6.** A member's `gallons_needed` is their burn rate times the degree days from their last delivery to spring, rounded up. It's given just when 100 degree days were measured between their deliveries.
+- **6.** Their `shortfall` is at least what they need beyond their protected gallons, and exactly that if all their lines last from today to spring. Oil that's burned from some day on can't be met by lines that ended before it. Oil that's burned by some day, less one usual delivery, can't be met by lines that begin after it.
+- **6.** A member is `out` just when no line has gallons between today and spring. Any other is `at_risk` just when there's a shortfall, and `covered` just when the shortfall is zero and no day from their last delivery to spring is a guess. The rest are `unknown`.
+- **6.** A day is a guess just when no temperature was entered within a week of its date, in any year. A day with its own temperature counts by how far that's below 65 °F.
 
-Loading the right rows for those calculations, and saving and showing their answers, isn't proved.
+The proofs stop at the database. Loading the right rows for those calculations, and saving and showing their answers, isn't proved.
 
-**Checked on every write,** by the database: each ticket's portions add up to its gallons and to its ledger entries, each portion has the right price, no line is overdrawn, each line is used only for its own member, dealer and dates, no ticket uses the market or a later line while an eligible one had gallons left at its turn, each portion and entry has its ticket's member and dealer, each new ledger entry has its ticket's running total, no entry is changed or deleted, an invoice is saved as `accepted` just when it agrees with the split, its total is the sum of its lines, and no invoice is changed, added to or deleted.
+### Checked on every write
+The database refuses a commit that breaks any of these, whichever route made it.
+- **1, 4.** No ticket uses the market or a later line while an eligible line had gallons left at that ticket's turn. So the saved split is the on-time one.
+- **2.** Each portion has the right price, and is from a line of its own kind, member, dealer and dates.
+- **3.** Each ticket's portions add up to its gallons, and no line is overdrawn.
+- **4.** A ticket's entries add up to its portions, each new entry has its running total, and no entry is changed or deleted.
+- **5.** An invoice is saved as `accepted` just when it agrees with the split, and its total is the sum of its lines. No invoice, line or difference is added later, changed or deleted.
+- **7.** Each portion and entry has its ticket's member and dealer, and each new row of an invoice has its dealer.
 
-**Only tested:** that the order of lines leaves the fewest gallons to buy at market, retries and simultaneous requests, who may see and do what, and the forecast's figures and warnings. Where members share a dealer and dealers share a member, every route is tried with and without one member's purchase, and the others' replies have to be the same, apart from the gaps in new ids. test/season.py compares two running copies with a plain model. slow/largest.py times a club of 2,000 members and the largest requests. The forecast hasn't been compared with a real winter.
+### Only tested
+- That the order of lines leaves the fewest gallons to buy at market, and that each route gives the right reason for an adjustment.
+- Retries and simultaneous requests. test/season.py compares two running copies with a plain model.
+- In the forecast: which deliveries and lines are loaded, that every member is listed and in what order, the estimate for a day with no temperature, the day in `runs_out_on`, and the exact shortfall where lines begin or lapse. It hasn't been compared with a real winter.
+- Who may see and do what (rule 7). Where members share a dealer and dealers share a member, every route is tried with one member's purchase and without it, or with another's in its place. The others' replies have to be the same, apart from the gaps in new ids (NOTES.md).
+- Speed. slow/largest.py times a club of 2,000 members and the largest requests.
