@@ -32,6 +32,14 @@ test "only a coordinator hands out tokens, and a new token ends the last one" {
   })
 }
 
+test "the first coordinator's token is a setting, so it isn't given a second" {
+  with_server(() => {
+    reply = coordinator().post("/accounts/1/token", "")
+    expect reply.status() == 409 and reply.text_at("code") == "token_is_a_setting"
+    expect coordinator().get("/accounts").status() == 200
+  })
+}
+
 // ## Contract lines
 
 test "a line is seen by its member, its dealer and the coordinator" {
