@@ -4,13 +4,13 @@ import tasks
 import server/access_test { Customer }
 import server/db { Db, Schema }
 import server/request_search
-import server/scenarios { Reply, anonymous, wait }
+import server/scenarios { Reply, TestClient, anonymous, start, wait }
 import server/test_db
 import server/two_worlds
 import ./club {
   Person, add_line, add_person, ann_and_acme, coordinator, correct_price, created, dealer, deliver,
   enter_temperatures, invoice, ledger_of, listed, member, post_price, refusal, split_of, submit,
-  total_of, uninvoiced, verdict,
+  total_of, uninvoiced, verdict, with_token,
 }
 import ./units { Usd, Volume }
 
@@ -37,6 +37,41 @@ test "the first coordinator's token is a setting, so it isn't given a second" {
     reply = coordinator().post("/accounts/1/token", "")
     expect reply.status() == 409 and reply.text_at("code") == "token_is_a_setting"
     expect coordinator().get("/accounts").status() == 200
+  })
+}
+
+type Holder = Int where 0 <= it <= 3
+type Replacement = by_route(Holder) | by_setting
+
+// Each list has the clients of one account, the latest token last.
+test "however tokens are replaced, only an account's latest one works" (steps: [Replacement; 4]) {
+  with_server(() => {
+    var held: List<List<TestClient>> = [[coordinator()]]
+    for role in ["coordinator", "dealer", "member"] { held.push([add_person(role, role).client]) }
+
+    for at, step in steps {
+      match step {
+        :by_route(holder) => {
+          reply = held[0][held[0].size - 1].post("/accounts/{holder + 1}/token", "")
+          expect holder == 0 or reply.status() == 201
+          if reply.status() == 201 {
+            held[holder].push(with_token("t{at}", reply.text_at("token")))
+          }
+        }
+        :by_setting => {
+          token = "the admin's token after step {at}"
+          Keys.put("ADMIN_TOKEN", token.bytes)
+          start([])
+          held[0].push(with_token("t{at}", token))
+        }
+      }
+
+      for clients in held {
+        for i, client in clients {
+          expect client.get("/accounts").status() == if i == clients.size - 1 { 200 } else { 401 }
+        }
+      }
+    }
   })
 }
 
