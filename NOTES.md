@@ -18,6 +18,7 @@ SPEC.md is silent on these. Each says what the service does today.
 5. A dealer's invoice is accepted only if it agrees with the split, so nothing is invoiced twice.
 6. If my protected gallons are likely to run out before spring, the coordinator is told. I'm never shown as covered when there's too little to go on.
 7. Other members never see my records, and a dealer sees only its own business with me.
+8. Once my token has been replaced, the old one no longer works.
 
 ## Other rules
 **Tickets and bills**

@@ -44,7 +44,7 @@ A coordinator sees everything, and a member or a dealer only their own business.
 | Route | Who | What it does |
 |-|-|-|
 | `POST /accounts` | coordinator | Adds a `member`, `dealer` or `coordinator` |
-| `POST /accounts/:id/token` | coordinator | Issues a token, and ends the last one |
+| `POST /accounts/:id/token` | coordinator | Issues a token, and ends the last one. For account 1, change ADMIN_TOKEN and restart instead |
 | `GET /accounts` | all | Your own, and those that you have a contract line with |
 | `POST /contract-lines` | coordinator | Adds a `fixed` or `capped` line. Its `price` is the fixed price or the cap |
 | `POST /contract-lines/:id/cancel` | coordinator | Takes back a line that was entered wrongly |

@@ -347,5 +347,14 @@ pub Migrations is db.Schema {
       "invoice",
       "total = (select sum(amount) from invoice_line where invoice_id = invoice.id)",
     ),
+
+    // The first coordinator's token is ADMIN_TOKEN. A stored one would outlive a change of that.
+    db.step(
+      "admin_has_no_stored_token",
+      """
+        update account set token_hash = null where id = 1;
+        alter table account add constraint admin_has_no_stored_token check (id <> 1 or token_hash is null)
+        """,
+    ),
   ]
 }

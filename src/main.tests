@@ -394,6 +394,13 @@ fn refusal_of(statement: sql.Statement) -> Text {
   "it was saved"
 }
 
+test "the database refuses a second token for the first coordinator" {
+  with_server(() => {
+    expect refusal_of("update account set token_hash = 'x' where id = 1")
+      .contains("admin_has_no_stored_token")
+  })
+}
+
 test "the database refuses a write that would leave a bill wrong" {
   with_server(() => {
     (ann, acme) = ann_and_acme()
