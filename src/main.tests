@@ -186,6 +186,16 @@ test "a ticket that can't be billed is refused" {
   })
 }
 
+test "a ticket that's sent again with an invisible character in its number isn't billed again" {
+  with_server(() => {
+    (ann, acme) = ann_and_acme()
+    _ = deliver(acme, ann, "T1", "2027-01-05", 150, 4)
+    pasted = each("T1\u{a0}", "\u{feff}T1", "T\u{200b}1")
+    expect submit(acme, ann, pasted, "2027-01-05", 150).status() == 400
+    expect total_of(ann) == "475.00"
+  })
+}
+
 // ## The ledger
 
 test "a late ticket takes the gallons of its date, and the later ticket is charged the difference" {
