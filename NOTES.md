@@ -24,6 +24,7 @@ SPEC.md is silent on these. Each says what the service does today.
 **Tickets and bills**
 - Gallons have one decimal place and go up to 1,000,000. Prices have up to four and go up to $1,000. Each portion of a ticket is rounded to the cent, with half a cent going up.
 - "Today" is the date in UTC. A ticket can't be dated after it, and is never too late.
+- A new ticket's or invoice's number has 1 to 64 bytes. It's refused if it has a space at either end, an invisible character, a special space such as a no-break one, or an accent that's apart from its letter (it has to be in NFC).
 - Tickets of one day are applied in the order of their numbers, compared as text. Upper and lower case differ.
 - A dealer can submit a ticket only for a member who has a line with it that isn't canceled. An expired line will do. A member can have 2,000 tickets from one dealer, counting void ones.
 - Adding or canceling a line, voiding a ticket and correcting a price all apply by date, as a late ticket does. A canceled line counts as never having existed, but its member and dealer still see it, and each other's names, and the member still sees that dealer's prices.

@@ -12,7 +12,7 @@ import ./access { Dealer, Invoices, User }
 import ./lists { Paging }
 import ./reconcile { Difference, Item }
 import ./split { Basis }
-import ./tickets { Number }
+import ./tickets { Number, SavedNumber }
 import ./units { Usd, Volume }
 
 pub fn add_routes(edit router: http.Router<Text>) {
@@ -24,7 +24,7 @@ pub fn add_routes(edit router: http.Router<Text>) {
 
 type LineGallons = Volume where -1_000_000 <= it <= 1_000_000
 type LineAmount = Usd where -1_000_000_000 <= it <= 1_000_000_000
-data NewLine is Json { ticket: Number, basis: Basis, gallons: LineGallons, amount: LineAmount }
+data NewLine is Json { ticket: SavedNumber, basis: Basis, gallons: LineGallons, amount: LineAmount }
 type NewLines = List<NewLine> where 1 <= it.size <= 500
 data NewInvoice is Json { number: Number, total: Usd, lines: NewLines }
 

@@ -583,6 +583,17 @@ test "a ticket that's voided and sent again isn't invoiced twice" {
   })
 }
 
+test "a new invoice can't have an invisible character in its number, but can name a ticket that does" {
+  with_server(() => {
+    (ann, acme) = ann_and_acme()
+    _ = deliver(acme, ann, "A", "2027-01-05", 100, 4)
+    old_number = "A\u{a0}"
+    expect refusal_of("update ticket set number = {old_number}") == "it was saved"
+    expect invoice(acme, "I1\u{a0}", [(old_number, :fixed, 100, 300)]).status() == 400
+    expect verdict(invoice(acme, "I1", [(old_number, :fixed, 100, 300)])) == "accepted"
+  })
+}
+
 test "two dealers may use the same numbers for one member's tickets and invoices" {
   with_server(() => {
     (ann, acme) = ann_and_acme()

@@ -3,6 +3,7 @@ import error
 import json { Json }
 import sql { Row }
 import time { Date }
+import unicode
 import server/db { Page, Tx }
 import server/http { Created }
 import server/row
@@ -21,9 +22,19 @@ pub fn add_routes(edit router: http.Router<Text>) {
   router.query("GET /tickets/:id", show)
 }
 
-// The dealer's own number for a ticket or an invoice. Stray spaces would hide a duplicate.
-pub type Number = Text
+// How an invoice's line names a ticket. One that's already saved may not fit `Number`, and still
+// has to be invoiced or credited.
+pub type SavedNumber = Text
   where 1 <= it.size <= 64 and it == it.trim(), "must have 1 to 64 bytes, and no spaces around them"
+
+// The dealer's own number for a new ticket or invoice. What can't be seen would hide a duplicate.
+pub type Number = SavedNumber
+  where is_as_it_looks(it), "can't have invisible characters, special spaces or detached accents"
+
+fn is_as_it_looks(number: Str) -> Bool {
+  number.chars.all(c => unicode.is_printable(c) and not unicode.is_default_ignorable(c))
+    and unicode.nfc(number) == number
+}
 
 // For one member and one dealer. It's a century of monthly deliveries, and more.
 const max_tickets = 2_000
