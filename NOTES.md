@@ -9,6 +9,14 @@ SPEC.md is silent on these. Each says what the service does today.
 4. **Are fixed gallons paid for in advance?** The service records what each delivery costs, and no payments. A club that collects in advance has to set that against the ledger itself.
 5. **When is spring?** The next March 20, unless the coordinator asks about another day.
 6. **May ids show how busy the club is?** Accounts, lines, tickets, ledger entries and invoices are each numbered across the whole club. So the gaps between a member's or a dealer's own ids show how many others there were in between, though not whose or for how much.
+7. **Should `covered` allow for oil that the club doesn't see?** The burn rate assumes that every delivery has a ticket here and filled the tank. A member who bought elsewhere for part of last winter, or whose last order was a part fill, seems to burn less, and can be shown as `covered` when they'll run out. Tickets could say whether they filled the tank, and the coordinator could enter outside deliveries.
+8. **Will a member switch dealers to use their gallons?** The forecast adds up all their lines. So they can be `covered` when the dealer who delivers to them has no gallons left, and will bill the market price. It could count only their latest dealer's lines instead.
+9. **Is a dealer trusted with dates and prices?** It can void a ticket, and send it again dated before the member's line began, at a price that it posts for that day only then. The member pays that price, and the ledger shows the credit and the new charge, but nobody is asked. The coordinator could have to approve voids and old dates.
+10. **Is a ticket a duplicate only if its number is the same?** `T2`, `t2` and `T 2` are three deliveries, even for the same member, day and gallons. A ticket that the coordinator voided can also be sent again. Such tickets could be held for the coordinator, though two real deliveries can look alike.
+11. **Must a dealer invoice the credits that it owes?** Its invoices for other tickets are accepted meanwhile, and the credit waits in `/uninvoiced`. They could be disputed until it's included.
+12. **Should canceling a line end what its parties see?** If it was entered for the wrong member, the dealer keeps seeing that member's name, and the member the dealer's new prices. Both could end where they have no tickets together.
+13. **How does someone leave?** No account can be closed, so a former member stays at the top of the forecast as `out`. Replacing their token shuts them out. But any coordinator can issue others' tokens and add coordinators, so when one leaves, every token should be replaced.
+14. **Should a dealer's writes be limited?** Only tickets are, for each member. Disputed invoices and prices are kept for good, so a dealer's runaway script could fill the database.
 
 ## Rules that must always hold
 1. I never pay the open market price for a gallon while an eligible contract line of mine has gallons left.

@@ -74,10 +74,12 @@ These hold of the calculations, for any lines, deliveries, invoices and temperat
 - **4.** With the same lines and prices, a ticket gets the same split and cost as it would have on time, whichever later deliveries arrived before it and in whatever order. Tickets of one day go by their numbers.
 - **4.** A ledger entry is exactly the difference between what a ticket was billed and what it now costs, and there's one whenever those differ. It has that ticket's member, dealer and new total. A ticket's first entry is for its `delivery`, and each later one has the reason and the cause that the route gave.
 - **5.** An invoice has no differences exactly when it and the earlier ones add up to the split, in gallons and dollars, for each ticket that it names. Each difference that's reported is a real one, with the right figures.
-- **6.** A member's `gallons_needed` is their burn rate times the degree days from their last delivery to spring, rounded up. It's given just when 100 degree days were measured between their deliveries.
-- **6.** Their `shortfall` is at least what they need beyond their protected gallons, and exactly that if all their lines last from today to spring. Oil that's burned from some day on can't be met by lines that ended before it. Oil that's burned by some day, less one usual delivery, can't be met by lines that begin after it.
+- **6.** A day with its own temperature counts by how far that's below 65 °F. A day is a guess just when no temperature was entered within a week of its date, in any year. Any other day is estimated, and is trusted as if it had its own.
+- **6.** A member's `gallons_needed` is their burn rate times the degree days from their last delivery to spring, rounded up. It's given just when there are 100 degree days between their deliveries, leaving out any span with a guess in it.
+- **6.** Their `shortfall` is at least what they need beyond their protected gallons, and exactly that if all their lines last from today to spring. A line never counts toward oil that's burned after it ends. It counts toward at most one usual delivery's worth that's burned before it begins.
 - **6.** A member is `out` just when no line has gallons between today and spring. Any other is `at_risk` just when there's a shortfall, and `covered` just when the shortfall is zero and no day from their last delivery to spring is a guess. The rest are `unknown`.
-- **6.** A day is a guess just when no temperature was entered within a week of its date, in any year. A day with its own temperature counts by how far that's below 65 °F.
+
+For rule 6, that proves the arithmetic, and not that a `covered` member's gallons will last. It assumes that every delivery has a ticket here and filled the tank, and that the member orders from whichever dealer has their gallons (NOTES.md, questions 7 and 8).
 
 The proofs stop at the database. Loading the right rows for those calculations, and saving and showing their answers, isn't proved.
 
@@ -89,9 +91,12 @@ The database refuses a commit that breaks any of these, whichever route made it.
 - **4.** A ticket's entries add up to its portions, each new entry has its running total, and no entry is changed or deleted.
 - **5.** An invoice is saved as `accepted` just when it agrees with the split, and its total is the sum of its lines. No invoice, line or difference is added later, changed or deleted.
 - **7.** Each portion and entry has its ticket's member and dealer, and each new row of an invoice has its dealer.
+- **8.** An account has at most one stored token, and the first coordinator has none beside ADMIN_TOKEN.
 
 ### Only tested
 - That the order of lines leaves the fewest gallons to buy at market, and that each route gives the right reason for an adjustment.
+- That a ticket which is sent twice is billed once (rule 3). It's known only by its number, so the same delivery under another number is billed again.
+- That a replaced token stops working (rule 8).
 - Retries and simultaneous requests. test/season.py compares two running copies with a plain model.
 - In the forecast: which deliveries and lines are loaded, that every member is listed and in what order, the estimate for a day with no temperature, the day in `runs_out_on`, and the exact shortfall where lines begin or lapse. It hasn't been compared with a real winter.
 - Who may see and do what (rule 7). Where members share a dealer and dealers share a member, every route is tried with one member's purchase and without it, or with another's in its place. The others' replies have to be the same, apart from the gaps in new ids (NOTES.md).
