@@ -76,7 +76,7 @@ These hold of the calculations, for any lines, deliveries, invoices and temperat
 - **5.** An invoice has no differences exactly when it and the earlier ones add up to the split, in gallons and dollars, for each ticket that it names. Each difference that's reported is a real one, with the right figures.
 - **6.** A day with its own temperature counts by how far that's below 65 °F. A day is a guess just when no temperature was entered within a week of its date, in any year. Any other day is estimated, and is trusted as if it had its own.
 - **6.** A member's `gallons_needed` is their burn rate times the degree days from their last delivery to spring, rounded up. It's given just when there are 100 degree days between their deliveries, leaving out any span with a guess in it.
-- **6.** Their `shortfall` is at least what they need beyond their protected gallons, and exactly that if all their lines last from today to spring. A line never counts toward oil that's burned after it ends. It counts toward at most one usual delivery's worth that's burned before it begins.
+- **6.** Their `shortfall` is at least what they need beyond their protected gallons, and exactly that if all their lines last from today to spring. A line never counts toward oil that's burned after it ends. Lines that begin after today count toward at most one usual delivery of the oil that's burned before they begin.
 - **6.** A member is `out` just when no line has gallons between today and spring. Any other is `at_risk` just when there's a shortfall, and `covered` just when the shortfall is zero and no day from their last delivery to spring is a guess. The rest are `unknown`.
 
 For rule 6, that proves the arithmetic, and not that a `covered` member's gallons will last. It assumes that every delivery has a ticket here and filled the tank, and that the member orders from whichever dealer has their gallons (NOTES.md, questions 7 and 8).
