@@ -3,20 +3,10 @@
 ## Open questions for the owner
 SPEC.md is silent on these. Each says what the service does today.
 
-1. **Which contract line is used first?** The one that ends soonest, so that the fewest gallons lapse. Among lines that end together: fixed before capped, then the lower price, then the older line. So fixed gallons are used, at their fixed price, even on a day when the market is cheaper.
-2. **What makes a line eligible?** It's the member's line with the dealer who delivered, and the delivery date is within its first and last day. A line with one dealer doesn't protect another dealer's delivery. Gallons that are left at the end lapse, with no charge or refund.
-3. **Who sets the day's price?** Each dealer posts one price a day for the whole club, and only the coordinator can change it afterward. It isn't compared with a published index.
-4. **Are fixed gallons paid for in advance?** The service records what each delivery costs, and no payments. A club that collects in advance has to set that against the ledger itself.
-5. **When is spring?** The next March 20, unless the coordinator asks about another day.
-6. **May ids show how busy the club is?** Accounts, lines, tickets, ledger entries and invoices are each numbered across the whole club. So the gaps between a member's or a dealer's own ids show how many others there were in between, though not whose or for how much.
-7. **Should `covered` allow for oil that the club doesn't see?** The burn rate assumes that every delivery has a ticket here and filled the tank. A member who bought elsewhere for part of last winter, or whose last order was a part fill, seems to burn less, and can be shown as `covered` when they'll run out. Tickets could say whether they filled the tank, and the coordinator could enter outside deliveries.
 8. **Will a member switch dealers to use their gallons?** The forecast adds up all their lines. So they can be `covered` when the dealer who delivers to them has no gallons left, and will bill the market price. It could count only their latest dealer's lines instead.
 9. **Is a dealer trusted with dates and prices?** It can void a ticket, and send it again dated before the member's line began, at a price that it posts for that day only then. The member pays that price, and the ledger shows the credit and the new charge, but nobody is asked. The coordinator could have to approve voids and old dates.
 10. **Is a ticket a duplicate only if its number is the same?** `T2`, `t2` and `T 2` are three deliveries, even for the same member, day and gallons. A ticket that the coordinator voided can also be sent again. Such tickets could be held for the coordinator, though two real deliveries can look alike.
 11. **Must a dealer invoice the credits that it owes?** Its invoices for other tickets are accepted meanwhile, and the credit waits in `/uninvoiced`. They could be disputed until it's included.
-12. **Should canceling a line end what its parties see?** If it was entered for the wrong member, the dealer keeps seeing that member's name, and the member the dealer's new prices. Both could end where they have no tickets together.
-13. **How does someone leave?** No account can be closed, so a former member stays at the top of the forecast as `out`. Replacing their token shuts them out. But any coordinator can issue others' tokens and add coordinators, so when one leaves, every token should be replaced.
-14. **Should a dealer's writes be limited?** Only tickets are, for each member. Disputed invoices and prices are kept for good, so a dealer's runaway script could fill the database.
 
 ## Rules that must always hold
 1. I never pay the open market price for a gallon while an eligible contract line of mine has gallons left.
@@ -29,7 +19,13 @@ SPEC.md is silent on these. Each says what the service does today.
 8. Once my token has been replaced, the old one no longer works.
 
 ## Other rules
+**Lines and prices**
+- A line is eligible if it's the member's line with the dealer who delivered, and the delivery date is within its first and last day. Gallons that are left at the end lapse, with no charge or refund.
+- The line that ends soonest is used first, so that the fewest gallons lapse. Among lines that end together: fixed before capped, then the lower price, then the older line. So fixed gallons are used, at their fixed price, even on a day when the market is cheaper.
+- Each dealer posts one price a day for the whole club, and only the coordinator can change it afterward. It isn't compared with a published index.
+
 **Tickets and bills**
+- The service records what each delivery costs, and no payments. A club that collects in advance has to set that against the ledger itself.
 - Gallons have one decimal place and go up to 1,000,000. Prices have up to four and go up to $1,000. Each portion of a ticket is rounded to the cent, with half a cent going up.
 - "Today" is the date in UTC. A ticket can't be dated after it, and is never too late.
 - A new ticket's or invoice's number has 1 to 64 bytes. It's refused if it has a space at either end, an invisible character, a special space such as a no-break one, or an accent that's apart from its letter (it has to be in NFC).
@@ -44,7 +40,13 @@ SPEC.md is silent on these. Each says what the service does today.
 - A disputed invoice counts for nothing, and its number may be used again. An accepted one stays accepted. If a split changes afterward, the difference is uninvoiced, and nothing forces the dealer to invoice it.
 
 **The forecast**
+- Spring is the next March 20, unless the coordinator asks about another day.
 - A day's degree days are how far its mean is below 65 °F. A day with no temperature gets the average of those within a week of its date, in any year, counting February 29 as the 28th. Failing that, it's guessed from the latest 14.
 - A member's burn rate is gallons per degree day between their deliveries of the last 730 days, from all dealers. It assumes that each one filled the tank, and has no separate allowance for hot water. It leaves out a span with a guessed day, and needs 100 degree days in all.
 - A delivery is expected whenever the member has burned their usual amount, and one more on the last day. `runs_out_on` is the first that would have market gallons. They're assumed to order from whichever dealer has their protected gallons.
 - `out` means that no protected gallons are left between today and spring, which includes a member with no contract. There's no safety margin on `covered`.
+
+**Accounts and records**
+- No account can be closed, so a former member stays at the top of the forecast as `out`. Replacing their token shuts them out. Any coordinator can issue others' tokens and add coordinators, so when one leaves, every token should be replaced.
+- Accounts, lines, tickets, ledger entries and invoices are each numbered across the whole club. So the gaps between a member's or a dealer's own ids show how many others there were in between, though not whose or for how much.
+- Of a dealer's writes, only tickets are limited. Disputed invoices and prices are kept for good.

@@ -79,7 +79,7 @@ These hold of the calculations, for any lines, deliveries, invoices and temperat
 - **6.** Their `shortfall` is at least what they need beyond their protected gallons, and exactly that if all their lines last from today to spring. A line never counts toward oil that's burned after it ends. Lines that begin after today count toward at most one usual delivery of the oil that's burned before they begin.
 - **6.** A member is `out` just when no line has gallons between today and spring. Any other is `at_risk` just when there's a shortfall, and `covered` just when the shortfall is zero and no day from their last delivery to spring is a guess. The rest are `unknown`.
 
-For rule 6, that proves the arithmetic, and not that a `covered` member's gallons will last. It assumes that every delivery has a ticket here and filled the tank, and that the member orders from whichever dealer has their gallons (NOTES.md, questions 7 and 8).
+For rule 6, that proves the arithmetic, and not that a `covered` member's gallons will last. It assumes that every delivery has a ticket here and filled the tank. A member who bought oil outside the club, or whose last order was a part fill, seems to burn less, and can be shown as `covered` when they'll run out. It also assumes that the member orders from whichever dealer has their gallons (NOTES.md, question 8).
 
 The proofs stop at the database. Loading the right rows for those calculations, and saving and showing their answers, isn't proved.
 
