@@ -4,7 +4,7 @@ import tasks
 import server/access_test { Customer }
 import server/db { Db, Schema }
 import server/request_search
-import server/scenarios { Reply, TestClient, anonymous, start, wait }
+import server/scenarios { Reply, TestClient, anonymous, move_clock, start, wait }
 import server/test_db
 import server/two_worlds
 import ./club {
@@ -880,6 +880,74 @@ test "a line counts from its last day being today to its first being spring" {
 
     expect listed(coordinator().get("/forecast"), "members", ["name", "status"])
       == ["ann out", "bo out", "ed out", "cy unknown", "di unknown"]
+  })
+}
+
+// ## Whose lines the forecast counts
+
+// It's January 7, and all winter is at 35 degrees.
+fn in_january() {
+  move_clock(-24h * 53)
+  enter_temperatures("2026-10-01", "2027-03-20", 35)
+}
+
+fn outlooks() -> List<Text> {
+  fields = [
+    "status", "gallons_left", "gallons_elsewhere", "gallons_needed", "shortfall", "runs_out_on",
+  ]
+  listed(coordinator().get("/forecast"), "members", fields)
+}
+
+fn deliver_monthly(seller: Person, buyer: Person, amounts: [Volume]) {
+  for i, day in ["2026-11-07", "2026-12-07", "2027-01-06"] {
+    _ = deliver(seller, buyer, "T{i}", day, amounts[i], 4)
+  }
+}
+
+test "gallons with a dealer who doesn't deliver don't cover a member" {
+  with_server(() => {
+    in_january()
+    (ann, acme, best) = (member("ann"), dealer("acme"), dealer("best"))
+    (from_acme, status, expected) = each(
+      (Volume(300), "out", "out 0.0 900.0 365.0 365.0 2027-02-05"),
+      (600, "at_risk", "at_risk 150.0 900.0 365.0 215.0 2027-03-07"),
+    )
+    _ = created(add_line(ann, acme, "fixed", from_acme, 3.5))
+    _ = created(add_line(ann, best, "fixed", 900, 3.5))
+    deliver_monthly(acme, ann, [150, 150, 150])
+    expect coordinator().get("/forecast").text_at("members.0.status") == status
+    expect outlooks() == [expected]
+  })
+}
+
+test "another dealer's line counts if it begins after the latest delivery, or there's been none" {
+  with_server(() => {
+    in_january()
+    (ann, bo, acme, best) = (member("ann"), member("bo"), dealer("acme"), dealer("best"))
+    (starts_on, expected) = each(
+      ("2027-01-07", "covered 900.0 0.0 365.0 0.0 null"),
+      ("2027-01-06", "out 0.0 900.0 365.0 365.0 2027-02-05"),
+    )
+    for buyer in [ann, bo] { _ = created(add_line(buyer, acme, "fixed", 300, 3.5)) }
+    _ = created(add_line(ann, best, "fixed", 900, 3.5, starts_on))
+    _ = created(add_line(bo, best, "fixed", 900, 3.5))
+    deliver_monthly(acme, ann, [150, 150, 150])
+    expect Set.of(outlooks()) == Set.of([Text(expected), "unknown 1200.0 0.0 null null null"])
+  })
+}
+
+test "each dealer who came on the latest day counts, unless its ticket is void" {
+  with_server(() => {
+    in_january()
+    (ann, acme, best) = (member("ann"), dealer("acme"), dealer("best"))
+    _ = created(add_line(ann, acme, "fixed", 600, 3.5))
+    _ = created(add_line(ann, best, "fixed", 900, 3.5))
+    deliver_monthly(acme, ann, [150, 150, 100])
+    from_best = deliver(best, ann, "B", "2027-01-06", 50, 4)
+    expect outlooks() == ["covered 1050.0 0.0 365.0 0.0 null"]
+
+    expect coordinator().post("/tickets/{from_best}/void", "").status() == 204
+    expect outlooks() == ["at_risk 200.0 900.0 304.2 104.2 2027-03-07"]
   })
 }
 
