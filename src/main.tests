@@ -1,4 +1,5 @@
 import json
+import random
 import sql
 import tasks
 import server/access_test { Customer }
@@ -948,6 +949,77 @@ test "each dealer who came on the latest day counts, unless its ticket is void" 
 
     expect coordinator().post("/tickets/{from_best}/void", "").status() == 204
     expect outlooks() == ["at_risk 200.0 900.0 304.2 104.2 2027-03-07"]
+  })
+}
+
+// The first two are 731 and 730 days ago. Then come yesterday, today, spring and the day after.
+const edge_days: List<Text> = [
+  "2025-01-06", "2025-01-07", "2026-11-07", "2026-12-07", "2027-01-06", "2027-01-07", "2027-03-20",
+  "2027-03-21",
+]
+
+// A seller and a day are positions in their lists.
+data Visit { seller: Int, day: Int }
+
+// Gives a member four lines and up to four tickets. Returns the gallons that should count, and the
+// lines that shouldn't.
+fn draw_household(edit rng: random.Rng, name: Str, sellers: [Person]) -> (Text, List<Int>) {
+  buyer = member(name)
+  lines = List.filled_by(4, i => {
+    (a, b) = (rng.below(8), rng.below(8))
+    (seller, from, to) = (i % 2, min(a, b), max(a, b))
+    gallons = Volume(150 + 750 * rng.below(2))
+    reply = add_line(buyer, sellers[seller], "fixed", gallons, 3, edge_days[from], edge_days[to])
+    (created(reply), seller, from, to)
+  })
+
+  var visits = List<Visit>()
+  for i in 0..rng.below(5) {
+    (seller, day) = (rng.below(2), rng.below(6))
+    id = created(submit(sellers[seller], buyer, "{name}-{i}", edge_days[day], Volume(100 + i)))
+    if rng.below(4) == 0 {
+      expect coordinator().post("/tickets/{id}/void", "").status() == 204
+    } else if day > 0 {
+      visits.push(Visit { seller, day })
+    }
+  }
+
+  unused = listed(buyer.client.get("/contract-lines"), "items", ["gallons_left"])
+  var counted: Volume = 0, left_out = List<Int>()
+  for i, (id, seller, from, to) in lines {
+    gallons = json.decode<Volume>(unused[i])
+    if visits.all(it => it.day < from)
+        or visits.any(own => own.seller == seller and visits.all(it => it.day <= own.day)) {
+      if to >= 5 and from <= 6 { counted += gallons }
+    } else {
+      left_out.push(id)
+    }
+  }
+
+  ("{name} {counted}", left_out)
+}
+
+test "whoever delivered and when, the forecast goes by just the lines that count" (seed: u32) {
+  set_time_limit(5m)
+  with_server(() => {
+    in_january()
+    sellers = [dealer("acme"), dealer("best")]
+    for seller in sellers {
+      for day in edge_days[..6] { expect post_price(seller, day, 4).status() == 201 }
+    }
+
+    var rng = random.new(seed)
+    drawn = List.filled_by(20, i => draw_household(edit rng, "m{i.zero_pad(2)}", sellers))
+    expect listed(coordinator().get("/forecast"), "members", ["name", "gallons_left"]).sorted()
+      == drawn.map(it => it.0)
+
+    // The rest of it is as if they'd never had the other lines.
+    with_them = forecast()
+    for id in drawn.flat_map(it => it.1) {
+      expect coordinator().post("/contract-lines/{id}/cancel", "").status() == 204
+    }
+
+    expect forecast() == with_them
   })
 }
 
