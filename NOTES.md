@@ -3,7 +3,6 @@
 ## Open questions for the owner
 SPEC.md is silent on these. Each says what the service does today.
 
-8. **Will a member switch dealers to use their gallons?** The forecast adds up all their lines. So they can be `covered` when the dealer who delivers to them has no gallons left, and will bill the market price. It could count only their latest dealer's lines instead.
 9. **Is a dealer trusted with dates and prices?** It can void a ticket, and send it again dated before the member's line began, at a price that it posts for that day only then. The member pays that price, and the ledger shows the credit and the new charge, but nobody is asked. The coordinator could have to approve voids and old dates.
 10. **Is a ticket a duplicate only if its number is the same?** `T2`, `t2` and `T 2` are three deliveries, even for the same member, day and gallons. A ticket that the coordinator voided can also be sent again. Such tickets could be held for the coordinator, though two real deliveries can look alike.
 11. **Must a dealer invoice the credits that it owes?** Its invoices for other tickets are accepted meanwhile, and the credit waits in `/uninvoiced`. They could be disputed until it's included.
@@ -17,6 +16,7 @@ SPEC.md is silent on these. Each says what the service does today.
 6. If my protected gallons are likely to run out before spring, the coordinator is told. I'm never shown as covered when there's too little to go on.
 7. Other members never see my records, and a dealer sees only its own business with me.
 8. Once my token has been replaced, the old one no longer works.
+9. I'm never shown as covered by gallons that the forecast leaves out, because their dealer isn't the one who delivers to me.
 
 ## Other rules
 **Lines and prices**
@@ -43,8 +43,9 @@ SPEC.md is silent on these. Each says what the service does today.
 - Spring is the next March 20, unless the coordinator asks about another day.
 - A day's degree days are how far its mean is below 65 °F. A day with no temperature gets the average of those within a week of its date, in any year, counting February 29 as the 28th. Failing that, it's guessed from the latest 14.
 - A member's burn rate is gallons per degree day between their deliveries of the last 730 days, from all dealers. It assumes that each one filled the tank, and has no separate allowance for hot water. It leaves out a span with a guessed day, and needs 100 degree days in all.
-- A delivery is expected whenever the member has burned their usual amount, and one more on the last day. `runs_out_on` is the first that would have market gallons. They're assumed to order from whichever dealer has their protected gallons.
-- `out` means that no protected gallons are left between today and spring, which includes a member with no contract. There's no safety margin on `covered`.
+- A line counts only if its dealer delivered to the member on their latest delivery day, or if it begins after that day. Void tickets aren't deliveries. With no delivery in the last 730 days, every line counts. `status`, `gallons_left`, `shortfall` and `runs_out_on` go by the lines that count, and `gallons_elsewhere` is the unused gallons of the others that haven't ended.
+- A delivery is expected whenever the member has burned their usual amount, and one more on the last day. `runs_out_on` is the first that would have market gallons.
+- `out` means that no line that counts has gallons between today and spring, which includes a member with no contract. There's no safety margin on `covered`.
 
 **Accounts and records**
 - No account can be closed, so a former member stays at the top of the forecast as `out`. Replacing their token shuts them out. Any coordinator can issue others' tokens and add coordinators, so when one leaves, every token should be replaced.

@@ -60,10 +60,12 @@ A coordinator sees everything, and a member or a dealer only their own business.
 | `GET /invoices?status=`, `GET /invoices/:id` | dealer, coordinator | Invoices, as they were judged |
 | `GET /uninvoiced` | dealer, coordinator | The lines still to be invoiced. Negative ones are credits that the dealer owes |
 | `POST /temperatures`, `GET /temperatures` | coordinator | Daily means in °F, for past or coming days |
-| `GET /forecast?until=` | coordinator | Every member as `out`, `at_risk`, `unknown` or `covered`, in that order |
+| `GET /forecast?until=` | coordinator | Every member as `out`, `at_risk`, `unknown` or `covered`, in that order. `gallons_elsewhere` are with dealers who didn't make the latest delivery |
 | `GET /healthz` | anyone | Says that the server is up |
 
 Enter a whole past year of temperatures at the start. They stand in for the days to come, and until those have an estimate, nobody is shown as `covered`.
+
+The service can't know who'll deliver next. The forecast counts the lines of whoever delivered last, and any that begin after that day. So a member who changes dealers can be `covered` and still pay the market price, and one who's `out` may only need to order from the dealer who has their `gallons_elsewhere`.
 
 ## What's proved, and what isn't
 ### Proved
@@ -76,10 +78,11 @@ These hold of the calculations, for any lines, deliveries, invoices and temperat
 - **5.** An invoice has no differences exactly when it and the earlier ones add up to the split, in gallons and dollars, for each ticket that it names. Each difference that's reported is a real one, with the right figures.
 - **6.** A day with its own temperature counts by how far that's below 65 °F. A day is a guess just when no temperature was entered within a week of its date, in any year. Any other day is estimated, and is trusted as if it had its own.
 - **6.** A member's `gallons_needed` is their burn rate times the degree days from their last delivery to spring, rounded up. It's given just when there are 100 degree days between their deliveries, leaving out any span with a guess in it.
-- **6.** Their `shortfall` is at least what they need beyond their protected gallons, and exactly that if all their lines last from today to spring. A line never counts toward oil that's burned after it ends. Lines that begin after today count toward at most one usual delivery of the oil that's burned before they begin.
+- **9.** A line is left out just when it had begun by the member's latest delivery day, and its dealer didn't deliver that day. `gallons_elsewhere` is the gallons of those that haven't ended. The next two points are about the other lines alone.
+- **6.** A member's `shortfall` is at least what they need beyond their protected gallons, and exactly that if all their lines last from today to spring. A line never counts toward oil that's burned after it ends. Lines that begin after today count toward at most one usual delivery of the oil that's burned before they begin.
 - **6.** A member is `out` just when no line has gallons between today and spring. Any other is `at_risk` just when there's a shortfall, and `covered` just when the shortfall is zero and no day from their last delivery to spring is a guess. The rest are `unknown`.
 
-For rule 6, that proves the arithmetic, and not that a `covered` member's gallons will last. It assumes that every delivery has a ticket here and filled the tank. A member who bought oil outside the club, or whose last order was a part fill, seems to burn less, and can be shown as `covered` when they'll run out. It also assumes that the member orders from whichever dealer has their gallons (NOTES.md, question 8).
+For rules 6 and 9, that proves the arithmetic, and not that a `covered` member's gallons will last. It assumes that every delivery has a ticket here and filled the tank. A member who bought oil outside the club, or whose last order was a part fill, seems to burn less, and can be shown as `covered` when they'll run out.
 
 The proofs stop at the database. Loading the right rows for those calculations, and saving and showing their answers, isn't proved.
 
@@ -98,6 +101,6 @@ The database refuses a commit that breaks any of these, whichever route made it.
 - That a ticket which is sent twice is billed once (rule 3). It's known only by its number, so the same delivery under another number is billed again.
 - That a replaced token stops working (rule 8).
 - Retries and simultaneous requests. test/season.py compares two running copies with a plain model.
-- In the forecast: which deliveries and lines are loaded, that every member is listed and in what order, the estimate for a day with no temperature, the day in `runs_out_on`, and the exact shortfall where lines begin or lapse. It hasn't been compared with a real winter.
+- In the forecast: which deliveries, dealers and lines are loaded, that every member is listed and in what order, the estimate for a day with no temperature, the day in `runs_out_on`, and the exact shortfall where lines begin or lapse. It hasn't been compared with a real winter.
 - Who may see and do what (rule 7). Where members share a dealer and dealers share a member, every route is tried with one member's purchase and without it, or with another's in its place. The others' replies have to be the same, apart from the gaps in new ids (NOTES.md).
 - Speed. slow/largest.py times a club of 2,000 members and the largest requests.

@@ -9,7 +9,7 @@ import server/http
 import server/verbs { Verbs }
 import ./access { Coordinator, User }
 import ./contracts
-import ./outlook { Fill, Outlook }
+import ./outlook { Fill, Held, Outlook }
 import ./split { Line }
 import ./units { Volume }
 import ./weather { Reading }
@@ -29,8 +29,14 @@ data MemberOutlook is Json { member_id: Int, name: Text, outlook: Flat<Outlook> 
 data Forecast is Json { today: Date, until: Date, guessed_days: Int, members: List<MemberOutlook> }
 
 data Member is Row { id: Int, name: Text }
-data MemberLine is Row { member_id: Int, line: Line }
-data MemberFill is Row { member_id: Int, delivered_on: Date, gallons: Volume }
+data MemberLine is Row { member_id: Int, dealer_id: Int, line: Line }
+
+data MemberFill is Row {
+  member_id: Int,
+  delivered_on: Date,
+  gallons: Volume,
+  dealer_ids: List<Int>,
+}
 
 fn next_spring(today: Date) -> Date {
   year = if (today.month, today.day) < (3, 20) { today.year } else { today.year + 1 }
@@ -55,10 +61,12 @@ fn show_forecast(by: Coordinator, edit tx: Tx, wanted: Wanted) -> Forecast {
     tx.all<Member>("select * from {access.accounts(user)} where role = 'member' order by id")
 
   var outlooks = members.map(member => {
-    own_lines = (lines.get(member.id) else []).map(row => row.line)
+    own_lines =
+      (lines.get(member.id) else []).map(row => Held { dealer_id: row.dealer_id, line: row.line })
     own_fills = (fills.get(member.id) else []).map(row => Fill {
       at: time.days_between(first, row.delivered_on),
       gallons: row.gallons,
+      dealer_ids: row.dealer_ids,
     })
 
     found = outlook.assess(own_lines, own_fills, days, today)
@@ -73,7 +81,7 @@ fn show_forecast(by: Coordinator, edit tx: Tx, wanted: Wanted) -> Forecast {
 
 fn lines_left(edit tx: Tx, user: User, today: Date) -> List<MemberLine> {
   tx.all<MemberLine>("""
-    select member_id, id, kind, gallons_left as gallons, price, starts_on, ends_on
+    select member_id, dealer_id, id, kind, gallons_left as gallons, price, starts_on, ends_on
     from {contracts.with_gallons_left(user)} line where gallons_left > 0 and ends_on >= {today}
     """)
 }
@@ -81,8 +89,8 @@ fn lines_left(edit tx: Tx, user: User, today: Date) -> List<MemberLine> {
 // A member has one tank, so this takes their deliveries from all dealers together.
 fn fills_between(edit tx: Tx, user: User, first: Date, last: Date) -> List<MemberFill> {
   tx.all<MemberFill>("""
-    select member_id, delivered_on, sum(gallons) as gallons from {access.tickets(user)}
-    where not is_void and delivered_on between {first} and {last}
+    select member_id, delivered_on, sum(gallons) as gallons, array_agg(dealer_id) as dealer_ids
+    from {access.tickets(user)} where not is_void and delivered_on between {first} and {last}
     group by member_id, delivered_on order by delivered_on
     """)
 }

@@ -813,12 +813,12 @@ test "the forecast leaves out void tickets and canceled lines" {
   })
 }
 
-test "a member with two dealers has one tank, and the gallons of both" {
+test "a member with two dealers has one tank, and the gallons of the one who came last" {
   with_server(() => {
     (ann, acme, bell) = (member("ann"), dealer("acme"), dealer("bell"))
     (from_bell, expected) = each(
-      (Volume(240), "ann covered 190.0 190.0 0.0 null"),
-      (239.9, "ann at_risk 189.9 190.0 0.1 2027-03-20"),
+      (Volume(340), "ann covered 190.0 190.0 0.0 null"),
+      (339.9, "ann at_risk 189.9 190.0 0.1 2027-03-20"),
     )
     _ = created(add_line(ann, acme, "fixed", 200, 3))
     _ = created(add_line(ann, bell, "capped", from_bell, 3))
@@ -838,14 +838,19 @@ test "two deliveries on one day are one fill, from one dealer or two" {
     }
 
     enter_temperatures("2027-01-01", "2027-03-20", 35)
-    second = if each(true, false) { acme } else { bell }
+    (second, at_first, in_the_end) = if each(true, false) {
+      (acme, "ann unknown 50.0 null null null", "ann at_risk 50.0 190.0 140.0 2027-03-12")
+    } else {
+      (bell, "ann unknown 250.0 null null null", "ann at_risk 140.0 190.0 50.0 2027-03-12")
+    }
+
     _ = created(submit(acme, ann, "C", "2027-02-10", 100))
     _ = created(submit(second, ann, "D", "2027-02-10", 50))
-    expect forecast() == ["ann unknown 250.0 null null null"]
+    expect forecast() == [at_first]
 
     // Her usual delivery is then 150 gallons, which is more than she has left.
     _ = created(submit(bell, ann, "A", "2027-01-11", 110))
-    expect forecast() == ["ann at_risk 140.0 190.0 50.0 2027-03-12"]
+    expect forecast() == [in_the_end]
   })
 }
 
@@ -961,8 +966,8 @@ const edge_days: List<Text> = [
 // A seller and a day are positions in their lists.
 data Visit { seller: Int, day: Int }
 
-// Gives a member four lines and up to four tickets. Returns the gallons that should count, and the
-// lines that shouldn't.
+// Gives a member four lines and up to four tickets. Returns the gallons that should be left and
+// elsewhere, and the lines that shouldn't count.
 fn draw_household(edit rng: random.Rng, name: Str, sellers: [Person]) -> (Text, List<Int>) {
   buyer = member(name)
   lines = List.filled_by(4, i => {
@@ -985,18 +990,19 @@ fn draw_household(edit rng: random.Rng, name: Str, sellers: [Person]) -> (Text, 
   }
 
   unused = listed(buyer.client.get("/contract-lines"), "items", ["gallons_left"])
-  var counted: Volume = 0, left_out = List<Int>()
+  var counted: Volume = 0, elsewhere: Volume = 0, left_out = List<Int>()
   for i, (id, seller, from, to) in lines {
     gallons = json.decode<Volume>(unused[i])
     if visits.all(it => it.day < from)
         or visits.any(own => own.seller == seller and visits.all(it => it.day <= own.day)) {
       if to >= 5 and from <= 6 { counted += gallons }
     } else {
+      if to >= 5 { elsewhere += gallons }
       left_out.push(id)
     }
   }
 
-  ("{name} {counted}", left_out)
+  ("{name} {counted} {elsewhere}", left_out)
 }
 
 test "whoever delivered and when, the forecast goes by just the lines that count" (seed: u32) {
@@ -1010,7 +1016,8 @@ test "whoever delivered and when, the forecast goes by just the lines that count
 
     var rng = random.new(seed)
     drawn = List.filled_by(20, i => draw_household(edit rng, "m{i.zero_pad(2)}", sellers))
-    expect listed(coordinator().get("/forecast"), "members", ["name", "gallons_left"]).sorted()
+    fields = ["name", "gallons_left", "gallons_elsewhere"]
+    expect listed(coordinator().get("/forecast"), "members", fields).sorted()
       == drawn.map(it => it.0)
 
     // The rest of it is as if they'd never had the other lines.

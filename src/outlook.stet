@@ -11,9 +11,11 @@ pub type Status = out | at_risk | unknown | covered
 pub Status is Json
 
 // `runs_out_on` is the day of the first expected delivery that would have market gallons.
+// `gallons_elsewhere` are with dealers who aren't expected, and count toward nothing else.
 pub data Outlook {
   status: Status,
   gallons_left: Volume,
+  gallons_elsewhere: Volume,
   gallons_needed: Volume? = none,
   shortfall: Volume? = none,
   runs_out_on: Date? = none,
@@ -24,7 +26,10 @@ pub Outlook is Json { writes_null = true }
 pub type Filled = Volume where it > 0
 
 // All that was delivered on one day, which is given by its position in the list of days.
-pub data Fill { at: Size, gallons: Filled }
+pub data Fill { at: Size, gallons: Filled, dealer_ids: List<Int> }
+
+// A line with the gallons that it has left, and its dealer.
+pub data Held { dealer_id: Int, line: Line }
 
 // The totals over some spans between one fill and the next.
 data Usage { gallons: Volume = 0, degree_days: Degrees = 0, spans: Int = 0 }
@@ -79,15 +84,36 @@ spec fn are_in_order(days: [Day]) -> Bool {
   }
 }
 
+// This line had begun by the member's latest delivery day, and only other dealers came that day.
+spec fn is_passed_by(it: Held, fills: [Fill], days: [Day]) -> Bool {
+  latest = fills.last() else return false
+  latest.at < days.size
+    and it.line.starts_on <= days[latest.at].date
+    and every id in latest.dealer_ids { id != it.dealer_id }
+}
+
+spec fn counted(held: [Held], fills: [Fill], days: [Day]) -> [Line] {
+  held.filter(it => not is_passed_by(it, fills, days)).map(it => it.line)
+}
+
+spec fn left_out(held: [Held], fills: [Fill], days: [Day], today: Date) -> Int {
+  held.sum(it => if is_passed_by(it, fills, days) and today <= it.line.ends_on {
+    it.line.gallons.units
+  } else {
+    0
+  })
+}
+
 // ## The outlook
 
-// `days` ends at spring, and each of `lines` has the gallons that it has left.
-pub fn assess(lines: [Line], fills: [Fill], days: [Day], today: Date) -> Outlook {
+// `days` ends at spring.
+pub fn assess(held: [Held], fills: [Fill], days: [Day], today: Date) -> Outlook {
   require not days.is_empty() and today <= days[days.size - 1].date
   require every i in 1..fills.size { fills[i - 1].at < fills[i].at }
   require every fill in fills { fill.at < days.size }
   proved require are_in_order(days)
 
+  spec lines = counted(held, fills, days)
   spec last_day = days[days.size - 1].date
   spec ahead = if fills.last() is some(fill) { days[fill.at + 1..] } else { days }
   spec gallons = past_gallons(fills, days, fills.size)
@@ -95,6 +121,7 @@ pub fn assess(lines: [Line], fills: [Fill], days: [Day], today: Date) -> Outlook
   spec usual = gallons.ceil_div(max(past_spans(fills, days, fills.size), 1))
 
   claim result.gallons_left.units == split.protected(lines, today, last_day)
+  claim result.gallons_elsewhere.units == left_out(held, fills, days, today)
   claim (result.status == :out) == (result.gallons_left == 0)
 
   // With 100 degree days to go on, a member needs what they'll have burned since their last fill.
@@ -149,10 +176,13 @@ pub fn assess(lines: [Line], fills: [Fill], days: [Day], today: Date) -> Outlook
   }
 
   spring = days[days.size - 1].date
-  usable = lines.filter(line => line.ends_on >= today and line.starts_on <= spring)
+  (counting, gallons_elsewhere) = set_aside(held, fills, days, today)
+  usable = counting.filter(line => line.ends_on >= today and line.starts_on <= spring)
   gallons_left = usable.sum(line => Volume(line.gallons))
-  usage = measure(fills, days)
-    else return Outlook { status: if gallons_left > 0 { :unknown } else { :out }, gallons_left }
+  usage = measure(fills, days) else {
+    status: Status = if gallons_left > 0 { :unknown } else { :out }
+    return Outlook { status, gallons_left, gallons_elsewhere }
+  }
 
   since_last_fill = days[fills[fills.size - 1].at + 1..]
   expected = expected_deliveries(usage, since_last_fill, today)
@@ -180,10 +210,36 @@ pub fn assess(lines: [Line], fills: [Fill], days: [Day], today: Date) -> Outlook
       since_last_fill.any(day => day.is_guess),
     ),
     gallons_left,
+    gallons_elsewhere,
     gallons_needed: expected.sum(delivery => Volume(delivery.gallons)),
     shortfall: at_market.sum(),
     runs_out_on,
   }
+}
+
+// Whoever came last is expected again, and so is the dealer of a line that begins after that.
+// Returns their lines, and the gallons of the others that haven't ended.
+fn set_aside(held: [Held], fills: [Fill], days: [Day], today: Date) -> (List<Line>, Volume) {
+  proved require every fill in fills { fill.at < days.size }
+  claim result.0 == counted(held, fills, days)
+  claim result.1.units == left_out(held, fills, days, today)
+
+  var counting = List<Line>(), elsewhere: Volume = 0
+  for it in held {
+    counts = if fills.last() is some(latest) {
+      latest.dealer_ids.has(it.dealer_id) or it.line.starts_on > days[latest.at].date
+    } else {
+      true
+    }
+
+    if counts {
+      counting.push(it.line)
+    } else if it.line.ends_on >= today {
+      elsewhere += it.line.gallons
+    }
+  }
+
+  (counting, elsewhere)
 }
 
 // A guess is good enough for a warning, but not for an all-clear, since a mild autumn says little

@@ -11,20 +11,30 @@ fn line_of(gallons: Gallons, from: Int = 0, to: Int = 120, id: Int = 1) -> Line 
   Line { id, kind: :fixed, gallons, price: 3, starts_on: date(from), ends_on: date(to) }
 }
 
-// That's 5 gallons a day, so 100 more are due on days 40 and 60, and 90 on day 78.
-const steady: List<Fill> = [Fill { at: 0, gallons: 180 }, Fill { at: 20, gallons: 100 }]
+fn fill_of(at: Size, gallons: Filled) -> Fill { Fill { at, gallons, dealer_ids: [1] } }
 
+// That's 5 gallons a day, so 100 more are due on days 40 and 60, and 90 on day 78.
+const steady: List<Fill> = [fill_of(0, 180), fill_of(20, 100)]
+
+// All of these lines and fills are one dealer's.
 fn outlook_for(lines: [Line], fills: [Fill] = steady, days: [Day] = winter(30)) -> Outlook {
-  assess(lines, fills, days, date(30))
+  assess(lines.map(line => Held { dealer_id: 1, line }), fills, days, date(30))
 }
 
 test "the oil burned since the last delivery counts, to the last tenth" {
-  expect outlook_for([line_of(290)])
-    == Outlook { status: :covered, gallons_left: 290, gallons_needed: 290, shortfall: 0 }
+  expect outlook_for([line_of(290)]) == Outlook {
+    status: :covered,
+    gallons_left: 290,
+    gallons_elsewhere: 0,
+    gallons_needed: 290,
+    shortfall: 0,
+  }
+
   expect outlook_for([line_of(289.9)]).runs_out_on == date(78)
   expect outlook_for([line_of(150)]) == Outlook {
     status: :at_risk,
     gallons_left: 150,
+    gallons_elsewhere: 0,
     gallons_needed: 290,
     shortfall: 140,
     runs_out_on: date(60),
@@ -38,8 +48,15 @@ test "gallons only help on the days that their line covers" {
   expect outlook_for([line_of(999, to: 29), line_of(999, from: 79, id: 2)]).status == :out
 }
 
+test "a line with a dealer who didn't come last is elsewhere, until it ends" {
+  (to, elsewhere) = each((29, Volume(0)), (30, 999))
+  held = [Held { dealer_id: 2, line: line_of(999, from: 20, to: to) }]
+  found = assess(held, steady, winter(30), date(30))
+  expect found.status == :out and found.gallons_elsewhere == elsewhere
+}
+
 test "a delivery that's overdue is expected today" {
-  fills = [Fill { at: 0, gallons: 100 }, Fill { at: 10, gallons: 100 }]
+  fills = [fill_of(0, 100), fill_of(10, 100)]
   expect outlook_for([line_of(150)], fills).runs_out_on == date(30)
 }
 
@@ -60,7 +77,7 @@ test "too little to go on is unknown, unless the gallons are already gone" {
 test "guessed weather still warns, and a guessed span doesn't skew the rate" {
   expect outlook_for([line_of(150)], steady, winter(30, [70])).status == :at_risk
 
-  fills = [Fill { at: 0, gallons: 1 }, Fill { at: 10, gallons: 1 }, Fill { at: 20, gallons: 50 }]
+  fills = [fill_of(0, 1), fill_of(10, 1), fill_of(20, 50)]
   expect outlook_for([line_of(999)], fills, winter(30, [5])).gallons_needed == 290
 }
 
@@ -74,7 +91,7 @@ test "nobody is covered who needs more than they have left" (
   gallons: Gallons,
   cold: Cold,
 ) {
-  fills = Set.of([first, second]).keys().sorted().map(at => Fill { at, gallons })
+  fills = Set.of([first, second]).keys().sorted().map(at => fill_of(at, gallons))
   found = outlook_for([line_of(left)], fills, winter(cold))
   needed = found.gallons_needed else {
     expect found.status == :unknown
@@ -108,7 +125,7 @@ test "the outlook agrees with living through the days" (
       small.size,
       i => line_of(Volume.units(small[i].tenths), spans[i].0, spans[i].1, i),
     ),
-    List.filled_by(filled.size, i => Fill { at: fill_days[i], gallons: Volume.units(filled[i]) }),
+    List.filled_by(filled.size, i => fill_of(fill_days[i], Volume.units(filled[i]))),
     List.filled_by(79, at => Day {
       date: date(at),
       degree_days: Degrees(cold[at]),
