@@ -316,6 +316,24 @@ test "a void ticket is credited, and its gallons and its number can be used agai
   })
 }
 
+test "only a coordinator voids a ticket, and its dealer can then send it again" {
+  with_server(() => {
+    (bob, acme) = (member("bob"), dealer("acme"))
+    _ = created(add_line(bob, acme, "fixed", 300, 3.5))
+    first = deliver(acme, bob, "B1", "2026-12-07", 100, 4)
+    for id in ["{first}", "99", "none"] {
+      expect acme.client.post("/tickets/{id}/void", "").status() == 403
+    }
+
+    expect ledger_of(bob) == ["{first} delivery charge 350.00"]
+    expect coordinator().post("/tickets/99/void", "").status() == 404
+    expect coordinator().post("/tickets/{first}/void", "").status() == 204
+    again = created(submit(acme, bob, "B1", "2026-12-07", 100))
+    expect ledger_of(bob)[1..]
+      == ["{first} ticket_voided credit -350.00", "{again} delivery charge 350.00"]
+  })
+}
+
 test "a canceled line's gallons move to the next line, or to the market" {
   with_server(() => {
     (ann, acme) = ann_and_acme()
