@@ -22,6 +22,15 @@ import ./temperatures
 import ./tickets
 
 fn add_routes(edit router: http.Router<Text>) {
+  // A dealer adds its prices, tickets and invoices. Any other write is a coordinator's.
+  claim before http.Router.adds(_, route, _) {
+    route.entry is :staff
+      or not route.writes
+      or route.text == "POST /prices"
+      or route.text == "POST /tickets"
+      or route.text == "POST /invoices"
+  }
+
   accounts.add_routes(edit router)
   contracts.add_routes(edit router)
   prices.add_routes(edit router)
