@@ -3,7 +3,6 @@
 ## Open questions for the owner
 SPEC.md is silent on these. Each says what the service does today.
 
-9. **Is a dealer trusted with dates and prices?** It can void a ticket, and send it again dated before the member's line began, at a price that it posts for that day only then. The member pays that price, and the ledger shows the credit and the new charge, but nobody is asked. The coordinator could have to approve voids and old dates.
 10. **Is a ticket a duplicate only if its number is the same?** `T2`, `t2` and `T 2` are three deliveries, even for the same member, day and gallons. A ticket that the coordinator voided can also be sent again. Such tickets could be held for the coordinator, though two real deliveries can look alike.
 11. **Must a dealer invoice the credits that it owes?** Its invoices for other tickets are accepted meanwhile, and the credit waits in `/uninvoiced`. They could be disputed until it's included.
 
@@ -17,6 +16,7 @@ SPEC.md is silent on these. Each says what the service does today.
 7. Other members never see my records, and a dealer sees only its own business with me.
 8. Once my token has been replaced, the old one no longer works.
 9. I'm never shown as covered by gallons that the forecast leaves out, because their dealer isn't the one who delivers to me.
+10. Only a coordinator can void a ticket of mine.
 
 ## Other rules
 **Lines and prices**

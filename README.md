@@ -53,7 +53,7 @@ A coordinator sees everything, and a member or a dealer only their own business.
 | `PUT /dealers/:id/prices/:day` | coordinator | Corrects one, with `{"price": 3.25}` |
 | `GET /dealers/:id/prices` | all | A dealer's prices, the latest first |
 | `POST /tickets` | dealer | Submits a ticket, and returns its split |
-| `POST /tickets/:id/void` | dealer, coordinator | Takes a ticket back. A corrected one may have the same number |
+| `POST /tickets/:id/void` | coordinator | Takes a ticket back. Its dealer can then send a corrected one, which may have the same number |
 | `GET /tickets?member_id=`, `GET /tickets/:id` | all | Tickets, with their splits as they now stand |
 | `GET /ledger?member_id=` | all | Each charge and credit with its reason, and the `total` |
 | `POST /invoices` | dealer | Returns `accepted`, or `disputed` with the `differences` |
@@ -62,6 +62,8 @@ A coordinator sees everything, and a member or a dealer only their own business.
 | `POST /temperatures`, `GET /temperatures` | coordinator | Daily means in °F, for past or coming days |
 | `GET /forecast?until=` | coordinator | Every member as `out`, `at_risk`, `unknown` or `covered`, in that order. `gallons_elsewhere` are with dealers who didn't make the latest delivery |
 | `GET /healthz` | anyone | Says that the server is up |
+
+A new ticket's date is still taken on trust. A dealer can date one before the member's line began, at a price that it posts for that day only then, so check a corrected ticket after you void the first.
 
 Enter a whole past year of temperatures at the start. They stand in for the days to come, and until those have an estimate, nobody is shown as `covered`.
 
@@ -83,6 +85,8 @@ These hold of the calculations, for any lines, deliveries, invoices and temperat
 - **6.** A member is `out` just when no line has gallons between today and spring. Any other is `at_risk` just when there's a shortfall, and `covered` just when the shortfall is zero and no day from their last delivery to spring is a guess. The rest are `unknown`.
 
 For rules 6 and 9, that proves the arithmetic, and not that a `covered` member's gallons will last. It assumes that every delivery has a ticket here and filled the tank. A member who bought oil outside the club, or whose last order was a part fill, seems to burn less, and can be shown as `covered` when they'll run out.
+
+For rule 10, it's proved that every route that writes is for coordinators alone, apart from `POST /prices`, `POST /tickets` and `POST /invoices`. That those three void nothing is only tested.
 
 The proofs stop at the database. Loading the right rows for those calculations, and saving and showing their answers, isn't proved.
 

@@ -149,10 +149,7 @@ pub fn own_tickets(dealer: Dealer) -> sql.Writable<Tickets, sql.Everyone> {
   Tickets.rows().restrict_to("dealer_id = {dealer.id}")
 }
 
-pub fn tickets_to_void(user: User) -> sql.Writable<Tickets, sql.Everyone> {
-  if user.role == :member { fail error.forbidden("Ask the dealer or the coordinator.") }
-  Tickets.rows().where(user.is_party<Tickets>())
-}
+pub fn all_tickets(_: Coordinator) -> sql.Writable<Tickets, sql.Everyone> { Tickets.rows() }
 
 pub type Portions {}
 Portions is tables.Shared { name = "portion" }

@@ -5,7 +5,7 @@ import time { Date }
 import server/db { Tx }
 import server/http
 import server/verbs { Verbs }
-import ./access { Book, Coordinator, User }
+import ./access { Book, Coordinator }
 import ./billing { Cause }
 import ./units { Price }
 
@@ -16,10 +16,10 @@ pub fn add_routes(edit router: http.Router<Text>) {
 }
 
 // Its gallons go back to the member's lines, and its number is free for a corrected ticket.
-fn void_ticket(user: User, edit tx: Tx, id: Int) {
+fn void_ticket(by: Coordinator, edit tx: Tx, id: Int) {
   book = error.found(
     tx.execute_one<Book>(
-      "update {access.tickets_to_void(user)} set is_void = true where id = {id} returning *"
+      "update {access.all_tickets(by)} set is_void = true where id = {id} returning *"
     )
   )
   billing.rebill(edit tx, book, Cause { reason: :ticket_voided, id })

@@ -301,12 +301,10 @@ test "a void ticket is credited, and its gallons and its number can be used agai
     wrong = deliver(acme, ann, "A", "2027-01-05", 200, 4)
     later = deliver(acme, ann, "B", "2027-02-05", 50, 4)
     path = "/tickets/{wrong}/void"
-    expect ann.client.post(path, "").status() == 403
-    expect dealer("bell").client.post(path, "").status() == 404
+    for other in [ann, acme, dealer("bell")] { expect other.client.post(path, "").status() == 403 }
 
     // The second time changes nothing.
-    voider = if each(true, false) { acme.client } else { coordinator() }
-    for _ in 0..2 { expect voider.post(path, "").status() == 204 }
+    for _ in 0..2 { expect coordinator().post(path, "").status() == 204 }
     expect ledger_of(ann)[2..]
       == ["{wrong} ticket_voided credit -650.00", "{later} ticket_voided credit -50.00"]
     expect split_of(wrong).is_empty() and split_of(later) == ["fixed 50.0 3.0000 150.00"]
@@ -373,7 +371,7 @@ test "each entry says what brought it about, and what its ticket then came to" {
     line = created(add_line(ann, acme, "capped", 100, 3.75))
     expect coordinator().post("/contract-lines/{line}/cancel", "").status() == 204
     expect correct_price(coordinator(), acme, "2027-02-05", 5).status() == 204
-    expect acme.client.post("/tickets/{late}/void", "").status() == 204
+    expect coordinator().post("/tickets/{late}/void", "").status() == 204
 
     ledger = ann.client.get("/ledger")
     expect listed(ledger, "items", ["ticket_id", "reason", "amount", "ticket_total"]) == [
@@ -448,7 +446,7 @@ test "the database refuses a write that would leave a bill wrong" {
     expect total_of(ann) == "850.00"
 
     // A void ticket's entries cancel out, so only one rule stands in the way of deleting them.
-    expect acme.client.post("/tickets/1/void", "").status() == 204
+    expect coordinator().post("/tickets/1/void", "").status() == 204
     expect refusal_of("delete from entry").contains("entry_is_not_deleted")
   })
 }
@@ -570,7 +568,7 @@ test "an invoiced ticket that changes is put right on a later invoice" {
     expect verdict(invoice(acme, "I2", [("A", :capped, 40, 140), ("A", :fixed, -40, -120)]))
       == "accepted"
 
-    expect acme.client.post("/tickets/{later}/void", "").status() == 204
+    expect coordinator().post("/tickets/{later}/void", "").status() == 204
     expect uninvoiced(acme.client)
       == ["A capped -40.0 -140.00", "A fixed -60.0 -180.00", "B fixed 40.0 120.00"]
   })
@@ -595,7 +593,7 @@ test "a ticket that's voided and sent again isn't invoiced twice" {
     (ann, acme) = ann_and_acme()
     first = deliver(acme, ann, "A", "2027-01-05", 100, 4)
     expect verdict(invoice(acme, "I1", [("A", :fixed, 100, 300)])) == "accepted"
-    expect acme.client.post("/tickets/{first}/void", "").status() == 204
+    expect coordinator().post("/tickets/{first}/void", "").status() == 204
     _ = created(submit(acme, ann, "A", "2027-01-05", 90))
     expect verdict(invoice(acme, "I2", [("A", :fixed, 90, 270)])) == "disputed"
     expect verdict(invoice(acme, "I2", [("A", :fixed, -10, -30)])) == "accepted"
@@ -1108,7 +1106,7 @@ test "members who share a dealer, and dealers who share a member, see just their
 
     // Ticket 1 is Ann's from Acme.
     for other in [bo, bell] { expect other.client.get("/tickets/1").status() == 404 }
-    expect bell.client.post("/tickets/1/void", "").status() == 404
+    expect bell.client.post("/tickets/1/void", "").status() == 403
   })
 }
 
@@ -1148,7 +1146,7 @@ test "neither a neighbor nor her other dealer can tell that Ann has bought more 
       )
       worlds.also_get(lists_about(ann))
     },
-    except: ["POST /tickets", "POST /tickets/:id/void", "POST /invoices"],
+    except: ["POST /tickets", "POST /invoices"],
   )
 }
 
@@ -1190,6 +1188,10 @@ fn set_up_customer(name: Str) -> Customer {
     _ = invoice(seller, "{name}{i}", [("{name}{i}", :fixed, 60, 180)])
   }
 
+  first_day = "2027-01-{seller.id.zero_pad(2)}"
+  mistake = created(submit(seller, buyer, "{name} mistake", first_day, 6))
+  expect coordinator().post("/tickets/{mistake}/void", "").status() == 204
+  expect correct_price(coordinator(), seller, first_day, 4.5).status() == 204
   enter_temperatures("2027-01-01", "2027-01-02", 30)
   lists = [
     "/accounts",
@@ -1210,10 +1212,12 @@ fn set_up_customer(name: Str) -> Customer {
     staff_only: [
       "POST /accounts/*",
       "POST /contract-lines/*",
+      "POST /tickets/:id/void",
       "PUT /dealers/*",
       "/temperatures",
       "/forecast",
     ],
+    never_changes: [([seller.client, buyer.client], "select id from ticket where is_void")],
     refused: [
       (buyer.client, "POST PUT /*"),
       (buyer.client, "/invoices/*"),
@@ -1225,7 +1229,7 @@ fn set_up_customer(name: Str) -> Customer {
 // This finds each route by itself, including any that's added later.
 test "each route keeps one member and dealer apart from another" {
   set_time_limit(10m)
-  access_test.run(with_server, set_up_customer)
+  access_test.run(with_server, set_up_customer, read_rows: test_db.rows)
 }
 
 test "no request breaks a rule or gets a 500" (seed: request_search.Seed) {

@@ -85,7 +85,7 @@ with running(), running(PORT + 1):
     corrected = {day: any_price() for day in rng.sample(DAYS, 4)}
     send_together(
         [(dealer.token, "POST", "/tickets", ticket) for ticket in tickets[40:]]
-        + [(dealer.token, "POST", f"/tickets/{ticket['id']}/void") for ticket in void]
+        + [(ADMIN, "POST", f"/tickets/{ticket['id']}/void") for ticket in void]
         + [(ADMIN, "POST", "/contract-lines", line) for line in lines[16:]]
         + [(ADMIN, "PUT", f"/dealers/{dealer.id}/prices/{day}", dict(price=price))
            for day, price in corrected.items()])
