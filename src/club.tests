@@ -73,12 +73,20 @@ pub fn post_price(seller: Person, day: Str, price: Rate) -> Reply {
   seller.client.post("/prices", json.object().put("day", day).put("price", price).finish())
 }
 
-pub fn submit(seller: Person, buyer: Person, number: Str, day: Str, gallons: Volume) -> Reply {
-  body = json.object()
+pub fn submit(
+  seller: Person,
+  buyer: Person,
+  number: Str,
+  day: Str,
+  gallons: Volume,
+  second_delivery: Bool = false,
+) -> Reply {
+  var body = json.object()
     .put("number", number)
     .put("member_id", buyer.id)
     .put("delivered_on", day)
     .put("gallons", gallons)
+  if second_delivery { body = body.put("second_delivery", true) }
   seller.client.post("/tickets", body.finish())
 }
 

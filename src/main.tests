@@ -197,6 +197,40 @@ test "a ticket that's sent again with an invisible character in its number isn't
   })
 }
 
+test "a delivery isn't billed under a second number, unless the dealer says that it came twice" {
+  with_server(() => {
+    (cy, acme, best) = (member("cy"), dealer("acme"), dealer("best"))
+    for seller in [acme, best] { _ = created(add_line(cy, seller, "fixed", 300, 3.5)) }
+    day = "2026-12-07"
+    _ = deliver(acme, cy, "T2", day, 150, 4)
+    for number in ["t2", "T 2"] {
+      reply = submit(acme, cy, number, day, 150)
+      expect reply.status() == 409 and reply.text_at("code") == "possible_duplicate"
+      expect reply.text_at("error").contains("T2")
+    }
+
+    expect total_of(cy) == "525.00"
+    expect submit(acme, cy, "t2", day, 150, second_delivery: true).json_at("amount") == "525.00"
+    for is_second in [false, true] {
+      expect refusal(submit(acme, cy, "T2", day, 150, is_second)) == "409 duplicate_ticket"
+    }
+
+    _ = created(submit(acme, cy, "T3", day, 150.1))
+    _ = deliver(best, cy, "T4", day, 150, 4)
+  })
+}
+
+test "one delivery that arrives under three numbers at once is billed once" {
+  with_server(() => {
+    (ann, acme) = ann_and_acme()
+    expect post_price(acme, "2027-01-05", 4).status() == 201
+    numbers = ["T2", "t2", "T 2"]
+    statuses = tasks.map_index(3, i => submit(acme, ann, numbers[i], "2027-01-05", 90).status())
+    expect statuses.sorted() == [201, 409, 409]
+    expect total_of(ann) == "270.00"
+  })
+}
+
 // ## The ledger
 
 test "a late ticket takes the gallons of its date, and the later ticket is charged the difference" {
