@@ -231,6 +231,48 @@ test "one delivery that arrives under three numbers at once is billed once" {
   })
 }
 
+// The dealer, the member and the day are positions in their lists.
+data Sent { seller: Int, buyer: Int, day: Int, gallons: Volume }
+
+// There are few deliveries to choose from, so most tickets differ from another in one way or none.
+test "whatever is sent and voided, a ticket is refused just if it repeats one that stands" (
+  seed: u32,
+) {
+  set_time_limit(5m)
+  with_server(() => {
+    (buyers, sellers) = ([member("ann"), member("bo")], [dealer("acme"), dealer("bell")])
+    for seller in sellers {
+      post_three_prices(seller)
+      for buyer in buyers { _ = created(add_line(buyer, seller, "fixed", 300, 3)) }
+    }
+
+    var rng = random.new(seed), standing = List<(Int, Text, Sent)>()
+    for step in 0..80 {
+      if rng.below(5) == 0 and not standing.is_empty() {
+        (id, _, _) = standing.remove(rng.below(standing.size))
+        expect coordinator().post("/tickets/{id}/void", "").status() == 204
+      }
+
+      (seller, buyer, day) = (rng.below(2), rng.below(2), rng.below(2))
+      sent = Sent { seller, buyer, day, gallons: Volume.units(500 + rng.below(2)) }
+      (number, is_second) = ("T{rng.below(40).zero_pad(2)}", step >= 20 and rng.below(3) == 0)
+      reply = submit(sellers[seller], buyers[buyer], number, days[day], sent.gallons, is_second)
+      alike = standing.filter(it => it.2 == sent)
+      if standing.any(it => it.1 == number and it.2.seller == seller) {
+        expect refusal(reply) == "409 duplicate_ticket"
+      } else if alike.is_empty() or is_second {
+        standing.push((created(reply), number, sent))
+      } else {
+        expect reply.status() == 409 and reply.text_at("code") == "possible_duplicate"
+        expect alike.any(it => reply.text_at("error").contains(it.1))
+      }
+    }
+
+    saved = listed(coordinator().get("/tickets"), "items", ["is_void"])
+    expect saved.count(is_void => is_void == "false") == standing.size
+  })
+}
+
 // ## The ledger
 
 test "a late ticket takes the gallons of its date, and the later ticket is charged the difference" {
