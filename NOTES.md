@@ -3,7 +3,6 @@
 ## Open questions for the owner
 SPEC.md is silent on these. Each says what the service does today.
 
-10. **Is a ticket a duplicate only if its number is the same?** `T2`, `t2` and `T 2` are three deliveries, even for the same member, day and gallons. A ticket that the coordinator voided can also be sent again. Such tickets could be held for the coordinator, though two real deliveries can look alike.
 11. **Must a dealer invoice the credits that it owes?** Its invoices for other tickets are accepted meanwhile, and the credit waits in `/uninvoiced`. They could be disputed until it's included.
 
 ## Rules that must always hold
@@ -17,6 +16,7 @@ SPEC.md is silent on these. Each says what the service does today.
 8. Once my token has been replaced, the old one no longer works.
 9. I'm never shown as covered by gallons that the forecast leaves out, because their dealer isn't the one who delivers to me.
 10. Only a coordinator can void a ticket of mine.
+11. My delivery isn't billed again under another number, with the same day and gallons, unless my dealer says it came twice, even if both tickets arrive at once.
 
 ## Other rules
 **Lines and prices**
@@ -29,6 +29,7 @@ SPEC.md is silent on these. Each says what the service does today.
 - Gallons have one decimal place and go up to 1,000,000. Prices have up to four and go up to $1,000. Each portion of a ticket is rounded to the cent, with half a cent going up.
 - "Today" is the date in UTC. A ticket can't be dated after it, and is never too late.
 - A new ticket's or invoice's number has 1 to 64 bytes. It's refused if it has a space at either end, an invisible character, a special space such as a no-break one, or an accent that's apart from its letter (it has to be in NFC).
+- A ticket is refused with 409 `possible_duplicate` if its dealer has one that isn't void for the same member, day and gallons, unless it has `"second_delivery": true`. The message gives the oldest such ticket's number. Every other refusal goes ahead of that one, including `duplicate_ticket` for a repeated number. Tickets that were saved before this rule stay as they are.
 - Tickets of one day are applied in the order of their numbers, compared as text. Upper and lower case differ.
 - A dealer can submit a ticket only for a member who has a line with it that isn't canceled. An expired line will do. A member can have 2,000 tickets from one dealer, counting void ones.
 - Adding or canceling a line, voiding a ticket and correcting a price all apply by date, as a late ticket does. A canceled line counts as never having existed, but its member and dealer still see it, and each other's names, and the member still sees that dealer's prices.

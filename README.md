@@ -52,7 +52,7 @@ A coordinator sees everything, and a member or a dealer only their own business.
 | `POST /prices` | dealer | Posts a day's price, which that day's tickets need |
 | `PUT /dealers/:id/prices/:day` | coordinator | Corrects one, with `{"price": 3.25}` |
 | `GET /dealers/:id/prices` | all | A dealer's prices, the latest first |
-| `POST /tickets` | dealer | Submits a ticket, and returns its split |
+| `POST /tickets` | dealer | Submits a ticket, and returns its split. One with another's member, day and gallons gets 409 `possible_duplicate`, unless it has `"second_delivery": true` |
 | `POST /tickets/:id/void` | coordinator | Takes a ticket back. Its dealer can then send a corrected one, which may have the same number |
 | `GET /tickets?member_id=`, `GET /tickets/:id` | all | Tickets, with their splits as they now stand |
 | `GET /ledger?member_id=` | all | Each charge and credit with its reason, and the `total` |
@@ -99,10 +99,11 @@ The database refuses a commit that breaks any of these, whichever route made it.
 - **5.** An invoice is saved as `accepted` just when it agrees with the split, and its total is the sum of its lines. No invoice, line or difference is added later, changed or deleted.
 - **7.** Each portion and entry has its ticket's member and dealer, and each new row of an invoice has its dealer.
 - **8.** An account has at most one stored token, and the first coordinator has none beside ADMIN_TOKEN.
+- **11.** A new ticket doesn't have the dealer, member, day and gallons of one that isn't void, unless it's marked as a second delivery.
 
 ### Only tested
 - That the order of lines leaves the fewest gallons to buy at market, and that each route gives the right reason for an adjustment.
-- That a ticket which is sent twice is billed once (rule 3). It's known only by its number, so the same delivery under another number is billed again.
+- That a ticket which is sent twice is billed once (rule 3). The same delivery under another number is billed again if its day or gallons are mistyped too, or the dealer says that it came twice.
 - That a replaced token stops working (rule 8).
 - Retries and simultaneous requests. test/season.py compares two running copies with a plain model.
 - In the forecast: which deliveries, dealers and lines are loaded, that every member is listed and in what order, the estimate for a day with no temperature, the day in `runs_out_on`, and the exact shortfall where lines begin or lapse. It hasn't been compared with a real winter.

@@ -33,8 +33,9 @@ def add_line(member, dealer, kind, gallons, price):
         starts_on=day(700), ends_on=day(-400)))
 
 
-def submit(dealer, member, number, days_ago, gallons, **options):
-    ticket = dict(number=number, member_id=member.id, delivered_on=day(days_ago), gallons=gallons)
+def submit(dealer, member, number, days_ago, gallons, second_delivery=False, **options):
+    ticket = dict(number=number, member_id=member.id, delivered_on=day(days_ago), gallons=gallons,
+                  second_delivery=second_delivery)
     return call(dealer.token, "POST", "/tickets", ticket, **options)
 
 
@@ -77,12 +78,14 @@ with running() as server:
     add_line(big, bell, "capped", 1, 1)
     with timed(f"{MAX_TICKETS} tickets for one member"):
         for i in range(MAX_TICKETS - 1):
-            submit(bell, big, f"{i:064}", 600 - i // 4, 100)
+            submit(bell, big, f"{i:064}", 600 - i // 4, 100, second_delivery=i % 4 > 0)
+    with timed("one of them again, under another number"):
+        assert submit(bell, big, "again", 600, 100, expect=[409])["code"] == "possible_duplicate"
     with timed("a line that changes every one of them"):
         add_line(big, bell, "fixed", 1_000_000, 1_000)
     with timed("a late ticket that changes every one of them"):
         submit(bell, big, "late", 699, 1_000_000)
-    assert submit(bell, big, "one too many", 1, 1, expect=[409])["code"] == "quota"
+    assert submit(bell, big, "one too many", 600, 100, expect=[409])["code"] == "quota"
 
     with timed("all that's uninvoiced"):
         lines = all_pages(bell.token, "/uninvoiced")[:500]

@@ -133,7 +133,7 @@ pub type Tickets {}
 
 Tickets is tables.Shared {
   name = "ticket"
-  fixed = ["member_id", "dealer_id", "number", "delivered_on", "gallons"]
+  fixed = ["member_id", "dealer_id", "number", "delivered_on", "gallons", "is_second_delivery"]
 }
 
 pub Tickets is row_ids.Table {

@@ -79,14 +79,14 @@ pub fn submit(
   number: Str,
   day: Str,
   gallons: Volume,
-  second_delivery: Bool = false,
+  second_delivery: Bool? = none,
 ) -> Reply {
   var body = json.object()
     .put("number", number)
     .put("member_id", buyer.id)
     .put("delivered_on", day)
     .put("gallons", gallons)
-  if second_delivery { body = body.put("second_delivery", true) }
+  if second_delivery is some(flag) { body = body.put("second_delivery", flag) }
   seller.client.post("/tickets", body.finish())
 }
 

@@ -356,5 +356,22 @@ pub Migrations is db.Schema {
         alter table account add constraint admin_has_no_stored_token check (id <> 1 or token_hash is null)
         """,
     ),
+
+    // Tickets that were saved before this may be alike, so it's only asked of a new one.
+    db.step(
+      "add_second_delivery",
+      "alter table ticket add column is_second_delivery boolean not null default false",
+    ),
+    db_rules.on_insert(
+      "delivery_is_not_repeated",
+      "ticket",
+      """
+        new.is_second_delivery or not exists (
+          select 1 from ticket other
+          where other.member_id = new.member_id and other.dealer_id = new.dealer_id
+            and other.delivered_on = new.delivered_on and other.gallons = new.gallons
+            and not other.is_void and other.id <> new.id)
+        """,
+    ),
   ]
 }

@@ -18,6 +18,7 @@ import ./forecast
 import ./invoices
 import ./ledger
 import ./prices
+import ./refusals
 import ./temperatures
 import ./tickets
 
@@ -70,7 +71,7 @@ fn main() {
         port,
         http_config,
         request => access.sign_in(request, admin_token),
-        http.json_errors,
+        refusals.respond,
         add_routes,
       )
     }

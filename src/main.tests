@@ -166,7 +166,7 @@ test "tickets of one day go by their numbers, whichever came first" {
   with_server(() => {
     (ann, acme) = ann_and_acme()
     second = deliver(acme, ann, "T2", "2027-01-05", 100, 4)
-    expect split_of(created(submit(acme, ann, "T1", "2027-01-05", 100)))
+    expect split_of(created(submit(acme, ann, "T1", "2027-01-05", 100, second_delivery: true)))
       == ["fixed 100.0 3.0000 300.00"]
     expect split_of(second) == ["capped 100.0 3.5000 350.00"]
   })
@@ -217,6 +217,23 @@ test "a delivery isn't billed under a second number, unless the dealer says that
 
     _ = created(submit(acme, cy, "T3", day, 150.1))
     _ = deliver(best, cy, "T4", day, 150, 4)
+  })
+}
+
+test "a possible duplicate is named as it was written, and every other refusal goes ahead of it" {
+  with_server(() => {
+    (ann, acme) = ann_and_acme()
+    number = `Nº "{ticket}" \ 7`
+    _ = deliver(acme, ann, number, "2027-01-05", 150, 4)
+    expect submit(acme, ann, "B", "2027-01-05", 150).text_at("error").contains(number)
+
+    _ = created(submit(acme, ann, "B", "2027-01-05", 10))
+    expect refusal(submit(acme, ann, "B", "2027-01-05", 150)) == "409 duplicate_ticket"
+    for line in [1, 2] {
+      expect coordinator().post("/contract-lines/{line}/cancel", "").status() == 204
+    }
+
+    expect refusal(submit(acme, ann, "C", "2027-01-05", 150)) == "400 unknown_member"
   })
 }
 
@@ -527,6 +544,26 @@ test "the database refuses a write that would leave a bill wrong" {
   })
 }
 
+test "the database refuses a new ticket that repeats another, and keeps those that it has" {
+  with_server(() => {
+    (ann, acme) = ann_and_acme()
+    _ = deliver(acme, ann, "A", "2027-01-05", 100, 4)
+
+    // It's void, so that it needs no portions or entries.
+    expect refusal_of("""
+      insert into ticket (member_id, dealer_id, number, delivered_on, gallons, is_void)
+      values (2, 3, 'a', '2027-01-05', 100, true)
+      """)
+      .contains("delivery_is_not_repeated")
+
+    // An older build saved such tickets unasked.
+    _ = created(submit(acme, ann, "a", "2027-01-05", 100, second_delivery: true))
+    expect refusal_of("update ticket set is_second_delivery = false") == "it was saved"
+    _ = deliver(acme, ann, "B", "2027-01-04", 10, 4)
+    expect total_of(ann) == "690.00"
+  })
+}
+
 // The day's price is $3, like both lines, so that a wrong split costs the same as the right one.
 test "the database refuses a split that isn't in the order of dates, numbers and lines" {
   with_server(() => {
@@ -535,7 +572,9 @@ test "the database refuses a split that isn't in the order of dates, numbers and
     has_second_line = each(false, true)
     if has_second_line { _ = created(add_line(ann, acme, "fixed", 200, 3)) }
     for day in days { expect post_price(acme, day, 3).status() == 201 }
-    for number in ["B", "C"] { _ = created(submit(acme, ann, number, days[1], 100)) }
+    for number in ["B", "C"] {
+      _ = created(submit(acme, ann, number, days[1], 100, second_delivery: true))
+    }
 
     expect refusal_of("update ticket set delivered_on = '2027-01-05' where number = 'C'")
       .contains("lines_are_used_in_order")
@@ -1265,7 +1304,7 @@ fn set_up_customer(name: Str) -> Customer {
   }
 
   first_day = "2027-01-{seller.id.zero_pad(2)}"
-  mistake = created(submit(seller, buyer, "{name} mistake", first_day, 6))
+  mistake = created(submit(seller, buyer, "{name} mistake", first_day, 6, second_delivery: false))
   expect coordinator().post("/tickets/{mistake}/void", "").status() == 204
   expect correct_price(coordinator(), seller, first_day, 4.5).status() == 204
   enter_temperatures("2027-01-01", "2027-01-02", 30)

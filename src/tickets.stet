@@ -13,6 +13,7 @@ import ./access { Book, Dealer, Tickets, User }
 import ./billing { Cause }
 import ./lists { OfMember, Paging }
 import ./prices
+import ./refusals
 import ./split { Charge }
 import ./units { Gallons, Usd }
 
@@ -39,7 +40,14 @@ fn is_as_it_looks(number: Str) -> Bool {
 // For one member and one dealer. It's a century of monthly deliveries, and more.
 const max_tickets = 2_000
 
-data NewTicket is Json { number: Number, member_id: Int, delivered_on: Date, gallons: Gallons }
+// `second_delivery` says that the truck came twice that day, with the same gallons.
+data NewTicket is Json {
+  number: Number,
+  member_id: Int,
+  delivered_on: Date,
+  gallons: Gallons,
+  second_delivery: Bool = false,
+}
 
 data Ticket is Row {
   id: Id<Tickets>,
@@ -66,11 +74,14 @@ data TicketView is Json {
 fn submit(dealer: Dealer, edit tx: Tx, new: NewTicket) -> Created<TicketView> {
   check_ticket(edit tx, dealer, new)
   ticket = tx.execute_one<Ticket>("""
-    insert into {access.own_tickets(dealer)} (dealer_id, member_id, number, delivered_on, gallons)
-    values ({dealer.id}, {new.member_id}, {new.number}, {new.delivered_on}, {new.gallons})
+    insert into {access.own_tickets(dealer)}
+      (dealer_id, member_id, number, delivered_on, gallons, is_second_delivery)
+    values ({dealer.id}, {new.member_id}, {new.number}, {new.delivered_on}, {new.gallons},
+      {new.second_delivery})
     on conflict do nothing returning *
     """)
     else fail error.conflict("That ticket was already submitted.", code: "duplicate_ticket")
+  if not new.second_delivery { refuse_if_repeated(edit tx, dealer, ticket) }
 
   // If it changes what another ticket costs, it was delivered before that one, so it's late.
   book = Book { member_id: new.member_id, dealer_id: dealer.id }
@@ -102,6 +113,21 @@ fn check_ticket(edit tx: Tx, dealer: Dealer, new: NewTicket) {
   if count >= max_tickets {
     fail error.conflict("That member has too many tickets.", code: "quota")
   }
+}
+
+fn refuse_if_repeated(edit tx: Tx, dealer: Dealer, ticket: Ticket) {
+  number = tx.one<Text>("""
+    select number from {access.tickets(dealer.user())}
+    where member_id = {ticket.member_id} and delivered_on = {ticket.delivered_on}
+      and gallons = {ticket.gallons} and not is_void and id <> {ticket.id}
+    order by id limit 1
+    """)
+    else return
+  fail refusals.naming_ticket(
+    error.conflict(code: "possible_duplicate"),
+    `Ticket {ticket} has that member, day and gallons. If the truck came twice, set second_delivery.`,
+    number,
+  )
 }
 
 fn list_tickets(user: User, edit tx: Tx, filter: OfMember, paging: Paging) -> Page<TicketView> {

@@ -110,3 +110,11 @@ with running(), running(PORT + 1):
 
     assert invoiced == sum(billed.values())
     assert all_pages(ADMIN, "/uninvoiced") == []
+
+    # Each member's next delivery is sent to both copies at once, under six numbers.
+    for member in members:
+        def retype(i):
+            ticket = dict(number=f"{member.id}-{i}", member_id=member.id, delivered_on=DAYS[0], gallons=300)
+            return call(dealer.token, "POST", "/tickets", ticket, PORT + i % 2, expect=[201, 409]).get("code")
+        with ThreadPoolExecutor(6) as pool:
+            assert Counter(pool.map(retype, range(6))) == {None: 1, "possible_duplicate": 5}
