@@ -860,6 +860,59 @@ test "the database keeps an invoice as it was judged" {
   })
 }
 
+// ## Credits that a dealer owes
+
+fn bob_and_acme() -> (Person, Person) {
+  (bob, acme) = (member("bob"), dealer("acme"))
+  _ = created(add_line(bob, acme, "fixed", 300, 3.5))
+  (bob, acme)
+}
+
+fn void(ticket: Int) {
+  expect coordinator().post("/tickets/{ticket}/void", "").status() == 204
+}
+
+fn expect_credit_owed(reply: Reply, numbers: [Str]) {
+  expect reply.status() == 409 and reply.text_at("code") == "credit_owed"
+  expect numbers.any(number => reply.text_at("error").contains(number))
+}
+
+test "an invoice that leaves out a credit is refused, unless it's disputed anyway" {
+  with_server(() => {
+    (bob, acme) = bob_and_acme()
+    first = deliver(acme, bob, "B1", "2026-12-07", 100, 4)
+    expect verdict(invoice(acme, "I1", [("B1", :fixed, 100, 350)])) == "accepted"
+    void(first)
+    _ = deliver(acme, bob, "B2", "2026-12-20", 50, 4)
+
+    expect_credit_owed(invoice(acme, "I2", [("B2", :fixed, 50, 175)]), ["B1"])
+    expect listed(acme.client.get("/invoices"), "items", ["number"]) == ["I1"]
+    expect refusal(invoice(acme, "I1", [("B2", :fixed, 50, 175)])) == "409 duplicate_invoice"
+    expect verdict(invoice(acme, "I2", [("B2", :fixed, 50, 176)])) == "disputed"
+
+    reply = invoice(acme, "I2", [("B2", :fixed, 50, 175), ("B1", :fixed, -100, -350)])
+    expect verdict(reply) == "accepted" and reply.json_at("invoice.total") == "-175.00"
+  })
+}
+
+test "credits may be invoiced a few at a time, but a charge waits for the last of them" {
+  with_server(() => {
+    (bob, acme) = bob_and_acme()
+    first = deliver(acme, bob, "B1", "2026-12-07", 100, 4)
+    second = deliver(acme, bob, "B2", "2026-12-20", 100, 4)
+    expect verdict(invoice(acme, "I1", [("B1", :fixed, 100, 350), ("B2", :fixed, 100, 350)]))
+      == "accepted"
+    for ticket in [first, second] { void(ticket) }
+    _ = deliver(acme, bob, "B3", "2027-01-06", 50, 4)
+
+    with_one = invoice(acme, "I2", [("B3", :fixed, 50, 175), ("B1", :fixed, -100, -350)])
+    expect_credit_owed(with_one, ["B2"])
+    expect verdict(invoice(acme, "I2", [("B1", :fixed, -100, -350)])) == "accepted"
+    expect verdict(invoice(acme, "I3", [("B3", :fixed, 50, 175), ("B2", :fixed, -100, -350)]))
+      == "accepted"
+  })
+}
+
 // ## Temperatures
 
 test "the coordinator enters temperatures, and a later one replaces the first" {
