@@ -127,6 +127,10 @@ pub fn correct_price(by: TestClient, seller: Person, day: Str, price: Rate) -> R
 
 pub fn invoice(seller: Person, number: Str, lines: [(Str, Basis, Volume, Usd)]) -> Reply {
   items = lines.map(((ticket, basis, gallons, amount)) => Item { ticket, basis, gallons, amount })
+  send_invoice(seller, number, items)
+}
+
+pub fn send_invoice(seller: Person, number: Str, items: [Item]) -> Reply {
   total = items.sum(item => item.amount)
   body = json.object().put("number", number).put("total", total).put("lines", items)
   seller.client.post("/invoices", body.finish())

@@ -1,4 +1,4 @@
-import json
+import json { Json }
 import random
 import sql
 import tasks
@@ -13,6 +13,7 @@ import ./club {
   enter_temperatures, invoice, ledger_of, listed, member, post_price, refusal, split_of, submit,
   total_of, uninvoiced, verdict, with_token,
 }
+import ./reconcile { Item }
 import ./units { Usd, Volume }
 
 with scenarios
@@ -910,6 +911,70 @@ test "credits may be invoiced a few at a time, but a charge waits for the last o
     expect verdict(invoice(acme, "I2", [("B1", :fixed, -100, -350)])) == "accepted"
     expect verdict(invoice(acme, "I3", [("B3", :fixed, 50, 175), ("B2", :fixed, -100, -350)]))
       == "accepted"
+  })
+}
+
+data DueItems is Json { items: List<Item> }
+data Cost { number: Text, amount: Usd }
+data Costs is Json { items: List<Cost> }
+
+// Invoices some of what's due, now and then with a wrong cent. `paid` has the accepted lines.
+fn draw_invoice(edit rng: random.Rng, seller: Person, number: Str, edit paid: List<Item>) {
+  costs = json.decode<Costs>(seller.client.get("/tickets").body).items
+  owed = Set.of(paid.map(item => item.ticket)).keys().filter(ticket => {
+    paid.filter(item => item.ticket == ticket).sum(item => item.amount)
+      > costs.filter(cost => cost.number == ticket).sum(cost => cost.amount)
+  })
+
+  due = json.decode<DueItems>(seller.client.get("/uninvoiced").body).items
+  named = Set.of(due.map(item => item.ticket)).keys().filter(_ => rng.below(2) == 0)
+  var lines = due.filter(item => named.has(item.ticket))
+  if lines.is_empty() { return }
+  is_wrong = rng.below(6) == 0
+  if is_wrong { lines[0].amount += 0.01 }
+
+  reply = club.send_invoice(seller, number, lines)
+  left_out = owed.filter(ticket => not named.has(ticket))
+  if is_wrong {
+    expect verdict(reply) == "disputed"
+  } else if left_out.is_empty() or named.all(ticket => owed.has(ticket)) {
+    expect verdict(reply) == "accepted"
+    paid += lines
+  } else {
+    expect_credit_owed(reply, left_out.map(ticket => ticket[..]))
+  }
+}
+
+// Both dealers use the same few numbers, and use them again after a void.
+test "however a bill falls, its dealer's charges wait for the credit" (seed: u32) {
+  set_time_limit(5m)
+  with_server(() => {
+    (buyers, sellers) = ([member("ann"), member("bo")], [dealer("acme"), dealer("bell")])
+    for seller in sellers {
+      post_three_prices(seller)
+      for buyer in buyers { _ = created(add_line(buyer, seller, "fixed", 100, 3.5)) }
+    }
+
+    var rng = random.new(seed), tickets = List<Int>(), lines = List<Int>()
+    var paid = List.filled(2, List<Item>())
+    for step in 0..80 {
+      (at, buyer, day) = (rng.below(2), buyers[rng.below(2)], days[rng.below(3)])
+      (seller, price) = (sellers[at], units.Rate(2 + rng.below(4)))
+      match rng.below(8) {
+        0 => if rng.choice(tickets) is some(ticket) { void(ticket) }
+        1 => expect correct_price(coordinator(), seller, day, price).status() == 204
+        2 => lines.push(created(add_line(buyer, seller, "capped", 50, price)))
+        3 => if rng.choice(lines) is some(line) {
+          expect coordinator().post("/contract-lines/{line}/cancel", "").status() == 204
+        }
+        else => {
+          reply = submit(seller, buyer, "N{rng.below(6)}", day, Volume(40 + step))
+          if reply.status() == 201 { tickets.push(reply.int_at("id")) }
+        }
+      }
+
+      draw_invoice(edit rng, seller, "I{step}", edit paid[at])
+    }
   })
 }
 
