@@ -1,9 +1,7 @@
 # Notes
 
 ## Open questions for the owner
-SPEC.md is silent on these. Each says what the service does today.
-
-11. **Must a dealer invoice the credits that it owes?** Its invoices for other tickets are accepted meanwhile, and the credit waits in `/uninvoiced`. They could be disputed until it's included.
+None.
 
 ## Rules that must always hold
 1. I never pay the open market price for a gallon while an eligible contract line of mine has gallons left.
@@ -17,6 +15,7 @@ SPEC.md is silent on these. Each says what the service does today.
 9. I'm never shown as covered by gallons that the forecast leaves out, because their dealer isn't the one who delivers to me.
 10. Only a coordinator can void a ticket of mine.
 11. My delivery isn't billed again under another number, with the same day and gallons, unless my dealer says it came twice, even if both tickets arrive at once.
+12. No new charge of a dealer's is accepted while it leaves a credit uninvoiced.
 
 ## Other rules
 **Lines and prices**
@@ -37,8 +36,9 @@ SPEC.md is silent on these. Each says what the service does today.
 
 **Invoices**
 - An invoice has 1 to 500 lines, and is refused if its total isn't their sum. It's accepted or disputed as a whole, with no tolerance.
-- It may leave tickets for later, but has to settle each that it names in full, credits included.
-- A disputed invoice counts for nothing, and its number may be used again. An accepted one stays accepted. If a split changes afterward, the difference is uninvoiced, and nothing forces the dealer to invoice it.
+- It may leave charges for later, but has to settle each that it names in full, credits included.
+- A disputed invoice counts for nothing, and its number may be used again. An accepted one stays accepted. If a split changes afterward, the difference is uninvoiced.
+- A dealer owes a credit on a ticket number when its accepted invoices have billed more dollars for that number, over all bases, than it now costs. An invoice that would otherwise be accepted is refused with 409 `credit_owed` if it leaves out such a number, and nothing is saved. The message gives one of them. An invoice that names only tickets with a credit owed may leave out the others, and one that disagrees with the split is still disputed.
 
 **The forecast**
 - Spring is the next March 20, unless the coordinator asks about another day.

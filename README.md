@@ -56,9 +56,9 @@ A coordinator sees everything, and a member or a dealer only their own business.
 | `POST /tickets/:id/void` | coordinator | Takes a ticket back. Its dealer can then send a corrected one, which may have the same number |
 | `GET /tickets?member_id=`, `GET /tickets/:id` | all | Tickets, with their splits as they now stand |
 | `GET /ledger?member_id=` | all | Each charge and credit with its reason, and the `total` |
-| `POST /invoices` | dealer | Returns `accepted`, or `disputed` with the `differences` |
+| `POST /invoices` | dealer | Returns `accepted`, or `disputed` with the `differences`. One that agrees but leaves out a credit gets 409 `credit_owed`, unless it has only credits |
 | `GET /invoices?status=`, `GET /invoices/:id` | dealer, coordinator | Invoices, as they were judged |
-| `GET /uninvoiced` | dealer, coordinator | The lines still to be invoiced. Negative ones are credits that the dealer owes |
+| `GET /uninvoiced` | dealer, coordinator | The lines still to be invoiced. Where a ticket's amounts add up to less than zero, the dealer owes a credit |
 | `POST /temperatures`, `GET /temperatures` | coordinator | Daily means in °F, for past or coming days |
 | `GET /forecast?until=` | coordinator | Every member as `out`, `at_risk`, `unknown` or `covered`, in that order. `gallons_elsewhere` are with dealers who didn't make the latest delivery |
 | `GET /healthz` | anyone | Says that the server is up |
@@ -78,6 +78,7 @@ These hold of the calculations, for any lines, deliveries, invoices and temperat
 - **4.** With the same lines and prices, a ticket gets the same split and cost as it would have on time, whichever later deliveries arrived before it and in whatever order. Tickets of one day go by their numbers.
 - **4.** A ledger entry is exactly the difference between what a ticket was billed and what it now costs, and there's one whenever those differ. It has that ticket's member, dealer and new total. A ticket's first entry is for its `delivery`, and each later one has the reason and the cause that the route gave.
 - **5.** An invoice has no differences exactly when it and the earlier ones add up to the split, in gallons and dollars, for each ticket that it names. Each difference that's reported is a real one, with the right figures.
+- **12.** Given the ticket numbers on which a dealer owes a credit, an invoice is held up just when it leaves one out and names a ticket that isn't one of them. The number that's reported is one that it left out.
 - **6.** A day with its own temperature counts by how far that's below 65 °F. A day is a guess just when no temperature was entered within a week of its date, in any year. Any other day is estimated, and is trusted as if it had its own.
 - **6.** A member's `gallons_needed` is their burn rate times the degree days from their last delivery to spring, rounded up. It's given just when there are 100 degree days between their deliveries, leaving out any span with a guess in it.
 - **9.** A line is left out just when it had begun by the member's latest delivery day, and its dealer didn't deliver that day. `gallons_elsewhere` is the gallons of those that haven't ended. The next two points are about the other lines alone.
@@ -100,12 +101,14 @@ The database refuses a commit that breaks any of these, whichever route made it.
 - **7.** Each portion and entry has its ticket's member and dealer, and each new row of an invoice has its dealer.
 - **8.** An account has at most one stored token, and the first coordinator has none beside ADMIN_TOKEN.
 - **11.** A new ticket doesn't have the dealer, member, day and gallons of one that isn't void, unless it's marked as a second delivery.
+- **12.** A new accepted invoice either gives money back on every ticket that it names, or leaves no number invoiced for more than it costs. This looks only at numbers that have a credit in the ledger.
 
 ### Only tested
 - That the order of lines leaves the fewest gallons to buy at market, and that each route gives the right reason for an adjustment.
 - That a ticket which is sent twice is billed once (rule 3). The same delivery under another number is billed again if its day or gallons are mistyped too, or the dealer says that it came twice.
+- Finding every number on which a credit is owed (rule 12).
 - That a replaced token stops working (rule 8).
 - Retries and simultaneous requests. test/season.py compares two running copies with a plain model.
 - In the forecast: which deliveries, dealers and lines are loaded, that every member is listed and in what order, the estimate for a day with no temperature, the day in `runs_out_on`, and the exact shortfall where lines begin or lapse. It hasn't been compared with a real winter.
 - Who may see and do what (rule 7). Where members share a dealer and dealers share a member, every route is tried with one member's purchase and without it, or with another's in its place. The others' replies have to be the same, apart from the gaps in new ids (NOTES.md).
-- Speed. slow/largest.py times a club of 2,000 members and the largest requests.
+- Speed. slow/largest.py times a club of 2,000 members and the largest requests. Checking an invoice adds up each ticket that its dealer has ever had a credit on, which takes about 0.1 s for 2,500 of them.

@@ -7,6 +7,7 @@ import sys
 import time
 from concurrent.futures import ThreadPoolExecutor
 from datetime import date, timedelta
+from itertools import groupby
 
 sys.path.insert(0, os.path.join(os.path.dirname(os.path.abspath(__file__)), "..", "test"))
 from service import ADMIN, add_person, all_pages, call, running
@@ -14,6 +15,7 @@ from service import ADMIN, add_person, all_pages, call, running
 MEMBERS = 2_000
 INVOICED = 200
 MAX_TICKETS = 2_000
+MAX_LINES = 500
 
 
 def day(days_ago):
@@ -54,11 +56,34 @@ def add_household(i):
         submit(acme, member, f"{i}-{days_ago}", days_ago, 120)
 
 
+def uninvoiced(dealer):
+    lines = all_pages(dealer.token, "/uninvoiced")
+    for line in lines:
+        del line["dealer_id"]
+    return lines
+
+
+def invoice(dealer, number, lines, **options):
+    body = dict(number=number, total=sum(line["amount"] for line in lines), lines=lines)
+    return call(dealer.token, "POST", "/invoices", body, **options)
+
+
+def invoice_all(dealer, number, lines):
+    """Fills each invoice with as many whole tickets as fit."""
+    batches = [[]]
+    for _, group in groupby(lines, lambda line: line["ticket"]):
+        group = list(group)
+        if len(batches[-1]) + len(group) > MAX_LINES:
+            batches.append([])
+        batches[-1] += group
+    for i, batch in enumerate(batches):
+        assert invoice(dealer, f"{number}-{i}", batch)["invoice"]["status"] == "accepted"
+
+
 def add_and_invoice(i):
     add_household(i)
     line = dict(ticket=f"{i}-600", basis="fixed", gallons=120, amount=384)
-    reply = call(acme.token, "POST", "/invoices", dict(number=f"I{i}", total=384, lines=[line]))
-    assert reply["invoice"]["status"] == "accepted"
+    assert invoice(acme, f"I{i}", [line])["invoice"]["status"] == "accepted"
 
 
 with running() as server:
@@ -71,8 +96,21 @@ with running() as server:
         list(pool.map(add_household, range(MEMBERS)))
     with timed(f"{INVOICED} more, with invoices among the tickets"), ThreadPoolExecutor(8) as pool:
         list(pool.map(add_and_invoice, range(MEMBERS, MEMBERS + INVOICED)))
+    due = uninvoiced(acme)
+    with timed(f"the other {len(due)} lines that are due, on full invoices"):
+        invoice_all(acme, "due", due)
     with timed("a corrected price on a day when every member had a delivery"):
         call(ADMIN, "PUT", f"/dealers/{acme.id}/prices/{day(10)}", dict(price=2.5))
+
+    credits = uninvoiced(acme)
+    add_household(MEMBERS + INVOICED)
+    with timed(f"a charge that's refused for those {len(credits)} credits"):
+        charge = dict(ticket=f"{MEMBERS + INVOICED}-600", basis="fixed", gallons=120, amount=384)
+        assert invoice(acme, "early", [charge], expect=[409])["code"] == "credit_owed"
+    with timed("the credits, on full invoices"):
+        invoice_all(acme, "credits", credits)
+    with timed(f"{INVOICED} more members, with invoices among the tickets"), ThreadPoolExecutor(8) as pool:
+        list(pool.map(add_and_invoice, range(MEMBERS + INVOICED + 1, MEMBERS + 2 * INVOICED + 1)))
 
     big = add_person("the largest book", "member")
     add_line(big, bell, "capped", 1, 1)
@@ -88,15 +126,12 @@ with running() as server:
     assert submit(bell, big, "one too many", 600, 100, expect=[409])["code"] == "quota"
 
     with timed("all that's uninvoiced"):
-        lines = all_pages(bell.token, "/uninvoiced")[:500]
-    for line in lines:
-        del line["dealer_id"]
+        lines = uninvoiced(bell)[:MAX_LINES]
     with timed("an invoice of 500 lines"):
-        invoice = dict(number="I1", total=sum(line["amount"] for line in lines), lines=lines)
-        assert call(bell.token, "POST", "/invoices", invoice)["invoice"]["status"] == "accepted"
+        assert invoice(bell, "I1", lines)["invoice"]["status"] == "accepted"
 
     with timed("the forecast, for a year"):
-        assert len(call(ADMIN, "GET", f"/forecast?until={day(-364)}")["members"]) == MEMBERS + INVOICED + 1
+        assert len(call(ADMIN, "GET", f"/forecast?until={day(-364)}")["members"]) == MEMBERS + 2 * INVOICED + 2
     for path in ["/accounts", "/contract-lines", "/tickets", "/ledger", "/uninvoiced", f"/dealers/{acme.id}/prices"]:
         for who, token in [("the coordinator", ADMIN), ("a dealer", acme.token)]:
             with timed(f"a page of {path}, for {who}"):

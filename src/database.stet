@@ -373,5 +373,37 @@ pub Migrations is db.Schema {
             and not other.is_void and other.id <> new.id)
         """,
     ),
+    db.step(
+      "index_credits",
+      "create index concurrently if not exists credit_by_dealer on entry (dealer_id) where kind = 'credit'",
+    ),
+
+    // An accepted invoice gives money back on each ticket that it names, or else leaves no number
+    // invoiced for more than it costs. Only one with a credit in the ledger could be.
+    db_rules.on_insert(
+      "charges_wait_for_credits",
+      "invoice",
+      """
+        new.status <> 'accepted'
+          or not exists (
+            select 1 from invoice_line where invoice_id = new.id and dealer_id = new.dealer_id
+            group by ticket having sum(amount) >= 0)
+          or not exists (
+            select 1 from (
+              select line.ticket as number, line.amount
+              from invoice_line line join invoice sent on sent.id = line.invoice_id and sent.dealer_id = new.dealer_id
+              where line.dealer_id = new.dealer_id and sent.status = 'accepted'
+              union all
+              select ticket.number, -portion.amount
+              from ticket join portion on portion.ticket_id = ticket.id and portion.dealer_id = new.dealer_id
+              where ticket.dealer_id = new.dealer_id
+            ) item
+            where item.number = any(array(
+              select ticket.number
+              from entry join ticket on ticket.id = entry.ticket_id and ticket.dealer_id = new.dealer_id
+              where entry.dealer_id = new.dealer_id and entry.kind = 'credit'))
+            group by item.number having sum(item.amount) > 0)
+        """,
+    ),
   ]
 }

@@ -11,6 +11,7 @@ import server/verbs { Verbs }
 import ./access { Dealer, Invoices, User }
 import ./lists { Paging }
 import ./reconcile { Difference, Item }
+import ./refusals
 import ./split { Basis }
 import ./tickets { Number, SavedNumber }
 import ./units { Usd, Volume }
@@ -86,6 +87,15 @@ fn submit(dealer: Dealer, edit tx: Tx, new: NewInvoice) -> Created<Checked> {
 
   differences = find_differences(edit tx, dealer.user(), lines)
   status: Status = if differences.is_empty() { :accepted } else { :disputed }
+  if status == :accepted
+      and reconcile.credit_left_out(lines, credits_owed(edit tx, dealer.user())) is some(number) {
+    fail refusals.naming_ticket(
+      error.conflict(code: "credit_owed"),
+      `You owe a credit on ticket {ticket}. Add it to this invoice, or invoice it first.`,
+      number,
+    )
+  }
+
   invoice = row.required(tx.execute_one<Invoice>("""
     insert into {own.invoices} (dealer_id, number, total, status)
     values ({dealer.id}, {new.number}, {new.total}, {status}) returning *
@@ -109,6 +119,23 @@ fn find_differences(edit tx: Tx, dealer: User, billed: [Item]) -> List<Differenc
     tx.all<Item>("select * from {invoiced_items(dealer)} item where ticket = any({numbers})"),
     tx.all<Item>("select * from {split_items(dealer)} item where ticket = any({numbers})"),
   )
+}
+
+// The numbers for which accepted invoices have billed more than they now cost. Each was settled in
+// full when it was invoiced, so only those that have a credit in the ledger need adding up.
+fn credits_owed(edit tx: Tx, dealer: User) -> Set<Text> {
+  Set.of(tx.all<Text>("""
+    select ticket from (
+      select ticket, amount from {invoiced_items(dealer)} invoiced
+      union all
+      select ticket, -amount from {split_items(dealer)} due
+    ) item
+    where item.ticket = any(array(
+      select ticket.number
+      from {access.entries(dealer)} join {access.tickets(dealer)} on ticket.id = entry.ticket_id
+      where entry.kind = 'credit'))
+    group by ticket having sum(amount) > 0 order by ticket
+    """))
 }
 
 data Filter is http.Query { status: Status? = none }

@@ -914,6 +914,89 @@ test "credits may be invoiced a few at a time, but a charge waits for the last o
   })
 }
 
+test "a credit is counted in dollars, over all of a ticket's bases" {
+  with_server(() => {
+    (ann, acme) = ann_and_acme()
+    (price, amount) = each((units.Rate(2.9999), Usd(299.99)), (3, 300), (3.0001, 300.01))
+    _ = deliver(acme, ann, "T1", "2027-02-05", 100, price)
+    expect verdict(invoice(acme, "I1", [("T1", :fixed, 100, 300)])) == "accepted"
+
+    // This takes the fixed gallons, so T1's are capped.
+    _ = deliver(acme, ann, "T2", "2027-01-05", 100, 4)
+    reply = invoice(acme, "I2", [("T2", :fixed, 100, 300)])
+    if amount < 300 {
+      expect_credit_owed(reply, ["T1"])
+    } else {
+      expect verdict(reply) == "accepted"
+    }
+
+    expect verdict(invoice(acme, "I3", [("T1", :fixed, -100, -300), ("T1", :capped, 100, amount)]))
+      == "accepted"
+  })
+}
+
+test "of two invoices that arrive at once with one credit, only one is accepted" {
+  with_server(() => {
+    (bob, acme) = bob_and_acme()
+    first = deliver(acme, bob, "B1", "2026-12-07", 100, 4)
+    expect verdict(invoice(acme, "I", [("B1", :fixed, 100, 350)])) == "accepted"
+    void(first)
+    for i in 0..3 { _ = deliver(acme, bob, "C{i}", days[i], 50, 4) }
+    replies = tasks.map_index(2, i => {
+      invoice(acme, "I{i}", [("C{i}", :fixed, 50, 175), ("B1", :fixed, -100, -350)])
+    })
+
+    expect replies.map(reply => verdict(reply)).sorted() == ["accepted", "disputed"]
+    expect verdict(invoice(acme, "I2", [("C2", :fixed, 50, 175)])) == "accepted"
+  })
+}
+
+fn send_void_or_charge(which: Int, acme: Person) -> Reply {
+  if which == 0 {
+    coordinator().post("/tickets/1/void", "")
+  } else {
+    invoice(acme, "I2", [("B2", :fixed, 50, 175)])
+  }
+}
+
+test "a charge that crosses a void is accepted before it, or refused after it" {
+  set_time_limit(5m)
+  with_server(() => {
+    (bob, acme) = bob_and_acme()
+    _ = deliver(acme, bob, "B1", "2026-12-07", 100, 4)
+    _ = deliver(acme, bob, "B2", "2026-12-20", 50, 4)
+    expect verdict(invoice(acme, "I1", [("B1", :fixed, 100, 350)])) == "accepted"
+    first = simulate(only: [:slow], () => tasks.map_index(2, i => send_void_or_charge(i, acme)))
+    replies = List.filled_by(2, i => if first[i].status() == 503 {
+      send_void_or_charge(i, acme)
+    } else {
+      first[i]
+    })
+
+    expect replies[0].status() == 204
+    if replies[1].status() == 201 {
+      expect uninvoiced(acme.client) == ["B1 fixed -100.0 -350.00"]
+    } else {
+      expect_credit_owed(replies[1], ["B1"])
+      expect uninvoiced(acme.client) == ["B1 fixed -100.0 -350.00", "B2 fixed 50.0 175.00"]
+    }
+  })
+}
+
+test "the database refuses a charge while a credit is owed" {
+  with_server(() => {
+    (bob, acme) = bob_and_acme()
+    first = deliver(acme, bob, "B", "2026-12-07", 100, 4)
+    expect verdict(invoice(acme, "I1", [("B", :fixed, 100, 350)])) == "accepted"
+    void(first)
+    _ = deliver(acme, bob, "A", "2026-12-20", 50, 4)
+    expect forged(acme, "accepted", "fixed", 50, 175, 175).contains("charges_wait_for_credits")
+
+    expect verdict(invoice(acme, "I2", [("B", :fixed, -100, -350)])) == "accepted"
+    expect forged(acme, "accepted", "fixed", 50, 175, 175) == "it was saved"
+  })
+}
+
 data DueItems is Json { items: List<Item> }
 data Cost { number: Text, amount: Usd }
 data Costs is Json { items: List<Cost> }

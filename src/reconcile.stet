@@ -131,6 +131,27 @@ pub fn differences(billed: [Item], earlier: [Item], in_split: [Item]) -> List<Di
   found
 }
 
+// `owed` has the tickets on which the dealer owes a credit. Returns one that the invoice should
+// have named. They may not all fit on one invoice, so one that names nothing else may leave some
+// out.
+pub fn credit_left_out(billed: [Item], owed: Set<Text>) -> Text? {
+  claim (result is none)
+    == (every item in billed { owed.has(item.ticket) } or every number in owed {
+      any item in billed { item.ticket == number }
+    })
+
+  claim if result is some(number) {
+    owed.has(number) and every item in billed { item.ticket != number }
+  }
+
+  if billed.all(item => owed.has(item.ticket)) { return none }
+  for number in owed {
+    if not billed.any(item => item.ticket == number) { return number }
+  }
+
+  none
+}
+
 // The club never pays for the same gallons twice. `since` has the lines of the invoices before it,
 // and its own.
 pub proof fn repeat_is_disputed(
