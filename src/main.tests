@@ -671,6 +671,23 @@ test "an invoice that ignores the cap is disputed, and its correction is accepte
   })
 }
 
+test "a dispute lists every wrong ticket, in the reply and when it's read back" {
+  with_server(() => {
+    (bob, acme) = bob_and_acme()
+    for i in 1..=3 { _ = deliver(acme, bob, "B{i}", "2026-12-0{i}", 100, 4) }
+    reply = invoice(acme, "I1", [
+      ("B1", :fixed, 100, 350.01),
+      ("B2", :fixed, 100, 350),
+      ("B3", :fixed, 100, 349.99),
+    ])
+    for shown in [reply, acme.client.get("/invoices/{reply.int_at("invoice.id")}")] {
+      expect verdict(shown) == "disputed"
+      expect listed(shown, "differences", ["ticket", "basis", "split_amount", "billed_amount"])
+        == ["B1 fixed 350.00 350.01", "B3 fixed 350.00 349.99"]
+    }
+  })
+}
+
 test "an invoiced ticket that changes is put right on a later invoice" {
   with_server(() => {
     (ann, acme) = ann_and_acme()
