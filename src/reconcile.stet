@@ -64,6 +64,10 @@ spec fn is_true(found: Difference, billed: [Item], earlier: [Item], in_split: [I
     and found.split_amount.units == cents(in_split, ticket, basis)
 }
 
+spec fn is_listed(found: [Difference], ticket: Str, basis: Basis) -> Bool {
+  any each in found { each.ticket == ticket and each.basis == basis }
+}
+
 fn total(items: [Item], ticket: Str, basis: Basis) -> (Volume, Usd) {
   claim result.0.units == tenths(items, ticket, basis)
     and result.1.units == cents(items, ticket, basis)
@@ -87,7 +91,9 @@ fn compare(
   basis: Basis,
 ) -> Difference? {
   claim (result is none) == agrees(billed, earlier, in_split, ticket, basis)
-  claim if result is some(found) { is_true(found, billed, earlier, in_split) }
+  claim if result is some(found) {
+    found.ticket == ticket and found.basis == basis and is_true(found, billed, earlier, in_split)
+  }
 
   (billed_gallons, billed_amount) = total(billed, ticket, basis)
   (earlier_gallons, earlier_amount) = total(earlier, ticket, basis)
@@ -118,10 +124,24 @@ pub fn differences(billed: [Item], earlier: [Item], in_split: [Item]) -> List<Di
 
   claim every each in result { is_true(each, billed, earlier, in_split) }
 
+  // None is left out, so a dealer who puts these right isn't disputed again.
+  claim every item in billed {
+    every basis: Basis {
+      agrees(billed, earlier, in_split, item.ticket, basis) or is_listed(result, item.ticket, basis)
+    }
+  }
+
   var found = List<Difference>()
   for at, item in billed {
     invariant found.is_empty() == every done in billed[..at] {
       every basis: Basis { agrees(billed, earlier, in_split, done.ticket, basis) }
+    }
+
+    invariant every done in billed[..at] {
+      every basis: Basis {
+        agrees(billed, earlier, in_split, done.ticket, basis)
+          or is_listed(found, done.ticket, basis)
+      }
     }
 
     if billed[..at].any(done => done.ticket == item.ticket) { continue }

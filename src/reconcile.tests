@@ -22,6 +22,11 @@ test "a wrong cent, gallon, basis or ticket is found" {
   expect disputed([item("B", :fixed, 100, 300)], [], [fixed]) == ["B fixed"]
 }
 
+test "each wrong ticket and basis is listed once, however many lines name it" {
+  billed = [fixed, item("B", :market, 5, 20), capped, fixed]
+  expect disputed(billed, [], []) == ["A fixed", "A capped", "B market"]
+}
+
 test "a changed split has to be invoiced with its credit" {
   now = [item("A", :capped, 100, 320)]
   expect disputed(now, [fixed], now) == ["A fixed"]
