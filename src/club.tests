@@ -103,6 +103,10 @@ pub fn deliver(
   created(submit(seller, buyer, number, day, gallons))
 }
 
+pub fn void(ticket: Int) {
+  expect coordinator().post("/tickets/{ticket}/void", "").status() == 204
+}
+
 pub fn split_of(ticket: Int) -> List<Text> {
   listed(coordinator().get("/tickets/{ticket}"), "split", ["basis", "gallons", "price", "amount"])
 }

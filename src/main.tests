@@ -11,7 +11,7 @@ import server/two_worlds
 import ./club {
   Person, add_line, add_person, ann_and_acme, coordinator, correct_price, created, dealer, deliver,
   enter_temperatures, invoice, ledger_of, listed, member, post_price, refusal, split_of, submit,
-  total_of, uninvoiced, verdict, with_token,
+  total_of, uninvoiced, verdict, void, with_token,
 }
 import ./reconcile { Item }
 import ./units { Usd, Volume }
@@ -268,7 +268,7 @@ test "whatever is sent and voided, a ticket is refused just if it repeats one th
     for step in 0..80 {
       if rng.below(5) == 0 and not standing.is_empty() {
         (id, _, _) = standing.remove(rng.below(standing.size))
-        expect coordinator().post("/tickets/{id}/void", "").status() == 204
+        void(id)
       }
 
       (seller, buyer, day) = (rng.below(2), rng.below(2), rng.below(2))
@@ -419,7 +419,7 @@ test "only a coordinator voids a ticket, and its dealer can then send it again" 
 
     expect ledger_of(bob) == ["{first} delivery charge 350.00"]
     expect coordinator().post("/tickets/99/void", "").status() == 404
-    expect coordinator().post("/tickets/{first}/void", "").status() == 204
+    void(first)
     again = created(submit(acme, bob, "B1", "2026-12-07", 100))
     expect ledger_of(bob)[1..]
       == ["{first} ticket_voided credit -350.00", "{again} delivery charge 350.00"]
@@ -465,7 +465,7 @@ test "each entry says what brought it about, and what its ticket then came to" {
     line = created(add_line(ann, acme, "capped", 100, 3.75))
     expect coordinator().post("/contract-lines/{line}/cancel", "").status() == 204
     expect correct_price(coordinator(), acme, "2027-02-05", 5).status() == 204
-    expect coordinator().post("/tickets/{late}/void", "").status() == 204
+    void(late)
 
     ledger = ann.client.get("/ledger")
     expect listed(ledger, "items", ["ticket_id", "reason", "amount", "ticket_total"]) == [
@@ -540,7 +540,7 @@ test "the database refuses a write that would leave a bill wrong" {
     expect total_of(ann) == "850.00"
 
     // A void ticket's entries cancel out, so only one rule stands in the way of deleting them.
-    expect coordinator().post("/tickets/1/void", "").status() == 204
+    void(1)
     expect refusal_of("delete from entry").contains("entry_is_not_deleted")
   })
 }
@@ -701,7 +701,7 @@ test "an invoiced ticket that changes is put right on a later invoice" {
     expect verdict(invoice(acme, "I2", [("A", :capped, 40, 140), ("A", :fixed, -40, -120)]))
       == "accepted"
 
-    expect coordinator().post("/tickets/{later}/void", "").status() == 204
+    void(later)
     expect uninvoiced(acme.client)
       == ["A capped -40.0 -140.00", "A fixed -60.0 -180.00", "B fixed 40.0 120.00"]
   })
@@ -726,7 +726,7 @@ test "a ticket that's voided and sent again isn't invoiced twice" {
     (ann, acme) = ann_and_acme()
     first = deliver(acme, ann, "A", "2027-01-05", 100, 4)
     expect verdict(invoice(acme, "I1", [("A", :fixed, 100, 300)])) == "accepted"
-    expect coordinator().post("/tickets/{first}/void", "").status() == 204
+    void(first)
     _ = created(submit(acme, ann, "A", "2027-01-05", 90))
     expect verdict(invoice(acme, "I2", [("A", :fixed, 90, 270)])) == "disputed"
     expect verdict(invoice(acme, "I2", [("A", :fixed, -10, -30)])) == "accepted"
@@ -884,10 +884,6 @@ fn bob_and_acme() -> (Person, Person) {
   (bob, acme) = (member("bob"), dealer("acme"))
   _ = created(add_line(bob, acme, "fixed", 300, 3.5))
   (bob, acme)
-}
-
-fn void(ticket: Int) {
-  expect coordinator().post("/tickets/{ticket}/void", "").status() == 204
 }
 
 fn expect_credit_owed(reply: Reply, numbers: [Str]) {
@@ -1157,7 +1153,7 @@ test "the forecast leaves out void tickets and canceled lines" {
     line = created(add_line(ann, acme, "capped", 900, 3))
     ticket = deliver(acme, ann, "wrong", "2027-02-25", 10, 4)
     expect coordinator().post("/contract-lines/{line}/cancel", "").status() == 204
-    expect coordinator().post("/tickets/{ticket}/void", "").status() == 204
+    void(ticket)
     expect forecast() == ["ann at_risk 50.0 190.0 140.0 2027-03-12"]
   })
 }
@@ -1301,7 +1297,7 @@ test "each dealer who came on the latest day counts, unless its ticket is void" 
     from_best = deliver(best, ann, "B", "2027-01-06", 50, 4)
     expect outlooks() == ["covered 1050.0 0.0 365.0 0.0 null"]
 
-    expect coordinator().post("/tickets/{from_best}/void", "").status() == 204
+    void(from_best)
     expect outlooks() == ["at_risk 200.0 900.0 304.2 104.2 2027-03-07"]
   })
 }
@@ -1331,11 +1327,7 @@ fn draw_household(edit rng: random.Rng, name: Str, sellers: [Person]) -> (Text, 
   for i in 0..rng.below(5) {
     (seller, day) = (rng.below(2), rng.below(6))
     id = created(submit(sellers[seller], buyer, "{name}-{i}", edge_days[day], Volume(100 + i)))
-    if rng.below(4) == 0 {
-      expect coordinator().post("/tickets/{id}/void", "").status() == 204
-    } else if day > 0 {
-      visits.push(Visit { seller, day })
-    }
+    if rng.below(4) == 0 { void(id) } else if day > 0 { visits.push(Visit { seller, day }) }
   }
 
   unused = listed(buyer.client.get("/contract-lines"), "items", ["gallons_left"])
@@ -1523,7 +1515,7 @@ fn set_up_customer(name: Str) -> Customer {
 
   first_day = "2027-01-{seller.id.zero_pad(2)}"
   mistake = created(submit(seller, buyer, "{name} mistake", first_day, 6, second_delivery: false))
-  expect coordinator().post("/tickets/{mistake}/void", "").status() == 204
+  void(mistake)
   expect correct_price(coordinator(), seller, first_day, 4.5).status() == 204
   enter_temperatures("2027-01-01", "2027-01-02", 30)
   lists = [
