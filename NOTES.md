@@ -1,7 +1,8 @@
 # Notes
 
 ## Open questions for the owner
-None.
+- Should an estimate be used when some of the past 365 days are guesses? For now it is. If only winter's temperatures were entered, summer is guessed to be as cold, so the rate comes out too low. That can leave a member `unknown` who should be `at_risk`.
+- Should an estimate lapse after 730 days, as dated records do? For now it stands until it's replaced or deleted, since it has no day and can only bring a warning.
 
 ## Rules that must always hold
 1. I never pay the open market price for a gallon while an eligible contract line of mine has gallons left.
@@ -16,6 +17,9 @@ None.
 10. Only a coordinator can void a ticket of mine.
 11. My delivery isn't billed again under another number, with the same day and gallons, unless my dealer says it came twice, even if both tickets arrive at once.
 12. No new charge of a dealer's is accepted while it leaves a credit uninvoiced.
+13. An estimate can get me a warning, but never `covered`.
+14. Nothing recorded about my tank changes a bill or my gallons left, and no dealer or other member learns my readings, outside oil or estimate.
+15. If I have only tickets that filled the tank, my forecast's figures and status are what they were before tanks were recorded: each delivery is what I burned since the one before.
 
 ## Other rules
 **Lines and prices**
@@ -40,12 +44,26 @@ None.
 - A disputed invoice counts for nothing, and its number may be used again. An accepted one stays accepted. If a split changes afterward, the difference is uninvoiced.
 - A dealer owes a credit on a ticket number when its accepted invoices have billed more dollars for that number, over all bases, than it now costs. An invoice that would otherwise be accepted is refused with 409 `credit_owed` if it leaves out such a number, and nothing is saved. The message gives one of them. An invoice that names only tickets with a credit owed may leave out the others, and one that disagrees with the split is still disputed.
 
+**What's recorded about a tank**
+- A ticket's `filled` is false for a part fill. It's true by default, and for tickets from before it existed. Only a coordinator can change it afterward.
+- A member has at most one gauge reading a day, one amount of outside oil a day, and one estimate. A PUT replaces what's there, and gets 204. Their gallons have a ticket's limits, and `percent` is 0 to 100 with one decimal place.
+- A PUT's day is from 730 days ago to today, or it gets 400 `bad_dates`. An older record can still be read and deleted. Deleting what isn't there gets 404, as does reading an estimate that isn't there.
+- Those records are for that member and coordinators. Anyone else gets 403, whether or not the member exists. A coordinator gets 404 for an id that isn't a member's.
+
 **The forecast**
 - Spring is the next March 20, unless the coordinator asks about another day.
 - A day's degree days are how far its mean is below 65 °F. A day with no temperature gets the average of those within a week of its date, in any year, counting February 29 as the 28th. Failing that, it's guessed from the latest 14.
-- A member's burn rate is gallons per degree day between their deliveries of the last 730 days, from all dealers. It assumes that each one filled the tank, and has no separate allowance for hot water. It leaves out a span with a guessed day, and needs 100 degree days in all.
-- A line counts only if its dealer delivered to the member on their latest delivery day, or if it begins after that day. Void tickets aren't deliveries. With no delivery in the last 730 days, every line counts. `status`, `gallons_left`, `shortfall` and `runs_out_on` go by the lines that count, and `gallons_elsewhere` is the unused gallons of the others that haven't ended.
-- A delivery is expected whenever the member has burned their usual amount, and one more on the last day. `runs_out_on` is the first that would have market gallons.
+- A member's deliveries are their tickets from all dealers, and their outside oil. Void tickets, and deliveries and readings over 730 days old, are left out.
+- Room is what it would take to fill the tank at a day's end. It's known to be 0 on a day when any delivery filled the tank. On a day with a reading and no delivery, it's the empty share of `tank_gallons`, rounded up to a tenth. A reading on a delivery day is ignored.
+- A span between two known days burned its deliveries after the first day, plus its final room, less its first room. One with a guessed day or a negative burn is left out.
+- The burn rate is gallons per degree day, with no separate allowance for hot water. `rate_from` names the first of these that works, or is null:
+  1. `fills`: the spans from each fill to the next, given 100 degree days in all.
+  2. `gauge`: the spans from each known day to the next, given 1,000 degree days in all and some oil burned.
+  3. `estimate`: `yearly_gallons` over the degree days of the 365 days before today, given 100.
+- The need starts from the latest known day, which is `level_known_on`, or null. On each later day, room grows at the burn rate, and then that day's part fills reduce it, never below zero. The tank's size doesn't limit it. `gallons_needed` is the room by spring if nothing more is delivered, rounded up to a tenth only then. Without both a rate and a known day, it's null, as are `shortfall` and `runs_out_on`.
+- A line counts only if its dealer has a ticket for the member on the day of their latest one, or if it begins after that day. Part fills count for this, and outside oil doesn't. With no ticket in the last 730 days, every line counts. `status`, `gallons_left`, `shortfall` and `runs_out_on` go by the lines that count, and `gallons_elsewhere` is the unused gallons of the others that haven't ended.
+- From today on, a delivery that fills the tank is expected whenever room reaches the usual amount, and on the last day. The usual amount is the average gallons per delivery day within the spans used, rounded up to a tenth, or 150 if they have none. `runs_out_on` is the first that would have market gallons.
+- A member who'd be `covered` is `unknown` if the rate is an estimate, if a day after the latest known one is a guess, or if the latest known day is over 60 days ago and there's been a part fill since.
 - `out` means that no line that counts has gallons between today and spring, which includes a member with no contract. There's no safety margin on `covered`.
 
 **Accounts and records**
