@@ -80,6 +80,7 @@ pub fn submit(
   day: Str,
   gallons: Volume,
   second_delivery: Bool? = none,
+  filled: Bool? = none,
 ) -> Reply {
   var body = json.object()
     .put("number", number)
@@ -87,6 +88,7 @@ pub fn submit(
     .put("delivered_on", day)
     .put("gallons", gallons)
   if second_delivery is some(flag) { body = body.put("second_delivery", flag) }
+  if filled is some(flag) { body = body.put("filled", flag) }
   seller.client.post("/tickets", body.finish())
 }
 
@@ -105,6 +107,10 @@ pub fn deliver(
 
 pub fn void(ticket: Int) {
   expect coordinator().post("/tickets/{ticket}/void", "").status() == 204
+}
+
+pub fn set_filled(by: TestClient, ticket: Int, filled: Bool) -> Reply {
+  by.put("/tickets/{ticket}/filled", json.object().put("filled", filled).finish())
 }
 
 pub fn split_of(ticket: Int) -> List<Text> {

@@ -11,6 +11,7 @@ import ./units { Price }
 
 pub fn add_routes(edit router: http.Router<Text>) {
   router.change("POST /tickets/:id/void", void_ticket)
+  router.change("PUT /tickets/:id/filled", correct_filled)
   router.change("POST /contract-lines/:id/cancel", cancel_line)
   router.change("PUT /dealers/:dealer_id/prices/:day", correct_price)
 }
@@ -23,6 +24,13 @@ fn void_ticket(by: Coordinator, edit tx: Tx, id: Int) {
     )
   )
   billing.rebill(edit tx, book, Cause { reason: :ticket_voided, id })
+}
+
+data NewFilled is Json { filled: Bool }
+
+// Only the forecast reads it, so there's nothing to rebill.
+fn correct_filled(by: Coordinator, edit tx: Tx, id: Int, new: NewFilled) {
+  tx.must_change("update {access.all_tickets(by)} set filled = {new.filled} where id = {id}")
 }
 
 // This is for a line that was entered wrongly, so it's as if the line had never been there.

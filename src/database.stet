@@ -405,5 +405,6 @@ pub Migrations is db.Schema {
             group by item.number having sum(item.amount) > 0)
         """,
     ),
+    db.step("add_filled", "alter table ticket add column filled boolean not null default true"),
   ]
 }

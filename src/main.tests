@@ -10,8 +10,8 @@ import server/test_db
 import server/two_worlds
 import ./club {
   Person, add_line, add_person, ann_and_acme, coordinator, correct_price, created, dealer, deliver,
-  enter_temperatures, invoice, ledger_of, listed, member, post_price, refusal, split_of, submit,
-  total_of, uninvoiced, verdict, void, with_token,
+  enter_temperatures, invoice, ledger_of, listed, member, post_price, refusal, set_filled, split_of,
+  submit, total_of, uninvoiced, verdict, void, with_token,
 }
 import ./reconcile { Item }
 import ./units { Usd, Volume }
@@ -423,6 +423,34 @@ test "only a coordinator voids a ticket, and its dealer can then send it again" 
     again = created(submit(acme, bob, "B1", "2026-12-07", 100))
     expect ledger_of(bob)[1..]
       == ["{first} ticket_voided credit -350.00", "{again} delivery charge 350.00"]
+  })
+}
+
+test "a ticket filled the tank unless it says not, and only a coordinator changes that" {
+  with_server(() => {
+    (ann, acme) = ann_and_acme()
+    first = deliver(acme, ann, "A", "2027-01-05", 150, 4)
+    expect submit(acme, ann, "B", "2027-01-05", 60, filled: false).json_at("filled") == "false"
+    for other in [ann, acme] {
+      expect set_filled(other.client, first, false).status() == 403
+    }
+
+    // Sending it again changes nothing, under its own number or another.
+    for (number, code) in [("A", "duplicate_ticket"), ("C", "possible_duplicate")] {
+      expect submit(acme, ann, number, "2027-01-05", 150, filled: false).text_at("code") == code
+    }
+
+    expect listed(ann.client.get("/tickets"), "items", ["filled"]) == ["true", "false"]
+
+    ledger = ledger_of(ann)
+    for filled in [false, true] {
+      expect set_filled(coordinator(), first, filled).status() == 204
+      expect acme.client.get("/tickets/{first}").json_at("filled") == "{filled}"
+      expect ledger_of(ann) == ledger
+    }
+
+    expect set_filled(coordinator(), 99, false).status() == 404
+    expect coordinator().put("/tickets/{first}/filled", `{}`).status() == 400
   })
 }
 
@@ -1515,6 +1543,7 @@ fn set_up_customer(name: Str) -> Customer {
 
   first_day = "2027-01-{seller.id.zero_pad(2)}"
   mistake = created(submit(seller, buyer, "{name} mistake", first_day, 6, second_delivery: false))
+  expect set_filled(coordinator(), mistake, false).status() == 204
   void(mistake)
   expect correct_price(coordinator(), seller, first_day, 4.5).status() == 204
   enter_temperatures("2027-01-01", "2027-01-02", 30)
@@ -1538,11 +1567,15 @@ fn set_up_customer(name: Str) -> Customer {
       "POST /accounts/*",
       "POST /contract-lines/*",
       "POST /tickets/:id/void",
+      "PUT /tickets/:id/filled",
       "PUT /dealers/*",
       "/temperatures",
       "/forecast",
     ],
-    never_changes: [([seller.client, buyer.client], "select id from ticket where is_void")],
+    never_changes: [
+      ([seller.client, buyer.client], "select id from ticket where is_void"),
+      ([seller.client, buyer.client], "select id, filled from ticket where id <= {mistake}"),
+    ],
     refused: [
       (buyer.client, "POST PUT /*"),
       (buyer.client, "/invoices/*"),

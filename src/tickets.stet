@@ -40,13 +40,15 @@ fn is_as_it_looks(number: Str) -> Bool {
 // For one member and one dealer. It's a century of monthly deliveries, and more.
 const max_tickets = 2_000
 
-// `second_delivery` says that the truck came twice that day, with the same gallons.
+// `second_delivery` says that the truck came twice that day, with the same gallons. `filled` is
+// false for a part fill.
 data NewTicket is Json {
   number: Number,
   member_id: Int,
   delivered_on: Date,
   gallons: Gallons,
   second_delivery: Bool = false,
+  filled: Bool = true,
 }
 
 data Ticket is Row {
@@ -56,6 +58,7 @@ data Ticket is Row {
   dealer_id: Int,
   delivered_on: Date,
   gallons: Gallons,
+  filled: Bool,
   is_void: Bool,
 }
 
@@ -66,6 +69,7 @@ data TicketView is Json {
   dealer_id: Int,
   delivered_on: Date,
   gallons: Gallons,
+  filled: Bool,
   is_void: Bool,
   amount: Usd,
   split: List<Charge>,
@@ -75,9 +79,9 @@ fn submit(dealer: Dealer, edit tx: Tx, new: NewTicket) -> Created<TicketView> {
   check_ticket(edit tx, dealer, new)
   ticket = tx.execute_one<Ticket>("""
     insert into {access.own_tickets(dealer)}
-      (dealer_id, member_id, number, delivered_on, gallons, is_second_delivery)
+      (dealer_id, member_id, number, delivered_on, gallons, is_second_delivery, filled)
     values ({dealer.id}, {new.member_id}, {new.number}, {new.delivered_on}, {new.gallons},
-      {new.second_delivery})
+      {new.second_delivery}, {new.filled})
     on conflict do nothing returning *
     """)
     else fail error.conflict("That ticket was already submitted.", code: "duplicate_ticket")
@@ -149,7 +153,7 @@ fn with_splits(edit tx: Tx, user: User, tickets: [Ticket]) -> List<TicketView> {
   )
 
   tickets.map(ticket => {
-    Ticket { id, number, member_id, dealer_id, delivered_on, gallons, is_void } = ticket
+    Ticket { id, number, member_id, dealer_id, delivered_on, gallons, filled, is_void } = ticket
     charges = rows.filter(saved => saved.ticket_id == id).map(saved => saved.charge)
     amount = charges.sum(charge => charge.amount)
     TicketView {
@@ -159,6 +163,7 @@ fn with_splits(edit tx: Tx, user: User, tickets: [Ticket]) -> List<TicketView> {
       dealer_id,
       delivered_on,
       gallons,
+      filled,
       is_void,
       amount,
       split: charges,
