@@ -6,6 +6,7 @@ import json { Json }
 import keys
 import sql { Row }
 import server/auth
+import server/db { Tx }
 import server/http { SignedIn, Staff }
 import server/row_ids
 import server/tables
@@ -62,6 +63,26 @@ pub Dealer is verbs.Caller<Text> {
 }
 
 pub fn Dealer.user(self) -> User { User { id: @id, role: :dealer } }
+
+// The member whose id is in the path, or a coordinator who acts for them.
+pub check ForMember { pub readonly member_id: Int }
+
+pub data MemberInPath { id: Int }
+
+pub ForMember is verbs.Caller<Text> {
+  checks = ["that member or a coordinator"]
+  fn admit(take by: SignedIn<Text>, given: MemberInPath, edit tx: Tx) -> ForMember {
+    if by.role == Int(Role.coordinator) {
+      _ = error.found(
+        tx.one<Int>("select id from {Accounts.rows()} where id = {given.id} and role = 'member'")
+      )
+    } else if by.role != Int(Role.member) or account_id(by.id) != given.id {
+      fail error.forbidden("That's for the member and the coordinator.")
+    }
+
+    ForMember { member_id: given.id }
+  }
+}
 
 pub fn as_user(by: Coordinator) -> User { User { id: account_id(by.id), role: :coordinator } }
 
@@ -170,6 +191,23 @@ Temperatures is tables.Shared { name = "temperature" }
 
 pub fn temperatures(_: Coordinator) -> sql.Writable<Temperatures, sql.Everyone> {
   Temperatures.rows()
+}
+
+// ## Tanks
+
+fn of_member<T: tables.Shared>(by: ForMember) -> sql.Writable<T, sql.Everyone> {
+  T.rows().restrict_to("member_id = {by.member_id}")
+}
+
+pub type Readings {}
+
+Readings is tables.Shared {
+  name = "gauge_reading"
+  fixed = ["member_id", "day"]
+}
+
+pub fn own_readings(by: ForMember) -> sql.Writable<Readings, sql.Everyone> {
+  of_member<Readings>(by)
 }
 
 // ## Invoices

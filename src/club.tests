@@ -159,3 +159,15 @@ pub fn enter_temperatures(first: Str, last: Str, mean_f: Fahrenheit) {
   body = json.object().put("readings", days.map(day => Reading { day, mean_f })).finish()
   expect coordinator().post("/temperatures", body).status() == 204
 }
+
+// It has a place more than a reading may.
+pub type AnyPercent = Decimal(2)
+
+pub fn put_reading(owner: Person, day: Str, percent: AnyPercent, tank: Volume = 250) -> Reply {
+  body = json.object().put("tank_gallons", tank).put("percent", percent).finish()
+  owner.client.put("/members/{owner.id}/gauge/{day}", body)
+}
+
+pub fn read_gauge(owner: Person, day: Str, percent: AnyPercent, tank: Volume = 250) {
+  expect put_reading(owner, day, percent, tank).status() == 204
+}

@@ -406,5 +406,18 @@ pub Migrations is db.Schema {
         """,
     ),
     db.step("add_filled", "alter table ticket add column filled boolean not null default true"),
+
+    // What's recorded about a tank has no ids, whose gaps would show it to other members.
+    db.step(
+      "create_gauge_reading",
+      """
+        create table gauge_reading (
+          member_id bigint not null references account,
+          day date not null,
+          tank_gallons numeric(8, 1) not null check (tank_gallons > 0),
+          percent numeric(4, 1) not null check (percent between 0 and 100),
+          primary key (member_id, day))
+        """,
+    ),
   ]
 }

@@ -20,7 +20,7 @@ pub fn add_routes(edit router: http.Router<Text>) {
 }
 
 // Older deliveries may be from before a new furnace, or another household.
-const history_days = 730
+pub const history_days = 730
 
 data Wanted is http.Query { until: Date? = none }
 data MemberOutlook is Json { member_id: Int, name: Text, outlook: Flat<Outlook> }

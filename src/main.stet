@@ -19,17 +19,21 @@ import ./invoices
 import ./ledger
 import ./prices
 import ./refusals
+import ./tank_records
 import ./temperatures
 import ./tickets
 
 fn add_routes(edit router: http.Router<Text>) {
-  // A dealer adds its prices, tickets and invoices. Any other write is a coordinator's.
+  // A dealer adds its prices, tickets and invoices, and a member keeps the records of their tank.
+  // Any other write is a coordinator's.
   claim before http.Router.adds(_, route, _) {
     route.entry is :staff
       or not route.writes
       or route.text == "POST /prices"
       or route.text == "POST /tickets"
       or route.text == "POST /invoices"
+      or route.text == "PUT /members/:id/gauge/:day"
+      or route.text == "DELETE /members/:id/gauge/:day"
   }
 
   accounts.add_routes(edit router)
@@ -40,6 +44,7 @@ fn add_routes(edit router: http.Router<Text>) {
   corrections.add_routes(edit router)
   invoices.add_routes(edit router)
   temperatures.add_routes(edit router)
+  tank_records.add_routes(edit router)
   forecast.add_routes(edit router)
   router.health("/healthz", () => true)
 }

@@ -10,8 +10,8 @@ import server/test_db
 import server/two_worlds
 import ./club {
   Person, add_line, add_person, ann_and_acme, coordinator, correct_price, created, dealer, deliver,
-  enter_temperatures, invoice, ledger_of, listed, member, post_price, refusal, set_filled, split_of,
-  submit, total_of, uninvoiced, verdict, void, with_token,
+  enter_temperatures, invoice, ledger_of, listed, member, post_price, put_reading, read_gauge,
+  refusal, set_filled, split_of, submit, total_of, uninvoiced, verdict, void, with_token,
 }
 import ./reconcile { Item }
 import ./units { Usd, Volume }
@@ -1399,6 +1399,100 @@ test "whoever delivered and when, the forecast goes by just the lines that count
   })
 }
 
+// ## What's recorded about a tank
+
+fn readings_of(owner: Person) -> List<Text> {
+  listed(owner.client.get("/members/{owner.id}/gauge"), "items", ["day", "tank_gallons", "percent"])
+}
+
+// The coordinator, using that person's paths.
+fn acting_for(owner: Person) -> Person { Person { id: owner.id, client: coordinator() } }
+
+test "a member or the coordinator puts, replaces, reads back and deletes a reading" {
+  with_server(() => {
+    in_january()
+    (gus, ann) = (member("gus"), member("ann"))
+    by = if each(true, false) { gus } else { acting_for(gus) }
+    read_gauge(ann, "2027-01-07", 10)
+    read_gauge(by, "2027-01-07", 40, tank: 275)
+    read_gauge(by, "2027-01-07", 50)
+    for reader in [gus, acting_for(gus)] { expect readings_of(reader) == ["2027-01-07 250.0 50.0"] }
+
+    read_gauge(by, "2027-01-06", 0)
+    for status in [204, 404] {
+      expect by.client.delete("/members/{gus.id}/gauge/2027-01-07").status() == status
+    }
+
+    expect readings_of(gus) == ["2027-01-06 250.0 0.0"]
+    expect readings_of(ann) == ["2027-01-07 250.0 10.0"]
+  })
+}
+
+test "a reading that makes no sense is refused, and an old one can still be deleted" {
+  with_server(() => {
+    in_january()
+    gus = member("gus")
+    for percent in [club.AnyPercent(100.1), -1, 37.55] {
+      expect put_reading(gus, "2027-01-07", percent).status() == 400
+    }
+
+    for tank in [Volume(0), 1_000_000.1] {
+      expect put_reading(gus, "2027-01-07", 50, tank).status() == 400
+    }
+
+    for day in ["2027-01-08", "2025-01-06"] {
+      expect refusal(put_reading(gus, day, 50)) == "400 bad_dates"
+    }
+
+    expect readings_of(gus).is_empty()
+    read_gauge(gus, "2025-01-07", 100, tank: 1_000_000)
+    wait(24h)
+    expect readings_of(gus) == ["2025-01-07 1000000.0 100.0"]
+    expect gus.client.delete("/members/{gus.id}/gauge/2025-01-07").status() == 204
+  })
+}
+
+test "of readings for one day that arrive at once, one is kept whole" {
+  with_server(() => {
+    gus = member("gus")
+    senders = [gus, acting_for(gus), gus]
+    _ = tasks.map_index(
+      3,
+      i => read_gauge(senders[i], "2027-03-01", club.AnyPercent(i), Volume(i + 1)),
+    )
+    kept = readings_of(gus)
+    expect kept.size == 1 and [0, 1, 2].any(i => kept[0] == "2027-03-01 {i + 1}.0 {i}.0")
+  })
+}
+
+// Each has its list's path, the rest of a write's path, and a body that works.
+const tank_paths: List<(Text, Text, Text)> = [
+  ("gauge", "/2027-01-07", `{"tank_gallons":250,"percent":50}`),
+]
+
+fn tank_statuses(by: TestClient, id: Int) -> Set<Int> {
+  Set.of(tank_paths.flat_map(((list, day, body)) => {
+    path = "/members/{id}/{list}"
+    [by.put(path + day, body), by.get(path), by.delete(path + day)].map(reply => reply.status())
+  }))
+}
+
+test "a tank's records are for its member and the coordinator alone" {
+  with_server(() => {
+    in_january()
+    (gus, ann, acme) = (member("gus"), member("ann"), dealer("acme"))
+    for buyer in [gus, ann] { _ = created(add_line(buyer, acme, "fixed", 100, 3.5)) }
+    for by in [gus.client, coordinator()] { expect tank_statuses(by, gus.id) == Set.of([200, 204]) }
+    for id in [gus.id, acme.id, 1, 99] {
+      for other in [ann, acme] { expect tank_statuses(other.client, id) == Set.of([403]) }
+      expect tank_statuses(anonymous(), id) == Set.of([401])
+    }
+
+    for id in [acme.id, 1, 99] { expect tank_statuses(coordinator(), id) == Set.of([404]) }
+    expect put_reading(Person { id: gus.id, client: ann.client }, "2099-01-01", -1).status() == 403
+  })
+}
+
 // ## Members who share dealers
 
 data Club { ann: Person, bo: Person, acme: Person, bell: Person }
@@ -1547,6 +1641,14 @@ fn set_up_customer(name: Str) -> Customer {
   void(mistake)
   expect correct_price(coordinator(), seller, first_day, 4.5).status() == 204
   enter_temperatures("2027-01-01", "2027-01-02", 30)
+  for i in 0..2 {
+    read_gauge(buyer, "2027-0{i + 1}-{buyer.id.zero_pad(2)}", 50)
+  }
+
+  for list in ["/members/{buyer.id}/gauge"] {
+    _ = buyer.client.get("{list}?after={buyer.client.get("{list}?limit=1").text_at("next")}")
+  }
+
   lists = [
     "/accounts",
     "/contract-lines",
@@ -1577,7 +1679,8 @@ fn set_up_customer(name: Str) -> Customer {
       ([seller.client, buyer.client], "select id, filled from ticket where id <= {mistake}"),
     ],
     refused: [
-      (buyer.client, "POST PUT /*"),
+      (seller.client, "/members/*"),
+      (buyer.client, "POST PUT /* except /members/*"),
       (buyer.client, "/invoices/*"),
       (buyer.client, "/uninvoiced"),
     ],
@@ -1587,7 +1690,14 @@ fn set_up_customer(name: Str) -> Customer {
 // This finds each route by itself, including any that's added later.
 test "each route keeps one member and dealer apart from another" {
   set_time_limit(10m)
-  access_test.run(with_server, set_up_customer, read_rows: test_db.rows)
+
+  // A day isn't anyone's id. Each member may record it under their own path.
+  access_test.run(
+    with_server,
+    set_up_customer,
+    [:shared_input("PUT /members/:id/gauge/:day", "day")],
+    read_rows: test_db.rows,
+  )
 }
 
 test "no request breaks a rule or gets a 500" (seed: request_search.Seed) {
