@@ -210,6 +210,28 @@ pub fn own_readings(by: ForMember) -> sql.Writable<Readings, sql.Everyone> {
   of_member<Readings>(by)
 }
 
+pub type OutsideOil {}
+
+OutsideOil is tables.Shared {
+  name = "outside_oil"
+  fixed = ["member_id", "day"]
+}
+
+pub fn own_outside_oil(by: ForMember) -> sql.Writable<OutsideOil, sql.Everyone> {
+  of_member<OutsideOil>(by)
+}
+
+pub type Estimates {}
+
+Estimates is tables.Shared {
+  name = "estimate"
+  fixed = ["member_id"]
+}
+
+pub fn own_estimate(by: ForMember) -> sql.Writable<Estimates, sql.Everyone> {
+  of_member<Estimates>(by)
+}
+
 // ## Invoices
 
 pub type Invoices {}

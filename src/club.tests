@@ -171,3 +171,22 @@ pub fn put_reading(owner: Person, day: Str, percent: AnyPercent, tank: Volume = 
 pub fn read_gauge(owner: Person, day: Str, percent: AnyPercent, tank: Volume = 250) {
   expect put_reading(owner, day, percent, tank).status() == 204
 }
+
+pub fn put_outside(owner: Person, day: Str, gallons: Volume, filled: Bool? = none) -> Reply {
+  var body = json.object().put("gallons", gallons)
+  if filled is some(flag) { body = body.put("filled", flag) }
+  owner.client.put("/members/{owner.id}/outside/{day}", body.finish())
+}
+
+pub fn buy_outside(owner: Person, day: Str, gallons: Volume, filled: Bool? = none) {
+  expect put_outside(owner, day, gallons, filled).status() == 204
+}
+
+pub fn put_estimate(owner: Person, yearly_gallons: Volume) -> Reply {
+  body = json.object().put("yearly_gallons", yearly_gallons).finish()
+  owner.client.put("/members/{owner.id}/estimate", body)
+}
+
+pub fn estimate(owner: Person, yearly_gallons: Volume) {
+  expect put_estimate(owner, yearly_gallons).status() == 204
+}

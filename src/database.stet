@@ -419,5 +419,24 @@ pub Migrations is db.Schema {
           primary key (member_id, day))
         """,
     ),
+    db.step(
+      "create_outside_oil",
+      """
+        create table outside_oil (
+          member_id bigint not null references account,
+          day date not null,
+          gallons numeric(8, 1) not null check (gallons > 0),
+          filled boolean not null,
+          primary key (member_id, day))
+        """,
+    ),
+    db.step(
+      "create_estimate",
+      """
+        create table estimate (
+          member_id bigint primary key references account,
+          yearly_gallons numeric(8, 1) not null check (yearly_gallons > 0))
+        """,
+    ),
   ]
 }

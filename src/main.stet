@@ -34,6 +34,10 @@ fn add_routes(edit router: http.Router<Text>) {
       or route.text == "POST /invoices"
       or route.text == "PUT /members/:id/gauge/:day"
       or route.text == "DELETE /members/:id/gauge/:day"
+      or route.text == "PUT /members/:id/outside/:day"
+      or route.text == "DELETE /members/:id/outside/:day"
+      or route.text == "PUT /members/:id/estimate"
+      or route.text == "DELETE /members/:id/estimate"
   }
 
   accounts.add_routes(edit router)

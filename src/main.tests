@@ -10,8 +10,9 @@ import server/test_db
 import server/two_worlds
 import ./club {
   Person, add_line, add_person, ann_and_acme, coordinator, correct_price, created, dealer, deliver,
-  enter_temperatures, invoice, ledger_of, listed, member, post_price, put_reading, read_gauge,
-  refusal, set_filled, split_of, submit, total_of, uninvoiced, verdict, void, with_token,
+  enter_temperatures, invoice, ledger_of, listed, member, post_price, buy_outside, estimate,
+  put_estimate, put_outside, put_reading, read_gauge, refusal, set_filled, split_of, submit,
+  total_of, uninvoiced, verdict, void, with_token,
 }
 import ./reconcile { Item }
 import ./units { Usd, Volume }
@@ -1465,9 +1466,58 @@ test "of readings for one day that arrive at once, one is kept whole" {
   })
 }
 
+fn outside_oil_of(owner: Person) -> List<Text> {
+  listed(owner.client.get("/members/{owner.id}/outside"), "items", ["day", "gallons", "filled"])
+}
+
+test "outside oil filled the tank unless it says not, and is replaced and deleted by its day" {
+  with_server(() => {
+    in_january()
+    (gus, ann) = (member("gus"), member("ann"))
+    for gallons in [Volume(0), 1_000_000.1] {
+      expect put_outside(gus, "2027-01-07", gallons).status() == 400
+    }
+
+    for day in ["2027-01-08", "2025-01-06"] {
+      expect refusal(put_outside(gus, day, 50)) == "400 bad_dates"
+    }
+
+    expect outside_oil_of(gus).is_empty()
+    buy_outside(ann, "2027-01-07", 10)
+    for day in ["2025-01-07", "2027-01-07"] { buy_outside(gus, day, 40, filled: false) }
+    buy_outside(gus, "2027-01-07", 50)
+    expect outside_oil_of(gus) == ["2027-01-07 50.0 true", "2025-01-07 40.0 false"]
+
+    for status in [204, 404] {
+      expect gus.client.delete("/members/{gus.id}/outside/2027-01-07").status() == status
+    }
+
+    expect outside_oil_of(gus) == ["2025-01-07 40.0 false"]
+    expect outside_oil_of(ann) == ["2027-01-07 10.0 true"]
+  })
+}
+
+test "a member has one estimate, which is replaced and deleted" {
+  with_server(() => {
+    (gus, ann) = (member("gus"), member("ann"))
+    path = "/members/{gus.id}/estimate"
+    estimate(ann, 700)
+    for gallons in [Volume(0), 1_000_000.1] { expect put_estimate(gus, gallons).status() == 400 }
+    expect gus.client.get(path).status() == 404
+
+    for gallons in [Volume(800), 900.5] { estimate(gus, gallons) }
+    expect gus.client.get(path).json_at("yearly_gallons") == "900.5"
+    for status in [204, 404] { expect gus.client.delete(path).status() == status }
+    expect gus.client.get(path).status() == 404
+    expect ann.client.get("/members/{ann.id}/estimate").json_at("yearly_gallons") == "700.0"
+  })
+}
+
 // Each has its list's path, the rest of a write's path, and a body that works.
 const tank_paths: List<(Text, Text, Text)> = [
   ("gauge", "/2027-01-07", `{"tank_gallons":250,"percent":50}`),
+  ("outside", "/2027-01-07", `{"gallons":100}`),
+  ("estimate", "", `{"yearly_gallons":800}`),
 ]
 
 fn tank_statuses(by: TestClient, id: Int) -> Set<Int> {
@@ -1618,6 +1668,27 @@ test "by no route can they tell who bought, or what" {
   })
 }
 
+// No route is left out, since these records have no ids.
+test "neither a neighbor nor her dealers can tell that Ann has recorded anything of her tank" {
+  set_time_limit(10m)
+  two_worlds.run(with_server, worlds => {
+    Club { ann, bo, acme, bell } = shared_club()
+    _ = worlds.secretly(
+      owner: ann.client,
+      outsiders: [bo.client, acme.client, bell.client, anonymous()],
+      () => {
+        read_gauge(ann, days[0], 40)
+        buy_outside(ann, days[2], 30)
+        put_estimate(ann, 800)
+      },
+    )
+
+    // This has the day and gallons of her outside oil.
+    _ = created(submit(acme, ann, "C", days[2], 30))
+    worlds.also_get(lists_about(ann) + tank_paths.map(it => "/members/{ann.id}/{it.0}"))
+  })
+}
+
 // ## Every route
 
 // A member and their own dealer. The lists have two pages, so that the test has a cursor to try.
@@ -1641,11 +1712,14 @@ fn set_up_customer(name: Str) -> Customer {
   void(mistake)
   expect correct_price(coordinator(), seller, first_day, 4.5).status() == 204
   enter_temperatures("2027-01-01", "2027-01-02", 30)
+  estimate(buyer, Volume(800 + buyer.id))
   for i in 0..2 {
-    read_gauge(buyer, "2027-0{i + 1}-{buyer.id.zero_pad(2)}", 50)
+    day = "2027-0{i + 1}-{buyer.id.zero_pad(2)}"
+    read_gauge(buyer, day, 50)
+    buy_outside(buyer, day, 70, filled: false)
   }
 
-  for list in ["/members/{buyer.id}/gauge"] {
+  for list in ["/members/{buyer.id}/gauge", "/members/{buyer.id}/outside"] {
     _ = buyer.client.get("{list}?after={buyer.client.get("{list}?limit=1").text_at("next")}")
   }
 
@@ -1695,7 +1769,10 @@ test "each route keeps one member and dealer apart from another" {
   access_test.run(
     with_server,
     set_up_customer,
-    [:shared_input("PUT /members/:id/gauge/:day", "day")],
+    [
+      :shared_input("PUT /members/:id/gauge/:day", "day"),
+      :shared_input("PUT /members/:id/outside/:day", "day"),
+    ],
     read_rows: test_db.rows,
   )
 }
