@@ -9,8 +9,9 @@ import server/http
 import server/verbs { Verbs }
 import ./access { Coordinator, User }
 import ./contracts
-import ./outlook { Fill, Held, Outlook }
+import ./outlook { Held, Outlook }
 import ./split { Line }
+import ./tank { Record }
 import ./units { Volume }
 import ./weather { Reading }
 
@@ -63,13 +64,13 @@ fn show_forecast(by: Coordinator, edit tx: Tx, wanted: Wanted) -> Forecast {
   var outlooks = members.map(member => {
     own_lines =
       (lines.get(member.id) else []).map(row => Held { dealer_id: row.dealer_id, line: row.line })
-    own_fills = (fills.get(member.id) else []).map(row => Fill {
+    own_fills = (fills.get(member.id) else []).map(row => Record {
       at: time.days_between(first, row.delivered_on),
       gallons: row.gallons,
       dealer_ids: row.dealer_ids,
     })
 
-    found = outlook.assess(own_lines, own_fills, days, today)
+    found = outlook.assess(own_lines, own_fills, days, history_days)
     MemberOutlook { member_id: member.id, name: member.name, outlook: Flat(found) }
   })
 

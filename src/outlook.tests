@@ -1,3 +1,6 @@
+import ./tank { Filled }
+import ./weather { Degrees }
+
 // Days are counted from January 1. The tests stand on day 30, and spring is day 78.
 fn date(at: Int) -> Date {
   Date.of(2027, 1, 1)?.plus_days(at) else panic("that's a date")
@@ -11,14 +14,14 @@ fn line_of(gallons: Gallons, from: Int = 0, to: Int = 120, id: Int = 1) -> Line 
   Line { id, kind: :fixed, gallons, price: 3, starts_on: date(from), ends_on: date(to) }
 }
 
-fn fill_of(at: Size, gallons: Filled) -> Fill { Fill { at, gallons, dealer_ids: [1] } }
+fn fill_of(at: Size, gallons: Filled) -> Record { Record { at, gallons, dealer_ids: [1] } }
 
 // That's 5 gallons a day, so 100 more are due on days 40 and 60, and 90 on day 78.
-const steady: List<Fill> = [fill_of(0, 180), fill_of(20, 100)]
+const steady: List<Record> = [fill_of(0, 180), fill_of(20, 100)]
 
 // All of these lines and fills are one dealer's.
-fn outlook_for(lines: [Line], fills: [Fill] = steady, days: [Day] = winter(30)) -> Outlook {
-  assess(lines.map(line => Held { dealer_id: 1, line }), fills, days, date(30))
+fn outlook_for(lines: [Line], fills: [Record] = steady, days: [Day] = winter(30)) -> Outlook {
+  assess(lines.map(line => Held { dealer_id: 1, line }), fills, days, 30)
 }
 
 test "the oil burned since the last delivery counts, to the last tenth" {
@@ -51,7 +54,7 @@ test "gallons only help on the days that their line covers" {
 test "a line with a dealer who didn't come last is elsewhere, until it ends" {
   (to, elsewhere) = each((29, Volume(0)), (30, 999))
   held = [Held { dealer_id: 2, line: line_of(999, from: 20, to: to) }]
-  found = assess(held, steady, winter(30), date(30))
+  found = assess(held, steady, winter(30), 30)
   expect found.status == :out and found.gallons_elsewhere == elsewhere
 }
 
