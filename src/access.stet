@@ -221,6 +221,8 @@ pub fn own_outside_oil(by: ForMember) -> sql.Writable<OutsideOil, sql.Everyone> 
   of_member<OutsideOil>(by)
 }
 
+pub fn all_outside_oil(_: Coordinator) -> sql.Rows<OutsideOil> { OutsideOil.rows().read_only() }
+
 pub type Estimates {}
 
 Estimates is tables.Shared {

@@ -32,10 +32,11 @@ data Forecast is Json { today: Date, until: Date, guessed_days: Int, members: Li
 data Member is Row { id: Int, name: Text }
 data MemberLine is Row { member_id: Int, dealer_id: Int, line: Line }
 
-data MemberFill is Row {
+data MemberDay is Row {
   member_id: Int,
-  delivered_on: Date,
+  day: Date,
   gallons: Volume,
+  filled: Bool,
   dealer_ids: List<Int>,
 }
 
@@ -57,20 +58,21 @@ fn show_forecast(by: Coordinator, edit tx: Tx, wanted: Wanted) -> Forecast {
   first = today.plus_days(-history_days) else panic("the clock is past the year 2")
   days = weather.days(tx.all<Reading>("select * from {access.temperatures(by)}"), first, until)
   lines = lines_left(edit tx, user, today).group_by(row => row.member_id)
-  fills = fills_between(edit tx, user, first, today).group_by(row => row.member_id)
+  records = records_between(edit tx, by, first, today).group_by(row => row.member_id)
   members =
     tx.all<Member>("select * from {access.accounts(user)} where role = 'member' order by id")
 
   var outlooks = members.map(member => {
     own_lines =
       (lines.get(member.id) else []).map(row => Held { dealer_id: row.dealer_id, line: row.line })
-    own_fills = (fills.get(member.id) else []).map(row => Record {
-      at: time.days_between(first, row.delivered_on),
+    own_records = (records.get(member.id) else []).map(row => Record {
+      at: time.days_between(first, row.day),
       gallons: row.gallons,
+      filled: row.filled,
       dealer_ids: row.dealer_ids,
     })
 
-    found = outlook.assess(own_lines, own_fills, days, history_days)
+    found = outlook.assess(own_lines, own_records, days, history_days)
     MemberOutlook { member_id: member.id, name: member.name, outlook: Flat(found) }
   })
 
@@ -87,11 +89,17 @@ fn lines_left(edit tx: Tx, user: User, today: Date) -> List<MemberLine> {
     """)
 }
 
-// A member has one tank, so this takes their deliveries from all dealers together.
-fn fills_between(edit tx: Tx, user: User, first: Date, last: Date) -> List<MemberFill> {
-  tx.all<MemberFill>("""
-    select member_id, delivered_on, sum(gallons) as gallons, array_agg(dealer_id) as dealer_ids
-    from {access.tickets(user)} where not is_void and delivered_on between {first} and {last}
-    group by member_id, delivered_on order by delivered_on
+// A member has one tank, so this takes their deliveries from all dealers and from outside together.
+fn records_between(edit tx: Tx, by: Coordinator, first: Date, last: Date) -> List<MemberDay> {
+  tx.all<MemberDay>("""
+    select member_id, day, sum(gallons) as gallons, bool_or(filled) as filled,
+      array_remove(array_agg(dealer_id), null) as dealer_ids
+    from (
+      select member_id, delivered_on as day, gallons, filled, dealer_id
+      from {access.tickets(access.as_user(by))} where not is_void
+      union all
+      select member_id, day, gallons, filled, null from {access.all_outside_oil(by)}
+    ) recorded
+    where day between {first} and {last} group by member_id, day order by day
     """)
 }

@@ -1543,6 +1543,140 @@ test "a tank's records are for its member and the coordinator alone" {
   })
 }
 
+// ## The forecast, with what's in the tank
+
+// It's January 7, and every day since the start of last year is at 35 degrees. Returns Acme.
+fn after_a_cold_year() -> Person {
+  in_january()
+  enter_temperatures("2026-01-01", "2026-09-30", 35)
+  dealer("acme")
+}
+
+fn member_with(name: Str, seller: Person, gallons: Volume) -> Person {
+  buyer = member(name)
+  _ = created(add_line(buyer, seller, "fixed", gallons, 3.5))
+  buyer
+}
+
+// Another ticket may have had that day's price posted already.
+fn bring(seller: Person, buyer: Person, day: Str, gallons: Volume, filled: Bool? = none) -> Int {
+  _ = post_price(seller, day, 4)
+  created(submit(seller, buyer, "{buyer.id}-{day}-{gallons}", day, gallons, filled: filled))
+}
+
+// The status, the gallons left, the need, the shortfall, `runs_out_on`, `rate_from` and
+// `level_known_on`.
+fn outlook_of(buyer: Person) -> Text {
+  reply = coordinator().get("/forecast")
+  at = listed(reply, "members", ["member_id"]).find("{buyer.id}") else panic("all are listed")
+  listed(reply, "members", [
+    "status", "gallons_left", "gallons_needed", "shortfall", "runs_out_on", "rate_from",
+    "level_known_on",
+  ])[at]
+}
+
+test "a small delivery is no longer taken for a small burn, once it's marked as a part fill" {
+  with_server(() => {
+    acme = after_a_cold_year()
+    (ann, bo) = (member_with("ann", acme, 750), member_with("bo", acme, 750))
+    for buyer in [ann, bo] {
+      for day in ["2026-11-07", "2026-12-07"] { _ = bring(acme, buyer, day, 150) }
+    }
+
+    last = bring(acme, ann, "2027-01-06", 60)
+    for other in [acme, ann] { expect set_filled(other.client, last, false).status() == 403 }
+    expect outlook_of(ann) == "covered 390.0 255.5 0.0 null fills 2027-01-06"
+
+    ledger = ann.client.get("/ledger").body
+    expect set_filled(coordinator(), last, false).status() == 204
+    _ = bring(acme, bo, "2027-01-06", 60, filled: false)
+    for buyer in [ann, bo] {
+      expect outlook_of(buyer) == "at_risk 390.0 455.0 65.0 2027-03-19 fills 2026-12-07"
+    }
+
+    expect ann.client.get("/ledger").body == ledger
+  })
+}
+
+test "outside oil counts toward the burn rate, until it's deleted" {
+  with_server(() => {
+    acme = after_a_cold_year()
+    bob = member_with("bob", acme, 600)
+    for day in ["2026-11-07", "2027-01-06"] { _ = bring(acme, bob, day, 150) }
+    without = "covered 300.0 182.5 0.0 null fills 2027-01-06"
+    expect outlook_of(bob) == without
+
+    buy_outside(bob, "2026-12-07", 150)
+    expect outlook_of(bob) == "at_risk 300.0 365.0 65.0 2027-03-20 fills 2027-01-06"
+    expect bob.client.delete("/members/{bob.id}/outside/2026-12-07").status() == 204
+    expect outlook_of(bob) == without
+  })
+}
+
+test "tickets alone decide which lines count, whether or not they filled the tank" {
+  with_server(() => {
+    (acme, best) = (after_a_cold_year(), dealer("best"))
+    bea = member_with("bea", acme, 700)
+    for day in ["2026-11-07", "2026-12-07"] { _ = bring(acme, bea, day, 150) }
+    buy_outside(bea, "2027-01-06", 150)
+    expect outlooks() == ["covered 400.0 0.0 365.0 0.0 null"]
+
+    _ = created(add_line(bea, best, "fixed", 100, 3.5))
+    expect outlooks() == ["covered 400.0 100.0 365.0 0.0 null"]
+    _ = bring(best, bea, "2026-12-20", 30, filled: false)
+    expect outlooks() == ["at_risk 70.0 400.0 401.5 331.5 2027-01-26"]
+  })
+}
+
+test "a day is a fill if any of its deliveries is, from a dealer or from outside" {
+  with_server(() => {
+    acme = after_a_cold_year()
+    ann = member_with("ann", acme, 750)
+    (by_ticket, by_outside, expected) = each(
+      (true, false, "covered 500.0 365.0 0.0 null fills 2027-01-06"),
+      (false, true, "covered 500.0 365.0 0.0 null fills 2027-01-06"),
+      (false, false, "unknown 500.0 null null null null 2026-12-07"),
+    )
+    _ = bring(acme, ann, "2026-12-07", 150)
+    _ = bring(acme, ann, "2027-01-06", 100, by_ticket)
+    buy_outside(ann, "2027-01-06", 50, by_outside)
+    expect outlook_of(ann) == expected
+  })
+}
+
+test "a part fill can't leave less than no room" {
+  with_server(() => {
+    acme = after_a_cold_year()
+    eve = member_with("eve", acme, 1000)
+    for day in ["2026-11-07", "2026-12-07"] { _ = bring(acme, eve, day, 150) }
+    _ = bring(acme, eve, "2026-12-17", 100, filled: false)
+    expect outlook_of(eve) == "covered 600.0 465.0 0.0 null fills 2026-12-07"
+  })
+}
+
+test "after a part fill, a level that was last known over 60 days ago doesn't cover a member" {
+  with_server(() => {
+    acme = after_a_cold_year()
+    flo = member_with("flo", acme, 1000)
+    (fills, without, expected) = each(
+      (
+        ["2026-10-08", "2026-11-07"],
+        "covered 700.0 665.0 0.0 null fills 2026-11-07",
+        "unknown 600.0 565.0 0.0 null fills 2026-11-07",
+      ),
+      (
+        ["2026-10-09", "2026-11-08"],
+        "covered 700.0 660.0 0.0 null fills 2026-11-08",
+        "covered 600.0 560.0 0.0 null fills 2026-11-08",
+      ),
+    )
+    for day in fills { _ = bring(acme, flo, day, 150) }
+    expect outlook_of(flo) == without
+    _ = bring(acme, flo, "2026-12-07", 100, filled: false)
+    expect outlook_of(flo) == expected
+  })
+}
+
 // ## Members who share dealers
 
 data Club { ann: Person, bo: Person, acme: Person, bell: Person }

@@ -2,7 +2,7 @@
 import json { Json }
 import time { Date }
 import ./split { Delivery, Line }
-import ./tank { Burn, Record }
+import ./tank { Burn, Record, Source }
 import ./units { Gallons, Volume }
 import ./weather { Day }
 
@@ -19,6 +19,8 @@ pub data Outlook {
   gallons_needed: Volume? = none,
   shortfall: Volume? = none,
   runs_out_on: Date? = none,
+  rate_from: Source? = none,
+  level_known_on: Date? = none,
 }
 
 pub Outlook is Json { writes_null = true }
@@ -26,10 +28,24 @@ pub Outlook is Json { writes_null = true }
 // A line with the gallons that it has left, and its dealer.
 pub data Held { dealer_id: Int, line: Line }
 
+// After a part fill the level is only worked out, and that can't be trusted for longer than this.
+const trusted_days = 60
+
 // ## The terms of the claims, in tenths of a gallon
 
-spec fn room_on(records: [Record], days: [Day], burn: Burn?, at: Int) -> Int {
-  if burn is some(rate) { tank.room_on(records, days, rate, at) } else { 0 }
+// The records from the latest known day on, or none at all.
+spec fn since_known(records: [Record]) -> [Record] {
+  records[records.find_last_where(it => tank.is_known(it)) else records.size..]
+}
+
+spec fn room_on(since: [Record], days: [Day], burn: Burn?, at: Int) -> Int {
+  if burn is some(rate) { tank.room_on(since, days, rate, at) } else { 0 }
+}
+
+spec fn is_well_founded(since: [Record], days: [Day], today: Int) -> Bool {
+  known = since.first() else return false
+  not tank.has_guess(tank.after(days, known.at, days.size - 1))
+    and (today - known.at <= 60 or every it in since[1..] { it.gallons == 0 })
 }
 
 spec fn delivered_before(deliveries: [Delivery], day: Date) -> Int {
@@ -42,20 +58,21 @@ spec fn are_in_order(days: [Day]) -> Bool {
   }
 }
 
-// This line had begun by the member's latest delivery day, and only other dealers came that day.
-spec fn is_passed_by(it: Held, fills: [Record], days: [Day]) -> Bool {
-  latest = fills.last() else return false
+// This line had begun by the day of the member's latest ticket, and only other dealers came that
+// day.
+spec fn is_passed_by(it: Held, records: [Record], days: [Day]) -> Bool {
+  latest = records.last_where(record => not record.dealer_ids.is_empty()) else return false
   latest.at < days.size
     and it.line.starts_on <= days[latest.at].date
     and every id in latest.dealer_ids { id != it.dealer_id }
 }
 
-spec fn counted(held: [Held], fills: [Record], days: [Day]) -> [Line] {
-  held.filter(it => not is_passed_by(it, fills, days)).map(it => it.line)
+spec fn counted(held: [Held], records: [Record], days: [Day]) -> [Line] {
+  held.filter(it => not is_passed_by(it, records, days)).map(it => it.line)
 }
 
-spec fn left_out(held: [Held], fills: [Record], days: [Day], today: Date) -> Int {
-  held.sum(it => if is_passed_by(it, fills, days) and today <= it.line.ends_on {
+spec fn left_out(held: [Held], records: [Record], days: [Day], today: Date) -> Int {
+  held.sum(it => if is_passed_by(it, records, days) and today <= it.line.ends_on {
     it.line.gallons.units
   } else {
     0
@@ -74,16 +91,19 @@ pub fn assess(held: [Held], records: [Record], days: [Day], today: Size) -> Outl
   spec lines = counted(held, records, days)
   spec first_day = days[today].date
   spec last_day = days[days.size - 1].date
-  spec ahead = if records.last() is some(fill) { days[fill.at + 1..] } else { days }
+  spec since = since_known(records)
   spec rate = tank.burn_rate(records, days, today)
-  spec need = room_on(records, days, rate, days.size - 1)
+  spec need = room_on(since, days, rate, days.size - 1)
 
   claim result.gallons_left.units == split.protected(lines, first_day, last_day)
   claim result.gallons_elsewhere.units == left_out(held, records, days, first_day)
   claim (result.status == :out) == (result.gallons_left == 0)
 
-  // With a rate to go on, a member needs the room that their tank will have by spring.
-  claim (result.gallons_needed is not none) == (rate is not none)
+  claim result.rate_from == rate?.from
+  claim result.level_known_on == since.first().map(known => days[known.at].date)
+
+  // With a rate and a known day, a member needs the room that their tank will have by spring.
+  claim (result.gallons_needed is not none) == (rate is not none and not since.is_empty())
   claim (result.shortfall is not none) == (result.gallons_needed is not none)
   claim if result.gallons_needed is some(needed) { needed.units == need }
 
@@ -92,14 +112,17 @@ pub fn assess(held: [Held], records: [Record], days: [Day], today: Size) -> Outl
   claim (result.runs_out_on is not none) == (result.shortfall is some(short) and short > 0)
   claim (result.status == :at_risk) == (result.gallons_left > 0 and result.runs_out_on is not none)
   claim (result.status == :covered)
-    == (result.gallons_left > 0 and result.shortfall == some(0) and not tank.has_guess(ahead))
+    == (result.gallons_left > 0
+      and result.shortfall == some(0)
+      and is_well_founded(since, days, today))
   claim if result.runs_out_on is some(day) { first_day <= day and day <= last_day }
 
   // Nobody is called covered on too little history, or on guessed weather.
   claim if result.status == :covered {
-    records.size >= 2
+    records.count(it => tank.is_known(it)) >= 2
+      and not since.is_empty()
       and result.gallons_left > 0
-      and every day in days[records[records.size - 1].at + 1..] { not day.is_guess }
+      and every day in days[since[0].at + 1..] { not day.is_guess }
   }
 
   // Nor is anyone who needs more than they have.
@@ -110,7 +133,7 @@ pub fn assess(held: [Held], records: [Record], days: [Day], today: Size) -> Outl
   // Gallons that have lapsed by some day don't count toward what's burned from that day on.
   claim if result.shortfall is some(short) {
     every at in today + 1..days.size {
-      need - room_on(records, days, rate, at - 1)
+      need - room_on(since, days, rate, at - 1)
         <= split.protected(lines, days[at].date, last_day) + short.units
     }
   }
@@ -118,7 +141,7 @@ pub fn assess(held: [Held], records: [Record], days: [Day], today: Size) -> Outl
   // Nor do those that haven't begun. The tank can only wait for one usual delivery.
   claim if result.shortfall is some(short) and rate is some(burn) {
     every at in today..days.size {
-      room_on(records, days, rate, at) - burn.usual.units
+      room_on(since, days, rate, at) - burn.usual.units
         <= split.protected(lines, first_day, days[at].date) + short.units
     }
   }
@@ -133,12 +156,16 @@ pub fn assess(held: [Held], records: [Record], days: [Day], today: Size) -> Outl
   (counting, gallons_elsewhere) = set_aside(held, records, days, date)
   usable = counting.filter(line => line.ends_on >= date and line.starts_on <= spring)
   gallons_left = usable.sum(line => Volume(line.gallons))
-  burn = tank.burn_rate(records, days, today) else {
+  found = tank.burn_rate(records, days, today)
+  latest_known = records.find_last_where(record => record.room() is not none)
+  (rate_from, level_known_on) = (found?.from, latest_known.map(i => days[records[i].at].date))
+  (some(burn), some(known)) = (found, latest_known) else {
     status: Status = if gallons_left > 0 { :unknown } else { :out }
-    return Outlook { status, gallons_left, gallons_elsewhere }
+    return Outlook { status, gallons_left, gallons_elsewhere, rate_from, level_known_on }
   }
 
-  expected = expected_deliveries(tank.rooms(records, days, burn, today), days[today..], burn.usual)
+  rooms = tank.rooms(records[known..], days, burn, today)
+  expected = expected_deliveries(rooms, days[today..], burn.usual)
   at_market = split.at_market(usable, expected)
   prove every it in expected { date <= it.day and it.day <= spring }
   prove split.delivered(expected, date, spring) == expected.sum(it => it.gallons.units)
@@ -160,26 +187,38 @@ pub fn assess(held: [Held], records: [Record], days: [Day], today: Size) -> Outl
     status: status_of(
       gallons_left > 0,
       runs_out_on is not none,
-      days[records[records.size - 1].at + 1..].any(day => day.is_guess),
+      rests_on_guess(records[known..], days, today),
     ),
     gallons_left,
     gallons_elsewhere,
     gallons_needed: expected.sum(delivery => Volume(delivery.gallons)),
     shortfall: at_market.sum(),
     runs_out_on,
+    rate_from,
+    level_known_on,
   }
 }
 
-// Whoever came last is expected again, and so is the dealer of a line that begins after that.
-// Returns their lines, and the gallons of the others that haven't ended.
-fn set_aside(held: [Held], fills: [Record], days: [Day], today: Date) -> (List<Line>, Volume) {
-  proved require every fill in fills { fill.at < days.size }
-  claim result.0 == counted(held, fills, days)
-  claim result.1.units == left_out(held, fills, days, today)
+// `since` begins with the latest known day.
+fn rests_on_guess(since: [Record], days: [Day], today: Size) -> Bool {
+  proved require not since.is_empty() and since[0].at <= today < days.size
+  claim result == not is_well_founded(since, days, today)
 
+  days[since[0].at + 1..].any(day => day.is_guess)
+    or (today - since[0].at > trusted_days and since[1..].any(record => record.gallons > 0))
+}
+
+// Whoever sent the latest ticket is expected again, and so is the dealer of a line that begins
+// after that. Returns their lines, and the gallons of the others that haven't ended.
+fn set_aside(held: [Held], records: [Record], days: [Day], today: Date) -> (List<Line>, Volume) {
+  proved require every record in records { record.at < days.size }
+  claim result.0 == counted(held, records, days)
+  claim result.1.units == left_out(held, records, days, today)
+
+  latest_ticket = records.last_where(record => not record.dealer_ids.is_empty())
   var counting = List<Line>(), elsewhere: Volume = 0
   for it in held {
-    counts = if fills.last() is some(latest) {
+    counts = if latest_ticket is some(latest) {
       latest.dealer_ids.has(it.dealer_id) or it.line.starts_on > days[latest.at].date
     } else {
       true

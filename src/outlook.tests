@@ -1,4 +1,4 @@
-import ./tank { Filled }
+import ./tank { Delivered }
 import ./weather { Degrees }
 
 // Days are counted from January 1. The tests stand on day 30, and spring is day 78.
@@ -14,7 +14,9 @@ fn line_of(gallons: Gallons, from: Int = 0, to: Int = 120, id: Int = 1) -> Line 
   Line { id, kind: :fixed, gallons, price: 3, starts_on: date(from), ends_on: date(to) }
 }
 
-fn fill_of(at: Size, gallons: Filled) -> Record { Record { at, gallons, dealer_ids: [1] } }
+fn fill_of(at: Size, gallons: Delivered) -> Record {
+  Record { at, gallons, filled: true, dealer_ids: [1] }
+}
 
 // That's 5 gallons a day, so 100 more are due on days 40 and 60, and 90 on day 78.
 const steady: List<Record> = [fill_of(0, 180), fill_of(20, 100)]
@@ -31,6 +33,8 @@ test "the oil burned since the last delivery counts, to the last tenth" {
     gallons_elsewhere: 0,
     gallons_needed: 290,
     shortfall: 0,
+    rate_from: :fills,
+    level_known_on: date(20),
   }
 
   expect outlook_for([line_of(289.9)]).runs_out_on == date(78)
@@ -41,6 +45,8 @@ test "the oil burned since the last delivery counts, to the last tenth" {
     gallons_needed: 290,
     shortfall: 140,
     runs_out_on: date(60),
+    rate_from: :fills,
+    level_known_on: date(20),
   }
 }
 

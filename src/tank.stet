@@ -1,22 +1,35 @@
 // Works out how fast one member burns oil, and how much room their tank will have. Room is what it
 // would take to fill the tank at a day's end.
+import json { Json }
 import ./units { Volume }
 import ./weather { Day, Degrees }
 
-pub type Filled = Volume where it > 0
+pub type Delivered = Volume where it >= 0
 
-// All that was delivered on one day, which is given by its position in the list of days.
-pub data Record { at: Size, gallons: Filled, dealer_ids: List<Int> }
+// All that's recorded for one day, which is given by its position in the list of days. It's
+// `filled` if any of its deliveries filled the tank. Outside oil has no dealer.
+pub data Record { at: Size, gallons: Delivered, filled: Bool, dealer_ids: List<Int> }
+
+pub type Source = fills
+pub Source is Json
 
 // So many gallons are burned for so many degree days, and a delivery usually brings `usual`.
-pub data Burn { gallons: Volume, degree_days: Degrees, usual: Volume }
+pub data Burn { from: Source, gallons: Volume, degree_days: Degrees, usual: Volume }
   where gallons >= 0 and degree_days > 0 and usual >= 0
 
-// The totals over some spans between one fill and the next.
-data Usage { gallons: Volume = 0, degree_days: Degrees = 0, spans: Int = 0 }
+// The totals over some spans between one known day and another.
+data Usage {
+  burned: Volume = 0,
+  degree_days: Degrees = 0,
+  delivered: Volume = 0,
+  delivery_days: Int = 0,
+}
 
 // That's a few winter days. A rate that's taken from fewer says nothing about a season.
 const least_degree_days: Degrees = 100
+
+// For a member who had no delivery in the spans that their rate is from.
+const typical_delivery: Volume = 150
 
 // ## The terms of the claims, in tenths of a gallon and of a degree day
 
@@ -38,11 +51,59 @@ pub spec fn after(days: [Day], from: Int, to: Int) -> [Day] {
   if 0 <= from <= to < days.size { days[from + 1..to + 1] } else { [] }
 }
 
-// The room at the end of day `at`, if nothing more is delivered.
-pub spec fn room_on(records: [Record], days: [Day], burn: Burn, at: Int) -> Int {
-  last = records.last() else return 0
-  (burn.gallons.units * cold_of(after(days, last.at, at))).ceil_div(burn.degree_days.units)
+pub spec fn is_known(record: Record) -> Bool { record.filled }
+
+pub spec fn known_room(_record: Record) -> Int { 0 }
+
+pub spec fn delivered_in(records: [Record]) -> Int { records.sum(record => record.gallons.units) }
+
+spec data Totals { burned: Int, cold: Int, delivered: Int, delivery_days: Int }
+
+// Adds up the spans from each fill to the next, among the first `count` records.
+spec fn totals(records: [Record], days: [Day], count: Int) -> Totals {
+  if count < 1 or count > records.size {
+    return Totals { burned: 0, cold: 0, delivered: 0, delivery_days: 0 }
+  }
+
+  (so_far, last) = (totals(records, days, count - 1), records[count - 1])
+  if not last.filled { return so_far }
+  first = records[..count - 1].find_last_where(it => it.filled) else return so_far
+  (span, within) = (after(days, records[first].at, last.at), records[first + 1..count])
+  if has_guess(span) { return so_far }
+  Totals {
+    burned: so_far.burned + delivered_in(within),
+    cold: so_far.cold + cold_of(span),
+    delivered: so_far.delivered + delivered_in(within),
+    delivery_days: so_far.delivery_days + within.count(it => it.gallons > 0),
+  }
 }
+
+spec fn is_measured_by(burn: Burn, used: Totals) -> Bool {
+  burn.gallons.units == used.burned
+    and burn.degree_days.units == used.cold
+    and burn.usual.units
+      == if used.delivery_days > 0 { used.delivered.ceil_div(used.delivery_days) } else { 1500 }
+}
+
+// `since` begins with the latest known day. This is the room after its first `count` records, times
+// the rate's degree days.
+spec fn exact_room(since: [Record], days: [Day], burn: Burn, count: Int) -> Int {
+  if count < 1 or count > since.size { return 0 }
+  if count == 1 { return known_room(since[0]) * burn.degree_days.units }
+  grown = exact_room(since, days, burn, count - 1)
+    + burn.gallons.units * cold_of(after(days, since[count - 2].at, since[count - 1].at))
+  max(grown - since[count - 1].gallons.units * burn.degree_days.units, 0)
+}
+
+// The room at the end of day `at`, if nothing more is delivered.
+pub spec fn room_on(since: [Record], days: [Day], burn: Burn, at: Int) -> Int {
+  last = since.last() else return 0
+  grown = exact_room(since, days, burn, since.size)
+    + burn.gallons.units * cold_of(after(days, last.at, at))
+  grown.ceil_div(burn.degree_days.units)
+}
+
+// ## The terms of rule 15, where every delivery is a fill
 
 // The days whose oil fill `i` replaced.
 spec fn span_of(fills: [Record], days: [Day], i: Int) -> [Day] {
@@ -69,47 +130,89 @@ spec fn past_spans(fills: [Record], days: [Day], count: Int) -> Int {
 
 // ## The burn rate
 
-// Returns none if there's too little to go on. A span with a guessed day in it is left out.
+// Returns none if there's too little to go on.
 pub fn burn_rate(records: [Record], days: [Day], today: Size) -> Burn? {
   proved require is_history(records, days, today)
-  claim (result is not none) == (past_cold(records, days, records.size) >= 1000)
-  claim if result is some(burn) {
-    burn.gallons.units == past_gallons(records, days, records.size)
-      and burn.degree_days.units == past_cold(records, days, records.size)
-      and burn.usual.units
-        == burn.gallons.units.ceil_div(max(past_spans(records, days, records.size), 1))
+
+  spec by_fills = totals(records, days, records.size)
+  claim (result is not none) == (by_fills.cold >= 1000)
+  claim if result is some(burn) { burn.from == :fills and is_measured_by(burn, by_fills) }
+
+  // If every delivery filled the tank, each is what was burned since the one before.
+  claim if every record in records { record.filled and record.gallons > 0 } {
+    if result is some(burn) {
+      burn.from == :fills
+        and burn.gallons.units == past_gallons(records, days, records.size)
+        and burn.degree_days.units == past_cold(records, days, records.size)
+        and burn.degree_days >= 100
+        and burn.usual.units
+          == burn.gallons.units.ceil_div(max(past_spans(records, days, records.size), 1))
+    } else {
+      past_cold(records, days, records.size) < 1000
+    }
   }
+
+  fills = measure(records, days, today)
+  if fills.degree_days >= least_degree_days { fills.burn(:fills) } else { none }
+}
+
+fn measure(records: [Record], days: [Day], today: Size) -> Usage {
+  proved require is_history(records, days, today)
+
+  spec used = totals(records, days, records.size)
+  claim result.burned.units == used.burned and result.degree_days.units == used.cold
+  claim result.delivered.units == used.delivered and result.delivery_days == used.delivery_days
 
   var usage = Usage {}
-  for i in 1..records.size {
-    span = days[records[i - 1].at + 1..records[i].at + 1]
+  for i, last in records {
+    if not last.filled { continue }
+    first = records[..i].find_last_where(it => it.filled) else continue
+    (span, within) = (days[records[first].at + 1..last.at + 1], records[first + 1..i + 1])
     if span.any(day => day.is_guess) { continue }
-    usage.gallons += records[i].gallons
+
+    delivered = within.sum(it => Volume(it.gallons))
+    usage.burned += delivered
     usage.degree_days += span.sum(day => day.degree_days)
-    usage.spans += 1
+    usage.delivered += delivered
+    usage.delivery_days += within.count(it => it.gallons > 0)
   }
 
-  if usage.degree_days < least_degree_days { return none }
-  Burn {
-    gallons: usage.gallons,
-    degree_days: usage.degree_days,
-    usual: usage.gallons.div(usage.spans, :up),
-  }
+  usage
+}
+
+fn Usage.burn(self, from: Source) -> Burn {
+  usual = if @delivery_days > 0 { @delivered.div(@delivery_days, :up) } else { typical_delivery }
+  Burn { from, gallons: @burned, degree_days: @degree_days, usual }
 }
 
 // ## Room
 
-// Returns the room at the end of each day from today on, if nothing more is delivered.
-pub fn rooms(records: [Record], days: [Day], burn: Burn, today: Size) -> List<Volume> {
-  proved require is_history(records, days, today) and not records.is_empty()
+// Returns none if that day's records don't show it.
+pub fn Record.room(self) -> Volume? {
+  claim (result is not none) == is_known(self)
+  claim if result is some(room) { room.units == known_room(self) and room >= 0 }
+
+  if @filled { 0 } else { none }
+}
+
+// Returns the room at the end of each day from today on, if nothing more is delivered. `since`
+// begins with the latest known day, so any later delivery is a part fill.
+pub fn rooms(since: [Record], days: [Day], burn: Burn, today: Size) -> List<Volume> {
+  proved require is_history(since, days, today) and not since.is_empty() and is_known(since[0])
   claim result.size == days.size - today
-  claim every k in 0..result.size { result[k].units == room_on(records, days, burn, today + k) }
+  claim every k in 0..result.size { result[k].units == room_on(since, days, burn, today + k) }
   claim every room in result { room >= 0 }
   claim every k in 1..result.size { result[k - 1] <= result[k] }
 
   // This is in tenths of a gallon, times the rate's degree days, so that nothing is rounded.
   scale = burn.degree_days.units
-  var exact = burn.scaled(days[records[records.size - 1].at + 1..today + 1])
+  var exact = (since[0].room() else panic("that day is known")).units * scale
+  for i in 1..since.size {
+    exact += burn.scaled(days[since[i - 1].at + 1..since[i].at + 1])
+    exact = max(exact - since[i].gallons.units * scale, 0)
+  }
+
+  exact += burn.scaled(days[since[since.size - 1].at + 1..today + 1])
   var ahead: List<Volume> = [Volume.units(exact.ceil_div(scale))]
   for at in today + 1..days.size {
     exact += burn.scaled(days[at..at + 1])
