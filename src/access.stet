@@ -210,6 +210,8 @@ pub fn own_readings(by: ForMember) -> sql.Writable<Readings, sql.Everyone> {
   of_member<Readings>(by)
 }
 
+pub fn all_readings(_: Coordinator) -> sql.Rows<Readings> { Readings.rows().read_only() }
+
 pub type OutsideOil {}
 
 OutsideOil is tables.Shared {

@@ -11,8 +11,8 @@ import ./access { Coordinator, User }
 import ./contracts
 import ./outlook { Held, Outlook }
 import ./split { Line }
-import ./tank { Record }
-import ./units { Volume }
+import ./tank { Gauge, Record }
+import ./units { Gallons, Percent, Volume }
 import ./weather { Reading }
 
 // It covers the whole club in one reply, since the order depends on every member.
@@ -38,6 +38,22 @@ data MemberDay is Row {
   gallons: Volume,
   filled: Bool,
   dealer_ids: List<Int>,
+  tank_gallons: Gallons?,
+  percent: Percent?,
+}
+
+fn MemberDay.record(self, first: Date) -> Record {
+  Record {
+    at: time.days_between(first, @day),
+    gallons: @gallons,
+    filled: @filled,
+    dealer_ids: @dealer_ids,
+    gauge: if (@tank_gallons, @percent) is (some(tank_gallons), some(percent)) {
+      Gauge { tank_gallons, percent }
+    } else {
+      none
+    },
+  }
 }
 
 fn next_spring(today: Date) -> Date {
@@ -65,13 +81,7 @@ fn show_forecast(by: Coordinator, edit tx: Tx, wanted: Wanted) -> Forecast {
   var outlooks = members.map(member => {
     own_lines =
       (lines.get(member.id) else []).map(row => Held { dealer_id: row.dealer_id, line: row.line })
-    own_records = (records.get(member.id) else []).map(row => Record {
-      at: time.days_between(first, row.day),
-      gallons: row.gallons,
-      filled: row.filled,
-      dealer_ids: row.dealer_ids,
-    })
-
+    own_records = (records.get(member.id) else []).map(row => row.record(first))
     found = outlook.assess(own_lines, own_records, days, history_days)
     MemberOutlook { member_id: member.id, name: member.name, outlook: Flat(found) }
   })
@@ -90,15 +100,20 @@ fn lines_left(edit tx: Tx, user: User, today: Date) -> List<MemberLine> {
 }
 
 // A member has one tank, so this takes their deliveries from all dealers and from outside together.
+// A day has at most one reading.
 fn records_between(edit tx: Tx, by: Coordinator, first: Date, last: Date) -> List<MemberDay> {
   tx.all<MemberDay>("""
     select member_id, day, sum(gallons) as gallons, bool_or(filled) as filled,
-      array_remove(array_agg(dealer_id), null) as dealer_ids
+      array_remove(array_agg(dealer_id), null) as dealer_ids,
+      max(tank_gallons) as tank_gallons, max(percent) as percent
     from (
-      select member_id, delivered_on as day, gallons, filled, dealer_id
+      select member_id, delivered_on as day, gallons, filled, dealer_id,
+        null::numeric as tank_gallons, null::numeric as percent
       from {access.tickets(access.as_user(by))} where not is_void
       union all
-      select member_id, day, gallons, filled, null from {access.all_outside_oil(by)}
+      select member_id, day, gallons, filled, null, null, null from {access.all_outside_oil(by)}
+      union all
+      select member_id, day, 0, false, null, tank_gallons, percent from {access.all_readings(by)}
     ) recorded
     where day between {first} and {last} group by member_id, day order by day
     """)

@@ -1677,6 +1677,78 @@ test "after a part fill, a level that was last known over 60 days ago doesn't co
   })
 }
 
+fn orders_small_amounts(seller: Person, gallons: Volume) -> Person {
+  cy = member_with("cy", seller, gallons)
+  for day in ["2026-11-20", "2026-12-20"] { _ = bring(seller, cy, day, 100, filled: false) }
+  cy
+}
+
+test "a member who never fills the tank gets a forecast from their gauge" {
+  with_server(() => {
+    (line, before, expected) = each(
+      (Volume(600), "unknown 400.0", "at_risk 400.0 527.5 127.5 2027-03-08 gauge 2027-01-06"),
+      (730, "unknown 530.0", "covered 530.0 527.5 0.0 null gauge 2027-01-06"),
+    )
+    cy = orders_small_amounts(after_a_cold_year(), line)
+    expect outlook_of(cy) == "{before} null null null null null"
+
+    read_gauge(cy, "2026-11-07", 75)
+    read_gauge(cy, "2027-01-06", 35)
+    expect outlook_of(cy) == expected
+
+    // The span that this begins has a negative burn.
+    read_gauge(cy, "2026-11-01", 25)
+    expect outlook_of(cy) == expected
+  })
+}
+
+test "a reading moves the level, unless it's from a delivery day" {
+  with_server(() => {
+    acme = after_a_cold_year()
+    ed = member_with("ed", acme, 850)
+    deliver_monthly(acme, ed, [150, 150, 150])
+    by_tickets = "covered 400.0 365.0 0.0 null fills 2027-01-06"
+    expect outlook_of(ed) == by_tickets
+
+    read_gauge(ed, "2027-01-06", 20)
+    expect outlook_of(ed) == by_tickets
+    read_gauge(ed, "2027-01-07", 80)
+    expect outlook_of(ed) == "at_risk 400.0 410.0 10.0 2027-03-20 fills 2027-01-07"
+  })
+}
+
+test "a reading after a part fill covers a member again, if no oil came that day" {
+  with_server(() => {
+    acme = after_a_cold_year()
+    flo = member_with("flo", acme, 1000)
+    for day in ["2026-10-08", "2026-11-07"] { _ = bring(acme, flo, day, 150) }
+    _ = bring(acme, flo, "2026-12-07", 100, filled: false)
+    read_gauge(flo, "2026-12-07", 80)
+    expect outlook_of(flo) == "unknown 600.0 565.0 0.0 null fills 2026-11-07"
+
+    read_gauge(flo, "2027-01-06", 20)
+    void(bring(acme, flo, "2027-01-06", 200))
+    expect outlook_of(flo) == "covered 600.0 565.0 0.0 null fills 2027-01-06"
+    buy_outside(flo, "2027-01-06", 10, filled: false)
+    expect outlook_of(flo) == "unknown 600.0 555.0 0.0 null fills 2026-11-07"
+  })
+}
+
+test "a reading or outside oil counts until it's over 730 days old" {
+  with_server(() => {
+    ann = member_with("ann", after_a_cold_year(), 100)
+    if each(true, false) {
+      read_gauge(ann, "2025-01-07", 50)
+    } else {
+      buy_outside(ann, "2025-01-07", 50)
+    }
+
+    expect outlook_of(ann) == "unknown 100.0 null null null null 2025-01-07"
+    wait(24h)
+    expect outlook_of(ann) == "unknown 100.0 null null null null null"
+  })
+}
+
 // ## Members who share dealers
 
 data Club { ann: Person, bo: Person, acme: Person, bell: Person }

@@ -157,7 +157,7 @@ pub fn assess(held: [Held], records: [Record], days: [Day], today: Size) -> Outl
   usable = counting.filter(line => line.ends_on >= date and line.starts_on <= spring)
   gallons_left = usable.sum(line => Volume(line.gallons))
   found = tank.burn_rate(records, days, today)
-  latest_known = records.find_last_where(record => record.room() is not none)
+  latest_known = records.find_last_where(record => record.shows_room())
   (rate_from, level_known_on) = (found?.from, latest_known.map(i => days[records[i].at].date))
   (some(burn), some(known)) = (found, latest_known) else {
     status: Status = if gallons_left > 0 { :unknown } else { :out }

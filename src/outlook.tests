@@ -1,4 +1,5 @@
-import ./tank { Delivered }
+import ./tank { Delivered, Gauge }
+import ./units { Percent }
 import ./weather { Degrees }
 
 // Days are counted from January 1. The tests stand on day 30, and spring is day 78.
@@ -88,6 +89,24 @@ test "guessed weather still warns, and a guessed span doesn't skew the rate" {
 
   fills = [fill_of(0, 1), fill_of(10, 1), fill_of(20, 50)]
   expect outlook_for([line_of(999)], fills, winter(30, [5])).gallons_needed == 290
+}
+
+fn reading_of(at: Size, percent: Percent, tank_gallons: Gallons = 250) -> Record {
+  Record { at, gallons: 0, filled: false, dealer_ids: [], gauge: Gauge { tank_gallons, percent } }
+}
+
+test "a gauge gives a rate from 1,000 degree days, if it has fallen" {
+  plenty = [line_of(999)]
+  fallen = [reading_of(0, 80), reading_of(20, 40)]
+  expect outlook_for(plenty, fallen, winter(50)).gallons_needed == 440
+  expect outlook_for(plenty, fallen, winter(49.9)).rate_from is none
+  expect outlook_for(plenty, fallen, winter(50, [20])).rate_from is none
+  expect outlook_for(plenty, [reading_of(0, 80), reading_of(20, 80)], winter(50)).rate_from is none
+}
+
+test "a reading's room is rounded up, and may call for a delivery today" {
+  found = outlook_for([line_of(150)], steady + [reading_of(30, 37.9, tank_gallons: 275.1)])
+  expect found.gallons_needed == 410.9 and found.runs_out_on == date(30)
 }
 
 type Past = Int where 0 <= it <= 30

@@ -1,16 +1,23 @@
 // Works out how fast one member burns oil, and how much room their tank will have. Room is what it
 // would take to fill the tank at a day's end.
 import json { Json }
-import ./units { Volume }
+import ./units { Gallons, Percent, Volume }
 import ./weather { Day, Degrees }
 
 pub type Delivered = Volume where it >= 0
+pub data Gauge { tank_gallons: Gallons, percent: Percent }
 
 // All that's recorded for one day, which is given by its position in the list of days. It's
 // `filled` if any of its deliveries filled the tank. Outside oil has no dealer.
-pub data Record { at: Size, gallons: Delivered, filled: Bool, dealer_ids: List<Int> }
+pub data Record {
+  at: Size,
+  gallons: Delivered,
+  filled: Bool,
+  dealer_ids: List<Int>,
+  gauge: Gauge? = none,
+}
 
-pub type Source = fills
+pub type Source = fills | gauge
 pub Source is Json
 
 // So many gallons are burned for so many degree days, and a delivery usually brings `usual`.
@@ -27,6 +34,9 @@ data Usage {
 
 // That's a few winter days. A rate that's taken from fewer says nothing about a season.
 const least_degree_days: Degrees = 100
+
+// Gauges are coarse, so it takes more cold for their error to be small beside the burn.
+const least_gauge_degree_days: Degrees = 1_000
 
 // For a member who had no delivery in the spans that their rate is from.
 const typical_delivery: Volume = 150
@@ -51,27 +61,38 @@ pub spec fn after(days: [Day], from: Int, to: Int) -> [Day] {
   if 0 <= from <= to < days.size { days[from + 1..to + 1] } else { [] }
 }
 
-pub spec fn is_known(record: Record) -> Bool { record.filled }
+pub spec fn is_known(record: Record) -> Bool {
+  record.filled or (record.gallons == 0 and record.gauge is not none)
+}
 
-pub spec fn known_room(_record: Record) -> Int { 0 }
+pub spec fn known_room(record: Record) -> Int {
+  if record.filled { return 0 }
+  gauge = record.gauge else return 0
+  (gauge.tank_gallons.units * (1000 - gauge.percent.units)).ceil_div(1000)
+}
+
+spec fn is_end(record: Record, from: Source) -> Bool {
+  if from == :fills { record.filled } else { is_known(record) }
+}
 
 pub spec fn delivered_in(records: [Record]) -> Int { records.sum(record => record.gallons.units) }
 
 spec data Totals { burned: Int, cold: Int, delivered: Int, delivery_days: Int }
 
-// Adds up the spans from each fill to the next, among the first `count` records.
-spec fn totals(records: [Record], days: [Day], count: Int) -> Totals {
+// Adds up the spans from each fill or known day to the next, among the first `count` records.
+spec fn totals(records: [Record], days: [Day], from: Source, count: Int) -> Totals {
   if count < 1 or count > records.size {
     return Totals { burned: 0, cold: 0, delivered: 0, delivery_days: 0 }
   }
 
-  (so_far, last) = (totals(records, days, count - 1), records[count - 1])
-  if not last.filled { return so_far }
-  first = records[..count - 1].find_last_where(it => it.filled) else return so_far
+  (so_far, last) = (totals(records, days, from, count - 1), records[count - 1])
+  if not is_end(last, from) { return so_far }
+  first = records[..count - 1].find_last_where(it => is_end(it, from)) else return so_far
   (span, within) = (after(days, records[first].at, last.at), records[first + 1..count])
-  if has_guess(span) { return so_far }
+  burned = delivered_in(within) + known_room(last) - known_room(records[first])
+  if has_guess(span) or burned < 0 { return so_far }
   Totals {
-    burned: so_far.burned + delivered_in(within),
+    burned: so_far.burned + burned,
     cold: so_far.cold + cold_of(span),
     delivered: so_far.delivered + delivered_in(within),
     delivery_days: so_far.delivery_days + within.count(it => it.gallons > 0),
@@ -134,9 +155,15 @@ spec fn past_spans(fills: [Record], days: [Day], count: Int) -> Int {
 pub fn burn_rate(records: [Record], days: [Day], today: Size) -> Burn? {
   proved require is_history(records, days, today)
 
-  spec by_fills = totals(records, days, records.size)
-  claim (result is not none) == (by_fills.cold >= 1000)
-  claim if result is some(burn) { burn.from == :fills and is_measured_by(burn, by_fills) }
+  spec by_fills = totals(records, days, :fills, records.size)
+  spec by_gauge = totals(records, days, :gauge, records.size)
+  claim if by_fills.cold >= 1000 {
+    result is some(burn) and burn.from == :fills and is_measured_by(burn, by_fills)
+  } else if by_gauge.cold >= 10_000 and by_gauge.burned > 0 {
+    result is some(burn) and burn.from == :gauge and is_measured_by(burn, by_gauge)
+  } else {
+    result is none
+  }
 
   // If every delivery filled the tank, each is what was burned since the one before.
   claim if every record in records { record.filled and record.gallons > 0 } {
@@ -152,32 +179,44 @@ pub fn burn_rate(records: [Record], days: [Day], today: Size) -> Burn? {
     }
   }
 
-  fills = measure(records, days, today)
-  if fills.degree_days >= least_degree_days { fills.burn(:fills) } else { none }
+  fills = measure(records, days, :fills, today)
+  if fills.degree_days >= least_degree_days { return fills.burn(:fills) }
+
+  gauged = measure(records, days, :gauge, today)
+  if gauged.degree_days >= least_gauge_degree_days and gauged.burned > 0 {
+    return gauged.burn(:gauge)
+  }
+
+  none
 }
 
-fn measure(records: [Record], days: [Day], today: Size) -> Usage {
+fn measure(records: [Record], days: [Day], from: Source, today: Size) -> Usage {
   proved require is_history(records, days, today)
 
-  spec used = totals(records, days, records.size)
+  spec used = totals(records, days, from, records.size)
   claim result.burned.units == used.burned and result.degree_days.units == used.cold
   claim result.delivered.units == used.delivered and result.delivery_days == used.delivery_days
 
   var usage = Usage {}
   for i, last in records {
-    if not last.filled { continue }
-    first = records[..i].find_last_where(it => it.filled) else continue
+    if not last.ends_span(from) { continue }
+    first = records[..i].find_last_where(it => it.ends_span(from)) else continue
     (span, within) = (days[records[first].at + 1..last.at + 1], records[first + 1..i + 1])
-    if span.any(day => day.is_guess) { continue }
-
     delivered = within.sum(it => Volume(it.gallons))
-    usage.burned += delivered
+    burned = delivered + last.room() - records[first].room()
+    if burned < 0 or span.any(day => day.is_guess) { continue }
+
+    usage.burned += burned
     usage.degree_days += span.sum(day => day.degree_days)
     usage.delivered += delivered
     usage.delivery_days += within.count(it => it.gallons > 0)
   }
 
   usage
+}
+
+fn Record.ends_span(self, from: Source) -> Bool {
+  if from == :fills { @filled } else { @shows_room() }
 }
 
 fn Usage.burn(self, from: Source) -> Burn {
@@ -187,12 +226,21 @@ fn Usage.burn(self, from: Source) -> Burn {
 
 // ## Room
 
-// Returns none if that day's records don't show it.
-pub fn Record.room(self) -> Volume? {
-  claim (result is not none) == is_known(self)
-  claim if result is some(room) { room.units == known_room(self) and room >= 0 }
+// A reading on a delivery day might be from before it or after, so it shows nothing.
+pub fn Record.shows_room(self) -> Bool {
+  claim result == is_known(self)
 
-  if @filled { 0 } else { none }
+  @filled or (@gallons == 0 and @gauge is not none)
+}
+
+fn Record.room(self) -> Volume {
+  proved require is_known(self)
+  claim result.units == known_room(self) and result >= 0
+
+  if @filled { return 0 }
+  gauge = @gauge else panic("it's known by a reading")
+  Volume(gauge.tank_gallons).mul_div_decimal(100 - gauge.percent, 100, :up)
+    else panic("a share fits")
 }
 
 // Returns the room at the end of each day from today on, if nothing more is delivered. `since`
@@ -206,7 +254,7 @@ pub fn rooms(since: [Record], days: [Day], burn: Burn, today: Size) -> List<Volu
 
   // This is in tenths of a gallon, times the rate's degree days, so that nothing is rounded.
   scale = burn.degree_days.units
-  var exact = (since[0].room() else panic("that day is known")).units * scale
+  var exact = since[0].room().units * scale
   for i in 1..since.size {
     exact += burn.scaled(days[since[i - 1].at + 1..since[i].at + 1])
     exact = max(exact - since[i].gallons.units * scale, 0)
