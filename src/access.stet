@@ -236,6 +236,8 @@ pub fn own_estimate(by: ForMember) -> sql.Writable<Estimates, sql.Everyone> {
   of_member<Estimates>(by)
 }
 
+pub fn all_estimates(_: Coordinator) -> sql.Rows<Estimates> { Estimates.rows().read_only() }
+
 // ## Invoices
 
 pub type Invoices {}

@@ -29,7 +29,7 @@ data MemberOutlook is Json { member_id: Int, name: Text, outlook: Flat<Outlook> 
 // `guessed_days` counts the days from today on that have no temperature near their date.
 data Forecast is Json { today: Date, until: Date, guessed_days: Int, members: List<MemberOutlook> }
 
-data Member is Row { id: Int, name: Text }
+data Member is Row { id: Int, name: Text, yearly_gallons: Gallons? }
 data MemberLine is Row { member_id: Int, dealer_id: Int, line: Line }
 
 data MemberDay is Row {
@@ -75,14 +75,17 @@ fn show_forecast(by: Coordinator, edit tx: Tx, wanted: Wanted) -> Forecast {
   days = weather.days(tx.all<Reading>("select * from {access.temperatures(by)}"), first, until)
   lines = lines_left(edit tx, user, today).group_by(row => row.member_id)
   records = records_between(edit tx, by, first, today).group_by(row => row.member_id)
-  members =
-    tx.all<Member>("select * from {access.accounts(user)} where role = 'member' order by id")
+  members = tx.all<Member>("""
+    select id, name,
+      (select yearly_gallons from {access.all_estimates(by)} where member_id = account.id) as yearly_gallons
+    from {access.accounts(user)} where role = 'member' order by id
+    """)
 
   var outlooks = members.map(member => {
     own_lines =
       (lines.get(member.id) else []).map(row => Held { dealer_id: row.dealer_id, line: row.line })
     own_records = (records.get(member.id) else []).map(row => row.record(first))
-    found = outlook.assess(own_lines, own_records, days, history_days)
+    found = outlook.assess(own_lines, own_records, member.yearly_gallons, days, history_days)
     MemberOutlook { member_id: member.id, name: member.name, outlook: Flat(found) }
   })
 

@@ -1749,6 +1749,51 @@ test "a reading or outside oil counts until it's over 730 days old" {
   })
 }
 
+test "an estimate stands in for a gauge that has seen too little cold" {
+  with_server(() => {
+    cy = orders_small_amounts(after_a_cold_year(), 600)
+    read_gauge(cy, "2026-12-07", 55)
+    read_gauge(cy, "2027-01-06", 35)
+    expect outlook_of(cy) == "unknown 400.0 null null null null 2027-01-06"
+    estimate(cy, 1460)
+    expect outlook_of(cy) == "at_risk 400.0 454.5 54.5 2027-03-20 estimate 2027-01-06"
+  })
+}
+
+test "an estimate can warn a new member, but only their deliveries can cover them" {
+  with_server(() => {
+    acme = after_a_cold_year()
+    (di, dan) = (member_with("di", acme, 1000), member_with("dan", acme, 400))
+    estimate(di, 1460)
+    _ = bring(acme, di, "2027-01-06", 150)
+    expect outlook_of(di) == "unknown 850.0 292.0 0.0 null estimate 2027-01-06"
+    expect outlook_of(dan) == "unknown 400.0 null null null null null"
+    _ = bring(acme, di, "2026-12-07", 150)
+    expect outlook_of(di) == "covered 700.0 365.0 0.0 null fills 2027-01-06"
+
+    estimate(dan, 1460)
+    expect outlook_of(dan) == "unknown 400.0 null null null estimate null"
+    read_gauge(dan, "2027-01-07", 37.5, tank: 275)
+    expect outlook_of(dan) == "at_risk 400.0 459.9 59.9 2027-03-20 estimate 2027-01-07"
+  })
+}
+
+test "nothing that's recorded about a tank changes a bill, even once it's split again" {
+  with_server(() => {
+    Club { ann, acme, .. } = shared_club()
+    (seen, due) = (business_seen(ann), uninvoiced(acme.client))
+    for day in days {
+      read_gauge(ann, day, 40)
+      buy_outside(ann, day, 30, filled: each(true, false))
+    }
+
+    estimate(ann, 800)
+    expect set_filled(coordinator(), 1, false).status() == 204
+    expect correct_price(coordinator(), acme, days[1], 9).status() == 204
+    expect business_seen(ann) == seen and uninvoiced(acme.client) == due
+  })
+}
+
 // ## Members who share dealers
 
 data Club { ann: Person, bo: Person, acme: Person, bell: Person }

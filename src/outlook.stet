@@ -81,8 +81,14 @@ spec fn left_out(held: [Held], records: [Record], days: [Day], today: Date) -> I
 
 // ## The outlook
 
-// `days` ends at spring, and `today` is a position in it.
-pub fn assess(held: [Held], records: [Record], days: [Day], today: Size) -> Outlook {
+// `days` ends at spring, and `today` is a position in it. `yearly` is the member's estimate.
+pub fn assess(
+  held: [Held],
+  records: [Record],
+  yearly: Gallons?,
+  days: [Day],
+  today: Size,
+) -> Outlook {
   require today < days.size
   require every i in 1..records.size { records[i - 1].at < records[i].at }
   require every record in records { record.at <= today }
@@ -92,7 +98,7 @@ pub fn assess(held: [Held], records: [Record], days: [Day], today: Size) -> Outl
   spec first_day = days[today].date
   spec last_day = days[days.size - 1].date
   spec since = since_known(records)
-  spec rate = tank.burn_rate(records, days, today)
+  spec rate = tank.burn_rate(records, yearly, days, today)
   spec need = room_on(since, days, rate, days.size - 1)
 
   claim result.gallons_left.units == split.protected(lines, first_day, last_day)
@@ -114,6 +120,7 @@ pub fn assess(held: [Held], records: [Record], days: [Day], today: Size) -> Outl
   claim (result.status == :covered)
     == (result.gallons_left > 0
       and result.shortfall == some(0)
+      and result.rate_from != some(:estimate)
       and is_well_founded(since, days, today))
   claim if result.runs_out_on is some(day) { first_day <= day and day <= last_day }
 
@@ -125,7 +132,10 @@ pub fn assess(held: [Held], records: [Record], days: [Day], today: Size) -> Outl
       and every day in days[since[0].at + 1..] { not day.is_guess }
   }
 
-  // Nor is anyone who needs more than they have.
+  // An estimate has no part in it: they'd have the same rate without one.
+  claim if result.status == :covered { rate == tank.burn_rate(records, none, days, today) }
+
+  // Nor is anyone covered who needs more than they have.
   claim if result.shortfall is some(short) {
     need - result.gallons_left.units <= short.units <= need
   }
@@ -156,7 +166,7 @@ pub fn assess(held: [Held], records: [Record], days: [Day], today: Size) -> Outl
   (counting, gallons_elsewhere) = set_aside(held, records, days, date)
   usable = counting.filter(line => line.ends_on >= date and line.starts_on <= spring)
   gallons_left = usable.sum(line => Volume(line.gallons))
-  found = tank.burn_rate(records, days, today)
+  found = tank.burn_rate(records, yearly, days, today)
   latest_known = records.find_last_where(record => record.shows_room())
   (rate_from, level_known_on) = (found?.from, latest_known.map(i => days[records[i].at].date))
   (some(burn), some(known)) = (found, latest_known) else {
@@ -187,7 +197,7 @@ pub fn assess(held: [Held], records: [Record], days: [Day], today: Size) -> Outl
     status: status_of(
       gallons_left > 0,
       runs_out_on is not none,
-      rests_on_guess(records[known..], days, today),
+      burn.from == :estimate or rests_on_guess(records[known..], days, today),
     ),
     gallons_left,
     gallons_elsewhere,
@@ -234,8 +244,8 @@ fn set_aside(held: [Held], records: [Record], days: [Day], today: Date) -> (List
   (counting, elsewhere)
 }
 
-// A guess is good enough for a warning, but not for an all-clear, since a mild autumn says little
-// about January.
+// A guess at the weather, the rate or the level is good enough for a warning, but not for an
+// all-clear.
 table status_of(has_gallons: Bool, runs_out: Bool, rests_on_guess: Bool) -> Status {
   false | _     | _     => :out
   true  | true  | _     => :at_risk

@@ -23,8 +23,13 @@ fn fill_of(at: Size, gallons: Delivered) -> Record {
 const steady: List<Record> = [fill_of(0, 180), fill_of(20, 100)]
 
 // All of these lines and fills are one dealer's.
-fn outlook_for(lines: [Line], fills: [Record] = steady, days: [Day] = winter(30)) -> Outlook {
-  assess(lines.map(line => Held { dealer_id: 1, line }), fills, days, 30)
+fn outlook_for(
+  lines: [Line],
+  fills: [Record] = steady,
+  days: [Day] = winter(30),
+  yearly: Gallons? = none,
+) -> Outlook {
+  assess(lines.map(line => Held { dealer_id: 1, line }), fills, yearly, days, 30)
 }
 
 test "the oil burned since the last delivery counts, to the last tenth" {
@@ -61,7 +66,7 @@ test "gallons only help on the days that their line covers" {
 test "a line with a dealer who didn't come last is elsewhere, until it ends" {
   (to, elsewhere) = each((29, Volume(0)), (30, 999))
   held = [Held { dealer_id: 2, line: line_of(999, from: 20, to: to) }]
-  found = assess(held, steady, winter(30), 30)
+  found = assess(held, steady, none, winter(30), 30)
   expect found.status == :out and found.gallons_elsewhere == elsewhere
 }
 
@@ -107,6 +112,18 @@ test "a gauge gives a rate from 1,000 degree days, if it has fallen" {
 test "a reading's room is rounded up, and may call for a delivery today" {
   found = outlook_for([line_of(150)], steady + [reading_of(30, 37.9, tank_gallons: 275.1)])
   expect found.gallons_needed == 410.9 and found.runs_out_on == date(30)
+}
+
+test "an estimate is spread over the 365 days before today, given 100 degree days" {
+  (cold_day, cold, is_used): (Int, Degrees, Bool) =
+    each((34, 100, false), (35, 100, true), (399, 100, true), (399, 99.9, false), (400, 100, false))
+  days = List.filled_by(401, at => Day {
+    date: date(at),
+    degree_days: if at == cold_day { cold } else { 0 },
+    is_guess: false,
+  })
+
+  expect (assess([], [], 800, days, 400).rate_from == :estimate) == is_used
 }
 
 type Past = Int where 0 <= it <= 30

@@ -17,7 +17,7 @@ pub data Record {
   gauge: Gauge? = none,
 }
 
-pub type Source = fills | gauge
+pub type Source = fills | gauge | estimate
 pub Source is Json
 
 // So many gallons are burned for so many degree days, and a delivery usually brings `usual`.
@@ -152,21 +152,28 @@ spec fn past_spans(fills: [Record], days: [Day], count: Int) -> Int {
 // ## The burn rate
 
 // Returns none if there's too little to go on.
-pub fn burn_rate(records: [Record], days: [Day], today: Size) -> Burn? {
+pub fn burn_rate(records: [Record], yearly: Gallons?, days: [Day], today: Size) -> Burn? {
   proved require is_history(records, days, today)
 
   spec by_fills = totals(records, days, :fills, records.size)
   spec by_gauge = totals(records, days, :gauge, records.size)
+  spec last_year = cold_of(days[max(today - 365, 0)..today])
   claim if by_fills.cold >= 1000 {
     result is some(burn) and burn.from == :fills and is_measured_by(burn, by_fills)
   } else if by_gauge.cold >= 10_000 and by_gauge.burned > 0 {
     result is some(burn) and burn.from == :gauge and is_measured_by(burn, by_gauge)
+  } else if yearly is some(gallons) and last_year >= 1000 {
+    result is some(burn)
+      and burn.from == :estimate
+      and burn.gallons.units == gallons.units
+      and burn.degree_days.units == last_year
+      and burn.usual == 150
   } else {
     result is none
   }
 
   // If every delivery filled the tank, each is what was burned since the one before.
-  claim if every record in records { record.filled and record.gallons > 0 } {
+  claim if yearly is none and every record in records { record.filled and record.gallons > 0 } {
     if result is some(burn) {
       burn.from == :fills
         and burn.gallons.units == past_gallons(records, days, records.size)
@@ -187,7 +194,10 @@ pub fn burn_rate(records: [Record], days: [Day], today: Size) -> Burn? {
     return gauged.burn(:gauge)
   }
 
-  none
+  gallons = try yearly
+  degree_days = days[..today].last_items(365).sum(day => day.degree_days)
+  if degree_days < least_degree_days { return none }
+  Burn { from: :estimate, gallons, degree_days, usual: typical_delivery }
 }
 
 fn measure(records: [Record], days: [Day], from: Source, today: Size) -> Usage {
