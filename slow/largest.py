@@ -1,8 +1,9 @@
 #!/usr/bin/env python3
-"""Runs a large club, and the largest requests, through the built program. It needs PROGRAM, PORT
-and an empty database in DATABASE_URL."""
+"""Runs a large club, and the largest requests, through the built program. It needs psql, PROGRAM,
+PORT and an empty database in DATABASE_URL."""
 import contextlib
 import os
+import subprocess
 import sys
 import time
 from concurrent.futures import ThreadPoolExecutor
@@ -86,6 +87,19 @@ def add_and_invoice(i):
     assert invoice(acme, f"I{i}", [line])["invoice"]["status"] == "accepted"
 
 
+def time_forecast(what):
+    with timed(what):
+        assert len(call(ADMIN, "GET", f"/forecast?until={day(-364)}")["members"]) == MEMBERS + 2 * INVOICED + 2
+
+
+def record_every_day(table, values):
+    """That many rows would take too long through the routes."""
+    subprocess.run(["psql", "-q", os.environ["DATABASE_URL"], "-c", f"""
+        insert into {table} select id, date '{day(0)}' - ago, {values}
+        from generate_series(0, 730) ago, account where role = 'member' on conflict do nothing;
+        analyze {table}"""], check=True)
+
+
 with running() as server:
     acme, bell = add_dealer("acme"), add_dealer("bell")
     with timed("thirty years of temperatures"):
@@ -130,8 +144,25 @@ with running() as server:
     with timed("an invoice of 500 lines"):
         assert invoice(bell, "I1", lines)["invoice"]["status"] == "accepted"
 
-    with timed("the forecast, for a year"):
-        assert len(call(ADMIN, "GET", f"/forecast?until={day(-364)}")["members"]) == MEMBERS + 2 * INVOICED + 2
+    with timed("a ticket of that member's marked as a part fill"):
+        ticket = call(big.token, "GET", "/tickets")["items"][0]
+        call(ADMIN, "PUT", f"/tickets/{ticket['id']}/filled", dict(filled=False))
+
+    time_forecast("the forecast, for a year")
+    with timed("the largest reading and outside oil on each day, for one member"):
+        for days_ago in range(731):
+            call(big.token, "PUT", f"/members/{big.id}/gauge/{day(days_ago)}", dict(tank_gallons=1_000_000, percent=0))
+            call(big.token, "PUT", f"/members/{big.id}/outside/{day(days_ago)}",
+                 dict(gallons=1_000_000, filled=days_ago in (728, 730)))
+        call(big.token, "PUT", f"/members/{big.id}/estimate", dict(yearly_gallons=1_000_000))
+    with timed("all of those, read back"):
+        assert [len(all_pages(big.token, f"/members/{big.id}/{path}")) for path in ["gauge", "outside"]] == [731, 731]
+    time_forecast("the forecast, with those")
+    record_every_day("gauge_reading", "275, 100 - ago % 50")
+    time_forecast("the forecast, with a reading on each day for every member")
+    record_every_day("outside_oil", "5, false")
+    time_forecast("the forecast, with outside oil on each day too")
+
     for path in ["/accounts", "/contract-lines", "/tickets", "/ledger", "/uninvoiced", f"/dealers/{acme.id}/prices"]:
         for who, token in [("the coordinator", ADMIN), ("a dealer", acme.token)]:
             with timed(f"a page of {path}, for {who}"):

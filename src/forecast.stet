@@ -23,6 +23,9 @@ pub fn add_routes(edit router: http.Router<Text>) {
 // Older deliveries may be from before a new furnace, or another household.
 pub const history_days = 730
 
+// Each member may have a record for every day, and a whole club's wouldn't fit in memory.
+const members_at_once = 200
+
 data Wanted is http.Query { until: Date? = none }
 data MemberOutlook is Json { member_id: Int, name: Text, outlook: Flat<Outlook> }
 
@@ -74,20 +77,24 @@ fn show_forecast(by: Coordinator, edit tx: Tx, wanted: Wanted) -> Forecast {
   first = today.plus_days(-history_days) else panic("the clock is past the year 2")
   days = weather.days(tx.all<Reading>("select * from {access.temperatures(by)}"), first, until)
   lines = lines_left(edit tx, user, today).group_by(row => row.member_id)
-  records = records_between(edit tx, by, first, today).group_by(row => row.member_id)
   members = tx.all<Member>("""
     select id, name,
       (select yearly_gallons from {access.all_estimates(by)} where member_id = account.id) as yearly_gallons
     from {access.accounts(user)} where role = 'member' order by id
     """)
 
-  var outlooks = members.map(member => {
-    own_lines =
-      (lines.get(member.id) else []).map(row => Held { dealer_id: row.dealer_id, line: row.line })
-    own_records = (records.get(member.id) else []).map(row => row.record(first))
-    found = outlook.assess(own_lines, own_records, member.yearly_gallons, days, history_days)
-    MemberOutlook { member_id: member.id, name: member.name, outlook: Flat(found) }
-  })
+  var outlooks = List<MemberOutlook>()
+  for batch in members.chunks(members_at_once) {
+    ids = batch.map(member => member.id)
+    records = records_between(edit tx, by, ids, first, today).group_by(row => row.member_id)
+    for member in batch {
+      own_lines =
+        (lines.get(member.id) else []).map(row => Held { dealer_id: row.dealer_id, line: row.line })
+      own_records = (records.get(member.id) else []).map(row => row.record(first))
+      found = outlook.assess(own_lines, own_records, member.yearly_gallons, days, history_days)
+      outlooks.push(MemberOutlook { member_id: member.id, name: member.name, outlook: Flat(found) })
+    }
+  }
 
   outlooks.sort_by(row => (Int(row.outlook.value.status), row.outlook.value.runs_out_on else until))
 
@@ -104,7 +111,13 @@ fn lines_left(edit tx: Tx, user: User, today: Date) -> List<MemberLine> {
 
 // A member has one tank, so this takes their deliveries from all dealers and from outside together.
 // A day has at most one reading.
-fn records_between(edit tx: Tx, by: Coordinator, first: Date, last: Date) -> List<MemberDay> {
+fn records_between(
+  edit tx: Tx,
+  by: Coordinator,
+  ids: [Int],
+  first: Date,
+  last: Date,
+) -> List<MemberDay> {
   tx.all<MemberDay>("""
     select member_id, day, sum(gallons) as gallons, bool_or(filled) as filled,
       array_remove(array_agg(dealer_id), null) as dealer_ids,
@@ -118,6 +131,7 @@ fn records_between(edit tx: Tx, by: Coordinator, first: Date, last: Date) -> Lis
       union all
       select member_id, day, 0, false, null, tank_gallons, percent from {access.all_readings(by)}
     ) recorded
-    where day between {first} and {last} group by member_id, day order by day
+    where member_id = any({ids}) and day between {first} and {last}
+    group by member_id, day order by day
     """)
 }
