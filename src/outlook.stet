@@ -135,7 +135,16 @@ pub fn assess(
   // An estimate has no part in it: they'd have the same rate without one.
   claim if result.status == :covered { rate == tank.burn_rate(records, none, days, today) }
 
-  // Nor is anyone covered who needs more than they have.
+  // If the latest record is of a fill, the need is just what's burned from then on, and its age
+  // doesn't matter.
+  claim if records.last() is some(fill) and fill.filled and rate is some(burn) {
+    need
+        == (burn.gallons.units * tank.cold_of(days[fill.at + 1..])).ceil_div(burn.degree_days.units)
+      and result.gallons_needed is not none
+      and is_well_founded(since, days, today) == not tank.has_guess(days[fill.at + 1..])
+  }
+
+  // Nobody is covered who needs more than they have.
   claim if result.shortfall is some(short) {
     need - result.gallons_left.units <= short.units <= need
   }
@@ -177,6 +186,18 @@ pub fn assess(
   rooms = tank.rooms(records[known..], days, burn, today)
   expected = expected_deliveries(rooms, days[today..], burn.usual)
   at_market = split.at_market(usable, expected)
+  prove since == records[known..]
+  prove every at in today..days.size { rooms[at - today].units == room_on(since, days, rate, at) }
+  prove every at in today + 1..days.size {
+    delivered_before(expected, days[at].date) <= room_on(since, days, rate, at - 1)
+  }
+
+  prove every at in today..days.size {
+    room_on(since, days, rate, at) - burn.usual.units
+      <= split.delivered(expected, date, days[at].date)
+  }
+
+  prove need == expected.sum(it => it.gallons.units)
   prove every it in expected { date <= it.day and it.day <= spring }
   prove split.delivered(expected, date, spring) == expected.sum(it => it.gallons.units)
   prove every from: Date {

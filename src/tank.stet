@@ -1,5 +1,7 @@
 // Works out how fast one member burns oil, and how much room their tank will have. Room is what it
 // would take to fill the tank at a day's end.
+part proofs/tank
+
 import json { Json }
 import ./units { Gallons, Percent, Volume }
 import ./weather { Day, Degrees }
@@ -186,6 +188,25 @@ pub fn burn_rate(records: [Record], yearly: Gallons?, days: [Day], today: Size) 
     }
   }
 
+  // Any other rate takes two days on which the level was known.
+  claim if result is some(burn) and burn.from != :estimate {
+    records.count(it => is_known(it)) >= 2
+  }
+
+  prove if every record in records { record.filled and record.gallons > 0 } {
+    by_fills.cold == past_cold(records, days, records.size)
+      and by_gauge.cold == by_fills.cold
+      and by_fills.burned == past_gallons(records, days, records.size)
+      and by_fills.delivered == by_fills.burned
+      and by_fills.delivery_days == past_spans(records, days, records.size)
+      and (by_fills.delivery_days > 0 or by_fills.cold == 0)
+  } by {
+    only_fills(records, days, :fills, records.size)
+    only_fills(records, days, :gauge, records.size)
+  }
+
+  proof a_span_has_two_ends(records, days, :fills, records.size)
+  proof a_span_has_two_ends(records, days, :gauge, records.size)
   fills = measure(records, days, :fills, today)
   if fills.degree_days >= least_degree_days { return fills.burn(:fills) }
 
@@ -209,6 +230,11 @@ fn measure(records: [Record], days: [Day], from: Source, today: Size) -> Usage {
 
   var usage = Usage {}
   for i, last in records {
+    invariant usage.burned.units == totals(records, days, from, i).burned
+    invariant usage.degree_days.units == totals(records, days, from, i).cold
+    invariant usage.delivered.units == totals(records, days, from, i).delivered
+    invariant usage.delivery_days == totals(records, days, from, i).delivery_days
+
     if not last.ends_span(from) { continue }
     first = records[..i].find_last_where(it => it.ends_span(from)) else continue
     (span, within) = (days[records[first].at + 1..last.at + 1], records[first + 1..i + 1])
@@ -226,6 +252,8 @@ fn measure(records: [Record], days: [Day], from: Source, today: Size) -> Usage {
 }
 
 fn Record.ends_span(self, from: Source) -> Bool {
+  claim result == is_end(self, from)
+
   if from == :fills { @filled } else { @shows_room() }
 }
 
@@ -266,6 +294,8 @@ pub fn rooms(since: [Record], days: [Day], burn: Burn, today: Size) -> List<Volu
   scale = burn.degree_days.units
   var exact = since[0].room().units * scale
   for i in 1..since.size {
+    invariant exact == exact_room(since, days, burn, i) and exact >= 0
+
     exact += burn.scaled(days[since[i - 1].at + 1..since[i].at + 1])
     exact = max(exact - since[i].gallons.units * scale, 0)
   }
@@ -273,11 +303,39 @@ pub fn rooms(since: [Record], days: [Day], burn: Burn, today: Size) -> List<Volu
   exact += burn.scaled(days[since[since.size - 1].at + 1..today + 1])
   var ahead: List<Volume> = [Volume.units(exact.ceil_div(scale))]
   for at in today + 1..days.size {
+    invariant exact
+      == exact_room(since, days, burn, since.size)
+        + burn.gallons.units * cold_of(after(days, since[since.size - 1].at, at - 1))
+    invariant exact >= 0
+      and ahead.size == at - today
+      and ahead[ahead.size - 1].units == exact.ceil_div(scale)
+    invariant every k in 0..ahead.size { ahead[k].units == room_on(since, days, burn, today + k) }
+    invariant every k in 1..ahead.size { ahead[k - 1] <= ahead[k] }
+
+    proof cold_adds_up(days, since[since.size - 1].at, at - 1, at)
     exact += burn.scaled(days[at..at + 1])
     ahead.push(Volume.units(exact.ceil_div(scale)))
   }
 
   ahead
+}
+
+// However the part fills fell, the need is never less than the known room and what's burned since,
+// less their gallons.
+pub proof fn no_oil_comes_from_nowhere(
+  since: [Record],
+  days: [Day],
+  burn: Burn,
+  today: Int,
+  at: Int,
+) {
+  require is_history(since, days, today) and not since.is_empty() and today <= at < days.size
+  claim room_on(since, days, burn, at) * burn.degree_days.units
+    >= (known_room(since[0]) - delivered_in(since[1..])) * burn.degree_days.units
+      + burn.gallons.units * cold_of(after(days, since[0].at, at))
+
+  only_part_fills_take_up_room(since, days, burn, today, since.size)
+  cold_adds_up(days, since[0].at, since[since.size - 1].at, at)
 }
 
 fn Burn.scaled(self, days: [Day]) -> Int {

@@ -1,0 +1,55 @@
+// Lemmas about the totals of spans, and about the room after part fills.
+part of tank
+
+proof fn only_fills(records: [Record], days: [Day], from: Source, count: Int) {
+  require 0 <= count <= records.size
+  require every record in records { record.filled and record.gallons > 0 }
+
+  spec used = totals(records, days, from, count)
+  claim used.burned == past_gallons(records, days, count) and used.delivered == used.burned
+  claim used.cold == past_cold(records, days, count)
+  claim used.delivery_days == past_spans(records, days, count)
+  claim used.delivery_days >= 0 and (used.delivery_days > 0 or used.cold == 0)
+
+  if count > 0 { only_fills(records, days, from, count - 1) }
+  if count > 1 {
+    prove records[..count - 1].find_last_where(it => is_end(it, from)) == some(count - 2)
+    prove records[count - 1..count] == [records[count - 1]]
+  }
+}
+
+proof fn a_span_has_two_ends(records: [Record], days: [Day], from: Source, count: Int) {
+  require 0 <= count <= records.size
+  claim if totals(records, days, from, count).cold > 0 {
+    records[..count].count(it => is_known(it)) >= 2
+  }
+
+  if count > 0 { a_span_has_two_ends(records, days, from, count - 1) }
+}
+
+proof fn cold_adds_up(days: [Day], from: Int, via: Int, to: Int) {
+  require 0 <= from <= via <= to < days.size
+  claim cold_of(after(days, from, to))
+    == cold_of(after(days, from, via)) + cold_of(after(days, via, to))
+}
+
+proof fn only_part_fills_take_up_room(
+  since: [Record],
+  days: [Day],
+  burn: Burn,
+  today: Int,
+  count: Int,
+) {
+  require is_history(since, days, today) and 1 <= count <= since.size
+  claim since[0].at <= since[count - 1].at
+  claim exact_room(since, days, burn, count)
+    >= (known_room(since[0]) - delivered_in(since[1..count])) * burn.degree_days.units
+      + burn.gallons.units * cold_of(after(days, since[0].at, since[count - 1].at))
+
+  if count > 1 {
+    only_part_fills_take_up_room(since, days, burn, today, count - 1)
+    cold_adds_up(days, since[0].at, since[count - 2].at, since[count - 1].at)
+    prove delivered_in(since[1..count])
+      == delivered_in(since[1..count - 1]) + since[count - 1].gallons.units
+  }
+}
