@@ -314,25 +314,11 @@ fn expected_deliveries(rooms: [Volume], ahead: [Day], usual: Volume) -> List<Del
       every it in deliveries { it.day <= ahead[at].date }
     }
 
-    invariant every k in 0..at {
-      rooms[k].units - usual.units <= split.delivered(deliveries, today, ahead[k].date)
-    }
-
-    prove split.delivered(deliveries, today, day.date) == delivered.units
     prove delivered_before(deliveries, day.date) <= delivered.units
     if rooms[at] - delivered < usual and at < ahead.size - 1 { continue }
     while delivered < rooms[at] {
       invariant delivered <= rooms[at] and delivered.units == deliveries.sum(it => it.gallons.units)
-      invariant every it in deliveries {
-        today <= it.day and any each in ahead { each.date == it.day }
-      }
-
-      invariant every k in 1..=at {
-        delivered_before(deliveries, ahead[k].date) <= rooms[k - 1].units
-      }
-
       invariant split.delivered(deliveries, today, day.date) == delivered.units
-      invariant every it in deliveries { it.day <= day.date }
       invariant every k in 0..at {
         rooms[k].units - usual.units <= split.delivered(deliveries, today, ahead[k].date)
       }

@@ -12,10 +12,6 @@ proof fn only_fills(records: [Record], days: [Day], from: Source, count: Int) {
   claim used.delivery_days >= 0 and (used.delivery_days > 0 or used.cold == 0)
 
   if count > 0 { only_fills(records, days, from, count - 1) }
-  if count > 1 {
-    prove records[..count - 1].find_last_where(it => is_end(it, from)) == some(count - 2)
-    prove records[count - 1..count] == [records[count - 1]]
-  }
 }
 
 proof fn a_span_has_two_ends(records: [Record], days: [Day], from: Source, count: Int) {
@@ -49,7 +45,5 @@ proof fn only_part_fills_take_up_room(
   if count > 1 {
     only_part_fills_take_up_room(since, days, burn, today, count - 1)
     cold_adds_up(days, since[0].at, since[count - 2].at, since[count - 1].at)
-    prove delivered_in(since[1..count])
-      == delivered_in(since[1..count - 1]) + since[count - 1].gallons.units
   }
 }
