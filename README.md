@@ -38,6 +38,26 @@ as $ADMIN_TOKEN /temperatures --json '{"readings": [{"day": "2026-12-20", "mean_
 as $ADMIN_TOKEN /forecast
 ```
 
+### A member who orders small amounts
+A ticket is taken to have filled the tank, so a small order looks like a small burn unless it's marked as a part fill. If the tank is never filled, the forecast needs gauge readings instead, from days with no delivery. Ann can send those with her own token too.
+
+```sh
+# The dealer marks a part fill. If it forgets, the coordinator does.
+as $ACME /prices --json '{"day": "2027-01-02", "price": 4.00}'
+as $ACME /tickets --json '{"number": "T3", "member_id": 2, "delivered_on": "2027-01-02", "gallons": 50, "filled": false}'
+as $ADMIN_TOKEN /tickets/1/filled -X PUT --json '{"filled": false}'
+as $ADMIN_TOKEN /members/2/outside/2026-12-05 -X PUT --json '{"gallons": 40, "filled": false}'
+
+# Readings give a burn rate once they span 1,000 degree days, which is about a month of winter.
+as $ADMIN_TOKEN /members/2/gauge/2026-11-07 -X PUT --json '{"tank_gallons": 275, "percent": 60}'
+as $ADMIN_TOKEN /members/2/gauge/2027-01-06 -X PUT --json '{"tank_gallons": 275, "percent": 62.5}'
+
+# Until then, an estimate and one reading can bring a warning, but never `covered`.
+as $ADMIN_TOKEN /members/2/estimate -X PUT --json '{"yearly_gallons": 800}'
+```
+
+Keep the readings coming. After a part fill, a member can't be `covered` once their level was last known over 60 days ago.
+
 ## Routes
 A coordinator sees everything, and a member or a dealer only their own business. Lists take `limit`, and `after` with the last page's `next`. To retry a write safely, send it with an `Idempotency-Key` header.
 
@@ -52,7 +72,8 @@ A coordinator sees everything, and a member or a dealer only their own business.
 | `POST /prices` | dealer | Posts a day's price, which that day's tickets need |
 | `PUT /dealers/:id/prices/:day` | coordinator | Corrects one, with `{"price": 3.25}` |
 | `GET /dealers/:id/prices` | all | A dealer's prices, the latest first |
-| `POST /tickets` | dealer | Submits a ticket, and returns its split. One with another's member, day and gallons gets 409 `possible_duplicate`, unless it has `"second_delivery": true` |
+| `POST /tickets` | dealer | Submits a ticket, and returns its split. One with another's member, day and gallons gets 409 `possible_duplicate`, unless it has `"second_delivery": true`. A part fill has `"filled": false` |
+| `PUT /tickets/:id/filled` | coordinator | Corrects whether it filled the tank, with `{"filled": false}` |
 | `POST /tickets/:id/void` | coordinator | Takes a ticket back. Its dealer can then send a corrected one, which may have the same number |
 | `GET /tickets?member_id=`, `GET /tickets/:id` | all | Tickets, with their splits as they now stand |
 | `GET /ledger?member_id=` | all | Each charge and credit with its reason, and the `total` |
@@ -60,14 +81,20 @@ A coordinator sees everything, and a member or a dealer only their own business.
 | `GET /invoices?status=`, `GET /invoices/:id` | dealer, coordinator | Invoices, as they were judged |
 | `GET /uninvoiced` | dealer, coordinator | The lines still to be invoiced. Where a ticket's amounts add up to less than zero, the dealer owes a credit |
 | `POST /temperatures`, `GET /temperatures` | coordinator | Daily means in °F, for past or coming days |
-| `GET /forecast?until=` | coordinator | Every member as `out`, `at_risk`, `unknown` or `covered`, in that order. `gallons_elsewhere` are with dealers who didn't make the latest delivery |
+| `PUT /members/:id/gauge/:day` | that member, coordinator | Saves a reading, with `tank_gallons` and `percent` |
+| `PUT /members/:id/outside/:day` | that member, coordinator | Saves oil bought outside the club, with `gallons`, and `filled` if that's false |
+| `PUT /members/:id/estimate` | that member, coordinator | Saves `yearly_gallons` |
+| `DELETE` on those three, and `GET` without the day | that member, coordinator | Removes one, or reads them back, the latest first |
+| `GET /forecast?until=` | coordinator | Every member as `out`, `at_risk`, `unknown` or `covered`, in that order. `gallons_elsewhere` are with dealers who didn't send the latest ticket. `rate_from` and `level_known_on` say what the figures rest on |
 | `GET /healthz` | anyone | Says that the server is up |
 
 A new ticket's date is still taken on trust. A dealer can date one before the member's line began, at a price that it posts for that day only then, so check a corrected ticket after you void the first.
 
-Enter a whole past year of temperatures at the start. They stand in for the days to come, and until those have an estimate, nobody is shown as `covered`.
+Each ticket's `filled`, and all readings, outside oil and estimates, are taken on trust too. Nothing checks them against the tank or each other. A part fill that isn't marked, outside oil that isn't recorded or a wrong reading can leave a member `covered` who'll run out.
 
-The service can't know who'll deliver next. The forecast counts the lines of whoever delivered last, and any that begin after that day. So a member who changes dealers can be `covered` and still pay the market price, and one who's `out` may only need to order from the dealer who has their `gallons_elsewhere`.
+Enter a whole past year of temperatures at the start. They stand in for the days to come, and until those have an estimate, nobody is shown as `covered`. A member's `yearly_gallons` is spread over that year too, so a guessed summer makes it warn too little.
+
+The service can't know who'll deliver next. The forecast counts the lines of whichever dealer delivered last, and any that begin after that day. So a member who changes dealers can be `covered` and still pay the market price, and one who's `out` may only need to order from the dealer who has their `gallons_elsewhere`.
 
 ## What's proved, and what isn't
 ### Proved
@@ -80,14 +107,19 @@ These hold of the calculations, for any lines, deliveries, invoices and temperat
 - **5.** An invoice has no differences exactly when it and the earlier ones add up to the split, in gallons and dollars, for each ticket that it names. Every basis on which such a ticket disagrees is reported, and each difference that's reported is a real one, with the right figures.
 - **12.** Given the ticket numbers on which a dealer owes a credit, an invoice is held up just when it leaves one out and names a ticket that isn't one of them. The number that's reported is one that it left out.
 - **6.** A day with its own temperature counts by how far that's below 65 °F. A day is a guess just when no temperature was entered within a week of its date, in any year. Any other day is estimated, and is trusted as if it had its own.
-- **6.** A member's `gallons_needed` is their burn rate times the degree days from their last delivery to spring, rounded up. It's given just when there are 100 degree days between their deliveries, leaving out any span with a guess in it.
-- **9.** A line is left out just when it had begun by the member's latest delivery day, and its dealer didn't deliver that day. `gallons_elsewhere` is the gallons of those that haven't ended. The next two points are about the other lines alone.
-- **6.** A member's `shortfall` is at least what they need beyond their protected gallons, and exactly that if all their lines last from today to spring. A line never counts toward oil that's burned after it ends. Lines that begin after today count toward at most one usual delivery of the oil that's burned before they begin.
-- **6.** A member is `out` just when no line has gallons between today and spring. Any other is `at_risk` just when there's a shortfall, and `covered` just when the shortfall is zero and no day from their last delivery to spring is a guess. The rest are `unknown`.
+- **6.** Given each day's deliveries and reading, the known days, their room, the burn rate and the usual amount are as NOTES.md says, and `rate_from` and `level_known_on` name what was used.
+- **6.** A member's `gallons_needed` is given just when there's a rate and a known day. It's the room on the latest known day, grown at that rate until spring, less each part fill but never below zero, and rounded up once. A part fill never takes off more than its own gallons.
+- **13.** Nobody is `covered` by an estimate. A `covered` member's level was known on at least two days, and their rate is the one that they'd have with no estimate.
+- **15.** With only fills and no estimate, a member's rate and usual amount come from each delivery and the degree days since the one before, given 100 in all. They need what they'll burn from their last delivery to spring, and its age doesn't keep them from being `covered`.
+- **9.** A line is left out just when it had begun by the day of the member's latest ticket, and its dealer has none that day. `gallons_elsewhere` is the gallons of those that haven't ended. The next two points are about the other lines alone.
+- **6.** A member's `shortfall` is at least what they need beyond their protected gallons, and exactly that if all their lines last from today to spring. A line never counts toward oil that's burned after it ends. Lines that begin after today count toward at most one usual delivery of the room that there is before they begin.
+- **6.** A member is `out` just when no line has gallons between today and spring. Any other is `at_risk` just when there's a shortfall, and `covered` just when the shortfall is zero, the rate isn't an estimate, no day after the latest known one is a guess, and that day is within 60 days or has had no part fill since. The rest are `unknown`.
 
-For rules 6 and 9, that proves the arithmetic, and not that a `covered` member's gallons will last. It assumes that every delivery has a ticket here and filled the tank. A member who bought oil outside the club, or whose last order was a part fill, seems to burn less, and can be shown as `covered` when they'll run out.
+For rules 6 and 9, that proves the arithmetic, and not that a `covered` member's gallons will last. It assumes that every delivery is recorded, and that each `filled` and each reading is right.
 
-For rule 10, it's proved that every route that writes is for coordinators alone, apart from `POST /prices`, `POST /tickets` and `POST /invoices`. That those three void nothing is only tested.
+For rule 10, it's proved that every route that writes is for coordinators alone, apart from `POST /prices`, `POST /tickets`, `POST /invoices`, and PUT and DELETE on the three paths under `/members/:id`. That those void nothing, and change no saved ticket's `filled`, is only tested.
+
+For rule 14, the build checks that only their own routes and the forecast can reach readings, outside oil and estimates.
 
 The proofs stop at the database. Loading the right rows for those calculations, and saving and showing their answers, isn't proved.
 
@@ -109,6 +141,8 @@ The database refuses a commit that breaks any of these, whichever route made it.
 - Finding every number on which a credit is owed (rule 12).
 - That a replaced token stops working (rule 8).
 - Retries and simultaneous requests. test/season.py compares two running copies with a plain model.
-- In the forecast: which deliveries, dealers and lines are loaded, that every member is listed and in what order, the estimate for a day with no temperature, the day in `runs_out_on`, and the exact shortfall where lines begin or lapse. It hasn't been compared with a real winter.
+- In the forecast: which deliveries, readings, estimates, dealers and lines are loaded, how one day's are put together, that every member is listed and in what order, the estimate for a day with no temperature, the day in `runs_out_on`, and the exact shortfall where lines begin or lapse. test/tanks.py compares 500 drawn members with a model that lives through each day. It hasn't been compared with a real winter.
+- That a member with only fills keeps the same `runs_out_on` and exact shortfall (rule 15).
+- That no tank record, or ticket's `filled`, changes a bill, and that no dealer or other member can tell that a reading, outside oil or an estimate was recorded (rule 14).
 - Who may see and do what (rule 7). Where members share a dealer and dealers share a member, every route is tried with one member's purchase and without it, or with another's in its place. The others' replies have to be the same, apart from the gaps in new ids (NOTES.md).
-- Speed. slow/largest.py times a club of 2,000 members and the largest requests. Checking an invoice adds up each ticket that its dealer has ever had a credit on, which takes about 0.1 s for 2,500 of them.
+- Speed. slow/largest.py times a club of 2,000 members and the largest requests. Checking an invoice adds up each ticket that its dealer has ever had a credit on, which takes about 0.1 s for 2,500 of them. The forecast for 2,400 members takes about 0.1 s, or 6 s if each has a reading and outside oil on every day of two years.
