@@ -1,8 +1,7 @@
 # Notes
 
 ## Open questions for the owner
-- Should an estimate be used when some of the past 365 days are guesses? For now it is. If only winter's temperatures were entered, summer is guessed to be as cold, so the rate comes out too low. That can leave a member `unknown` who should be `at_risk`.
-- Should an estimate lapse after 730 days, as dated records do? For now it stands until it's replaced or deleted, since it has no day and can only bring a warning.
+- May a dealer's forecast use more than its own business with a member? For now it doesn't. The ticket asks for the usual figures, but those would give away other dealers' lines and deliveries (rule 7), and the member's readings, outside oil and estimate (rule 14). So where a member has any of those, a dealer's figures can differ from the coordinator's in either direction, or be null. It may see no shortfall for a member who's `at_risk`. Sharing more would take a change to those two rules, or each member's consent.
 
 ## Rules that must always hold
 1. I never pay the open market price for a gallon while an eligible contract line of mine has gallons left.
@@ -20,6 +19,7 @@
 13. An estimate can get me a warning, but never `covered`.
 14. Nothing recorded about my tank changes a bill or my gallons left, and no dealer or other member learns my readings, outside oil or estimate.
 15. If I have only tickets that filled the tank, my forecast's figures and status are what they were before tanks were recorded: each delivery is what I burned since the one before.
+16. I see the same forecast for myself that the coordinator sees for me.
 
 ## Other rules
 **Lines and prices**
@@ -51,7 +51,10 @@
 - Those records are for that member and coordinators. Anyone else gets 403, whether or not the member exists. A coordinator gets 404 for an id that isn't a member's.
 
 **The forecast**
-- Spring is the next March 20, unless the coordinator asks about another day.
+- Spring is the next March 20, unless the caller asks about another day, from today to 366 days ahead.
+- A member gets just their own entry, in full, even with no contract line.
+- A dealer gets one entry for each member who has a line with it that isn't canceled and didn't end before today, even one that's used up or hasn't begun. It has only `member_id`, `name`, `gallons_left`, `gallons_needed`, `shortfall` and `runs_out_on`. The soonest `runs_out_on` is first and nulls are last, and ties go by `member_id`.
+- A dealer's figures follow the rules below, as if its own lines and tickets were all that the member had. Other dealers' business, readings, outside oil and estimates change neither its figures nor their order.
 - A day's degree days are how far its mean is below 65 °F. A day with no temperature gets the average of those within a week of its date, in any year, counting February 29 as the 28th. Failing that, it's guessed from the latest 14.
 - A member's deliveries are their tickets from all dealers, and their outside oil. Void tickets, and deliveries and readings over 730 days old, are left out.
 - Room is what it would take to fill the tank at a day's end. It's known to be 0 on a day when any delivery filled the tank. On a day with a reading and no delivery, it's the empty share of `tank_gallons`, rounded up to a tenth. A reading on a delivery day is ignored.
@@ -59,7 +62,7 @@
 - The burn rate is gallons per degree day, with no separate allowance for hot water. `rate_from` names the first of these that works, or is null:
   1. `fills`: the spans from each fill to the next, given 100 degree days in all.
   2. `gauge`: the spans from each known day to the next, given 1,000 degree days in all and some oil burned.
-  3. `estimate`: `yearly_gallons` over the degree days of the 365 days before today, given 100.
+  3. `estimate`: `yearly_gallons` over the degree days of the 365 days before today, given 100. It's used even if some of those days are guesses, and it stands until it's replaced or deleted.
 - The need starts from the latest known day, which is `level_known_on`, or null. On each later day, room grows at the burn rate, and then that day's part fills reduce it, never below zero. The tank's size doesn't limit it. `gallons_needed` is the room by spring if nothing more is delivered, rounded up to a tenth only then. Without both a rate and a known day, it's null, as are `shortfall` and `runs_out_on`.
 - A line counts only if its dealer has a ticket for the member on the day of their latest one, or if it begins after that day. Part fills count for this, and outside oil doesn't. With no ticket in the last 730 days, every line counts. `status`, `gallons_left`, `shortfall` and `runs_out_on` go by the lines that count, and `gallons_elsewhere` is the unused gallons of the others that haven't ended.
 - From today on, a delivery that fills the tank is expected whenever room reaches the usual amount, and on the last day. The usual amount is the average gallons per delivery day within the spans used, rounded up to a tenth, or 150 if they have none. `runs_out_on` is the first that would have market gallons.
