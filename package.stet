@@ -8,8 +8,9 @@ limits src/main.stet
   // One file says which rows a statement can reach. Plain SQL can reach any.
   only src/access may use server/tables
   only src/billing may use src/access.for_billing
+  only src/forecast may use src/access.temperatures_for_forecast
   nobody may use db.unchecked
 
   // What's recorded about a tank reaches its own routes and the forecast, and so no bill.
   only src/tank_records may use src/access.own_readings, src/access.own_outside_oil, src/access.own_estimate
-  only src/forecast may use src/access.all_readings, src/access.all_outside_oil, src/access.all_estimates
+  only src/forecast may use src/access.readings, src/access.outside_oil, src/access.estimates

@@ -119,6 +119,15 @@ pub fn accounts(user: User) -> sql.Rows<Accounts> {
     """)
 }
 
+// The members who are in a user's forecast.
+pub fn forecast_members(user: User) -> sql.Rows<Accounts> {
+  if user.role == :dealer {
+    fail error.forbidden("That's for members and the coordinator.")
+  }
+
+  accounts(user).where("role = 'member'")
+}
+
 pub type Lines {}
 
 Lines is tables.Shared {
@@ -193,10 +202,23 @@ pub fn temperatures(_: Coordinator) -> sql.Writable<Temperatures, sql.Everyone> 
   Temperatures.rows()
 }
 
+// Everyone's forecast rests on these, so package.stet lets only forecast.stet use this.
+pub fn temperatures_for_forecast() -> sql.Rows<Temperatures> { Temperatures.rows().read_only() }
+
 // ## Tanks
 
 fn of_member<T: tables.Shared>(by: ForMember) -> sql.Writable<T, sql.Everyone> {
   T.rows().restrict_to("member_id = {by.member_id}")
+}
+
+// A dealer gets no rows, since even a figure that's worked out from them would give them away.
+fn of_tanks_seen_by<T: tables.Shared>(user: User) -> sql.Rows<T> {
+  all = T.rows().read_only()
+  match user.role {
+    :member => all.where("member_id = {user.id}")
+    :dealer => all.where("false")
+    :coordinator => all
+  }
 }
 
 pub type Readings {}
@@ -210,7 +232,7 @@ pub fn own_readings(by: ForMember) -> sql.Writable<Readings, sql.Everyone> {
   of_member<Readings>(by)
 }
 
-pub fn all_readings(_: Coordinator) -> sql.Rows<Readings> { Readings.rows().read_only() }
+pub fn readings(user: User) -> sql.Rows<Readings> { of_tanks_seen_by<Readings>(user) }
 
 pub type OutsideOil {}
 
@@ -223,7 +245,7 @@ pub fn own_outside_oil(by: ForMember) -> sql.Writable<OutsideOil, sql.Everyone> 
   of_member<OutsideOil>(by)
 }
 
-pub fn all_outside_oil(_: Coordinator) -> sql.Rows<OutsideOil> { OutsideOil.rows().read_only() }
+pub fn outside_oil(user: User) -> sql.Rows<OutsideOil> { of_tanks_seen_by<OutsideOil>(user) }
 
 pub type Estimates {}
 
@@ -236,7 +258,7 @@ pub fn own_estimate(by: ForMember) -> sql.Writable<Estimates, sql.Everyone> {
   of_member<Estimates>(by)
 }
 
-pub fn all_estimates(_: Coordinator) -> sql.Rows<Estimates> { Estimates.rows().read_only() }
+pub fn estimates(user: User) -> sql.Rows<Estimates> { of_tanks_seen_by<Estimates>(user) }
 
 // ## Invoices
 

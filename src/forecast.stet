@@ -1,4 +1,5 @@
-// Shows the coordinator whose protected gallons are likely to run out, the most urgent first.
+// Shows whose protected gallons are likely to run out, the most urgent first. It's worked out from
+// just the rows that the caller may see.
 import error
 import format { Flat }
 import json { Json }
@@ -7,7 +8,7 @@ import time { Date }
 import server/db { Tx }
 import server/http
 import server/verbs { Verbs }
-import ./access { Coordinator, User }
+import ./access { User }
 import ./contracts
 import ./outlook { Held, Outlook }
 import ./split { Line }
@@ -64,7 +65,7 @@ fn next_spring(today: Date) -> Date {
   Date.of(year, 3, 20) else panic("the clock is before the year 9999")
 }
 
-fn show_forecast(by: Coordinator, edit tx: Tx, wanted: Wanted) -> Forecast {
+fn show_forecast(user: User, edit tx: Tx, wanted: Wanted) -> Forecast {
   today = time.date(Clock.now())
   until = wanted.until else next_spring(today)
   error.check(
@@ -73,20 +74,20 @@ fn show_forecast(by: Coordinator, edit tx: Tx, wanted: Wanted) -> Forecast {
     code: "bad_dates",
   )
 
-  user = access.as_user(by)
   first = today.plus_days(-history_days) else panic("the clock is past the year 2")
-  days = weather.days(tx.all<Reading>("select * from {access.temperatures(by)}"), first, until)
+  temperatures = tx.all<Reading>("select * from {access.temperatures_for_forecast()}")
+  days = weather.days(temperatures, first, until)
   lines = lines_left(edit tx, user, today).group_by(row => row.member_id)
   members = tx.all<Member>("""
     select id, name,
-      (select yearly_gallons from {access.all_estimates(by)} where member_id = account.id) as yearly_gallons
-    from {access.accounts(user)} where role = 'member' order by id
+      (select yearly_gallons from {access.estimates(user)} where member_id = account.id) as yearly_gallons
+    from {access.forecast_members(user)} order by id
     """)
 
   var outlooks = List<MemberOutlook>()
   for batch in members.chunks(members_at_once) {
     ids = batch.map(member => member.id)
-    records = records_between(edit tx, by, ids, first, today).group_by(row => row.member_id)
+    records = records_between(edit tx, user, ids, first, today).group_by(row => row.member_id)
     for member in batch {
       own_lines =
         (lines.get(member.id) else []).map(row => Held { dealer_id: row.dealer_id, line: row.line })
@@ -113,7 +114,7 @@ fn lines_left(edit tx: Tx, user: User, today: Date) -> List<MemberLine> {
 // A day has at most one reading.
 fn records_between(
   edit tx: Tx,
-  by: Coordinator,
+  user: User,
   ids: [Int],
   first: Date,
   last: Date,
@@ -125,11 +126,11 @@ fn records_between(
     from (
       select member_id, delivered_on as day, gallons, filled, dealer_id,
         null::numeric as tank_gallons, null::numeric as percent
-      from {access.tickets(access.as_user(by))} where not is_void
+      from {access.tickets(user)} where not is_void
       union all
-      select member_id, day, gallons, filled, null, null, null from {access.all_outside_oil(by)}
+      select member_id, day, gallons, filled, null, null, null from {access.outside_oil(user)}
       union all
-      select member_id, day, 0, false, null, tank_gallons, percent from {access.all_readings(by)}
+      select member_id, day, 0, false, null, tank_gallons, percent from {access.readings(user)}
     ) recorded
     where member_id = any({ids}) and day between {first} and {last}
     group by member_id, day order by day

@@ -1166,7 +1166,7 @@ test "the coordinator sees who will run out, the most urgent first" {
     expect forecast("?until=2027-03-21").has("ann at_risk 190.0 195.0 5.0 2027-03-21")
     expect listed(ann.client.get("/contract-lines"), "items", ["gallons_left"]) == ["190.0"]
 
-    for other in [ann, acme] { expect other.client.get("/forecast").status() == 403 }
+    expect acme.client.get("/forecast").status() == 403
     expect refusal(coordinator().get("/forecast?until=2027-02-28")) == "400 bad_dates"
     expect refusal(coordinator().get("/forecast?until=9999-01-01")) == "400 bad_dates"
   })
@@ -1565,10 +1565,11 @@ fn bring(seller: Person, buyer: Person, day: Str, gallons: Volume, filled: Bool?
 }
 
 // The status, the gallons left, the need, the shortfall, `runs_out_on`, `rate_from` and
-// `level_known_on`.
+// `level_known_on`. The member has to get the same entry as the coordinator, and no other.
 fn outlook_of(buyer: Person) -> Text {
   reply = coordinator().get("/forecast")
   at = listed(reply, "members", ["member_id"]).find("{buyer.id}") else panic("all are listed")
+  expect buyer.client.get("/forecast").json_at("members") == "[{reply.json_at("members.{at}")}]"
   listed(reply, "members", [
     "status", "gallons_left", "gallons_needed", "shortfall", "runs_out_on", "rate_from",
     "level_known_on",
@@ -1794,6 +1795,31 @@ test "nothing that's recorded about a tank changes a bill, even once it's split 
   })
 }
 
+// ## The forecast, for a member
+
+fn with_three_fills(name: Str, seller: Person, gallons: Volume) -> Person {
+  buyer = member_with(name, seller, gallons)
+  for day in ["2026-11-07", "2026-12-07", "2027-01-06"] { _ = bring(seller, buyer, day, 150) }
+  buyer
+}
+
+// Its `today`, `until` and `guessed_days`.
+fn heading(reply: Reply) -> Text {
+  "{reply.text_at("today")} {reply.text_at("until")} {reply.int_at("guessed_days")}"
+}
+
+test "a member sees their own forecast, as the coordinator does" {
+  with_server(() => {
+    acme = after_a_cold_year()
+    (ann, bob) = (with_three_fills("Ann", acme, 750), with_three_fills("Bob", acme, 1000))
+    expect heading(ann.client.get("/forecast")) == "2027-01-07 2027-03-20 0"
+    expect outlook_of(ann) == "at_risk 300.0 365.0 65.0 2027-03-20 fills 2027-01-06"
+    expect ann.client.get("/forecast").json_at("members.0.gallons_elsewhere") == "0.0"
+    expect outlook_of(bob) == "covered 550.0 365.0 0.0 null fills 2027-01-06"
+    expect outlook_of(member("Kay")) == "out 0.0 null null null null null"
+  })
+}
+
 // ## Members who share dealers
 
 data Club { ann: Person, bo: Person, acme: Person, bell: Person }
@@ -1997,7 +2023,6 @@ fn set_up_customer(name: Str) -> Customer {
       "PUT /tickets/:id/filled",
       "PUT /dealers/*",
       "/temperatures",
-      "/forecast",
     ],
     never_changes: [
       ([seller.client, buyer.client], "select id from ticket where is_void"),
@@ -2005,6 +2030,7 @@ fn set_up_customer(name: Str) -> Customer {
     ],
     refused: [
       (seller.client, "/members/*"),
+      (seller.client, "/forecast"),
       (buyer.client, "POST PUT /* except /members/*"),
       (buyer.client, "/invoices/*"),
       (buyer.client, "/uninvoiced"),
