@@ -5,6 +5,7 @@ import error
 import json { Json }
 import keys
 import sql { Row }
+import time { Date }
 import server/auth
 import server/db { Tx }
 import server/http { SignedIn, Staff }
@@ -90,6 +91,8 @@ fn account_id(caller: Str) -> Int {
   caller.to_int() else panic("sign_in names callers by number")
 }
 
+pub fn User.is_dealer(self) -> Bool { @role == :dealer }
+
 // For a table with a member_id and a dealer_id. Each of them sees the row, as coordinators do.
 fn User.is_party<T: sql.Named>(self) -> sql.Where<T> {
   match @role {
@@ -119,13 +122,14 @@ pub fn accounts(user: User) -> sql.Rows<Accounts> {
     """)
 }
 
-// The members who are in a user's forecast.
-pub fn forecast_members(user: User) -> sql.Rows<Accounts> {
-  if user.role == :dealer {
-    fail error.forbidden("That's for members and the coordinator.")
-  }
-
-  accounts(user).where("role = 'member'")
+// The members who are in a user's forecast. For a dealer, that's until their last line with it
+// ends.
+pub fn forecast_members(user: User, today: Date) -> sql.Rows<Accounts> {
+  members = accounts(user).where("role = 'member'")
+  if user.role != :dealer { return members }
+  members.where("""
+    id in (select line.member_id from {lines(user)} line where not line.is_canceled and line.ends_on >= {today})
+    """)
 }
 
 pub type Lines {}

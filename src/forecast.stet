@@ -1,5 +1,5 @@
 // Shows whose protected gallons are likely to run out, the most urgent first. It's worked out from
-// just the rows that the caller may see.
+// just the rows that the caller may see, so a dealer's goes by its own lines and tickets alone.
 import error
 import format { Flat }
 import json { Json }
@@ -30,8 +30,22 @@ const members_at_once = 200
 data Wanted is http.Query { until: Date? = none }
 data MemberOutlook is Json { member_id: Int, name: Text, outlook: Flat<Outlook> }
 
+// What a dealer is shown of a member.
+data Demand {
+  member_id: Int,
+  name: Text,
+  gallons_left: Volume,
+  gallons_needed: Volume?,
+  shortfall: Volume?,
+  runs_out_on: Date?,
+}
+
+Demand is Json { writes_null = true }
+
 // `guessed_days` counts the days from today on that have no temperature near their date.
-data Forecast is Json { today: Date, until: Date, guessed_days: Int, members: List<MemberOutlook> }
+data Forecast<T> { today: Date, until: Date, guessed_days: Int, members: List<T> }
+
+Forecast<T: Json> is Json
 
 data Member is Row { id: Int, name: Text, yearly_gallons: Gallons? }
 data MemberLine is Row { member_id: Int, dealer_id: Int, line: Line }
@@ -65,7 +79,7 @@ fn next_spring(today: Date) -> Date {
   Date.of(year, 3, 20) else panic("the clock is before the year 9999")
 }
 
-fn show_forecast(user: User, edit tx: Tx, wanted: Wanted) -> Forecast {
+fn show_forecast(user: User, edit tx: Tx, wanted: Wanted) -> http.Response {
   today = time.date(Clock.now())
   until = wanted.until else next_spring(today)
   error.check(
@@ -81,7 +95,7 @@ fn show_forecast(user: User, edit tx: Tx, wanted: Wanted) -> Forecast {
   members = tx.all<Member>("""
     select id, name,
       (select yearly_gallons from {access.estimates(user)} where member_id = account.id) as yearly_gallons
-    from {access.forecast_members(user)} order by id
+    from {access.forecast_members(user, today)} order by id
     """)
 
   var outlooks = List<MemberOutlook>()
@@ -97,10 +111,29 @@ fn show_forecast(user: User, edit tx: Tx, wanted: Wanted) -> Forecast {
     }
   }
 
-  outlooks.sort_by(row => (Int(row.outlook.value.status), row.outlook.value.runs_out_on else until))
-
   guessed_days = days.count(day => day.date >= today and day.is_guess)
-  Forecast { today, until, guessed_days, members: outlooks }
+
+  // Ties stay in order of id.
+  if user.is_dealer() {
+    var demands = outlooks.map(row => row.demand())
+    demands.sort_by(row => (row.runs_out_on is none, row.runs_out_on else until))
+    return http.json(200, json.encode(Forecast { today, until, guessed_days, members: demands }))
+  }
+
+  outlooks.sort_by(row => (Int(row.outlook.value.status), row.outlook.value.runs_out_on else until))
+  http.json(200, json.encode(Forecast { today, until, guessed_days, members: outlooks }))
+}
+
+fn MemberOutlook.demand(self) -> Demand {
+  Outlook { gallons_left, gallons_needed, shortfall, runs_out_on, .. } = @outlook.value
+  Demand {
+    member_id: @member_id,
+    name: @name,
+    gallons_left,
+    gallons_needed,
+    shortfall,
+    runs_out_on,
+  }
 }
 
 fn lines_left(edit tx: Tx, user: User, today: Date) -> List<MemberLine> {

@@ -1166,7 +1166,6 @@ test "the coordinator sees who will run out, the most urgent first" {
     expect forecast("?until=2027-03-21").has("ann at_risk 190.0 195.0 5.0 2027-03-21")
     expect listed(ann.client.get("/contract-lines"), "items", ["gallons_left"]) == ["190.0"]
 
-    expect acme.client.get("/forecast").status() == 403
     expect refusal(coordinator().get("/forecast?until=2027-02-28")) == "400 bad_dates"
     expect refusal(coordinator().get("/forecast?until=9999-01-01")) == "400 bad_dates"
   })
@@ -1795,7 +1794,7 @@ test "nothing that's recorded about a tank changes a bill, even once it's split 
   })
 }
 
-// ## The forecast, for a member
+// ## The forecast, for members and dealers
 
 fn with_three_fills(name: Str, seller: Person, gallons: Volume) -> Person {
   buyer = member_with(name, seller, gallons)
@@ -1817,6 +1816,155 @@ test "a member sees their own forecast, as the coordinator does" {
     expect ann.client.get("/forecast").json_at("members.0.gallons_elsewhere") == "0.0"
     expect outlook_of(bob) == "covered 550.0 365.0 0.0 null fills 2027-01-06"
     expect outlook_of(member("Kay")) == "out 0.0 null null null null null"
+  })
+}
+
+fn figures_seen(by: Person, query: Str = "") -> List<Text> {
+  fields = ["name", "gallons_left", "gallons_needed", "shortfall", "runs_out_on"]
+  listed(by.client.get("/forecast{query}"), "members", fields)
+}
+
+test "a dealer sees quantities and dates, the soonest to run out first" {
+  with_server(() => {
+    acme = after_a_cold_year()
+    for (name, line) in [("Ann", Volume(750)), ("Bob", 1000), ("Cy", 500)] {
+      _ = with_three_fills(name, acme, line)
+    }
+
+    di = member_with("Di", acme, 400)
+    _ = with_three_fills("Ed", acme, 450)
+    expect figures_seen(acme) == [
+      "Cy 50.0 365.0 315.0 2027-02-05",
+      "Ed 0.0 365.0 365.0 2027-02-05",
+      "Ann 300.0 365.0 65.0 2027-03-20",
+      "Bob 550.0 365.0 0.0 null",
+      "Di 400.0 null null null",
+    ]
+
+    reply = acme.client.get("/forecast")
+    expect heading(reply) == "2027-01-07 2027-03-20 0"
+    expect reply.json_at("members.4")
+      == `{"member_id":`
+        + "{di.id}"
+        + `,"name":"Di","gallons_left":400.0,`
+        + `"gallons_needed":null,"shortfall":null,"runs_out_on":null}`
+    expect listed(coordinator().get("/forecast"), "members", ["name"])
+      == ["Ed", "Cy", "Ann", "Di", "Bob"]
+  })
+}
+
+test "a dealer's member who runs out on the last day is ahead of one who doesn't" {
+  with_server(() => {
+    acme = after_a_cold_year()
+    for (name, line) in [("Bob", Volume(1000)), ("Ann", 750)] {
+      _ = with_three_fills(name, acme, line)
+    }
+
+    expect figures_seen(acme) == ["Ann 300.0 365.0 65.0 2027-03-20", "Bob 550.0 365.0 0.0 null"]
+  })
+}
+
+test "a dealer sees each member once, if their line with it isn't canceled and hasn't ended" {
+  with_server(() => {
+    (acme, zenith) = (after_a_cold_year(), dealer("zenith"))
+    flo = member("Flo")
+    _ = created(add_line(flo, acme, "fixed", 300, 3.5, ends_on: "2027-01-06"))
+    _ = created(add_line(member("Gus"), acme, "fixed", 300, 3.5, ends_on: "2027-01-07"))
+    hal = member("Hal")
+    canceled = created(add_line(hal, acme, "fixed", 300, 3.5))
+    expect coordinator().post("/contract-lines/{canceled}/cancel", "").status() == 204
+    _ = created(add_line(member("Ivy"), acme, "fixed", 300, 3.5, starts_on: "2027-02-01"))
+    _ = created(add_line(member_with("Jo", acme, 300), acme, "fixed", 200, 3.5))
+    kay = member("Kay")
+
+    expected: List<Text> = [
+      "Gus 300.0 null null null",
+      "Ivy 300.0 null null null",
+      "Jo 500.0 null null null",
+    ]
+    expect figures_seen(acme) == expected
+    nobody = zenith.client.get("/forecast")
+    expect nobody.status() == 200 and nobody.json_at("members") == "[]"
+    expect outlook_of(kay) == "out 0.0 null null null null null"
+
+    // A line with another dealer doesn't bring a member back, and one that begins late will do.
+    for buyer in [flo, hal] {
+      _ = created(add_line(buyer, zenith, "fixed", 100, 3.5, "2027-03-21"))
+    }
+
+    expect figures_seen(acme) == expected
+    expect figures_seen(zenith) == ["Flo 0.0 null null null", "Hal 0.0 null null null"]
+  })
+}
+
+test "members and dealers choose `until` as the coordinator does, but don't get the temperatures" {
+  with_server(() => {
+    acme = after_a_cold_year()
+    ann = with_three_fills("Ann", acme, 750)
+    for by in [ann, acme] {
+      expect figures_seen(by, "?until=2027-02-05") == ["Ann 300.0 150.0 0.0 null"]
+      for until in ["2027-01-07", "2028-01-08"] {
+        expect heading(by.client.get("/forecast?until={until}")) == "2027-01-07 {until} 0"
+      }
+
+      for until in ["2027-01-06", "2028-01-09"] {
+        expect refusal(by.client.get("/forecast?until={until}")) == "400 bad_dates"
+      }
+
+      expect by.client.get("/temperatures").status() == 403
+      expect by.client.post("/temperatures", `{"readings":[]}`).status() == 403
+    }
+
+    expect anonymous().get("/forecast").status() == 401
+  })
+}
+
+test "a member and their dealer both see a part fill, until it's void" {
+  with_server(() => {
+    acme = after_a_cold_year()
+    lee = member_with("Lee", acme, 750)
+    for day in ["2026-11-07", "2026-12-07"] { _ = bring(acme, lee, day, 150) }
+    at_first: List<Text> = ["Lee 450.0 515.0 65.0 2027-03-08"]
+    for by in [lee, acme] { expect figures_seen(by) == at_first }
+
+    part = bring(acme, lee, "2027-01-06", 60, filled: false)
+    for by in [lee, acme] {
+      expect figures_seen(by) == ["Lee 390.0 455.0 65.0 2027-03-19"]
+    }
+
+    void(part)
+    for by in [lee, acme] { expect figures_seen(by) == at_first }
+  })
+}
+
+test "a dealer's figures leave out a member's other dealer, and the member's own don't" {
+  with_server(() => {
+    (acme, best) = (after_a_cold_year(), dealer("best"))
+    ann = with_three_fills("Ann", acme, 750)
+    _ = created(add_line(ann, best, "fixed", 900, 3.5))
+    _ = bring(best, ann, "2027-01-07", 5)
+    expect outlook_of(ann) == "covered 895.0 360.0 0.0 null fills 2027-01-07"
+    expect figures_seen(acme) == ["Ann 300.0 365.0 65.0 2027-03-20"]
+    expect figures_seen(best) == ["Ann 895.0 null null null"]
+  })
+}
+
+test "a dealer's figures leave out a member's readings, outside oil and estimate" {
+  with_server(() => {
+    acme = after_a_cold_year()
+    (ann, bob) = (member_with("Ann", acme, 750), member_with("Bob", acme, 750))
+    cy = member_with("Cy", acme, 750)
+    for buyer in [ann, bob, cy] { _ = bring(acme, buyer, "2026-11-07", 150) }
+    for buyer in [ann, bob] { _ = bring(acme, buyer, "2026-12-07", 150) }
+    before = acme.client.get("/forecast").body
+
+    read_gauge(ann, "2027-01-06", 20)
+    buy_outside(bob, "2027-01-06", 150)
+    estimate(cy, 1825)
+    expect outlook_of(ann) == "at_risk 450.0 565.0 115.0 2027-03-08 fills 2027-01-06"
+    expect outlook_of(bob) == "covered 450.0 365.0 0.0 null fills 2027-01-06"
+    expect outlook_of(cy) == "at_risk 600.0 665.0 65.0 2027-03-08 estimate 2026-11-07"
+    expect acme.client.get("/forecast").body == before
   })
 }
 
@@ -2030,7 +2178,6 @@ fn set_up_customer(name: Str) -> Customer {
     ],
     refused: [
       (seller.client, "/members/*"),
-      (seller.client, "/forecast"),
       (buyer.client, "POST PUT /* except /members/*"),
       (buyer.client, "/invoices/*"),
       (buyer.client, "/uninvoiced"),
