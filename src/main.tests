@@ -1973,11 +1973,15 @@ test "a dealer's figures leave out a member's readings, outside oil and estimate
 data Club { ann: Person, bo: Person, acme: Person, bell: Person }
 
 // Ann buys from both dealers. Bo buys from Acme, and Cy from Bell. Each pair has its own size of
-// line and of ticket, and both dealers use the same numbers.
+// line and of ticket, and both dealers use the same numbers. With the temperatures, one more fill
+// or an estimate gives a burn rate, so a forecast that used a secret would show it.
 fn shared_club() -> Club {
   (ann, bo, cy) = (member("ann"), member("bo"), member("cy"))
   (acme, bell) = (dealer("acme"), dealer("bell"))
   for seller in [acme, bell] { post_three_prices(seller) }
+
+  // Each stands in for a week on either side. There are few, since two_worlds tries every date.
+  for day in days + ["2027-01-28"] { enter_temperatures(day, day, 35) }
   pairs: List<(Person, Person, Str, Volume)> = [
     (ann, acme, "A", 10),
     (ann, bell, "A", 20),
@@ -2103,6 +2107,7 @@ test "neither a neighbor nor her dealers can tell that Ann has recorded anything
       outsiders: [bo.client, acme.client, bell.client, anonymous()],
       () => {
         read_gauge(ann, days[0], 40)
+        read_gauge(ann, "2027-02-20", 40)
         buy_outside(ann, days[2], 30)
         put_estimate(ann, 800)
       },

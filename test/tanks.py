@@ -1,6 +1,7 @@
 #!/usr/bin/env python3
 """Gives a club drawn tickets, readings, outside oil and estimates. Then it compares the forecast
-with a plain model, which lives through each day in exact fractions."""
+with a plain model, which lives through each day in exact fractions. Each member has to see what the
+coordinator does, and each dealer what the model makes of its own business alone."""
 import math
 import random
 from collections import Counter, namedtuple
@@ -13,7 +14,8 @@ from service import ADMIN, add_person, call, running
 
 rng = random.Random(1)
 START = datetime.now(timezone.utc).date()
-Household = namedtuple("Household", "line tickets outside readings estimate")
+Household = namedtuple("Household", "books outside readings estimate")
+Book = namedtuple("Book", "line tickets")
 Oil = namedtuple("Oil", "day gallons filled")
 
 
@@ -65,11 +67,14 @@ def burn_rate(deliveries, rooms, estimate, today):
 
 
 def model(home, today, until):
-    deliveries = home.tickets + home.outside
+    tickets = [oil for book in home.books.values() for oil in book.tickets]
+    deliveries = tickets + home.outside
     rooms = known_rooms(deliveries, home.readings)
     rate_from, rate, usual = burn_rate(deliveries, rooms, home.estimate, today)
     known = max(rooms, default=None)
-    left = max(home.line - sum(oil.gallons for oil in home.tickets), 0)
+    latest = max((oil.day for oil in tickets), default=None)
+    left = sum(max(book.line - sum(oil.gallons for oil in book.tickets), 0) for book in home.books.values()
+               if not latest or any(oil.day == latest for oil in book.tickets))
     found = dict(status="unknown" if left else "out", gallons_left=left, gallons_needed=None, shortfall=None,
                  runs_out_on=None, rate_from=rate_from, level_known_on=known and str(known))
     if not (rate_from and known):
@@ -92,18 +97,32 @@ def model(home, today, until):
     return found | dict(gallons_needed=round_up(room), shortfall=max(bought - left, 0))
 
 
+def model_for_dealer(dealer, homes, today, until):
+    entries = []
+    for member, home in homes.items():
+        if dealer in home.books:
+            found = model(Household({dealer: home.books[dealer]}, [], {}, None), today, until)
+            figures = {key: found[key] for key in ["gallons_left", "gallons_needed", "shortfall", "runs_out_on"]}
+            entries.append(dict(member_id=member.id, name="member", **figures))
+    return sorted(entries, key=lambda entry: (entry["runs_out_on"] or "never", entry["member_id"]))
+
+
+def exact(entry):
+    return {key: Fraction(value) if isinstance(value, Decimal) else value for key, value in entry.items()}
+
+
 # There are few days to choose from, so that records often share one.
 DAYS = [day(-ago) for ago in [0, 1, 2, 9, 25, 40, 59, 60, 61, 62, 90, 130, 200, 400, 729]]
 COLD = {day(offset): max(tenths(-10, 50), Fraction(0)) for offset in range(-731, 100)}
 
 
-def any_household():
+def any_household(dealers):
     fills = rng.choice([0, 0.3, 0.7, 1])
     def any_oil(days):
         return [Oil(day, tenths(1, 200), rng.random() < fills) for day in days]
     return Household(
-        line=tenths(200, 1500),
-        tickets=any_oil(rng.choices(DAYS, k=rng.randint(0, 4))),
+        books={dealer: Book(tenths(200, 1500), any_oil(rng.choices(DAYS, k=rng.randint(0, 4))))
+               for dealer in dealers},
         outside=any_oil(rng.sample(DAYS, rng.randint(0, 2))),
         readings={day: (tenths(100, 330), tenths(0, 100)) for day in rng.sample(DAYS, rng.randint(0, 4))},
         estimate=rng.choice([None, tenths(300, 1500)]))
@@ -111,13 +130,14 @@ def any_household():
 
 def enter(home):
     member = add_person("member", "member")
-    call(ADMIN, "POST", "/contract-lines", dict(
-        member_id=member.id, dealer_id=dealer.id, kind="fixed", gallons=home.line, price=3,
-        starts_on=str(day(-800)), ends_on=str(day(400))))
-    for i, oil in enumerate(home.tickets):
-        call(dealer.token, "POST", "/tickets", dict(
-            number=f"{member.id}-{i}", member_id=member.id, delivered_on=str(oil.day), gallons=oil.gallons,
-            filled=oil.filled, second_delivery=True))
+    for dealer, book in home.books.items():
+        call(ADMIN, "POST", "/contract-lines", dict(
+            member_id=member.id, dealer_id=dealer.id, kind="fixed", gallons=book.line, price=3,
+            starts_on=str(day(-800)), ends_on=str(day(400))))
+        for i, oil in enumerate(book.tickets):
+            call(dealer.token, "POST", "/tickets", dict(
+                number=f"{member.id}-{i}", member_id=member.id, delivered_on=str(oil.day), gallons=oil.gallons,
+                filled=oil.filled, second_delivery=True))
     path = f"/members/{member.id}"
     for oil in home.outside:
         call(member.token, "PUT", f"{path}/outside/{oil.day}", dict(gallons=oil.gallons, filled=oil.filled))
@@ -125,30 +145,46 @@ def enter(home):
         call(member.token, "PUT", f"{path}/gauge/{on}", dict(tank_gallons=tank, percent=percent))
     if home.estimate:
         call(member.token, "PUT", f"{path}/estimate", dict(yearly_gallons=home.estimate))
-    return member.id
+    return member
 
 
 with running():
-    dealer = add_person("acme", "dealer")
-    for on in DAYS:
-        call(dealer.token, "POST", "/prices", dict(day=str(on), price=4))
+    acme, bell = add_person("acme", "dealer"), add_person("bell", "dealer")
+    for dealer in [acme, bell]:
+        for on in DAYS:
+            call(dealer.token, "POST", "/prices", dict(day=str(on), price=4))
     call(ADMIN, "POST", "/temperatures",
          dict(readings=[dict(day=str(on), mean_f=65 - cold) for on, cold in COLD.items()]))
-    drawn = [any_household() for _ in range(500)]
+    drawn = [any_household(dealers) for dealers in [[acme]] * 500 + [[acme, bell]] * 150 + [[bell]] * 50]
     with ThreadPoolExecutor(4) as pool:
         homes = dict(zip(pool.map(enter, drawn), drawn))
+    members = {member.id: member for member in homes}
 
     seen = Counter()
     for ahead in [0, 1, 72]:
         until = datetime.now(timezone.utc).date() + timedelta(days=ahead)
         forecast = call(ADMIN, "GET", f"/forecast?until={until}")
         assert len(forecast["members"]) == len(homes)
+        today = date.fromisoformat(forecast["today"])
         for shown in forecast["members"]:
-            home = homes[shown["member_id"]]
-            expected = model(home, date.fromisoformat(forecast["today"]), until)
-            found = {key: Fraction(shown[key]) if isinstance(shown[key], Decimal) else shown[key] for key in expected}
+            home = homes[members[shown["member_id"]]]
+            expected = model(home, today, until)
+            found = exact({key: shown[key] for key in expected})
             assert found == expected, (home, until, found, expected)
             seen[shown["status"], shown["rate_from"]] += 1
+
+        for dealer in [acme, bell]:
+            theirs = call(dealer.token, "GET", f"/forecast?until={until}")
+            expected = model_for_dealer(dealer, homes, date.fromisoformat(theirs["today"]), until)
+            assert [exact(shown) for shown in theirs["members"]] == expected
+
+    def check_own(shown):
+        own = call(members[shown["member_id"]].token, "GET", f"/forecast?until={until}")
+        # Midnight may have passed since the coordinator asked.
+        assert own == forecast | dict(members=[shown]) or own["today"] > forecast["today"], (own, shown)
+
+    with ThreadPoolExecutor(4) as pool:
+        list(pool.map(check_own, forecast["members"]))
 
     for status in ["out", "at_risk", "unknown", "covered"]:
         for rate_from in ["fills", "gauge", "estimate"]:
