@@ -88,8 +88,11 @@ def add_and_invoice(i):
 
 
 def time_forecast(what):
-    with timed(what):
-        assert len(call(ADMIN, "GET", f"/forecast?until={day(-364)}")["members"]) == MEMBERS + 2 * INVOICED + 2
+    households = MEMBERS + 2 * INVOICED + 1
+    for who, token, entries in [("the coordinator", ADMIN, households + 1), ("the large dealer", acme.token, households),
+                                ("the largest member", big.token, 1), ("that member's dealer", bell.token, 1)]:
+        with timed(f"{what}, for {who}"):
+            assert len(call(token, "GET", f"/forecast?until={day(-364)}")["members"]) == entries
 
 
 def record_every_day(table, values):
