@@ -1,6 +1,6 @@
 # Prebought Heating Oil
 
-A fuel buying club's HTTP service, on Postgres. It splits each delivery ticket across the member's fixed and capped contract lines, and bills any excess at the day's price. It checks dealers' invoices against that split, and shows the coordinator who is likely to run out of protected gallons before spring. NOTES.md has the open questions and the finer rules.
+A fuel buying club's HTTP service, on Postgres. It splits each delivery ticket across the member's fixed and capped contract lines, and bills any excess at the day's price. It checks dealers' invoices against that split, and shows the coordinator who is likely to run out of protected gallons before spring. Each member sees their own forecast, and each dealer the quantities and dates for its members. NOTES.md has the open questions and the finer rules.
 
 ## Running it
 Postgres 14 or later has to be installed.
@@ -36,6 +36,7 @@ as $ACME /invoices --json '{"number": "I1", "total": 350,
 
 as $ADMIN_TOKEN /temperatures --json '{"readings": [{"day": "2026-12-20", "mean_f": 28.5}]}'
 as $ADMIN_TOKEN /forecast
+as $ACME /forecast
 ```
 
 ### A member who orders small amounts
@@ -85,7 +86,7 @@ A coordinator sees everything, and a member or a dealer only their own business.
 | `PUT /members/:id/outside/:day` | that member, coordinator | Saves oil bought outside the club, with `gallons`, and `filled` if that's false |
 | `PUT /members/:id/estimate` | that member, coordinator | Saves `yearly_gallons` |
 | `DELETE` on those three, and `GET` without the day | that member, coordinator | Removes one, or reads them back, the latest first |
-| `GET /forecast?until=` | coordinator | Every member as `out`, `at_risk`, `unknown` or `covered`, in that order. `gallons_elsewhere` are with dealers who didn't send the latest ticket. `rate_from` and `level_known_on` say what the figures rest on |
+| `GET /forecast?until=` | all | A coordinator gets every member as `out`, `at_risk`, `unknown` or `covered`, in that order. `gallons_elsewhere` are with dealers who didn't send the latest ticket. `rate_from` and `level_known_on` say what the figures rest on. A member gets their own entry. A dealer gets `gallons_left`, `gallons_needed`, `shortfall` and `runs_out_on` for each member whose line with it isn't canceled and hasn't ended, the soonest to run out first |
 | `GET /healthz` | anyone | Says that the server is up |
 
 A new ticket's date is still taken on trust. A dealer can date one before the member's line began, at a price that it posts for that day only then, so check a corrected ticket after you void the first.
@@ -95,6 +96,8 @@ Each ticket's `filled`, and all readings, outside oil and estimates, are taken o
 Enter a whole past year of temperatures at the start. They stand in for the days to come, and until those have an estimate, nobody is shown as `covered`. A member's `yearly_gallons` is spread over that year too, so a guessed summer makes it warn too little.
 
 The service can't know who'll deliver next. The forecast counts the lines of whichever dealer delivered last, and any that begin after that day. So a member who changes dealers can be `covered` and still pay the market price, and one who's `out` may only need to order from the dealer who has their `gallons_elsewhere`.
+
+A dealer's forecast goes by its own lines and tickets alone, since anything more would give away other dealers' business or what a member has recorded about their tank. So it's the coordinator's figures only for a member who has none of those. For any other, a dealer's can be higher, lower or null, and no shortfall there doesn't mean that the member is `covered`.
 
 ## What's proved, and what isn't
 ### Proved
@@ -115,7 +118,7 @@ These hold of the calculations, for any lines, deliveries, invoices and temperat
 - **6.** A member's `shortfall` is at least what they need beyond their protected gallons, and exactly that if all their lines last from today to spring. A line never counts toward oil that's burned after it ends. Lines that begin after today count toward at most one usual delivery of the room that there is before they begin.
 - **6.** A member is `out` just when no line has gallons between today and spring. Any other is `at_risk` just when there's a shortfall, and `covered` just when the shortfall is zero, the rate isn't an estimate, no day after the latest known one is a guess, and that day is within 60 days or has had no part fill since. The rest are `unknown`.
 
-For rules 6 and 9, that proves the arithmetic, and not that a `covered` member's gallons will last. It assumes that every delivery is recorded, and that each `filled` and each reading is right.
+For rules 6 and 9, that proves the arithmetic, and not that a `covered` member's gallons will last. It assumes that every delivery is recorded, and that each `filled` and each reading is right. A dealer's figures are the same arithmetic, given only its own lines and tickets.
 
 For rule 10, it's proved that every route that writes is for coordinators alone, apart from `POST /prices`, `POST /tickets`, `POST /invoices`, and PUT and DELETE on the three paths under `/members/:id`. That those void nothing, and change no saved ticket's `filled`, is only tested.
 
@@ -141,8 +144,9 @@ The database refuses a commit that breaks any of these, whichever route made it.
 - Finding every number on which a credit is owed (rule 12).
 - That a replaced token stops working (rule 8).
 - Retries and simultaneous requests. test/season.py compares two running copies with a plain model.
-- In the forecast: which deliveries, readings, estimates, dealers and lines are loaded, how one day's are put together, that every member is listed and in what order, the estimate for a day with no temperature, the day in `runs_out_on`, and the exact shortfall where lines begin or lapse. test/tanks.py compares 500 drawn members with a model that lives through each day. It hasn't been compared with a real winter.
+- In the forecast: which deliveries, readings, estimates, dealers and lines are loaded, how one day's are put together, that every member is listed and in what order, the estimate for a day with no temperature, the day in `runs_out_on`, and the exact shortfall where lines begin or lapse. test/tanks.py compares 700 drawn members with a model that lives through each day. It hasn't been compared with a real winter.
+- That a member sees the same forecast as the coordinator does for them (rule 16), and which members and fields a dealer gets, in what order. test/tanks.py asks as each member and each dealer.
 - That a member with only fills keeps the same `runs_out_on` and exact shortfall (rule 15).
-- That no tank record, or ticket's `filled`, changes a bill, and that no dealer or other member can tell that a reading, outside oil or an estimate was recorded (rule 14).
+- That no tank record, or ticket's `filled`, changes a bill, and that no dealer or other member can tell that a reading, outside oil or an estimate was recorded, even from the forecast (rule 14).
 - Who may see and do what (rule 7). Where members share a dealer and dealers share a member, every route is tried with one member's purchase and without it, or with another's in its place. The others' replies have to be the same, apart from the gaps in new ids (NOTES.md).
-- Speed. slow/largest.py times a club of 2,000 members and the largest requests. Checking an invoice adds up each ticket that its dealer has ever had a credit on, which takes about 0.1 s for 2,500 of them. The forecast for 2,400 members takes about 0.1 s, or 6 s if each has a reading and outside oil on every day of two years.
+- Speed. slow/largest.py times a club of 2,000 members and the largest requests. Checking an invoice adds up each ticket that its dealer has ever had a credit on, which takes about 0.1 s for 2,500 of them. A year's forecast for 2,400 members takes about 0.2 s, or 9 s if each has a reading and outside oil on every day of two years. Their dealer's takes about 0.4 s, and one member's 0.1 s.
