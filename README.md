@@ -109,20 +109,20 @@ These hold of the calculations, for any lines, deliveries, invoices and temperat
 - **4.** A ledger entry is exactly the difference between what a ticket was billed and what it now costs, and there's one whenever those differ. It has that ticket's member, dealer and new total. A ticket's first entry is for its `delivery`, and each later one has the reason and the cause that the route gave.
 - **5.** An invoice has no differences exactly when it and the earlier ones add up to the split, in gallons and dollars, for each ticket that it names. Every basis on which such a ticket disagrees is reported, and each difference that's reported is a real one, with the right figures.
 - **12.** Given the ticket numbers on which a dealer owes a credit, an invoice is held up just when it leaves one out and names a ticket that isn't one of them. The number that's reported is one that it left out.
-- **6.** A day with its own temperature counts by how far that's below 65 °F. A day is a guess just when no temperature was entered within a week of its date, in any year. Any other day is estimated, and is trusted as if it had its own.
-- **6.** Given each day's deliveries and reading, the known days, their room, the burn rate and the usual amount are as NOTES.md says, and `rate_from` and `level_known_on` name what was used.
+- **6.** A day with its own temperature counts by how far that's below 65 °F. A day is a guess just when no temperature was entered within a week of its date, in any year. So one temperature is enough for the days around it to be trusted.
+- **6.** The days on which a tank's level is known, its room on those days, the burn rate and the usual delivery all follow NOTES.md. `rate_from` and `level_known_on` name what was used.
 - **6.** A member's `gallons_needed` is given just when there's a rate and a known day. It's the room on the latest known day, grown at that rate until spring, less each part fill but never below zero, and rounded up once. A part fill never takes off more than its own gallons.
 - **13.** Nobody is `covered` by an estimate. A `covered` member's level was known on at least two days, and their rate is the one that they'd have with no estimate.
-- **15.** With only fills and no estimate, a member's rate and usual amount come from each delivery and the degree days since the one before, given 100 in all. They need what they'll burn from their last delivery to spring, and its age doesn't keep them from being `covered`.
+- **15.** If a member has only fills, with no reading or estimate, each fill counts as what they burned since the one before. A rate takes 100 degree days in all, leaving out any span with a guessed day. They need what they'll burn from their last fill to spring, and its age doesn't keep them from being `covered`.
 - **9.** A line is left out just when it had begun by the day of the member's latest ticket, and its dealer has none that day. `gallons_elsewhere` is the gallons of those that haven't ended. The next two points are about the other lines alone.
-- **6.** A member's `shortfall` is at least what they need beyond their protected gallons, and exactly that if all their lines last from today to spring. A line never counts toward oil that's burned after it ends. Lines that begin after today count toward at most one usual delivery of the room that there is before they begin.
+- **6.** A member's `shortfall` is at least what they need beyond their protected gallons, and exactly that if all their lines last from today to spring. A line never counts toward oil that's burned after it ends. Lines that haven't begun count toward at most one usual delivery of the oil that's needed before they begin.
 - **6.** A member is `out` just when no line has gallons between today and spring. Any other is `at_risk` just when there's a shortfall, and `covered` just when the shortfall is zero, the rate isn't an estimate, no day after the latest known one is a guess, and that day is within 60 days or has had no part fill since. The rest are `unknown`.
 
-For rules 6 and 9, that proves the arithmetic, and not that a `covered` member's gallons will last. It assumes that every delivery is recorded, and that each `filled` and each reading is right. A dealer's figures are the same arithmetic, given only its own lines and tickets.
+For the forecast, that proves the arithmetic, and not that a `covered` member's gallons will last. It assumes that every delivery is recorded, and that each `filled` and each reading is right. It says nothing of how cold a day with no temperature is taken to be, or that forecasts with different `until` dates agree. A dealer's figures start from only its own lines and tickets, so its `gallons_needed` and `shortfall` may not be the member's.
 
-For rule 10, it's proved that every route that writes is for coordinators alone, apart from `POST /prices`, `POST /tickets`, `POST /invoices`, and PUT and DELETE on the three paths under `/members/:id`. That those void nothing, and change no saved ticket's `filled`, is only tested.
+For rule 10, it's proved that every route that writes is marked as for coordinators alone, apart from `POST /prices`, `POST /tickets`, `POST /invoices`, and PUT and DELETE on the three paths under `/members/:id`. That those void nothing and change no saved ticket's `filled`, and that nobody else is taken for a coordinator, is only tested.
 
-For rule 14, the build checks that only their own routes and the forecast can reach readings, outside oil and estimates.
+For rule 14, the build checks that readings, outside oil and estimates are read only by their own routes and the forecast, and so not by billing. Dealers and other members can ask for the forecast too, and that it keeps those records from them is only tested.
 
 The proofs stop at the database. Loading the right rows for those calculations, and saving and showing their answers, isn't proved.
 
@@ -144,7 +144,7 @@ The database refuses a commit that breaks any of these, whichever route made it.
 - Finding every number on which a credit is owed (rule 12).
 - That a replaced token stops working (rule 8).
 - Retries and simultaneous requests. test/season.py compares two running copies with a plain model.
-- In the forecast: which deliveries, readings, estimates, dealers and lines are loaded, how one day's are put together, that every member is listed and in what order, the estimate for a day with no temperature, the day in `runs_out_on`, and the exact shortfall where lines begin or lapse. test/tanks.py compares 700 drawn members with a model that lives through each day. It hasn't been compared with a real winter.
+- In the forecast: which deliveries, readings, estimates, dealers and lines are loaded, how one day's are put together, the gallons that each line has left, that every member is listed and in what order, how cold a day with no temperature is taken to be, the day in `runs_out_on`, and the exact shortfall where lines begin or lapse. test/tanks.py compares 700 drawn members with a model that lives through each day. It hasn't been compared with a real winter.
 - That a member sees the same forecast as the coordinator does for them (rule 16), and which members and fields a dealer gets, in what order. test/tanks.py asks as each member and each dealer.
 - That a member with only fills keeps the same `runs_out_on` and exact shortfall (rule 15).
 - That no tank record, or ticket's `filled`, changes a bill, and that no dealer or other member can tell that a reading, outside oil or an estimate was recorded, even from the forecast (rule 14).
