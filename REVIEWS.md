@@ -30,7 +30,7 @@ These follow README.md and NOTES.md, so they aren't bugs. I saw each one, and ea
 7. **Records are taken on trust.** A part fill of 60 that wasn't marked left a member `covered` who'd be 65 short. A reading of 5 percent on a delivery day was ignored. A ticket that was sent again, with its day off by one or its gallons off by 0.1, was taken as a new delivery.
 8. **A dealer who has never delivered can make a member `covered`.** Ann has used up her gallons with Acme, who came yesterday. A line of 900 with Best that begins today makes her `covered`.
 9. **A coordinator who leaves can keep access.** One took a member's token, which still worked after the coordinator's own was replaced.
-10. **Any member can slow the service.** With 125 years of temperatures, one member who asked for 64 forecasts at a time held a dealer's request up for 1.8 s.
+10. **Any member can slow the service.** With temperatures for 1997 to 2024 only, one member who asked for 64 forecasts at a time held a dealer's request up for 1.8 s.
 
 ### What I tried, without finding anything else
 All of it was against the running service, on Postgres.
