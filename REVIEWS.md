@@ -40,3 +40,44 @@ All of it was against the running service, on Postgres.
 - Killing the server among 1,500 tickets, and sending them all again. Each was billed once.
 - 2,000 tickets of 1,000,000 gallons for one member, and that much outside oil on each of 731 days.
 - Six seasons of 2,000 members, with 72,000 tickets, all invoiced. No forecast or invoice took over 0.6 s.
+
+## 2027-01-07, at 9f27082
+The bug above is still there, and reaches more people than it says. I also found a small new one, in ticket and invoice numbers. The cases have the same defaults as above, and each day's price is $4.00.
+
+### Bug: `until` also changes the past burn of a member with no estimate, and a dealer's figures
+It needs a guessed day since the member's latest fill, as when nobody entered December's temperatures in the club's first winter.
+
+**Input.** The only temperatures are 25 °F from 2026-10-01 to 2026-11-30, and 55 °F from today to 2027-01-21. Gil has a line of 445, fills of 150 on October 31 and November 30, and no estimate. He and Acme ask for the forecast with `until` of January 7, 14 and 20.
+
+**The right answer.** What he has burned so far doesn't depend on `until`, so his need can only grow. With December 8 to 30 guessed from the latest 14 temperatures, as NOTES.md says, it's 73.8, 82.5 and 90.0, with no shortfall.
+
+**What it did.** Both of them see 154.0, 119.6 and 90.0. The first reply has him 9 short and running out today (`at_risk`), and the other two have no shortfall.
+
+### Small bug: a number can still have a blank character
+**Input.** Bob has 550 gallons left. Acme sends ticket `"T1"` for 150 on December 20. Then it sends `"T1\u2800"` (a blank Braille cell) for 150 on December 21, and `"T1\ud834\udd59"` (U+1D159, a null notehead) for 150 on December 22. It invoices the first as `"I1"`, and the second as `"I1\u2800"`.
+
+**The right answer.** Those three numbers get 400, as `"T1\u200b"` does. NOTES.md refuses a number with an invisible character or a special space, and these two characters are blanks.
+
+**What it did.** Bob was charged $525 for each of the three tickets, and both invoices were accepted. It's small because a repeat with the same day and gallons still gets `possible_duplicate`.
+
+### For the owner to decide
+README.md and NOTES.md allow these, or don't say. I saw each one.
+
+1. **A member whose tank will be dry in two days can be `covered`.** Hal's only line, of 600, begins on January 17. His 120-gallon tank read 100 percent on November 28 and 5 percent today. So he has 6 gallons, burns 2.85 a day, and has to buy at market. The forecast waits for room for 150, which his tank can't have, and shows no shortfall. Rule 6 says that the coordinator is told.
+2. **A mistyped filter gives the whole club's total.** Ann and Bob each owe $1,575. The coordinator's `GET /ledger?member=3`, `?memberId=3` and `?member_id=` each get 200, with a `total` of $3,150.
+3. **A dealer can clear one member's credit with another's delivery.** Bob's invoiced T1, of $525, was voided, and Acme's next invoice got `credit_owed`. Acme then used the number T1 for 150 gallons to Cy, and the same invoice was accepted. The club's total and both ledgers are right, but no invoice shows Bob's credit or Cy's charge, and `/uninvoiced` is empty.
+4. **A new delivery under a used number looks like a safe retry.** With another member, day and gallons, it still gets `duplicate_ticket`, "That ticket was already submitted." A dealer whose numbers start over may take that as saved, and the forecast then misses the delivery.
+5. **A line that's entered twice counts twice.** Ann has a line of 750 and the three fills of TICKET.md, which leaves her 65 short. With the same line posted again, and no `Idempotency-Key`, she's `covered` with 1,050 left.
+6. **A cap above the market can go ahead of cheaper fixed gallons.** Di has 900 fixed at $3.50, and 300 capped at $4.50 that end a day sooner. Her first 300 gallons cost $1,200, where the fixed ones would cost $1,050 and may yet lapse.
+7. **Entering only the heating season's temperatures brings false alarms.** They're 35 °F from October 2025 to April 2026, and from October 1 to today. A member with 1,000 left had fills of 150 on March 31 and April 30. They need 1,620 and run out today, with `guessed_days` 0. Once the summer is entered at 68 °F, they need 855 and are `covered`.
+
+### What I tried, without finding anything else
+All of it was against the running service, on Postgres.
+- Upgrading 400 drawn members' data from the first release (82168e6), through d4965eb, to this one. The accounts, lines, tickets, ledger and invoices were unchanged. Old numbers with invisible characters could be invoiced, and each dealer's invoices came to its ledger's total.
+- Rule 15, by comparing those members' forecasts with d4965eb's for four dates. They were the same.
+- Dumping and restoring that database. It kept its data, took a new ticket, and still refused to delete an entry.
+- Cutting the database's connections about twice a second among 1,500 shuffled tickets, with retries. Every member's total was right.
+- Each kind of write but a tank's daily records, repeated under one `Idempotency-Key`, most of them six at once. Up to 200 tickets at once, and 40 for one member.
+- Ticket numbers that look like SQL, arrays or placeholders, through invoices, refusals and paging. Odd query strings, and one list's `next` on another.
+- Correcting a price for 1,900 members with six seasons each, while tickets kept coming: about 5 s. One invoice among those tickets took 6 s. Otherwise 500 lines took at most 1.3 s, with credits on 13,500 tickets. Paging through 93,000 uninvoiced lines took a minute.
+- 152 years of temperatures (0.5 s for a forecast), and a late ticket for a member with 175 lines and 750 tickets (0.1 s).
