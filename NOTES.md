@@ -1,7 +1,7 @@
 # Notes
 
 ## Open questions for the owner
-- May a dealer's forecast use more than its own business with a member? For now it doesn't. The ticket asks for the usual figures, but those would give away other dealers' lines and deliveries (rule 7), and the member's readings, outside oil and estimate (rule 14). So where a member has any of those, a dealer's figures can differ from the coordinator's in either direction, or be null. It may see no shortfall for a member who's `at_risk`. Sharing more would take a change to those two rules, or each member's consent.
+None.
 
 ## Rules that must always hold
 1. I never pay the open market price for a gallon while an eligible contract line of mine has gallons left.
