@@ -1644,6 +1644,31 @@ test "a day is a fill if any of its deliveries is, from a dealer or from outside
   })
 }
 
+test "four days between fills can warn a member, but not cover them" {
+  with_server(() => {
+    acme = after_a_cold_year()
+    (line, expected) = each(
+      (Volume(300), "unknown 145.0 91.3 0.0 null fills 2027-01-06"),
+      (200, "at_risk 45.0 91.3 46.3 2027-02-15 fills 2027-01-06"),
+    )
+    cy = member_with("cy", acme, line)
+    _ = bring(acme, cy, "2027-01-02", 150)
+    _ = bring(acme, cy, "2027-01-06", 5)
+    expect outlook_of(cy) == expected
+  })
+}
+
+test "fills cover a member once they're 1,000 degree days apart" {
+  with_server(() => {
+    acme = after_a_cold_year()
+    flo = member_with("flo", acme, 1000)
+    for day in ["2026-12-04", "2027-01-06"] { _ = bring(acme, flo, day, 150) }
+    expect outlook_of(flo) == "unknown 700.0 331.9 0.0 null fills 2027-01-06"
+    enter_temperatures("2026-12-25", "2026-12-25", 25)
+    expect outlook_of(flo) == "covered 700.0 328.5 0.0 null fills 2027-01-06"
+  })
+}
+
 test "a part fill can't leave less than no room" {
   with_server(() => {
     acme = after_a_cold_year()
