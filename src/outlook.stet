@@ -132,6 +132,9 @@ pub fn assess(
       and every day in days[since[0].at + 1..] { not day.is_guess }
   }
 
+  // Nor by a rate that was measured over fewer than 1,000 degree days.
+  claim if result.status == :covered { rate is some(burn) and burn.degree_days >= 1_000 }
+
   // An estimate has no part in it: they'd have the same rate without one.
   claim if result.status == :covered { rate == tank.burn_rate(records, none, days, today) }
 
