@@ -18,8 +18,9 @@ None.
 12. No new charge of a dealer's is accepted while it leaves a credit uninvoiced.
 13. An estimate can get me a warning, but never `covered`.
 14. Nothing recorded about my tank changes a bill or my gallons left, and no dealer or other member learns my readings, outside oil or estimate.
-15. If I have only tickets that filled the tank, my forecast's figures and status are what they were before tanks were recorded: each delivery is what I burned since the one before.
+15. If I have only tickets that filled the tank, my forecast's figures and status are what they were before tanks were recorded: each delivery is what I burned since the one before. This gives way to rule 17.
 16. I see the same forecast for myself that the coordinator sees for me.
+17. I'm never `covered` by a rate that was measured over fewer than 1,000 degree days.
 
 ## Other rules
 **Lines and prices**
@@ -66,7 +67,7 @@ None.
 - The need starts from the latest known day, which is `level_known_on`, or null. On each later day, room grows at the burn rate, and then that day's part fills reduce it, never below zero. The tank's size doesn't limit it. `gallons_needed` is the room by spring if nothing more is delivered, rounded up to a tenth only then. Without both a rate and a known day, it's null, as are `shortfall` and `runs_out_on`.
 - A line counts only if its dealer has a ticket for the member on the day of their latest one, or if it begins after that day. Part fills count for this, and outside oil doesn't. With no ticket in the last 730 days, every line counts. `status`, `gallons_left`, `shortfall` and `runs_out_on` go by the lines that count, and `gallons_elsewhere` is the unused gallons of the others that haven't ended.
 - From today on, a delivery that fills the tank is expected whenever room reaches the usual amount, and on the last day. The usual amount is the average gallons per delivery day within the spans used, rounded up to a tenth, or 150 if they have none. `runs_out_on` is the first that would have market gallons.
-- A member who'd be `covered` is `unknown` if the rate is an estimate, if a day after the latest known one is a guess, or if the latest known day is over 60 days ago and there's been a part fill since.
+- A member who'd be `covered` is `unknown` if the rate is an estimate, if the spans that give it have under 1,000 degree days in all, if a day after the latest known one is a guess, or if the latest known day is over 60 days ago and there's been a part fill since.
 - `out` means that no line that counts has gallons between today and spring, which includes a member with no contract. There's no safety margin on `covered`.
 
 **Accounts and records**

@@ -16,6 +16,7 @@ import ./club {
 }
 import ./reconcile { Item }
 import ./units { Usd, Volume }
+import ./weather { Fahrenheit }
 
 with scenarios
 with Keys, KeyChecks = club.fake_keys()
@@ -1129,7 +1130,7 @@ fn forecast(query: Str = "") -> List<Text> {
   listed(coordinator().get("/forecast{query}"), "members", fields)
 }
 
-// At 35 degrees, each of these members burns 5 gallons a day, and was last filled on February 10.
+// In even weather, each of these members burns 5 gallons a day, and was last filled on February 10.
 fn add_household(name: Str, seller: Person, bought: units.Volume) -> Person {
   buyer = member(name)
   _ = created(add_line(buyer, seller, "fixed", bought, 3))
@@ -1154,8 +1155,8 @@ test "the coordinator sees who will run out, the most urgent first" {
     expect coordinator().get("/forecast").int_at("guessed_days") == 20
 
     // Last March stands in for this one.
-    enter_temperatures("2027-01-01", "2027-02-28", 35)
-    enter_temperatures("2026-03-01", "2026-03-31", 35)
+    enter_temperatures("2027-01-01", "2027-02-28", 25)
+    enter_temperatures("2026-03-01", "2026-03-31", 25)
     expect forecast() == [
       "ed out 0.0 190.0 190.0 2027-03-12",
       "di at_risk 50.0 190.0 140.0 2027-03-12",
@@ -1197,7 +1198,7 @@ test "a member with two dealers has one tank, and the gallons of the one who cam
     _ = created(add_line(ann, bell, "capped", from_bell, 3))
     _ = deliver(bell, ann, "A", "2027-02-10", 150, 4)
     _ = deliver(acme, ann, "A", "2027-01-11", 100, 4)
-    enter_temperatures("2027-01-01", "2027-03-20", 35)
+    enter_temperatures("2027-01-01", "2027-03-20", 25)
     expect forecast() == [expected]
   })
 }
@@ -1264,10 +1265,10 @@ test "a line counts from its last day being today to its first being spring" {
 
 // ## Whose lines the forecast counts
 
-// It's January 7, and all winter is at 35 degrees.
-fn in_january() {
+// It's January 7, and all winter is at one temperature.
+fn in_january(mean_f: Fahrenheit = 35) {
   move_clock(-24h * 53)
-  enter_temperatures("2026-10-01", "2027-03-20", 35)
+  enter_temperatures("2026-10-01", "2027-03-20", mean_f)
 }
 
 fn outlooks() -> List<Text> {
@@ -1544,10 +1545,11 @@ test "a tank's records are for its member and the coordinator alone" {
 
 // ## The forecast, with what's in the tank
 
-// It's January 7, and every day since the start of last year is at 35 degrees. Returns Acme.
-fn after_a_cold_year() -> Person {
-  in_january()
-  enter_temperatures("2026-01-01", "2026-09-30", 35)
+// It's January 7, and every day since the start of last year is at one temperature. At 35 degrees,
+// 30 days are too few to cover a member, and at 25 they're enough. Returns Acme.
+fn after_a_cold_year(mean_f: Fahrenheit = 35) -> Person {
+  in_january(mean_f)
+  enter_temperatures("2026-01-01", "2026-09-30", mean_f)
   dealer("acme")
 }
 
@@ -1630,7 +1632,7 @@ test "tickets alone decide which lines count, whether or not they filled the tan
 
 test "a day is a fill if any of its deliveries is, from a dealer or from outside" {
   with_server(() => {
-    acme = after_a_cold_year()
+    acme = after_a_cold_year(25)
     ann = member_with("ann", acme, 750)
     (by_ticket, by_outside, expected) = each(
       (true, false, "covered 500.0 365.0 0.0 null fills 2027-01-06"),
@@ -1671,7 +1673,7 @@ test "fills cover a member once they're 1,000 degree days apart" {
 
 test "a part fill can't leave less than no room" {
   with_server(() => {
-    acme = after_a_cold_year()
+    acme = after_a_cold_year(25)
     eve = member_with("eve", acme, 1000)
     for day in ["2026-11-07", "2026-12-07"] { _ = bring(acme, eve, day, 150) }
     _ = bring(acme, eve, "2026-12-17", 100, filled: false)
@@ -1681,7 +1683,7 @@ test "a part fill can't leave less than no room" {
 
 test "after a part fill, a level that was last known over 60 days ago doesn't cover a member" {
   with_server(() => {
-    acme = after_a_cold_year()
+    acme = after_a_cold_year(25)
     flo = member_with("flo", acme, 1000)
     (fills, without, expected) = each(
       (
@@ -1744,7 +1746,7 @@ test "a reading moves the level, unless it's from a delivery day" {
 
 test "a reading after a part fill covers a member again, if no oil came that day" {
   with_server(() => {
-    acme = after_a_cold_year()
+    acme = after_a_cold_year(25)
     flo = member_with("flo", acme, 1000)
     for day in ["2026-10-08", "2026-11-07"] { _ = bring(acme, flo, day, 150) }
     _ = bring(acme, flo, "2026-12-07", 100, filled: false)
@@ -1787,7 +1789,7 @@ test "an estimate stands in for a gauge that has seen too little cold" {
 
 test "an estimate can warn a new member, but only their deliveries can cover them" {
   with_server(() => {
-    acme = after_a_cold_year()
+    acme = after_a_cold_year(25)
     (di, dan) = (member_with("di", acme, 1000), member_with("dan", acme, 400))
     estimate(di, 1460)
     _ = bring(acme, di, "2027-01-06", 150)

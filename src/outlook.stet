@@ -4,7 +4,7 @@ import time { Date }
 import ./split { Delivery, Line }
 import ./tank { Burn, Record, Source }
 import ./units { Gallons, Volume }
-import ./weather { Day }
+import ./weather { Day, Degrees }
 
 // In order of urgency.
 pub type Status = out | at_risk | unknown | covered
@@ -30,6 +30,9 @@ pub data Held { dealer_id: Int, line: Line }
 
 // After a part fill the level is only worked out, and that can't be trusted for longer than this.
 const trusted_days = 60
+
+// That's about a month of winter. Over less, one small top-up could set the rate.
+const trusted_degree_days: Degrees = 1_000
 
 // ## The terms of the claims, in tenths of a gallon
 
@@ -121,6 +124,7 @@ pub fn assess(
     == (result.gallons_left > 0
       and result.shortfall == some(0)
       and result.rate_from != some(:estimate)
+      and (rate is some(burn) and burn.degree_days >= 1_000)
       and is_well_founded(since, days, today))
   claim if result.runs_out_on is some(day) { first_day <= day and day <= last_day }
 
@@ -221,7 +225,7 @@ pub fn assess(
     status: status_of(
       gallons_left > 0,
       runs_out_on is not none,
-      burn.from == :estimate or rests_on_guess(records[known..], days, today),
+      is_rough(burn) or rests_on_guess(records[known..], days, today),
     ),
     gallons_left,
     gallons_elsewhere,
@@ -231,6 +235,10 @@ pub fn assess(
     rate_from,
     level_known_on,
   }
+}
+
+fn is_rough(burn: Burn) -> Bool {
+  burn.from == :estimate or burn.degree_days < trusted_degree_days
 }
 
 // `since` begins with the latest known day.

@@ -1,6 +1,5 @@
 import ./tank { Delivered, Gauge }
 import ./units { Percent }
-import ./weather { Degrees }
 
 // Days are counted from January 1. The tests stand on day 30, and spring is day 78.
 fn date(at: Int) -> Date {
@@ -22,11 +21,11 @@ fn fill_of(at: Size, gallons: Delivered) -> Record {
 // That's 5 gallons a day, so 100 more are due on days 40 and 60, and 90 on day 78.
 const steady: List<Record> = [fill_of(0, 180), fill_of(20, 100)]
 
-// All of these lines and fills are one dealer's.
+// All of these lines and fills are one dealer's. The steady fills are 1,000 degree days apart.
 fn outlook_for(
   lines: [Line],
   fills: [Record] = steady,
-  days: [Day] = winter(30),
+  days: [Day] = winter(50),
   yearly: Gallons? = none,
 ) -> Outlook {
   assess(lines.map(line => Held { dealer_id: 1, line }), fills, yearly, days, 30)
@@ -84,8 +83,8 @@ test "colder days ahead use more oil" {
 test "too little to go on is unknown, unless the gallons are already gone" {
   plenty = [line_of(999)]
   expect outlook_for(plenty, steady[..each(0, 1)]).status == :unknown
-  expect outlook_for(plenty, steady, winter(each(Degrees(0), 4.9))).status == :unknown
-  expect outlook_for(plenty, steady, winter(30, [each(1, 20, 21, 78)])).status == :unknown
+  expect outlook_for(plenty, steady, winter(each(Degrees(0), 4.9, 5, 49.9))).status == :unknown
+  expect outlook_for(plenty, steady, winter(50, [each(1, 20, 21, 78)])).status == :unknown
   expect outlook_for([], []).status == :out
 }
 
@@ -146,7 +145,7 @@ test "nobody is covered who needs more than they have left" (
   // In steady weather, they go on burning the same each day.
   span = (first - second).abs()
   expect needed.units == (gallons.units * (78 - max(first, second))).ceil_div(span)
-  expect (found.status == :covered) == (needed <= left)
+  expect (found.status == :covered) == (needed <= left and cold.units * span >= 10_000)
   expect found.shortfall == max(needed - left, 0)
 }
 

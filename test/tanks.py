@@ -54,23 +54,24 @@ def measure(ends, rooms, deliveries):
 
 
 def burn_rate(deliveries, rooms, estimate, today):
+    """Returns its source, the rate, the degree days that it was measured over and the usual amount."""
     burned, cold, usual = measure(sorted({oil.day for oil in deliveries if oil.filled}), rooms, deliveries)
     if cold >= 100:
-        return "fills", burned / cold, usual
+        return "fills", burned / cold, cold, usual
     burned, cold, usual = measure(sorted(rooms), rooms, deliveries)
     if cold >= 1000 and burned > 0:
-        return "gauge", burned / cold, usual
+        return "gauge", burned / cold, cold, usual
     cold = sum(COLD[today - timedelta(days=ago)] for ago in range(1, 366))
     if estimate and cold >= 100:
-        return "estimate", estimate / cold, 150
-    return None, None, None
+        return "estimate", estimate / cold, 0, 150
+    return None, None, 0, None
 
 
 def model(home, today, until):
     tickets = [oil for book in home.books.values() for oil in book.tickets]
     deliveries = tickets + home.outside
     rooms = known_rooms(deliveries, home.readings)
-    rate_from, rate, usual = burn_rate(deliveries, rooms, home.estimate, today)
+    rate_from, rate, measured_over, usual = burn_rate(deliveries, rooms, home.estimate, today)
     known = max(rooms, default=None)
     latest = max((oil.day for oil in tickets), default=None)
     left = sum(max(book.line - sum(oil.gallons for oil in book.tickets), 0) for book in home.books.values()
@@ -92,7 +93,7 @@ def model(home, today, until):
     is_stale = (today - known).days > 60 and any(oil.day > known for oil in deliveries)
     if left and bought > left:
         found["status"] = "at_risk"
-    elif left and rate_from != "estimate" and not is_stale:
+    elif left and measured_over >= 1000 and not is_stale:
         found["status"] = "covered"
     return found | dict(gallons_needed=round_up(room), shortfall=max(bought - left, 0))
 
