@@ -1995,6 +1995,65 @@ test "a dealer's figures leave out a member's readings, outside oil and estimate
   })
 }
 
+// ## Tickets that are far outside a contract
+
+test "a former dealer can't bill a member over 365 days after their line ended" {
+  with_server(() => {
+    (acme, former) = (after_a_cold_year(), dealer("old"))
+    ann = with_three_fills("Ann", acme, 1000)
+    _ = created(add_line(ann, former, "fixed", 300, 3.5, "2020-10-01", "2021-04-30"))
+    ledger = ledger_of(ann)
+    for day in ["2027-01-07", "2022-05-01"] {
+      expect submit(former, ann, "O1", day, 100).text_at("code") == "outside_contract"
+      expect post_price(former, day, 4).status() == 201
+      expect refusal(submit(former, ann, "O1", day, 100)) == "400 outside_contract"
+    }
+
+    expect ledger_of(ann) == ledger
+    expect outlook_of(ann) == "covered 550.0 365.0 0.0 null fills 2027-01-06"
+    expect split_of(deliver(former, ann, "O1", "2022-04-30", 100, 4))
+      == ["market 100.0 4.0000 400.00"]
+    expect refusal(submit(former, ann, "O2", "2027-01-08", 100)) == "400 future_delivery"
+
+    // It goes ahead of `duplicate_ticket` too.
+    expect refusal(submit(former, ann, "O1", "2022-05-01", 100)) == "400 outside_contract"
+  })
+}
+
+test "a new ticket has to be near one line that stands, and a saved one outlasts its line" {
+  with_server(() => {
+    acme = after_a_cold_year()
+    bob = member_with("Bob", acme, 1000)
+    for day in ["0001-01-01", "2025-09-30", "2023-12-01", "2021-01-16"] {
+      expect post_price(acme, day, 4).status() == 201
+    }
+
+    for day in ["0001-01-01", "2025-09-30"] {
+      reply = submit(acme, bob, "B0", day, 100)
+      expect reply.status() == 400 and reply.text_at("code") == "outside_contract"
+    }
+
+    at_market: List<Text> = ["market 100.0 4.0000 400.00"]
+    expect split_of(deliver(acme, bob, "B1", "2025-10-01", 100, 4)) == at_market
+
+    line = created(add_line(bob, acme, "fixed", 300, 3.5, "2020-10-01", "2021-04-30"))
+    expect refusal(submit(acme, bob, "B0", "2023-12-01", 100)) == "400 outside_contract"
+    saved = deliver(acme, bob, "B2", "2021-01-15", 100, 4)
+    expect split_of(saved) == ["fixed 100.0 3.5000 350.00"]
+
+    expect coordinator().post("/contract-lines/{line}/cancel", "").status() == 204
+    expect split_of(saved) == at_market
+    expect verdict(invoice(acme, "I1", [("B2", :market, 100, 400)])) == "accepted"
+    expect refusal(submit(acme, bob, "B0", "2021-01-16", 100)) == "400 outside_contract"
+
+    expect set_filled(coordinator(), saved, false).status() == 204
+    expect correct_price(coordinator(), acme, "2021-01-15", 5).status() == 204
+    expect split_of(saved) == ["market 100.0 5.0000 500.00"]
+    void(saved)
+    expect verdict(invoice(acme, "I2", [("B2", :market, -100, -400)])) == "accepted"
+  })
+}
+
 // ## Members who share dealers
 
 data Club { ann: Person, bo: Person, acme: Person, bell: Person }
