@@ -152,7 +152,7 @@ pub fn uninvoiced(client: TestClient) -> List<Text> {
   listed(client.get("/uninvoiced"), "items", ["ticket", "basis", "gallons", "amount"])
 }
 
-fn date(text: Str) -> Date { Date.parse(text) else panic("that's a date") }
+pub fn date(text: Str) -> Date { Date.parse(text) else panic("that's a date") }
 
 pub fn enter_temperatures(first: Str, last: Str, mean_f: Fahrenheit) {
   days = date(first).through(date(last))

@@ -438,5 +438,17 @@ pub Migrations is db.Schema {
           yearly_gallons numeric(8, 1) not null check (yearly_gallons > 0))
         """,
     ),
+
+    // A line may be canceled afterward, so this is only asked of a new ticket.
+    db_rules.on_insert(
+      "ticket_is_near_a_line",
+      "ticket",
+      """
+        exists (
+          select 1 from contract_line line
+          where line.member_id = new.member_id and line.dealer_id = new.dealer_id and not line.is_canceled
+            and new.delivered_on between line.starts_on - 365 and line.ends_on + 365)
+        """,
+    ),
   ]
 }

@@ -595,6 +595,33 @@ test "the database refuses a new ticket that repeats another, and keeps those th
   })
 }
 
+test "the database refuses a new ticket that's over 365 days outside each of its lines" {
+  with_server(() => {
+    (ann, bo, acme, bell) = (member("ann"), member("bo"), dealer("acme"), dealer("bell"))
+    _ = created(add_line(ann, acme, "fixed", 100, 3, "2020-10-01", "2021-04-30"))
+
+    // None of these counts.
+    for (buyer, seller) in [(ann, acme), (ann, bell), (bo, acme)] {
+      _ = created(add_line(buyer, seller, "fixed", 100, 3, "2019-01-01", "2023-01-01"))
+    }
+
+    expect coordinator().post("/contract-lines/2/cancel", "").status() == 204
+    for (day, expected) in [
+      ("2019-10-01", "ticket_is_near_a_line"),
+      ("2019-10-02", "it was saved"),
+      ("2022-04-30", "it was saved"),
+      ("2022-05-01", "ticket_is_near_a_line"),
+    ] {
+      expect post_price(acme, day, 4).status() == 201
+      expect refusal_of("""
+        insert into ticket (member_id, dealer_id, number, delivered_on, gallons, is_void)
+        values ({ann.id}, {acme.id}, 'A', {club.date(day)}, 100, true)
+        """)
+        .contains(expected)
+    }
+  })
+}
+
 // The day's price is $3, like both lines, so that a wrong split costs the same as the right one.
 test "the database refuses a split that isn't in the order of dates, numbers and lines" {
   with_server(() => {
@@ -2051,6 +2078,58 @@ test "a new ticket has to be near one line that stands, and a saved one outlasts
     expect split_of(saved) == ["market 100.0 5.0000 500.00"]
     void(saved)
     expect verdict(invoice(acme, "I2", [("B2", :market, -100, -400)])) == "accepted"
+  })
+}
+
+// The dealer and the member are positions in their lists, and days are counted from 2010.
+data Term { id: Int, seller: Int, buyer: Int, from: Int, to: Int }
+
+fn since_2010(count: Int) -> Text {
+  "{club.date("2010-01-01").plus_days(count) else panic("that's a date")}"
+}
+
+// Each ticket is near an edge of some line, which may be canceled, used up or someone else's.
+test "whatever lines there are, a ticket is taken just if it's within 365 days of one of its own" (
+  seed: u32,
+) {
+  set_time_limit(5m)
+  with_server(() => {
+    (buyers, sellers) = ([member("ann"), member("bo")], [dealer("acme"), dealer("bell")])
+    var rng = random.new(seed), terms = List<Term>(), canceled = Set<Int>(), taken = 0
+    for step in 0..60 {
+      (seller, buyer) = (rng.below(2), rng.below(2))
+      if step % 6 == 0 {
+        from = rng.below(4_000)
+        to = from + rng.below(900)
+        reply =
+          add_line(buyers[buyer], sellers[seller], "fixed", 1, 3, since_2010(from), since_2010(to))
+        terms.push(Term { id: created(reply), seller, buyer, from, to })
+      }
+
+      near = terms[rng.below(terms.size)]
+      if rng.below(20) == 0 {
+        expect coordinator().post("/contract-lines/{near.id}/cancel", "").status() == 204
+        canceled.add(near.id)
+      }
+
+      beyond = [0, 365, 366, rng.below(800)][rng.below(4)]
+      day = if rng.below(2) == 0 { near.from - beyond } else { near.to + beyond }
+      _ = post_price(sellers[seller], since_2010(day), 4)
+      reply = submit(sellers[seller], buyers[buyer], "T{step}", since_2010(day), Volume(1 + step))
+      own = terms.filter(
+        it => it.seller == seller and it.buyer == buyer and not canceled.has(it.id)
+      )
+      if own.any(it => it.from - 365 <= day <= it.to + 365) {
+        expect reply.status() == 201
+        taken += 1
+      } else {
+        expect reply.status() == 400
+        expect reply.text_at("code")
+          == if own.is_empty() { "unknown_member" } else { "outside_contract" }
+      }
+    }
+
+    expect coordinator().get("/tickets?limit=60").int_at("items.size") == taken
   })
 }
 
