@@ -21,6 +21,7 @@ None.
 15. If I have only tickets that filled the tank, my forecast's figures and status are what they were before tanks were recorded: each delivery is what I burned since the one before. This gives way to rule 17.
 16. I see the same forecast for myself that the coordinator sees for me.
 17. I'm never `covered` by a rate that was measured over fewer than 1,000 degree days.
+18. No new ticket is billed to me for a day that's over 365 days outside each of my lines with that dealer.
 
 ## Other rules
 **Lines and prices**
@@ -35,7 +36,8 @@ None.
 - A new ticket's or invoice's number has 1 to 64 bytes. It's refused if it has a space at either end, an invisible character, a special space such as a no-break one, or an accent that's apart from its letter (it has to be in NFC).
 - A ticket is refused with 409 `possible_duplicate` if its dealer has one that isn't void for the same member, day and gallons, unless it has `"second_delivery": true`. The message gives the oldest such ticket's number. Every other refusal goes ahead of that one, including `duplicate_ticket` for a repeated number. Tickets that were saved before this rule stay as they are.
 - Tickets of one day are applied in the order of their numbers, compared as text. Upper and lower case differ.
-- A dealer can submit a ticket only for a member who has a line with it that isn't canceled. An expired line will do. A member can have 2,000 tickets from one dealer, counting void ones.
+- A dealer can submit a ticket only for a member who has a line with it that isn't canceled. A member can have 2,000 tickets from one dealer, counting void ones.
+- A new ticket gets 400 `outside_contract` unless its day is from 365 days before the first day to 365 days after the last day of one such line, which may be used up. That comes after `future_delivery` and `unknown_member`, and ahead of `no_price` and the other refusals. A saved ticket is never refused afterward, even if its line is canceled.
 - Adding or canceling a line, voiding a ticket and correcting a price all apply by date, as a late ticket does. A canceled line counts as never having existed, but its member and dealer still see it, and each other's names, and the member still sees that dealer's prices.
 - An adjustment's `cause_id` is the ticket or the line that brought it about. A new split that costs the same adds no entry.
 

@@ -73,7 +73,7 @@ A coordinator sees everything, and a member or a dealer only their own business.
 | `POST /prices` | dealer | Posts a day's price, which that day's tickets need |
 | `PUT /dealers/:id/prices/:day` | coordinator | Corrects one, with `{"price": 3.25}` |
 | `GET /dealers/:id/prices` | all | A dealer's prices, the latest first |
-| `POST /tickets` | dealer | Submits a ticket, and returns its split. One with another's member, day and gallons gets 409 `possible_duplicate`, unless it has `"second_delivery": true`. A part fill has `"filled": false` |
+| `POST /tickets` | dealer | Submits a ticket, and returns its split. One that's over 365 days outside each of the member's lines with it gets 400 `outside_contract`. One with another's member, day and gallons gets 409 `possible_duplicate`, unless it has `"second_delivery": true`. A part fill has `"filled": false` |
 | `PUT /tickets/:id/filled` | coordinator | Corrects whether it filled the tank, with `{"filled": false}` |
 | `POST /tickets/:id/void` | coordinator | Takes a ticket back. Its dealer can then send a corrected one, which may have the same number |
 | `GET /tickets?member_id=`, `GET /tickets/:id` | all | Tickets, with their splits as they now stand |
@@ -89,7 +89,7 @@ A coordinator sees everything, and a member or a dealer only their own business.
 | `GET /forecast?until=` | all | A coordinator gets every member as `out`, `at_risk`, `unknown` or `covered`, in that order. `gallons_elsewhere` are with dealers who didn't send the latest ticket. `rate_from` and `level_known_on` say what the figures rest on. A member gets their own entry. A dealer gets `gallons_left`, `gallons_needed`, `shortfall` and `runs_out_on` for each member whose line with it isn't canceled and hasn't ended, the soonest to run out first |
 | `GET /healthz` | anyone | Says that the server is up |
 
-A new ticket's date is still taken on trust. A dealer can date one before the member's line began, at a price that it posts for that day only then, so check a corrected ticket after you void the first.
+A new ticket's day has to be within 365 days of one of the member's lines with that dealer. A date within those limits is still taken on trust. A dealer can date one up to 365 days before the member's line began or after it ended, at a price that it posts for that day only then, so check a corrected ticket after you void the first.
 
 Each ticket's `filled`, and all readings, outside oil and estimates, are taken on trust too. Nothing checks them against the tank or each other. A part fill that isn't marked, outside oil that isn't recorded or a wrong reading can leave a member `covered` who'll run out.
 
@@ -138,6 +138,7 @@ The database refuses a commit that breaks any of these, whichever route made it.
 - **8.** An account has at most one stored token, and the first coordinator has none beside ADMIN_TOKEN.
 - **11.** A new ticket doesn't have the dealer, member, day and gallons of one that isn't void, unless it's marked as a second delivery.
 - **12.** A new accepted invoice either gives money back on every ticket that it names, or leaves no number invoiced for more than it costs. This looks only at numbers that have a credit in the ledger.
+- **18.** A new ticket's day is within 365 days of a line of its member and dealer that isn't canceled.
 
 ### Only tested
 - That the order of lines leaves the fewest gallons to buy at market, and that each route gives the right reason for an adjustment.

@@ -1258,7 +1258,11 @@ test "two deliveries on one day are one fill, from one dealer or two" {
 test "the forecast counts deliveries from 730 days ago to today" {
   with_server(() => {
     (ann, bo, acme) = (member("ann"), member("bo"), dealer("acme"))
-    for buyer in [ann, bo] { _ = created(add_line(buyer, acme, "fixed", 3745, 3)) }
+    for buyer in [ann, bo] {
+      _ = created(add_line(buyer, acme, "fixed", 100, 3, "2024-10-01", "2025-04-30"))
+      _ = created(add_line(buyer, acme, "fixed", 3745, 3))
+    }
+
     _ = deliver(acme, ann, "A", "2025-03-01", 100, 4)
     _ = deliver(acme, bo, "B", "2025-02-28", 100, 4)
     _ = deliver(acme, ann, "C", "2027-03-01", 3650, 4)
@@ -1378,6 +1382,11 @@ fn draw_household(edit rng: random.Rng, name: Str, sellers: [Person]) -> (Text, 
     reply = add_line(buyer, sellers[seller], "fixed", gallons, 3, edge_days[from], edge_days[to])
     (created(reply), seller, from, to)
   })
+
+  // These ended long ago, but are near enough to each day that a ticket may have.
+  for seller in sellers {
+    _ = created(add_line(buyer, seller, "fixed", 100, 3, "2026-01-06", "2026-01-07"))
+  }
 
   var visits = List<Visit>()
   for i in 0..rng.below(5) {
@@ -2078,6 +2087,48 @@ test "a new ticket has to be near one line that stands, and a saved one outlasts
     expect split_of(saved) == ["market 100.0 5.0000 500.00"]
     void(saved)
     expect verdict(invoice(acme, "I2", [("B2", :market, -100, -400)])) == "accepted"
+  })
+}
+
+test "a line may reach either end of the calendar" {
+  with_server(() => {
+    (ann, acme) = (member("ann"), dealer("acme"))
+    _ = created(add_line(ann, acme, "fixed", 100, 3, "0001-01-01", "9999-12-31"))
+    for day in ["0001-01-01", "2027-03-01"] { _ = deliver(acme, ann, day, day, 100, 4) }
+    expect total_of(ann) == "700.00"
+  })
+}
+
+fn send_cancel_or_ticket(which: Int, line: Int, ann: Person, acme: Person) -> Reply {
+  if which == 0 {
+    coordinator().post("/contract-lines/{line}/cancel", "")
+  } else {
+    submit(acme, ann, "A", "2021-01-15", 100)
+  }
+}
+
+test "a ticket that crosses its line's cancellation is saved before it, or refused after it" {
+  set_time_limit(5m)
+  with_server(() => {
+    (ann, acme) = ann_and_acme()
+    line = created(add_line(ann, acme, "fixed", 100, 3, "2020-10-01", "2021-04-30"))
+    expect post_price(acme, "2021-01-15", 4).status() == 201
+    first = simulate(
+      only: [:slow],
+      () => tasks.map_index(2, i => send_cancel_or_ticket(i, line, ann, acme)),
+    )
+    replies = List.filled_by(2, i => if first[i].status() == 503 {
+      send_cancel_or_ticket(i, line, ann, acme)
+    } else {
+      first[i]
+    })
+
+    expect replies[0].status() == 204
+    if replies[1].status() == 201 {
+      expect total_of(ann) == "400.00"
+    } else {
+      expect refusal(replies[1]) == "400 outside_contract" and total_of(ann) == "0.00"
+    }
   })
 }
 

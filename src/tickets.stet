@@ -14,7 +14,7 @@ import ./billing { Cause }
 import ./lists { OfMember, Paging }
 import ./prices
 import ./refusals
-import ./split { Charge }
+import ./split { Charge, Line }
 import ./units { Gallons, Usd }
 
 pub fn add_routes(edit router: http.Router<Text>) {
@@ -39,6 +39,9 @@ fn is_as_it_looks(number: Str) -> Bool {
 
 // For one member and one dealer. It's a century of monthly deliveries, and more.
 const max_tickets = 2_000
+
+// How far a new ticket's day may be before a line's first day, or after its last.
+const max_days_outside = 365
 
 // `second_delivery` says that the truck came twice that day, with the same gallons. `filled` is
 // false for a part fill.
@@ -101,11 +104,16 @@ fn check_ticket(edit tx: Tx, dealer: Dealer, new: NewTicket) {
     code: "future_delivery",
   )
 
-  // Otherwise any dealer could bill any member.
-  line = tx.one<Int>(
-    "select id from {access.lines(user)} where member_id = {new.member_id} and not is_canceled limit 1"
+  // Otherwise any dealer could bill any member, or a former one for good.
+  lines = tx.all<Line>(
+    "select * from {access.lines(user)} where member_id = {new.member_id} and not is_canceled"
   )
-  error.check(line is not none, "That member has no contract with you.", code: "unknown_member")
+  error.check(not lines.is_empty(), "That member has no contract with you.", code: "unknown_member")
+  error.check(
+    lines.any(line => is_near(line, new.delivered_on)),
+    "That day is over {max_days_outside} days outside each of that member's lines with you.",
+    code: "outside_contract",
+  )
 
   if not prices.is_posted(edit tx, dealer, new.delivered_on) {
     fail error.conflict("Post that day's price first.", code: "no_price")
@@ -117,6 +125,11 @@ fn check_ticket(edit tx: Tx, dealer: Dealer, new: NewTicket) {
   if count >= max_tickets {
     fail error.conflict("That member has too many tickets.", code: "quota")
   }
+}
+
+fn is_near(line: Line, day: Date) -> Bool {
+  time.days_between(day, line.starts_on) <= max_days_outside
+    and time.days_between(line.ends_on, day) <= max_days_outside
 }
 
 fn refuse_if_repeated(edit tx: Tx, dealer: Dealer, ticket: Ticket) {
