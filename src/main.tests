@@ -1296,9 +1296,11 @@ test "a line counts from its last day being today to its first being spring" {
 
 // ## Whose lines the forecast counts
 
+fn move_to_january_7() { move_clock(-24h * 53) }
+
 // It's January 7, and all winter is at one temperature.
 fn in_january(mean_f: Fahrenheit = 35) {
-  move_clock(-24h * 53)
+  move_to_january_7()
   enter_temperatures("2026-10-01", "2027-03-20", mean_f)
 }
 
@@ -1603,10 +1605,11 @@ fn bring(seller: Person, buyer: Person, day: Str, gallons: Volume, filled: Bool?
 
 // The status, the gallons left, the need, the shortfall, `runs_out_on`, `rate_from` and
 // `level_known_on`. The member has to get the same entry as the coordinator, and no other.
-fn outlook_of(buyer: Person) -> Text {
-  reply = coordinator().get("/forecast")
+fn outlook_of(buyer: Person, query: Str = "") -> Text {
+  reply = coordinator().get("/forecast{query}")
   at = listed(reply, "members", ["member_id"]).find("{buyer.id}") else panic("all are listed")
-  expect buyer.client.get("/forecast").json_at("members") == "[{reply.json_at("members.{at}")}]"
+  expect buyer.client.get("/forecast{query}").json_at("members")
+    == "[{reply.json_at("members.{at}")}]"
   listed(reply, "members", [
     "status", "gallons_left", "gallons_needed", "shortfall", "runs_out_on", "rate_from",
     "level_known_on",
@@ -1979,6 +1982,36 @@ test "members and dealers choose `until` as the coordinator does, but don't get 
     }
 
     expect anonymous().get("/forecast").status() == 401
+  })
+}
+
+test "asking about the day when a member runs out shows that they do" {
+  with_server(() => {
+    in_january(25)
+    enter_temperatures("2027-03-01", "2027-03-20", 45)
+    acme = dealer("acme")
+    di = member_with("Di", acme, 290)
+    _ = bring(acme, di, "2027-01-06", 150)
+    estimate(di, 1460)
+    expect outlook_of(di) == "at_risk 140.0 351.8 211.8 2027-02-02 estimate 2027-01-06"
+    expect outlook_of(di, "?until=2027-02-02")
+      == "at_risk 140.0 150.8 10.8 2027-02-02 estimate 2027-01-06"
+  })
+}
+
+test "`until` doesn't change what a member burned on guessed days, for them or their dealer" {
+  with_server(() => {
+    move_to_january_7()
+    enter_temperatures("2026-10-01", "2026-11-30", 25)
+    enter_temperatures("2027-01-07", "2027-01-21", 55)
+    acme = dealer("acme")
+    gil = member_with("Gil", acme, 445)
+    for day in ["2026-10-31", "2026-11-30"] { _ = bring(acme, gil, day, 150) }
+    for (day, need) in [("07", "73.8"), ("14", "82.5"), ("20", "90.0")] {
+      query = "?until=2027-01-{day}"
+      expect outlook_of(gil, query) == "unknown 145.0 {need} 0.0 null fills 2026-11-30"
+      expect figures_seen(acme, query) == ["Gil 145.0 {need} 0.0 null"]
+    }
   })
 }
 
