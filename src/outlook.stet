@@ -237,6 +237,29 @@ pub fn assess(
   }
 }
 
+pub proof fn looking_further_never_lowers_the_need(
+  held: [Held],
+  records: [Record],
+  yearly: Gallons?,
+  days: [Day],
+  today: Size,
+  end: Size,
+) {
+  require tank.is_history(records, days, today) and are_in_order(days) and today < end <= days.size
+
+  claim if assess(held, records, yearly, days[..end], today) returns sooner {
+    if assess(held, records, yearly, days, today) returns later {
+      (sooner.gallons_needed is none) == (later.gallons_needed is none)
+        and (sooner.gallons_needed else 0) <= (later.gallons_needed else 0)
+    }
+  }
+
+  tank.later_days_leave_the_rate_alone(records, yearly, days, today, end)
+  if tank.burn_rate(records, yearly, days, today) is some(burn) {
+    tank.later_days_only_add_room(since_known(records), days, end, burn)
+  }
+}
+
 fn is_rough(burn: Burn) -> Bool {
   burn.from == :estimate or burn.degree_days < trusted_degree_days
 }

@@ -83,3 +83,16 @@ pub fn days(readings: [Reading], first: Date, last: Date) -> List<Day> {
     Day { date, degree_days: known else recent, is_guess: known is none }
   })
 }
+
+// A day is the same however far ahead the caller looks.
+pub proof fn looking_further_only_adds_days(
+  readings: [Reading],
+  first: Date,
+  last: Date,
+  later: Date,
+) {
+  require last <= later
+
+  claim days(readings, first, last).size <= days(readings, first, later).size
+  claim every i, day in days(readings, first, last) { day == days(readings, first, later)[i] }
+}

@@ -34,3 +34,22 @@ test "any other day is a guess from the latest fourteen readings" {
     == [Day { date: date("2027-01-10"), degree_days: 10, is_guess: true }]
   expect on("2027-01-10", []) == "guess 0.0"
 }
+
+type DayOfSummer = Int where 0 <= it <= 90
+
+// The temperatures come in any order, and a winter's day may be before them all or after.
+test "a guess is the average of the fourteen with the latest dates, whatever days are asked for" (
+  drawn: [(DayOfSummer, Fahrenheit); 20],
+) {
+  by_day = Map.of_pairs(drawn)
+  latest = by_day.keys().filter(at => by_day.keys().count(other => other > at) < 14)
+  tenths = latest.sum(at => max(650 - by_day[at].units, 0))
+  expected = Degrees.units((2 * tenths + latest.size) / (2 * latest.size))
+
+  summer = date("2027-06-01").through(date("2027-08-31"))
+  readings = by_day.map((at, mean_f) => Reading { day: summer[at], mean_f })
+  for last in ["2027-01-10", "2027-07-15", "2028-01-10"] {
+    guesses = days(readings, date("2027-01-10"), date(last)).filter(day => day.is_guess)
+    expect not guesses.is_empty() and guesses.all(day => day.degree_days == expected)
+  }
+}

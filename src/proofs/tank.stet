@@ -47,3 +47,47 @@ proof fn only_part_fills_take_up_room(
     cold_adds_up(days, since[0].at, since[count - 2].at, since[count - 1].at)
   }
 }
+
+proof fn spans_ignore_later_days(
+  records: [Record],
+  days: [Day],
+  end: Int,
+  from: Source,
+  count: Int,
+) {
+  require 0 <= end <= days.size and every record in records { record.at < end }
+  claim totals(records, days[..end], from, count) == totals(records, days, from, count)
+
+  if count > 0 { spans_ignore_later_days(records, days, end, from, count - 1) }
+}
+
+proof fn room_ignores_later_days(since: [Record], days: [Day], end: Int, burn: Burn, count: Int) {
+  require 0 <= end <= days.size and every record in since { record.at < end }
+  claim exact_room(since, days[..end], burn, count) == exact_room(since, days, burn, count)
+
+  if count > 0 { room_ignores_later_days(since, days, end, burn, count - 1) }
+}
+
+pub proof fn later_days_only_add_room(since: [Record], days: [Day], end: Int, burn: Burn) {
+  require 0 < end <= days.size and every record in since { record.at < end }
+  claim room_on(since, days[..end], burn, end - 1) <= room_on(since, days, burn, days.size - 1)
+
+  room_ignores_later_days(since, days, end, burn, since.size)
+  if since.last() is some(last) { cold_adds_up(days, last.at, end - 1, days.size - 1) }
+}
+
+pub proof fn later_days_leave_the_rate_alone(
+  records: [Record],
+  yearly: Gallons?,
+  days: [Day],
+  today: Size,
+  end: Size,
+) {
+  require is_history(records, days, today) and today < end <= days.size
+  claim if burn_rate(records, yearly, days[..end], today) returns sooner {
+    if burn_rate(records, yearly, days, today) returns later { sooner == later }
+  }
+
+  spans_ignore_later_days(records, days, end, :fills, records.size)
+  spans_ignore_later_days(records, days, end, :gauge, records.size)
+}
