@@ -22,6 +22,7 @@ None.
 16. I see the same forecast for myself that the coordinator sees for me.
 17. I'm never `covered` by a rate that was measured over fewer than 1,000 degree days.
 18. No new ticket is billed to me for a day that's over 365 days outside each of my lines with that dealer.
+19. Asking about a later day never lowers my need or changes my burn rate.
 
 ## Other rules
 **Lines and prices**
@@ -58,7 +59,7 @@ None.
 - A member gets just their own entry, in full, even with no contract line.
 - A dealer gets one entry for each member who has a line with it that isn't canceled and didn't end before today, even one that's used up or hasn't begun. It has only `member_id`, `name`, `gallons_left`, `gallons_needed`, `shortfall` and `runs_out_on`. The soonest `runs_out_on` is first and nulls are last, and ties go by `member_id`.
 - A dealer's figures follow the rules below, as if its own lines and tickets were all that the member had. Other dealers' business, readings, outside oil and estimates change neither its figures nor their order.
-- A day's degree days are how far its mean is below 65 °F. A day with no temperature gets the average of those within a week of its date, in any year, counting February 29 as the 28th. Failing that, it's guessed from the latest 14.
+- A day's degree days are how far its mean is below 65 °F. A day with no temperature gets the average of those within a week of its date, in any year, counting February 29 as the 28th. Failing that, it's guessed from the 14 temperatures with the latest dates, of all that are entered, coming days included. None of that depends on `until`, or on who asks.
 - A member's deliveries are their tickets from all dealers, and their outside oil. Void tickets, and deliveries and readings over 730 days old, are left out.
 - Room is what it would take to fill the tank at a day's end. It's known to be 0 on a day when any delivery filled the tank. On a day with a reading and no delivery, it's the empty share of `tank_gallons`, rounded up to a tenth. A reading on a delivery day is ignored.
 - A span between two known days burned its deliveries after the first day, plus its final room, less its first room. One with a guessed day or a negative burn is left out.

@@ -74,8 +74,8 @@ pub fn days(readings: [Reading], first: Date, last: Date) -> List<Day> {
   entered = Map.of(readings, reading => (reading.day, reading.degree_days()))
 
   // With no readings at all, every day is a guess, and so no burn rate is taken from them.
-  so_far = readings.filter(reading => reading.day <= last).sorted_by(reading => reading.day)
-  recent = average(so_far.last_items(recent_readings)) else 0
+  by_date = readings.sorted_by(reading => reading.day)
+  recent = average(by_date.last_items(recent_readings)) else 0
 
   first.through(last).map(date => {
     known = entered.get(date)
