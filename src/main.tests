@@ -2064,6 +2064,45 @@ test "a dealer's figures leave out a member's readings, outside oil and estimate
   })
 }
 
+// ## The size of the tank
+
+test "a small tank that's nearly dry can't wait for a line to begin" {
+  with_server(() => {
+    (acme, hal) = (after_a_cold_year(), member("Hal"))
+    (starts_on, expected) = each(
+      ("2027-01-17", "at_risk 600.0 319.2 114.0 2027-01-07 gauge 2027-01-07"),
+      ("2027-01-07", "covered 600.0 319.2 0.0 null gauge 2027-01-07"),
+    )
+    _ = created(add_line(hal, acme, "fixed", 600, 3.5, starts_on))
+    read_gauge(hal, "2026-11-28", 100, tank: 120)
+    read_gauge(hal, "2027-01-07", 5, tank: 120)
+    expect outlook_of(hal) == expected
+    expect figures_seen(acme) == ["Hal 600.0 null null null"]
+  })
+}
+
+test "the latest reading gives the tank's size, even on a delivery day, but not to a dealer" {
+  with_server(() => {
+    acme = after_a_cold_year()
+    ann = with_three_fills("Ann", acme, 750)
+    read_gauge(ann, "2026-12-20", 75, tank: 275)
+    expect outlook_of(ann) == "at_risk 300.0 365.0 65.0 2027-03-20 fills 2027-01-06"
+    read_gauge(ann, "2027-01-06", 100, tank: 160)
+    expect outlook_of(ann) == "at_risk 300.0 365.0 65.0 2027-03-19 fills 2027-01-06"
+    expect figures_seen(acme) == ["Ann 300.0 365.0 65.0 2027-03-20"]
+  })
+}
+
+test "a reading gives the tank's size until it's over 730 days old" {
+  with_server(() => {
+    ann = with_three_fills("Ann", after_a_cold_year(), 750)
+    read_gauge(ann, "2025-01-07", 100, tank: 160)
+    expect outlook_of(ann) == "at_risk 300.0 365.0 65.0 2027-03-19 fills 2027-01-06"
+    wait(24h)
+    expect outlook_of(ann) == "at_risk 300.0 365.0 65.0 2027-03-20 fills 2027-01-06"
+  })
+}
+
 // ## Tickets that are far outside a contract
 
 test "a former dealer can't bill a member over 365 days after their line ended" {
