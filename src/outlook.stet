@@ -172,6 +172,14 @@ pub fn assess(
     }
   }
 
+  // Whatever is usual, no tank is left to wait for them while over three quarters of it is empty.
+  claim if result.shortfall is some(short) and tank.latest_reading(records) is some(gauge) {
+    every at in today..days.size {
+      room_on(since, days, rate, at) - (3 * gauge.tank_gallons.units).ceil_div(4)
+        <= split.protected(lines, first_day, days[at].date) + short.units
+    }
+  }
+
   // There's no false alarm: if the lines last from today to spring, only the excess is short.
   claim if result.shortfall is some(short)
       and every line in lines { line.starts_on <= first_day and last_day <= line.ends_on } {

@@ -73,6 +73,11 @@ pub spec fn known_room(record: Record) -> Int {
   (gauge.tank_gallons.units * (1000 - gauge.percent.units)).ceil_div(1000)
 }
 
+pub spec fn latest_reading(records: [Record]) -> Gauge? {
+  latest = try records.last_where(record => record.gauge is not none)
+  latest.gauge
+}
+
 spec fn is_end(record: Record, from: Source) -> Bool {
   if from == :fills { record.filled } else { is_known(record) }
 }

@@ -81,6 +81,10 @@ def model(home, today, until):
     if not (rate_from and known):
         return found
 
+    if home.readings:
+        tank, _ = home.readings[max(home.readings)]
+        usual = min(usual, round_up(tank * 3 / 4))
+
     room, bought = rooms[known], 0
     for day in [known] + after(known, until):
         if day > known:
