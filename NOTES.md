@@ -61,7 +61,7 @@ None.
 - A dealer's figures follow the rules below, as if its own lines and tickets were all that the member had. Other dealers' business, readings, outside oil and estimates change neither its figures nor their order.
 - A day's degree days are how far its mean is below 65 °F. A day with no temperature gets the average of those within a week of its date, in any year, counting February 29 as the 28th. Failing that, it's guessed from the 14 temperatures with the latest dates, of all that are entered, coming days included. None of that depends on `until`, or on who asks.
 - A member's deliveries are their tickets from all dealers, and their outside oil. Void tickets, and deliveries and readings over 730 days old, are left out.
-- Room is what it would take to fill the tank at a day's end. It's known to be 0 on a day when any delivery filled the tank. On a day with a reading and no delivery, it's the empty share of `tank_gallons`, rounded up to a tenth. A reading on a delivery day is ignored.
+- Room is what it would take to fill the tank at a day's end. It's known to be 0 on a day when any delivery filled the tank. On a day with a reading and no delivery, it's the empty share of `tank_gallons`, rounded up to a tenth. A reading on a delivery day says nothing of the room.
 - A span between two known days burned its deliveries after the first day, plus its final room, less its first room. One with a guessed day or a negative burn is left out.
 - The burn rate is gallons per degree day, with no separate allowance for hot water. `rate_from` names the first of these that works, or is null:
   1. `fills`: the spans from each fill to the next, given 100 degree days in all.
@@ -70,6 +70,7 @@ None.
 - The need starts from the latest known day, which is `level_known_on`, or null. On each later day, room grows at the burn rate, and then that day's part fills reduce it, never below zero. The tank's size doesn't limit it. `gallons_needed` is the room by spring if nothing more is delivered, rounded up to a tenth only then. Without both a rate and a known day, it's null, as are `shortfall` and `runs_out_on`.
 - A line counts only if its dealer has a ticket for the member on the day of their latest one, or if it begins after that day. Part fills count for this, and outside oil doesn't. With no ticket in the last 730 days, every line counts. `status`, `gallons_left`, `shortfall` and `runs_out_on` go by the lines that count, and `gallons_elsewhere` is the unused gallons of the others that haven't ended.
 - From today on, a delivery that fills the tank is expected whenever room reaches the usual amount, and on the last day. The usual amount is the average gallons per delivery day within the spans used, rounded up to a tenth, or 150 if they have none. `runs_out_on` is the first that would have market gallons.
+- The usual amount is at most three quarters of the tank, rounded up to a tenth. The size is the `tank_gallons` of the member's latest reading, even one on a delivery day. With no reading in the last 730 days, there's no such limit.
 - A member who'd be `covered` is `unknown` if the rate is an estimate, if the spans that give it have under 1,000 degree days in all, if a day after the latest known one is a guess, or if the latest known day is over 60 days ago and there's been a part fill since.
 - `out` means that no line that counts has gallons between today and spring, which includes a member with no contract. There's no safety margin on `covered`.
 

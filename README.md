@@ -57,7 +57,7 @@ as $ADMIN_TOKEN /members/2/gauge/2027-01-06 -X PUT --json '{"tank_gallons": 275,
 as $ADMIN_TOKEN /members/2/estimate -X PUT --json '{"yearly_gallons": 800}'
 ```
 
-Keep the readings coming. After a part fill, a member can't be `covered` once their level was last known over 60 days ago.
+Keep the readings coming. After a part fill, a member can't be `covered` once their level was last known over 60 days ago. A reading is also how the forecast learns that a tank is small, and can't wait long for a delivery.
 
 ## Routes
 A coordinator sees everything, and a member or a dealer only their own business. Lists take `limit`, and `after` with the last page's `next`. To retry a write safely, send it with an `Idempotency-Key` header.
@@ -117,7 +117,7 @@ These hold of the calculations, for any lines, deliveries, invoices and temperat
 - **19.** With the same temperatures, a day has the same degree days whatever `until` is. More days at the end never change a member's burn rate or lower their `gallons_needed`.
 - **15.** If a member has only fills, with no reading or estimate, each fill counts as what they burned since the one before. A rate takes 100 degree days in all, leaving out any span with a guessed day. They need what they'll burn from their last fill to spring, and its age doesn't keep them from being `covered`.
 - **9.** A line is left out just when it had begun by the day of the member's latest ticket, and its dealer has none that day. `gallons_elsewhere` is the gallons of those that haven't ended. The next two points are about the other lines alone.
-- **6.** A member's `shortfall` is at least what they need beyond their protected gallons, and exactly that if all their lines last from today to spring. A line never counts toward oil that's burned after it ends. Lines that haven't begun count toward at most one usual delivery of the oil that's needed before they begin.
+- **6.** A member's `shortfall` is at least what they need beyond their protected gallons, and exactly that if all their lines last from today to spring. A line never counts toward oil that's burned after it ends. Lines that haven't begun count toward at most one usual delivery of the oil that's needed before they begin. With a reading, that's at most three quarters of the tank, rounded up to a tenth.
 - **6.** A member is `out` just when no line has gallons between today and spring. Any other is `at_risk` just when there's a shortfall, and `covered` just when the shortfall is zero, the rate was measured over at least 1,000 degree days and isn't an estimate, no day after the latest known one is a guess, and that day is within 60 days or has had no part fill since. The rest are `unknown`.
 
 For the forecast, that proves the arithmetic, and not that a `covered` member's gallons will last. It assumes that every delivery is recorded, and that each `filled` and each reading is right. It says nothing of how cold a day with no temperature is taken to be. A dealer's figures start from only its own lines and tickets, so its `gallons_needed` and `shortfall` may not be the member's.

@@ -199,7 +199,8 @@ pub fn assess(
   }
 
   rooms = tank.rooms(records[known..], days, burn, today)
-  expected = expected_deliveries(rooms, days[today..], burn.usual)
+  usual = tank.limited_by_size(burn.usual, records)
+  expected = expected_deliveries(rooms, days[today..], usual)
   at_market = split.at_market(usable, expected)
   prove since == records[known..]
   prove every at in today..days.size { rooms[at - today].units == room_on(since, days, rate, at) }
@@ -208,8 +209,7 @@ pub fn assess(
   }
 
   prove every at in today..days.size {
-    room_on(since, days, rate, at) - burn.usual.units
-      <= split.delivered(expected, date, days[at].date)
+    room_on(since, days, rate, at) - usual.units <= split.delivered(expected, date, days[at].date)
   }
 
   prove need == expected.sum(it => it.gallons.units)

@@ -113,6 +113,15 @@ test "a reading's room is rounded up, and may call for a delivery today" {
   expect found.gallons_needed == 410.9 and found.runs_out_on == date(30)
 }
 
+// Three quarters of this tank is 75.075 gallons.
+test "a delivery is due once three quarters of the tank, rounded up, is empty" {
+  (percent, due): (Percent, Int) = each((25, 30), (25.1, 31))
+
+  // Without the fills, the rate is from the estimate.
+  records = steady[..each(0, 2)] + [reading_of(30, percent, tank_gallons: 100.1)]
+  expect outlook_for([line_of(999, from: 40)], records, yearly: 150).runs_out_on == date(due)
+}
+
 test "an estimate is spread over the 365 days before today, given 100 degree days" {
   (cold_day, cold, is_used): (Int, Degrees, Bool) =
     each((34, 100, false), (35, 100, true), (399, 100, true), (399, 99.9, false), (400, 100, false))

@@ -22,7 +22,8 @@ pub data Record {
 pub type Source = fills | gauge | estimate
 pub Source is Json
 
-// So many gallons are burned for so many degree days, and a delivery usually brings `usual`.
+// So many gallons are burned for so many degree days, and a delivery usually brings `usual`, if
+// the tank is large enough.
 pub data Burn { from: Source, gallons: Volume, degree_days: Degrees, usual: Volume }
   where gallons >= 0 and degree_days > 0 and usual >= 0
 
@@ -265,6 +266,19 @@ fn Record.ends_span(self, from: Source) -> Bool {
 fn Usage.burn(self, from: Source) -> Burn {
   usual = if @delivery_days > 0 { @delivered.div(@delivery_days, :up) } else { typical_delivery }
   Burn { from, gallons: @burned, degree_days: @degree_days, usual }
+}
+
+// A small tank has to be filled before it's dry. Even a reading on a delivery day gives its size.
+pub fn limited_by_size(usual: Volume, records: [Record]) -> Volume {
+  claim result.units
+    == if latest_reading(records) is some(gauge) {
+      min(usual.units, (3 * gauge.tank_gallons.units).ceil_div(4))
+    } else {
+      usual.units
+    }
+
+  gauge = records.last_where(record => record.gauge is not none)?.gauge else return usual
+  min(usual, Volume(gauge.tank_gallons).mul_div(3, 4, :up) else panic("a share fits"))
 }
 
 // ## Room
