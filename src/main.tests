@@ -801,6 +801,35 @@ test "a new invoice can't have an invisible character in its number, but can nam
   })
 }
 
+test "a new ticket's or invoice's number can't hide a blank" {
+  with_server(() => {
+    acme = dealer("acme")
+    bob = member_with("bob", acme, 550)
+    _ = deliver(acme, bob, "T1", "2026-12-20", 150, 4)
+    for i, number in ["T1\u{2800}", "T1\u{1d159}", "\u{2800}"] {
+      day = "2026-12-{21 + i}"
+      expect post_price(acme, day, 4).status() == 201
+      expect submit(acme, bob, number, day, 150).status() == 400
+    }
+
+    expect total_of(bob) == "525.00"
+    expect invoice(acme, "I1\u{2800}", [("T1", :fixed, 150, 525)]).status() == 400
+    expect verdict(invoice(acme, "I1", [("T1", :fixed, 150, 525)])) == "accepted"
+  })
+}
+
+test "a ticket that was saved with a blank in its number is still invoiced and credited" {
+  with_server(() => {
+    (bob, acme) = bob_and_acme()
+    ticket = deliver(acme, bob, "T1", "2026-12-20", 150, 4)
+    old_number = each("T1\u{2800}", "T1\u{1d159}", "\u{2800}")
+    expect refusal_of("update ticket set number = {old_number}") == "it was saved"
+    expect verdict(invoice(acme, "I1", [(old_number, :fixed, 150, 525)])) == "accepted"
+    void(ticket)
+    expect verdict(invoice(acme, "I2", [(old_number, :fixed, -150, -525)])) == "accepted"
+  })
+}
+
 test "two dealers may use the same numbers for one member's tickets and invoices" {
   with_server(() => {
     (ann, acme) = ann_and_acme()
