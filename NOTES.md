@@ -34,7 +34,7 @@ None.
 - The service records what each delivery costs, and no payments. A club that collects in advance has to set that against the ledger itself.
 - Gallons have one decimal place and go up to 1,000,000. Prices have up to four and go up to $1,000. Each portion of a ticket is rounded to the cent, with half a cent going up.
 - "Today" is the date in UTC. A ticket can't be dated after it, and is never too late.
-- A new ticket's or invoice's number has 1 to 64 bytes. It's refused if it has a space at either end, an invisible character, a special space such as a no-break one, or an accent that's apart from its letter (it has to be in NFC).
+- A new ticket's or invoice's number has 1 to 64 bytes. It's refused if it has a space at either end, an invisible character, a blank one such as U+2800 or U+1D159, a special space such as a no-break one, or an accent that's apart from its letter (it has to be in NFC). A ticket that's already saved with such a number can still be invoiced and credited.
 - A ticket is refused with 409 `possible_duplicate` if its dealer has one that isn't void for the same member, day and gallons, unless it has `"second_delivery": true`. The message gives the oldest such ticket's number. Every other refusal goes ahead of that one, including `duplicate_ticket` for a repeated number. Tickets that were saved before this rule stay as they are.
 - Tickets of one day are applied in the order of their numbers, compared as text. Upper and lower case differ.
 - A dealer can submit a ticket only for a member who has a line with it that isn't canceled. A member can have 2,000 tickets from one dealer, counting void ones.

@@ -91,6 +91,8 @@ A coordinator sees everything, and a member or a dealer only their own business.
 
 A new ticket's day has to be within 365 days of one of the member's lines with that dealer. A date within those limits is still taken on trust. A dealer can date one up to 365 days before the member's line began or after it ended, at a price that it posts for that day only then, so check a corrected ticket after you void the first.
 
+A new ticket's or invoice's number can't have an invisible or blank character. Visible characters that look alike, such as `O` and `0` or a Latin and a Cyrillic `T`, aren't caught.
+
 Each ticket's `filled`, and all readings, outside oil and estimates, are taken on trust too. Nothing checks them against the tank or each other. A part fill that isn't marked, outside oil that isn't recorded or a wrong reading can leave a member `covered` who'll run out.
 
 Enter a whole past year of temperatures at the start. They stand in for the days to come, and until those have an estimate, nobody is shown as `covered`. A member's `yearly_gallons` is spread over that year too, so a guessed summer makes it warn too little.
@@ -144,7 +146,9 @@ The database refuses a commit that breaks any of these, whichever route made it.
 ### Only tested
 - That the order of lines leaves the fewest gallons to buy at market, and that each route gives the right reason for an adjustment.
 - That a ticket which is sent twice is billed once (rule 3). The same delivery under another number is billed again if its day or gallons are mistyped too, or the dealer says that it came twice.
+- That a new number has no invisible or blank character. Unicode doesn't mark every blank, so the service lists some itself, and test/blanks.py looks for others by their names.
 - Finding every number on which a credit is owed (rule 12).
+- That a ticket within 365 days of a line is taken, and the order of a ticket's refusals (rule 18).
 - That a replaced token stops working (rule 8).
 - Retries and simultaneous requests. test/season.py compares two running copies with a plain model.
 - In the forecast: which deliveries, readings, estimates, dealers and lines are loaded, how one day's are put together, the gallons that each line has left, that every member is listed and in what order, how cold a day with no temperature is taken to be, the day in `runs_out_on`, and the exact shortfall where lines begin or lapse. test/tanks.py compares 700 drawn members with a model that lives through each day. It hasn't been compared with a real winter.

@@ -26,9 +26,13 @@ test "a number is just what a person sees, whichever character is put in it" {
   }
 }
 
+// test/blanks.py finds the others by name. These are too new for it, or have no such name.
+expect Number.of(each("A1\u{fffc}", "A1\u{13441}", "A1\u{13442}")) is none
+
 test "an ordinary number is taken, in any language" {
   expect Number.of(each("7", "INV 2027/0042-b", "#1_2.3", "Nº 12", "Café-1", "伝票１２"))
     is not none
+  expect Number.of(each("A\u{2801}", "A\u{1d158}")) is not none  // Each is next to a blank.
   expect Number.of("9".repeat(64)) is not none
   expect Number.of("9".repeat(each(0, 65))) is none
 }
