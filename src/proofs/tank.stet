@@ -61,19 +61,9 @@ proof fn spans_ignore_later_days(
   if count > 0 { spans_ignore_later_days(records, days, end, from, count - 1) }
 }
 
-proof fn room_ignores_later_days(since: [Record], days: [Day], end: Int, burn: Burn, count: Int) {
-  require 0 <= end <= days.size and every record in since { record.at < end }
-  claim exact_room(since, days[..end], burn, count) == exact_room(since, days, burn, count)
-
-  if count > 0 { room_ignores_later_days(since, days, end, burn, count - 1) }
-}
-
 pub proof fn later_days_only_add_room(since: [Record], days: [Day], end: Int, burn: Burn) {
   require 0 < end <= days.size and every record in since { record.at < end }
   claim room_on(since, days[..end], burn, end - 1) <= room_on(since, days, burn, days.size - 1)
-
-  room_ignores_later_days(since, days, end, burn, since.size)
-  if since.last() is some(last) { cold_adds_up(days, last.at, end - 1, days.size - 1) }
 }
 
 pub proof fn later_days_leave_the_rate_alone(
