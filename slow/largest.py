@@ -1,6 +1,7 @@
 #!/usr/bin/env python3
 """Runs a large club, and the largest requests, through the built program. It needs psql, PROGRAM,
-PORT and an empty database in DATABASE_URL."""
+PORT and an empty database in DATABASE_URL. That has to have autovacuum on, unlike the one that
+`stet test` gives a script, or invoices get slow enough to be refused with 503."""
 import contextlib
 import os
 import subprocess
@@ -136,6 +137,8 @@ with running() as server:
             submit(bell, big, f"{i:064}", 600 - i // 4, 100, second_delivery=i % 4 > 0)
     with timed("one of them again, under another number"):
         assert submit(bell, big, "again", 600, 100, expect=[409])["code"] == "possible_duplicate"
+    with timed("one that's far outside the contract"):
+        assert submit(bell, big, "outside", 700_000, 100, expect=[400])["code"] == "outside_contract"
     with timed("a line that changes every one of them"):
         add_line(big, bell, "fixed", 1_000_000, 1_000)
     with timed("a late ticket that changes every one of them"):
