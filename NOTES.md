@@ -1,28 +1,23 @@
 # Notes
 
-## Open questions for the owner
-None.
-
 ## Rules that must always hold
 1. I never pay the open market price for a gallon while an eligible contract line of mine has gallons left.
 2. My fixed gallons cost the fixed price, and my capped gallons cost the lower of the cap and that day's price.
-3. Every gallon delivered to me is billed exactly once, and no line gives more gallons than I bought.
+3. Every gallon delivered to me is billed exactly once, and no line gives more gallons than I bought. So my delivery isn't billed again under another number, with the same day and gallons, unless my dealer says it came twice, even if both tickets arrive at once.
 4. A late ticket costs me just what it would have on time. Each difference is a credit or a charge of its own, and no earlier entry is rewritten.
 5. A dealer's invoice is accepted only if it agrees with the split, so nothing is invoiced twice.
-6. If my protected gallons are likely to run out before spring, the coordinator is told. I'm never shown as covered when there's too little to go on.
-7. Other members never see my records, and a dealer sees only its own business with me.
+6. If my protected gallons are likely to run out before spring, the coordinator is told. I'm never shown as `covered`:
+   - when there's too little to go on
+   - by an estimate, though one can get me a warning
+   - by a rate that was measured over fewer than 1,000 degree days
+   - by gallons that the forecast leaves out, because their dealer isn't the one who delivers to me
+7. Other members never see my records, and a dealer sees only its own business with me. No dealer or other member learns my readings, outside oil or estimate, and nothing recorded about my tank changes a bill or my gallons left.
 8. Once my token has been replaced, the old one no longer works.
-9. I'm never shown as covered by gallons that the forecast leaves out, because their dealer isn't the one who delivers to me.
-10. Only a coordinator can void a ticket of mine.
-11. My delivery isn't billed again under another number, with the same day and gallons, unless my dealer says it came twice, even if both tickets arrive at once.
-12. No new charge of a dealer's is accepted while it leaves a credit uninvoiced.
-13. An estimate can get me a warning, but never `covered`.
-14. Nothing recorded about my tank changes a bill or my gallons left, and no dealer or other member learns my readings, outside oil or estimate.
-15. If I have only tickets that filled the tank, my forecast's figures and status are what they were before tanks were recorded: each delivery is what I burned since the one before. This gives way to rule 17.
-16. I see the same forecast for myself that the coordinator sees for me.
-17. I'm never `covered` by a rate that was measured over fewer than 1,000 degree days.
-18. No new ticket is billed to me for a day that's over 365 days outside each of my lines with that dealer.
-19. Asking about a later day never lowers my need or changes my burn rate.
+9. Only a coordinator can void a ticket of mine.
+10. No new charge of a dealer's is accepted while it leaves a credit uninvoiced.
+11. I see the same forecast for myself that the coordinator sees for me.
+12. No new ticket is billed to me for a day that's over 365 days outside each of my lines with that dealer.
+13. Asking about a later day never lowers my need or changes my burn rate.
 
 ## Other rules
 **Lines and prices**

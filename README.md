@@ -1,6 +1,6 @@
 # Prebought Heating Oil
 
-A fuel buying club's HTTP service, on Postgres. It splits each delivery ticket across the member's fixed and capped contract lines, and bills any excess at the day's price. It checks dealers' invoices against that split, and shows the coordinator who is likely to run out of protected gallons before spring. Each member sees their own forecast, and each dealer the quantities and dates for its members. NOTES.md has the open questions and the finer rules.
+A fuel buying club's HTTP service, on Postgres. It splits each delivery ticket across the member's fixed and capped contract lines, and bills any excess at the day's price. It checks dealers' invoices against that split, and shows the coordinator who is likely to run out of protected gallons before spring. Each member sees their own forecast, and each dealer the quantities and dates for its members. NOTES.md has the rules that must always hold, and the finer ones.
 
 ## Running it
 Postgres 14 or later has to be installed.
@@ -110,23 +110,23 @@ These hold of the calculations, for any lines, deliveries, invoices and temperat
 - **4.** With the same lines and prices, a ticket gets the same split and cost as it would have on time, whichever later deliveries arrived before it and in whatever order. Tickets of one day go by their numbers.
 - **4.** A ledger entry is exactly the difference between what a ticket was billed and what it now costs, and there's one whenever those differ. It has that ticket's member, dealer and new total. A ticket's first entry is for its `delivery`, and each later one has the reason and the cause that the route gave.
 - **5.** An invoice has no differences exactly when it and the earlier ones add up to the split, in gallons and dollars, for each ticket that it names. Every basis on which such a ticket disagrees is reported, and each difference that's reported is a real one, with the right figures.
-- **12.** Given the ticket numbers on which a dealer owes a credit, an invoice is held up just when it leaves one out and names a ticket that isn't one of them. The number that's reported is one that it left out.
+- **10.** Given the ticket numbers on which a dealer owes a credit, an invoice is held up just when it leaves one out and names a ticket that isn't one of them. The number that's reported is one that it left out.
 - **6.** A day with its own temperature counts by how far that's below 65 °F. A day is a guess just when no temperature was entered within a week of its date, in any year. So one temperature is enough for the days around it to be trusted.
 - **6.** The days on which a tank's level is known, its room on those days, the burn rate and the usual delivery all follow NOTES.md. `rate_from` and `level_known_on` name what was used.
 - **6.** A member's `gallons_needed` is given just when there's a rate and a known day. It's the room on the latest known day, grown at that rate until spring, less each part fill but never below zero, and rounded up once. A part fill never takes off more than its own gallons.
-- **13.** Nobody is `covered` by an estimate. A `covered` member's level was known on at least two days, and their rate is the one that they'd have with no estimate.
-- **17.** Nobody is `covered` unless the spans that give their rate have 1,000 degree days in all.
-- **19.** With the same temperatures, a day has the same degree days whatever `until` is. More days at the end never change a member's burn rate or lower their `gallons_needed`.
-- **15.** If a member has only fills, with no reading or estimate, each fill counts as what they burned since the one before. A rate takes 100 degree days in all, leaving out any span with a guessed day. They need what they'll burn from their last fill to spring, and its age doesn't keep them from being `covered`.
-- **9.** A line is left out just when it had begun by the day of the member's latest ticket, and its dealer has none that day. `gallons_elsewhere` is the gallons of those that haven't ended. The next two points are about the other lines alone.
+- **6.** Nobody is `covered` by an estimate. A `covered` member's level was known on at least two days, and their rate is the one that they'd have with no estimate.
+- **6.** Nobody is `covered` unless the spans that give their rate have 1,000 degree days in all.
+- **13.** With the same temperatures, a day has the same degree days whatever `until` is. More days at the end never change a member's burn rate or lower their `gallons_needed`.
+- **6.** If a member has only fills, with no reading or estimate, each fill counts as what they burned since the one before. A rate takes 100 degree days in all, leaving out any span with a guessed day. They need what they'll burn from their last fill to spring, and its age doesn't keep them from being `covered`.
+- **6.** A line is left out just when it had begun by the day of the member's latest ticket, and its dealer has none that day. `gallons_elsewhere` is the gallons of those that haven't ended. The next two points are about the other lines alone.
 - **6.** A member's `shortfall` is at least what they need beyond their protected gallons, and exactly that if all their lines last from today to spring. A line never counts toward oil that's burned after it ends. Lines that haven't begun count toward at most one usual delivery of the oil that's needed before they begin. With a reading, that's at most three quarters of the tank, rounded up to a tenth.
 - **6.** A member is `out` just when no line has gallons between today and spring. Any other is `at_risk` just when there's a shortfall, and `covered` just when the shortfall is zero, the rate was measured over at least 1,000 degree days and isn't an estimate, no day after the latest known one is a guess, and that day is within 60 days or has had no part fill since. The rest are `unknown`.
 
 For the forecast, that proves the arithmetic, and not that a `covered` member's gallons will last. It assumes that every delivery is recorded, and that each `filled` and each reading is right. It says nothing of how cold a day with no temperature is taken to be. A dealer's figures start from only its own lines and tickets, so its `gallons_needed` and `shortfall` may not be the member's.
 
-For rule 10, it's proved that every route that writes is marked as for coordinators alone, apart from `POST /prices`, `POST /tickets`, `POST /invoices`, and PUT and DELETE on the three paths under `/members/:id`. That those void nothing and change no saved ticket's `filled`, and that nobody else is taken for a coordinator, is only tested.
+For rule 9, it's proved that every route that writes is marked as for coordinators alone, apart from `POST /prices`, `POST /tickets`, `POST /invoices`, and PUT and DELETE on the three paths under `/members/:id`. That those void nothing and change no saved ticket's `filled`, and that nobody else is taken for a coordinator, is only tested.
 
-For rule 14, the build checks that readings, outside oil and estimates are read only by their own routes and the forecast, and so not by billing. Dealers and other members can ask for the forecast too, and that it keeps those records from them is only tested.
+For rule 7, the build checks that readings, outside oil and estimates are read only by their own routes and the forecast, and so not by billing. Dealers and other members can ask for the forecast too, and that it keeps those records from them is only tested.
 
 The proofs stop at the database. Loading the right rows for those calculations, and saving and showing their answers, isn't proved.
 
@@ -139,21 +139,21 @@ The database refuses a commit that breaks any of these, whichever route made it.
 - **5.** An invoice is saved as `accepted` just when it agrees with the split, and its total is the sum of its lines. No invoice, line or difference is added later, changed or deleted.
 - **7.** Each portion and entry has its ticket's member and dealer, and each new row of an invoice has its dealer.
 - **8.** An account has at most one stored token, and the first coordinator has none beside ADMIN_TOKEN.
-- **11.** A new ticket doesn't have the dealer, member, day and gallons of one that isn't void, unless it's marked as a second delivery.
-- **12.** A new accepted invoice either gives money back on every ticket that it names, or leaves no number invoiced for more than it costs. This looks only at numbers that have a credit in the ledger.
-- **18.** A new ticket's day is within 365 days of a line of its member and dealer that isn't canceled.
+- **3.** A new ticket doesn't have the dealer, member, day and gallons of one that isn't void, unless it's marked as a second delivery.
+- **10.** A new accepted invoice either gives money back on every ticket that it names, or leaves no number invoiced for more than it costs. This looks only at numbers that have a credit in the ledger.
+- **12.** A new ticket's day is within 365 days of a line of its member and dealer that isn't canceled.
 
 ### Only tested
 - That the order of lines leaves the fewest gallons to buy at market, and that each route gives the right reason for an adjustment.
 - That a ticket which is sent twice is billed once (rule 3). The same delivery under another number is billed again if its day or gallons are mistyped too, or the dealer says that it came twice.
 - That a new number has no invisible or blank character. Unicode doesn't mark every blank, so the service lists some itself, and test/blanks.py looks for others by their names.
-- Finding every number on which a credit is owed (rule 12).
-- That a ticket within 365 days of a line is taken, and the order of a ticket's refusals (rule 18).
+- Finding every number on which a credit is owed (rule 10).
+- That a ticket within 365 days of a line is taken, and the order of a ticket's refusals (rule 12).
 - That a replaced token stops working (rule 8).
 - Retries and simultaneous requests. test/season.py compares two running copies with a plain model.
 - In the forecast: which deliveries, readings, estimates, dealers and lines are loaded, how one day's are put together, the gallons that each line has left, that every member is listed and in what order, how cold a day with no temperature is taken to be, the day in `runs_out_on`, and the exact shortfall where lines begin or lapse. test/tanks.py compares 700 drawn members with a model that lives through each day. It hasn't been compared with a real winter.
-- That a member sees the same forecast as the coordinator does for them (rule 16), and which members and fields a dealer gets, in what order. test/tanks.py asks as each member and each dealer.
-- That a member with only fills keeps the same `runs_out_on` and exact shortfall (rule 15).
-- That no tank record, or ticket's `filled`, changes a bill, and that no dealer or other member can tell that a reading, outside oil or an estimate was recorded, even from the forecast (rule 14).
+- That a member sees the same forecast as the coordinator does for them (rule 11), and which members and fields a dealer gets, in what order. test/tanks.py asks as each member and each dealer.
+- That a member with only fills keeps the same `runs_out_on` and exact shortfall.
+- That no tank record, or ticket's `filled`, changes a bill, and that no dealer or other member can tell that a reading, outside oil or an estimate was recorded, even from the forecast (rule 7).
 - Who may see and do what (rule 7). Where members share a dealer and dealers share a member, every route is tried with one member's purchase and without it, or with another's in its place. The others' replies have to be the same, apart from the gaps in new ids (NOTES.md).
 - Speed. slow/largest.py times a club of 2,000 members and the largest requests. Checking an invoice adds up each ticket that its dealer has ever had a credit on, which takes about 0.1 s for 2,500 of them. A year's forecast for 2,400 members takes about 0.2 s, or 9 s if each has a reading and outside oil on every day of two years. Their dealer's takes about 0.4 s, and one member's 0.1 s.

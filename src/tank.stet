@@ -132,7 +132,7 @@ pub spec fn room_on(since: [Record], days: [Day], burn: Burn, at: Int) -> Int {
   grown.ceil_div(burn.degree_days.units)
 }
 
-// ## The terms of rule 15, where every delivery is a fill
+// ## The terms of the claim where every delivery is a fill
 
 // The days whose oil fill `i` replaced.
 spec fn span_of(fills: [Record], days: [Day], i: Int) -> [Day] {
