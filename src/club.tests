@@ -2,6 +2,7 @@
 // and a clock that starts on 2027-03-01.
 import json
 import keys { FakeKeys }
+import tasks
 import time { Date }
 import server/scenarios { Reply, TestClient, as_user }
 import ./reconcile { Item }
@@ -47,6 +48,13 @@ pub fn listed(reply: Reply, list: Str, fields: [Str]) -> List<Text> {
   List.filled_by(reply.int_at("{list}.size"), i => {
     fields.map(field => reply.json_at("{list}.{i}.{field}").replace("\"", "")).join(" ")
   })
+}
+
+// Sends `count` requests at once, with delays that let them overtake each other. A transaction that
+// stalls is rolled back, and its 503 asks the client to send it again, so this does.
+pub fn send_crossing(count: Int, send: concurrent fn(Int) -> Reply) -> List<Reply> {
+  first = simulate(only: [:slow], () => tasks.map_index(count, i => send(i)))
+  List.filled_by(count, i => if first[i].status() == 503 { send(i) } else { first[i] })
 }
 
 pub fn add_line(

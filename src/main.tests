@@ -11,8 +11,8 @@ import server/two_worlds
 import ./club {
   Person, add_line, add_person, ann_and_acme, coordinator, correct_price, created, dealer, deliver,
   enter_temperatures, invoice, ledger_of, listed, member, post_price, buy_outside, estimate,
-  put_estimate, put_outside, put_reading, read_gauge, refusal, set_filled, split_of, submit,
-  total_of, uninvoiced, verdict, void, with_token,
+  put_estimate, put_outside, put_reading, read_gauge, refusal, send_crossing, set_filled, split_of,
+  submit, total_of, uninvoiced, verdict, void, with_token,
 }
 import ./reconcile { Item }
 import ./units { Usd, Volume }
@@ -513,25 +513,18 @@ test "each entry says what brought it about, and what its ticket then came to" {
   })
 }
 
-fn send_change(which: Int, ann: Person, acme: Person) -> Int {
-  match which {
-    0 => submit(acme, ann, "A", "2027-01-05", 400).status()
-    1 => add_line(ann, acme, "fixed", 100, 2).status()
-    else => correct_price(coordinator(), acme, "2027-01-05", 4).status()
-  }
-}
-
 test "a ticket, a new line and a corrected price that cross all take effect" {
   set_time_limit(5m)
   with_server(() => {
     (ann, acme) = ann_and_acme()
     expect post_price(acme, "2027-01-05", 9).status() == 201
-    first = simulate(only: [:slow], () => tasks.map_index(3, i => send_change(i, ann, acme)))
+    replies = send_crossing(3, which => match which {
+      0 => submit(acme, ann, "A", "2027-01-05", 400)
+      1 => add_line(ann, acme, "fixed", 100, 2)
+      else => correct_price(coordinator(), acme, "2027-01-05", 4)
+    })
 
-    // A transaction that stalls is rolled back, and its 503 asks the client to send it again.
-    last =
-      List.filled_by(3, i => if first[i] == 503 { send_change(i, ann, acme) } else { first[i] })
-    expect last == [201, 201, 204] and total_of(ann) == "1250.00"
+    expect replies.map(reply => reply.status()) == [201, 201, 204] and total_of(ann) == "1250.00"
   })
 }
 
@@ -862,25 +855,15 @@ test "of three invoices for one ticket that arrive at once, one is accepted" {
   })
 }
 
-fn send_crossing(which: Int, ann: Person, acme: Person) -> Reply {
-  if which == 0 {
-    invoice(acme, "I1", [("A", :fixed, 100, 300)])
-  } else {
-    submit(acme, ann, "B", days[0], 40)
-  }
-}
-
 test "an invoice that crosses a late ticket is judged by the split before it or after it" {
   set_time_limit(5m)
   with_server(() => {
     (ann, acme) = ann_and_acme()
     post_three_prices(acme)
     _ = created(submit(acme, ann, "A", days[2], 100))
-    first = simulate(only: [:slow], () => tasks.map_index(2, i => send_crossing(i, ann, acme)))
-    replies = List.filled_by(2, i => if first[i].status() == 503 {
-      send_crossing(i, ann, acme)
-    } else {
-      first[i]
+    replies = send_crossing(2, which => match which {
+      0 => invoice(acme, "I1", [("A", :fixed, 100, 300)])
+      else => submit(acme, ann, "B", days[0], 40)
     })
 
     expect replies.map(reply => reply.status()) == [201, 201]
@@ -1050,14 +1033,6 @@ test "of two invoices that arrive at once with one credit, only one is accepted"
   })
 }
 
-fn send_void_or_charge(which: Int, acme: Person) -> Reply {
-  if which == 0 {
-    coordinator().post("/tickets/1/void", "")
-  } else {
-    invoice(acme, "I2", [("B2", :fixed, 50, 175)])
-  }
-}
-
 test "a charge that crosses a void is accepted before it, or refused after it" {
   set_time_limit(5m)
   with_server(() => {
@@ -1065,11 +1040,9 @@ test "a charge that crosses a void is accepted before it, or refused after it" {
     _ = deliver(acme, bob, "B1", "2026-12-07", 100, 4)
     _ = deliver(acme, bob, "B2", "2026-12-20", 50, 4)
     expect verdict(invoice(acme, "I1", [("B1", :fixed, 100, 350)])) == "accepted"
-    first = simulate(only: [:slow], () => tasks.map_index(2, i => send_void_or_charge(i, acme)))
-    replies = List.filled_by(2, i => if first[i].status() == 503 {
-      send_void_or_charge(i, acme)
-    } else {
-      first[i]
+    replies = send_crossing(2, which => match which {
+      0 => coordinator().post("/tickets/1/void", "")
+      else => invoice(acme, "I2", [("B2", :fixed, 50, 175)])
     })
 
     expect replies[0].status() == 204
@@ -2200,28 +2173,15 @@ test "a line may reach either end of the calendar" {
   })
 }
 
-fn send_cancel_or_ticket(which: Int, line: Int, ann: Person, acme: Person) -> Reply {
-  if which == 0 {
-    coordinator().post("/contract-lines/{line}/cancel", "")
-  } else {
-    submit(acme, ann, "A", "2021-01-15", 100)
-  }
-}
-
 test "a ticket that crosses its line's cancellation is saved before it, or refused after it" {
   set_time_limit(5m)
   with_server(() => {
     (ann, acme) = ann_and_acme()
     line = created(add_line(ann, acme, "fixed", 100, 3, "2020-10-01", "2021-04-30"))
     expect post_price(acme, "2021-01-15", 4).status() == 201
-    first = simulate(
-      only: [:slow],
-      () => tasks.map_index(2, i => send_cancel_or_ticket(i, line, ann, acme)),
-    )
-    replies = List.filled_by(2, i => if first[i].status() == 503 {
-      send_cancel_or_ticket(i, line, ann, acme)
-    } else {
-      first[i]
+    replies = send_crossing(2, which => match which {
+      0 => coordinator().post("/contract-lines/{line}/cancel", "")
+      else => submit(acme, ann, "A", "2021-01-15", 100)
     })
 
     expect replies[0].status() == 204
