@@ -8,6 +8,7 @@ import server/request_search
 import server/scenarios { Reply, TestClient, anonymous, move_clock, start, wait }
 import server/test_db
 import server/two_worlds
+import ./by_sql { expect_breaks, expect_saved }
 import ./club {
   Person, add_line, add_person, ann_and_acme, coordinator, correct_price, created, dealer, deliver,
   enter_temperatures, invoice, ledger_of, listed, member, post_price, buy_outside, estimate,
@@ -530,18 +531,9 @@ test "a ticket, a new line and a corrected price that cross all take effect" {
 
 // ## The database's own rules
 
-fn refusal_of(statement: sql.Statement) -> Text {
-  with db.Pool = db.new_pool(), Db = test_db.of_scene() {
-    db.transaction(tx => tx.execute(statement)) catch e { return e.operator_message() }
-  }
-
-  "it was saved"
-}
-
 test "the database refuses a second token for the first coordinator" {
   with_server(() => {
-    expect refusal_of("update account set token_hash = 'x' where id = 1")
-      .contains("admin_has_no_stored_token")
+    expect_breaks("admin_has_no_stored_token", "update account set token_hash = 'x' where id = 1")
   })
 }
 
@@ -549,22 +541,24 @@ test "the database refuses a write that would leave a bill wrong" {
   with_server(() => {
     (ann, acme) = ann_and_acme()
     _ = deliver(acme, ann, "A", "2027-01-05", 250, 4)
-    expect refusal_of("update ticket set is_void = true").contains("gallons_are_billed_once")
-    expect refusal_of("update contract_line set gallons = 99").contains("line_is_not_overdrawn")
-    expect refusal_of("update contract_line set gallons = 101").contains("lines_are_used_in_order")
-    expect refusal_of("update contract_line set price = 3.1").contains("portion_has_its_price")
-    expect refusal_of("update day_price set price = 4.1").contains("portion_has_its_price")
-    expect refusal_of("update entry set reason = 'other'").contains("entry_is_not_changed")
-    expect refusal_of("""
-      insert into entry (member_id, dealer_id, ticket_id, kind, amount, ticket_total, reason)
-      values (2, 3, 1, 'charge', 1, 851, 'late_ticket')
-      """)
-      .contains("ledger_matches_split")
+    expect_breaks("gallons_are_billed_once", "update ticket set is_void = true")
+    expect_breaks("line_is_not_overdrawn", "update contract_line set gallons = 99")
+    expect_breaks("lines_are_used_in_order", "update contract_line set gallons = 101")
+    expect_breaks("portion_has_its_price", "update contract_line set price = 3.1")
+    expect_breaks("portion_has_its_price", "update day_price set price = 4.1")
+    expect_breaks("entry_is_not_changed", "update entry set reason = 'other'")
+    expect_breaks(
+      "ledger_matches_split",
+      """
+        insert into entry (member_id, dealer_id, ticket_id, kind, amount, ticket_total, reason)
+        values (2, 3, 1, 'charge', 1, 851, 'late_ticket')
+        """,
+    )
     expect total_of(ann) == "850.00"
 
     // A void ticket's entries cancel out, so only one rule stands in the way of deleting them.
     void(1)
-    expect refusal_of("delete from entry").contains("entry_is_not_deleted")
+    expect_breaks("entry_is_not_deleted", "delete from entry")
   })
 }
 
@@ -574,15 +568,17 @@ test "the database refuses a new ticket that repeats another, and keeps those th
     _ = deliver(acme, ann, "A", "2027-01-05", 100, 4)
 
     // It's void, so that it needs no portions or entries.
-    expect refusal_of("""
-      insert into ticket (member_id, dealer_id, number, delivered_on, gallons, is_void)
-      values (2, 3, 'a', '2027-01-05', 100, true)
-      """)
-      .contains("delivery_is_not_repeated")
+    expect_breaks(
+      "delivery_is_not_repeated",
+      """
+        insert into ticket (member_id, dealer_id, number, delivered_on, gallons, is_void)
+        values (2, 3, 'a', '2027-01-05', 100, true)
+        """,
+    )
 
     // An older build saved such tickets unasked.
     _ = created(submit(acme, ann, "a", "2027-01-05", 100, second_delivery: true))
-    expect refusal_of("update ticket set is_second_delivery = false") == "it was saved"
+    expect_saved("update ticket set is_second_delivery = false")
     _ = deliver(acme, ann, "B", "2027-01-04", 10, 4)
     expect total_of(ann) == "690.00"
   })
@@ -599,18 +595,18 @@ test "the database refuses a new ticket that's over 365 days outside each of its
     }
 
     expect coordinator().post("/contract-lines/2/cancel", "").status() == 204
-    for (day, expected) in [
-      ("2019-10-01", "ticket_is_near_a_line"),
-      ("2019-10-02", "it was saved"),
-      ("2022-04-30", "it was saved"),
-      ("2022-05-01", "ticket_is_near_a_line"),
+    for (day, is_near) in [
+      ("2019-10-01", false),
+      ("2019-10-02", true),
+      ("2022-04-30", true),
+      ("2022-05-01", false),
     ] {
       expect post_price(acme, day, 4).status() == 201
-      expect refusal_of("""
+      ticket: sql.Statement = """
         insert into ticket (member_id, dealer_id, number, delivered_on, gallons, is_void)
         values ({ann.id}, {acme.id}, 'A', {club.date(day)}, 100, true)
-        """)
-        .contains(expected)
+        """
+      if is_near { expect_saved(ticket) } else { expect_breaks("ticket_is_near_a_line", ticket) }
     }
   })
 }
@@ -627,19 +623,23 @@ test "the database refuses a split that isn't in the order of dates, numbers and
       _ = created(submit(acme, ann, number, days[1], 100, second_delivery: true))
     }
 
-    expect refusal_of("update ticket set delivered_on = '2027-01-05' where number = 'C'")
-      .contains("lines_are_used_in_order")
-    expect refusal_of("update ticket set number = 'A' where number = 'C'")
-      .contains("lines_are_used_in_order")
+    expect_breaks(
+      "lines_are_used_in_order",
+      "update ticket set delivered_on = '2027-01-05' where number = 'C'",
+    )
+    expect_breaks("lines_are_used_in_order", "update ticket set number = 'A' where number = 'C'")
     if has_second_line {
-      expect refusal_of("update contract_line set ends_on = '2027-04-29' where id = 2")
-        .contains("lines_are_used_in_order")
-      expect refusal_of("update contract_line set gallons = 101 where id = 1")
-        .contains("lines_are_used_in_order")
+      expect_breaks(
+        "lines_are_used_in_order",
+        "update contract_line set ends_on = '2027-04-29' where id = 2",
+      )
+      expect_breaks(
+        "lines_are_used_in_order",
+        "update contract_line set gallons = 101 where id = 1",
+      )
     }
 
-    expect refusal_of("update ticket set delivered_on = '2027-02-05' where number = 'C'")
-      == "it was saved"
+    expect_saved("update ticket set delivered_on = '2027-02-05' where number = 'C'")
   })
 }
 
@@ -649,11 +649,11 @@ test "the database refuses a portion from a line that doesn't cover it" {
     _ = created(add_line(ann, acme, "fixed", 100, 3))
     _ = deliver(acme, ann, "A", "2027-01-05", 100, 4)
     rule = "line_covers_its_portions"
-    expect refusal_of("update contract_line set starts_on = '2027-01-06'").contains(rule)
-    expect refusal_of("update contract_line set ends_on = '2027-01-04'").contains(rule)
-    expect refusal_of("update contract_line set kind = 'capped'").contains(rule)
-    expect refusal_of("update contract_line set member_id = 1").contains(rule)
-    expect refusal_of("update contract_line set dealer_id = 1").contains(rule)
+    expect_breaks(rule, "update contract_line set starts_on = '2027-01-06'")
+    expect_breaks(rule, "update contract_line set ends_on = '2027-01-04'")
+    expect_breaks(rule, "update contract_line set kind = 'capped'")
+    expect_breaks(rule, "update contract_line set member_id = 1")
+    expect_breaks(rule, "update contract_line set dealer_id = 1")
   })
 }
 
@@ -662,21 +662,25 @@ test "the database refuses an entry that doesn't follow from the last" {
   with_server(() => {
     (ann, acme) = ann_and_acme()
     _ = deliver(acme, ann, "A", "2027-01-05", 250, 4)
-    expect refusal_of("""
-      insert into entry (member_id, dealer_id, ticket_id, kind, amount, ticket_total, reason)
-      values (2, 3, 1, 'charge', 1, 850, 'late_ticket'), (2, 3, 1, 'credit', -1, 850, 'late_ticket')
-      """)
-      .contains("entry_follows_the_last")
+    expect_breaks(
+      "entry_follows_the_last",
+      """
+        insert into entry (member_id, dealer_id, ticket_id, kind, amount, ticket_total, reason)
+        values (2, 3, 1, 'charge', 1, 850, 'late_ticket'), (2, 3, 1, 'credit', -1, 850, 'late_ticket')
+        """,
+    )
 
     // A ticket's first entry can't be an adjustment.
-    expect refusal_of("""
-      with added as (
-        insert into ticket (member_id, dealer_id, number, delivered_on, gallons, is_void)
-        values (2, 3, 'B', '2027-01-05', 1, true) returning id)
-      insert into entry (member_id, dealer_id, ticket_id, kind, amount, ticket_total, reason)
-      select 2, 3, id, 'charge', 0, 0, 'late_ticket' from added
-      """)
-      .contains("entry_follows_the_last")
+    expect_breaks(
+      "entry_follows_the_last",
+      """
+        with added as (
+          insert into ticket (member_id, dealer_id, number, delivered_on, gallons, is_void)
+          values (2, 3, 'B', '2027-01-05', 1, true) returning id)
+        insert into entry (member_id, dealer_id, ticket_id, kind, amount, ticket_total, reason)
+        select 2, 3, id, 'charge', 0, 0, 'late_ticket' from added
+        """,
+    )
   })
 }
 
@@ -684,14 +688,16 @@ test "the database refuses a portion or an entry that the wrong party would see"
   with_server(() => {
     (ann, acme) = ann_and_acme()
     _ = deliver(acme, ann, "A", "2027-01-05", 250, 4)
-    expect refusal_of("update portion set member_id = 1").contains("portion_ticket_id_fkey")
-    expect refusal_of("update portion set dealer_id = 1").contains("portion_ticket_id_fkey")
+    expect_breaks("portion_ticket_id_fkey", "update portion set member_id = 1")
+    expect_breaks("portion_ticket_id_fkey", "update portion set dealer_id = 1")
     for (member_id, dealer_id) in [(1, acme.id), (ann.id, 1)] {
-      expect refusal_of("""
-        insert into entry (member_id, dealer_id, ticket_id, kind, amount, ticket_total, reason)
-        values ({member_id}, {dealer_id}, 1, 'charge', 0, 850, 'late_ticket')
-        """)
-        .contains("entry_ticket_id_fkey")
+      expect_breaks(
+        "entry_ticket_id_fkey",
+        """
+          insert into entry (member_id, dealer_id, ticket_id, kind, amount, ticket_total, reason)
+          values ({member_id}, {dealer_id}, 1, 'charge', 0, 850, 'late_ticket')
+          """,
+      )
     }
   })
 }
@@ -788,7 +794,7 @@ test "a new invoice can't have an invisible character in its number, but can nam
     (ann, acme) = ann_and_acme()
     _ = deliver(acme, ann, "A", "2027-01-05", 100, 4)
     old_number = "A\u{a0}"
-    expect refusal_of("update ticket set number = {old_number}") == "it was saved"
+    expect_saved("update ticket set number = {old_number}")
     expect invoice(acme, "I1\u{a0}", [(old_number, :fixed, 100, 300)]).status() == 400
     expect verdict(invoice(acme, "I1", [(old_number, :fixed, 100, 300)])) == "accepted"
   })
@@ -816,7 +822,7 @@ test "a ticket that was saved with a blank in its number is still invoiced and c
     (bob, acme) = bob_and_acme()
     ticket = deliver(acme, bob, "T1", "2026-12-20", 150, 4)
     old_number = each("T1\u{2800}", "T1\u{1d159}", "\u{2800}")
-    expect refusal_of("update ticket set number = {old_number}") == "it was saved"
+    expect_saved("update ticket set number = {old_number}")
     expect verdict(invoice(acme, "I1", [(old_number, :fixed, 150, 525)])) == "accepted"
     void(ticket)
     expect verdict(invoice(acme, "I2", [(old_number, :fixed, -150, -525)])) == "accepted"
@@ -874,7 +880,7 @@ test "an invoice that crosses a late ticket is judged by the split before it or 
   })
 }
 
-// Saves an invoice of one line for ticket A, as a route that didn't compare it would.
+// An invoice of one line for ticket A, as a route that didn't compare it would save it.
 fn forged(
   seller: Person,
   status: Str,
@@ -882,14 +888,14 @@ fn forged(
   gallons: Volume,
   amount: Usd,
   total: Usd,
-) -> Text {
-  refusal_of("""
+) -> sql.Statement {
+  """
     with added as (
       insert into invoice (dealer_id, number, total, status)
       values ({seller.id}, (select count(*) from invoice)::text, {total}, {status}) returning id)
     insert into invoice_line (invoice_id, dealer_id, ticket, basis, gallons, amount)
     select id, {seller.id}, 'A', {basis}, {gallons}, {amount} from added
-    """)
+    """
 }
 
 test "the database refuses an invoice with the wrong verdict or total" {
@@ -897,18 +903,18 @@ test "the database refuses an invoice with the wrong verdict or total" {
     (ann, acme) = ann_and_acme()
     _ = deliver(acme, ann, "A", "2027-01-05", 100, 4)
     rule = "accepted_just_if_it_agrees"
-    expect forged(acme, "accepted", "fixed", 100, 300.01, 300.01).contains(rule)
-    expect forged(acme, "accepted", "fixed", 100.1, 300, 300).contains(rule)
-    expect forged(acme, "accepted", "market", 100, 300, 300).contains(rule)
-    expect forged(acme, "accepted", "market", 0, 0, 0).contains(rule)
-    expect forged(dealer("bell"), "accepted", "fixed", 100, 300, 300).contains(rule)
-    expect forged(acme, "disputed", "fixed", 100, 300, 300).contains(rule)
-    expect forged(acme, "accepted", "fixed", 100, 300, 301).contains("invoice_adds_up")
+    expect_breaks(rule, forged(acme, "accepted", "fixed", 100, 300.01, 300.01))
+    expect_breaks(rule, forged(acme, "accepted", "fixed", 100.1, 300, 300))
+    expect_breaks(rule, forged(acme, "accepted", "market", 100, 300, 300))
+    expect_breaks(rule, forged(acme, "accepted", "market", 0, 0, 0))
+    expect_breaks(rule, forged(dealer("bell"), "accepted", "fixed", 100, 300, 300))
+    expect_breaks(rule, forged(acme, "disputed", "fixed", 100, 300, 300))
+    expect_breaks("invoice_adds_up", forged(acme, "accepted", "fixed", 100, 300, 301))
 
     // A disputed invoice counts for nothing, and an accepted one can't be repeated.
-    expect forged(acme, "disputed", "fixed", 1, 3, 3) == "it was saved"
-    expect forged(acme, "accepted", "fixed", 100, 300, 300) == "it was saved"
-    expect forged(acme, "accepted", "fixed", 100, 300, 300).contains(rule)
+    expect_saved(forged(acme, "disputed", "fixed", 1, 3, 3))
+    expect_saved(forged(acme, "accepted", "fixed", 100, 300, 300))
+    expect_breaks(rule, forged(acme, "accepted", "fixed", 100, 300, 300))
   })
 }
 
@@ -920,30 +926,34 @@ test "the database keeps an invoice as it was judged" {
     expect verdict(invoice(acme, "I1", [("A", :fixed, 100, 300)])) == "accepted"
     wait(1s)
 
-    expect refusal_of("update invoice set status = 'disputed' where id = 2")
-      .contains("invoice_is_not_changed")
-    expect refusal_of("update invoice set status = 'accepted', number = 'I2' where id = 1")
-      .contains("invoice_is_not_changed")
-    expect refusal_of("""
-      with lines as (delete from invoice_line where invoice_id = 2) delete from invoice where id = 2
-      """)
-      .contains("invoice_is_not_deleted")
-    expect refusal_of("update invoice_line set ticket = 'B'")
-      .contains("invoice_line_is_not_changed")
-    expect refusal_of("delete from invoice_line").contains("invoice_line_is_not_deleted")
-    expect refusal_of("update invoice_difference set billed_amount = 300")
-      .contains("difference_is_not_changed")
-    expect refusal_of("delete from invoice_difference").contains("difference_is_not_deleted")
+    expect_breaks("invoice_is_not_changed", "update invoice set status = 'disputed' where id = 2")
+    expect_breaks(
+      "invoice_is_not_changed",
+      "update invoice set status = 'accepted', number = 'I2' where id = 1",
+    )
+    expect_breaks(
+      "invoice_is_not_deleted",
+      """
+        with lines as (delete from invoice_line where invoice_id = 2) delete from invoice where id = 2
+        """,
+    )
+    expect_breaks("invoice_line_is_not_changed", "update invoice_line set ticket = 'B'")
+    expect_breaks("invoice_line_is_not_deleted", "delete from invoice_line")
+    expect_breaks("difference_is_not_changed", "update invoice_difference set billed_amount = 300")
+    expect_breaks("difference_is_not_deleted", "delete from invoice_difference")
 
     // This would let the same gallons be invoiced again.
-    expect refusal_of("""
-      insert into invoice_line (invoice_id, dealer_id, ticket, basis, gallons, amount)
-      values (2, 3, 'A', 'fixed', -100, -300), (2, 3, 'B', 'fixed', 100, 300)
-      """)
-      .contains("line_comes_with_its_invoice")
-    expect refusal_of(
-      "insert into invoice_difference values (9, 2, 3, 'A', 'fixed', 0, 0, 0, 0, 1, 1)"
-    ).contains("difference_comes_with_its_invoice")
+    expect_breaks(
+      "line_comes_with_its_invoice",
+      """
+        insert into invoice_line (invoice_id, dealer_id, ticket, basis, gallons, amount)
+        values (2, 3, 'A', 'fixed', -100, -300), (2, 3, 'B', 'fixed', 100, 300)
+        """,
+    )
+    expect_breaks(
+      "difference_comes_with_its_invoice",
+      "insert into invoice_difference values (9, 2, 3, 'A', 'fixed', 0, 0, 0, 0, 1, 1)",
+    )
   })
 }
 
@@ -1062,10 +1072,10 @@ test "the database refuses a charge while a credit is owed" {
     expect verdict(invoice(acme, "I1", [("B", :fixed, 100, 350)])) == "accepted"
     void(first)
     _ = deliver(acme, bob, "A", "2026-12-20", 50, 4)
-    expect forged(acme, "accepted", "fixed", 50, 175, 175).contains("charges_wait_for_credits")
+    expect_breaks("charges_wait_for_credits", forged(acme, "accepted", "fixed", 50, 175, 175))
 
     expect verdict(invoice(acme, "I2", [("B", :fixed, -100, -350)])) == "accepted"
-    expect forged(acme, "accepted", "fixed", 50, 175, 175) == "it was saved"
+    expect_saved(forged(acme, "accepted", "fixed", 50, 175, 175))
   })
 }
 
