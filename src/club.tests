@@ -100,17 +100,36 @@ pub fn submit(
   seller.client.post("/tickets", body.finish())
 }
 
-// Posts the day's price, submits the ticket and returns its id.
+// Posts the day's price, unless it's already that. Then submits the ticket, and returns its id.
 pub fn deliver(
   seller: Person,
   buyer: Person,
   number: Str,
   day: Str,
   gallons: Volume,
-  price: Rate,
+  price: Rate = 4,
+  filled: Bool? = none,
 ) -> Int {
-  expect post_price(seller, day, price).status() == 201
-  created(submit(seller, buyer, number, day, gallons))
+  if post_price(seller, day, price).status() != 201 {
+    posted = listed(seller.client.get("/dealers/{seller.id}/prices"), "items", ["day", "price"])
+    expect posted.has("{day} {price}")
+  }
+
+  created(submit(seller, buyer, number, day, gallons, filled: filled))
+}
+
+// A ticket's day and gallons.
+pub type Fill = (Text, Volume)
+
+// In even weather, that's 5 gallons a day.
+pub const three_fills: List<Fill> = [("2026-11-07", 150), ("2026-12-07", 150), ("2027-01-06", 150)]
+
+// A new member, who has a line of that many gallons fixed at $3.50, and has had those fills.
+pub fn member_with(name: Str, seller: Person, gallons: Volume, fills: [Fill] = []) -> Person {
+  buyer = member(name)
+  _ = created(add_line(buyer, seller, "fixed", gallons, 3.5))
+  for i, (day, delivered) in fills { _ = deliver(seller, buyer, "{name}{i + 1}", day, delivered) }
+  buyer
 }
 
 pub fn void(ticket: Int) {

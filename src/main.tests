@@ -12,8 +12,8 @@ import ./by_sql { expect_breaks, expect_saved }
 import ./club {
   Person, add_line, add_person, ann_and_acme, coordinator, correct_price, created, dealer, deliver,
   enter_temperatures, invoice, ledger_of, listed, member, post_price, buy_outside, estimate,
-  put_estimate, put_outside, put_reading, read_gauge, refusal, send_crossing, set_filled, split_of,
-  submit, total_of, uninvoiced, verdict, void, with_token,
+  put_estimate, put_outside, put_reading, read_gauge, refusal, Fill, member_with, three_fills,
+  send_crossing, set_filled, split_of, submit, total_of, uninvoiced, verdict, void, with_token,
 }
 import ./reconcile { Item }
 import ./units { Usd, Volume }
@@ -413,8 +413,8 @@ test "a void ticket is credited, and its gallons and its number can be used agai
 
 test "only a coordinator voids a ticket, and its dealer can then send it again" {
   with_server(() => {
-    (bob, acme) = (member("bob"), dealer("acme"))
-    _ = created(add_line(bob, acme, "fixed", 300, 3.5))
+    acme = dealer("acme")
+    bob = member_with("bob", acme, 300)
     first = deliver(acme, bob, "B1", "2026-12-07", 100, 4)
     for id in ["{first}", "99", "none"] {
       expect acme.client.post("/tickets/{id}/void", "").status() == 403
@@ -729,7 +729,8 @@ test "an invoice that ignores the cap is disputed, and its correction is accepte
 
 test "a dispute lists every wrong ticket, in the reply and when it's read back" {
   with_server(() => {
-    (bob, acme) = bob_and_acme()
+    acme = dealer("acme")
+    bob = member_with("bob", acme, 300)
     for i in 1..=3 { _ = deliver(acme, bob, "B{i}", "2026-12-0{i}", 100, 4) }
     reply = invoice(acme, "I1", [
       ("B1", :fixed, 100, 350.01),
@@ -819,7 +820,8 @@ test "a new ticket's or invoice's number can't hide a blank" {
 
 test "a ticket that was saved with a blank in its number is still invoiced and credited" {
   with_server(() => {
-    (bob, acme) = bob_and_acme()
+    acme = dealer("acme")
+    bob = member_with("bob", acme, 300)
     ticket = deliver(acme, bob, "T1", "2026-12-20", 150, 4)
     old_number = each("T1\u{2800}", "T1\u{1d159}", "\u{2800}")
     expect_saved("update ticket set number = {old_number}")
@@ -959,12 +961,6 @@ test "the database keeps an invoice as it was judged" {
 
 // ## Credits that a dealer owes
 
-fn bob_and_acme() -> (Person, Person) {
-  (bob, acme) = (member("bob"), dealer("acme"))
-  _ = created(add_line(bob, acme, "fixed", 300, 3.5))
-  (bob, acme)
-}
-
 fn expect_credit_owed(reply: Reply, numbers: [Str]) {
   expect reply.status() == 409 and reply.text_at("code") == "credit_owed"
   expect numbers.any(number => reply.text_at("error").contains(number))
@@ -972,7 +968,8 @@ fn expect_credit_owed(reply: Reply, numbers: [Str]) {
 
 test "an invoice that leaves out a credit is refused, unless it's disputed anyway" {
   with_server(() => {
-    (bob, acme) = bob_and_acme()
+    acme = dealer("acme")
+    bob = member_with("bob", acme, 300)
     first = deliver(acme, bob, "B1", "2026-12-07", 100, 4)
     expect verdict(invoice(acme, "I1", [("B1", :fixed, 100, 350)])) == "accepted"
     void(first)
@@ -990,7 +987,8 @@ test "an invoice that leaves out a credit is refused, unless it's disputed anywa
 
 test "credits may be invoiced a few at a time, but a charge waits for the last of them" {
   with_server(() => {
-    (bob, acme) = bob_and_acme()
+    acme = dealer("acme")
+    bob = member_with("bob", acme, 300)
     first = deliver(acme, bob, "B1", "2026-12-07", 100, 4)
     second = deliver(acme, bob, "B2", "2026-12-20", 100, 4)
     expect verdict(invoice(acme, "I1", [("B1", :fixed, 100, 350), ("B2", :fixed, 100, 350)]))
@@ -1029,7 +1027,8 @@ test "a credit is counted in dollars, over all of a ticket's bases" {
 
 test "of two invoices that arrive at once with one credit, only one is accepted" {
   with_server(() => {
-    (bob, acme) = bob_and_acme()
+    acme = dealer("acme")
+    bob = member_with("bob", acme, 300)
     first = deliver(acme, bob, "B1", "2026-12-07", 100, 4)
     expect verdict(invoice(acme, "I", [("B1", :fixed, 100, 350)])) == "accepted"
     void(first)
@@ -1046,7 +1045,8 @@ test "of two invoices that arrive at once with one credit, only one is accepted"
 test "a charge that crosses a void is accepted before it, or refused after it" {
   set_time_limit(5m)
   with_server(() => {
-    (bob, acme) = bob_and_acme()
+    acme = dealer("acme")
+    bob = member_with("bob", acme, 300)
     _ = deliver(acme, bob, "B1", "2026-12-07", 100, 4)
     _ = deliver(acme, bob, "B2", "2026-12-20", 50, 4)
     expect verdict(invoice(acme, "I1", [("B1", :fixed, 100, 350)])) == "accepted"
@@ -1067,7 +1067,8 @@ test "a charge that crosses a void is accepted before it, or refused after it" {
 
 test "the database refuses a charge while a credit is owed" {
   with_server(() => {
-    (bob, acme) = bob_and_acme()
+    acme = dealer("acme")
+    bob = member_with("bob", acme, 300)
     first = deliver(acme, bob, "B", "2026-12-07", 100, 4)
     expect verdict(invoice(acme, "I1", [("B", :fixed, 100, 350)])) == "accepted"
     void(first)
@@ -1169,23 +1170,16 @@ fn forecast(query: Str = "") -> List<Text> {
   listed(coordinator().get("/forecast{query}"), "members", fields)
 }
 
-// In even weather, each of these members burns 5 gallons a day, and was last filled on February 10.
-fn add_household(name: Str, seller: Person, bought: units.Volume) -> Person {
-  buyer = member(name)
-  _ = created(add_line(buyer, seller, "fixed", bought, 3))
-  _ = created(submit(seller, buyer, "{name}1", "2027-01-11", 100))
-  _ = created(submit(seller, buyer, "{name}2", "2027-02-10", 150))
-  buyer
-}
+// In even weather, that's 5 gallons a day.
+const two_fills: List<Fill> = [("2027-01-11", 100), ("2027-02-10", 150)]
 
 test "the coordinator sees who will run out, the most urgent first" {
   with_server(() => {
     acme = dealer("acme")
-    for day in ["2027-01-11", "2027-02-10"] { expect post_price(acme, day, 4).status() == 201 }
-    ann = add_household("ann", acme, 440)
+    ann = member_with("ann", acme, 440, two_fills)
     _ = created(add_line(member("bo"), acme, "capped", 500, 3))
     for (name, bought) in [("cy", units.Volume(420)), ("di", 300), ("ed", 250)] {
-      _ = add_household(name, acme, bought)
+      _ = member_with(name, acme, bought, two_fills)
     }
 
     // With no temperatures, nobody is called covered.
@@ -1214,8 +1208,7 @@ test "the coordinator sees who will run out, the most urgent first" {
 test "the forecast leaves out void tickets and canceled lines" {
   with_server(() => {
     acme = dealer("acme")
-    for day in ["2027-01-11", "2027-02-10"] { expect post_price(acme, day, 4).status() == 201 }
-    ann = add_household("ann", acme, 300)
+    ann = member_with("ann", acme, 300, two_fills)
     enter_temperatures("2027-01-01", "2027-03-20", 35)
 
     line = created(add_line(ann, acme, "capped", 900, 3))
@@ -1323,23 +1316,16 @@ fn outlooks() -> List<Text> {
   listed(coordinator().get("/forecast"), "members", fields)
 }
 
-fn deliver_monthly(seller: Person, buyer: Person, amounts: [Volume]) {
-  for i, day in ["2026-11-07", "2026-12-07", "2027-01-06"] {
-    _ = deliver(seller, buyer, "T{i}", day, amounts[i], 4)
-  }
-}
-
 test "gallons with a dealer who doesn't deliver don't cover a member" {
   with_server(() => {
     in_january()
-    (ann, acme, best) = (member("ann"), dealer("acme"), dealer("best"))
+    (acme, best) = (dealer("acme"), dealer("best"))
     (from_acme, status, expected) = each(
       (Volume(300), "out", "out 0.0 900.0 365.0 365.0 2027-02-05"),
       (600, "at_risk", "at_risk 150.0 900.0 365.0 215.0 2027-03-07"),
     )
-    _ = created(add_line(ann, acme, "fixed", from_acme, 3.5))
+    ann = member_with("ann", acme, from_acme, three_fills)
     _ = created(add_line(ann, best, "fixed", 900, 3.5))
-    deliver_monthly(acme, ann, [150, 150, 150])
     expect coordinator().get("/forecast").text_at("members.0.status") == status
     expect outlooks() == [expected]
   })
@@ -1348,15 +1334,14 @@ test "gallons with a dealer who doesn't deliver don't cover a member" {
 test "another dealer's line counts if it begins after the latest delivery, or there's been none" {
   with_server(() => {
     in_january()
-    (ann, bo, acme, best) = (member("ann"), member("bo"), dealer("acme"), dealer("best"))
+    (acme, best) = (dealer("acme"), dealer("best"))
     (starts_on, expected) = each(
       ("2027-01-07", "covered 900.0 0.0 365.0 0.0 null"),
       ("2027-01-06", "out 0.0 900.0 365.0 365.0 2027-02-05"),
     )
-    for buyer in [ann, bo] { _ = created(add_line(buyer, acme, "fixed", 300, 3.5)) }
+    (ann, bo) = (member_with("ann", acme, 300, three_fills), member_with("bo", acme, 300))
     _ = created(add_line(ann, best, "fixed", 900, 3.5, starts_on))
     _ = created(add_line(bo, best, "fixed", 900, 3.5))
-    deliver_monthly(acme, ann, [150, 150, 150])
     expect Set.of(outlooks()) == Set.of([Text(expected), "unknown 1200.0 0.0 null null null"])
   })
 }
@@ -1364,10 +1349,10 @@ test "another dealer's line counts if it begins after the latest delivery, or th
 test "each dealer who came on the latest day counts, unless its ticket is void" {
   with_server(() => {
     in_january()
-    (ann, acme, best) = (member("ann"), dealer("acme"), dealer("best"))
-    _ = created(add_line(ann, acme, "fixed", 600, 3.5))
+    (acme, best) = (dealer("acme"), dealer("best"))
+    ann = member_with("ann", acme, 600, three_fills[..2])
     _ = created(add_line(ann, best, "fixed", 900, 3.5))
-    deliver_monthly(acme, ann, [150, 150, 100])
+    _ = deliver(acme, ann, "A", "2027-01-06", 100)
     from_best = deliver(best, ann, "B", "2027-01-06", 50, 4)
     expect outlooks() == ["covered 1050.0 0.0 365.0 0.0 null"]
 
@@ -1603,18 +1588,6 @@ fn after_a_cold_year(mean_f: Fahrenheit = 35) -> Person {
   dealer("acme")
 }
 
-fn member_with(name: Str, seller: Person, gallons: Volume) -> Person {
-  buyer = member(name)
-  _ = created(add_line(buyer, seller, "fixed", gallons, 3.5))
-  buyer
-}
-
-// Another ticket may have had that day's price posted already.
-fn bring(seller: Person, buyer: Person, day: Str, gallons: Volume, filled: Bool? = none) -> Int {
-  _ = post_price(seller, day, 4)
-  created(submit(seller, buyer, "{buyer.id}-{day}-{gallons}", day, gallons, filled: filled))
-}
-
 // The status, the gallons left, the need, the shortfall, `runs_out_on`, `rate_from` and
 // `level_known_on`. The member has to get the same entry as the coordinator, and no other.
 fn outlook_of(buyer: Person, query: Str = "") -> Text {
@@ -1631,18 +1604,15 @@ fn outlook_of(buyer: Person, query: Str = "") -> Text {
 test "a small delivery is no longer taken for a small burn, once it's marked as a part fill" {
   with_server(() => {
     acme = after_a_cold_year()
-    (ann, bo) = (member_with("ann", acme, 750), member_with("bo", acme, 750))
-    for buyer in [ann, bo] {
-      for day in ["2026-11-07", "2026-12-07"] { _ = bring(acme, buyer, day, 150) }
-    }
-
-    last = bring(acme, ann, "2027-01-06", 60)
+    ann = member_with("ann", acme, 750, three_fills[..2])
+    bo = member_with("bo", acme, 750, three_fills[..2])
+    last = deliver(acme, ann, "A", "2027-01-06", 60)
     for other in [acme, ann] { expect set_filled(other.client, last, false).status() == 403 }
     expect outlook_of(ann) == "covered 390.0 255.5 0.0 null fills 2027-01-06"
 
     ledger = ann.client.get("/ledger").body
     expect set_filled(coordinator(), last, false).status() == 204
-    _ = bring(acme, bo, "2027-01-06", 60, filled: false)
+    _ = deliver(acme, bo, "B", "2027-01-06", 60, filled: false)
     for buyer in [ann, bo] {
       expect outlook_of(buyer) == "at_risk 390.0 455.0 65.0 2027-03-19 fills 2026-12-07"
     }
@@ -1654,8 +1624,7 @@ test "a small delivery is no longer taken for a small burn, once it's marked as 
 test "outside oil counts toward the burn rate, until it's deleted" {
   with_server(() => {
     acme = after_a_cold_year()
-    bob = member_with("bob", acme, 600)
-    for day in ["2026-11-07", "2027-01-06"] { _ = bring(acme, bob, day, 150) }
+    bob = member_with("bob", acme, 600, [("2026-11-07", 150), ("2027-01-06", 150)])
     without = "covered 300.0 182.5 0.0 null fills 2027-01-06"
     expect outlook_of(bob) == without
 
@@ -1669,14 +1638,13 @@ test "outside oil counts toward the burn rate, until it's deleted" {
 test "tickets alone decide which lines count, whether or not they filled the tank" {
   with_server(() => {
     (acme, best) = (after_a_cold_year(), dealer("best"))
-    bea = member_with("bea", acme, 700)
-    for day in ["2026-11-07", "2026-12-07"] { _ = bring(acme, bea, day, 150) }
+    bea = member_with("bea", acme, 700, three_fills[..2])
     buy_outside(bea, "2027-01-06", 150)
     expect outlooks() == ["covered 400.0 0.0 365.0 0.0 null"]
 
     _ = created(add_line(bea, best, "fixed", 100, 3.5))
     expect outlooks() == ["covered 400.0 100.0 365.0 0.0 null"]
-    _ = bring(best, bea, "2026-12-20", 30, filled: false)
+    _ = deliver(best, bea, "A", "2026-12-20", 30, filled: false)
     expect outlooks() == ["at_risk 70.0 400.0 401.5 331.5 2027-01-26"]
   })
 }
@@ -1690,8 +1658,8 @@ test "a day is a fill if any of its deliveries is, from a dealer or from outside
       (false, true, "covered 500.0 365.0 0.0 null fills 2027-01-06"),
       (false, false, "unknown 500.0 null null null null 2026-12-07"),
     )
-    _ = bring(acme, ann, "2026-12-07", 150)
-    _ = bring(acme, ann, "2027-01-06", 100, by_ticket)
+    _ = deliver(acme, ann, "A", "2026-12-07", 150)
+    _ = deliver(acme, ann, "B", "2027-01-06", 100, filled: by_ticket)
     buy_outside(ann, "2027-01-06", 50, by_outside)
     expect outlook_of(ann) == expected
   })
@@ -1704,9 +1672,7 @@ test "four days between fills can warn a member, but not cover them" {
       (Volume(300), "unknown 145.0 91.3 0.0 null fills 2027-01-06"),
       (200, "at_risk 45.0 91.3 46.3 2027-02-15 fills 2027-01-06"),
     )
-    cy = member_with("cy", acme, line)
-    _ = bring(acme, cy, "2027-01-02", 150)
-    _ = bring(acme, cy, "2027-01-06", 5)
+    cy = member_with("cy", acme, line, [("2027-01-02", 150), ("2027-01-06", 5)])
     expect outlook_of(cy) == expected
   })
 }
@@ -1714,8 +1680,7 @@ test "four days between fills can warn a member, but not cover them" {
 test "fills cover a member once they're 1,000 degree days apart" {
   with_server(() => {
     acme = after_a_cold_year()
-    flo = member_with("flo", acme, 1000)
-    for day in ["2026-12-04", "2027-01-06"] { _ = bring(acme, flo, day, 150) }
+    flo = member_with("flo", acme, 1000, [("2026-12-04", 150), ("2027-01-06", 150)])
     expect outlook_of(flo) == "unknown 700.0 331.9 0.0 null fills 2027-01-06"
     enter_temperatures("2026-12-25", "2026-12-25", 25)
     expect outlook_of(flo) == "covered 700.0 328.5 0.0 null fills 2027-01-06"
@@ -1725,9 +1690,8 @@ test "fills cover a member once they're 1,000 degree days apart" {
 test "a part fill can't leave less than no room" {
   with_server(() => {
     acme = after_a_cold_year(25)
-    eve = member_with("eve", acme, 1000)
-    for day in ["2026-11-07", "2026-12-07"] { _ = bring(acme, eve, day, 150) }
-    _ = bring(acme, eve, "2026-12-17", 100, filled: false)
+    eve = member_with("eve", acme, 1000, three_fills[..2])
+    _ = deliver(acme, eve, "A", "2026-12-17", 100, filled: false)
     expect outlook_of(eve) == "covered 600.0 465.0 0.0 null fills 2026-12-07"
   })
 }
@@ -1735,8 +1699,7 @@ test "a part fill can't leave less than no room" {
 test "after a part fill, a level that was last known over 60 days ago doesn't cover a member" {
   with_server(() => {
     acme = after_a_cold_year(25)
-    flo = member_with("flo", acme, 1000)
-    (fills, without, expected) = each(
+    (fill_days, without, expected) = each(
       (
         ["2026-10-08", "2026-11-07"],
         "covered 700.0 665.0 0.0 null fills 2026-11-07",
@@ -1748,16 +1711,19 @@ test "after a part fill, a level that was last known over 60 days ago doesn't co
         "covered 600.0 560.0 0.0 null fills 2026-11-08",
       ),
     )
-    for day in fills { _ = bring(acme, flo, day, 150) }
+    flo = member_with("flo", acme, 1000, fill_days.map(day => (Text(day), Volume(150))))
     expect outlook_of(flo) == without
-    _ = bring(acme, flo, "2026-12-07", 100, filled: false)
+    _ = deliver(acme, flo, "A", "2026-12-07", 100, filled: false)
     expect outlook_of(flo) == expected
   })
 }
 
 fn orders_small_amounts(seller: Person, gallons: Volume) -> Person {
   cy = member_with("cy", seller, gallons)
-  for day in ["2026-11-20", "2026-12-20"] { _ = bring(seller, cy, day, 100, filled: false) }
+  for day in ["2026-11-20", "2026-12-20"] {
+    _ = deliver(seller, cy, "T{day}", day, 100, filled: false)
+  }
+
   cy
 }
 
@@ -1783,8 +1749,7 @@ test "a member who never fills the tank gets a forecast from their gauge" {
 test "a reading moves the level, unless it's from a delivery day" {
   with_server(() => {
     acme = after_a_cold_year()
-    ed = member_with("ed", acme, 850)
-    deliver_monthly(acme, ed, [150, 150, 150])
+    ed = member_with("ed", acme, 850, three_fills)
     by_tickets = "covered 400.0 365.0 0.0 null fills 2027-01-06"
     expect outlook_of(ed) == by_tickets
 
@@ -1798,14 +1763,13 @@ test "a reading moves the level, unless it's from a delivery day" {
 test "a reading after a part fill covers a member again, if no oil came that day" {
   with_server(() => {
     acme = after_a_cold_year(25)
-    flo = member_with("flo", acme, 1000)
-    for day in ["2026-10-08", "2026-11-07"] { _ = bring(acme, flo, day, 150) }
-    _ = bring(acme, flo, "2026-12-07", 100, filled: false)
+    flo = member_with("flo", acme, 1000, [("2026-10-08", 150), ("2026-11-07", 150)])
+    _ = deliver(acme, flo, "A", "2026-12-07", 100, filled: false)
     read_gauge(flo, "2026-12-07", 80)
     expect outlook_of(flo) == "unknown 600.0 565.0 0.0 null fills 2026-11-07"
 
     read_gauge(flo, "2027-01-06", 20)
-    void(bring(acme, flo, "2027-01-06", 200))
+    void(deliver(acme, flo, "B", "2027-01-06", 200))
     expect outlook_of(flo) == "covered 600.0 565.0 0.0 null fills 2027-01-06"
     buy_outside(flo, "2027-01-06", 10, filled: false)
     expect outlook_of(flo) == "unknown 600.0 555.0 0.0 null fills 2026-11-07"
@@ -1843,10 +1807,10 @@ test "an estimate can warn a new member, but only their deliveries can cover the
     acme = after_a_cold_year(25)
     (di, dan) = (member_with("di", acme, 1000), member_with("dan", acme, 400))
     estimate(di, 1460)
-    _ = bring(acme, di, "2027-01-06", 150)
+    _ = deliver(acme, di, "A", "2027-01-06", 150)
     expect outlook_of(di) == "unknown 850.0 292.0 0.0 null estimate 2027-01-06"
     expect outlook_of(dan) == "unknown 400.0 null null null null null"
-    _ = bring(acme, di, "2026-12-07", 150)
+    _ = deliver(acme, di, "B", "2026-12-07", 150)
     expect outlook_of(di) == "covered 700.0 365.0 0.0 null fills 2027-01-06"
 
     estimate(dan, 1460)
@@ -1874,12 +1838,6 @@ test "nothing that's recorded about a tank changes a bill, even once it's split 
 
 // ## The forecast, for members and dealers
 
-fn with_three_fills(name: Str, seller: Person, gallons: Volume) -> Person {
-  buyer = member_with(name, seller, gallons)
-  for day in ["2026-11-07", "2026-12-07", "2027-01-06"] { _ = bring(seller, buyer, day, 150) }
-  buyer
-}
-
 // Its `today`, `until` and `guessed_days`.
 fn heading(reply: Reply) -> Text {
   "{reply.text_at("today")} {reply.text_at("until")} {reply.int_at("guessed_days")}"
@@ -1888,7 +1846,8 @@ fn heading(reply: Reply) -> Text {
 test "a member sees their own forecast, as the coordinator does" {
   with_server(() => {
     acme = after_a_cold_year()
-    (ann, bob) = (with_three_fills("Ann", acme, 750), with_three_fills("Bob", acme, 1000))
+    (ann, bob) =
+      (member_with("Ann", acme, 750, three_fills), member_with("Bob", acme, 1000, three_fills))
     expect heading(ann.client.get("/forecast")) == "2027-01-07 2027-03-20 0"
     expect outlook_of(ann) == "at_risk 300.0 365.0 65.0 2027-03-20 fills 2027-01-06"
     expect ann.client.get("/forecast").json_at("members.0.gallons_elsewhere") == "0.0"
@@ -1906,11 +1865,11 @@ test "a dealer sees quantities and dates, the soonest to run out first" {
   with_server(() => {
     acme = after_a_cold_year()
     for (name, line) in [("Ann", Volume(750)), ("Bob", 1000), ("Cy", 500)] {
-      _ = with_three_fills(name, acme, line)
+      _ = member_with(name, acme, line, three_fills)
     }
 
     di = member_with("Di", acme, 400)
-    _ = with_three_fills("Ed", acme, 450)
+    _ = member_with("Ed", acme, 450, three_fills)
     expect figures_seen(acme) == [
       "Cy 50.0 365.0 315.0 2027-02-05",
       "Ed 0.0 365.0 365.0 2027-02-05",
@@ -1935,7 +1894,7 @@ test "a dealer's member who runs out on the last day is ahead of one who doesn't
   with_server(() => {
     acme = after_a_cold_year()
     for (name, line) in [("Bob", Volume(1000)), ("Ann", 750)] {
-      _ = with_three_fills(name, acme, line)
+      _ = member_with(name, acme, line, three_fills)
     }
 
     expect figures_seen(acme) == ["Ann 300.0 365.0 65.0 2027-03-20", "Bob 550.0 365.0 0.0 null"]
@@ -1978,7 +1937,7 @@ test "a dealer sees each member once, if their line with it isn't canceled and h
 test "members and dealers choose `until` as the coordinator does, but don't get the temperatures" {
   with_server(() => {
     acme = after_a_cold_year()
-    ann = with_three_fills("Ann", acme, 750)
+    ann = member_with("Ann", acme, 750, three_fills)
     for by in [ann, acme] {
       expect figures_seen(by, "?until=2027-02-05") == ["Ann 300.0 150.0 0.0 null"]
       for until in ["2027-01-07", "2028-01-08"] {
@@ -2002,8 +1961,7 @@ test "asking about the day when a member runs out shows that they do" {
     in_january(25)
     enter_temperatures("2027-03-01", "2027-03-20", 45)
     acme = dealer("acme")
-    di = member_with("Di", acme, 290)
-    _ = bring(acme, di, "2027-01-06", 150)
+    di = member_with("Di", acme, 290, [("2027-01-06", 150)])
     estimate(di, 1460)
     expect outlook_of(di) == "at_risk 140.0 351.8 211.8 2027-02-02 estimate 2027-01-06"
     expect outlook_of(di, "?until=2027-02-02")
@@ -2017,8 +1975,7 @@ test "`until` doesn't change what a member burned on guessed days, for them or t
     enter_temperatures("2026-10-01", "2026-11-30", 25)
     enter_temperatures("2027-01-07", "2027-01-21", 55)
     acme = dealer("acme")
-    gil = member_with("Gil", acme, 445)
-    for day in ["2026-10-31", "2026-11-30"] { _ = bring(acme, gil, day, 150) }
+    gil = member_with("Gil", acme, 445, [("2026-10-31", 150), ("2026-11-30", 150)])
     for (day, need) in [("07", "73.8"), ("14", "82.5"), ("20", "90.0")] {
       query = "?until=2027-01-{day}"
       expect outlook_of(gil, query) == "unknown 145.0 {need} 0.0 null fills 2026-11-30"
@@ -2030,12 +1987,11 @@ test "`until` doesn't change what a member burned on guessed days, for them or t
 test "a member and their dealer both see a part fill, until it's void" {
   with_server(() => {
     acme = after_a_cold_year()
-    lee = member_with("Lee", acme, 750)
-    for day in ["2026-11-07", "2026-12-07"] { _ = bring(acme, lee, day, 150) }
+    lee = member_with("Lee", acme, 750, three_fills[..2])
     at_first: List<Text> = ["Lee 450.0 515.0 65.0 2027-03-08"]
     for by in [lee, acme] { expect figures_seen(by) == at_first }
 
-    part = bring(acme, lee, "2027-01-06", 60, filled: false)
+    part = deliver(acme, lee, "A", "2027-01-06", 60, filled: false)
     for by in [lee, acme] {
       expect figures_seen(by) == ["Lee 390.0 455.0 65.0 2027-03-19"]
     }
@@ -2048,9 +2004,9 @@ test "a member and their dealer both see a part fill, until it's void" {
 test "a dealer's figures leave out a member's other dealer, and the member's own don't" {
   with_server(() => {
     (acme, best) = (after_a_cold_year(), dealer("best"))
-    ann = with_three_fills("Ann", acme, 750)
+    ann = member_with("Ann", acme, 750, three_fills)
     _ = created(add_line(ann, best, "fixed", 900, 3.5))
-    _ = bring(best, ann, "2027-01-07", 5)
+    _ = deliver(best, ann, "A", "2027-01-07", 5)
     expect outlook_of(ann) == "covered 895.0 360.0 0.0 null fills 2027-01-07"
     expect figures_seen(acme) == ["Ann 300.0 365.0 65.0 2027-03-20"]
     expect figures_seen(best) == ["Ann 895.0 null null null"]
@@ -2060,10 +2016,9 @@ test "a dealer's figures leave out a member's other dealer, and the member's own
 test "a dealer's figures leave out a member's readings, outside oil and estimate" {
   with_server(() => {
     acme = after_a_cold_year()
-    (ann, bob) = (member_with("Ann", acme, 750), member_with("Bob", acme, 750))
-    cy = member_with("Cy", acme, 750)
-    for buyer in [ann, bob, cy] { _ = bring(acme, buyer, "2026-11-07", 150) }
-    for buyer in [ann, bob] { _ = bring(acme, buyer, "2026-12-07", 150) }
+    ann = member_with("Ann", acme, 750, three_fills[..2])
+    bob = member_with("Bob", acme, 750, three_fills[..2])
+    cy = member_with("Cy", acme, 750, three_fills[..1])
     before = acme.client.get("/forecast").body
 
     read_gauge(ann, "2027-01-06", 20)
@@ -2096,7 +2051,7 @@ test "a small tank that's nearly dry can't wait for a line to begin" {
 test "the latest reading gives the tank's size, even on a delivery day, but not to a dealer" {
   with_server(() => {
     acme = after_a_cold_year()
-    ann = with_three_fills("Ann", acme, 750)
+    ann = member_with("Ann", acme, 750, three_fills)
     read_gauge(ann, "2026-12-20", 75, tank: 275)
     expect outlook_of(ann) == "at_risk 300.0 365.0 65.0 2027-03-20 fills 2027-01-06"
     read_gauge(ann, "2027-01-06", 100, tank: 160)
@@ -2107,7 +2062,7 @@ test "the latest reading gives the tank's size, even on a delivery day, but not 
 
 test "a reading gives the tank's size until it's over 730 days old" {
   with_server(() => {
-    ann = with_three_fills("Ann", after_a_cold_year(), 750)
+    ann = member_with("Ann", after_a_cold_year(), 750, three_fills)
     read_gauge(ann, "2025-01-07", 100, tank: 160)
     expect outlook_of(ann) == "at_risk 300.0 365.0 65.0 2027-03-19 fills 2027-01-06"
     wait(24h)
@@ -2120,7 +2075,7 @@ test "a reading gives the tank's size until it's over 730 days old" {
 test "a former dealer can't bill a member over 365 days after their line ended" {
   with_server(() => {
     (acme, former) = (after_a_cold_year(), dealer("old"))
-    ann = with_three_fills("Ann", acme, 1000)
+    ann = member_with("Ann", acme, 1000, three_fills)
     _ = created(add_line(ann, former, "fixed", 300, 3.5, "2020-10-01", "2021-04-30"))
     ledger = ledger_of(ann)
     for day in ["2027-01-07", "2022-05-01"] {
