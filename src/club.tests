@@ -4,7 +4,7 @@ import json
 import keys { FakeKeys }
 import tasks
 import time { Date }
-import server/scenarios { Reply, TestClient, as_user }
+import server/scenarios { Reply, TestClient, as_user, move_clock }
 import ./reconcile { Item }
 import ./split { Basis }
 import ./units { Rate, Usd, Volume }
@@ -185,6 +185,21 @@ pub fn enter_temperatures(first: Str, last: Str, mean_f: Fahrenheit) {
   days = date(first).through(date(last))
   body = json.object().put("readings", days.map(day => Reading { day, mean_f })).finish()
   expect coordinator().post("/temperatures", body).status() == 204
+}
+
+pub fn move_to_january_7() { move_clock(-24h * 53) }
+
+// It's January 7, and all winter is at one temperature.
+pub fn in_january(mean_f: Fahrenheit = 35) {
+  move_to_january_7()
+  enter_temperatures("2026-10-01", "2027-03-20", mean_f)
+}
+
+// It's January 7, and every day from the start of last year to spring is at one temperature. At 35
+// degrees, 30 days are too few to cover a member, and at 25 they're enough.
+pub fn after_a_cold_year(mean_f: Fahrenheit = 35) {
+  in_january(mean_f)
+  enter_temperatures("2026-01-01", "2026-09-30", mean_f)
 }
 
 // It has a place more than a reading may.

@@ -5,19 +5,19 @@ import tasks
 import server/access_test { Customer }
 import server/db { Db, Schema }
 import server/request_search
-import server/scenarios { Reply, TestClient, anonymous, move_clock, start, wait }
+import server/scenarios { Reply, TestClient, anonymous, start, wait }
 import server/test_db
 import server/two_worlds
 import ./by_sql { expect_breaks, expect_saved }
 import ./club {
   Person, add_line, add_person, ann_and_acme, coordinator, correct_price, created, dealer, deliver,
   enter_temperatures, invoice, ledger_of, listed, member, post_price, buy_outside, estimate,
-  put_estimate, put_outside, put_reading, read_gauge, refusal, Fill, member_with, three_fills,
-  send_crossing, set_filled, split_of, submit, total_of, uninvoiced, verdict, void, with_token,
+  put_estimate, put_outside, put_reading, read_gauge, refusal, after_a_cold_year, in_january,
+  move_to_january_7, Fill, member_with, three_fills, send_crossing, set_filled, split_of, submit,
+  total_of, uninvoiced, verdict, void, with_token,
 }
 import ./reconcile { Item }
 import ./units { Usd, Volume }
-import ./weather { Fahrenheit }
 
 with scenarios
 with Keys, KeyChecks = club.fake_keys()
@@ -1301,14 +1301,6 @@ test "a line counts from its last day being today to its first being spring" {
 
 // ## Whose lines the forecast counts
 
-fn move_to_january_7() { move_clock(-24h * 53) }
-
-// It's January 7, and all winter is at one temperature.
-fn in_january(mean_f: Fahrenheit = 35) {
-  move_to_january_7()
-  enter_temperatures("2026-10-01", "2027-03-20", mean_f)
-}
-
 fn outlooks() -> List<Text> {
   fields = [
     "status", "gallons_left", "gallons_elsewhere", "gallons_needed", "shortfall", "runs_out_on",
@@ -1580,14 +1572,6 @@ test "a tank's records are for its member and the coordinator alone" {
 
 // ## The forecast, with what's in the tank
 
-// It's January 7, and every day since the start of last year is at one temperature. At 35 degrees,
-// 30 days are too few to cover a member, and at 25 they're enough. Returns Acme.
-fn after_a_cold_year(mean_f: Fahrenheit = 35) -> Person {
-  in_january(mean_f)
-  enter_temperatures("2026-01-01", "2026-09-30", mean_f)
-  dealer("acme")
-}
-
 // The status, the gallons left, the need, the shortfall, `runs_out_on`, `rate_from` and
 // `level_known_on`. The member has to get the same entry as the coordinator, and no other.
 fn outlook_of(buyer: Person, query: Str = "") -> Text {
@@ -1603,7 +1587,8 @@ fn outlook_of(buyer: Person, query: Str = "") -> Text {
 
 test "a small delivery is no longer taken for a small burn, once it's marked as a part fill" {
   with_server(() => {
-    acme = after_a_cold_year()
+    after_a_cold_year()
+    acme = dealer("acme")
     ann = member_with("ann", acme, 750, three_fills[..2])
     bo = member_with("bo", acme, 750, three_fills[..2])
     last = deliver(acme, ann, "A", "2027-01-06", 60)
@@ -1623,7 +1608,8 @@ test "a small delivery is no longer taken for a small burn, once it's marked as 
 
 test "outside oil counts toward the burn rate, until it's deleted" {
   with_server(() => {
-    acme = after_a_cold_year()
+    after_a_cold_year()
+    acme = dealer("acme")
     bob = member_with("bob", acme, 600, [("2026-11-07", 150), ("2027-01-06", 150)])
     without = "covered 300.0 182.5 0.0 null fills 2027-01-06"
     expect outlook_of(bob) == without
@@ -1637,7 +1623,8 @@ test "outside oil counts toward the burn rate, until it's deleted" {
 
 test "tickets alone decide which lines count, whether or not they filled the tank" {
   with_server(() => {
-    (acme, best) = (after_a_cold_year(), dealer("best"))
+    after_a_cold_year()
+    (acme, best) = (dealer("acme"), dealer("best"))
     bea = member_with("bea", acme, 700, three_fills[..2])
     buy_outside(bea, "2027-01-06", 150)
     expect outlooks() == ["covered 400.0 0.0 365.0 0.0 null"]
@@ -1651,7 +1638,8 @@ test "tickets alone decide which lines count, whether or not they filled the tan
 
 test "a day is a fill if any of its deliveries is, from a dealer or from outside" {
   with_server(() => {
-    acme = after_a_cold_year(25)
+    after_a_cold_year(25)
+    acme = dealer("acme")
     ann = member_with("ann", acme, 750)
     (by_ticket, by_outside, expected) = each(
       (true, false, "covered 500.0 365.0 0.0 null fills 2027-01-06"),
@@ -1667,7 +1655,8 @@ test "a day is a fill if any of its deliveries is, from a dealer or from outside
 
 test "four days between fills can warn a member, but not cover them" {
   with_server(() => {
-    acme = after_a_cold_year()
+    after_a_cold_year()
+    acme = dealer("acme")
     (line, expected) = each(
       (Volume(300), "unknown 145.0 91.3 0.0 null fills 2027-01-06"),
       (200, "at_risk 45.0 91.3 46.3 2027-02-15 fills 2027-01-06"),
@@ -1679,7 +1668,8 @@ test "four days between fills can warn a member, but not cover them" {
 
 test "fills cover a member once they're 1,000 degree days apart" {
   with_server(() => {
-    acme = after_a_cold_year()
+    after_a_cold_year()
+    acme = dealer("acme")
     flo = member_with("flo", acme, 1000, [("2026-12-04", 150), ("2027-01-06", 150)])
     expect outlook_of(flo) == "unknown 700.0 331.9 0.0 null fills 2027-01-06"
     enter_temperatures("2026-12-25", "2026-12-25", 25)
@@ -1689,7 +1679,8 @@ test "fills cover a member once they're 1,000 degree days apart" {
 
 test "a part fill can't leave less than no room" {
   with_server(() => {
-    acme = after_a_cold_year(25)
+    after_a_cold_year(25)
+    acme = dealer("acme")
     eve = member_with("eve", acme, 1000, three_fills[..2])
     _ = deliver(acme, eve, "A", "2026-12-17", 100, filled: false)
     expect outlook_of(eve) == "covered 600.0 465.0 0.0 null fills 2026-12-07"
@@ -1698,7 +1689,8 @@ test "a part fill can't leave less than no room" {
 
 test "after a part fill, a level that was last known over 60 days ago doesn't cover a member" {
   with_server(() => {
-    acme = after_a_cold_year(25)
+    after_a_cold_year(25)
+    acme = dealer("acme")
     (fill_days, without, expected) = each(
       (
         ["2026-10-08", "2026-11-07"],
@@ -1733,7 +1725,8 @@ test "a member who never fills the tank gets a forecast from their gauge" {
       (Volume(600), "unknown 400.0", "at_risk 400.0 527.5 127.5 2027-03-08 gauge 2027-01-06"),
       (730, "unknown 530.0", "covered 530.0 527.5 0.0 null gauge 2027-01-06"),
     )
-    cy = orders_small_amounts(after_a_cold_year(), line)
+    after_a_cold_year()
+    cy = orders_small_amounts(dealer("acme"), line)
     expect outlook_of(cy) == "{before} null null null null null"
 
     read_gauge(cy, "2026-11-07", 75)
@@ -1748,7 +1741,8 @@ test "a member who never fills the tank gets a forecast from their gauge" {
 
 test "a reading moves the level, unless it's from a delivery day" {
   with_server(() => {
-    acme = after_a_cold_year()
+    after_a_cold_year()
+    acme = dealer("acme")
     ed = member_with("ed", acme, 850, three_fills)
     by_tickets = "covered 400.0 365.0 0.0 null fills 2027-01-06"
     expect outlook_of(ed) == by_tickets
@@ -1762,7 +1756,8 @@ test "a reading moves the level, unless it's from a delivery day" {
 
 test "a reading after a part fill covers a member again, if no oil came that day" {
   with_server(() => {
-    acme = after_a_cold_year(25)
+    after_a_cold_year(25)
+    acme = dealer("acme")
     flo = member_with("flo", acme, 1000, [("2026-10-08", 150), ("2026-11-07", 150)])
     _ = deliver(acme, flo, "A", "2026-12-07", 100, filled: false)
     read_gauge(flo, "2026-12-07", 80)
@@ -1778,7 +1773,8 @@ test "a reading after a part fill covers a member again, if no oil came that day
 
 test "a reading or outside oil counts until it's over 730 days old" {
   with_server(() => {
-    ann = member_with("ann", after_a_cold_year(), 100)
+    after_a_cold_year()
+    ann = member_with("ann", dealer("acme"), 100)
     if each(true, false) {
       read_gauge(ann, "2025-01-07", 50)
     } else {
@@ -1793,7 +1789,8 @@ test "a reading or outside oil counts until it's over 730 days old" {
 
 test "an estimate stands in for a gauge that has seen too little cold" {
   with_server(() => {
-    cy = orders_small_amounts(after_a_cold_year(), 600)
+    after_a_cold_year()
+    cy = orders_small_amounts(dealer("acme"), 600)
     read_gauge(cy, "2026-12-07", 55)
     read_gauge(cy, "2027-01-06", 35)
     expect outlook_of(cy) == "unknown 400.0 null null null null 2027-01-06"
@@ -1804,7 +1801,8 @@ test "an estimate stands in for a gauge that has seen too little cold" {
 
 test "an estimate can warn a new member, but only their deliveries can cover them" {
   with_server(() => {
-    acme = after_a_cold_year(25)
+    after_a_cold_year(25)
+    acme = dealer("acme")
     (di, dan) = (member_with("di", acme, 1000), member_with("dan", acme, 400))
     estimate(di, 1460)
     _ = deliver(acme, di, "A", "2027-01-06", 150)
@@ -1845,7 +1843,8 @@ fn heading(reply: Reply) -> Text {
 
 test "a member sees their own forecast, as the coordinator does" {
   with_server(() => {
-    acme = after_a_cold_year()
+    after_a_cold_year()
+    acme = dealer("acme")
     (ann, bob) =
       (member_with("Ann", acme, 750, three_fills), member_with("Bob", acme, 1000, three_fills))
     expect heading(ann.client.get("/forecast")) == "2027-01-07 2027-03-20 0"
@@ -1863,7 +1862,8 @@ fn figures_seen(by: Person, query: Str = "") -> List<Text> {
 
 test "a dealer sees quantities and dates, the soonest to run out first" {
   with_server(() => {
-    acme = after_a_cold_year()
+    after_a_cold_year()
+    acme = dealer("acme")
     for (name, line) in [("Ann", Volume(750)), ("Bob", 1000), ("Cy", 500)] {
       _ = member_with(name, acme, line, three_fills)
     }
@@ -1892,7 +1892,8 @@ test "a dealer sees quantities and dates, the soonest to run out first" {
 
 test "a dealer's member who runs out on the last day is ahead of one who doesn't" {
   with_server(() => {
-    acme = after_a_cold_year()
+    after_a_cold_year()
+    acme = dealer("acme")
     for (name, line) in [("Bob", Volume(1000)), ("Ann", 750)] {
       _ = member_with(name, acme, line, three_fills)
     }
@@ -1903,7 +1904,8 @@ test "a dealer's member who runs out on the last day is ahead of one who doesn't
 
 test "a dealer sees each member once, if their line with it isn't canceled and hasn't ended" {
   with_server(() => {
-    (acme, zenith) = (after_a_cold_year(), dealer("zenith"))
+    after_a_cold_year()
+    (acme, zenith) = (dealer("acme"), dealer("zenith"))
     flo = member("Flo")
     _ = created(add_line(flo, acme, "fixed", 300, 3.5, ends_on: "2027-01-06"))
     _ = created(add_line(member("Gus"), acme, "fixed", 300, 3.5, ends_on: "2027-01-07"))
@@ -1936,7 +1938,8 @@ test "a dealer sees each member once, if their line with it isn't canceled and h
 
 test "members and dealers choose `until` as the coordinator does, but don't get the temperatures" {
   with_server(() => {
-    acme = after_a_cold_year()
+    after_a_cold_year()
+    acme = dealer("acme")
     ann = member_with("Ann", acme, 750, three_fills)
     for by in [ann, acme] {
       expect figures_seen(by, "?until=2027-02-05") == ["Ann 300.0 150.0 0.0 null"]
@@ -1986,7 +1989,8 @@ test "`until` doesn't change what a member burned on guessed days, for them or t
 
 test "a member and their dealer both see a part fill, until it's void" {
   with_server(() => {
-    acme = after_a_cold_year()
+    after_a_cold_year()
+    acme = dealer("acme")
     lee = member_with("Lee", acme, 750, three_fills[..2])
     at_first: List<Text> = ["Lee 450.0 515.0 65.0 2027-03-08"]
     for by in [lee, acme] { expect figures_seen(by) == at_first }
@@ -2003,7 +2007,8 @@ test "a member and their dealer both see a part fill, until it's void" {
 
 test "a dealer's figures leave out a member's other dealer, and the member's own don't" {
   with_server(() => {
-    (acme, best) = (after_a_cold_year(), dealer("best"))
+    after_a_cold_year()
+    (acme, best) = (dealer("acme"), dealer("best"))
     ann = member_with("Ann", acme, 750, three_fills)
     _ = created(add_line(ann, best, "fixed", 900, 3.5))
     _ = deliver(best, ann, "A", "2027-01-07", 5)
@@ -2015,7 +2020,8 @@ test "a dealer's figures leave out a member's other dealer, and the member's own
 
 test "a dealer's figures leave out a member's readings, outside oil and estimate" {
   with_server(() => {
-    acme = after_a_cold_year()
+    after_a_cold_year()
+    acme = dealer("acme")
     ann = member_with("Ann", acme, 750, three_fills[..2])
     bob = member_with("Bob", acme, 750, three_fills[..2])
     cy = member_with("Cy", acme, 750, three_fills[..1])
@@ -2035,7 +2041,8 @@ test "a dealer's figures leave out a member's readings, outside oil and estimate
 
 test "a small tank that's nearly dry can't wait for a line to begin" {
   with_server(() => {
-    (acme, hal) = (after_a_cold_year(), member("Hal"))
+    after_a_cold_year()
+    (acme, hal) = (dealer("acme"), member("Hal"))
     (starts_on, expected) = each(
       ("2027-01-17", "at_risk 600.0 319.2 114.0 2027-01-07 gauge 2027-01-07"),
       ("2027-01-07", "covered 600.0 319.2 0.0 null gauge 2027-01-07"),
@@ -2050,7 +2057,8 @@ test "a small tank that's nearly dry can't wait for a line to begin" {
 
 test "the latest reading gives the tank's size, even on a delivery day, but not to a dealer" {
   with_server(() => {
-    acme = after_a_cold_year()
+    after_a_cold_year()
+    acme = dealer("acme")
     ann = member_with("Ann", acme, 750, three_fills)
     read_gauge(ann, "2026-12-20", 75, tank: 275)
     expect outlook_of(ann) == "at_risk 300.0 365.0 65.0 2027-03-20 fills 2027-01-06"
@@ -2062,7 +2070,8 @@ test "the latest reading gives the tank's size, even on a delivery day, but not 
 
 test "a reading gives the tank's size until it's over 730 days old" {
   with_server(() => {
-    ann = member_with("Ann", after_a_cold_year(), 750, three_fills)
+    after_a_cold_year()
+    ann = member_with("Ann", dealer("acme"), 750, three_fills)
     read_gauge(ann, "2025-01-07", 100, tank: 160)
     expect outlook_of(ann) == "at_risk 300.0 365.0 65.0 2027-03-19 fills 2027-01-06"
     wait(24h)
@@ -2074,7 +2083,8 @@ test "a reading gives the tank's size until it's over 730 days old" {
 
 test "a former dealer can't bill a member over 365 days after their line ended" {
   with_server(() => {
-    (acme, former) = (after_a_cold_year(), dealer("old"))
+    after_a_cold_year()
+    (acme, former) = (dealer("acme"), dealer("old"))
     ann = member_with("Ann", acme, 1000, three_fills)
     _ = created(add_line(ann, former, "fixed", 300, 3.5, "2020-10-01", "2021-04-30"))
     ledger = ledger_of(ann)
@@ -2097,7 +2107,8 @@ test "a former dealer can't bill a member over 365 days after their line ended" 
 
 test "a new ticket has to be near one line that stands, and a saved one outlasts its line" {
   with_server(() => {
-    acme = after_a_cold_year()
+    after_a_cold_year()
+    acme = dealer("acme")
     bob = member_with("Bob", acme, 1000)
     for day in ["0001-01-01", "2025-09-30", "2023-12-01", "2021-01-16"] {
       expect post_price(acme, day, 4).status() == 201
