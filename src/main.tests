@@ -16,6 +16,7 @@ import ./club {
   move_to_january_7, Fill, member_with, three_fills, send_crossing, set_filled, split_of, submit,
   total_of, uninvoiced, verdict, void, with_token,
 }
+import ./forecasts { forecast_for, outlook_of }
 import ./reconcile { Item }
 import ./units { Usd, Volume }
 
@@ -1165,11 +1166,6 @@ test "the coordinator enters temperatures, and a later one replaces the first" {
 
 // ## The forecast
 
-fn forecast(query: Str = "") -> List<Text> {
-  fields = ["name", "status", "gallons_left", "gallons_needed", "shortfall", "runs_out_on"]
-  listed(coordinator().get("/forecast{query}"), "members", fields)
-}
-
 // In even weather, that's 5 gallons a day.
 const two_fills: List<Fill> = [("2027-01-11", 100), ("2027-02-10", 150)]
 
@@ -1190,14 +1186,16 @@ test "the coordinator sees who will run out, the most urgent first" {
     // Last March stands in for this one.
     enter_temperatures("2027-01-01", "2027-02-28", 25)
     enter_temperatures("2026-03-01", "2026-03-31", 25)
-    expect forecast() == [
-      "ed out 0.0 190.0 190.0 2027-03-12",
-      "di at_risk 50.0 190.0 140.0 2027-03-12",
-      "cy at_risk 170.0 190.0 20.0 2027-03-20",
-      "bo unknown 500.0 null null null",
-      "ann covered 190.0 190.0 0.0 null",
+    expect forecast_for(coordinator()) == [
+      "ed out left=0.0 need=190.0 short=190.0 out_on=2027-03-12 by=fills known=2027-02-10",
+      "di at_risk left=50.0 need=190.0 short=140.0 out_on=2027-03-12 by=fills known=2027-02-10",
+      "cy at_risk left=170.0 need=190.0 short=20.0 out_on=2027-03-20 by=fills known=2027-02-10",
+      "bo unknown left=500.0",
+      "ann covered left=190.0 need=190.0 short=0.0 by=fills known=2027-02-10",
     ]
-    expect forecast("?until=2027-03-21").has("ann at_risk 190.0 195.0 5.0 2027-03-21")
+    expect forecast_for(coordinator(), "?until=2027-03-21").has(
+      "ann at_risk left=190.0 need=195.0 short=5.0 out_on=2027-03-21 by=fills known=2027-02-10"
+    )
     expect listed(ann.client.get("/contract-lines"), "items", ["gallons_left"]) == ["190.0"]
 
     expect refusal(coordinator().get("/forecast?until=2027-02-28")) == "400 bad_dates"
@@ -1215,7 +1213,9 @@ test "the forecast leaves out void tickets and canceled lines" {
     ticket = deliver(acme, ann, "wrong", "2027-02-25", 10, 4)
     expect coordinator().post("/contract-lines/{line}/cancel", "").status() == 204
     void(ticket)
-    expect forecast() == ["ann at_risk 50.0 190.0 140.0 2027-03-12"]
+    expect forecast_for(coordinator()) == [
+      "ann at_risk left=50.0 need=190.0 short=140.0 out_on=2027-03-12 by=fills known=2027-02-10",
+    ]
   })
 }
 
@@ -1223,15 +1223,21 @@ test "a member with two dealers has one tank, and the gallons of the one who cam
   with_server(() => {
     (ann, acme, bell) = (member("ann"), dealer("acme"), dealer("bell"))
     (from_bell, expected) = each(
-      (Volume(340), "ann covered 190.0 190.0 0.0 null"),
-      (339.9, "ann at_risk 189.9 190.0 0.1 2027-03-20"),
+      (
+        Volume(340),
+        "ann covered left=190.0 elsewhere=100.0 need=190.0 short=0.0 by=fills known=2027-02-10",
+      ),
+      (
+        339.9,
+        "ann at_risk left=189.9 elsewhere=100.0 need=190.0 short=0.1 out_on=2027-03-20 by=fills known=2027-02-10",
+      ),
     )
     _ = created(add_line(ann, acme, "fixed", 200, 3))
     _ = created(add_line(ann, bell, "capped", from_bell, 3))
     _ = deliver(bell, ann, "A", "2027-02-10", 150, 4)
     _ = deliver(acme, ann, "A", "2027-01-11", 100, 4)
     enter_temperatures("2027-01-01", "2027-03-20", 25)
-    expect forecast() == [expected]
+    expect forecast_for(coordinator()) == [expected]
   })
 }
 
@@ -1245,18 +1251,26 @@ test "two deliveries on one day are one fill, from one dealer or two" {
 
     enter_temperatures("2027-01-01", "2027-03-20", 35)
     (second, at_first, in_the_end) = if each(true, false) {
-      (acme, "ann unknown 50.0 null null null", "ann at_risk 50.0 190.0 140.0 2027-03-12")
+      (
+        acme,
+        "ann unknown left=50.0 elsewhere=200.0 known=2027-02-10",
+        "ann at_risk left=50.0 elsewhere=90.0 need=190.0 short=140.0 out_on=2027-03-12 by=fills known=2027-02-10",
+      )
     } else {
-      (bell, "ann unknown 250.0 null null null", "ann at_risk 140.0 190.0 50.0 2027-03-12")
+      (
+        bell,
+        "ann unknown left=250.0 known=2027-02-10",
+        "ann at_risk left=140.0 need=190.0 short=50.0 out_on=2027-03-12 by=fills known=2027-02-10",
+      )
     }
 
     _ = created(submit(acme, ann, "C", "2027-02-10", 100))
     _ = created(submit(second, ann, "D", "2027-02-10", 50))
-    expect forecast() == [at_first]
+    expect forecast_for(coordinator()) == [at_first]
 
     // Her usual delivery is then 150 gallons, which is more than she has left.
     _ = created(submit(bell, ann, "A", "2027-01-11", 110))
-    expect forecast() == [in_the_end]
+    expect forecast_for(coordinator()) == [in_the_end]
   })
 }
 
@@ -1274,10 +1288,15 @@ test "the forecast counts deliveries from 730 days ago to today" {
     _ = created(submit(acme, bo, "D", "2027-03-01", 3650))
     enter_temperatures("2025-02-01", "2027-03-20", 35)
 
-    expect forecast() == ["bo unknown 95.0 null null null", "ann covered 95.0 95.0 0.0 null"]
-    expect forecast("?until=2027-03-01").has("ann covered 95.0 0.0 0.0 null")
+    expect forecast_for(coordinator()) == [
+      "bo unknown left=95.0 known=2027-03-01",
+      "ann covered left=95.0 need=95.0 short=0.0 by=fills known=2027-03-01",
+    ]
+    expect forecast_for(coordinator(), "?until=2027-03-01")
+      .has("ann covered left=95.0 need=0.0 short=0.0 by=fills known=2027-03-01")
     wait(24h)
-    expect forecast() == ["ann unknown 95.0 null null null", "bo unknown 95.0 null null null"]
+    expect forecast_for(coordinator())
+      == ["ann unknown left=95.0 known=2027-03-01", "bo unknown left=95.0 known=2027-03-01"]
   })
 }
 
@@ -1301,25 +1320,26 @@ test "a line counts from its last day being today to its first being spring" {
 
 // ## Whose lines the forecast counts
 
-fn outlooks() -> List<Text> {
-  fields = [
-    "status", "gallons_left", "gallons_elsewhere", "gallons_needed", "shortfall", "runs_out_on",
-  ]
-  listed(coordinator().get("/forecast"), "members", fields)
-}
-
 test "gallons with a dealer who doesn't deliver don't cover a member" {
   with_server(() => {
     in_january()
     (acme, best) = (dealer("acme"), dealer("best"))
     (from_acme, status, expected) = each(
-      (Volume(300), "out", "out 0.0 900.0 365.0 365.0 2027-02-05"),
-      (600, "at_risk", "at_risk 150.0 900.0 365.0 215.0 2027-03-07"),
+      (
+        Volume(300),
+        "out",
+        "ann out left=0.0 elsewhere=900.0 need=365.0 short=365.0 out_on=2027-02-05 by=fills known=2027-01-06",
+      ),
+      (
+        600,
+        "at_risk",
+        "ann at_risk left=150.0 elsewhere=900.0 need=365.0 short=215.0 out_on=2027-03-07 by=fills known=2027-01-06",
+      ),
     )
     ann = member_with("ann", acme, from_acme, three_fills)
     _ = created(add_line(ann, best, "fixed", 900, 3.5))
     expect coordinator().get("/forecast").text_at("members.0.status") == status
-    expect outlooks() == [expected]
+    expect forecast_for(coordinator()) == [expected]
   })
 }
 
@@ -1328,13 +1348,16 @@ test "another dealer's line counts if it begins after the latest delivery, or th
     in_january()
     (acme, best) = (dealer("acme"), dealer("best"))
     (starts_on, expected) = each(
-      ("2027-01-07", "covered 900.0 0.0 365.0 0.0 null"),
-      ("2027-01-06", "out 0.0 900.0 365.0 365.0 2027-02-05"),
+      ("2027-01-07", "ann covered left=900.0 need=365.0 short=0.0 by=fills known=2027-01-06"),
+      (
+        "2027-01-06",
+        "ann out left=0.0 elsewhere=900.0 need=365.0 short=365.0 out_on=2027-02-05 by=fills known=2027-01-06",
+      ),
     )
     (ann, bo) = (member_with("ann", acme, 300, three_fills), member_with("bo", acme, 300))
     _ = created(add_line(ann, best, "fixed", 900, 3.5, starts_on))
     _ = created(add_line(bo, best, "fixed", 900, 3.5))
-    expect Set.of(outlooks()) == Set.of([Text(expected), "unknown 1200.0 0.0 null null null"])
+    expect Set.of(forecast_for(coordinator())) == Set.of([Text(expected), "bo unknown left=1200.0"])
   })
 }
 
@@ -1346,10 +1369,13 @@ test "each dealer who came on the latest day counts, unless its ticket is void" 
     _ = created(add_line(ann, best, "fixed", 900, 3.5))
     _ = deliver(acme, ann, "A", "2027-01-06", 100)
     from_best = deliver(best, ann, "B", "2027-01-06", 50, 4)
-    expect outlooks() == ["covered 1050.0 0.0 365.0 0.0 null"]
+    expect forecast_for(coordinator())
+      == ["ann covered left=1050.0 need=365.0 short=0.0 by=fills known=2027-01-06"]
 
     void(from_best)
-    expect outlooks() == ["at_risk 200.0 900.0 304.2 104.2 2027-03-07"]
+    expect forecast_for(coordinator()) == [
+      "ann at_risk left=200.0 elsewhere=900.0 need=304.2 short=104.2 out_on=2027-03-07 by=fills known=2027-01-06",
+    ]
   })
 }
 
@@ -1418,12 +1444,13 @@ test "whoever delivered and when, the forecast goes by just the lines that count
       == drawn.map(it => it.0)
 
     // The rest of it is as if they'd never had the other lines.
-    with_them = forecast()
+    others = ["name", "status", "gallons_left", "gallons_needed", "shortfall", "runs_out_on"]
+    with_them = listed(coordinator().get("/forecast"), "members", others)
     for id in drawn.flat_map(it => it.1) {
       expect coordinator().post("/contract-lines/{id}/cancel", "").status() == 204
     }
 
-    expect forecast() == with_them
+    expect listed(coordinator().get("/forecast"), "members", others) == with_them
   })
 }
 
@@ -1572,19 +1599,6 @@ test "a tank's records are for its member and the coordinator alone" {
 
 // ## The forecast, with what's in the tank
 
-// The status, the gallons left, the need, the shortfall, `runs_out_on`, `rate_from` and
-// `level_known_on`. The member has to get the same entry as the coordinator, and no other.
-fn outlook_of(buyer: Person, query: Str = "") -> Text {
-  reply = coordinator().get("/forecast{query}")
-  at = listed(reply, "members", ["member_id"]).find("{buyer.id}") else panic("all are listed")
-  expect buyer.client.get("/forecast{query}").json_at("members")
-    == "[{reply.json_at("members.{at}")}]"
-  listed(reply, "members", [
-    "status", "gallons_left", "gallons_needed", "shortfall", "runs_out_on", "rate_from",
-    "level_known_on",
-  ])[at]
-}
-
 test "a small delivery is no longer taken for a small burn, once it's marked as a part fill" {
   with_server(() => {
     after_a_cold_year()
@@ -1593,13 +1607,14 @@ test "a small delivery is no longer taken for a small burn, once it's marked as 
     bo = member_with("bo", acme, 750, three_fills[..2])
     last = deliver(acme, ann, "A", "2027-01-06", 60)
     for other in [acme, ann] { expect set_filled(other.client, last, false).status() == 403 }
-    expect outlook_of(ann) == "covered 390.0 255.5 0.0 null fills 2027-01-06"
+    expect outlook_of(ann) == "covered left=390.0 need=255.5 short=0.0 by=fills known=2027-01-06"
 
     ledger = ann.client.get("/ledger").body
     expect set_filled(coordinator(), last, false).status() == 204
     _ = deliver(acme, bo, "B", "2027-01-06", 60, filled: false)
     for buyer in [ann, bo] {
-      expect outlook_of(buyer) == "at_risk 390.0 455.0 65.0 2027-03-19 fills 2026-12-07"
+      expect outlook_of(buyer)
+        == "at_risk left=390.0 need=455.0 short=65.0 out_on=2027-03-19 by=fills known=2026-12-07"
     }
 
     expect ann.client.get("/ledger").body == ledger
@@ -1611,11 +1626,12 @@ test "outside oil counts toward the burn rate, until it's deleted" {
     after_a_cold_year()
     acme = dealer("acme")
     bob = member_with("bob", acme, 600, [("2026-11-07", 150), ("2027-01-06", 150)])
-    without = "covered 300.0 182.5 0.0 null fills 2027-01-06"
+    without = "covered left=300.0 need=182.5 short=0.0 by=fills known=2027-01-06"
     expect outlook_of(bob) == without
 
     buy_outside(bob, "2026-12-07", 150)
-    expect outlook_of(bob) == "at_risk 300.0 365.0 65.0 2027-03-20 fills 2027-01-06"
+    expect outlook_of(bob)
+      == "at_risk left=300.0 need=365.0 short=65.0 out_on=2027-03-20 by=fills known=2027-01-06"
     expect bob.client.delete("/members/{bob.id}/outside/2026-12-07").status() == 204
     expect outlook_of(bob) == without
   })
@@ -1627,12 +1643,16 @@ test "tickets alone decide which lines count, whether or not they filled the tan
     (acme, best) = (dealer("acme"), dealer("best"))
     bea = member_with("bea", acme, 700, three_fills[..2])
     buy_outside(bea, "2027-01-06", 150)
-    expect outlooks() == ["covered 400.0 0.0 365.0 0.0 null"]
+    expect forecast_for(coordinator())
+      == ["bea covered left=400.0 need=365.0 short=0.0 by=fills known=2027-01-06"]
 
     _ = created(add_line(bea, best, "fixed", 100, 3.5))
-    expect outlooks() == ["covered 400.0 100.0 365.0 0.0 null"]
+    expect forecast_for(coordinator())
+      == ["bea covered left=400.0 elsewhere=100.0 need=365.0 short=0.0 by=fills known=2027-01-06"]
     _ = deliver(best, bea, "A", "2026-12-20", 30, filled: false)
-    expect outlooks() == ["at_risk 70.0 400.0 401.5 331.5 2027-01-26"]
+    expect forecast_for(coordinator()) == [
+      "bea at_risk left=70.0 elsewhere=400.0 need=401.5 short=331.5 out_on=2027-01-26 by=fills known=2027-01-06",
+    ]
   })
 }
 
@@ -1642,9 +1662,9 @@ test "a day is a fill if any of its deliveries is, from a dealer or from outside
     acme = dealer("acme")
     ann = member_with("ann", acme, 750)
     (by_ticket, by_outside, expected) = each(
-      (true, false, "covered 500.0 365.0 0.0 null fills 2027-01-06"),
-      (false, true, "covered 500.0 365.0 0.0 null fills 2027-01-06"),
-      (false, false, "unknown 500.0 null null null null 2026-12-07"),
+      (true, false, "covered left=500.0 need=365.0 short=0.0 by=fills known=2027-01-06"),
+      (false, true, "covered left=500.0 need=365.0 short=0.0 by=fills known=2027-01-06"),
+      (false, false, "unknown left=500.0 known=2026-12-07"),
     )
     _ = deliver(acme, ann, "A", "2026-12-07", 150)
     _ = deliver(acme, ann, "B", "2027-01-06", 100, filled: by_ticket)
@@ -1658,8 +1678,8 @@ test "four days between fills can warn a member, but not cover them" {
     after_a_cold_year()
     acme = dealer("acme")
     (line, expected) = each(
-      (Volume(300), "unknown 145.0 91.3 0.0 null fills 2027-01-06"),
-      (200, "at_risk 45.0 91.3 46.3 2027-02-15 fills 2027-01-06"),
+      (Volume(300), "unknown left=145.0 need=91.3 short=0.0 by=fills known=2027-01-06"),
+      (200, "at_risk left=45.0 need=91.3 short=46.3 out_on=2027-02-15 by=fills known=2027-01-06"),
     )
     cy = member_with("cy", acme, line, [("2027-01-02", 150), ("2027-01-06", 5)])
     expect outlook_of(cy) == expected
@@ -1671,9 +1691,9 @@ test "fills cover a member once they're 1,000 degree days apart" {
     after_a_cold_year()
     acme = dealer("acme")
     flo = member_with("flo", acme, 1000, [("2026-12-04", 150), ("2027-01-06", 150)])
-    expect outlook_of(flo) == "unknown 700.0 331.9 0.0 null fills 2027-01-06"
+    expect outlook_of(flo) == "unknown left=700.0 need=331.9 short=0.0 by=fills known=2027-01-06"
     enter_temperatures("2026-12-25", "2026-12-25", 25)
-    expect outlook_of(flo) == "covered 700.0 328.5 0.0 null fills 2027-01-06"
+    expect outlook_of(flo) == "covered left=700.0 need=328.5 short=0.0 by=fills known=2027-01-06"
   })
 }
 
@@ -1683,7 +1703,7 @@ test "a part fill can't leave less than no room" {
     acme = dealer("acme")
     eve = member_with("eve", acme, 1000, three_fills[..2])
     _ = deliver(acme, eve, "A", "2026-12-17", 100, filled: false)
-    expect outlook_of(eve) == "covered 600.0 465.0 0.0 null fills 2026-12-07"
+    expect outlook_of(eve) == "covered left=600.0 need=465.0 short=0.0 by=fills known=2026-12-07"
   })
 }
 
@@ -1694,13 +1714,13 @@ test "after a part fill, a level that was last known over 60 days ago doesn't co
     (fill_days, without, expected) = each(
       (
         ["2026-10-08", "2026-11-07"],
-        "covered 700.0 665.0 0.0 null fills 2026-11-07",
-        "unknown 600.0 565.0 0.0 null fills 2026-11-07",
+        "covered left=700.0 need=665.0 short=0.0 by=fills known=2026-11-07",
+        "unknown left=600.0 need=565.0 short=0.0 by=fills known=2026-11-07",
       ),
       (
         ["2026-10-09", "2026-11-08"],
-        "covered 700.0 660.0 0.0 null fills 2026-11-08",
-        "covered 600.0 560.0 0.0 null fills 2026-11-08",
+        "covered left=700.0 need=660.0 short=0.0 by=fills known=2026-11-08",
+        "covered left=600.0 need=560.0 short=0.0 by=fills known=2026-11-08",
       ),
     )
     flo = member_with("flo", acme, 1000, fill_days.map(day => (Text(day), Volume(150))))
@@ -1722,12 +1742,20 @@ fn orders_small_amounts(seller: Person, gallons: Volume) -> Person {
 test "a member who never fills the tank gets a forecast from their gauge" {
   with_server(() => {
     (line, before, expected) = each(
-      (Volume(600), "unknown 400.0", "at_risk 400.0 527.5 127.5 2027-03-08 gauge 2027-01-06"),
-      (730, "unknown 530.0", "covered 530.0 527.5 0.0 null gauge 2027-01-06"),
+      (
+        Volume(600),
+        "unknown left=400.0",
+        "at_risk left=400.0 need=527.5 short=127.5 out_on=2027-03-08 by=gauge known=2027-01-06",
+      ),
+      (
+        730,
+        "unknown left=530.0",
+        "covered left=530.0 need=527.5 short=0.0 by=gauge known=2027-01-06",
+      ),
     )
     after_a_cold_year()
     cy = orders_small_amounts(dealer("acme"), line)
-    expect outlook_of(cy) == "{before} null null null null null"
+    expect outlook_of(cy) == before
 
     read_gauge(cy, "2026-11-07", 75)
     read_gauge(cy, "2027-01-06", 35)
@@ -1744,13 +1772,14 @@ test "a reading moves the level, unless it's from a delivery day" {
     after_a_cold_year()
     acme = dealer("acme")
     ed = member_with("ed", acme, 850, three_fills)
-    by_tickets = "covered 400.0 365.0 0.0 null fills 2027-01-06"
+    by_tickets = "covered left=400.0 need=365.0 short=0.0 by=fills known=2027-01-06"
     expect outlook_of(ed) == by_tickets
 
     read_gauge(ed, "2027-01-06", 20)
     expect outlook_of(ed) == by_tickets
     read_gauge(ed, "2027-01-07", 80)
-    expect outlook_of(ed) == "at_risk 400.0 410.0 10.0 2027-03-20 fills 2027-01-07"
+    expect outlook_of(ed)
+      == "at_risk left=400.0 need=410.0 short=10.0 out_on=2027-03-20 by=fills known=2027-01-07"
   })
 }
 
@@ -1761,13 +1790,13 @@ test "a reading after a part fill covers a member again, if no oil came that day
     flo = member_with("flo", acme, 1000, [("2026-10-08", 150), ("2026-11-07", 150)])
     _ = deliver(acme, flo, "A", "2026-12-07", 100, filled: false)
     read_gauge(flo, "2026-12-07", 80)
-    expect outlook_of(flo) == "unknown 600.0 565.0 0.0 null fills 2026-11-07"
+    expect outlook_of(flo) == "unknown left=600.0 need=565.0 short=0.0 by=fills known=2026-11-07"
 
     read_gauge(flo, "2027-01-06", 20)
     void(deliver(acme, flo, "B", "2027-01-06", 200))
-    expect outlook_of(flo) == "covered 600.0 565.0 0.0 null fills 2027-01-06"
+    expect outlook_of(flo) == "covered left=600.0 need=565.0 short=0.0 by=fills known=2027-01-06"
     buy_outside(flo, "2027-01-06", 10, filled: false)
-    expect outlook_of(flo) == "unknown 600.0 555.0 0.0 null fills 2026-11-07"
+    expect outlook_of(flo) == "unknown left=600.0 need=555.0 short=0.0 by=fills known=2026-11-07"
   })
 }
 
@@ -1781,9 +1810,9 @@ test "a reading or outside oil counts until it's over 730 days old" {
       buy_outside(ann, "2025-01-07", 50)
     }
 
-    expect outlook_of(ann) == "unknown 100.0 null null null null 2025-01-07"
+    expect outlook_of(ann) == "unknown left=100.0 known=2025-01-07"
     wait(24h)
-    expect outlook_of(ann) == "unknown 100.0 null null null null null"
+    expect outlook_of(ann) == "unknown left=100.0"
   })
 }
 
@@ -1793,9 +1822,10 @@ test "an estimate stands in for a gauge that has seen too little cold" {
     cy = orders_small_amounts(dealer("acme"), 600)
     read_gauge(cy, "2026-12-07", 55)
     read_gauge(cy, "2027-01-06", 35)
-    expect outlook_of(cy) == "unknown 400.0 null null null null 2027-01-06"
+    expect outlook_of(cy) == "unknown left=400.0 known=2027-01-06"
     estimate(cy, 1460)
-    expect outlook_of(cy) == "at_risk 400.0 454.5 54.5 2027-03-20 estimate 2027-01-06"
+    expect outlook_of(cy)
+      == "at_risk left=400.0 need=454.5 short=54.5 out_on=2027-03-20 by=estimate known=2027-01-06"
   })
 }
 
@@ -1806,15 +1836,16 @@ test "an estimate can warn a new member, but only their deliveries can cover the
     (di, dan) = (member_with("di", acme, 1000), member_with("dan", acme, 400))
     estimate(di, 1460)
     _ = deliver(acme, di, "A", "2027-01-06", 150)
-    expect outlook_of(di) == "unknown 850.0 292.0 0.0 null estimate 2027-01-06"
-    expect outlook_of(dan) == "unknown 400.0 null null null null null"
+    expect outlook_of(di) == "unknown left=850.0 need=292.0 short=0.0 by=estimate known=2027-01-06"
+    expect outlook_of(dan) == "unknown left=400.0"
     _ = deliver(acme, di, "B", "2026-12-07", 150)
-    expect outlook_of(di) == "covered 700.0 365.0 0.0 null fills 2027-01-06"
+    expect outlook_of(di) == "covered left=700.0 need=365.0 short=0.0 by=fills known=2027-01-06"
 
     estimate(dan, 1460)
-    expect outlook_of(dan) == "unknown 400.0 null null null estimate null"
+    expect outlook_of(dan) == "unknown left=400.0 by=estimate"
     read_gauge(dan, "2027-01-07", 37.5, tank: 275)
-    expect outlook_of(dan) == "at_risk 400.0 459.9 59.9 2027-03-20 estimate 2027-01-07"
+    expect outlook_of(dan)
+      == "at_risk left=400.0 need=459.9 short=59.9 out_on=2027-03-20 by=estimate known=2027-01-07"
   })
 }
 
@@ -1848,16 +1879,12 @@ test "a member sees their own forecast, as the coordinator does" {
     (ann, bob) =
       (member_with("Ann", acme, 750, three_fills), member_with("Bob", acme, 1000, three_fills))
     expect heading(ann.client.get("/forecast")) == "2027-01-07 2027-03-20 0"
-    expect outlook_of(ann) == "at_risk 300.0 365.0 65.0 2027-03-20 fills 2027-01-06"
+    expect outlook_of(ann)
+      == "at_risk left=300.0 need=365.0 short=65.0 out_on=2027-03-20 by=fills known=2027-01-06"
     expect ann.client.get("/forecast").json_at("members.0.gallons_elsewhere") == "0.0"
-    expect outlook_of(bob) == "covered 550.0 365.0 0.0 null fills 2027-01-06"
-    expect outlook_of(member("Kay")) == "out 0.0 null null null null null"
+    expect outlook_of(bob) == "covered left=550.0 need=365.0 short=0.0 by=fills known=2027-01-06"
+    expect outlook_of(member("Kay")) == "out left=0.0"
   })
-}
-
-fn figures_seen(by: Person, query: Str = "") -> List<Text> {
-  fields = ["name", "gallons_left", "gallons_needed", "shortfall", "runs_out_on"]
-  listed(by.client.get("/forecast{query}"), "members", fields)
 }
 
 test "a dealer sees quantities and dates, the soonest to run out first" {
@@ -1870,12 +1897,12 @@ test "a dealer sees quantities and dates, the soonest to run out first" {
 
     di = member_with("Di", acme, 400)
     _ = member_with("Ed", acme, 450, three_fills)
-    expect figures_seen(acme) == [
-      "Cy 50.0 365.0 315.0 2027-02-05",
-      "Ed 0.0 365.0 365.0 2027-02-05",
-      "Ann 300.0 365.0 65.0 2027-03-20",
-      "Bob 550.0 365.0 0.0 null",
-      "Di 400.0 null null null",
+    expect forecast_for(acme.client) == [
+      "Cy left=50.0 need=365.0 short=315.0 out_on=2027-02-05",
+      "Ed left=0.0 need=365.0 short=365.0 out_on=2027-02-05",
+      "Ann left=300.0 need=365.0 short=65.0 out_on=2027-03-20",
+      "Bob left=550.0 need=365.0 short=0.0",
+      "Di left=400.0",
     ]
 
     reply = acme.client.get("/forecast")
@@ -1898,7 +1925,10 @@ test "a dealer's member who runs out on the last day is ahead of one who doesn't
       _ = member_with(name, acme, line, three_fills)
     }
 
-    expect figures_seen(acme) == ["Ann 300.0 365.0 65.0 2027-03-20", "Bob 550.0 365.0 0.0 null"]
+    expect forecast_for(acme.client) == [
+      "Ann left=300.0 need=365.0 short=65.0 out_on=2027-03-20",
+      "Bob left=550.0 need=365.0 short=0.0",
+    ]
   })
 }
 
@@ -1917,22 +1947,22 @@ test "a dealer sees each member once, if their line with it isn't canceled and h
     kay = member("Kay")
 
     expected: List<Text> = [
-      "Gus 300.0 null null null",
-      "Ivy 300.0 null null null",
-      "Jo 500.0 null null null",
+      "Gus left=300.0",
+      "Ivy left=300.0",
+      "Jo left=500.0",
     ]
-    expect figures_seen(acme) == expected
+    expect forecast_for(acme.client) == expected
     nobody = zenith.client.get("/forecast")
     expect nobody.status() == 200 and nobody.json_at("members") == "[]"
-    expect outlook_of(kay) == "out 0.0 null null null null null"
+    expect outlook_of(kay) == "out left=0.0"
 
     // A line with another dealer doesn't bring a member back, and one that begins late will do.
     for buyer in [flo, hal] {
       _ = created(add_line(buyer, zenith, "fixed", 100, 3.5, "2027-03-21"))
     }
 
-    expect figures_seen(acme) == expected
-    expect figures_seen(zenith) == ["Flo 0.0 null null null", "Hal 0.0 null null null"]
+    expect forecast_for(acme.client) == expected
+    expect forecast_for(zenith.client) == ["Flo left=0.0", "Hal left=0.0"]
   })
 }
 
@@ -1941,8 +1971,10 @@ test "members and dealers choose `until` as the coordinator does, but don't get 
     after_a_cold_year()
     acme = dealer("acme")
     ann = member_with("Ann", acme, 750, three_fills)
+    expect outlook_of(ann, "?until=2027-02-05")
+      == "covered left=300.0 need=150.0 short=0.0 by=fills known=2027-01-06"
+    expect forecast_for(acme.client, "?until=2027-02-05") == ["Ann left=300.0 need=150.0 short=0.0"]
     for by in [ann, acme] {
-      expect figures_seen(by, "?until=2027-02-05") == ["Ann 300.0 150.0 0.0 null"]
       for until in ["2027-01-07", "2028-01-08"] {
         expect heading(by.client.get("/forecast?until={until}")) == "2027-01-07 {until} 0"
       }
@@ -1966,9 +1998,10 @@ test "asking about the day when a member runs out shows that they do" {
     acme = dealer("acme")
     di = member_with("Di", acme, 290, [("2027-01-06", 150)])
     estimate(di, 1460)
-    expect outlook_of(di) == "at_risk 140.0 351.8 211.8 2027-02-02 estimate 2027-01-06"
+    expect outlook_of(di)
+      == "at_risk left=140.0 need=351.8 short=211.8 out_on=2027-02-02 by=estimate known=2027-01-06"
     expect outlook_of(di, "?until=2027-02-02")
-      == "at_risk 140.0 150.8 10.8 2027-02-02 estimate 2027-01-06"
+      == "at_risk left=140.0 need=150.8 short=10.8 out_on=2027-02-02 by=estimate known=2027-01-06"
   })
 }
 
@@ -1981,8 +2014,9 @@ test "`until` doesn't change what a member burned on guessed days, for them or t
     gil = member_with("Gil", acme, 445, [("2026-10-31", 150), ("2026-11-30", 150)])
     for (day, need) in [("07", "73.8"), ("14", "82.5"), ("20", "90.0")] {
       query = "?until=2027-01-{day}"
-      expect outlook_of(gil, query) == "unknown 145.0 {need} 0.0 null fills 2026-11-30"
-      expect figures_seen(acme, query) == ["Gil 145.0 {need} 0.0 null"]
+      expect outlook_of(gil, query)
+        == "unknown left=145.0 need={need} short=0.0 by=fills known=2026-11-30"
+      expect forecast_for(acme.client, query) == ["Gil left=145.0 need={need} short=0.0"]
     }
   })
 }
@@ -1992,16 +2026,19 @@ test "a member and their dealer both see a part fill, until it's void" {
     after_a_cold_year()
     acme = dealer("acme")
     lee = member_with("Lee", acme, 750, three_fills[..2])
-    at_first: List<Text> = ["Lee 450.0 515.0 65.0 2027-03-08"]
-    for by in [lee, acme] { expect figures_seen(by) == at_first }
+    at_first = [lee, acme].map(by => forecast_for(by.client))
+    expect at_first[0] == [
+      "Lee at_risk left=450.0 need=515.0 short=65.0 out_on=2027-03-08 by=fills known=2026-12-07",
+    ]
+    expect at_first[1] == ["Lee left=450.0 need=515.0 short=65.0 out_on=2027-03-08"]
 
     part = deliver(acme, lee, "A", "2027-01-06", 60, filled: false)
-    for by in [lee, acme] {
-      expect figures_seen(by) == ["Lee 390.0 455.0 65.0 2027-03-19"]
-    }
+    expect outlook_of(lee)
+      == "at_risk left=390.0 need=455.0 short=65.0 out_on=2027-03-19 by=fills known=2026-12-07"
+    expect forecast_for(acme.client) == ["Lee left=390.0 need=455.0 short=65.0 out_on=2027-03-19"]
 
     void(part)
-    for by in [lee, acme] { expect figures_seen(by) == at_first }
+    expect [lee, acme].map(by => forecast_for(by.client)) == at_first
   })
 }
 
@@ -2012,9 +2049,10 @@ test "a dealer's figures leave out a member's other dealer, and the member's own
     ann = member_with("Ann", acme, 750, three_fills)
     _ = created(add_line(ann, best, "fixed", 900, 3.5))
     _ = deliver(best, ann, "A", "2027-01-07", 5)
-    expect outlook_of(ann) == "covered 895.0 360.0 0.0 null fills 2027-01-07"
-    expect figures_seen(acme) == ["Ann 300.0 365.0 65.0 2027-03-20"]
-    expect figures_seen(best) == ["Ann 895.0 null null null"]
+    expect outlook_of(ann)
+      == "covered left=895.0 elsewhere=300.0 need=360.0 short=0.0 by=fills known=2027-01-07"
+    expect forecast_for(acme.client) == ["Ann left=300.0 need=365.0 short=65.0 out_on=2027-03-20"]
+    expect forecast_for(best.client) == ["Ann left=895.0"]
   })
 }
 
@@ -2030,9 +2068,11 @@ test "a dealer's figures leave out a member's readings, outside oil and estimate
     read_gauge(ann, "2027-01-06", 20)
     buy_outside(bob, "2027-01-06", 150)
     estimate(cy, 1825)
-    expect outlook_of(ann) == "at_risk 450.0 565.0 115.0 2027-03-08 fills 2027-01-06"
-    expect outlook_of(bob) == "covered 450.0 365.0 0.0 null fills 2027-01-06"
-    expect outlook_of(cy) == "at_risk 600.0 665.0 65.0 2027-03-08 estimate 2026-11-07"
+    expect outlook_of(ann)
+      == "at_risk left=450.0 need=565.0 short=115.0 out_on=2027-03-08 by=fills known=2027-01-06"
+    expect outlook_of(bob) == "covered left=450.0 need=365.0 short=0.0 by=fills known=2027-01-06"
+    expect outlook_of(cy)
+      == "at_risk left=600.0 need=665.0 short=65.0 out_on=2027-03-08 by=estimate known=2026-11-07"
     expect acme.client.get("/forecast").body == before
   })
 }
@@ -2044,14 +2084,17 @@ test "a small tank that's nearly dry can't wait for a line to begin" {
     after_a_cold_year()
     (acme, hal) = (dealer("acme"), member("Hal"))
     (starts_on, expected) = each(
-      ("2027-01-17", "at_risk 600.0 319.2 114.0 2027-01-07 gauge 2027-01-07"),
-      ("2027-01-07", "covered 600.0 319.2 0.0 null gauge 2027-01-07"),
+      (
+        "2027-01-17",
+        "at_risk left=600.0 need=319.2 short=114.0 out_on=2027-01-07 by=gauge known=2027-01-07",
+      ),
+      ("2027-01-07", "covered left=600.0 need=319.2 short=0.0 by=gauge known=2027-01-07"),
     )
     _ = created(add_line(hal, acme, "fixed", 600, 3.5, starts_on))
     read_gauge(hal, "2026-11-28", 100, tank: 120)
     read_gauge(hal, "2027-01-07", 5, tank: 120)
     expect outlook_of(hal) == expected
-    expect figures_seen(acme) == ["Hal 600.0 null null null"]
+    expect forecast_for(acme.client) == ["Hal left=600.0"]
   })
 }
 
@@ -2061,10 +2104,12 @@ test "the latest reading gives the tank's size, even on a delivery day, but not 
     acme = dealer("acme")
     ann = member_with("Ann", acme, 750, three_fills)
     read_gauge(ann, "2026-12-20", 75, tank: 275)
-    expect outlook_of(ann) == "at_risk 300.0 365.0 65.0 2027-03-20 fills 2027-01-06"
+    expect outlook_of(ann)
+      == "at_risk left=300.0 need=365.0 short=65.0 out_on=2027-03-20 by=fills known=2027-01-06"
     read_gauge(ann, "2027-01-06", 100, tank: 160)
-    expect outlook_of(ann) == "at_risk 300.0 365.0 65.0 2027-03-19 fills 2027-01-06"
-    expect figures_seen(acme) == ["Ann 300.0 365.0 65.0 2027-03-20"]
+    expect outlook_of(ann)
+      == "at_risk left=300.0 need=365.0 short=65.0 out_on=2027-03-19 by=fills known=2027-01-06"
+    expect forecast_for(acme.client) == ["Ann left=300.0 need=365.0 short=65.0 out_on=2027-03-20"]
   })
 }
 
@@ -2073,9 +2118,11 @@ test "a reading gives the tank's size until it's over 730 days old" {
     after_a_cold_year()
     ann = member_with("Ann", dealer("acme"), 750, three_fills)
     read_gauge(ann, "2025-01-07", 100, tank: 160)
-    expect outlook_of(ann) == "at_risk 300.0 365.0 65.0 2027-03-19 fills 2027-01-06"
+    expect outlook_of(ann)
+      == "at_risk left=300.0 need=365.0 short=65.0 out_on=2027-03-19 by=fills known=2027-01-06"
     wait(24h)
-    expect outlook_of(ann) == "at_risk 300.0 365.0 65.0 2027-03-20 fills 2027-01-06"
+    expect outlook_of(ann)
+      == "at_risk left=300.0 need=365.0 short=65.0 out_on=2027-03-20 by=fills known=2027-01-06"
   })
 }
 
@@ -2095,7 +2142,7 @@ test "a former dealer can't bill a member over 365 days after their line ended" 
     }
 
     expect ledger_of(ann) == ledger
-    expect outlook_of(ann) == "covered 550.0 365.0 0.0 null fills 2027-01-06"
+    expect outlook_of(ann) == "covered left=550.0 need=365.0 short=0.0 by=fills known=2027-01-06"
     expect split_of(deliver(former, ann, "O1", "2022-04-30", 100, 4))
       == ["market 100.0 4.0000 400.00"]
     expect refusal(submit(former, ann, "O2", "2027-01-08", 100)) == "400 future_delivery"
