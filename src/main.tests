@@ -3,27 +3,29 @@ import random
 import sql
 import tasks
 import server/access_test { Customer }
-import server/db { Db, Schema }
+import server/db { Schema }
 import server/request_search
 import server/scenarios { Reply, TestClient, anonymous, start, wait }
 import server/test_db
 import server/two_worlds
-import ./by_sql { expect_breaks, expect_saved }
-import ./club {
-  Person, add_line, add_person, ann_and_acme, coordinator, correct_price, created, dealer, deliver,
-  enter_temperatures, invoice, ledger_of, listed, member, post_price, buy_outside, estimate,
-  put_estimate, put_outside, put_reading, read_gauge, refusal, after_a_cold_year, in_january,
-  move_to_january_7, Fill, member_with, three_fills, send_crossing, set_filled, split_of, submit,
-  total_of, uninvoiced, verdict, void, with_token,
-}
-import ./forecasts { forecast_for, outlook_of }
 import ./reconcile { Item }
 import ./units { Usd, Volume }
+import ./scenes/helpers/by_sql { expect_breaks, expect_saved }
+import ./scenes/helpers/club {
+  Person, add_line, add_person, after_a_cold_year, ann_and_acme, buy_outside, coordinator,
+  correct_price, created, dealer, deliver, enter_temperatures, estimate, fills_to_february,
+  in_january, invoice, ledger_of, listed, member, member_with, move_to_january_7, post_price,
+  post_three_prices, priced_days, put_estimate, put_outside, put_reading, read_gauge, refusal,
+  send_crossing, set_filled, split_of, submit, three_fills, total_of, uninvoiced, verdict, void,
+  with_token,
+}
+import ./scenes/helpers/forecasts { forecast_for, heading, outlook_of }
+import ./scenes/helpers/neighbors { Club, business_seen, shared_club }
 
 with scenarios
 with Keys, KeyChecks = club.fake_keys()
 
-fn with_server(scene: fn()) { test_db.run(main, database.Migrations.steps, scene) }
+pub fn with_server(scene: fn()) { test_db.run(main, database.Migrations.steps, scene) }
 
 // ## Accounts
 
@@ -278,7 +280,8 @@ test "whatever is sent and voided, a ticket is refused just if it repeats one th
       (seller, buyer, day) = (rng.below(2), rng.below(2), rng.below(2))
       sent = Sent { seller, buyer, day, gallons: Volume.units(500 + rng.below(2)) }
       (number, is_second) = ("T{rng.below(40).zero_pad(2)}", step >= 20 and rng.below(3) == 0)
-      reply = submit(sellers[seller], buyers[buyer], number, days[day], sent.gallons, is_second)
+      reply =
+        submit(sellers[seller], buyers[buyer], number, priced_days[day], sent.gallons, is_second)
       alike = standing.filter(it => it.2 == sent)
       if standing.any(it => it.1 == number and it.2.seller == seller) {
         expect refusal(reply) == "409 duplicate_ticket"
@@ -345,21 +348,13 @@ test "a line that's entered late credits the market gallons that it covers" {
   })
 }
 
-const days: List<Text> = ["2027-01-05", "2027-01-20", "2027-02-05"]
-
-fn post_three_prices(seller: Person) {
-  for i, price in [units.Rate(4), 3.25, 5] {
-    expect post_price(seller, days[i], price).status() == 201
-  }
-}
-
 // On time, three deliveries of 90 gallons cost 270, then 30 + 260, then 70 + 350.
 test "tickets cost the same in whatever order they arrive" {
   with_server(() => {
     (ann, acme) = ann_and_acme()
     post_three_prices(acme)
     for i in each([0, 1, 2], [0, 2, 1], [1, 0, 2], [1, 2, 0], [2, 0, 1], [2, 1, 0]) {
-      _ = created(submit(acme, ann, "T{9 - i}", days[i], 90))
+      _ = created(submit(acme, ann, "T{9 - i}", priced_days[i], 90))
     }
 
     expect listed(ann.client.get("/tickets"), "items", ["amount"]) == ["270.00", "290.00", "420.00"]
@@ -371,7 +366,8 @@ test "tickets that arrive at once, each of them twice, are billed once" {
   with_server(() => {
     (ann, acme) = ann_and_acme()
     post_three_prices(acme)
-    statuses = tasks.map_index(6, i => submit(acme, ann, "T{i % 3}", days[i % 3], 90).status())
+    statuses =
+      tasks.map_index(6, i => submit(acme, ann, "T{i % 3}", priced_days[i % 3], 90).status())
     expect statuses.sorted() == [201, 201, 201, 409, 409, 409]
     expect total_of(ann) == "980.00"
   })
@@ -382,11 +378,11 @@ test "a late ticket that's retried after a fault is applied once" {
   with_server(() => {
     (ann, acme) = ann_and_acme()
     post_three_prices(acme)
-    _ = created(submit(acme, ann, "A", days[2], 150))
+    _ = created(submit(acme, ann, "A", priced_days[2], 150))
 
     keyed = Person { id: acme.id, client: acme.client.with_header("idempotency-key", "k") }
-    _ = simulate(() => submit(keyed, ann, "B", days[0], 100))
-    expect submit(keyed, ann, "B", days[0], 100).status() == 201
+    _ = simulate(() => submit(keyed, ann, "B", priced_days[0], 100))
+    expect submit(keyed, ann, "B", priced_days[0], 100).status() == 201
     expect listed(ann.client.get("/ledger"), "items", ["amount"]) == ["475.00", "300.00", "125.00"]
   })
 }
@@ -619,9 +615,9 @@ test "the database refuses a split that isn't in the order of dates, numbers and
     _ = created(add_line(ann, acme, "fixed", 100, 3))
     has_second_line = each(false, true)
     if has_second_line { _ = created(add_line(ann, acme, "fixed", 200, 3)) }
-    for day in days { expect post_price(acme, day, 3).status() == 201 }
+    for day in priced_days { expect post_price(acme, day, 3).status() == 201 }
     for number in ["B", "C"] {
-      _ = created(submit(acme, ann, number, days[1], 100, second_delivery: true))
+      _ = created(submit(acme, ann, number, priced_days[1], 100, second_delivery: true))
     }
 
     expect_breaks(
@@ -869,10 +865,10 @@ test "an invoice that crosses a late ticket is judged by the split before it or 
   with_server(() => {
     (ann, acme) = ann_and_acme()
     post_three_prices(acme)
-    _ = created(submit(acme, ann, "A", days[2], 100))
+    _ = created(submit(acme, ann, "A", priced_days[2], 100))
     replies = send_crossing(2, which => match which {
       0 => invoice(acme, "I1", [("A", :fixed, 100, 300)])
-      else => submit(acme, ann, "B", days[0], 40)
+      else => submit(acme, ann, "B", priced_days[0], 40)
     })
 
     expect replies.map(reply => reply.status()) == [201, 201]
@@ -1033,7 +1029,7 @@ test "of two invoices that arrive at once with one credit, only one is accepted"
     first = deliver(acme, bob, "B1", "2026-12-07", 100, 4)
     expect verdict(invoice(acme, "I", [("B1", :fixed, 100, 350)])) == "accepted"
     void(first)
-    for i in 0..3 { _ = deliver(acme, bob, "C{i}", days[i], 50, 4) }
+    for i in 0..3 { _ = deliver(acme, bob, "C{i}", priced_days[i], 50, 4) }
     replies = tasks.map_index(2, i => {
       invoice(acme, "I{i}", [("C{i}", :fixed, 50, 175), ("B1", :fixed, -100, -350)])
     })
@@ -1125,7 +1121,7 @@ test "however a bill falls, its dealer's charges wait for the credit" (seed: u32
     var rng = random.new(seed), tickets = List<Int>(), lines = List<Int>()
     var paid = List.filled(2, List<Item>())
     for step in 0..80 {
-      (at, buyer, day) = (rng.below(2), buyers[rng.below(2)], days[rng.below(3)])
+      (at, buyer, day) = (rng.below(2), buyers[rng.below(2)], priced_days[rng.below(3)])
       (seller, price) = (sellers[at], units.Rate(2 + rng.below(4)))
       match rng.below(8) {
         0 => if rng.choice(tickets) is some(ticket) { void(ticket) }
@@ -1166,16 +1162,13 @@ test "the coordinator enters temperatures, and a later one replaces the first" {
 
 // ## The forecast
 
-// In even weather, that's 5 gallons a day.
-const two_fills: List<Fill> = [("2027-01-11", 100), ("2027-02-10", 150)]
-
 test "the coordinator sees who will run out, the most urgent first" {
   with_server(() => {
     acme = dealer("acme")
-    ann = member_with("ann", acme, 440, two_fills)
+    ann = member_with("ann", acme, 440, fills_to_february)
     _ = created(add_line(member("bo"), acme, "capped", 500, 3))
     for (name, bought) in [("cy", units.Volume(420)), ("di", 300), ("ed", 250)] {
-      _ = member_with(name, acme, bought, two_fills)
+      _ = member_with(name, acme, bought, fills_to_february)
     }
 
     // With no temperatures, nobody is called covered.
@@ -1206,7 +1199,7 @@ test "the coordinator sees who will run out, the most urgent first" {
 test "the forecast leaves out void tickets and canceled lines" {
   with_server(() => {
     acme = dealer("acme")
-    ann = member_with("ann", acme, 300, two_fills)
+    ann = member_with("ann", acme, 300, fills_to_february)
     enter_temperatures("2027-01-01", "2027-03-20", 35)
 
     line = created(add_line(ann, acme, "capped", 900, 3))
@@ -1853,24 +1846,19 @@ test "nothing that's recorded about a tank changes a bill, even once it's split 
   with_server(() => {
     Club { ann, acme, .. } = shared_club()
     (seen, due) = (business_seen(ann), uninvoiced(acme.client))
-    for day in days {
+    for day in priced_days {
       read_gauge(ann, day, 40)
       buy_outside(ann, day, 30, filled: each(true, false))
     }
 
     estimate(ann, 800)
     expect set_filled(coordinator(), 1, false).status() == 204
-    expect correct_price(coordinator(), acme, days[1], 9).status() == 204
+    expect correct_price(coordinator(), acme, priced_days[1], 9).status() == 204
     expect business_seen(ann) == seen and uninvoiced(acme.client) == due
   })
 }
 
 // ## The forecast, for members and dealers
-
-// Its `today`, `until` and `guessed_days`.
-fn heading(reply: Reply) -> Text {
-  "{reply.text_at("today")} {reply.text_at("until")} {reply.int_at("guessed_days")}"
-}
 
 test "a member sees their own forecast, as the coordinator does" {
   with_server(() => {
@@ -2270,43 +2258,6 @@ test "whatever lines there are, a ticket is taken just if it's within 365 days o
 
 // ## Members who share dealers
 
-data Club { ann: Person, bo: Person, acme: Person, bell: Person }
-
-// Ann buys from both dealers. Bo buys from Acme, and Cy from Bell. Each pair has its own size of
-// line and of ticket, and both dealers use the same numbers. With the temperatures, one more fill
-// or an estimate gives a burn rate, so a forecast that used a secret would show it.
-fn shared_club() -> Club {
-  (ann, bo, cy) = (member("ann"), member("bo"), member("cy"))
-  (acme, bell) = (dealer("acme"), dealer("bell"))
-  for seller in [acme, bell] { post_three_prices(seller) }
-
-  // Each stands in for a week on either side. There are few, since two_worlds tries every date.
-  for day in days + ["2027-01-28"] { enter_temperatures(day, day, 35) }
-  pairs: List<(Person, Person, Str, Volume)> = [
-    (ann, acme, "A", 10),
-    (ann, bell, "A", 20),
-    (bo, acme, "B", 40),
-    (cy, bell, "B", 80),
-  ]
-  for (buyer, seller, number, gallons) in pairs {
-    _ = created(add_line(buyer, seller, "fixed", gallons * 2, 1))
-    _ = created(submit(seller, buyer, number, days[1], gallons))
-  }
-
-  Club { ann, bo, acme, bell }
-}
-
-// The gallons left on each line, and the amounts of the tickets, of the entries and of the ledger.
-fn business_seen(by: Person, query: Str = "") -> Text {
-  ledger = by.client.get("/ledger{query}")
-  [
-    listed(by.client.get("/contract-lines{query}"), "items", ["gallons_left"]).join(" "),
-    listed(by.client.get("/tickets{query}"), "items", ["amount"]).join(" "),
-    listed(ledger, "items", ["amount"]).join(" "),
-    ledger.json_at("total"),
-  ].join("; ")
-}
-
 fn names_seen(by: Person) -> List<Text> { listed(by.client.get("/accounts"), "items", ["name"]) }
 
 test "members who share a dealer, and dealers who share a member, see just their own business" {
@@ -2339,7 +2290,7 @@ test "members who share a dealer, and dealers who share a member, see just their
 // A new line, a late ticket that overdraws it, and an invoice. Returns the ticket.
 fn trade(buyer: Person, seller: Person, number: Str, gallons: Volume, price: units.Rate) -> Reply {
   _ = created(add_line(buyer, seller, "capped", 5, price))
-  ticket = submit(seller, buyer, number, days[0], gallons)
+  ticket = submit(seller, buyer, number, priced_days[0], gallons)
   expect verdict(invoice(seller, number, [("B", :fixed, 40, 40)])) == "accepted"
   ticket
 }
@@ -2382,7 +2333,7 @@ test "by no route can they tell who bought, or what" {
     Club { ann, bo, acme, bell } = shared_club()
     di = member("di")
     _ = created(add_line(di, acme, "fixed", 30, 1))
-    _ = created(submit(acme, di, "E", days[1], 15))
+    _ = created(submit(acme, di, "E", priced_days[1], 15))
     _ = worlds.secretly_either(
       owner: ann.client,
       outsiders: [bo.client, bell.client, anonymous()],
@@ -2391,7 +2342,7 @@ test "by no route can they tell who bought, or what" {
     )
 
     // Bell tries one of the secret numbers, for a ticket and for an invoice.
-    _ = created(submit(bell, ann, "C", days[0], 30))
+    _ = created(submit(bell, ann, "C", priced_days[0], 30))
     expect verdict(invoice(bell, "C", [("C", :fixed, 30, 30)])) == "accepted"
     worlds.also_get(lists_about(ann))
   })
@@ -2406,15 +2357,15 @@ test "neither a neighbor nor her dealers can tell that Ann has recorded anything
       owner: ann.client,
       outsiders: [bo.client, acme.client, bell.client, anonymous()],
       () => {
-        read_gauge(ann, days[0], 40)
+        read_gauge(ann, priced_days[0], 40)
         read_gauge(ann, "2027-02-20", 40)
-        buy_outside(ann, days[2], 30)
+        buy_outside(ann, priced_days[2], 30)
         put_estimate(ann, 800)
       },
     )
 
     // This has the day and gallons of her outside oil.
-    _ = created(submit(acme, ann, "C", days[2], 30))
+    _ = created(submit(acme, ann, "C", priced_days[2], 30))
     worlds.also_get(lists_about(ann) + tank_paths.map(it => "/members/{ann.id}/{it.0}"))
   })
 }

@@ -43,3 +43,8 @@ pub fn outlook_of(buyer: Person, query: Str = "") -> Text {
     == "[{reply.json_at("members.{at}")}]"
   figures_at(reply, at)
 }
+
+// Its `today`, `until` and `guessed_days`.
+pub fn heading(reply: Reply) -> Text {
+  "{reply.text_at("today")} {reply.text_at("until")} {reply.int_at("guessed_days")}"
+}

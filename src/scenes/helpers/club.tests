@@ -5,10 +5,12 @@ import keys { FakeKeys }
 import tasks
 import time { Date }
 import server/scenarios { Reply, TestClient, as_user, move_clock }
-import ./reconcile { Item }
-import ./split { Basis }
-import ./units { Rate, Usd, Volume }
-import ./weather { Fahrenheit, Reading }
+import ../../reconcile { Item }
+import ../../split { Basis }
+import ../../units { Rate, Usd, Volume }
+import ../../weather { Fahrenheit, Reading }
+
+// ## People
 
 const admin_token: Str = "the admin's token for tests"
 
@@ -35,6 +37,8 @@ pub fn add_person(name: Str, role: Str) -> Person {
 pub fn member(name: Str) -> Person { add_person(name, "member") }
 pub fn dealer(name: Str) -> Person { add_person(name, "dealer") }
 
+// ## Requests and replies
+
 pub fn created(reply: Reply) -> Int {
   expect reply.status() == 201
   reply.int_at("id")
@@ -56,6 +60,8 @@ pub fn send_crossing(count: Int, send: concurrent fn(Int) -> Reply) -> List<Repl
   first = simulate(only: [:slow], () => tasks.map_index(count, i => send(i)))
   List.filled_by(count, i => if first[i].status() == 503 { send(i) } else { first[i] })
 }
+
+// ## Lines and prices
 
 pub fn add_line(
   buyer: Person,
@@ -80,6 +86,20 @@ pub fn add_line(
 pub fn post_price(seller: Person, day: Str, price: Rate) -> Reply {
   seller.client.post("/prices", json.object().put("day", day).put("price", price).finish())
 }
+
+pub fn correct_price(by: TestClient, seller: Person, day: Str, price: Rate) -> Reply {
+  by.put("/dealers/{seller.id}/prices/{day}", json.object().put("price", price).finish())
+}
+
+pub const priced_days: List<Text> = ["2027-01-05", "2027-01-20", "2027-02-05"]
+
+pub fn post_three_prices(seller: Person) {
+  for i, price in [Rate(4), 3.25, 5] {
+    expect post_price(seller, priced_days[i], price).status() == 201
+  }
+}
+
+// ## Tickets and the ledger
 
 pub fn submit(
   seller: Person,
@@ -118,20 +138,6 @@ pub fn deliver(
   created(submit(seller, buyer, number, day, gallons, filled: filled))
 }
 
-// A ticket's day and gallons.
-pub type Fill = (Text, Volume)
-
-// In even weather, that's 5 gallons a day.
-pub const three_fills: List<Fill> = [("2026-11-07", 150), ("2026-12-07", 150), ("2027-01-06", 150)]
-
-// A new member, who has a line of that many gallons fixed at $3.50, and has had those fills.
-pub fn member_with(name: Str, seller: Person, gallons: Volume, fills: [Fill] = []) -> Person {
-  buyer = member(name)
-  _ = created(add_line(buyer, seller, "fixed", gallons, 3.5))
-  for i, (day, delivered) in fills { _ = deliver(seller, buyer, "{name}{i + 1}", day, delivered) }
-  buyer
-}
-
 pub fn void(ticket: Int) {
   expect coordinator().post("/tickets/{ticket}/void", "").status() == 204
 }
@@ -144,6 +150,14 @@ pub fn split_of(ticket: Int) -> List<Text> {
   listed(coordinator().get("/tickets/{ticket}"), "split", ["basis", "gallons", "price", "amount"])
 }
 
+pub fn ledger_of(buyer: Person) -> List<Text> {
+  listed(buyer.client.get("/ledger"), "items", ["ticket_id", "reason", "kind", "amount"])
+}
+
+pub fn total_of(buyer: Person) -> Text { buyer.client.get("/ledger").json_at("total") }
+
+// ## Members with contracts
+
 // Ann has 100 gallons from Acme at $3.00, and another 100 capped at $3.50.
 pub fn ann_and_acme() -> (Person, Person) {
   (ann, acme) = (member("ann"), dealer("acme"))
@@ -152,20 +166,24 @@ pub fn ann_and_acme() -> (Person, Person) {
   (ann, acme)
 }
 
-pub fn ledger_of(buyer: Person) -> List<Text> {
-  listed(buyer.client.get("/ledger"), "items", ["ticket_id", "reason", "kind", "amount"])
+// A ticket's day and gallons.
+pub type Fill = (Text, Volume)
+
+// In even weather, that's 5 gallons a day.
+pub const three_fills: List<Fill> = [("2026-11-07", 150), ("2026-12-07", 150), ("2027-01-06", 150)]
+
+// So is this, for a scene that stays in March.
+pub const fills_to_february: List<Fill> = [("2027-01-11", 100), ("2027-02-10", 150)]
+
+// A new member, who has a line of that many gallons fixed at $3.50, and has had those fills.
+pub fn member_with(name: Str, seller: Person, gallons: Volume, fills: [Fill] = []) -> Person {
+  buyer = member(name)
+  _ = created(add_line(buyer, seller, "fixed", gallons, 3.5))
+  for i, (day, delivered) in fills { _ = deliver(seller, buyer, "{name}{i + 1}", day, delivered) }
+  buyer
 }
 
-pub fn total_of(buyer: Person) -> Text { buyer.client.get("/ledger").json_at("total") }
-
-pub fn correct_price(by: TestClient, seller: Person, day: Str, price: Rate) -> Reply {
-  by.put("/dealers/{seller.id}/prices/{day}", json.object().put("price", price).finish())
-}
-
-pub fn invoice(seller: Person, number: Str, lines: [(Str, Basis, Volume, Usd)]) -> Reply {
-  items = lines.map(((ticket, basis, gallons, amount)) => Item { ticket, basis, gallons, amount })
-  send_invoice(seller, number, items)
-}
+// ## Invoices
 
 pub fn send_invoice(seller: Person, number: Str, items: [Item]) -> Reply {
   total = items.sum(item => item.amount)
@@ -173,11 +191,18 @@ pub fn send_invoice(seller: Person, number: Str, items: [Item]) -> Reply {
   seller.client.post("/invoices", body.finish())
 }
 
+pub fn invoice(seller: Person, number: Str, lines: [(Str, Basis, Volume, Usd)]) -> Reply {
+  items = lines.map(((ticket, basis, gallons, amount)) => Item { ticket, basis, gallons, amount })
+  send_invoice(seller, number, items)
+}
+
 pub fn verdict(reply: Reply) -> Text { reply.text_at("invoice.status") }
 
 pub fn uninvoiced(client: TestClient) -> List<Text> {
   listed(client.get("/uninvoiced"), "items", ["ticket", "basis", "gallons", "amount"])
 }
+
+// ## The date and the weather
 
 pub fn date(text: Str) -> Date { Date.parse(text) else panic("that's a date") }
 
@@ -201,6 +226,8 @@ pub fn after_a_cold_year(mean_f: Fahrenheit = 35) {
   in_january(mean_f)
   enter_temperatures("2026-01-01", "2026-09-30", mean_f)
 }
+
+// ## What's recorded about a tank
 
 // It has a place more than a reading may.
 pub type AnyPercent = Decimal(2)
