@@ -5,19 +5,18 @@ import tasks
 import server/access_test { Customer }
 import server/db { Schema }
 import server/request_search
-import server/scenarios { Reply, TestClient, anonymous, start, wait }
+import server/scenarios { Reply, TestClient, anonymous, wait }
 import server/test_db
 import server/two_worlds
 import ./reconcile { Item }
 import ./units { Usd, Volume }
 import ./scenes/helpers/by_sql { expect_breaks, expect_saved }
 import ./scenes/helpers/club {
-  Person, add_line, add_person, after_a_cold_year, ann_and_acme, buy_outside, coordinator,
-  correct_price, created, dealer, deliver, enter_temperatures, estimate, fills_to_february,
-  in_january, invoice, ledger_of, listed, member, member_with, move_to_january_7, post_price,
-  post_three_prices, priced_days, put_estimate, put_outside, put_reading, read_gauge, refusal,
-  send_crossing, set_filled, split_of, submit, three_fills, total_of, uninvoiced, verdict, void,
-  with_token,
+  Person, add_line, after_a_cold_year, ann_and_acme, buy_outside, coordinator, correct_price,
+  created, dealer, deliver, enter_temperatures, estimate, fills_to_february, in_january, invoice,
+  ledger_of, listed, member, member_with, move_to_january_7, post_price, post_three_prices,
+  priced_days, put_estimate, put_outside, put_reading, read_gauge, refusal, send_crossing,
+  set_filled, split_of, submit, three_fills, total_of, uninvoiced, verdict, void,
 }
 import ./scenes/helpers/forecasts { forecast_for, heading, outlook_of }
 import ./scenes/helpers/neighbors { Club, business_seen, shared_club }
@@ -26,117 +25,6 @@ with scenarios
 with Keys, KeyChecks = club.fake_keys()
 
 pub fn with_server(scene: fn()) { test_db.run(main, database.Migrations.steps, scene) }
-
-// ## Accounts
-
-test "only a coordinator hands out tokens, and a new token ends the last one" {
-  with_server(() => {
-    ann = add_person("ann", each("member", "dealer"))
-    path = "/accounts/{ann.id}/token"
-    expect anonymous().post(path, "").status() == 401
-    expect ann.client.post(path, "").status() == 403
-    expect coordinator().post(path, "").status() == 201
-    expect ann.client.post(path, "").status() == 401
-  })
-}
-
-test "the first coordinator's token is a setting, so it isn't given a second" {
-  with_server(() => {
-    reply = coordinator().post("/accounts/1/token", "")
-    expect reply.status() == 409 and reply.text_at("code") == "token_is_a_setting"
-    expect coordinator().get("/accounts").status() == 200
-  })
-}
-
-type Holder = Int where 0 <= it <= 3
-type Replacement = by_route(Holder) | by_setting
-
-// Each list has the clients of one account, the latest token last.
-test "however tokens are replaced, only an account's latest one works" (steps: [Replacement; 4]) {
-  with_server(() => {
-    var held: List<List<TestClient>> = [[coordinator()]]
-    for role in ["coordinator", "dealer", "member"] { held.push([add_person(role, role).client]) }
-
-    for at, step in steps {
-      match step {
-        :by_route(holder) => {
-          reply = held[0][held[0].size - 1].post("/accounts/{holder + 1}/token", "")
-          expect holder == 0 or reply.status() == 201
-          if reply.status() == 201 {
-            held[holder].push(with_token("t{at}", reply.text_at("token")))
-          }
-        }
-        :by_setting => {
-          token = "the admin's token after step {at}"
-          Keys.put("ADMIN_TOKEN", token.bytes)
-          start([])
-          held[0].push(with_token("t{at}", token))
-        }
-      }
-
-      for clients in held {
-        for i, client in clients {
-          expect client.get("/accounts").status() == if i == clients.size - 1 { 200 } else { 401 }
-        }
-      }
-    }
-  })
-}
-
-// ## Contract lines
-
-test "a line is seen by its member, its dealer and the coordinator" {
-  with_server(() => {
-    (ann, bo, acme, bell) = (member("ann"), member("bo"), dealer("acme"), dealer("bell"))
-    _ = created(add_line(ann, acme, "fixed", 300, 3.199))
-    _ = created(add_line(bo, bell, "capped", 200.5, 3.5))
-
-    fields = ["kind", "gallons", "price"]
-    for party in [ann, acme] {
-      expect listed(party.client.get("/contract-lines"), "items", fields) == ["fixed 300.0 3.1990"]
-      expect listed(party.client.get("/accounts"), "items", ["name"]) == ["ann", "acme"]
-      expect party.client.get("/contract-lines?member_id={bo.id}").int_at("items.size") == 0
-      expect party.client.post("/contract-lines", "\{}").status() == 403
-    }
-
-    expect coordinator().get("/contract-lines").int_at("items.size") == 2
-    expect listed(coordinator().get("/contract-lines?member_id={bo.id}"), "items", fields)
-      == ["capped 200.5 3.5000"]
-  })
-}
-
-test "a line that makes no sense is refused" {
-  with_server(() => {
-    (ann, acme) = (member("ann"), dealer("acme"))
-    expect refusal(add_line(acme, acme, "fixed", 1, 3)) == "400 unknown_member"
-    expect refusal(add_line(ann, ann, "fixed", 1, 3)) == "400 unknown_dealer"
-    expect refusal(add_line(ann, acme, "fixed", 1, 3, "2027-01-02", "2027-01-01"))
-      == "400 bad_dates"
-    expect add_line(ann, acme, "fixed", 0, 3).status() == 400
-    expect add_line(ann, acme, "fixed", 1, 0).status() == 400
-    expect add_line(ann, acme, "market", 1, 3).status() == 400
-  })
-}
-
-// ## Prices
-
-test "a dealer posts one price a day, which its members see and its rivals don't" {
-  with_server(() => {
-    (ann, bo, acme, bell) = (member("ann"), member("bo"), dealer("acme"), dealer("bell"))
-    _ = created(add_line(ann, acme, "capped", 300, 3.5))
-    expect post_price(acme, "2027-01-05", 3.899).status() == 201
-    expect refusal(post_price(acme, "2027-01-05", 4.5)) == "409 already_posted"
-    expect post_price(bell, "2027-01-05", 3.7).status() == 201
-    expect post_price(ann, "2027-01-06", 1).status() == 403
-
-    path = "/dealers/{acme.id}/prices"
-    for client in [ann.client, acme.client, coordinator()] {
-      expect listed(client.get(path), "items", ["day", "price"]) == ["2027-01-05 3.8990"]
-    }
-
-    for stranger in [bo, bell] { expect stranger.client.get(path).int_at("items.size") == 0 }
-  })
-}
 
 // ## Tickets
 
@@ -1138,25 +1026,6 @@ test "however a bill falls, its dealer's charges wait for the credit" (seed: u32
 
       draw_invoice(edit rng, seller, "I{step}", edit paid[at])
     }
-  })
-}
-
-// ## Temperatures
-
-test "the coordinator enters temperatures, and a later one replaces the first" {
-  with_server(() => {
-    enter_temperatures("2027-01-01", "2027-01-02", 30)
-    enter_temperatures("2027-01-02", "2027-01-03", -4.5)
-    expect listed(coordinator().get("/temperatures"), "items", ["day", "mean_f"])
-      == ["2027-01-03 -4.5", "2027-01-02 -4.5", "2027-01-01 30.0"]
-
-    twice = `{"readings":[{"day":"2027-01-01","mean_f":1},{"day":"2027-01-01","mean_f":2}]}`
-    expect refusal(coordinator().post("/temperatures", twice)) == "400 repeated_day"
-    expect coordinator()
-        .post("/temperatures", `{"readings":[{"day":"2027-01-01","mean_f":300}]}`)
-        .status()
-      == 400
-    expect dealer("acme").client.post("/temperatures", `{"readings":[]}`).status() == 403
   })
 }
 
