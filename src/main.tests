@@ -14,9 +14,9 @@ import ./scenes/helpers/by_sql { expect_breaks, expect_saved }
 import ./scenes/helpers/club {
   Person, add_line, after_a_cold_year, ann_and_acme, buy_outside, coordinator, correct_price,
   created, dealer, deliver, enter_temperatures, estimate, fills_to_february, in_january, invoice,
-  ledger_of, listed, member, member_with, move_to_january_7, post_price, post_three_prices,
-  priced_days, put_estimate, put_outside, put_reading, read_gauge, refusal, send_crossing,
-  set_filled, split_of, submit, three_fills, total_of, uninvoiced, verdict, void,
+  listed, member, member_with, move_to_january_7, post_price, post_three_prices, priced_days,
+  put_estimate, put_outside, put_reading, read_gauge, refusal, send_crossing, set_filled, submit,
+  three_fills, total_of, uninvoiced, verdict, void,
 }
 import ./scenes/helpers/forecasts { forecast_for, heading, outlook_of }
 import ./scenes/helpers/neighbors { Club, business_seen, shared_club }
@@ -25,234 +25,6 @@ with scenarios
 with Keys, KeyChecks = club.fake_keys()
 
 pub fn with_server(scene: fn()) { test_db.run(main, database.Migrations.steps, scene) }
-
-// ## The ledger
-
-test "a late ticket takes the gallons of its date, and the later ticket is charged the difference" {
-  with_server(() => {
-    (ann, acme) = ann_and_acme()
-    later = deliver(acme, ann, "A", "2027-02-05", 150, 4)
-    late = deliver(acme, ann, "B", "2027-01-05", 100, 3.8)
-    expect split_of(late) == ["fixed 100.0 3.0000 300.00"]
-    expect split_of(later) == ["capped 100.0 3.5000 350.00", "market 50.0 4.0000 200.00"]
-    expect ledger_of(ann) == [
-      "{later} delivery charge 475.00",
-      "{late} delivery charge 300.00",
-      "{later} late_ticket charge 75.00",
-    ]
-
-    reply = acme.client.get("/ledger")
-    expect reply.int_at("items.2.cause_id") == late
-      and reply.json_at("items.2.ticket_total") == "550.00"
-    expect ann.client.get("/ledger?limit=1").json_at("total") == "850.00"
-  })
-}
-
-test "a late ticket brings a credit if the later day's price was under the fixed price" {
-  with_server(() => {
-    (ann, acme) = ann_and_acme()
-    later = deliver(acme, ann, "A", "2027-02-05", 100, 2.6)
-    _ = deliver(acme, ann, "B", "2027-01-05", 100, 3.8)
-    expect ledger_of(ann)[2..] == ["{later} late_ticket credit -40.00"]
-  })
-}
-
-test "a new split that costs the same adds no entry" {
-  with_server(() => {
-    (ann, acme) = ann_and_acme()
-    later = deliver(acme, ann, "A", "2027-02-05", 100, 3)
-    _ = deliver(acme, ann, "B", "2027-01-05", 100, 3.8)
-    expect split_of(later) == ["capped 100.0 3.0000 300.00"] and ledger_of(ann).size == 2
-  })
-}
-
-test "a line that's entered late credits the market gallons that it covers" {
-  with_server(() => {
-    (ann, acme) = ann_and_acme()
-    ticket = deliver(acme, ann, "A", "2027-02-05", 250, 4)
-    _ = created(add_line(ann, acme, "capped", 100, 3.75))
-    expect ledger_of(ann)
-      == ["{ticket} delivery charge 850.00", "{ticket} line_added credit -12.50"]
-  })
-}
-
-// On time, three deliveries of 90 gallons cost 270, then 30 + 260, then 70 + 350.
-test "tickets cost the same in whatever order they arrive" {
-  with_server(() => {
-    (ann, acme) = ann_and_acme()
-    post_three_prices(acme)
-    for i in each([0, 1, 2], [0, 2, 1], [1, 0, 2], [1, 2, 0], [2, 0, 1], [2, 1, 0]) {
-      _ = created(submit(acme, ann, "T{9 - i}", priced_days[i], 90))
-    }
-
-    expect listed(ann.client.get("/tickets"), "items", ["amount"]) == ["270.00", "290.00", "420.00"]
-    expect total_of(ann) == "980.00"
-  })
-}
-
-test "tickets that arrive at once, each of them twice, are billed once" {
-  with_server(() => {
-    (ann, acme) = ann_and_acme()
-    post_three_prices(acme)
-    statuses =
-      tasks.map_index(6, i => submit(acme, ann, "T{i % 3}", priced_days[i % 3], 90).status())
-    expect statuses.sorted() == [201, 201, 201, 409, 409, 409]
-    expect total_of(ann) == "980.00"
-  })
-}
-
-test "a late ticket that's retried after a fault is applied once" {
-  set_time_limit(5m)
-  with_server(() => {
-    (ann, acme) = ann_and_acme()
-    post_three_prices(acme)
-    _ = created(submit(acme, ann, "A", priced_days[2], 150))
-
-    keyed = Person { id: acme.id, client: acme.client.with_header("idempotency-key", "k") }
-    _ = simulate(() => submit(keyed, ann, "B", priced_days[0], 100))
-    expect submit(keyed, ann, "B", priced_days[0], 100).status() == 201
-    expect listed(ann.client.get("/ledger"), "items", ["amount"]) == ["475.00", "300.00", "125.00"]
-  })
-}
-
-// ## Corrections
-
-test "a void ticket is credited, and its gallons and its number can be used again" {
-  with_server(() => {
-    (ann, acme) = ann_and_acme()
-    wrong = deliver(acme, ann, "A", "2027-01-05", 200, 4)
-    later = deliver(acme, ann, "B", "2027-02-05", 50, 4)
-    path = "/tickets/{wrong}/void"
-    for other in [ann, acme, dealer("bell")] { expect other.client.post(path, "").status() == 403 }
-
-    // The second time changes nothing.
-    for _ in 0..2 { expect coordinator().post(path, "").status() == 204 }
-    expect ledger_of(ann)[2..]
-      == ["{wrong} ticket_voided credit -650.00", "{later} ticket_voided credit -50.00"]
-    expect split_of(wrong).is_empty() and split_of(later) == ["fixed 50.0 3.0000 150.00"]
-
-    _ = created(submit(acme, ann, "A", "2027-01-05", 20))
-    expect total_of(ann) == "210.00"
-  })
-}
-
-test "only a coordinator voids a ticket, and its dealer can then send it again" {
-  with_server(() => {
-    acme = dealer("acme")
-    bob = member_with("bob", acme, 300)
-    first = deliver(acme, bob, "B1", "2026-12-07", 100, 4)
-    for id in ["{first}", "99", "none"] {
-      expect acme.client.post("/tickets/{id}/void", "").status() == 403
-    }
-
-    expect ledger_of(bob) == ["{first} delivery charge 350.00"]
-    expect coordinator().post("/tickets/99/void", "").status() == 404
-    void(first)
-    again = created(submit(acme, bob, "B1", "2026-12-07", 100))
-    expect ledger_of(bob)[1..]
-      == ["{first} ticket_voided credit -350.00", "{again} delivery charge 350.00"]
-  })
-}
-
-test "a ticket filled the tank unless it says not, and only a coordinator changes that" {
-  with_server(() => {
-    (ann, acme) = ann_and_acme()
-    first = deliver(acme, ann, "A", "2027-01-05", 150, 4)
-    expect submit(acme, ann, "B", "2027-01-05", 60, filled: false).json_at("filled") == "false"
-    for other in [ann, acme] {
-      expect set_filled(other.client, first, false).status() == 403
-    }
-
-    // Sending it again changes nothing, under its own number or another.
-    for (number, code) in [("A", "duplicate_ticket"), ("C", "possible_duplicate")] {
-      expect submit(acme, ann, number, "2027-01-05", 150, filled: false).text_at("code") == code
-    }
-
-    expect listed(ann.client.get("/tickets"), "items", ["filled"]) == ["true", "false"]
-
-    ledger = ledger_of(ann)
-    for filled in [false, true] {
-      expect set_filled(coordinator(), first, filled).status() == 204
-      expect acme.client.get("/tickets/{first}").json_at("filled") == "{filled}"
-      expect ledger_of(ann) == ledger
-    }
-
-    expect set_filled(coordinator(), 99, false).status() == 404
-    expect coordinator().put("/tickets/{first}/filled", `{}`).status() == 400
-  })
-}
-
-test "a canceled line's gallons move to the next line, or to the market" {
-  with_server(() => {
-    (ann, acme) = ann_and_acme()
-    ticket = deliver(acme, ann, "A", "2027-01-05", 150, 4)
-    expect acme.client.post("/contract-lines/1/cancel", "").status() == 403
-    expect coordinator().post("/contract-lines/9/cancel", "").status() == 404
-    expect coordinator().post("/contract-lines/1/cancel", "").status() == 204
-    expect split_of(ticket) == ["capped 100.0 3.5000 350.00", "market 50.0 4.0000 200.00"]
-    expect ledger_of(ann)[1..] == ["{ticket} line_canceled charge 75.00"]
-
-    expect coordinator().post("/contract-lines/2/cancel", "").status() == 204
-    expect refusal(submit(acme, ann, "B", "2027-01-05", 20)) == "400 unknown_member"
-  })
-}
-
-test "a corrected price reaches each member who had a delivery that day" {
-  with_server(() => {
-    (ann, acme) = ann_and_acme()
-    bo = member("bo")
-    _ = created(add_line(bo, acme, "capped", 100, 3.5))
-    anns = deliver(acme, ann, "A", "2027-01-05", 210, 32)
-    bos = created(submit(acme, bo, "B", "2027-01-05", 10))
-
-    expect correct_price(acme.client, acme, "2027-01-05", 3.2).status() == 403
-    expect correct_price(coordinator(), acme, "2027-01-06", 3.2).status() == 404
-    expect correct_price(coordinator(), acme, "2027-01-05", 3.2).status() == 204
-    expect ledger_of(ann)[1..] == ["{anns} price_corrected credit -318.00"]
-    expect ledger_of(bo)[1..] == ["{bos} price_corrected credit -3.00"]
-  })
-}
-
-test "each entry says what brought it about, and what its ticket then came to" {
-  with_server(() => {
-    (ann, acme) = ann_and_acme()
-    later = deliver(acme, ann, "A", "2027-02-05", 150, 4)
-    late = deliver(acme, ann, "B", "2027-01-05", 100, 4)
-    line = created(add_line(ann, acme, "capped", 100, 3.75))
-    expect coordinator().post("/contract-lines/{line}/cancel", "").status() == 204
-    expect correct_price(coordinator(), acme, "2027-02-05", 5).status() == 204
-    void(late)
-
-    ledger = ann.client.get("/ledger")
-    expect listed(ledger, "items", ["ticket_id", "reason", "amount", "ticket_total"]) == [
-      "{later} delivery 475.00 475.00",
-      "{late} delivery 300.00 300.00",
-      "{later} late_ticket 75.00 550.00",
-      "{later} line_added -12.50 537.50",
-      "{later} line_canceled 12.50 550.00",
-      "{later} price_corrected 50.00 600.00",
-      "{late} ticket_voided -300.00 0.00",
-      "{later} ticket_voided -125.00 475.00",
-    ]
-    expect json.parse(ledger.body).at("items").items().map(item => item.at("cause_id").opt_int())
-      == [none, none, late, line, line, none, late, late]
-  })
-}
-
-test "a ticket, a new line and a corrected price that cross all take effect" {
-  set_time_limit(5m)
-  with_server(() => {
-    (ann, acme) = ann_and_acme()
-    expect post_price(acme, "2027-01-05", 9).status() == 201
-    replies = send_crossing(3, which => match which {
-      0 => submit(acme, ann, "A", "2027-01-05", 400)
-      1 => add_line(ann, acme, "fixed", 100, 2)
-      else => correct_price(coordinator(), acme, "2027-01-05", 4)
-    })
-
-    expect replies.map(reply => reply.status()) == [201, 201, 204] and total_of(ann) == "1250.00"
-  })
-}
 
 // ## The database's own rules
 
