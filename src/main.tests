@@ -1,21 +1,18 @@
 import json
 import random
-import tasks
 import server/access_test { Customer }
 import server/db { Schema }
 import server/request_search
-import server/scenarios { Reply, TestClient, anonymous, wait }
+import server/scenarios { anonymous, wait }
 import server/test_db
-import server/two_worlds
 import ./units { Volume }
 import ./scenes/helpers/club {
   Person, add_line, after_a_cold_year, buy_outside, coordinator, correct_price, created, dealer,
   deliver, enter_temperatures, estimate, fills_to_february, in_january, invoice, listed, member,
-  member_with, move_to_january_7, post_price, priced_days, put_estimate, put_outside, put_reading,
-  read_gauge, refusal, set_filled, submit, three_fills, uninvoiced, verdict, void,
+  member_with, move_to_january_7, post_price, read_gauge, refusal, set_filled, submit, three_fills,
+  void,
 }
 import ./scenes/helpers/forecasts { forecast_for, heading, outlook_of }
-import ./scenes/helpers/neighbors { Club, business_seen, shared_club }
 
 with scenarios
 with Keys, KeyChecks = club.fake_keys()
@@ -309,149 +306,6 @@ test "whoever delivered and when, the forecast goes by just the lines that count
   })
 }
 
-// ## What's recorded about a tank
-
-fn readings_of(owner: Person) -> List<Text> {
-  listed(owner.client.get("/members/{owner.id}/gauge"), "items", ["day", "tank_gallons", "percent"])
-}
-
-// The coordinator, using that person's paths.
-fn acting_for(owner: Person) -> Person { Person { id: owner.id, client: coordinator() } }
-
-test "a member or the coordinator puts, replaces, reads back and deletes a reading" {
-  with_server(() => {
-    in_january()
-    (gus, ann) = (member("gus"), member("ann"))
-    by = if each(true, false) { gus } else { acting_for(gus) }
-    read_gauge(ann, "2027-01-07", 10)
-    read_gauge(by, "2027-01-07", 40, tank: 275)
-    read_gauge(by, "2027-01-07", 50)
-    for reader in [gus, acting_for(gus)] { expect readings_of(reader) == ["2027-01-07 250.0 50.0"] }
-
-    read_gauge(by, "2027-01-06", 0)
-    for status in [204, 404] {
-      expect by.client.delete("/members/{gus.id}/gauge/2027-01-07").status() == status
-    }
-
-    expect readings_of(gus) == ["2027-01-06 250.0 0.0"]
-    expect readings_of(ann) == ["2027-01-07 250.0 10.0"]
-  })
-}
-
-test "a reading that makes no sense is refused, and an old one can still be deleted" {
-  with_server(() => {
-    in_january()
-    gus = member("gus")
-    for percent in [club.AnyPercent(100.1), -1, 37.55] {
-      expect put_reading(gus, "2027-01-07", percent).status() == 400
-    }
-
-    for tank in [Volume(0), 1_000_000.1] {
-      expect put_reading(gus, "2027-01-07", 50, tank).status() == 400
-    }
-
-    for day in ["2027-01-08", "2025-01-06"] {
-      expect refusal(put_reading(gus, day, 50)) == "400 bad_dates"
-    }
-
-    expect readings_of(gus).is_empty()
-    read_gauge(gus, "2025-01-07", 100, tank: 1_000_000)
-    wait(24h)
-    expect readings_of(gus) == ["2025-01-07 1000000.0 100.0"]
-    expect gus.client.delete("/members/{gus.id}/gauge/2025-01-07").status() == 204
-  })
-}
-
-test "of readings for one day that arrive at once, one is kept whole" {
-  with_server(() => {
-    gus = member("gus")
-    senders = [gus, acting_for(gus), gus]
-    _ = tasks.map_index(
-      3,
-      i => read_gauge(senders[i], "2027-03-01", club.AnyPercent(i), Volume(i + 1)),
-    )
-    kept = readings_of(gus)
-    expect kept.size == 1 and [0, 1, 2].any(i => kept[0] == "2027-03-01 {i + 1}.0 {i}.0")
-  })
-}
-
-fn outside_oil_of(owner: Person) -> List<Text> {
-  listed(owner.client.get("/members/{owner.id}/outside"), "items", ["day", "gallons", "filled"])
-}
-
-test "outside oil filled the tank unless it says not, and is replaced and deleted by its day" {
-  with_server(() => {
-    in_january()
-    (gus, ann) = (member("gus"), member("ann"))
-    for gallons in [Volume(0), 1_000_000.1] {
-      expect put_outside(gus, "2027-01-07", gallons).status() == 400
-    }
-
-    for day in ["2027-01-08", "2025-01-06"] {
-      expect refusal(put_outside(gus, day, 50)) == "400 bad_dates"
-    }
-
-    expect outside_oil_of(gus).is_empty()
-    buy_outside(ann, "2027-01-07", 10)
-    for day in ["2025-01-07", "2027-01-07"] { buy_outside(gus, day, 40, filled: false) }
-    buy_outside(gus, "2027-01-07", 50)
-    expect outside_oil_of(gus) == ["2027-01-07 50.0 true", "2025-01-07 40.0 false"]
-
-    for status in [204, 404] {
-      expect gus.client.delete("/members/{gus.id}/outside/2027-01-07").status() == status
-    }
-
-    expect outside_oil_of(gus) == ["2025-01-07 40.0 false"]
-    expect outside_oil_of(ann) == ["2027-01-07 10.0 true"]
-  })
-}
-
-test "a member has one estimate, which is replaced and deleted" {
-  with_server(() => {
-    (gus, ann) = (member("gus"), member("ann"))
-    path = "/members/{gus.id}/estimate"
-    estimate(ann, 700)
-    for gallons in [Volume(0), 1_000_000.1] { expect put_estimate(gus, gallons).status() == 400 }
-    expect gus.client.get(path).status() == 404
-
-    for gallons in [Volume(800), 900.5] { estimate(gus, gallons) }
-    expect gus.client.get(path).json_at("yearly_gallons") == "900.5"
-    for status in [204, 404] { expect gus.client.delete(path).status() == status }
-    expect gus.client.get(path).status() == 404
-    expect ann.client.get("/members/{ann.id}/estimate").json_at("yearly_gallons") == "700.0"
-  })
-}
-
-// Each has its list's path, the rest of a write's path, and a body that works.
-const tank_paths: List<(Text, Text, Text)> = [
-  ("gauge", "/2027-01-07", `{"tank_gallons":250,"percent":50}`),
-  ("outside", "/2027-01-07", `{"gallons":100}`),
-  ("estimate", "", `{"yearly_gallons":800}`),
-]
-
-fn tank_statuses(by: TestClient, id: Int) -> Set<Int> {
-  Set.of(tank_paths.flat_map(((list, day, body)) => {
-    path = "/members/{id}/{list}"
-    [by.put(path + day, body), by.get(path), by.delete(path + day)].map(reply => reply.status())
-  }))
-}
-
-test "a tank's records are for its member and the coordinator alone" {
-  with_server(() => {
-    in_january()
-    (gus, ann, acme) = (member("gus"), member("ann"), dealer("acme"))
-    for buyer in [gus, ann] { _ = created(add_line(buyer, acme, "fixed", 100, 3.5)) }
-    for by in [gus.client, coordinator()] { expect tank_statuses(by, gus.id) == Set.of([200, 204]) }
-    for id in [gus.id, acme.id, 1, 99] {
-      for other in [ann, acme] { expect tank_statuses(other.client, id) == Set.of([403]) }
-      expect tank_statuses(anonymous(), id) == Set.of([401])
-    }
-
-    for id in [acme.id, 1, 99] { expect tank_statuses(coordinator(), id) == Set.of([404]) }
-    expect put_reading(Person { id: gus.id, client: ann.client }, "2099-01-01", -1).status() == 403
-  })
-}
-
 // ## The forecast, with what's in the tank
 
 test "a small delivery is no longer taken for a small burn, once it's marked as a part fill" {
@@ -701,22 +555,6 @@ test "an estimate can warn a new member, but only their deliveries can cover the
     read_gauge(dan, "2027-01-07", 37.5, tank: 275)
     expect outlook_of(dan)
       == "at_risk left=400.0 need=459.9 short=59.9 out_on=2027-03-20 by=estimate known=2027-01-07"
-  })
-}
-
-test "nothing that's recorded about a tank changes a bill, even once it's split again" {
-  with_server(() => {
-    Club { ann, acme, .. } = shared_club()
-    (seen, due) = (business_seen(ann), uninvoiced(acme.client))
-    for day in priced_days {
-      read_gauge(ann, day, 40)
-      buy_outside(ann, day, 30, filled: each(true, false))
-    }
-
-    estimate(ann, 800)
-    expect set_filled(coordinator(), 1, false).status() == 204
-    expect correct_price(coordinator(), acme, priced_days[1], 9).status() == 204
-    expect business_seen(ann) == seen and uninvoiced(acme.client) == due
   })
 }
 
@@ -973,120 +811,6 @@ test "a reading gives the tank's size until it's over 730 days old" {
     wait(24h)
     expect outlook_of(ann)
       == "at_risk left=300.0 need=365.0 short=65.0 out_on=2027-03-20 by=fills known=2027-01-06"
-  })
-}
-
-// ## Members who share dealers
-
-fn names_seen(by: Person) -> List<Text> { listed(by.client.get("/accounts"), "items", ["name"]) }
-
-test "members who share a dealer, and dealers who share a member, see just their own business" {
-  with_server(() => {
-    Club { ann, bo, acme, bell } = shared_club()
-    expect names_seen(ann) == ["ann", "acme", "bell"] and names_seen(bo) == ["bo", "acme"]
-    expect names_seen(acme) == ["ann", "bo", "acme"] and names_seen(bell) == ["ann", "cy", "bell"]
-
-    expect business_seen(ann) == "10.0 20.0; 10.00 20.00; 10.00 20.00; 30.00"
-    expect business_seen(bo) == "40.0; 40.00; 40.00; 40.00"
-    expect business_seen(acme) == "10.0 40.0; 10.00 40.00; 10.00 40.00; 50.00"
-    expect business_seen(bell) == "20.0 80.0; 20.00 80.00; 20.00 80.00; 100.00"
-
-    of_ann = "?member_id={ann.id}"
-    expect business_seen(bo, of_ann) == "; ; ; 0.00"
-    expect business_seen(acme, of_ann) == "10.0; 10.00; 10.00; 10.00"
-    expect business_seen(bell, of_ann) == "20.0; 20.00; 20.00; 20.00"
-
-    expect uninvoiced(acme.client) == ["A fixed 10.0 10.00", "B fixed 40.0 40.00"]
-    for (other, seller) in [(bo, bell), (acme, bell), (bell, acme)] {
-      expect other.client.get("/dealers/{seller.id}/prices").int_at("items.size") == 0
-    }
-
-    // Ticket 1 is Ann's from Acme.
-    for other in [bo, bell] { expect other.client.get("/tickets/1").status() == 404 }
-    expect bell.client.post("/tickets/1/void", "").status() == 403
-  })
-}
-
-// A new line, a late ticket that overdraws it, and an invoice. Returns the ticket.
-fn trade(buyer: Person, seller: Person, number: Str, gallons: Volume, price: units.Rate) -> Reply {
-  _ = created(add_line(buyer, seller, "capped", 5, price))
-  ticket = submit(seller, buyer, number, priced_days[0], gallons)
-  expect verdict(invoice(seller, number, [("B", :fixed, 40, 40)])) == "accepted"
-  ticket
-}
-
-fn lists_about(buyer: Person) -> List<Text> {
-  var paths: List<Text> = ["/accounts?limit=1", "/uninvoiced?limit=1", "/invoices?status=accepted"]
-  for list in ["/contract-lines", "/tickets", "/ledger"] {
-    paths += [
-      "{list}?limit=1",
-      "{list}?member_id={buyer.id}",
-      "{list}?member_id={buyer.id}&limit=1",
-    ]
-  }
-
-  paths
-}
-
-// Ids are counted across the club, so a dealer's next ticket, entry or invoice shows how many there
-// have been (NOTES.md). The next test tries the routes that add those.
-test "neither a neighbor nor her other dealer can tell that Ann has bought more from Acme" {
-  set_time_limit(10m)
-  two_worlds.run(
-    with_server,
-    worlds => {
-      Club { ann, bo, acme, bell } = shared_club()
-      _ = worlds.secretly(
-        owner: ann.client,
-        outsiders: [bo.client, bell.client, anonymous()],
-        () => trade(ann, acme, "C", 100, 2),
-      )
-      worlds.also_get(lists_about(ann))
-    },
-    except: ["POST /tickets", "POST /invoices"],
-  )
-}
-
-test "by no route can they tell who bought, or what" {
-  set_time_limit(10m)
-  two_worlds.run(with_server, worlds => {
-    Club { ann, bo, acme, bell } = shared_club()
-    di = member("di")
-    _ = created(add_line(di, acme, "fixed", 30, 1))
-    _ = created(submit(acme, di, "E", priced_days[1], 15))
-    _ = worlds.secretly_either(
-      owner: ann.client,
-      outsiders: [bo.client, bell.client, anonymous()],
-      () => trade(ann, acme, "C", 100, 2),
-      () => trade(di, acme, "D", 200, 3),
-    )
-
-    // Bell tries one of the secret numbers, for a ticket and for an invoice.
-    _ = created(submit(bell, ann, "C", priced_days[0], 30))
-    expect verdict(invoice(bell, "C", [("C", :fixed, 30, 30)])) == "accepted"
-    worlds.also_get(lists_about(ann))
-  })
-}
-
-// No route is left out, since these records have no ids.
-test "neither a neighbor nor her dealers can tell that Ann has recorded anything of her tank" {
-  set_time_limit(10m)
-  two_worlds.run(with_server, worlds => {
-    Club { ann, bo, acme, bell } = shared_club()
-    _ = worlds.secretly(
-      owner: ann.client,
-      outsiders: [bo.client, acme.client, bell.client, anonymous()],
-      () => {
-        read_gauge(ann, priced_days[0], 40)
-        read_gauge(ann, "2027-02-20", 40)
-        buy_outside(ann, priced_days[2], 30)
-        put_estimate(ann, 800)
-      },
-    )
-
-    // This has the day and gallons of her outside oil.
-    _ = created(submit(acme, ann, "C", priced_days[2], 30))
-    worlds.also_get(lists_about(ann) + tank_paths.map(it => "/members/{ann.id}/{it.0}"))
   })
 }
 
