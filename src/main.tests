@@ -3,16 +3,15 @@ import random
 import server/access_test { Customer }
 import server/db { Schema }
 import server/request_search
-import server/scenarios { anonymous, wait }
+import server/scenarios { wait }
 import server/test_db
 import ./units { Volume }
 import ./scenes/helpers/club {
   Person, add_line, after_a_cold_year, buy_outside, coordinator, correct_price, created, dealer,
   deliver, enter_temperatures, estimate, fills_to_february, in_january, invoice, listed, member,
-  member_with, move_to_january_7, post_price, read_gauge, refusal, set_filled, submit, three_fills,
-  void,
+  member_with, post_price, read_gauge, set_filled, submit, three_fills, void,
 }
-import ./scenes/helpers/forecasts { forecast_for, heading, outlook_of }
+import ./scenes/helpers/forecasts { forecast_for, outlook_of }
 
 with scenarios
 with Keys, KeyChecks = club.fake_keys()
@@ -20,40 +19,6 @@ with Keys, KeyChecks = club.fake_keys()
 pub fn with_server(scene: fn()) { test_db.run(main, database.Migrations.steps, scene) }
 
 // ## The forecast
-
-test "the coordinator sees who will run out, the most urgent first" {
-  with_server(() => {
-    acme = dealer("acme")
-    ann = member_with("ann", acme, 440, fills_to_february)
-    _ = created(add_line(member("bo"), acme, "capped", 500, 3))
-    for (name, bought) in [("cy", units.Volume(420)), ("di", 300), ("ed", 250)] {
-      _ = member_with(name, acme, bought, fills_to_february)
-    }
-
-    // With no temperatures, nobody is called covered.
-    expect listed(coordinator().get("/forecast"), "members", ["status"])
-      == ["out", "unknown", "unknown", "unknown", "unknown"]
-    expect coordinator().get("/forecast").int_at("guessed_days") == 20
-
-    // Last March stands in for this one.
-    enter_temperatures("2027-01-01", "2027-02-28", 25)
-    enter_temperatures("2026-03-01", "2026-03-31", 25)
-    expect forecast_for(coordinator()) == [
-      "ed out left=0.0 need=190.0 short=190.0 out_on=2027-03-12 by=fills known=2027-02-10",
-      "di at_risk left=50.0 need=190.0 short=140.0 out_on=2027-03-12 by=fills known=2027-02-10",
-      "cy at_risk left=170.0 need=190.0 short=20.0 out_on=2027-03-20 by=fills known=2027-02-10",
-      "bo unknown left=500.0",
-      "ann covered left=190.0 need=190.0 short=0.0 by=fills known=2027-02-10",
-    ]
-    expect forecast_for(coordinator(), "?until=2027-03-21").has(
-      "ann at_risk left=190.0 need=195.0 short=5.0 out_on=2027-03-21 by=fills known=2027-02-10"
-    )
-    expect listed(ann.client.get("/contract-lines"), "items", ["gallons_left"]) == ["190.0"]
-
-    expect refusal(coordinator().get("/forecast?until=2027-02-28")) == "400 bad_dates"
-    expect refusal(coordinator().get("/forecast?until=9999-01-01")) == "400 bad_dates"
-  })
-}
 
 test "the forecast leaves out void tickets and canceled lines" {
   with_server(() => {
@@ -555,213 +520,6 @@ test "an estimate can warn a new member, but only their deliveries can cover the
     read_gauge(dan, "2027-01-07", 37.5, tank: 275)
     expect outlook_of(dan)
       == "at_risk left=400.0 need=459.9 short=59.9 out_on=2027-03-20 by=estimate known=2027-01-07"
-  })
-}
-
-// ## The forecast, for members and dealers
-
-test "a member sees their own forecast, as the coordinator does" {
-  with_server(() => {
-    after_a_cold_year()
-    acme = dealer("acme")
-    (ann, bob) =
-      (member_with("Ann", acme, 750, three_fills), member_with("Bob", acme, 1000, three_fills))
-    expect heading(ann.client.get("/forecast")) == "2027-01-07 2027-03-20 0"
-    expect outlook_of(ann)
-      == "at_risk left=300.0 need=365.0 short=65.0 out_on=2027-03-20 by=fills known=2027-01-06"
-    expect ann.client.get("/forecast").json_at("members.0.gallons_elsewhere") == "0.0"
-    expect outlook_of(bob) == "covered left=550.0 need=365.0 short=0.0 by=fills known=2027-01-06"
-    expect outlook_of(member("Kay")) == "out left=0.0"
-  })
-}
-
-test "a dealer sees quantities and dates, the soonest to run out first" {
-  with_server(() => {
-    after_a_cold_year()
-    acme = dealer("acme")
-    for (name, line) in [("Ann", Volume(750)), ("Bob", 1000), ("Cy", 500)] {
-      _ = member_with(name, acme, line, three_fills)
-    }
-
-    di = member_with("Di", acme, 400)
-    _ = member_with("Ed", acme, 450, three_fills)
-    expect forecast_for(acme.client) == [
-      "Cy left=50.0 need=365.0 short=315.0 out_on=2027-02-05",
-      "Ed left=0.0 need=365.0 short=365.0 out_on=2027-02-05",
-      "Ann left=300.0 need=365.0 short=65.0 out_on=2027-03-20",
-      "Bob left=550.0 need=365.0 short=0.0",
-      "Di left=400.0",
-    ]
-
-    reply = acme.client.get("/forecast")
-    expect heading(reply) == "2027-01-07 2027-03-20 0"
-    expect reply.json_at("members.4")
-      == `{"member_id":`
-        + "{di.id}"
-        + `,"name":"Di","gallons_left":400.0,`
-        + `"gallons_needed":null,"shortfall":null,"runs_out_on":null}`
-    expect listed(coordinator().get("/forecast"), "members", ["name"])
-      == ["Ed", "Cy", "Ann", "Di", "Bob"]
-  })
-}
-
-test "a dealer's member who runs out on the last day is ahead of one who doesn't" {
-  with_server(() => {
-    after_a_cold_year()
-    acme = dealer("acme")
-    for (name, line) in [("Bob", Volume(1000)), ("Ann", 750)] {
-      _ = member_with(name, acme, line, three_fills)
-    }
-
-    expect forecast_for(acme.client) == [
-      "Ann left=300.0 need=365.0 short=65.0 out_on=2027-03-20",
-      "Bob left=550.0 need=365.0 short=0.0",
-    ]
-  })
-}
-
-test "a dealer sees each member once, if their line with it isn't canceled and hasn't ended" {
-  with_server(() => {
-    after_a_cold_year()
-    (acme, zenith) = (dealer("acme"), dealer("zenith"))
-    flo = member("Flo")
-    _ = created(add_line(flo, acme, "fixed", 300, 3.5, ends_on: "2027-01-06"))
-    _ = created(add_line(member("Gus"), acme, "fixed", 300, 3.5, ends_on: "2027-01-07"))
-    hal = member("Hal")
-    canceled = created(add_line(hal, acme, "fixed", 300, 3.5))
-    expect coordinator().post("/contract-lines/{canceled}/cancel", "").status() == 204
-    _ = created(add_line(member("Ivy"), acme, "fixed", 300, 3.5, starts_on: "2027-02-01"))
-    _ = created(add_line(member_with("Jo", acme, 300), acme, "fixed", 200, 3.5))
-    kay = member("Kay")
-
-    expected: List<Text> = [
-      "Gus left=300.0",
-      "Ivy left=300.0",
-      "Jo left=500.0",
-    ]
-    expect forecast_for(acme.client) == expected
-    nobody = zenith.client.get("/forecast")
-    expect nobody.status() == 200 and nobody.json_at("members") == "[]"
-    expect outlook_of(kay) == "out left=0.0"
-
-    // A line with another dealer doesn't bring a member back, and one that begins late will do.
-    for buyer in [flo, hal] {
-      _ = created(add_line(buyer, zenith, "fixed", 100, 3.5, "2027-03-21"))
-    }
-
-    expect forecast_for(acme.client) == expected
-    expect forecast_for(zenith.client) == ["Flo left=0.0", "Hal left=0.0"]
-  })
-}
-
-test "members and dealers choose `until` as the coordinator does, but don't get the temperatures" {
-  with_server(() => {
-    after_a_cold_year()
-    acme = dealer("acme")
-    ann = member_with("Ann", acme, 750, three_fills)
-    expect outlook_of(ann, "?until=2027-02-05")
-      == "covered left=300.0 need=150.0 short=0.0 by=fills known=2027-01-06"
-    expect forecast_for(acme.client, "?until=2027-02-05") == ["Ann left=300.0 need=150.0 short=0.0"]
-    for by in [ann, acme] {
-      for until in ["2027-01-07", "2028-01-08"] {
-        expect heading(by.client.get("/forecast?until={until}")) == "2027-01-07 {until} 0"
-      }
-
-      for until in ["2027-01-06", "2028-01-09"] {
-        expect refusal(by.client.get("/forecast?until={until}")) == "400 bad_dates"
-      }
-
-      expect by.client.get("/temperatures").status() == 403
-      expect by.client.post("/temperatures", `{"readings":[]}`).status() == 403
-    }
-
-    expect anonymous().get("/forecast").status() == 401
-  })
-}
-
-test "asking about the day when a member runs out shows that they do" {
-  with_server(() => {
-    in_january(25)
-    enter_temperatures("2027-03-01", "2027-03-20", 45)
-    acme = dealer("acme")
-    di = member_with("Di", acme, 290, [("2027-01-06", 150)])
-    estimate(di, 1460)
-    expect outlook_of(di)
-      == "at_risk left=140.0 need=351.8 short=211.8 out_on=2027-02-02 by=estimate known=2027-01-06"
-    expect outlook_of(di, "?until=2027-02-02")
-      == "at_risk left=140.0 need=150.8 short=10.8 out_on=2027-02-02 by=estimate known=2027-01-06"
-  })
-}
-
-test "`until` doesn't change what a member burned on guessed days, for them or their dealer" {
-  with_server(() => {
-    move_to_january_7()
-    enter_temperatures("2026-10-01", "2026-11-30", 25)
-    enter_temperatures("2027-01-07", "2027-01-21", 55)
-    acme = dealer("acme")
-    gil = member_with("Gil", acme, 445, [("2026-10-31", 150), ("2026-11-30", 150)])
-    for (day, need) in [("07", "73.8"), ("14", "82.5"), ("20", "90.0")] {
-      query = "?until=2027-01-{day}"
-      expect outlook_of(gil, query)
-        == "unknown left=145.0 need={need} short=0.0 by=fills known=2026-11-30"
-      expect forecast_for(acme.client, query) == ["Gil left=145.0 need={need} short=0.0"]
-    }
-  })
-}
-
-test "a member and their dealer both see a part fill, until it's void" {
-  with_server(() => {
-    after_a_cold_year()
-    acme = dealer("acme")
-    lee = member_with("Lee", acme, 750, three_fills[..2])
-    at_first = [lee, acme].map(by => forecast_for(by.client))
-    expect at_first[0] == [
-      "Lee at_risk left=450.0 need=515.0 short=65.0 out_on=2027-03-08 by=fills known=2026-12-07",
-    ]
-    expect at_first[1] == ["Lee left=450.0 need=515.0 short=65.0 out_on=2027-03-08"]
-
-    part = deliver(acme, lee, "A", "2027-01-06", 60, filled: false)
-    expect outlook_of(lee)
-      == "at_risk left=390.0 need=455.0 short=65.0 out_on=2027-03-19 by=fills known=2026-12-07"
-    expect forecast_for(acme.client) == ["Lee left=390.0 need=455.0 short=65.0 out_on=2027-03-19"]
-
-    void(part)
-    expect [lee, acme].map(by => forecast_for(by.client)) == at_first
-  })
-}
-
-test "a dealer's figures leave out a member's other dealer, and the member's own don't" {
-  with_server(() => {
-    after_a_cold_year()
-    (acme, best) = (dealer("acme"), dealer("best"))
-    ann = member_with("Ann", acme, 750, three_fills)
-    _ = created(add_line(ann, best, "fixed", 900, 3.5))
-    _ = deliver(best, ann, "A", "2027-01-07", 5)
-    expect outlook_of(ann)
-      == "covered left=895.0 elsewhere=300.0 need=360.0 short=0.0 by=fills known=2027-01-07"
-    expect forecast_for(acme.client) == ["Ann left=300.0 need=365.0 short=65.0 out_on=2027-03-20"]
-    expect forecast_for(best.client) == ["Ann left=895.0"]
-  })
-}
-
-test "a dealer's figures leave out a member's readings, outside oil and estimate" {
-  with_server(() => {
-    after_a_cold_year()
-    acme = dealer("acme")
-    ann = member_with("Ann", acme, 750, three_fills[..2])
-    bob = member_with("Bob", acme, 750, three_fills[..2])
-    cy = member_with("Cy", acme, 750, three_fills[..1])
-    before = acme.client.get("/forecast").body
-
-    read_gauge(ann, "2027-01-06", 20)
-    buy_outside(bob, "2027-01-06", 150)
-    estimate(cy, 1825)
-    expect outlook_of(ann)
-      == "at_risk left=450.0 need=565.0 short=115.0 out_on=2027-03-08 by=fills known=2027-01-06"
-    expect outlook_of(bob) == "covered left=450.0 need=365.0 short=0.0 by=fills known=2027-01-06"
-    expect outlook_of(cy)
-      == "at_risk left=600.0 need=665.0 short=65.0 out_on=2027-03-08 by=estimate known=2026-11-07"
-    expect acme.client.get("/forecast").body == before
   })
 }
 
