@@ -1,3 +1,4 @@
+// The scenes that try every route. Those for each subject are in src/scenes.
 import server/access_test { Customer }
 import server/db { Schema }
 import server/request_search
@@ -13,8 +14,6 @@ with scenarios
 with Keys, KeyChecks = club.fake_keys()
 
 pub fn with_server(scene: fn()) { test_db.run(main, database.Migrations.steps, scene) }
-
-// ## Every route
 
 // A member and their own dealer. The lists have two pages, so that the test has a cursor to try.
 fn set_up_customer(name: Str) -> Customer {

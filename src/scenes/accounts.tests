@@ -1,4 +1,5 @@
 // Accounts and their tokens.
+import json
 import keys { KeyChecks }
 import server/scenarios { TestClient, anonymous, start }
 import ../main { with_server }
@@ -6,6 +7,15 @@ import ./helpers/club { add_person, coordinator, with_token }
 
 with scenarios
 with Keys, KeyChecks = club.fake_keys()
+
+test "a name has 1 to 100 characters, however many bytes they take" {
+  with_server(() => {
+    for (count, status) in [(100, 201), (101, 400), (0, 400)] {
+      body = json.object().put("name", "\u{e9}".repeat(count)).put("role", "member").finish()
+      expect coordinator().post("/accounts", body).status() == status
+    }
+  })
+}
 
 test "only a coordinator hands out tokens, and a new token ends the last one" {
   with_server(() => {

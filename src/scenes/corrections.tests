@@ -3,10 +3,11 @@ import keys { KeyChecks }
 import server/scenarios
 import ../main { with_server }
 import ./helpers/club {
-  add_line, ann_and_acme, coordinator, correct_price, created, dealer, deliver, ledger_of, listed,
-  member, member_with, post_price, refusal, send_crossing, set_filled, split_of, submit, total_of,
-  void,
+  add_line, after_a_cold_year, ann_and_acme, coordinator, correct_price, created, dealer, deliver,
+  ledger_of, listed, member, member_with, post_price, refusal, send_crossing, set_filled, split_of,
+  submit, total_of, void,
 }
+import ./helpers/forecasts { forecast_for }
 
 with scenarios
 with Keys, KeyChecks = club.fake_keys()
@@ -88,6 +89,26 @@ test "a canceled line's gallons move to the next line, or to the market" {
 
     expect coordinator().post("/contract-lines/2/cancel", "").status() == 204
     expect refusal(submit(acme, ann, "B", "2027-01-05", 20)) == "400 unknown_member"
+  })
+}
+
+test "a canceled line's member and dealer still see it and each other, but not in a forecast" {
+  with_server(() => {
+    after_a_cold_year()
+    zenith = dealer("Zenith")
+    cy = member_with("Cy", zenith, 300)
+    expect post_price(zenith, "2027-01-06", 4).status() == 201
+    expect coordinator().post("/contract-lines/1/cancel", "").status() == 204
+
+    fields = ["is_canceled", "gallons", "gallons_left"]
+    for party in [cy, zenith] {
+      expect listed(party.client.get("/contract-lines"), "items", fields) == ["true 300.0 0.0"]
+      expect listed(party.client.get("/accounts"), "items", ["name"]) == ["Zenith", "Cy"]
+    }
+
+    expect listed(cy.client.get("/dealers/{zenith.id}/prices"), "items", ["day", "price"])
+      == ["2027-01-06 4.0000"]
+    expect forecast_for(zenith.client).is_empty()
   })
 }
 

@@ -10,6 +10,14 @@ import ./helpers/club {
 with scenarios
 with Keys, KeyChecks = club.fake_keys()
 
+test "a number's limit is in bytes" {
+  with_server(() => {
+    (ann, acme) = ann_and_acme()
+    _ = deliver(acme, ann, "\u{e9}".repeat(32), "2027-01-05", 10)
+    expect submit(acme, ann, "\u{e9}".repeat(33), "2027-01-05", 20).status() == 400
+  })
+}
+
 test "a ticket that's sent again with an invisible character in its number isn't billed again" {
   with_server(() => {
     (ann, acme) = ann_and_acme()

@@ -29,6 +29,18 @@ test "tickets use the fixed gallons, then the capped, then the day's price" {
   })
 }
 
+test "each portion is rounded to the cent by itself" {
+  with_server(() => {
+    (di, acme) = (member("Di"), dealer("acme"))
+    _ = created(add_line(di, acme, "fixed", 100.1, 3.05))
+    _ = created(add_line(di, acme, "capped", 50.1, 3.25))
+    ticket = deliver(acme, di, "T1", "2026-12-20", 160, 4)
+    expect split_of(ticket)
+      == ["fixed 100.1 3.0500 305.31", "capped 50.1 3.2500 162.83", "market 9.8 4.0000 39.20"]
+    expect di.client.get("/tickets/{ticket}").json_at("amount") == "507.34"
+  })
+}
+
 test "a line protects only its own member's deliveries from its own dealer" {
   with_server(() => {
     (ann, acme) = ann_and_acme()
@@ -254,6 +266,25 @@ test "a possible duplicate is named as it was written, and every other refusal g
     }
 
     expect refusal(submit(acme, ann, "C", "2027-01-05", 150)) == "400 unknown_member"
+  })
+}
+
+test "a possible duplicate names the oldest such ticket that isn't void" {
+  with_server(() => {
+    (acme, day) = (dealer("acme"), "2026-12-20")
+    bob = member_with("Bob", acme, 600)
+    oldest = deliver(acme, bob, "B9", day, 100)
+    _ = created(submit(acme, bob, "B1", day, 100, second_delivery: true))
+    at_first = submit(acme, bob, "B5", day, 100)
+    void(oldest)
+    afterward = submit(acme, bob, "B5", day, 100)
+
+    for (reply, named) in [(at_first, "B9"), (afterward, "B1")] {
+      expect refusal(reply) == "409 possible_duplicate"
+      expect reply.text_at("error").starts_with("Ticket {named} has")
+    }
+
+    expect total_of(bob) == "350.00"
   })
 }
 

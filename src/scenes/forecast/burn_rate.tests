@@ -192,6 +192,21 @@ test "a member who never fills the tank gets a forecast from their gauge" {
   })
 }
 
+test "two fills outrank a gauge, even if they're too close together to cover a member" {
+  with_server(() => {
+    after_a_cold_year()
+    acme = dealer("acme")
+    eve = member_with("Eve", acme, 1000)
+    read_gauge(eve, "2026-11-07", 100)
+    read_gauge(eve, "2026-12-17", 60)
+    expect outlook_of(eve) == "covered left=1000.0 need=332.5 short=0.0 by=gauge known=2026-12-17"
+    _ = deliver(acme, eve, "A", "2027-01-02", 140)
+    expect outlook_of(eve) == "covered left=860.0 need=192.5 short=0.0 by=gauge known=2027-01-02"
+    _ = deliver(acme, eve, "B", "2027-01-06", 10)
+    expect outlook_of(eve) == "unknown left=850.0 need=182.5 short=0.0 by=fills known=2027-01-06"
+  })
+}
+
 test "an estimate stands in for a gauge that has seen too little cold" {
   with_server(() => {
     after_a_cold_year()

@@ -132,6 +132,19 @@ test "the latest reading gives the tank's size, even on a delivery day, but not 
   })
 }
 
+test "a later reading of a larger tank lets a delivery wait again" {
+  with_server(() => {
+    after_a_cold_year()
+    ann = member_with("Ann", dealer("acme"), 750, three_fills)
+    read_gauge(ann, "2026-12-20", 75, tank: 160)
+    expect outlook_of(ann)
+      == "at_risk left=300.0 need=365.0 short=65.0 out_on=2027-03-19 by=fills known=2027-01-06"
+    read_gauge(ann, "2027-01-06", 100, tank: 275)
+    expect outlook_of(ann)
+      == "at_risk left=300.0 need=365.0 short=65.0 out_on=2027-03-20 by=fills known=2027-01-06"
+  })
+}
+
 test "a reading gives the tank's size until it's over 730 days old" {
   with_server(() => {
     after_a_cold_year()

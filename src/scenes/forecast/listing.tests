@@ -49,6 +49,29 @@ test "the coordinator sees who will run out, the most urgent first" {
   })
 }
 
+test "a member with no date ties with the last day for the coordinator, but not for a dealer" {
+  with_server(() => {
+    after_a_cold_year()
+    (kay, acme) = (member("Kay"), dealer("acme"))
+    _ = created(add_line(kay, acme, "fixed", 100, 3.5, "2027-03-21"))
+    _ = member_with("Ed", acme, 450, three_fills)
+    expect forecast_for(coordinator()) == [
+      "Ed out left=0.0 need=365.0 short=365.0 out_on=2027-02-05 by=fills known=2027-01-06",
+      "Kay out left=0.0",
+    ]
+    expect forecast_for(acme.client)
+      == ["Ed left=0.0 need=365.0 short=365.0 out_on=2027-02-05", "Kay left=0.0"]
+
+    query = "?until=2027-01-20"
+    expect forecast_for(coordinator(), query) == [
+      "Kay out left=0.0",
+      "Ed out left=0.0 need=70.0 short=70.0 out_on=2027-01-20 by=fills known=2027-01-06",
+    ]
+    expect forecast_for(acme.client, query)
+      == ["Ed left=0.0 need=70.0 short=70.0 out_on=2027-01-20", "Kay left=0.0"]
+  })
+}
+
 test "a member sees their own forecast, as the coordinator does" {
   with_server(() => {
     after_a_cold_year()
