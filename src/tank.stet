@@ -157,6 +157,17 @@ spec fn past_spans(fills: [Record], days: [Day], count: Int) -> Int {
     + if has_guess(span_of(fills, days, count - 1)) { 0 } else { 1 }
 }
 
+// ## Records
+
+// The same as `is_history`, for a `require` that has to run.
+pub fn forms_history(records: [Record], days: [Day], today: Size) -> Bool {
+  claim result == is_history(records, days, today)
+
+  today < days.size
+    and every i in 1..records.size { records[i - 1].at < records[i].at }
+    and records.all(record => record.at <= today)
+}
+
 // ## The burn rate
 
 // Returns none if there's too little to go on.
