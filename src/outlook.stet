@@ -74,8 +74,7 @@ pub fn assess(
   claim (result.status == :covered)
     == (result.gallons_left > 0
       and result.shortfall == some(0)
-      and result.rate_from != some(:estimate)
-      and (rate is some(burn) and burn.degree_days >= 1_000)
+      and (rate is some(burn) and is_well_measured(burn))
       and is_well_founded(since, days, today))
   claim if result.runs_out_on is some(day) { first_day <= day and day <= last_day }
 
@@ -95,7 +94,7 @@ pub fn assess(
   // Nor do those that haven't begun. The tank can only wait for one usual delivery.
   claim if result.shortfall is some(short) and rate is some(burn) {
     every at in today..days.size {
-      room_on(since, days, rate, at) - burn.usual.units
+      room_on(since, days, rate, at) - burn.per_delivery.units
         <= split.protected(lines, first_day, days[at].date) + short.units
     }
   }
@@ -127,7 +126,7 @@ pub fn assess(
   }
 
   rooms = tank.rooms(records[known..], days, burn, today)
-  usual = tank.limited_by_size(burn.usual, records)
+  usual = burn.usual_delivery(records)
   expected = expected_deliveries(rooms, days[today..], usual)
   at_market = split.at_market(usable, expected)
   prove since == records[known..]
@@ -161,7 +160,7 @@ pub fn assess(
     status: status_of(
       gallons_left > 0,
       runs_out_on is not none,
-      is_rough(burn) or rests_on_guess(records[known..], days, today),
+      is_in_doubt(burn, records[known..], days, today),
     ),
     gallons_left,
     gallons_elsewhere,
@@ -173,17 +172,18 @@ pub fn assess(
   }
 }
 
-fn is_rough(burn: Burn) -> Bool {
-  burn.from == :estimate or burn.degree_days < trusted_degree_days
-}
-
-// `since` begins with the latest known day.
-fn rests_on_guess(since: [Record], days: [Day], today: Size) -> Bool {
+// Whether there's too little to go on to call a member covered. `since` begins with the latest
+// known day.
+fn is_in_doubt(burn: Burn, since: [Record], days: [Day], today: Size) -> Bool {
   proved require not since.is_empty() and since[0].at <= today < days.size
-  claim result == not is_well_founded(since, days, today)
+  claim result == not (is_well_measured(burn) and is_well_founded(since, days, today))
 
-  days[since[0].at + 1..].any(day => day.is_guess)
-    or (today - since[0].at > trusted_days and since[1..].any(record => record.gallons > 0))
+  is_estimate = burn.from == :estimate
+  saw_too_little_cold = burn.degree_days < trusted_degree_days
+  weather_is_guessed = days[since[0].at + 1..].any(day => day.is_guess)
+  level_is_stale =
+    today - since[0].at > trusted_days and since[1..].any(record => record.gallons > 0)
+  is_estimate or saw_too_little_cold or weather_is_guessed or level_is_stale
 }
 
 // Whoever sent the latest ticket is expected again, and so is the dealer of a line that begins
@@ -212,9 +212,8 @@ fn set_aside(held: [Held], records: [Record], days: [Day], today: Date) -> (List
   (counting, elsewhere)
 }
 
-// A guess at the weather, the rate or the level is good enough for a warning, but not for an
-// all-clear.
-table status_of(has_gallons: Bool, runs_out: Bool, rests_on_guess: Bool) -> Status {
+// Figures that are in doubt are good enough for a warning, but not for an all-clear.
+table status_of(has_gallons: Bool, runs_out: Bool, is_in_doubt: Bool) -> Status {
   false | _     | _     => :out
   true  | true  | _     => :at_risk
   true  | false | true  => :unknown

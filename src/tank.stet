@@ -22,10 +22,10 @@ pub data Record {
 pub type Source = fills | gauge | estimate
 pub Source is Json
 
-// So many gallons are burned for so many degree days, and a delivery usually brings `usual`, if
-// the tank is large enough.
-pub data Burn { from: Source, gallons: Volume, degree_days: Degrees, usual: Volume }
-  where gallons >= 0 and degree_days > 0 and usual >= 0
+// So many gallons are burned for so many degree days. `per_delivery` is what a delivery brought on
+// average, which may be too much for the tank, so plan by `usual_delivery`.
+pub data Burn { from: Source, gallons: Volume, degree_days: Degrees, per_delivery: Volume }
+  where gallons >= 0 and degree_days > 0 and per_delivery >= 0
 
 // The totals over some spans between one known day and another.
 data Usage {
@@ -110,7 +110,7 @@ spec fn totals(records: [Record], days: [Day], from: Source, count: Int) -> Tota
 spec fn is_measured_by(burn: Burn, used: Totals) -> Bool {
   burn.gallons.units == used.burned
     and burn.degree_days.units == used.cold
-    and burn.usual.units
+    and burn.per_delivery.units
       == if used.delivery_days > 0 { used.delivered.ceil_div(used.delivery_days) } else { 1500 }
 }
 
@@ -186,7 +186,7 @@ pub fn burn_rate(records: [Record], yearly: Gallons?, days: [Day], today: Size) 
       and burn.from == :estimate
       and burn.gallons.units == gallons.units
       and burn.degree_days.units == last_year
-      and burn.usual == 150
+      and burn.per_delivery == 150
   } else {
     result is none
   }
@@ -198,7 +198,7 @@ pub fn burn_rate(records: [Record], yearly: Gallons?, days: [Day], today: Size) 
         and burn.gallons.units == past_gallons(records, days, records.size)
         and burn.degree_days.units == past_cold(records, days, records.size)
         and burn.degree_days >= 100
-        and burn.usual.units
+        and burn.per_delivery.units
           == burn.gallons.units.ceil_div(max(past_spans(records, days, records.size), 1))
     } else {
       past_cold(records, days, records.size) < 1000
@@ -235,7 +235,7 @@ pub fn burn_rate(records: [Record], yearly: Gallons?, days: [Day], today: Size) 
   gallons = try yearly
   degree_days = days[..today].last_items(365).sum(day => day.degree_days)
   if degree_days < least_degree_days { return none }
-  Burn { from: :estimate, gallons, degree_days, usual: typical_delivery }
+  Burn { from: :estimate, gallons, degree_days, per_delivery: typical_delivery }
 }
 
 fn measure(records: [Record], days: [Day], from: Source, today: Size) -> Usage {
@@ -275,21 +275,26 @@ fn Record.ends_span(self, from: Source) -> Bool {
 }
 
 fn Usage.burn(self, from: Source) -> Burn {
-  usual = if @delivery_days > 0 { @delivered.div(@delivery_days, :up) } else { typical_delivery }
-  Burn { from, gallons: @burned, degree_days: @degree_days, usual }
+  per_delivery = if @delivery_days > 0 {
+    @delivered.div(@delivery_days, :up)
+  } else {
+    typical_delivery
+  }
+
+  Burn { from, gallons: @burned, degree_days: @degree_days, per_delivery }
 }
 
 // A small tank has to be filled before it's dry. Even a reading on a delivery day gives its size.
-pub fn limited_by_size(usual: Volume, records: [Record]) -> Volume {
+pub fn Burn.usual_delivery(self, records: [Record]) -> Volume {
   claim result.units
     == if latest_reading(records) is some(gauge) {
-      min(usual.units, (3 * gauge.tank_gallons.units).ceil_div(4))
+      min(@per_delivery.units, (3 * gauge.tank_gallons.units).ceil_div(4))
     } else {
-      usual.units
+      @per_delivery.units
     }
 
-  gauge = records.last_where(record => record.gauge is not none)?.gauge else return usual
-  min(usual, Volume(gauge.tank_gallons).mul_div(3, 4, :up) else panic("a share fits"))
+  gauge = records.last_where(record => record.gauge is not none)?.gauge else return @per_delivery
+  min(@per_delivery, Volume(gauge.tank_gallons).mul_div(3, 4, :up) else panic("a share fits"))
 }
 
 // ## Room

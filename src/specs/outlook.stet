@@ -12,6 +12,11 @@ spec fn room_on(since: [Record], days: [Day], burn: Burn?, at: Int) -> Int {
   if burn is some(rate) { tank.room_on(since, days, rate, at) } else { 0 }
 }
 
+spec fn is_well_measured(burn: Burn) -> Bool {
+  burn.from != :estimate and burn.degree_days >= 1_000
+}
+
+// No day after the latest known one is a guess, and that's recent or has had no part fill since.
 spec fn is_well_founded(since: [Record], days: [Day], today: Int) -> Bool {
   known = since.first() else return false
   not tank.has_guess(tank.after(days, known.at, days.size - 1))
