@@ -1,5 +1,5 @@
 // Works out whether one member's protected gallons will last.
-part specs/outlook
+part proofs/outlook, specs/outlook
 
 import json { Json }
 import time { Date }
@@ -30,12 +30,6 @@ pub Outlook is Json { writes_null = true }
 // A line with the gallons that it has left, and its dealer.
 pub data Held { dealer_id: Int, line: Line }
 
-// After a part fill the level is only worked out, and that can't be trusted for longer than this.
-const trusted_days = 60
-
-// That's about a month of winter. Over less, one small top-up could set the rate.
-const trusted_degree_days: Degrees = 1_000
-
 // `days` ends at spring, and `today` is a position in it. `yearly` is the member's estimate.
 // specs/outlook.stet has the terms of these claims, and what follows from them.
 pub fn assess(
@@ -53,7 +47,6 @@ pub fn assess(
   spec last_day = days[days.size - 1].date
   spec since = since_known(records)
   spec rate = tank.burn_rate(records, yearly, days, today)
-  spec need = room_on(since, days, rate, days.size - 1)
 
   claim result.gallons_left.units == split.protected(lines, first_day, last_day)
   claim result.gallons_elsewhere.units == left_out(held, records, days, first_day)
@@ -65,7 +58,9 @@ pub fn assess(
   // With a rate and a known day, a member needs the room that their tank will have by spring.
   claim (result.gallons_needed is not none) == (rate is not none and not since.is_empty())
   claim (result.shortfall is not none) == (result.gallons_needed is not none)
-  claim if result.gallons_needed is some(needed) { needed.units == need }
+  claim if result.gallons_needed is some(needed) and rate is some(burn) {
+    needed.units == tank.room_on(since, days, burn, days.size - 1)
+  }
 
   // Whoever has gallons left is at risk just if they'd buy at market, and is otherwise covered
   // unless there's too little to go on.
@@ -77,45 +72,13 @@ pub fn assess(
       and (rate is some(burn) and is_well_measured(burn))
       and is_well_founded(since, days, today))
   claim if result.runs_out_on is some(day) { first_day <= day and day <= last_day }
-
-  // Nobody is covered who needs more than they have.
-  claim if result.shortfall is some(short) {
-    need - result.gallons_left.units <= short.units <= need
-  }
-
-  // Gallons that have lapsed by some day don't count toward what's burned from that day on.
-  claim if result.shortfall is some(short) {
-    every at in today + 1..days.size {
-      need - room_on(since, days, rate, at - 1)
-        <= split.protected(lines, days[at].date, last_day) + short.units
-    }
-  }
-
-  // Nor do those that haven't begun. The tank can only wait for one usual delivery.
   claim if result.shortfall is some(short) and rate is some(burn) {
-    every at in today..days.size {
-      room_on(since, days, rate, at) - burn.per_delivery.units
-        <= split.protected(lines, first_day, days[at].date) + short.units
-    }
-  }
-
-  // Whatever is usual, no tank is left to wait for them while over three quarters of it is empty.
-  claim if result.shortfall is some(short) and tank.latest_reading(records) is some(gauge) {
-    every at in today..days.size {
-      room_on(since, days, rate, at) - (3 * gauge.tank_gallons.units).ceil_div(4)
-        <= split.protected(lines, first_day, days[at].date) + short.units
-    }
-  }
-
-  // There's no false alarm: if the lines last from today to spring, only the excess is short.
-  claim if result.shortfall is some(short)
-      and every line in lines { line.starts_on <= first_day and last_day <= line.ends_on } {
-    short.units == max(need - result.gallons_left.units, 0)
+    is_fair_shortfall(short.units, lines, records, burn, days, today)
   }
 
   (date, spring) = (days[today].date, days[days.size - 1].date)
   (counting, gallons_elsewhere) = set_aside(held, records, days, date)
-  usable = counting.filter(line => line.ends_on >= date and line.starts_on <= spring)
+  usable = in_force(counting, date, spring)
   gallons_left = usable.sum(line => Volume(line.gallons))
   found = tank.burn_rate(records, yearly, days, today)
   latest_known = records.find_last_where(record => record.shows_room())
@@ -125,52 +88,35 @@ pub fn assess(
     return Outlook { status, gallons_left, gallons_elsewhere, rate_from, level_known_on }
   }
 
-  rooms = tank.rooms(records[known..], days, burn, today)
-  usual = burn.usual_delivery(records)
-  expected = expected_deliveries(rooms, days[today..], usual)
-  at_market = split.at_market(usable, expected)
-  prove since == records[known..]
-  prove every at in today..days.size { rooms[at - today].units == room_on(since, days, rate, at) }
-  prove every at in today + 1..days.size {
-    delivered_before(expected, days[at].date) <= room_on(since, days, rate, at - 1)
-  }
-
-  prove every at in today..days.size {
-    room_on(since, days, rate, at) - usual.units <= split.delivered(expected, date, days[at].date)
-  }
-
-  prove need == expected.sum(it => it.gallons.units)
-  prove every it in expected { date <= it.day and it.day <= spring }
-  prove split.delivered(expected, date, spring) == expected.sum(it => it.gallons.units)
-  prove every from: Date {
-    every to: Date {
-      split.protected(usable, from, to) <= split.protected(lines, from, to)
-    }
-  }
-
-  prove split.protected(usable, date, spring) == gallons_left.units
-  prove every from: Date {
-    split.delivered(expected, from, spring) + delivered_before(expected, from)
-      == expected.sum(it => it.gallons.units)
-  }
-
-  runs_out_on = at_market.find_where(gallons => gallons > 0).map(at => expected[at].day)
-
+  ahead = project(usable, records, known, burn, days, today)
+  in_doubt = is_in_doubt(burn, records[known..], days, today)
   Outlook {
-    status: status_of(
-      gallons_left > 0,
-      runs_out_on is not none,
-      is_in_doubt(burn, records[known..], days, today),
-    ),
+    status: status_of(gallons_left > 0, ahead.runs_out_on is not none, in_doubt),
     gallons_left,
     gallons_elsewhere,
-    gallons_needed: expected.sum(delivery => Volume(delivery.gallons)),
-    shortfall: at_market.sum(),
-    runs_out_on,
+    gallons_needed: ahead.needed,
+    shortfall: ahead.shortfall,
+    runs_out_on: ahead.runs_out_on,
     rate_from,
     level_known_on,
   }
 }
+
+// ## The status
+
+// Figures that are in doubt are good enough for a warning, but not for an all-clear.
+table status_of(has_gallons: Bool, runs_out: Bool, is_in_doubt: Bool) -> Status {
+  false | _     | _     => :out
+  true  | true  | _     => :at_risk
+  true  | false | true  => :unknown
+  true  | false | false => :covered
+}
+
+// After a part fill the level is only worked out, and that can't be trusted for longer than this.
+const trusted_days = 60
+
+// That's about a month of winter. Over less, one small top-up could set the rate.
+const trusted_degree_days: Degrees = 1_000
 
 // Whether there's too little to go on to call a member covered. `since` begins with the latest
 // known day.
@@ -185,6 +131,8 @@ fn is_in_doubt(burn: Burn, since: [Record], days: [Day], today: Size) -> Bool {
     today - since[0].at > trusted_days and since[1..].any(record => record.gallons > 0)
   is_estimate or saw_too_little_cold or weather_is_guessed or level_is_stale
 }
+
+// ## The lines that count
 
 // Whoever sent the latest ticket is expected again, and so is the dealer of a line that begins
 // after that. Returns their lines, and the gallons of the others that haven't ended.
@@ -212,12 +160,54 @@ fn set_aside(held: [Held], records: [Record], days: [Day], today: Date) -> (List
   (counting, elsewhere)
 }
 
-// Figures that are in doubt are good enough for a warning, but not for an all-clear.
-table status_of(has_gallons: Bool, runs_out: Bool, is_in_doubt: Bool) -> Status {
-  false | _     | _     => :out
-  true  | true  | _     => :at_risk
-  true  | false | true  => :unknown
-  true  | false | false => :covered
+// The lines that cover any day from `first` to `last`.
+fn in_force(lines: [Line], first: Date, last: Date) -> List<Line> {
+  claim result == lines.filter(line => line.ends_on >= first and line.starts_on <= last)
+  claim every from: Date {
+    every to: Date {
+      split.protected(result, from, to) <= split.protected(lines, from, to)
+    }
+  }
+
+  claim split.protected(result, first, last) == split.protected(lines, first, last)
+  claim split.protected(result, first, last) == result.sum(line => line.gallons.units)
+
+  lines.filter(line => line.ends_on >= first and line.starts_on <= last)
+}
+
+// ## The deliveries to come
+
+data Projection { needed: Volume, shortfall: Volume, runs_out_on: Date? }
+
+// Splits the deliveries that are expected from today on across these lines. `known` is the position
+// of the latest record that shows the room.
+fn project(
+  lines: [Line],
+  records: [Record],
+  known: Size,
+  burn: Burn,
+  days: [Day],
+  today: Size,
+) -> Projection {
+  proved require tank.is_history(records, days, today) and are_in_order(days)
+  proved require records.find_last_where(it => tank.is_known(it)) == some(known)
+
+  claim result.needed.units == tank.room_on(records[known..], days, burn, days.size - 1)
+  claim is_fair_shortfall(result.shortfall.units, lines, records, burn, days, today)
+  claim result.shortfall >= 0 and (result.runs_out_on is not none) == (result.shortfall > 0)
+  claim if result.runs_out_on is some(day) {
+    days[today].date <= day and day <= days[days.size - 1].date
+  }
+
+  rooms = tank.rooms(records[known..], days, burn, today)
+  expected = expected_deliveries(rooms, days[today..], burn.usual_delivery(records))
+  at_market = split.at_market(lines, expected)
+  proof shortfall_is_fair(lines, records, known, burn, days, today, expected, at_market)
+  Projection {
+    needed: expected.sum(delivery => Volume(delivery.gallons)),
+    shortfall: at_market.sum(),
+    runs_out_on: at_market.find_where(gallons => gallons > 0).map(at => expected[at].day),
+  }
 }
 
 // The truck comes whenever there's room for the usual delivery, and once more on the last day.

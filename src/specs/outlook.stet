@@ -8,10 +8,6 @@ spec fn since_known(records: [Record]) -> [Record] {
   records[records.find_last_where(it => tank.is_known(it)) else records.size..]
 }
 
-spec fn room_on(since: [Record], days: [Day], burn: Burn?, at: Int) -> Int {
-  if burn is some(rate) { tank.room_on(since, days, rate, at) } else { 0 }
-}
-
 spec fn is_well_measured(burn: Burn) -> Bool {
   burn.from != :estimate and burn.degree_days >= 1_000
 }
@@ -52,6 +48,63 @@ spec fn left_out(held: [Held], records: [Record], days: [Day], today: Date) -> I
   } else {
     0
   })
+}
+
+// ## The shortfall, which is bounded from both sides
+
+spec fn is_fair_shortfall(
+  short: Int,
+  lines: [Line],
+  records: [Record],
+  burn: Burn,
+  days: [Day],
+  today: Int,
+) -> Bool {
+  if today < 0 or today >= days.size { return false }
+  (first_day, last_day) = (days[today].date, days[days.size - 1].date)
+  since = since_known(records)
+  need = tank.room_on(since, days, burn, days.size - 1)
+  excess = need - split.protected(lines, first_day, last_day)
+
+  // Nobody is covered who needs more than they have.
+  counts_the_excess = excess <= short <= need
+
+  // Gallons that have lapsed by some day don't count toward what's burned from that day on.
+  allows_for_lapses = every at in today + 1..days.size {
+    need - tank.room_on(since, days, burn, at - 1)
+      <= split.protected(lines, days[at].date, last_day) + short
+  }
+
+  // Nor do those that haven't begun. The tank can only wait for one delivery.
+  waits_for_one_delivery = every at in today..days.size {
+    tank.room_on(since, days, burn, at) - burn.per_delivery.units
+      <= split.protected(lines, first_day, days[at].date) + short
+  }
+
+  // However large that is, no tank is left to wait while over three quarters of it is empty.
+  allows_for_size = if tank.latest_reading(records) is some(gauge) {
+    every at in today..days.size {
+      tank.room_on(since, days, burn, at) - (3 * gauge.tank_gallons.units).ceil_div(4)
+        <= split.protected(lines, first_day, days[at].date) + short
+    }
+  } else {
+    true
+  }
+
+  // If the lines last from today to spring, only the excess is short.
+  is_no_false_alarm = if every line in lines {
+    line.starts_on <= first_day and last_day <= line.ends_on
+  } {
+    short == max(excess, 0)
+  } else {
+    true
+  }
+
+  counts_the_excess
+    and allows_for_lapses
+    and waits_for_one_delivery
+    and allows_for_size
+    and is_no_false_alarm
 }
 
 // ## What follows from the claims on `assess`
