@@ -1,6 +1,6 @@
 // Works out how fast one member burns oil, and how much room their tank will have. Room is what it
 // would take to fill the tank at a day's end.
-part proofs/tank
+part proofs/tank, specs/only_fills, specs/tank
 
 import json { Json }
 import ./units { Gallons, Percent, Volume }
@@ -44,119 +44,6 @@ const least_gauge_degree_days: Degrees = 1_000
 // For a member who had no delivery in the spans that their rate is from.
 const typical_delivery: Volume = 150
 
-// ## The terms of the claims, in tenths of a gallon and of a degree day
-
-// There's at most one for a day, and none after today.
-pub spec fn is_history(records: [Record], days: [Day], today: Int) -> Bool {
-  0 <= today < days.size
-    and every i in 1..records.size { records[i - 1].at < records[i].at }
-    and every record in records { record.at <= today }
-}
-
-pub spec fn cold_of(days: [Day]) -> Int { days.sum(day => day.degree_days.units) }
-
-pub spec fn has_guess(days: [Day]) -> Bool {
-  any day in days { day.is_guess }
-}
-
-// The days after `from`, up to and including `to`.
-pub spec fn after(days: [Day], from: Int, to: Int) -> [Day] {
-  if 0 <= from <= to < days.size { days[from + 1..to + 1] } else { [] }
-}
-
-pub spec fn is_known(record: Record) -> Bool {
-  record.filled or (record.gallons == 0 and record.gauge is not none)
-}
-
-pub spec fn known_room(record: Record) -> Int {
-  if record.filled { return 0 }
-  gauge = record.gauge else return 0
-  (gauge.tank_gallons.units * (1000 - gauge.percent.units)).ceil_div(1000)
-}
-
-pub spec fn latest_reading(records: [Record]) -> Gauge? {
-  latest = try records.last_where(record => record.gauge is not none)
-  latest.gauge
-}
-
-spec fn is_end(record: Record, from: Source) -> Bool {
-  if from == :fills { record.filled } else { is_known(record) }
-}
-
-pub spec fn delivered_in(records: [Record]) -> Int { records.sum(record => record.gallons.units) }
-
-spec data Totals { burned: Int, cold: Int, delivered: Int, delivery_days: Int }
-
-// Adds up the spans from each fill or known day to the next, among the first `count` records.
-spec fn totals(records: [Record], days: [Day], from: Source, count: Int) -> Totals {
-  if count < 1 or count > records.size {
-    return Totals { burned: 0, cold: 0, delivered: 0, delivery_days: 0 }
-  }
-
-  (so_far, last) = (totals(records, days, from, count - 1), records[count - 1])
-  if not is_end(last, from) { return so_far }
-  first = records[..count - 1].find_last_where(it => is_end(it, from)) else return so_far
-  (span, within) = (after(days, records[first].at, last.at), records[first + 1..count])
-  burned = delivered_in(within) + known_room(last) - known_room(records[first])
-  if has_guess(span) or burned < 0 { return so_far }
-  Totals {
-    burned: so_far.burned + burned,
-    cold: so_far.cold + cold_of(span),
-    delivered: so_far.delivered + delivered_in(within),
-    delivery_days: so_far.delivery_days + within.count(it => it.gallons > 0),
-  }
-}
-
-spec fn is_measured_by(burn: Burn, used: Totals) -> Bool {
-  burn.gallons.units == used.burned
-    and burn.degree_days.units == used.cold
-    and burn.per_delivery.units
-      == if used.delivery_days > 0 { used.delivered.ceil_div(used.delivery_days) } else { 1500 }
-}
-
-// `since` begins with the latest known day. This is the room after its first `count` records, times
-// the rate's degree days.
-spec fn exact_room(since: [Record], days: [Day], burn: Burn, count: Int) -> Int {
-  if count < 1 or count > since.size { return 0 }
-  if count == 1 { return known_room(since[0]) * burn.degree_days.units }
-  grown = exact_room(since, days, burn, count - 1)
-    + burn.gallons.units * cold_of(after(days, since[count - 2].at, since[count - 1].at))
-  max(grown - since[count - 1].gallons.units * burn.degree_days.units, 0)
-}
-
-// The room at the end of day `at`, if nothing more is delivered.
-pub spec fn room_on(since: [Record], days: [Day], burn: Burn, at: Int) -> Int {
-  last = since.last() else return 0
-  grown = exact_room(since, days, burn, since.size)
-    + burn.gallons.units * cold_of(after(days, last.at, at))
-  grown.ceil_div(burn.degree_days.units)
-}
-
-// ## The terms of the claim where every delivery is a fill
-
-// The days whose oil fill `i` replaced.
-spec fn span_of(fills: [Record], days: [Day], i: Int) -> [Day] {
-  if 1 <= i < fills.size { after(days, fills[i - 1].at, fills[i].at) } else { [] }
-}
-
-spec fn past_gallons(fills: [Record], days: [Day], count: Int) -> Int {
-  if count < 2 or count > fills.size { return 0 }
-  past_gallons(fills, days, count - 1)
-    + if has_guess(span_of(fills, days, count - 1)) { 0 } else { fills[count - 1].gallons.units }
-}
-
-spec fn past_cold(fills: [Record], days: [Day], count: Int) -> Int {
-  if count < 2 or count > fills.size { return 0 }
-  span = span_of(fills, days, count - 1)
-  past_cold(fills, days, count - 1) + if has_guess(span) { 0 } else { cold_of(span) }
-}
-
-spec fn past_spans(fills: [Record], days: [Day], count: Int) -> Int {
-  if count < 2 or count > fills.size { return 0 }
-  past_spans(fills, days, count - 1)
-    + if has_guess(span_of(fills, days, count - 1)) { 0 } else { 1 }
-}
-
 // ## Records
 
 // The same as `is_history`, for a `require` that has to run.
@@ -170,18 +57,19 @@ pub fn forms_history(records: [Record], days: [Day], today: Size) -> Bool {
 
 // ## The burn rate
 
-// Returns none if there's too little to go on.
+// Returns none if there's too little to go on. specs/tank.stet has the terms of the claim, and
+// specs/only_fills.stet checks it another way.
 pub fn burn_rate(records: [Record], yearly: Gallons?, days: [Day], today: Size) -> Burn? {
   proved require is_history(records, days, today)
 
   spec by_fills = totals(records, days, :fills, records.size)
   spec by_gauge = totals(records, days, :gauge, records.size)
   spec last_year = cold_of(days[max(today - 365, 0)..today])
-  claim if by_fills.cold >= 1000 {
+  claim if by_fills.cold >= tenths(100) {
     result is some(burn) and burn.from == :fills and is_measured_by(burn, by_fills)
-  } else if by_gauge.cold >= 10_000 and by_gauge.burned > 0 {
+  } else if by_gauge.cold >= tenths(1_000) and by_gauge.burned > 0 {
     result is some(burn) and burn.from == :gauge and is_measured_by(burn, by_gauge)
-  } else if yearly is some(gallons) and last_year >= 1000 {
+  } else if yearly is some(gallons) and last_year >= tenths(100) {
     result is some(burn)
       and burn.from == :estimate
       and burn.gallons.units == gallons.units
@@ -191,39 +79,6 @@ pub fn burn_rate(records: [Record], yearly: Gallons?, days: [Day], today: Size) 
     result is none
   }
 
-  // If every delivery filled the tank, each is what was burned since the one before.
-  claim if yearly is none and every record in records { record.filled and record.gallons > 0 } {
-    if result is some(burn) {
-      burn.from == :fills
-        and burn.gallons.units == past_gallons(records, days, records.size)
-        and burn.degree_days.units == past_cold(records, days, records.size)
-        and burn.degree_days >= 100
-        and burn.per_delivery.units
-          == burn.gallons.units.ceil_div(max(past_spans(records, days, records.size), 1))
-    } else {
-      past_cold(records, days, records.size) < 1000
-    }
-  }
-
-  // Any other rate takes two days on which the level was known.
-  claim if result is some(burn) and burn.from != :estimate {
-    records.count(it => is_known(it)) >= 2
-  }
-
-  prove if every record in records { record.filled and record.gallons > 0 } {
-    by_fills.cold == past_cold(records, days, records.size)
-      and by_gauge.cold == by_fills.cold
-      and by_fills.burned == past_gallons(records, days, records.size)
-      and by_fills.delivered == by_fills.burned
-      and by_fills.delivery_days == past_spans(records, days, records.size)
-      and (by_fills.delivery_days > 0 or by_fills.cold == 0)
-  } by {
-    only_fills(records, days, :fills, records.size)
-    only_fills(records, days, :gauge, records.size)
-  }
-
-  proof a_span_has_two_ends(records, days, :fills, records.size)
-  proof a_span_has_two_ends(records, days, :gauge, records.size)
   fills = measure(records, days, :fills, today)
   if fills.degree_days >= least_degree_days { return fills.burn(:fills) }
 

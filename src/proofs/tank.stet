@@ -1,19 +1,6 @@
 // Lemmas about the totals of spans, and about the room after part fills.
 part of tank
 
-proof fn only_fills(records: [Record], days: [Day], from: Source, count: Int) {
-  require 0 <= count <= records.size
-  require every record in records { record.filled and record.gallons > 0 }
-
-  spec used = totals(records, days, from, count)
-  claim used.burned == past_gallons(records, days, count) and used.delivered == used.burned
-  claim used.cold == past_cold(records, days, count)
-  claim used.delivery_days == past_spans(records, days, count)
-  claim used.delivery_days >= 0 and (used.delivery_days > 0 or used.cold == 0)
-
-  if count > 0 { only_fills(records, days, from, count - 1) }
-}
-
 proof fn a_span_has_two_ends(records: [Record], days: [Day], from: Source, count: Int) {
   require 0 <= count <= records.size
   claim if totals(records, days, from, count).cold > 0 {

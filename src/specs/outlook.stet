@@ -1,4 +1,4 @@
-// What an outlook has to be. This shares no calculation with the code that it checks.
+// What an outlook has to be. The terms share no calculation with the code that they check.
 part of outlook
 
 // ## The terms of the claims, in tenths of a gallon
@@ -135,6 +135,8 @@ pub proof fn covered_takes_evidence(
       tank.burn_rate(records, yearly, days, today) == tank.burn_rate(records, none, days, today)
     }
   }
+
+  tank.a_measured_rate_takes_two_known_days(records, yearly, days, today)
 }
 
 // If the latest record is of a fill, the need is just what's burned from then on, and its age
