@@ -23,7 +23,7 @@ spec fn delivered_before(deliveries: [Delivery], day: Date) -> Int {
   deliveries.sum(it => if it.day < day { it.gallons.units } else { 0 })
 }
 
-spec fn are_in_order(days: [Day]) -> Bool {
+pub spec fn are_in_order(days: [Day]) -> Bool {
   every i in 0..days.size {
     every j in 0..i { days[j].date < days[i].date }
   }
