@@ -10,10 +10,10 @@ import server/row_ids { Id }
 import server/verbs { Verbs }
 import ./access { Dealer, Invoices, User }
 import ./lists { Paging }
+import ./numbers { Number, SavedNumber }
 import ./reconcile { Difference, Item }
 import ./refusals
 import ./split { Basis }
-import ./tickets { Number, SavedNumber }
 import ./units { Usd, Volume }
 
 pub fn add_routes(edit router: http.Router<Text>) {
