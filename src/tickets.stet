@@ -64,17 +64,10 @@ data TicketView is Json {
   split: List<Charge>,
 }
 
+// ## Submitting
+
 fn submit(dealer: Dealer, edit tx: Tx, new: NewTicket) -> Created<TicketView> {
-  check_ticket(edit tx, dealer, new)
-  ticket = tx.execute_one<Ticket>("""
-    insert into {access.own_tickets(dealer)}
-      (dealer_id, member_id, number, delivered_on, gallons, is_second_delivery, filled)
-    values ({dealer.id}, {new.member_id}, {new.number}, {new.delivered_on}, {new.gallons},
-      {new.second_delivery}, {new.filled})
-    on conflict do nothing returning *
-    """)
-    else fail error.conflict("That ticket was already submitted.", code: "duplicate_ticket")
-  if not new.second_delivery { refuse_if_repeated(edit tx, dealer, ticket) }
+  ticket = save_or_refuse(edit tx, dealer, new)
 
   // If it changes what another ticket costs, it was delivered before that one, so it's late.
   book = Book { member_id: new.member_id, dealer_id: dealer.id }
@@ -82,8 +75,8 @@ fn submit(dealer: Dealer, edit tx: Tx, new: NewTicket) -> Created<TicketView> {
   Created(show(dealer.user(), edit tx, ticket.id))
 }
 
-fn check_ticket(edit tx: Tx, dealer: Dealer, new: NewTicket) {
-  user = dealer.user()
+// Every refusal of a well-formed ticket is here, and the dealer gets the first that applies.
+fn save_or_refuse(edit tx: Tx, dealer: Dealer, new: NewTicket) -> Ticket {
   error.check(
     new.delivered_on <= time.date(Clock.now()),
     "That day hasn't come yet.",
@@ -91,9 +84,7 @@ fn check_ticket(edit tx: Tx, dealer: Dealer, new: NewTicket) {
   )
 
   // Otherwise any dealer could bill any member, or a former one for good.
-  lines = tx.all<Line>(
-    "select * from {access.lines(user)} where member_id = {new.member_id} and not is_canceled"
-  )
+  lines = standing_lines(edit tx, dealer, new.member_id)
   error.check(not lines.is_empty(), "That member has no contract with you.", code: "unknown_member")
   error.check(
     lines.any(line => is_near(line, new.delivered_on)),
@@ -105,12 +96,31 @@ fn check_ticket(edit tx: Tx, dealer: Dealer, new: NewTicket) {
     fail error.conflict("Post that day's price first.", code: "no_price")
   }
 
-  count = row.required(
-    tx.one<Int>("select count(*) from {access.tickets(user)} where member_id = {new.member_id}")
-  )
-  if count >= max_tickets {
+  if ticket_count(edit tx, dealer, new.member_id) >= max_tickets {
     fail error.conflict("That member has too many tickets.", code: "quota")
   }
+
+  ticket = insert(edit tx, dealer, new)
+    else fail error.conflict("That ticket was already submitted.", code: "duplicate_ticket")
+
+  // This follows the insert, since that's what finds a repeated number. A ticket that's just sent
+  // again also repeats its own member, day and gallons, and its dealer mustn't be told to mark it
+  // as a second delivery. Failing here rolls the insert back.
+  if not new.second_delivery and number_of_oldest_alike(edit tx, dealer, ticket) is some(number) {
+    fail refusals.naming_ticket(
+      error.conflict(code: "possible_duplicate"),
+      `Ticket {ticket} has that member, day and gallons. If the truck came twice, set second_delivery.`,
+      number,
+    )
+  }
+
+  ticket
+}
+
+fn standing_lines(edit tx: Tx, dealer: Dealer, member_id: Int) -> List<Line> {
+  tx.all<Line>(
+    "select * from {access.lines(dealer.user())} where member_id = {member_id} and not is_canceled"
+  )
 }
 
 fn is_near(line: Line, day: Date) -> Bool {
@@ -118,20 +128,36 @@ fn is_near(line: Line, day: Date) -> Bool {
     and time.days_between(line.ends_on, day) <= max_days_outside
 }
 
-fn refuse_if_repeated(edit tx: Tx, dealer: Dealer, ticket: Ticket) {
-  number = tx.one<Text>("""
+// Void tickets count too.
+fn ticket_count(edit tx: Tx, dealer: Dealer, member_id: Int) -> Int {
+  row.required(
+    tx.one<Int>(
+      "select count(*) from {access.tickets(dealer.user())} where member_id = {member_id}"
+    )
+  )
+}
+
+// Returns none if the dealer has a ticket with that number that isn't void.
+fn insert(edit tx: Tx, dealer: Dealer, new: NewTicket) -> Ticket? {
+  tx.execute_one<Ticket>("""
+    insert into {access.own_tickets(dealer)}
+      (dealer_id, member_id, number, delivered_on, gallons, is_second_delivery, filled)
+    values ({dealer.id}, {new.member_id}, {new.number}, {new.delivered_on}, {new.gallons},
+      {new.second_delivery}, {new.filled})
+    on conflict do nothing returning *
+    """)
+}
+
+fn number_of_oldest_alike(edit tx: Tx, dealer: Dealer, ticket: Ticket) -> Text? {
+  tx.one<Text>("""
     select number from {access.tickets(dealer.user())}
     where member_id = {ticket.member_id} and delivered_on = {ticket.delivered_on}
       and gallons = {ticket.gallons} and not is_void and id <> {ticket.id}
     order by id limit 1
     """)
-    else return
-  fail refusals.naming_ticket(
-    error.conflict(code: "possible_duplicate"),
-    `Ticket {ticket} has that member, day and gallons. If the truck came twice, set second_delivery.`,
-    number,
-  )
 }
+
+// ## Reading
 
 fn list_tickets(user: User, edit tx: Tx, filter: OfMember, paging: Paging) -> Page<TicketView> {
   page = tx.page<Ticket>(filter.narrow(access.tickets(user)), "delivered_on, id", paging.page())
