@@ -5,7 +5,7 @@ import sql { Row }
 import time { Date }
 import server/db { Tx }
 import ./access { Book, BookRows }
-import ./charges { Delivered }
+import ./charges { BillableTicket }
 import ./split { Charge, Line }
 import ./units { Gallons, Price, Usd }
 
@@ -20,8 +20,8 @@ data Ticket is Row {
   billed: Usd?,
 }
 
-fn Ticket.delivered(self) -> Delivered {
-  Delivered { number: @number, day: @delivered_on, gallons: @gallons, day_price: @day_price }
+fn Ticket.billable(self) -> BillableTicket {
+  BillableTicket { number: @number, day: @delivered_on, gallons: @gallons, day_price: @day_price }
 }
 
 data SavedCharge is Row {
@@ -74,7 +74,7 @@ pub fn rebill(edit tx: Tx, book: Book, cause: Cause) {
     """)
   standing = tx.all<Line>("select * from {lines} where not is_canceled")
   live = in_order.filter(ticket => not ticket.is_void)
-  due = charges.by_number(standing, live.map(ticket => ticket.delivered()))
+  due = charges.by_number(standing, live.map(ticket => ticket.billable()))
   saved =
     tx.all<SavedCharge>("select * from {portions} order by position").group_by(row => row.ticket_id)
 

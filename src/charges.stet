@@ -4,15 +4,15 @@ import ./split { Charge, Delivery, Line }
 import ./units { Gallons, Price }
 
 // All that a ticket's cost may depend on. It has no id, since ids follow the order of arrival.
-pub data Delivered { number: Text, day: Date, gallons: Gallons, day_price: Price }
+pub data BillableTicket { number: Text, day: Date, gallons: Gallons, day_price: Price }
 
-fn Delivered.delivery(self) -> Delivery { Delivery { day: @day, gallons: @gallons } }
+fn BillableTicket.delivery(self) -> Delivery { Delivery { day: @day, gallons: @gallons } }
 
-spec fn is_before(a: Delivered, b: Delivered) -> Bool {
+spec fn is_before(a: BillableTicket, b: BillableTicket) -> Bool {
   a.day < b.day or (a.day == b.day and a.number < b.number)
 }
 
-fn in_order_of_delivery(tickets: [Delivered]) -> List<Delivered> {
+fn in_order_of_delivery(tickets: [BillableTicket]) -> List<BillableTicket> {
   claim is_permutation(result, tickets)
   claim every i in 0..result.size {
     every j in 0..i { not is_before(result[i], result[j]) }
@@ -21,14 +21,14 @@ fn in_order_of_delivery(tickets: [Delivered]) -> List<Delivered> {
   tickets.sorted_by(ticket => (ticket.day, ticket.number[..]))
 }
 
-spec fn on_time(ordered: [Line], in_order: [Delivered]) -> [[Charge]] {
+spec fn on_time(ordered: [Line], in_order: [BillableTicket]) -> [[Charge]] {
   splits = split.on_time(ordered, in_order.map(ticket => ticket.delivery()))
   range_list(0, in_order.size)
     .map(i => splits[i].map(portion => portion.charge(in_order[i].day_price)))
 }
 
 // The lines and the tickets may be in any order. No two tickets may have the same number.
-pub fn by_number(lines: [Line], tickets: [Delivered]) -> Map<Text, List<Charge>> {
+pub fn by_number(lines: [Line], tickets: [BillableTicket]) -> Map<Text, List<Charge>> {
   claim if tickets.all_distinct(ticket => ticket.number) {
     every i, ticket in in_order_of_delivery(tickets) {
       result.get(ticket.number)
@@ -57,9 +57,9 @@ pub fn by_number(lines: [Line], tickets: [Delivered]) -> Map<Text, List<Charge>>
 pub proof fn late_costs_the_same(
   lines: [Line],
   reread_lines: [Line],
-  on_the_day: [Delivered],
-  now: [Delivered],
-  ticket: Delivered,
+  on_the_day: [BillableTicket],
+  now: [BillableTicket],
+  ticket: BillableTicket,
 ) {
   require is_permutation(lines, reread_lines), lines.all_distinct(line => line.id)
   require now.all_distinct(it => it.number), on_the_day.all_distinct(it => it.number)

@@ -1,11 +1,11 @@
 fn january(day: Int) -> Date { Date.of(2027, 1, day) else panic("January has that day") }
 
-fn ticket_of(number: Str, day: Int, day_price: Price) -> Delivered {
-  Delivered { number, day: january(day), gallons: 10, day_price }
+fn ticket_of(number: Str, day: Int, day_price: Price) -> BillableTicket {
+  BillableTicket { number, day: january(day), gallons: 10, day_price }
 }
 
 // The cap covers one ticket.
-fn costs(tickets: [Delivered]) -> List<Text> {
+fn costs(tickets: [BillableTicket]) -> List<Text> {
   line = Line {
     id: 1,
     kind: :capped,

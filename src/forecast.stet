@@ -14,7 +14,7 @@ import ./outlook { Held, Outlook }
 import ./split { Line }
 import ./tank { Gauge, Record }
 import ./units { Gallons, Percent, Volume }
-import ./weather { Day, Reading }
+import ./weather { Day, Temperature }
 
 // It covers the whole club in one reply, since the order depends on every member.
 pub fn add_routes(edit router: http.Router<Text>) {
@@ -60,7 +60,7 @@ fn load_calendar(edit tx: Tx, wanted: Wanted) -> Calendar {
   )
 
   first = today.plus_days(-history_days) else panic("the clock is past the year 2")
-  temperatures = tx.all<Reading>("select * from {access.temperatures_for_forecast()}")
+  temperatures = tx.all<Temperature>("select * from {access.temperatures_for_forecast()}")
   Calendar { first, today, until, days: weather.days(temperatures, first, until) }
 }
 

@@ -1,4 +1,4 @@
-import ./tank { Delivered, Gauge }
+import ./tank { DayGallons, Gauge }
 import ./units { Percent }
 
 // Days are counted from January 1. The tests stand on day 30, and spring is day 78.
@@ -14,7 +14,7 @@ fn line_of(gallons: Gallons, from: Int = 0, to: Int = 120, id: Int = 1) -> Line 
   Line { id, kind: :fixed, gallons, price: 3, starts_on: date(from), ends_on: date(to) }
 }
 
-fn fill_of(at: Size, gallons: Delivered) -> Record {
+fn fill_of(at: Size, gallons: DayGallons) -> Record {
   Record { at, gallons, filled: true, dealer_ids: [1] }
 }
 

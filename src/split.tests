@@ -56,7 +56,14 @@ data SmallLine { kind: Kind, gallons: Few, price: Few, from: Few, days: Few }
 fn lines_of(small: [SmallLine]) -> List<Line> {
   List.filled_by(small.size, i => {
     it = small[i]
-    line_of(i, it.kind, Volume(it.gallons), units.Rate(it.price), it.from, it.from + it.days - 1)
+    line_of(
+      i,
+      it.kind,
+      Volume(it.gallons),
+      units.UsdPerGallon(it.price),
+      it.from,
+      it.from + it.days - 1,
+    )
   })
 }
 

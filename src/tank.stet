@@ -6,14 +6,15 @@ import json { Json }
 import ./units { Gallons, Percent, Volume }
 import ./weather { Day, Degrees }
 
-pub type Delivered = Volume where it >= 0
+// What one day's deliveries add up to, which may be nothing.
+pub type DayGallons = Volume where it >= 0
 pub data Gauge { tank_gallons: Gallons, percent: Percent }
 
 // All that's recorded for one day, which is given by its position in the list of days. It's
 // `filled` if any of its deliveries filled the tank. Outside oil has no dealer.
 pub data Record {
   at: Size,
-  gallons: Delivered,
+  gallons: DayGallons,
   filled: Bool,
   dealer_ids: List<Int>,
   gauge: Gauge? = none,

@@ -8,9 +8,8 @@ pub type Gallons = Volume where 0 < it <= max_gallons
 // How full a tank's gauge says that it is.
 pub type Percent = Decimal(1) where 0 <= it <= 100
 
-// In dollars a gallon.
-pub type Rate = Decimal(4)
-pub type Price = Rate where 0 < it <= 1_000
+pub type UsdPerGallon = Decimal(4)
+pub type Price = UsdPerGallon where 0 < it <= 1_000
 
 pub type Usd = Decimal(2)
 

@@ -7,9 +7,9 @@ pub type Degrees = Decimal(1)
 pub type DegreeDays = Degrees where it >= 0
 pub type Fahrenheit = Degrees where -100 <= it <= 140
 
-pub data Reading { day: Date, mean_f: Fahrenheit }
-pub Reading is Json
-pub Reading is Row
+pub data Temperature { day: Date, mean_f: Fahrenheit }
+pub Temperature is Json
+pub Temperature is Row
 
 // A day is a guess if nothing was entered near its date in any year.
 pub data Day { date: Date, degree_days: DegreeDays, is_guess: Bool }
@@ -17,13 +17,13 @@ pub data Day { date: Date, degree_days: DegreeDays, is_guess: Bool }
 // Below this, a house needs heat.
 const base_f: Degrees = 65
 const nearby_days = 7
-const recent_readings = 14
+const recent_count = 14
 
-fn Reading.degree_days(self) -> Degrees { max(base_f - @mean_f, 0) }
+fn Temperature.degree_days(self) -> Degrees { max(base_f - @mean_f, 0) }
 
-fn average(readings: [Reading]) -> Degrees? {
-  if readings.is_empty() { return none }
-  readings.sum(reading => reading.degree_days()).div(readings.size, :half_up)
+fn average(temperatures: [Temperature]) -> Degrees? {
+  if temperatures.is_empty() { return none }
+  temperatures.sum(it => it.degree_days()).div(temperatures.size, :half_up)
 }
 
 // February 29 counts as the 28th, so that a date has the same place in every year.
@@ -52,47 +52,49 @@ fn is_same_time_of_year(a: Date, b: Date) -> Bool {
 }
 
 // Returns each day from `first` to `last`.
-pub fn days(readings: [Reading], first: Date, last: Date) -> List<Day> {
+pub fn days(temperatures: [Temperature], first: Date, last: Date) -> List<Day> {
   claim result.map(day => day.date) == first.through(last)
   claim every i in 0..result.size {
     every j in 0..i { result[j].date < result[i].date }
   }
 
   claim every day in result {
-    day.is_guess == every reading in readings { not is_within_a_week(reading.day, day.date) }
+    day.is_guess == every it in temperatures { not is_within_a_week(it.day, day.date) }
   }
 
   // A day that has a temperature counts by how far that's below 65 degrees.
   claim every day in result {
-    if any reading in readings { reading.day == day.date } {
-      any reading in readings {
-        reading.day == day.date and day.degree_days.units == max(650 - reading.mean_f.units, 0)
+    if any it in temperatures { it.day == day.date } {
+      any it in temperatures {
+        it.day == day.date and day.degree_days.units == max(650 - it.mean_f.units, 0)
       }
     }
   }
 
-  entered = Map.of(readings, reading => (reading.day, reading.degree_days()))
+  entered = Map.of(temperatures, it => (it.day, it.degree_days()))
 
-  // With no readings at all, every day is a guess, and so no burn rate is taken from them.
-  by_date = readings.sorted_by(reading => reading.day)
-  recent = average(by_date.last_items(recent_readings)) else 0
+  // With no temperatures at all, every day is a guess, and so no burn rate is taken from them.
+  by_date = temperatures.sorted_by(it => it.day)
+  recent = average(by_date.last_items(recent_count)) else 0
 
   first.through(last).map(date => {
-    known = entered.get(date)
-      else average(readings.filter(reading => is_same_time_of_year(reading.day, date)))
+    known =
+      entered.get(date) else average(temperatures.filter(it => is_same_time_of_year(it.day, date)))
     Day { date, degree_days: known else recent, is_guess: known is none }
   })
 }
 
 // A day is the same however far ahead the caller looks.
 pub proof fn looking_further_only_adds_days(
-  readings: [Reading],
+  temperatures: [Temperature],
   first: Date,
   last: Date,
   later: Date,
 ) {
   require last <= later
 
-  claim days(readings, first, last).size <= days(readings, first, later).size
-  claim every i, day in days(readings, first, last) { day == days(readings, first, later)[i] }
+  claim days(temperatures, first, last).size <= days(temperatures, first, later).size
+  claim every i, day in days(temperatures, first, last) {
+    day == days(temperatures, first, later)[i]
+  }
 }

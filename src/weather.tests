@@ -1,7 +1,7 @@
 fn date(text: Str) -> Date { Date.parse(text) else panic("that's a date") }
 
-fn on(day: Str, readings: [(Str, Fahrenheit)]) -> Text {
-  entered = readings.map(((text, mean_f)) => Reading { day: date(text), mean_f })
+fn on(day: Str, temperatures: [(Str, Fahrenheit)]) -> Text {
+  entered = temperatures.map(((text, mean_f)) => Temperature { day: date(text), mean_f })
   found = days(entered, date(day), date(day))[0]
   if found.is_guess { "guess {found.degree_days}" } else { "{found.degree_days}" }
 }
@@ -25,11 +25,11 @@ test "a week is a week in a leap year too" {
   expect on("2028-02-29", [(each("2027-02-22", "2027-03-07"), 25)]) == "40.0"
 }
 
-test "any other day is a guess from the latest fourteen readings" {
+test "any other day is a guess from the latest fourteen temperatures" {
   october = date("2026-10-01")
     .through(date("2026-10-15"))
     .reversed()
-    .map(day => Reading { day, mean_f: if day.day == 1 { 0 } else { 55 } })
+    .map(day => Temperature { day, mean_f: if day.day == 1 { 0 } else { 55 } })
   expect days(october, date("2027-01-10"), date("2027-01-10"))
     == [Day { date: date("2027-01-10"), degree_days: 10, is_guess: true }]
   expect on("2027-01-10", []) == "guess 0.0"
@@ -47,9 +47,9 @@ test "a guess is the average of the fourteen with the latest dates, whatever day
   expected = Degrees.units((2 * tenths + latest.size) / (2 * latest.size))
 
   summer = date("2027-06-01").through(date("2027-08-31"))
-  readings = by_day.map((at, mean_f) => Reading { day: summer[at], mean_f })
+  temperatures = by_day.map((at, mean_f) => Temperature { day: summer[at], mean_f })
   for last in ["2027-01-10", "2027-07-15", "2028-01-10"] {
-    guesses = days(readings, date("2027-01-10"), date(last)).filter(day => day.is_guess)
+    guesses = days(temperatures, date("2027-01-10"), date(last)).filter(day => day.is_guess)
     expect not guesses.is_empty() and guesses.all(day => day.degree_days == expected)
   }
 }

@@ -203,7 +203,7 @@ test "credits may be invoiced a few at a time, but a charge waits for the last o
 test "a credit is counted in dollars, over all of a ticket's bases" {
   with_server(() => {
     (ann, acme) = ann_and_acme()
-    (price, amount) = each((units.Rate(2.9999), Usd(299.99)), (3, 300), (3.0001, 300.01))
+    (price, amount) = each((units.UsdPerGallon(2.9999), Usd(299.99)), (3, 300), (3.0001, 300.01))
     _ = deliver(acme, ann, "T1", "2027-02-05", 100, price)
     expect verdict(invoice(acme, "I1", [("T1", :fixed, 100, 300)])) == "accepted"
 
@@ -306,7 +306,7 @@ test "however a bill falls, its dealer's charges wait for the credit" (seed: u32
     var paid = List.filled(2, List<Item>())
     for step in 0..80 {
       (at, buyer, day) = (rng.below(2), buyers[rng.below(2)], priced_days[rng.below(3)])
-      (seller, price) = (sellers[at], units.Rate(2 + rng.below(4)))
+      (seller, price) = (sellers[at], units.UsdPerGallon(2 + rng.below(4)))
       match rng.below(8) {
         0 => if rng.choice(tickets) is some(ticket) { void(ticket) }
         1 => expect correct_price(coordinator(), seller, day, price).status() == 204

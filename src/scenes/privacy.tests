@@ -45,7 +45,13 @@ test "members who share a dealer, and dealers who share a member, see just their
 }
 
 // A new line, a late ticket that overdraws it, and an invoice. Returns the ticket.
-fn trade(buyer: Person, seller: Person, number: Str, gallons: Volume, price: units.Rate) -> Reply {
+fn trade(
+  buyer: Person,
+  seller: Person,
+  number: Str,
+  gallons: Volume,
+  price: units.UsdPerGallon,
+) -> Reply {
   _ = created(add_line(buyer, seller, "capped", 5, price))
   ticket = submit(seller, buyer, number, priced_days[0], gallons)
   expect verdict(invoice(seller, number, [("B", :fixed, 40, 40)])) == "accepted"

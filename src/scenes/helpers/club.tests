@@ -7,8 +7,8 @@ import time { Date }
 import server/scenarios { Reply, TestClient, as_user, move_clock }
 import ../../reconcile { Item }
 import ../../split { Basis }
-import ../../units { Rate, Usd, Volume }
-import ../../weather { Fahrenheit, Reading }
+import ../../units { UsdPerGallon, Usd, Volume }
+import ../../weather { Fahrenheit, Temperature }
 
 // ## People
 
@@ -68,7 +68,7 @@ pub fn add_line(
   seller: Person,
   kind: Str,
   gallons: Volume,
-  price: Rate,
+  price: UsdPerGallon,
   starts_on: Str = "2026-10-01",
   ends_on: Str = "2027-04-30",
 ) -> Reply {
@@ -83,18 +83,18 @@ pub fn add_line(
   coordinator().post("/contract-lines", body.finish())
 }
 
-pub fn post_price(seller: Person, day: Str, price: Rate) -> Reply {
+pub fn post_price(seller: Person, day: Str, price: UsdPerGallon) -> Reply {
   seller.client.post("/prices", json.object().put("day", day).put("price", price).finish())
 }
 
-pub fn correct_price(by: TestClient, seller: Person, day: Str, price: Rate) -> Reply {
+pub fn correct_price(by: TestClient, seller: Person, day: Str, price: UsdPerGallon) -> Reply {
   by.put("/dealers/{seller.id}/prices/{day}", json.object().put("price", price).finish())
 }
 
 pub const priced_days: List<Text> = ["2027-01-05", "2027-01-20", "2027-02-05"]
 
 pub fn post_three_prices(seller: Person) {
-  for i, price in [Rate(4), 3.25, 5] {
+  for i, price in [UsdPerGallon(4), 3.25, 5] {
     expect post_price(seller, priced_days[i], price).status() == 201
   }
 }
@@ -127,7 +127,7 @@ pub fn deliver(
   number: Str,
   day: Str,
   gallons: Volume,
-  price: Rate = 4,
+  price: UsdPerGallon = 4,
   filled: Bool? = none,
 ) -> Int {
   if post_price(seller, day, price).status() != 201 {
@@ -208,7 +208,7 @@ pub fn date(text: Str) -> Date { Date.parse(text) else panic("that's a date") }
 
 pub fn enter_temperatures(first: Str, last: Str, mean_f: Fahrenheit) {
   days = date(first).through(date(last))
-  body = json.object().put("readings", days.map(day => Reading { day, mean_f })).finish()
+  body = json.object().put("readings", days.map(day => Temperature { day, mean_f })).finish()
   expect coordinator().post("/temperatures", body).status() == 204
 }
 
