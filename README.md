@@ -1,63 +1,132 @@
 # Prebought Heating Oil
 
-A fuel buying club's HTTP service, on Postgres. It splits each delivery ticket across the member's fixed and capped contract lines, and bills any excess at the day's price. It checks dealers' invoices against that split, and shows the coordinator who is likely to run out of protected gallons before spring. Each member sees their own forecast, and each dealer the quantities and dates for its members. NOTES.md has the rules that must always hold, and the finer ones.
+This is an HTTP service for a fuel buying club. Its members lock in winter heating oil with a dealer, some gallons at a fixed price and some under a price cap. Each of those purchases is a *contract line*, and its gallons are *protected*.
+
+Dealers send the service a ticket for each delivery. It splits the ticket across the member's lines, and bills any excess at that day's market price. It checks dealers' invoices against that split. From temperatures and past deliveries, it also shows the club's coordinator who is likely to run out of protected gallons before spring. Each member sees their own forecast, and each dealer sees quantities and dates for its members.
+
+SPEC.md is the owner's brief. NOTES.md numbers the rules that must always hold, and has the finer ones that this page leaves out.
 
 ## Running it
-Postgres 14 or later has to be installed.
+You need Stet, and Postgres 14 or later. This starts the service at http://127.0.0.1:8080, on a development database:
 
     export ADMIN_TOKEN=$(openssl rand -hex 16)   # the first coordinator's token
-    stet run       # serves http://127.0.0.1:8080, on a development database
-    stet release   # writes a build to out/, which uses the Postgres in DATABASE_URL
+    echo $ADMIN_TOKEN
+    stet run
 
-HOST and PORT say where it listens, and HOSTS lists the names that it answers to. Several copies can share a database.
+For a real club, `stet release` writes a build to out/, which uses the Postgres in DATABASE_URL. **That Postgres has to have autovacuum on,** as it does by default. Without it, invoices get slow enough in a large club to be refused with 503.
 
-With that ADMIN_TOKEN in another shell, and an empty database:
+HOST and PORT say where the service listens, and HOSTS lists the names that it answers to. Several copies can share a database.
+
+## An example
+This needs curl 7.82 or later, and jq. Start the service on an empty database, set the same ADMIN_TOKEN in another shell, and paste in each block of commands.
+
+It counts its days from today, so it gives the same figures whenever you run it. The dates shown are those of a run on 2027-01-07. A newer jq keeps trailing zeros, as in `150.0`.
+
+These helpers send a request with someone's token. Yesterday's date is `day(-1)` in a body, and `$(on -1)` in a path.
 
 ```sh
-as() { token=$1 path=$2; shift 2; curl -s "127.0.0.1:8080$path" -H "Authorization: Bearer $token" "$@"; echo; }
+day='def day(n): now + n * 86400 | strftime("%Y-%m-%d");'
+on() { jq -nr "$day day($1)"; }
+as() { token=$1 route=$2; shift 2; curl -s -H "Authorization: Bearer $token" "127.0.0.1:${PORT:-8080}$route" "$@"; }
+post() { jq -n "$day $3" | as "$1" "$2" --json @-; }
+put() { jq -n "$day $3" | as "$1" "$2" --json @- -X PUT; }
+```
 
-as $ADMIN_TOKEN /accounts --json '{"name": "Ann", "role": "member"}'        # id 2
-as $ADMIN_TOKEN /accounts --json '{"name": "Acme Oil", "role": "dealer"}'   # id 3
+The coordinator adds Ann and her dealer. She has bought 200 gallons fixed at $3.00, and 400 capped at $3.50.
+
+```sh
+post $ADMIN_TOKEN /accounts '{name: "Ann", role: "member"}' | jq -c .
+post $ADMIN_TOKEN /accounts '{name: "Acme Oil", role: "dealer"}' | jq -c .
 ACME=$(as $ADMIN_TOKEN /accounts/3/token -X POST | jq -r .token)
-as $ADMIN_TOKEN /contract-lines --json '{"member_id": 2, "dealer_id": 3, "kind": "capped",
-  "gallons": 200, "price": 3.50, "starts_on": "2026-10-01", "ends_on": "2027-04-30"}'
+post $ADMIN_TOKEN /contract-lines '{member_id: 2, dealer_id: 3, kind: "fixed",
+  gallons: 200, price: 3.00, starts_on: day(-100), ends_on: day(120)}' | jq -c '{kind, gallons_left}'
+post $ADMIN_TOKEN /contract-lines '{member_id: 2, dealer_id: 3, kind: "capped",
+  gallons: 400, price: 3.50, starts_on: day(-100), ends_on: day(120)}' | jq -c '{kind, gallons_left}'
+```
+```text
+{"id":2}
+{"id":3}
+{"kind":"fixed","gallons_left":200}
+{"kind":"capped","gallons_left":400}
+```
 
-as $ACME /prices --json '{"day": "2026-12-20", "price": 4.00}'
-as $ACME /tickets --json '{"number": "T2", "member_id": 2, "delivered_on": "2026-12-20", "gallons": 150}'
+### A split
+Acme posts its price for each day that it delivers, and sends two tickets. T1 takes 150 of the fixed gallons. T3 takes the last 50, and then 100 at the cap, since the day's price is higher.
 
-# November's ticket comes late. It takes 100 capped gallons, so T2 is charged $25 more.
-as $ACME /prices --json '{"day": "2026-11-15", "price": 3.20}'
-as $ACME /tickets --json '{"number": "T1", "member_id": 2, "delivered_on": "2026-11-15", "gallons": 100}'
-as $ADMIN_TOKEN '/ledger?member_id=2'
+```sh
+post $ACME /prices '{day: day(-61), price: 3.80}' > /dev/null
+post $ACME /prices '{day: day(-1), price: 4.00}' > /dev/null
+post $ACME /tickets '{number: "T1", member_id: 2, delivered_on: day(-61), gallons: 150}' > /dev/null
+post $ACME /tickets '{number: "T3", member_id: 2, delivered_on: day(-1), gallons: 150}' | jq -c '.split[]'
+```
+```text
+{"basis":"fixed","line_id":1,"gallons":50,"price":3,"amount":150}
+{"basis":"capped","line_id":2,"gallons":100,"price":3.5,"amount":350}
+```
 
-# This is disputed, since it bills the cap on a day when the price was lower.
-as $ACME /invoices --json '{"number": "I1", "total": 350,
-  "lines": [{"ticket": "T1", "basis": "capped", "gallons": 100, "amount": 350}]}'
+### A late ticket
+T2 arrives last, but was delivered before T3, so it gets those 50 fixed gallons. T3, whose id is 2, is now all capped, and the ledger charges the $25 difference in an entry of its own.
 
-as $ADMIN_TOKEN /temperatures --json '{"readings": [{"day": "2026-12-20", "mean_f": 28.5}]}'
-as $ADMIN_TOKEN /forecast
-as $ACME /forecast
+```sh
+post $ACME /prices '{day: day(-31), price: 3.20}' > /dev/null
+post $ACME /tickets '{number: "T2", member_id: 2, delivered_on: day(-31), gallons: 150}' > /dev/null
+as $ADMIN_TOKEN '/ledger?member_id=2' | jq -c '(.items[] | {ticket_id, reason, kind, amount}), {total}'
+```
+```text
+{"ticket_id":1,"reason":"delivery","kind":"charge","amount":450}
+{"ticket_id":2,"reason":"delivery","kind":"charge","amount":500}
+{"ticket_id":3,"reason":"delivery","kind":"charge","amount":470}
+{"ticket_id":2,"reason":"late_ticket","kind":"charge","amount":25}
+{"total":1445}
+```
+
+### A disputed invoice
+Acme invoices T2's capped gallons at the cap, though that day's price was only $3.20.
+
+```sh
+post $ACME /invoices '{number: "I1", total: 500, lines: [
+  {ticket: "T2", basis: "fixed", gallons: 50, amount: 150},
+  {ticket: "T2", basis: "capped", gallons: 100, amount: 350}]}' |
+  jq -c '(.invoice | {status}), (.differences[] | {ticket, basis, split_amount, billed_amount})'
+```
+```text
+{"status":"disputed"}
+{"ticket":"T2","basis":"capped","split_amount":320,"billed_amount":350}
+```
+
+### A member who'll run out
+The coordinator enters temperatures, and asks about the next 72 days. Without `until`, the forecast runs to the next March 20. Ann burns 5 gallons a day in this weather, so she needs 365 and has only 150 left.
+
+```sh
+post $ADMIN_TOKEN /temperatures '{readings: [range(-61; 73) | {day: day(.), mean_f: 35}]}'
+UNTIL=$(on 72)
+as $ADMIN_TOKEN "/forecast?until=$UNTIL" |
+  jq -c '.members[] | {name, status, gallons_left, gallons_needed, shortfall, runs_out_on}'
+```
+```text
+{"name":"Ann","status":"at_risk","gallons_left":150,"gallons_needed":365,"shortfall":215,"runs_out_on":"2027-03-07"}
 ```
 
 ### A member who orders small amounts
-A ticket is taken to have filled the tank, so a small order looks like a small burn unless it's marked as a part fill. If the tank is never filled, the forecast needs gauge readings instead, from days with no delivery. Ann can send those with her own token too.
+A ticket is taken to have filled the tank, so a small order looks like a small burn unless it's marked as a part fill. If the dealer forgets to mark one, the coordinator can. Bob never fills his tank, so his forecast needs gauge readings, from days with no delivery. He also records the oil that he bought outside the club.
 
 ```sh
-# The dealer marks a part fill. If it forgets, the coordinator does.
-as $ACME /prices --json '{"day": "2027-01-02", "price": 4.00}'
-as $ACME /tickets --json '{"number": "T3", "member_id": 2, "delivered_on": "2027-01-02", "gallons": 50, "filled": false}'
-as $ADMIN_TOKEN /tickets/1/filled -X PUT --json '{"filled": false}'
-as $ADMIN_TOKEN /members/2/outside/2026-12-05 -X PUT --json '{"gallons": 40, "filled": false}'
+post $ADMIN_TOKEN /accounts '{name: "Bob", role: "member"}' > /dev/null
+BOB=$(as $ADMIN_TOKEN /accounts/4/token -X POST | jq -r .token)
+post $ADMIN_TOKEN /contract-lines '{member_id: 4, dealer_id: 3, kind: "fixed",
+  gallons: 700, price: 3.00, starts_on: day(-100), ends_on: day(120)}' > /dev/null
+post $ACME /tickets '{number: "T4", member_id: 4, delivered_on: day(-31), gallons: 100, filled: false}' > /dev/null
 
-# Readings give a burn rate once they span 1,000 degree days, which is about a month of winter.
-as $ADMIN_TOKEN /members/2/gauge/2026-11-07 -X PUT --json '{"tank_gallons": 275, "percent": 60}'
-as $ADMIN_TOKEN /members/2/gauge/2027-01-06 -X PUT --json '{"tank_gallons": 275, "percent": 62.5}'
-
-# Until then, an estimate and one reading can bring a warning, but never `covered`.
-as $ADMIN_TOKEN /members/2/estimate -X PUT --json '{"yearly_gallons": 800}'
+put $BOB /members/4/gauge/$(on -61) '{tank_gallons: 250, percent: 75}'
+put $BOB /members/4/outside/$(on -45) '{gallons: 100, filled: false}'
+put $BOB /members/4/gauge/$(on -1) '{tank_gallons: 250, percent: 35}'
+as $BOB "/forecast?until=$UNTIL" | jq -c '.members[] | {name, status, gallons_left, gallons_needed, rate_from}'
+```
+```text
+{"name":"Bob","status":"covered","gallons_left":600,"gallons_needed":527.5,"rate_from":"gauge"}
 ```
 
-Keep the readings coming. After a part fill, a member can't be `covered` once their level was last known over 60 days ago. A reading is also how the forecast learns that a tank is small, and can't wait long for a delivery.
+Readings give a burn rate once they span about a month of winter. Until then, a member's estimate of their yearly gallons and one reading can bring a warning, but never `covered`. Keep the readings coming, since a level that's only worked out from part fills goes stale. A reading is also how the forecast learns that a tank is small, and can't wait long for a delivery.
 
 ## Routes
 A coordinator sees everything, and a member or a dealer only their own business. Lists take `limit`, and `after` with the last page's `next`. To retry a write safely, send it with an `Idempotency-Key` header.
