@@ -142,12 +142,12 @@ A coordinator sees everything, and a member or a dealer only their own business.
 | `POST /prices` | dealer | Posts a day's price, which that day's tickets need |
 | `PUT /dealers/:id/prices/:day` | coordinator | Corrects one, with `{"price": 3.25}` |
 | `GET /dealers/:id/prices` | all | A dealer's prices, the latest first |
-| `POST /tickets` | dealer | Submits a ticket, and returns its split. One that's over 365 days outside each of the member's lines with it gets 400 `outside_contract`. One with another's member, day and gallons gets 409 `possible_duplicate`, unless it has `"second_delivery": true`. A part fill has `"filled": false` |
+| `POST /tickets` | dealer | Submits a ticket, and returns its split. A part fill has `"filled": false`, and a second delivery of the same gallons that day has `"second_delivery": true` |
 | `PUT /tickets/:id/filled` | coordinator | Corrects whether it filled the tank, with `{"filled": false}` |
 | `POST /tickets/:id/void` | coordinator | Takes a ticket back. Its dealer can then send a corrected one, which may have the same number |
 | `GET /tickets?member_id=`, `GET /tickets/:id` | all | Tickets, with their splits as they now stand |
 | `GET /ledger?member_id=` | all | Each charge and credit with its reason, and the `total` |
-| `POST /invoices` | dealer | Returns `accepted`, or `disputed` with the `differences`. One that agrees but leaves out a credit gets 409 `credit_owed`, unless it has only credits |
+| `POST /invoices` | dealer | Returns `accepted`, or `disputed` with the `differences`. One that leaves out a credit may be refused |
 | `GET /invoices?status=`, `GET /invoices/:id` | dealer, coordinator | Invoices, as they were judged |
 | `GET /uninvoiced` | dealer, coordinator | The lines still to be invoiced. Where a ticket's amounts add up to less than zero, the dealer owes a credit |
 | `POST /temperatures`, `GET /temperatures` | coordinator | Daily means in °F, for past or coming days |
@@ -155,20 +155,48 @@ A coordinator sees everything, and a member or a dealer only their own business.
 | `PUT /members/:id/outside/:day` | that member, coordinator | Saves oil bought outside the club, with `gallons`, and `filled` if that's false |
 | `PUT /members/:id/estimate` | that member, coordinator | Saves `yearly_gallons` |
 | `DELETE` on those three, and `GET` without the day | that member, coordinator | Removes one, or reads them back, the latest first |
-| `GET /forecast?until=` | all | A coordinator gets every member as `out`, `at_risk`, `unknown` or `covered`, in that order. `gallons_elsewhere` are with dealers who didn't send the latest ticket. `rate_from` and `level_known_on` say what the figures rest on. A member gets their own entry. A dealer gets `gallons_left`, `gallons_needed`, `shortfall` and `runs_out_on` for each member whose line with it isn't canceled and hasn't ended, the soonest to run out first |
+| `GET /forecast?until=` | all | A coordinator gets every member as `out`, `at_risk`, `unknown` or `covered`, in that order. `gallons_elsewhere` are with dealers who didn't send the latest ticket. `rate_from` and `level_known_on` say what the figures rest on. A member gets their own entry, and a dealer gets quantities and dates for its members |
 | `GET /healthz` | anyone | Says that the server is up |
 
-A new ticket's day has to be within 365 days of one of the member's lines with that dealer. A date within those limits is still taken on trust. A dealer can date one up to 365 days before the member's line began or after it ended, at a price that it posts for that day only then, so check a corrected ticket after you void the first.
+## Limits
+### What it doesn't do
+- It records what each delivery costs, and no payments. A club that collects in advance has to set that against the ledger itself.
+- No account can be closed, so a former member stays at the top of the forecast as `out`. Replacing their token shuts them out.
+- Any coordinator can issue others' tokens and add coordinators, so when one leaves, every token should be replaced.
+- A temperature can't be deleted. Entering its day again replaces it.
+- Accounts, lines, tickets, ledger entries and invoices are each numbered across the whole club. So the gaps between a member's or a dealer's own ids show how many others there were in between, though not whose or for how much.
+- Of a dealer's writes, only tickets are limited in number. Disputed invoices and prices are kept for good.
 
-A new ticket's or invoice's number can't have an invisible or blank character. Visible characters that look alike, such as `O` and `0` or a Latin and a Cyrillic `T`, aren't caught.
+### Mistakes that it doesn't catch
+- A mistyped filter is ignored. `GET /ledger?member=3` gives the coordinator the whole club's entries and total, since the filter is `member_id`.
+- A contract line that's entered twice counts twice, and can make a member `covered`. Cancel the second one.
+- A void ticket's number can be used for another member, and that can cancel out a credit on the invoices. Both members' ledgers are still right, but no invoice has to show the one's credit or the other's charge.
+- A delivery that's sent again under another number is billed again if its day or gallons are mistyped too, or if the dealer says that it came twice.
+- Visible characters that look alike in a number, such as `O` and `0` or a Latin and a Cyrillic `T`, aren't caught.
+- A ticket's date is taken on trust. A dealer can date one up to 365 days before the member's line began or after it ended, at a price that it posts for that day only then. So check a corrected ticket after you void the first.
+- A dealer's price isn't compared with a published index.
+- Each ticket's `filled`, and all readings, outside oil and estimates, are taken on trust too. A part fill that isn't marked, outside oil that isn't recorded or a wrong reading can leave a member `covered` who'll run out.
 
-Each ticket's `filled`, and all readings, outside oil and estimates, are taken on trust too. Nothing checks them against the tank or each other. A part fill that isn't marked, outside oil that isn't recorded or a wrong reading can leave a member `covered` who'll run out.
+### What the forecast can't know
+- It needs a whole past year of temperatures, so enter those at the start. They stand in for the days to come, and nobody is `covered` while one of those days is a guess. A member's `yearly_gallons` is spread over that year too, so a guessed summer makes it warn too little.
+- It can't know who'll deliver next, and expects the dealer who came last. So a member who changes dealers can be `covered` and still pay the market price, and one who's `out` may only need to order from the dealer who has their `gallons_elsewhere`.
+- A dealer's forecast goes by its own lines and tickets alone, since anything more would give away other dealers' business or what a member has recorded about their tank. For a member who has either, a dealer's figures can be higher or lower than the coordinator's, or null. No shortfall there doesn't mean that the member is `covered`.
+- There's no safety margin on `covered`, and no separate allowance for hot water. The forecast hasn't been compared with a real winter.
 
-Enter a whole past year of temperatures at the start. They stand in for the days to come, and until those have an estimate, nobody is shown as `covered`. A member's `yearly_gallons` is spread over that year too, so a guessed summer makes it warn too little.
-
-The service can't know who'll deliver next. The forecast counts the lines of whichever dealer delivered last, and any that begin after that day. So a member who changes dealers can be `covered` and still pay the market price, and one who's `out` may only need to order from the dealer who has their `gallons_elsewhere`.
-
-A dealer's forecast goes by its own lines and tickets alone, since anything more would give away other dealers' business or what a member has recorded about their tank. So it's the coordinator's figures only for a member who has none of those. For any other, a dealer's can be higher, lower or null, and no shortfall there doesn't mean that the member is `covered`.
+### Sizes
+| What | Limit |
+|-|-|
+| Gallons, wherever they're entered | 1,000,000, with one decimal place |
+| A price | $1,000, with four decimal places |
+| A reading's `percent` | 0 to 100, with one decimal place |
+| An account's name | 1 to 100 characters |
+| A ticket's or an invoice's number | 1 to 64 bytes |
+| One member's tickets from one dealer | 2,000, counting void ones |
+| An invoice | 1 to 500 lines |
+| A request's body | 128 KiB |
+| A page of a list | 100 items |
+| The forecast's `until` | From today to 366 days ahead |
+| The deliveries and readings that a forecast uses | Those of the last 730 days |
 
 ## What's proved, and what isn't
 ### Proved
@@ -214,15 +242,15 @@ The database refuses a commit that breaks any of these, whichever route made it.
 
 ### Only tested
 - That the order of lines leaves the fewest gallons to buy at market, and that each route gives the right reason for an adjustment.
-- That a ticket which is sent twice is billed once (rule 3). The same delivery under another number is billed again if its day or gallons are mistyped too, or the dealer says that it came twice.
+- That a ticket which is sent twice is billed once (rule 3).
 - That a new number has no invisible or blank character. Unicode doesn't mark every blank, so the service lists some itself, and test/blanks.py looks for others by their names.
 - Finding every number on which a credit is owed (rule 10).
 - That a ticket within 365 days of a line is taken, and the order of a ticket's refusals (rule 12).
 - That a replaced token stops working (rule 8).
 - Retries and simultaneous requests. test/season.py compares two running copies with a plain model.
-- In the forecast: which deliveries, readings, estimates, dealers and lines are loaded, how one day's are put together, the gallons that each line has left, that every member is listed and in what order, how cold a day with no temperature is taken to be, the day in `runs_out_on`, and the exact shortfall where lines begin or lapse. test/tanks.py compares 700 drawn members with a model that lives through each day. It hasn't been compared with a real winter.
+- In the forecast: which deliveries, readings, estimates, dealers and lines are loaded, how one day's are put together, the gallons that each line has left, that every member is listed and in what order, how cold a day with no temperature is taken to be, the day in `runs_out_on`, and the exact shortfall where lines begin or lapse. test/tanks.py compares 700 drawn members with a model that lives through each day.
 - That a member sees the same forecast as the coordinator does for them (rule 11), and which members and fields a dealer gets, in what order. test/tanks.py asks as each member and each dealer.
 - That a member with only fills keeps the same `runs_out_on` and exact shortfall.
 - That no tank record, or ticket's `filled`, changes a bill, and that no dealer or other member can tell that a reading, outside oil or an estimate was recorded, even from the forecast (rule 7).
-- Who may see and do what (rule 7). Where members share a dealer and dealers share a member, every route is tried with one member's purchase and without it, or with another's in its place. The others' replies have to be the same, apart from the gaps in new ids (NOTES.md).
+- Who may see and do what (rule 7). Where members share a dealer and dealers share a member, every route is tried with one member's purchase and without it, or with another's in its place. The others' replies have to be the same, apart from the gaps in new ids.
 - Speed. slow/largest.py times a club of 2,000 members and the largest requests. Checking an invoice adds up each ticket that its dealer has ever had a credit on, which takes about 0.1 s for 2,500 of them. A year's forecast for 2,400 members takes about 0.2 s, or 9 s if each has a reading and outside oil on every day of two years. Their dealer's takes about 0.4 s, and one member's 0.1 s.

@@ -72,7 +72,7 @@ fn lists_about(buyer: Person) -> List<Text> {
 }
 
 // Ids are counted across the club, so a dealer's next ticket, entry or invoice shows how many there
-// have been (NOTES.md). The next test tries the routes that add those.
+// have been (README.md). The next test tries the routes that add those.
 test "neither a neighbor nor her other dealer can tell that Ann has bought more from Acme" {
   set_time_limit(10m)
   two_worlds.run(
