@@ -198,59 +198,113 @@ A coordinator sees everything, and a member or a dealer only their own business.
 | The forecast's `until` | From today to 366 days ahead |
 | The deliveries and readings that a forecast uses | Those of the last 730 days |
 
-## What's proved, and what isn't
-### Proved
-These hold of the calculations, for any lines, deliveries, invoices and temperatures that they're given, whenever they return an answer. The numbers are those of the rules in NOTES.md.
-- **1.** A delivery has market gallons only if it and the earlier ones have used up every line that's in force on its day. It uses a line only once they've used up each such line that goes ahead of it: the soonest to end, then fixed before capped, then the lower price, then the older.
-- **2.** Fixed gallons cost the fixed price, capped gallons the lower of the cap and the day's price, and the rest the day's price, to the nearest cent.
-- **3.** A delivery's portions add up to its gallons, no line is used outside its dates, and none gives more than was bought.
-- **4.** With the same lines and prices, a ticket gets the same split and cost as it would have on time, whichever later deliveries arrived before it and in whatever order. Tickets of one day go by their numbers.
-- **4.** A ledger entry is exactly the difference between what a ticket was billed and what it now costs, and there's one whenever those differ. It has that ticket's member, dealer and new total. A ticket's first entry is for its `delivery`, and each later one has the reason and the cause that the route gave.
-- **5.** An invoice has no differences exactly when it and the earlier ones add up to the split, in gallons and dollars, for each ticket that it names. Every basis on which such a ticket disagrees is reported, and each difference that's reported is a real one, with the right figures.
-- **10.** Given the ticket numbers on which a dealer owes a credit, an invoice is held up just when it leaves one out and names a ticket that isn't one of them. The number that's reported is one that it left out.
-- **6.** A day with its own temperature counts by how far that's below 65 °F. A day is a guess just when no temperature was entered within a week of its date, in any year. So one temperature is enough for the days around it to be trusted.
-- **6.** The days on which a tank's level is known, its room on those days, the burn rate and the usual delivery all follow NOTES.md. `rate_from` and `level_known_on` name what was used.
-- **6.** A member's `gallons_needed` is given just when there's a rate and a known day. It's the room on the latest known day, grown at that rate until spring, less each part fill but never below zero, and rounded up once. A part fill never takes off more than its own gallons.
-- **6.** Nobody is `covered` by an estimate. A `covered` member's level was known on at least two days, and their rate is the one that they'd have with no estimate.
-- **6.** Nobody is `covered` unless the spans that give their rate have 1,000 degree days in all.
-- **13.** With the same temperatures, a day has the same degree days whatever `until` is. More days at the end never change a member's burn rate or lower their `gallons_needed`.
-- **6.** If a member has only fills, with no reading or estimate, each fill counts as what they burned since the one before. A rate takes 100 degree days in all, leaving out any span with a guessed day. They need what they'll burn from their last fill to spring, and its age doesn't keep them from being `covered`.
-- **6.** A line is left out just when it had begun by the day of the member's latest ticket, and its dealer has none that day. `gallons_elsewhere` is the gallons of those that haven't ended. The next two points are about the other lines alone.
-- **6.** A member's `shortfall` is at least what they need beyond their protected gallons, and exactly that if all their lines last from today to spring. A line never counts toward oil that's burned after it ends. Lines that haven't begun count toward at most one usual delivery of the oil that's needed before they begin. With a reading, that's at most three quarters of the tank, rounded up to a tenth.
-- **6.** A member is `out` just when no line has gallons between today and spring. Any other is `at_risk` just when there's a shortfall, and `covered` just when the shortfall is zero, the rate was measured over at least 1,000 degree days and isn't an estimate, no day after the latest known one is a guess, and that day is within 60 days or has had no part fill since. The rest are `unknown`.
+## What's proved, and what's only tested
+Each subject below names its rules in NOTES.md, and says how they're checked.
+- What's **proved** holds of a calculation for any input, whenever it returns an answer. The proofs stop at the database. Loading the right rows, and saving and showing the answers, isn't proved.
+- What the **database checks** holds after every write, since it refuses a commit that breaks it, whichever route made it.
+- What's **only tested** has been tried on examples and generated cases.
 
-For the forecast, that proves the arithmetic, and not that a `covered` member's gallons will last. It assumes that every delivery is recorded, and that each `filled` and each reading is right. It says nothing of how cold a day with no temperature is taken to be. A dealer's figures start from only its own lines and tickets, so its `gallons_needed` and `shortfall` may not be the member's.
+`stet prove --thorough` runs the proofs, and `stet test --thorough --scripts` runs the tests.
 
-For rule 9, it's proved that every route that writes is marked as for coordinators alone, apart from `POST /prices`, `POST /tickets`, `POST /invoices`, and PUT and DELETE on the three paths under `/members/:id`. That those void nothing and change no saved ticket's `filled`, and that nobody else is taken for a coordinator, is only tested.
+### Splitting and pricing a ticket (rules 1, 2 and 3)
+It's proved that:
+- A delivery has market gallons only if it and the earlier ones have used up every line that's in force on its day.
+- It uses a line only once they've used up each such line that goes ahead of it, in the order that NOTES.md gives.
+- Fixed gallons cost the fixed price, capped gallons cost the lower of the cap and the day's price, and the rest cost the day's price, to the nearest cent.
+- A delivery's portions add up to its gallons. No line is used outside its dates, and none gives more than was bought.
 
-For rule 7, the build checks that readings, outside oil and estimates are read only by their own routes and the forecast, and so not by billing. Dealers and other members can ask for the forecast too, and that it keeps those records from them is only tested.
+The database checks that:
+- No ticket uses the market or a later line while an eligible line had gallons left at that ticket's turn. So the saved split is the on-time one.
+- Each portion has the right price, and is from a line of its own kind, member, dealer and dates.
+- Each ticket's portions add up to its gallons, and no line is overdrawn.
 
-The proofs stop at the database. Loading the right rows for those calculations, and saving and showing their answers, isn't proved.
+It's only tested that the order of lines leaves the fewest gallons to buy at market.
 
-### Checked on every write
-The database refuses a commit that breaks any of these, whichever route made it.
-- **1, 4.** No ticket uses the market or a later line while an eligible line had gallons left at that ticket's turn. So the saved split is the on-time one.
-- **2.** Each portion has the right price, and is from a line of its own kind, member, dealer and dates.
-- **3.** Each ticket's portions add up to its gallons, and no line is overdrawn.
-- **4.** A ticket's entries add up to its portions, each new entry has its running total, and no entry is changed or deleted.
-- **5.** An invoice is saved as `accepted` just when it agrees with the split, and its total is the sum of its lines. No invoice, line or difference is added later, changed or deleted.
-- **7.** Each portion and entry has its ticket's member and dealer, and each new row of an invoice has its dealer.
-- **8.** An account has at most one stored token, and the first coordinator has none beside ADMIN_TOKEN.
-- **3.** A new ticket doesn't have the dealer, member, day and gallons of one that isn't void, unless it's marked as a second delivery.
-- **10.** A new accepted invoice either gives money back on every ticket that it names, or leaves no number invoiced for more than it costs. This looks only at numbers that have a credit in the ledger.
-- **12.** A new ticket's day is within 365 days of a line of its member and dealer that isn't canceled.
+### Refusing a ticket (rules 3 and 12)
+Nothing is proved here. The database checks that:
+- A new ticket doesn't have the dealer, member, day and gallons of one that isn't void, unless it's marked as a second delivery.
+- A new ticket's day is within 365 days of a line of its member and dealer that isn't canceled.
 
-### Only tested
-- That the order of lines leaves the fewest gallons to buy at market, and that each route gives the right reason for an adjustment.
-- That a ticket which is sent twice is billed once (rule 3).
-- That a new number has no invisible or blank character. Unicode doesn't mark every blank, so the service lists some itself, and test/blanks.py looks for others by their names.
-- Finding every number on which a credit is owed (rule 10).
-- That a ticket within 365 days of a line is taken, and the order of a ticket's refusals (rule 12).
-- That a replaced token stops working (rule 8).
-- Retries and simultaneous requests. test/season.py compares two running copies with a plain model.
-- In the forecast: which deliveries, readings, estimates, dealers and lines are loaded, how one day's are put together, the gallons that each line has left, that every member is listed and in what order, how cold a day with no temperature is taken to be, the day in `runs_out_on`, and the exact shortfall where lines begin or lapse. test/tanks.py compares 700 drawn members with a model that lives through each day.
-- That a member sees the same forecast as the coordinator does for them (rule 11), and which members and fields a dealer gets, in what order. test/tanks.py asks as each member and each dealer.
-- That a member with only fills keeps the same `runs_out_on` and exact shortfall.
-- That no tank record, or ticket's `filled`, changes a bill, and that no dealer or other member can tell that a reading, outside oil or an estimate was recorded, even from the forecast (rule 7).
-- Who may see and do what (rule 7). Where members share a dealer and dealers share a member, every route is tried with one member's purchase and without it, or with another's in its place. The others' replies have to be the same, apart from the gaps in new ids.
-- Speed. slow/largest.py times a club of 2,000 members and the largest requests. Checking an invoice adds up each ticket that its dealer has ever had a credit on, which takes about 0.1 s for 2,500 of them. A year's forecast for 2,400 members takes about 0.2 s, or 9 s if each has a reading and outside oil on every day of two years. Their dealer's takes about 0.4 s, and one member's 0.1 s.
+It's only tested that:
+- A ticket that's sent twice is billed once.
+- A ticket within 365 days of a line is taken, and refusals come in the right order.
+- A new number has no invisible or blank character. Unicode doesn't mark every blank, so the service lists some itself, and test/blanks.py looks for others by their names.
+
+### Late tickets and the ledger (rule 4)
+It's proved that:
+- With the same lines and prices, a ticket gets the same split and cost as it would have on time, whichever later deliveries arrived before it and in whatever order. Tickets of one day go by their numbers.
+- There's a ledger entry whenever a ticket's cost differs from what it was billed, and it's for exactly the difference. It has that ticket's member, dealer and new total.
+- A ticket's first entry is for its `delivery`, and each later one has the reason and the cause that the route gave.
+
+The database checks that a ticket's entries add up to its portions, that each new entry has its running total, and that no entry is changed or deleted.
+
+It's only tested that each route gives the right reason for an adjustment.
+
+### Invoices (rules 5 and 10)
+It's proved that:
+- An invoice has no differences exactly when it and the earlier ones add up to the split, in gallons and dollars, for each ticket that it names.
+- Every basis on which such a ticket disagrees is reported, and each difference that's reported is a real one, with the right figures.
+- Given the ticket numbers on which a dealer owes a credit, an invoice is held up just when it leaves one out and names a ticket that isn't one of them. The number that's reported is one that it left out.
+
+The database checks that:
+- An invoice is saved as `accepted` just when it agrees with the split, and its total is the sum of its lines.
+- No line or difference is added to an invoice later, and none of the three is changed or deleted.
+- A new accepted invoice either gives money back on every ticket that it names, or leaves no number invoiced for more than it costs. This looks only at numbers that have a credit in the ledger.
+
+Finding every number on which a credit is owed is only tested.
+
+### The forecast (rules 6, 11 and 13)
+The proofs are of the arithmetic, and not that a `covered` member's gallons will last. That depends on the weather, and on every delivery, `filled` and reading being recorded correctly.
+
+Of the weather, it's proved that:
+- A day with its own temperature counts by how far that's below 65 °F.
+- A day is a guess just when no temperature was entered within a week of its date, in any year. So one temperature is enough for the days around it to be trusted.
+- With the same temperatures, a day has the same degree days whatever `until` is.
+
+Of a member's need, it's proved that:
+- The days on which a tank's level is known, its room on those days, the burn rate and the usual delivery all follow NOTES.md. `rate_from` and `level_known_on` name what was used.
+- `gallons_needed` is given just when there's a rate and a known day. It's the room that the tank will have by spring, as NOTES.md works that out. A part fill never takes off more than its own gallons.
+- If a member has only fills and no estimate, each fill counts as what they burned since the one before, unless a day in between is a guess. Their need is what they'll burn from their last fill to spring, however long ago it was.
+- More days at the end never change a member's burn rate or lower their need.
+
+Of their lines, it's proved that:
+- A line is left out just when it had begun by the day of the member's latest ticket, and its dealer has none that day. `gallons_elsewhere` is the gallons of those that haven't ended. The points below are about the other lines alone.
+- The `shortfall` is at least what they need beyond their protected gallons, and exactly that if all their lines last from today to spring.
+- A line never counts toward oil that's burned after it ends.
+- Lines that haven't begun count toward at most one usual delivery of the oil that's needed before they begin. With a reading, that's at most three quarters of the tank, rounded up to a tenth.
+
+Of their status, it's proved that:
+- They're `out` just when no line has gallons between today and spring. Any other member is `at_risk` just when there's a shortfall.
+- The rest are `covered` just when the shortfall is zero and all of these hold, and are otherwise `unknown`:
+  - The rate isn't an estimate, and was measured over at least 1,000 degree days.
+  - No day after the latest known one is a guess.
+  - That day is within 60 days, or has had no part fill since.
+- A `covered` member's level was known on at least two days, and their rate is the one that they'd have with no estimate.
+
+These are only tested. test/tanks.py compares 700 drawn members with a model that lives through each day, and asks as each member and each dealer.
+- The right deliveries, readings, estimates, dealers and lines are loaded, one day's are put together correctly, and each line has the right gallons left.
+- A day with no temperature is taken to be as cold as NOTES.md says.
+- The day in `runs_out_on` is right, and so is the exact shortfall where lines begin or lapse.
+- The coordinator gets every member, in the right order, and a member sees the same entry for themselves.
+- A dealer gets the right members and fields, in the right order.
+
+### Who may see and do what (rules 7, 8 and 9)
+It's proved that every route that writes is marked as for coordinators alone. The exceptions are `POST /prices`, `POST /tickets`, `POST /invoices`, and PUT and DELETE on the three paths under `/members/:id`.
+
+The build checks that readings, outside oil and estimates are read only by their own routes and the forecast, and so not by billing.
+
+The database checks that:
+- Each portion and entry has its ticket's member and dealer, and each new row of an invoice has its dealer.
+- An account has at most one stored token, and the first coordinator has none beside ADMIN_TOKEN.
+
+It's only tested that:
+- Members and dealers see just their own business. Every route is tried with one member's purchase and without it, or with another's in its place. The others' replies have to be the same, apart from the gaps in new ids.
+- No dealer or other member can tell that a reading, outside oil or an estimate was recorded, even from the forecast.
+- No tank record, or ticket's `filled`, changes a bill.
+- The routes that others may use void nothing and change no saved ticket's `filled`, and nobody else is taken for a coordinator.
+- A replaced token stops working.
+
+### Retries and speed
+Retries and simultaneous requests are only tested. test/season.py compares two running copies with a plain model.
+
+slow/largest.py times a club of 2,000 members and the largest requests. Checking an invoice adds up each ticket that its dealer has ever had a credit on, which takes about 0.1 s for 2,500 of them. A year's forecast for 2,400 members takes about 0.2 s, or 9 s if each has a reading and outside oil on every day of two years. Their dealer's takes about 0.4 s, and one member's takes 0.1 s.
