@@ -237,7 +237,6 @@ fn expected_deliveries(rooms: [Volume], ahead: [Day], usual: Volume) -> List<Del
   for at, day in ahead {
     invariant delivered.units == deliveries.sum(it => it.gallons.units)
     invariant if at == 0 { delivered == 0 } else { delivered <= rooms[at - 1] }
-    invariant if at == ahead.size { delivered == rooms[at - 1] }
     invariant every it in deliveries {
       today <= it.day and any each in ahead { each.date == it.day }
     }
@@ -250,7 +249,6 @@ fn expected_deliveries(rooms: [Volume], ahead: [Day], usual: Volume) -> List<Del
       every it in deliveries { it.day <= ahead[at].date }
     }
 
-    prove delivered_before(deliveries, day.date) <= delivered.units
     if rooms[at] - delivered < usual and at < ahead.size - 1 { continue }
     while delivered < rooms[at] {
       invariant delivered <= rooms[at] and delivered.units == deliveries.sum(it => it.gallons.units)

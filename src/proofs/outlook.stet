@@ -31,10 +31,6 @@ proof fn shortfall_is_fair(
   since = since_known(records)
   date = days[today].date
   spring = days[days.size - 1].date
-  prove since == records[known..]
-  prove every at in today..days.size {
-    rooms[at - today].units == tank.room_on(since, days, burn, at)
-  }
 
   prove every at in today + 1..days.size {
     delivered_before(expected, days[at].date) <= tank.room_on(since, days, burn, at - 1)
@@ -46,7 +42,6 @@ proof fn shortfall_is_fair(
   }
 
   prove tank.room_on(since, days, burn, days.size - 1) == expected.sum(it => it.gallons.units)
-  prove every it in expected { date <= it.day and it.day <= spring }
   prove split.delivered(expected, date, spring) == expected.sum(it => it.gallons.units)
   prove every from: Date {
     split.delivered(expected, from, spring) + delivered_before(expected, from)

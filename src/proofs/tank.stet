@@ -65,6 +65,7 @@ pub proof fn later_days_leave_the_rate_alone(
     if burn_rate(records, yearly, days, today) returns later { sooner == later }
   }
 
+  // Every span ends by today.
   spans_ignore_later_days(records, days, end, :fills, records.size)
   spans_ignore_later_days(records, days, end, :gauge, records.size)
 }

@@ -109,6 +109,7 @@ pub proof fn a_measured_rate_takes_two_known_days(
     if rate is some(burn) and burn.from != :estimate { records.count(it => is_known(it)) >= 2 }
   }
 
+  // Either kind of rate is from at least one span.
   a_span_has_two_ends(records, days, :fills, records.size)
   a_span_has_two_ends(records, days, :gauge, records.size)
 }
