@@ -30,7 +30,7 @@
 - "Today" is the date in UTC. A ticket can't be dated after it, and is never too late.
 - A new ticket's or invoice's number is refused if it has a space at either end, an invisible character, a blank one such as U+2800 or U+1D159, a special space such as a no-break one, or an accent that's apart from its letter (it has to be in NFC). A ticket that's already saved with such a number can still be invoiced and credited.
 - A ticket that repeats a delivery (rule 3) gets 409 `possible_duplicate`, whose message gives the number of the oldest such ticket. Only that dealer's tickets that aren't void count. Every other refusal goes ahead of that one, including `duplicate_ticket` for a repeated number. Such tickets that an older build saved stay as they are.
-- Tickets of one day are applied in the order of their numbers, compared as text. Upper and lower case differ.
+- To put one day's tickets in order, their numbers are compared as text. Upper and lower case differ.
 - A dealer can submit a ticket only for a member who has a line with it that isn't canceled.
 - For rule 12, one such line is enough, even if it's used up. A ticket that's near none gets 400 `outside_contract`. That comes after `future_delivery` and `unknown_member`, and ahead of `no_price` and the other refusals. A saved ticket is never refused afterward, even if its line is canceled.
 - Adding or canceling a line, voiding a ticket and correcting a price all apply by date, as a late ticket does. A canceled line counts as never having existed, but its member and dealer still see it, and each other's names, and the member still sees that dealer's prices.
@@ -46,7 +46,7 @@
 - A ticket from before `filled` existed is taken to have filled the tank.
 - A member has at most one gauge reading a day, one amount of outside oil a day, and one estimate. A PUT replaces what's there, and gets 204.
 - A PUT's day is from 730 days ago to today, or it gets 400 `bad_dates`. An older record can still be read and deleted. Deleting what isn't there gets 404, as does reading an estimate that isn't there.
-- Anyone but that member and coordinators gets 403, whether or not the member exists. A coordinator gets 404 for an id that isn't a member's.
+- For those records, anyone but that member and coordinators gets 403, whether or not the member exists. A coordinator gets 404 for an id that isn't a member's.
 
 **The forecast**
 - In these rules, spring is the forecast's `until`.
@@ -54,7 +54,7 @@
 - Among a coordinator's entries with one status, the soonest `runs_out_on` is first, a null counts as `until`, and ties go by `member_id`.
 - A dealer gets one entry for each member who has a line with it that isn't canceled and didn't end before today, even one that's used up or hasn't begun. It has only `member_id`, `name`, `gallons_left`, `gallons_needed`, `shortfall` and `runs_out_on`. The soonest `runs_out_on` is first and nulls are last, and ties go by `member_id`.
 - A dealer's figures follow the rules below, as if its own lines and tickets were all that the member had.
-- A day's degree days are how far its mean is below 65 °F. A day with no temperature gets the average of those within a week of its date, in any year, counting February 29 as the 28th. Failing that, it's guessed from the 14 temperatures with the latest dates, of all that are entered, coming days included. None of that depends on `until`, or on who asks.
+- A day with no temperature gets the average degree days of those within a week of its date, in any year, counting February 29 as the 28th. Failing that, it's guessed from the 14 temperatures with the latest dates, of all that are entered, coming days included. None of that depends on who asks.
 - A member's deliveries are their tickets from all dealers, and their outside oil. Void tickets are left out.
 - Room is what it would take to fill the tank at a day's end. It's known to be 0 on a day when any delivery filled the tank. On a day with a reading and no delivery, it's the empty share of `tank_gallons`, rounded up to a tenth. A reading on a delivery day says nothing of the room.
 - A span between two known days burned its deliveries after the first day, plus its final room, less its first room. One with a guessed day or a negative burn is left out.
@@ -63,8 +63,6 @@
   2. `gauge`: the spans from each known day to the next, given 1,000 degree days in all and some oil burned.
   3. `estimate`: `yearly_gallons` over the degree days of the 365 days before today, given 100. It's used even if some of those days are guesses, and it stands until it's replaced or deleted.
 - The need starts from the latest known day, which is `level_known_on`, or null. On each later day, room grows at the burn rate, and then that day's part fills reduce it, never below zero. The tank's size doesn't limit it. `gallons_needed` is the room by spring if nothing more is delivered, rounded up to a tenth only then. Without both a rate and a known day, it's null, as are `shortfall` and `runs_out_on`.
-- A line counts only if its dealer has a ticket for the member on the day of their latest one, or if it begins after that day. Part fills count for this, and outside oil doesn't. With no ticket in the last 730 days, every line counts. `status`, `gallons_left`, `shortfall` and `runs_out_on` go by the lines that count, and `gallons_elsewhere` is the unused gallons of the others that haven't ended.
+- README.md says which lines are left out. A part fill can be the latest ticket for that, and outside oil can't. With no ticket in the last 730 days, every line counts.
 - From today on, a delivery that fills the tank is expected whenever room reaches the usual amount, and on the last day. The usual amount is the average gallons per delivery day within the spans used, rounded up to a tenth, or 150 if they have none. `runs_out_on` is the first that would have market gallons.
 - The usual amount is at most three quarters of the tank, rounded up to a tenth. The size is the `tank_gallons` of the member's latest reading, even one on a delivery day. With no reading in the last 730 days, there's no such limit.
-- Where rule 6 keeps a member with gallons left and no shortfall from being `covered`, they're `unknown`. Its 1,000 degree days are the total of the spans that give the rate. There's also too little to go on if a day after the latest known one is a guess, or if that day is over 60 days ago and there's been a part fill since.
-- `out` means that no line that counts has gallons between today and spring, which includes a member with no contract.

@@ -155,7 +155,7 @@ A coordinator sees everything, and a member or a dealer only their own business.
 | `PUT /members/:id/outside/:day` | that member, coordinator | Saves oil bought outside the club, with `gallons`, and `filled` if that's false |
 | `PUT /members/:id/estimate` | that member, coordinator | Saves `yearly_gallons` |
 | `DELETE` on those three, and `GET` without the day | that member, coordinator | Removes one, or reads them back, the latest first |
-| `GET /forecast?until=` | all | A coordinator gets every member as `out`, `at_risk`, `unknown` or `covered`, in that order. `gallons_elsewhere` are with dealers who didn't send the latest ticket. `rate_from` and `level_known_on` say what the figures rest on. A member gets their own entry, and a dealer gets quantities and dates for its members |
+| `GET /forecast?until=` | all | Looks ahead to `until`, or else to the next March 20. A coordinator gets every member as `out`, `at_risk`, `unknown` or `covered`, in that order. `gallons_elsewhere` are with dealers who didn't send the latest ticket. `rate_from` and `level_known_on` say what the figures rest on. A member gets their own entry, and a dealer gets quantities and dates for its members |
 | `GET /healthz` | anyone | Says that the server is up |
 
 ## Limits
@@ -257,7 +257,7 @@ Finding every number on which a credit is owed is only tested.
 The proofs are of the arithmetic, and not that a `covered` member's gallons will last. That depends on the weather, and on every delivery, `filled` and reading being recorded correctly.
 
 Of the weather, it's proved that:
-- A day with its own temperature counts by how far that's below 65 °F.
+- The *degree days* of a day with its own temperature are how far that's below 65 °F.
 - A day is a guess just when no temperature was entered within a week of its date, in any year. So one temperature is enough for the days around it to be trusted.
 - With the same temperatures, a day has the same degree days whatever `until` is.
 
@@ -274,9 +274,9 @@ Of their lines, it's proved that:
 - Lines that haven't begun count toward at most one usual delivery of the oil that's needed before they begin. With a reading, that's at most three quarters of the tank, rounded up to a tenth.
 
 Of their status, it's proved that:
-- They're `out` just when no line has gallons between today and spring. Any other member is `at_risk` just when there's a shortfall.
+- They're `out` just when no line has gallons between today and spring, which includes a member with no contract. Any other member is `at_risk` just when there's a shortfall.
 - The rest are `covered` just when the shortfall is zero and all of these hold, and are otherwise `unknown`:
-  - The rate isn't an estimate, and was measured over at least 1,000 degree days.
+  - The rate isn't an estimate, and was measured over at least 1,000 degree days in all.
   - No day after the latest known one is a guess.
   - That day is within 60 days, or has had no part fill since.
 - A `covered` member's level was known on at least two days, and their rate is the one that they'd have with no estimate.
