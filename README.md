@@ -13,7 +13,7 @@ You need Stet, and Postgres 14 or later. This starts the service at http://127.0
     echo $ADMIN_TOKEN
     stet run
 
-For a real club, `stet release` writes a build to out/, which uses the Postgres in DATABASE_URL. **That Postgres has to have autovacuum on,** as it does by default. Without it, invoices get slow enough in a large club to be refused with 503.
+For a real club, `stet release` writes a build to out/, which uses the Postgres in DATABASE_URL. **That Postgres has to have autovacuum on,** as it does by default. Without it, invoices get slow enough in a large club to be refused with 503. After thousands of tickets in a few minutes, that can happen even with it on, so run `vacuum analyze` during such a load.
 
 HOST and PORT say where the service listens, and HOSTS lists the names that it answers to. Several copies can share a database.
 

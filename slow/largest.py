@@ -1,7 +1,8 @@
 #!/usr/bin/env python3
 """Runs a large club, and the largest requests, through the built program. It needs psql, PROGRAM,
 PORT and an empty database in DATABASE_URL. That has to have autovacuum on, unlike the one that
-`stet test` gives a script, or invoices get slow enough to be refused with 503."""
+`stet test` gives a script, or invoices get slow enough to be refused with 503. On a fast machine
+the load can outrun autovacuum too, so run `vacuum analyze` every 10 s beside it."""
 import contextlib
 import os
 import subprocess
